@@ -1,0 +1,21 @@
+# Notes
+
+## Open questions about the spec
+- **Is a comparison of two ranges a "reported match"?** The spec wants ranges compared at once, and
+  also wants every match confirmed against the bytes. No call can do both for long equal ranges. So
+  `equal` and `agreement` read the bytes and are exact, while `likely_equal` and `likely_agreement`
+  trust the hashes and say so in their names.
+- **Which repeats are wanted?** Listing every pair of copies can take quadratic space. The package
+  reports enough repeats to cover every passage that occurred earlier, each with its first copy.
+
+## Rules that must always hold
+1. Joining the fingerprints of adjacent ranges gives exactly the fingerprint of the whole.
+2. A range's fingerprint depends only on its bytes and the hasher, and never on where the range is
+   or on the checkpoint spacing.
+3. Every match or repeat that I'm told of is really in the bytes, even if hashes collide.
+4. A search never misses an occurrence, including overlapping ones, and reports none twice.
+5. No repeated passage of the size that I asked for is overlooked.
+6. Equal ranges are never called different, and an agreement is never measured too short.
+
+## Other rules
+- Sizes and positions count bytes, and text is not treated specially.
