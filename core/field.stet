@@ -1,0 +1,38 @@
+// Arithmetic modulo the prime 2^61 - 1. Since 2^61 is 1 modulo this prime, a number is reduced by
+// adding its high bits to its low ones, and nothing here divides.
+
+pub const prime: u64 = (1 << 61) - 1
+
+pub type Residue = u64 where it < prime
+
+// A number that's only partly reduced. A hot loop carries one of these, and so keeps the last step
+// of the reduction out of its chain of dependent instructions.
+pub type Loose = u64 where it <= prime + 7
+
+pub inline fn fold(n: u64) -> Loose { n % (1 << 61) + n / (1 << 61) }
+
+pub inline fn tighten(n: Loose) -> Residue {
+  if n >= prime { n - prime } else { n }
+}
+
+pub inline fn reduce(n: u64) -> Residue { tighten(fold(n)) }
+
+// Returns a number that's congruent to a * b, and leaves room to add to it.
+pub inline fn product(a: Loose, b: Residue) -> u64 {
+  claim result < (1 << 62) + 8
+
+  // With b scaled by 8, the two halves of the 128-bit product meet at bit 61 of a * b.
+  scaled = b * 8
+  a.mul_high(scaled) + ((a *% scaled) >> 3)
+}
+
+// Returns a * b + c.
+pub inline fn multiply_add(a: Residue, b: Residue, c: Residue) -> Residue {
+  reduce(product(a, b) + c)
+}
+
+pub inline fn multiply(a: Residue, b: Residue) -> Residue { reduce(product(a, b)) }
+
+pub inline fn subtract(a: Residue, b: Residue) -> Residue {
+  if a >= b { a - b } else { a + prime - b }
+}
