@@ -4,9 +4,16 @@
 pub module
 
 import ./core/field
+import ./core/hasher
 
 // The modulus of every hash.
 pub const prime: u64 = field.prime
 
 // A number below the prime.
 pub type Residue = field.Residue
+
+// Chooses the hash function. Everything else starts from one of these.
+pub type Hasher = hasher.Hasher
+
+// Stands for a run of bytes, and can be compared, joined, or used as a Map's key.
+pub type Fingerprint = hasher.Fingerprint

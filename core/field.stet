@@ -9,7 +9,7 @@ pub type Residue = u64 where it < prime
 // of the reduction out of its chain of dependent instructions.
 pub type Loose = u64 where it <= prime + 7
 
-pub inline fn fold(n: u64) -> Loose { n % (1 << 61) + n / (1 << 61) }
+pub fn fold(n: u64) -> Loose { (n & prime) + (n >> 61) }
 
 pub inline fn tighten(n: Loose) -> Residue {
   if n >= prime { n - prime } else { n }

@@ -1,0 +1,65 @@
+import fingerprints { Fingerprint, Hasher, Residue, prime }
+import sim
+import tasks
+import ./plain
+import ./samples { each_hasher, noise }
+
+test "a hash is the polynomial of the bytes" {
+  expect Hasher.with_base(10).fingerprint([1, 2, 3]).hash == 123
+  expect Hasher.with_base(10).fingerprint([]).hash == 0
+}
+
+// Users may have saved fingerprints, so this mustn't change. It's SplitMix64's first output.
+test "a seed always gives the same base" {
+  expect Hasher.new(0).base == 0xe220_a839_7b1d_cdaf % prime
+}
+
+test "hashes agree with the plain version" (base: Residue, seed: u64, size: u16) {
+  bytes = noise(seed, size % 2000)
+  expect Hasher.with_base(base).fingerprint(bytes).hash == plain.hash(base, bytes)
+}
+
+test "every mix of blocks, words and leftover bytes is hashed right" {
+  hasher = each_hasher()
+  bytes = if each(true, false) { noise(1, 530) } else { List.filled(530, u8(255)) }
+  for size in 0..=bytes.size {
+    expect hasher.fingerprint(bytes[..size]).hash == plain.hash(hasher.base, bytes[..size])
+  }
+}
+
+test "leading zeros change a fingerprint" {
+  hasher = Hasher.new(1)
+  expect hasher.fingerprint([0, 7]) != hasher.fingerprint([7])
+  expect hasher.fingerprint([0]) != hasher.fingerprint([])
+}
+
+test "a join is the fingerprint of the whole" (base: Residue, left: List<u8>, right: List<u8>) {
+  hasher = Hasher.with_base(base)
+  joined = hasher.fingerprint(left).join(hasher.fingerprint(right))
+  expect joined == hasher.fingerprint(left + right)
+}
+
+test "a long run can be fingerprinted in pieces" {
+  hasher = Hasher.new(2)
+  bytes = noise(2, 140_000)
+  var joined = hasher.fingerprint([])
+  for piece in bytes.chunks(each(255, 256, 65_537)) {
+    joined = joined.join(hasher.fingerprint(piece))
+  }
+
+  expect joined == hasher.fingerprint(bytes)
+}
+
+test "fingerprints from different bases can't be joined" {
+  sim.allow_panics(1)
+  left = Hasher.new(1).fingerprint("a")
+  right = Hasher.new(2).fingerprint("b")
+  expect tasks.isolated(() => left.join(right)) fails tasks.StopReport { .. }
+}
+
+test "a fingerprint can be a key" {
+  hasher = Hasher.new(1)
+  var counts = Map<Fingerprint, Int>()
+  for word in "to be or not to be".words() { counts.increment(hasher.fingerprint(word)) }
+  expect counts.values() == [2, 2, 1, 1]
+}

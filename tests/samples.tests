@@ -1,0 +1,15 @@
+// Inputs that several files of tests share.
+
+import fingerprints { Hasher, prime }
+import random
+
+// Tries a good hasher, and three under which hashes collide all the time. With base 0 only the last
+// byte counts, with base 1 the order doesn't, and with base -1 a doubled byte cancels out.
+pub fn each_hasher() -> Hasher {
+  if each(true, false) { Hasher.new(1) } else { Hasher.with_base(each(u64(0), 1, prime - 1)) }
+}
+
+pub fn noise(seed: u64, size: Size) -> List<u8> {
+  var rng = random.new(seed)
+  rng.bytes(size)
+}
