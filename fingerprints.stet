@@ -5,6 +5,7 @@ pub module
 
 import ./core/field
 import ./core/hasher
+import ./core/index
 
 // The modulus of every hash.
 pub const prime: u64 = field.prime
@@ -17,3 +18,9 @@ pub type Hasher = hasher.Hasher
 
 // Stands for a run of bytes, and can be compared, joined, or used as a Map's key.
 pub type Fingerprint = hasher.Fingerprint
+
+// Fingerprints and compares any ranges of one buffer.
+pub type Index = index.Index
+
+// The number of bytes from one of an index's checkpoints to the next.
+pub type Spacing = index.Spacing

@@ -93,6 +93,22 @@ pub fn Hasher.fingerprint(self, bytes: [u8]) -> Fingerprint {
   Fingerprint { hash: @hash(bytes), size: bytes.size, base: @base, weight: @power(bytes.size) }
 }
 
+// Returns the fingerprint of the bytes that take one prefix's hash to a longer one's.
+internal inline fn Hasher.between(
+  self,
+  before: Residue,
+  after: Residue,
+  size: Size,
+) -> Fingerprint {
+  weight = @power(size)
+  Fingerprint {
+    hash: field.subtract(after, field.multiply(before, weight)),
+    size,
+    base: @base,
+    weight,
+  }
+}
+
 // Returns base^exponent, with one multiplication for each byte of the exponent after its first.
 internal inline fn Hasher.power(self, exponent: Size) -> Residue {
   var power = @tables.powers[0][exponent % 256], rest = exponent / 256
