@@ -60,6 +60,60 @@ pub fn Index.fingerprint(self, start: Int, end: Int) -> Fingerprint {
   @hasher.between(@prefix_hash(start), @prefix_hash(end), end - start)
 }
 
+// Says whether the `size` bytes at two positions are the same. Long ranges that differ are told
+// apart by their fingerprints, and a yes is confirmed by reading the bytes.
+pub fn Index.equal(self, first: Size, second: Size, size: Size) -> Bool {
+  require first + size <= @bytes.size, second + size <= @bytes.size
+
+  (size <= @short_size() or @likely_equal(first, second, size))
+    and @bytes[first..first + size] == @bytes[second..second + size]
+}
+
+// Like `equal`, but trusts the fingerprints, so its time doesn't depend on the size. A no is
+// certain, and a yes is wrong if the hashes collide.
+pub fn Index.likely_equal(self, first: Size, second: Size, size: Size) -> Bool {
+  require first + size <= @bytes.size, second + size <= @bytes.size
+
+  @fingerprint(first, first + size) == @fingerprint(second, second + size)
+}
+
+// Returns exactly how many bytes are the same, going forward from two positions. Confirming those
+// bytes means reading them, which finds where they end too, so this has no use for the hashes.
+pub fn Index.agreement(self, first: Size, second: Size) -> Size {
+  require first <= @bytes.size, second <= @bytes.size
+
+  @bytes[first..].common_prefix(@bytes[second..]).size
+}
+
+// Like `agreement`, but trusts the fingerprints, so its time is logarithmic in the answer. It's
+// never too low, and is too high only if hashes collide.
+pub fn Index.likely_agreement(self, first: Size, second: Size) -> Size {
+  require first <= @bytes.size, second <= @bytes.size
+
+  var high = @bytes.size - max(first, second)
+  short = min(@short_size(), high)
+  var low = @agreement_within(first, second, 0, short)
+  if low < short { return low }
+
+  // The answer is from low to high. Double low until that overshoots, and then bisect.
+  while high - low > short {
+    size = min(2 * low, (low + high + 1) / 2)
+    if @likely_equal(first, second, size) { low = size } else { high = size - 1 }
+  }
+
+  @agreement_within(first, second, low, high)
+}
+
+// Returns the first offset from low to high at which the bytes differ, or else high.
+fn Index.agreement_within(self, first: Size, second: Size, low: Size, high: Size) -> Size {
+  require low <= high, first + high <= @bytes.size, second + high <= @bytes.size
+
+  low + @bytes[first + low..first + high].common_prefix(@bytes[second + low..]).size
+}
+
+// Up to this size, comparing two ranges' bytes is about as quick as fingerprinting them.
+fn Index.short_size(self) -> Int { 256 + 4 * @spacing }
+
 // Returns the hash of bytes[..end].
 inline fn Index.prefix_hash(self, end: Size) -> Residue {
   require end <= @bytes.size

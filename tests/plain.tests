@@ -5,3 +5,12 @@ pub fn hash(base: u64, bytes: [u8]) -> u64 {
   for byte in bytes { value = (value * base + byte) % 2_305_843_009_213_693_951 }
   u64(value)
 }
+
+pub fn agreement(bytes: [u8], first: Int, second: Int) -> Int {
+  var size = 0
+  while max(first, second) + size < bytes.size and bytes[first + size] == bytes[second + size] {
+    size += 1
+  }
+
+  size
+}

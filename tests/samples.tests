@@ -13,3 +13,8 @@ pub fn noise(seed: u64, size: Size) -> List<u8> {
   var rng = random.new(seed)
   rng.bytes(size)
 }
+
+// Text made of just two letters is full of overlaps and repeats.
+pub fn letters(bits: [Bool]) -> List<u8> {
+  bits.map(bit => if bit { u8('b') } else { 'a' })
+}
