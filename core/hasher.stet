@@ -83,7 +83,7 @@ pub fn Hasher.with_base(base: Residue) -> Hasher {
 }
 
 // Returns the factor's product with each value of a byte.
-internal fn multiples_of(factor: Residue) -> [Residue; 256] {
+fn multiples_of(factor: Residue) -> [Residue; 256] {
   var multiples: [Residue; 256] = [0; 256]
   for byte in 1..256 { multiples[byte] = field.reduce(multiples[byte - 1] + factor) }
   multiples
