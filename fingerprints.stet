@@ -6,6 +6,7 @@ pub module
 import ./core/field
 import ./core/hasher
 import ./core/index
+import ./core/search
 
 // The modulus of every hash.
 pub const prime: u64 = field.prime
@@ -24,3 +25,12 @@ pub type Index = index.Index
 
 // The number of bytes from one of an index's checkpoints to the next.
 pub type Spacing = index.Spacing
+
+// Finds every occurrence of many patterns at once.
+pub type Searcher = search.Searcher
+
+// One occurrence of a searcher's pattern.
+pub type Match = search.Match
+
+// How `Searcher.new` fails.
+pub type EmptyPattern = search.EmptyPattern

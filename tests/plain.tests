@@ -14,3 +14,15 @@ pub fn agreement(bytes: [u8], first: Int, second: Int) -> Int {
 
   size
 }
+
+// Returns each match's start, end and pattern, in order.
+pub fn matches(text: [u8], patterns: [[u8]]) -> List<(Int, Int, Int)> {
+  var found = List<(Int, Int, Int)>()
+  for number, pattern in patterns {
+    for start in 0..text.size {
+      if text[start..].starts_with(pattern) { found.push((start, start + pattern.size, number)) }
+    }
+  }
+
+  found.sorted()
+}

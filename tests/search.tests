@@ -1,0 +1,71 @@
+import fingerprints { EmptyPattern, Hasher, Match, Searcher }
+import random
+import ./plain
+import ./samples { each_hasher, letters, noise }
+
+fn matches(hasher: Hasher, text: [u8], patterns: [[u8]]) -> List<(Int, Int, Int)> {
+  Searcher.new(hasher, patterns)
+    .find_all(text)
+    .map(found => (found.start, found.end, found.pattern))
+}
+
+test "matches come in order of start, end and pattern" {
+  expect matches(each_hasher(), "ushers", ["hers", "he", "she", "his", "he"])
+    == [(1, 4, 2), (2, 4, 1), (2, 4, 4), (2, 6, 0)]
+}
+
+test "overlapping occurrences are all found" {
+  expect matches(each_hasher(), "aaaa", ["aa"]) == [(0, 2, 0), (1, 3, 0), (2, 4, 0)]
+}
+
+test "there may be nothing to search, or to search for" {
+  hasher = Hasher.new(1)
+  expect matches(hasher, "", ["a"]) == []
+  expect matches(hasher, "abc", []) == []
+  expect matches(hasher, "abc", ["abcd"]) == []
+}
+
+test "an empty pattern is refused" {
+  expect Searcher.new(Hasher.new(1), ["a", ""]) fails EmptyPattern { pattern: 1 }
+  expect "{EmptyPattern { pattern: 1 }}" == "pattern 1 is empty"
+}
+
+test "a pattern with the right hash and the wrong bytes isn't reported" {
+  expect matches(Hasher.with_base(1), "listen silent", ["enlist", "silent"]) == [(7, 13, 1)]
+}
+
+test "short texts agree with the plain search" (bits: List<Bool>, words: List<List<Bool>>) {
+  text = letters(bits)
+  owned = words.filter(word => not word.is_empty()).map(word => letters(word))
+  patterns = owned.map(word => word[..])
+  expect matches(each_hasher(), text, patterns) == plain.matches(text, patterns)
+}
+
+// A text that's mostly one letter makes long patterns overlap and share their beginnings.
+test "long texts and mixed sizes agree with the plain search" (seed: u64, extra: u8) {
+  var rng = random.new(seed)
+  text = letters(List.filled_by(2000 + Int(extra), _ => rng.below(20) == 0))
+  var patterns = List<[u8]>()
+  for _ in 0..12 {
+    size = rng.between(1, 1 << rng.below(11))
+    patterns.push(text[rng.below(text.size - size + 1)..][..size])
+  }
+
+  expect matches(each_hasher(), text, patterns) == plain.matches(text, patterns)
+}
+
+test "a match is found at every offset, across batches and at both ends" {
+  text = noise(1, each(2047, 2048, 2049) + 19)
+  patterns = List.filled_by(text.size - 19, start => text[start..start + 20])
+  expect matches(Hasher.new(1), text, patterns)
+    == List.filled_by(patterns.size, start => (start, start + 20, start))
+}
+
+data Enough { found: Match }
+
+test "a visitor can stop the search" {
+  searcher = Searcher.new(Hasher.new(1), ["na"])
+  expect searcher.each_match("banana", found => fail Enough { found }) fails Enough {
+    found: Match { start: 2, end: 4, pattern: 0 },
+  }
+}
