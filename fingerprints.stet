@@ -4,8 +4,9 @@
 pub module
 
 import ./core/field
-import ./core/hasher
+import ./core/hasher as hashing
 import ./core/index
+import ./core/repeats
 import ./core/search
 
 // The modulus of every hash.
@@ -15,10 +16,10 @@ pub const prime: u64 = field.prime
 pub type Residue = field.Residue
 
 // Chooses the hash function. Everything else starts from one of these.
-pub type Hasher = hasher.Hasher
+pub type Hasher = hashing.Hasher
 
 // Stands for a run of bytes, and can be compared, joined, or used as a Map's key.
-pub type Fingerprint = hasher.Fingerprint
+pub type Fingerprint = hashing.Fingerprint
 
 // Fingerprints and compares any ranges of one buffer.
 pub type Index = index.Index
@@ -34,3 +35,15 @@ pub type Match = search.Match
 
 // How `Searcher.new` fails.
 pub type EmptyPattern = search.EmptyPattern
+
+// A passage that occurs twice, at `first` and at `second`.
+pub type Repeat = repeats.Repeat
+
+// Returns repeats of at least min_size bytes, in order of `second`. Each goes on for as long as its
+// copies agree, and no later copy lies inside another. Any min_size bytes that also occur earlier
+// in the buffer are inside one of the later copies.
+pub fn find_repeats(hasher: Hasher, bytes: [u8], min_size: Size) -> List<Repeat> {
+  require min_size >= 1
+
+  repeats.find_repeats(hasher, bytes, min_size)
+}

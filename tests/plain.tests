@@ -26,3 +26,17 @@ pub fn matches(text: [u8], patterns: [[u8]]) -> List<(Int, Int, Int)> {
 
   found.sorted()
 }
+
+// Returns, for each position, the size of the longest passage there that also starts earlier.
+pub fn longest_earlier(bytes: [u8]) -> List<Int> {
+  var longest = List.filled(bytes.size, 0)
+  for distance in 1..bytes.size {
+    var run = 0
+    for at in reverse distance..bytes.size {
+      run = if bytes[at] == bytes[at - distance] { run + 1 } else { 0 }
+      longest[at] = max(longest[at], run)
+    }
+  }
+
+  longest
+}

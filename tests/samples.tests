@@ -18,3 +18,23 @@ pub fn noise(seed: u64, size: Size) -> List<u8> {
 pub fn letters(bits: [Bool]) -> List<u8> {
   bits.map(bit => if bit { u8('b') } else { 'a' })
 }
+
+// Makes bytes out of fresh noise, runs, and copies of what came before. The copies get copied in
+// turn, so a passage's first occurrence often differs from the later ones around its edges.
+pub fn patchwork(seed: u64, size: Size) -> List<u8> {
+  var rng = random.new(seed), bytes = rng.bytes(3)
+  while bytes.size < size {
+    count = rng.between(1, 1 << rng.below(8))
+    match rng.below(5) {
+      0 => bytes.extend(rng.bytes(count / 4))
+      1 => bytes.grow_by(count / 2, 0)
+      else => {
+        source = rng.below(bytes.size)
+        for i in 0..count { bytes.push(bytes[source + i]) }
+      }
+    }
+  }
+
+  bytes.truncate(size)
+  bytes
+}

@@ -1,0 +1,175 @@
+// Finds passages that occur more than once in a buffer.
+//
+// A repeat of at least min_size bytes begins with a window of that size which occurred earlier. A
+// table of every window would be dozens of times the buffer's size, so this works in two stages.
+//
+// 1. The buffer is cut into blocks of half that size, so that each window holds a whole block, and
+//    one pass finds where each block first occurs. If a block is new, so are its windows. If it
+//    isn't, the bytes around its first occurrence usually show the whole repeat.
+// 2. The windows that are still in doubt are looked for themselves, a limited number in each pass.
+
+import ./field { Residue }
+import ./hasher { Hasher }
+import ./table { Table }
+import ./window { Window, batch_size }
+
+// The `size` bytes at `second` are a copy of those at `first`, which is where they first occur. The
+// two may overlap, as they do in a run of one byte.
+pub data Repeat { first: Size, second: Size, size: Size }
+
+// A pass looks for at most one window for this many bytes of the buffer, which bounds its memory.
+const bytes_per_window = 8
+
+// The package's function of this name says what it returns.
+pub fn find_repeats(hasher: Hasher, bytes: [u8], min_size: Size) -> List<Repeat> {
+  require min_size >= 1
+
+  var finder = Finder.new(hasher, bytes, min_size)
+  while not finder.doubts.is_empty() { finder.settle_some_doubts() }
+
+  var repeats = take finder.found, reached = 0
+  repeats.sort_by_int(repeat => repeat.second)
+  repeats.retain(repeat => {
+    end = repeat.second + repeat.size
+    reaches_further = end > reached
+    reached = max(reached, end)
+    reaches_further
+  })
+
+  repeats
+}
+
+// The windows that start from `start` up to but not including `end`.
+type Span { start: Size, end: Size }
+
+type Finder {
+  hasher: read Hasher,
+  bytes: [u8],
+  min_size: Size,
+  found: List<Repeat> = [],
+  doubts: Deque<Span> = Deque(),  // The windows that may be repeats and aren't settled, in order
+  settled: Size = 0,  // The second stage has dealt with the windows that start before this.
+}
+
+// Runs the first stage.
+fn Finder.new(hasher: Hasher, bytes: [u8], min_size: Size) -> Finder {
+  require min_size >= 1
+
+  var finder = Finder { hasher, bytes, min_size }
+  if min_size >= bytes.size { return finder }
+  block_size = (min_size + 1) / 2
+  if block_size >= bytes_per_window {
+    finder.follow_blocks(block_size)
+  } else {
+    finder.doubt(0, bytes.size - min_size + 1)
+  }
+
+  finder
+}
+
+fn Finder.follow_blocks(edit self, block_size: Size) {
+  require block_size >= 1
+
+  blocks = List<Size>.filled_by(@bytes.size / block_size, number => number * block_size)
+  window_count = @bytes.size - @min_size + 1
+  var covered = 0  // The repeats that were found hold the windows up to here.
+  for number, source in likely_first_occurrences(@hasher, @bytes, block_size, blocks) {
+    // These are the windows in which this is the first whole block.
+    block = blocks[number]
+    low = max(block - block_size + 1, covered)
+    high = min(block + 1, window_count)
+    if source == block or low >= high { continue }
+
+    distance = block - source
+    var start = block
+    while start > max(low, distance) and @bytes[start - 1] == @bytes[start - 1 - distance] {
+      start -= 1
+    }
+
+    if confirm(@bytes, start - distance, start, @min_size) is some(repeat) {
+      @found.push(repeat)
+      covered = start + repeat.size - @min_size + 1
+      @doubt(low, start)
+      @doubt(covered, high)
+    } else {
+      @doubt(low, high)
+    }
+  }
+}
+
+fn Finder.doubt(edit self, start: Size, end: Size) {
+  if start < end { @doubts.push_back(Span { start, end }) }
+}
+
+// Runs one pass of the second stage.
+fn Finder.settle_some_doubts(edit self) {
+  starts = @take_doubts(@bytes.size / bytes_per_window + 1)
+  for i, source in likely_first_occurrences(@hasher, @bytes, @min_size, starts) {
+    start = starts[i]
+    if start < @settled or source == start { continue }
+    if repeat_at(@bytes, source, start, @min_size) is some(repeat) {
+      @found.push(repeat)
+      @settled = start + repeat.size - @min_size + 1
+    }
+  }
+}
+
+// Removes the first windows that are in doubt, up to a limit, and returns where they start.
+fn Finder.take_doubts(edit self, limit: Size) -> List<Size> {
+  var starts = List<Size>()
+  while starts.size < limit and @doubts.pop_front() is some(span) {
+    low = max(span.start, @settled)
+    high = min(span.end, low + limit - starts.size)
+    for start in low..high { starts.push(start) }
+    if high < span.end { @doubts.push_front(Span { start: high, end: span.end }) }
+  }
+
+  starts
+}
+
+// Returns the repeat that begins at `start`, if any does, given an earlier window with its hash.
+fn repeat_at(bytes: [u8], source: Size, start: Size, min_size: Size) -> Repeat? {
+  if confirm(bytes, source, start, min_size) is some(repeat) { return repeat }
+
+  // The hashes collided, and only the bytes can say whether there's a real copy.
+  first = try bytes[..start + min_size - 1].find_bytes(bytes[start..start + min_size])
+  confirm(bytes, first, start, min_size)
+}
+
+// Reads the bytes at two positions, and returns all that they share, if that's enough.
+fn confirm(bytes: [u8], first: Size, second: Size, min_size: Size) -> Repeat? {
+  require first < second <= bytes.size
+
+  size = bytes[first..].common_prefix(bytes[second..]).size
+  if size >= min_size { Repeat { first, second, size } } else { none }
+}
+
+// For each of these windows, which are in order, returns where the first one with its hash starts.
+// That's its first occurrence, or somewhere earlier if hashes collide.
+fn likely_first_occurrences(hasher: Hasher, bytes: [u8], size: Size, starts: [Size]) -> List<Size> {
+  last = starts.last() else return []
+  var window = Window.new(hasher, bytes, size), firsts = Table.new(starts.size)
+  wanted = starts.map(start => window.hash_at(start))
+  for i, hash in wanted {
+    if wanted.get(i + look_ahead) is some(later) { firsts.prefetch(later) }
+    _ = firsts.get_or_insert(hash, starts[i])
+  }
+
+  var hashes = List<Residue>.filled(batch_size, 0), positions = List.filled(batch_size, u16(0))
+  for batch_start in 0..last by batch_size {
+    count = min(batch_size, last - batch_start)
+    window.fill(batch_start, edit hashes[..count])
+    kept = firsts.screen(hashes[..count], edit positions)
+    for i in positions[..kept] {
+      if edit firsts.get(hashes[i]) is some(first) { first = min(first, batch_start + i) }
+    }
+  }
+
+  List.filled_by(wanted.size, i => {
+    if wanted.get(i + look_ahead) is some(later) { firsts.prefetch(later) }
+    firsts.get(wanted[i]) else panic("every wanted hash was put in the table")
+  })
+}
+
+// How many lookups ahead a table's memory is asked for.
+const look_ahead = 16

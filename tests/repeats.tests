@@ -1,0 +1,70 @@
+import fingerprints { Hasher, Repeat, find_repeats }
+import ./plain
+import ./samples { each_hasher, letters, noise, patchwork }
+
+// Checks all that find_repeats promises. `longest` is what plain.longest_earlier gives.
+fn check_repeats(hasher: Hasher, bytes: [u8], longest: [Int], min_size: Size) {
+  repeats = find_repeats(hasher, bytes, min_size)
+  for i, repeat in repeats {
+    expect repeat.first < repeat.second and repeat.size >= min_size
+    expect repeat.size == plain.agreement(bytes, repeat.first, repeat.second)
+    expect bytes.find_bytes(bytes[repeat.second..][..repeat.size]) == repeat.first
+    if repeats.get(i + 1) is some(next) {
+      expect repeat.second < next.second and repeat.second + repeat.size < next.second + next.size
+    }
+  }
+
+  for start, size in longest {
+    is_covered = repeats.any(r => r.second <= start and start + min_size <= r.second + r.size)
+    expect is_covered == (size >= min_size)
+  }
+}
+
+test "each later copy is reported with the first" {
+  expect find_repeats(each_hasher(), "one fish, two fish; red fish", 4)
+    == [Repeat { first: 3, second: 13, size: 5 }, Repeat { first: 3, second: 23, size: 5 }]
+}
+
+test "a run of one byte is a single repeat that overlaps itself" {
+  expect find_repeats(each_hasher(), List.filled(3000, u8(0)), each(1, 14, 15, 2999))
+    == [Repeat { first: 0, second: 1, size: 2999 }]
+}
+
+test "there may be no repeats" {
+  hasher = Hasher.new(1)
+  expect find_repeats(hasher, "", 1) == []
+  expect find_repeats(hasher, "aaaa", each(4, 5, 1 << 56)) == []
+  expect find_repeats(hasher, noise(1, 5000), each(6, 50)) == []
+}
+
+test "a repeat of exactly the least size is found at every alignment" {
+  size = each(15, 16, 17)
+  for first in 1..=10 {
+    for second in 1020..1030 {
+      var bytes = noise(1, 1100).map(byte => byte % 128)
+      for i in 0..size { bytes[second + i] = bytes[first + i] }
+      bytes[second - 1] = 255
+      bytes[second + size] = 255
+      expect find_repeats(Hasher.new(1), bytes, size) == [Repeat { first, second, size }]
+      expect find_repeats(Hasher.new(1), bytes, size + 1) == []
+    }
+  }
+}
+
+test "short repeats agree with the plain version" (bits: List<Bool>) {
+  bytes = letters(bits)
+  check_repeats(each_hasher(), bytes, plain.longest_earlier(bytes), each(1, 2, 5))
+}
+
+test "copies of copies agree with the plain version" (seed: u64, size: u8) {
+  bytes = patchwork(seed, 300 + Int(size))
+  longest = plain.longest_earlier(bytes)
+  hasher = each_hasher()
+  for min_size in [3, 14, 15, 16, 23, 40, 101] { check_repeats(hasher, bytes, longest, min_size) }
+}
+
+test "repeats are found across many batches" {
+  bytes = patchwork(1, 3500)
+  longest = plain.longest_earlier(bytes)
+  for min_size in [10, 30] { check_repeats(Hasher.new(1), bytes, longest, min_size) }
+}
