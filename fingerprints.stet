@@ -47,3 +47,12 @@ pub fn find_repeats(hasher: Hasher, bytes: [u8], min_size: Size) -> List<Repeat>
 
   repeats.find_repeats(hasher, bytes, min_size)
 }
+
+// Returns the longest passage that occurs twice, or one of them if there's a tie, or none if it
+// would be shorter than min_size. Ruling out short repeats is the slow part, so on a large buffer
+// give the least size that you care about.
+pub fn longest_repeat(hasher: Hasher, bytes: [u8], min_size: Size = 1) -> Repeat? {
+  require min_size >= 1
+
+  repeats.longest_repeat(hasher, bytes, min_size)
+}

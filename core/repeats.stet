@@ -39,6 +39,41 @@ pub fn find_repeats(hasher: Hasher, bytes: [u8], min_size: Size) -> List<Repeat>
   repeats
 }
 
+// The package's function of this name says what it returns.
+pub fn longest_repeat(hasher: Hasher, bytes: [u8], min_size: Size) -> Repeat? {
+  require min_size >= 1
+
+  // Only the sizes from low to high could still improve on the best.
+  var best: Repeat? = none, low = min_size, high = bytes.size - 1
+
+  // Long repeats are much cheaper to look for than short ones, so don't start with the shortest.
+  var size = max(low, min(high, 64))
+  while low <= high {
+    if some_repeat(hasher, bytes, size) is some(repeat) {
+      // What was found is often the longest already, and one more try shows that. Every other try
+      // doubles or bisects instead, so that their number stays logarithmic.
+      was_lowest = size == low
+      best = repeat
+      low = repeat.size + 1
+      size = if was_lowest { min(2 * low, (low + high) / 2) } else { low }
+    } else {
+      high = size - 1
+      size = (low + high) / 2
+    }
+  }
+
+  best
+}
+
+// Returns a repeat of at least min_size bytes, if there is one, in as few passes as it can.
+fn some_repeat(hasher: Hasher, bytes: [u8], min_size: Size) -> Repeat? {
+  require min_size >= 1
+
+  var finder = Finder.new(hasher, bytes, min_size)
+  while finder.found.is_empty() and not finder.doubts.is_empty() { finder.settle_some_doubts() }
+  finder.found.max_by(repeat => repeat.size)
+}
+
 // The windows that start from `start` up to but not including `end`.
 type Span { start: Size, end: Size }
 

@@ -1,4 +1,4 @@
-import fingerprints { Hasher, Repeat, find_repeats }
+import fingerprints { Hasher, Repeat, find_repeats, longest_repeat }
 import ./plain
 import ./samples { each_hasher, letters, noise, patchwork }
 
@@ -67,4 +67,40 @@ test "repeats are found across many batches" {
   bytes = patchwork(1, 3500)
   longest = plain.longest_earlier(bytes)
   for min_size in [10, 30] { check_repeats(Hasher.new(1), bytes, longest, min_size) }
+}
+
+fn check_longest(hasher: Hasher, bytes: [u8]) {
+  expected = plain.longest_earlier(bytes).max() else 0
+  expect longest_repeat(hasher, bytes, expected + 1) is none
+  if expected == 0 { return }
+  for min_size in [1, expected] {
+    repeat = longest_repeat(hasher, bytes, min_size) else panic("a repeat was missed")
+    expect repeat.size == expected and repeat.first < repeat.second
+    expect bytes.find_bytes(bytes[repeat.second..][..expected]) == repeat.first
+  }
+}
+
+test "the longest repeat may overlap itself, or not exist" {
+  hasher = each_hasher()
+  expect longest_repeat(hasher, "banana") == Repeat { first: 1, second: 3, size: 3 }
+  expect longest_repeat(hasher, "aa") == Repeat { first: 0, second: 1, size: 1 }
+  expect longest_repeat(hasher, each("", "a", "abc")) is none
+}
+
+test "the longest repeat of a short text agrees with the plain version" (bits: List<Bool>) {
+  check_longest(each_hasher(), letters(bits))
+}
+
+test "the longest of many copies agrees with the plain version" (seed: u64, size: u8) {
+  check_longest(each_hasher(), patchwork(seed, 300 + Int(size)))
+}
+
+test "the longest repeat is found among runs that each beat the last" {
+  var bytes = List<u8>()
+  for size in 60..90 {
+    bytes.grow_by(size, 0)
+    bytes.push(u8(size))
+  }
+
+  check_longest(Hasher.new(1), bytes)
 }
