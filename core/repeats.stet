@@ -3,9 +3,9 @@
 // A repeat of at least min_size bytes begins with a window of that size which occurred earlier. A
 // table of every window would be dozens of times the buffer's size, so this works in two stages.
 //
-// 1. The buffer is cut into blocks of half that size, so that each window holds a whole block, and
-//    one pass finds where each block first occurs. If a block is new, so are its windows. If it
-//    isn't, the bytes around its first occurrence usually show the whole repeat.
+// 1. The buffer is cut into blocks of at most half that size, so that each window holds a whole
+//    one, and a pass finds where each block first occurs. A window that holds a new block is new.
+//    For the others, the bytes around a block's first occurrence usually show the whole repeat.
 // 2. The windows that are still in doubt are looked for themselves, a limited number in each pass.
 
 import ./field { Residue }
@@ -92,7 +92,9 @@ fn Finder.new(hasher: Hasher, bytes: [u8], min_size: Size) -> Finder {
 
   var finder = Finder { hasher, bytes, min_size }
   if min_size >= bytes.size { return finder }
-  block_size = (min_size + 1) / 2
+
+  // Smaller blocks leave fewer windows in doubt, but there are more of them to store and follow.
+  block_size = max(min((min_size + 1) / 2, 128), min_size / 16)
   if block_size >= bytes_per_window {
     finder.follow_blocks(block_size)
   } else {
@@ -106,16 +108,18 @@ fn Finder.follow_blocks(edit self, block_size: Size) {
   require block_size >= 1
 
   blocks = List<Size>.filled_by(@bytes.size / block_size, number => number * block_size)
+  sources = likely_first_occurrences(@hasher, @bytes, block_size, blocks)
+  blocks_held = (@min_size - block_size + 1) / block_size  // Every window holds at least this many.
   window_count = @bytes.size - @min_size + 1
   var covered = 0  // The repeats that were found hold the windows up to here.
-  for number, source in likely_first_occurrences(@hasher, @bytes, block_size, blocks) {
+  for number, block in blocks {
     // These are the windows in which this is the first whole block.
-    block = blocks[number]
     low = max(block - block_size + 1, covered)
     high = min(block + 1, window_count)
-    if source == block or low >= high { continue }
+    if low >= high { continue }
+    if any held in number..number + blocks_held { sources[held] == blocks[held] } { continue }
 
-    distance = block - source
+    distance = block - sources[number]
     var start = block
     while start > max(low, distance) and @bytes[start - 1] == @bytes[start - 1 - distance] {
       start -= 1

@@ -51,6 +51,19 @@ test "a repeat of exactly the least size is found at every alignment" {
   }
 }
 
+// Windows of these sizes hold several blocks, and a block just outside the repeat is new.
+test "a long repeat of exactly the least size is found at every alignment" {
+  size = each(382, 383, 384, 2100)
+  noisy = noise(1, 2 * size + 300).map(byte => byte % 128)
+  for second in size + 10..size + 145 {
+    var bytes = copy noisy
+    for i in 0..size { bytes[second + i] = bytes[1 + i] }
+    bytes[second - 1] = 255
+    bytes[second + size] = 255
+    expect find_repeats(Hasher.new(1), bytes, size) == [Repeat { first: 1, second, size }]
+  }
+}
+
 test "short repeats agree with the plain version" (bits: List<Bool>) {
   bytes = letters(bits)
   check_repeats(each_hasher(), bytes, plain.longest_earlier(bytes), each(1, 2, 5))
@@ -64,9 +77,10 @@ test "copies of copies agree with the plain version" (seed: u64, size: u8) {
 }
 
 test "repeats are found across many batches" {
-  bytes = patchwork(1, 3500)
+  part = patchwork(1, 1200)
+  bytes = part + part[500..] + part[..700] + part[300..]
   longest = plain.longest_earlier(bytes)
-  for min_size in [10, 30] { check_repeats(Hasher.new(1), bytes, longest, min_size) }
+  for min_size in [10, 30, 400, 700] { check_repeats(Hasher.new(1), bytes, longest, min_size) }
 }
 
 fn check_longest(hasher: Hasher, bytes: [u8]) {
