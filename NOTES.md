@@ -6,7 +6,7 @@
   `equal` and `agreement` read the bytes and are exact, while `likely_equal` and `likely_agreement`
   trust the hashes and say so in their names.
 - **Which repeats are wanted?** Listing every pair of copies can take quadratic space. The package
-  reports enough repeats to cover every passage that occurred earlier, each with its first copy.
+  reports enough repeats to cover every passage that occurred earlier, each with one earlier copy.
 
 ## Rules that must always hold
 1. Joining the fingerprints of adjacent ranges gives exactly the fingerprint of the whole.

@@ -13,8 +13,8 @@ import ./hasher { Hasher }
 import ./table { Table }
 import ./window { Window, batch_size }
 
-// The `size` bytes at `second` are a copy of those at `first`, which is where they first occur. The
-// two may overlap, as they do in a run of one byte.
+// The `size` bytes at `second` are a copy of the earlier ones at `first`. The two may overlap, as
+// they do in a run of one byte.
 pub data Repeat { first: Size, second: Size, size: Size }
 
 // A pass looks for at most one window for this many bytes of the buffer, which bounds its memory.
@@ -82,6 +82,7 @@ type Finder {
   bytes: [u8],
   min_size: Size,
   found: List<Repeat> = [],
+  latest: Map<Size, Size> = Map(),  // From a window's first occurrence to its latest recorded copy
   doubts: Deque<Span> = Deque(),  // The windows that may be repeats and aren't settled, in order
   settled: Size = 0,  // The second stage has dealt with the windows that start before this.
 }
@@ -126,14 +127,29 @@ fn Finder.follow_blocks(edit self, block_size: Size) {
     }
 
     if confirm(@bytes, start - distance, start, @min_size) is some(repeat) {
-      @found.push(repeat)
-      covered = start + repeat.size - @min_size + 1
+      covered = @record(repeat)
       @doubt(low, start)
       @doubt(covered, high)
     } else {
       @doubt(low, high)
     }
   }
+}
+
+// Keeps a repeat, and returns the first window after it that it doesn't hold.
+//
+// A more recent copy is taken instead if it goes on for longer. Otherwise a long run of zeros would
+// be reported in pieces, each the size of the buffer's first such run.
+fn Finder.record(edit self, repeat: Repeat) -> Size {
+  var best = repeat
+  edit latest = @latest.get_or_insert(repeat.first, repeat.second)
+  if latest < repeat.second {
+    best = confirm(@bytes, latest, repeat.second, repeat.size + 1) else repeat
+  }
+
+  latest = repeat.second
+  @found.push(best)
+  best.second + best.size - @min_size + 1
 }
 
 fn Finder.doubt(edit self, start: Size, end: Size) {
@@ -146,10 +162,7 @@ fn Finder.settle_some_doubts(edit self) {
   for i, source in likely_first_occurrences(@hasher, @bytes, @min_size, starts) {
     start = starts[i]
     if start < @settled or source == start { continue }
-    if repeat_at(@bytes, source, start, @min_size) is some(repeat) {
-      @found.push(repeat)
-      @settled = start + repeat.size - @min_size + 1
-    }
+    if repeat_at(@bytes, source, start, @min_size) is some(repeat) { @settled = @record(repeat) }
   }
 }
 

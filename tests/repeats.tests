@@ -8,7 +8,6 @@ fn check_repeats(hasher: Hasher, bytes: [u8], longest: [Int], min_size: Size) {
   for i, repeat in repeats {
     expect repeat.first < repeat.second and repeat.size >= min_size
     expect repeat.size == plain.agreement(bytes, repeat.first, repeat.second)
-    expect bytes.find_bytes(bytes[repeat.second..][..repeat.size]) == repeat.first
     if repeats.get(i + 1) is some(next) {
       expect repeat.second < next.second and repeat.second + repeat.size < next.second + next.size
     }
@@ -20,7 +19,7 @@ fn check_repeats(hasher: Hasher, bytes: [u8], longest: [Int], min_size: Size) {
   }
 }
 
-test "each later copy is reported with the first" {
+test "each later copy is reported with an earlier one" {
   expect find_repeats(each_hasher(), "one fish, two fish; red fish", 4)
     == [Repeat { first: 3, second: 13, size: 5 }, Repeat { first: 3, second: 23, size: 5 }]
 }
@@ -28,6 +27,13 @@ test "each later copy is reported with the first" {
 test "a run of one byte is a single repeat that overlaps itself" {
   expect find_repeats(each_hasher(), List.filled(3000, u8(0)), each(1, 14, 15, 2999))
     == [Repeat { first: 0, second: 1, size: 2999 }]
+}
+
+test "a long run after a short one isn't reported in many pieces" {
+  unit = each("0", "abc")
+  min_size = each(6, 30)
+  text = "{unit.repeat(min_size / unit.size)}|{unit.repeat(3000)}"
+  expect find_repeats(Hasher.new(1), text, min_size).size < 10
 }
 
 test "there may be no repeats" {
@@ -90,7 +96,7 @@ fn check_longest(hasher: Hasher, bytes: [u8]) {
   for min_size in [1, expected] {
     repeat = longest_repeat(hasher, bytes, min_size) else panic("a repeat was missed")
     expect repeat.size == expected and repeat.first < repeat.second
-    expect bytes.find_bytes(bytes[repeat.second..][..expected]) == repeat.first
+    expect plain.agreement(bytes, repeat.first, repeat.second) == expected
   }
 }
 
