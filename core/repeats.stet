@@ -49,17 +49,18 @@ pub fn longest_repeat(hasher: Hasher, bytes: [u8], min_size: Size) -> Repeat? {
   // Long repeats are much cheaper to look for than short ones, so don't start with the shortest.
   var size = max(low, min(high, 64))
   while low <= high {
+    was_lowest = size == low
     if some_repeat(hasher, bytes, size) is some(repeat) {
-      // What was found is often the longest already, and one more try shows that. Every other try
-      // doubles or bisects instead, so that their number stays logarithmic.
-      was_lowest = size == low
       best = repeat
       low = repeat.size + 1
-      size = if was_lowest { min(2 * low, (low + high) / 2) } else { low }
     } else {
       high = size - 1
-      size = (low + high) / 2
     }
+
+    // What was found is often the longest already, and trying one byte more shows that. Every other
+    // try doubles or bisects instead, so that their number stays logarithmic.
+    middle = (low + high) / 2
+    size = if best is none { middle } else if was_lowest { min(2 * low, middle) } else { low }
   }
 
   best
