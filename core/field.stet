@@ -9,16 +9,25 @@ pub type Residue = u64 where it < prime
 // of the reduction out of its chain of dependent instructions.
 pub type Loose = u64 where it <= prime + 7
 
-pub fn fold(n: u64) -> Loose { (n & prime) + (n >> 61) }
+pub fn fold(n: u64) -> Loose {
+  claim result % prime == n % prime
+
+  (n & prime) + (n >> 61)
+}
 
 pub inline fn tighten(n: Loose) -> Residue {
   if n >= prime { n - prime } else { n }
 }
 
-pub inline fn reduce(n: u64) -> Residue { tighten(fold(n)) }
+pub inline fn reduce(n: u64) -> Residue {
+  claim result == n % prime
+
+  tighten(fold(n))
+}
 
 // Returns a number that's congruent to a * b, and leaves room to add to it.
 pub inline fn product(a: Loose, b: Residue) -> u64 {
+  claim result % prime == a * b % prime
   claim result < (1 << 62) + 8
 
   // With b scaled by 8, the two halves of the 128-bit product meet at bit 61 of a * b.
@@ -28,11 +37,19 @@ pub inline fn product(a: Loose, b: Residue) -> u64 {
 
 // Returns a * b + c.
 pub inline fn multiply_add(a: Residue, b: Residue, c: Residue) -> Residue {
+  claim result == (a * b + c) % prime
+
   reduce(product(a, b) + c)
 }
 
-pub inline fn multiply(a: Residue, b: Residue) -> Residue { reduce(product(a, b)) }
+pub inline fn multiply(a: Residue, b: Residue) -> Residue {
+  claim result == a * b % prime
+
+  reduce(product(a, b))
+}
 
 pub inline fn subtract(a: Residue, b: Residue) -> Residue {
+  claim (result + b) % prime == a
+
   if a >= b { a - b } else { a + prime - b }
 }

@@ -13,6 +13,22 @@ pub type Fingerprint {
 
 Fingerprint is Equal
 
+// The definition of a hash.
+pub spec fn polynomial(base: Residue, bytes: [u8]) -> Int {
+  claim result >= 0
+
+  last = bytes.last() else return 0
+  polynomial(base, bytes[..bytes.size - 1]) * base + last
+}
+
+// Whether this is the fingerprint that the definition gives for these bytes. It fixes every field
+// but the base.
+pub spec fn Fingerprint.stands_for(self, bytes: [u8]) -> Bool {
+  @size == bytes.size
+    and @hash == polynomial(@base, bytes) % prime
+    and @weight == Int(@base).power(bytes.size) % prime
+}
+
 // Returns the fingerprint of this one's bytes followed by the other's.
 pub fn Fingerprint.join(self, right: Fingerprint) -> Fingerprint {
   require @base == right.base
