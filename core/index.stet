@@ -65,6 +65,8 @@ pub fn Index.fingerprint(self, start: Int, end: Int) -> Fingerprint {
 pub fn Index.equal(self, first: Size, second: Size, size: Size) -> Bool {
   require first + size <= @bytes.size, second + size <= @bytes.size
 
+  claim if result { @bytes[first..first + size] == @bytes[second..second + size] }
+
   (size <= @short_size() or @likely_equal(first, second, size))
     and @bytes[first..first + size] == @bytes[second..second + size]
 }
@@ -81,6 +83,10 @@ pub fn Index.likely_equal(self, first: Size, second: Size, size: Size) -> Bool {
 // bytes means reading them, which finds where they end too, so this has no use for the hashes.
 pub fn Index.agreement(self, first: Size, second: Size) -> Size {
   require first <= @bytes.size, second <= @bytes.size
+
+  claim @bytes[first..first + result] == @bytes[second..second + result]
+  claim max(first, second) + result == @bytes.size
+    or @bytes[first + result] != @bytes[second + result]
 
   @bytes[first..].common_prefix(@bytes[second..]).size
 }

@@ -17,12 +17,23 @@ import ./window { Window, batch_size }
 // they do in a run of one byte.
 pub data Repeat { first: Size, second: Size, size: Size }
 
+// Whether the bytes have both copies, and they can't be made longer at the end.
+pub spec fn Repeat.is_real(self, bytes: [u8], min_size: Size) -> Bool {
+  @first < @second
+    and @size >= min_size
+    and @second + @size <= bytes.size
+    and bytes[@first..@first + @size] == bytes[@second..@second + @size]
+    and (@second + @size == bytes.size or bytes[@first + @size] != bytes[@second + @size])
+}
+
 // A pass looks for at most one window for this many bytes of the buffer, which bounds its memory.
 const bytes_per_window = 8
 
 // The package's function of this name says what it returns.
 pub fn find_repeats(hasher: Hasher, bytes: [u8], min_size: Size) -> List<Repeat> {
   require min_size >= 1
+
+  claim every repeat in result { repeat.is_real(bytes, min_size) }
 
   var finder = Finder.new(hasher, bytes, min_size)
   while not finder.doubts.is_empty() { finder.settle_some_doubts() }
@@ -43,12 +54,18 @@ pub fn find_repeats(hasher: Hasher, bytes: [u8], min_size: Size) -> List<Repeat>
 pub fn longest_repeat(hasher: Hasher, bytes: [u8], min_size: Size) -> Repeat? {
   require min_size >= 1
 
+  claim if result is some(repeat) { repeat.is_real(bytes, min_size) }
+
   // Only the sizes from low to high could still improve on the best.
   var best: Repeat? = none, low = min_size, high = bytes.size - 1
 
   // Long repeats are much cheaper to look for than short ones, so don't start with the shortest.
   var size = max(low, min(high, 64))
   while low <= high {
+    invariant min_size <= low and (low > high or low <= size <= high)
+    decreases high - low
+    invariant if best is some(repeat) { repeat.is_real(bytes, min_size) }
+
     was_lowest = size == low
     if some_repeat(hasher, bytes, size) is some(repeat) {
       best = repeat
@@ -70,6 +87,8 @@ pub fn longest_repeat(hasher: Hasher, bytes: [u8], min_size: Size) -> Repeat? {
 fn some_repeat(hasher: Hasher, bytes: [u8], min_size: Size) -> Repeat? {
   require min_size >= 1
 
+  claim if result is some(repeat) { repeat.is_real(bytes, min_size) }
+
   var finder = Finder.new(hasher, bytes, min_size)
   while finder.found.is_empty() and not finder.doubts.is_empty() { finder.settle_some_doubts() }
   finder.found.max_by(repeat => repeat.size)
@@ -87,10 +106,13 @@ type Finder {
   doubts: Deque<Span> = Deque(),  // The windows that may be repeats and aren't settled, in order
   settled: Size = 0,  // The second stage has dealt with the windows that start before this.
 }
+  claim every repeat in @found { repeat.is_real(@bytes, @min_size) }
 
 // Runs the first stage.
 fn Finder.new(hasher: Hasher, bytes: [u8], min_size: Size) -> Finder {
   require min_size >= 1
+
+  claim result.bytes == bytes and result.min_size == min_size
 
   var finder = Finder { hasher, bytes, min_size }
   if min_size >= bytes.size { return finder }
@@ -142,6 +164,8 @@ fn Finder.follow_blocks(edit self, block_size: Size) {
 // A more recent copy is taken instead if it goes on for longer. Otherwise a long run of zeros would
 // be reported in pieces, each the size of the buffer's first such run.
 fn Finder.record(edit self, repeat: Repeat) -> Size {
+  proved require repeat.is_real(@bytes, @min_size)
+
   var best = repeat
   edit latest = @latest.get_or_insert(repeat.first, repeat.second)
   if latest < repeat.second {
@@ -192,6 +216,8 @@ fn repeat_at(bytes: [u8], source: Size, start: Size, min_size: Size) -> Repeat? 
 // Reads the bytes at two positions, and returns all that they share, if that's enough.
 fn confirm(bytes: [u8], first: Size, second: Size, min_size: Size) -> Repeat? {
   require first < second <= bytes.size
+
+  claim if result is some(repeat) { repeat.is_real(bytes, min_size) }
 
   size = bytes[first..].common_prefix(bytes[second..]).size
   if size >= min_size { Repeat { first, second, size } } else { none }

@@ -23,7 +23,7 @@ EmptyPattern is Shown {
 // A searcher has its own copy of the patterns, and can search any number of texts.
 pub type Searcher {
   hasher: Hasher,
-  patterns: List<List<u8>>,
+  pub readonly patterns: List<List<u8>>,
   by_size: List<Lookup>,  // From a whole pattern's hash to its number, for each size, in order
   groups: List<Lookup>,   // From the hash of a pattern's beginning to its place in by_size
 }
@@ -48,6 +48,12 @@ fn Lookup.get(self, hash: Residue) -> [Size] {
 }
 
 pub fn Searcher.new(hasher: Hasher, patterns: [[u8]]) -> Searcher fails EmptyPattern {
+  claim fails == patterns.any(pattern => pattern.is_empty())
+  claim if succeeds {
+    result.patterns.size == patterns.size
+      and every i, pattern in patterns { result.patterns[i] == pattern }
+  }
+
   if patterns.find_where(pattern => pattern.is_empty()) is some(pattern) {
     fail EmptyPattern { pattern }
   }
@@ -83,10 +89,24 @@ fn shares_window(window_size: Size, pattern_size: Size) -> Bool {
   window_size >= 16 or pattern_size < 4 * window_size
 }
 
+// Whether the text has the match's pattern where the match says.
+pub spec fn Searcher.is_real(self, text: [u8], found: Match) -> Bool {
+  found.pattern < @patterns.size
+    and found.start <= found.end <= text.size
+    and text[found.start..found.end] == @patterns[found.pattern]
+}
+
 // Returns every occurrence of every pattern, ordered by start, then end, then pattern.
 pub fn Searcher.find_all(self, text: [u8]) -> List<Match> {
+  claim every found in result { @is_real(text, found) }
+
   var matches = List<Match>()
-  @each_match(text, found => matches.push(found))
+  @each_match(text, found => {
+    invariant every earlier in matches { @is_real(text, earlier) }
+
+    matches.push(found)
+  })
+
   matches
 }
 
