@@ -11,9 +11,15 @@ pub proof fn join_gives_the_whole(left: Fingerprint, right: Fingerprint, front: 
   claim left.join(right).stands_for(front + back)
 
   base = Int(left.base)
+
+  // Over the integers, the whole is the front shifted past the back, plus the back.
   polynomial_of_both(left.base, front, back)
   powers_add(left.base, front.size, back.size)
+
+  // Reducing the parts first changes neither the hash,
   reduce_first(polynomial(left.base, front), base.power(back.size), polynomial(left.base, back))
+
+  // nor the weight.
   reduce_first(base.power(front.size), base.power(back.size), 0)
 }
 

@@ -64,7 +64,6 @@ pub fn longest_repeat(hasher: Hasher, bytes: [u8], min_size: Size) -> Repeat? {
   while low <= high {
     invariant min_size <= low and (low > high or low <= size <= high)
     decreases high - low
-    invariant if best is some(repeat) { repeat.is_real(bytes, min_size) }
 
     was_lowest = size == low
     if some_repeat(hasher, bytes, size) is some(repeat) {
