@@ -18,4 +18,8 @@
 6. Equal ranges are never called different, and an agreement is never measured too short.
 
 ## Other rules
-- Sizes and positions count bytes, and text is not treated specially.
+- A pattern that's listed twice is reported once under each of its numbers.
+- The patterns of a searcher may be none at all, or longer than the text. Neither is an error.
+- No repeat's later copy lies inside another's, though they may overlap in part.
+- If a passage has several earlier copies, a repeat may name any of them, and not always the one that
+  agrees for longest. If several repeats tie for longest, any of them may be returned.
