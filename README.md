@@ -47,7 +47,7 @@ join of fingerprints from different bases is the caller's bug, and panics.
 | `searcher.each_match(text, visit)` | Visits the same matches without storing them, and stops if `visit` fails. |
 
 **Collisions.** Under a random seed, two different runs of n bytes have the same fingerprint with a
-chance of less than n in 2^60. Only `==` on fingerprints and the `likely_` calls can then be wrong.
+chance of about n in 2^60 at most. Only `==` on fingerprints and the `likely_` calls can then be wrong.
 The rest just take longer. This isn't a cryptographic hash: anyone who knows the seed, or sees a
 fingerprint of bytes that they know, can make collisions.
 
@@ -72,8 +72,9 @@ These are for a 100 MB buffer, on one core of a 2.1 GHz Xeon. To measure your ow
 | Finding the longest repeat in random bytes, where it's only a few bytes long | 410 ns |
 
 Confirming a match or a repeat reads all of its bytes, so a long pattern that matches everywhere is
-slow. Repeat finding needs no index. Beside its results, it takes about half the buffer's size in
-memory for long repeats, and up to about ten times its size for short or very many near ones.
+slow. Repeat finding needs no index. Beside its results, it usually takes less than half the
+buffer's size in memory if `min_size` is 256 or more. That can reach about ten times its size if
+`min_size` is small, or the buffer is full of passages that almost repeat.
 
 ## What's proved, and what's tested
 These are proved for every input and every base, for calls that return:
