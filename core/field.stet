@@ -15,8 +15,11 @@ pub fn fold(n: u64) -> Loose {
   (n & prime) + (n >> 61)
 }
 
-pub inline fn tighten(n: Loose) -> Residue {
-  if n >= prime { n - prime } else { n }
+pub inline fn tighten(n: u64) -> Residue {
+  proved require n < 2 * prime
+
+  // The subtraction wraps unless it's wanted. An `if` here would be a branch that goes both ways.
+  min(n, n -% prime)
 }
 
 pub inline fn reduce(n: u64) -> Residue {
@@ -29,6 +32,7 @@ pub inline fn reduce(n: u64) -> Residue {
 pub inline fn product(a: Loose, b: Residue) -> u64 {
   claim result % prime == a * b % prime
   claim result < (1 << 62) + 8
+  claim if a < prime { result < 2 * prime }
 
   // With b scaled by 8, the two halves of the 128-bit product meet at bit 61 of a * b.
   scaled = b * 8
@@ -45,7 +49,25 @@ pub inline fn multiply_add(a: Residue, b: Residue, c: Residue) -> Residue {
 pub inline fn multiply(a: Residue, b: Residue) -> Residue {
   claim result == a * b % prime
 
-  reduce(product(a, b))
+  tighten(product(a, b))
+}
+
+// Returns c - a * b.
+pub inline fn subtract_product(c: Loose, a: Loose, b: Residue) -> Residue {
+  claim (result + a * b) % prime == c % prime
+
+  reduce(c + 3 * prime - product(a, b))
+}
+
+// Returns the number whose product with a is 1, by Fermat's little theorem. It returns 0 for 0.
+pub fn inverse(a: Residue) -> Residue {
+  var power: Residue = 1
+  for bit in reverse 0..61 {
+    power = multiply(power, power)
+    if (((prime - 2) >> bit) & 1) == 1 { power = multiply(power, a) }
+  }
+
+  power
 }
 
 pub inline fn subtract(a: Residue, b: Residue) -> Residue {

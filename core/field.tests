@@ -8,6 +8,8 @@ fn agrees_with_division(a: Residue, b: Residue, c: Residue) -> Bool {
   multiply(a, b) == exact(i128(a) * b)
     and multiply_add(a, b, c) == exact(i128(a) * b + c)
     and subtract(a, b) == exact(i128(a) - b)
+    and subtract_product(c, a, b) == exact(c - i128(a) * b)
+    and multiply(a, inverse(a)) == min(a, 1)
 }
 
 test "the arithmetic agrees with division" (a: Residue, b: Residue, c: Residue) {

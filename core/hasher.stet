@@ -1,7 +1,9 @@
 // The hash of some bytes is the polynomial that has them as its coefficients, highest first,
 // evaluated at a base, modulo the prime.
 
+import hint
 import ./field { Loose, Residue, prime }
+import ./strides { Strides }
 
 // Stands for a run of bytes. Equal runs have equal fingerprints, if they come from equal bases.
 pub type Fingerprint {
@@ -41,21 +43,22 @@ pub fn Fingerprint.join(self, right: Fingerprint) -> Fingerprint {
   }
 }
 
-// A base and about 32 KB of tables, which its copies share.
+// A base and about 100 KB of tables, which its copies share.
 pub type Hasher { pub readonly base: Residue, tables: Frozen<Tables> }
 
 const word_size = 8
 
-// The largest power of two for which a block's sum of bytes times limbs fits in an i32.
-const block_size = 256
+// With two digits in this radix, the weight of any range under 16 MB takes one multiplication.
+const radix = 4096
 
 type Tables {
-  // powers[place][digit] is base^(digit * 256^place).
-  powers: [[Residue; 256]; 8],
+  // powers[place][digit] is base^(digit * radix^place).
+  powers: [[Residue; radix]; 2],
+  // large_powers[place][digit] is base^(digit * 256^place * radix^2).
+  large_powers: [[Residue; 256]; 5],
   // terms[k][byte] is what that byte adds to the hash of a word, if it's at offset k.
   terms: [[Residue; 256]; word_size],
-  // The weight of offset k in a block is the sum of limbs[l][k] * 2^(16 * l).
-  limbs: [[i16; block_size]; 4],
+  strides: Strides,
 }
 
 // Makes a hasher whose base is derived from a seed. If the bytes may come from an adversary, use a
@@ -72,30 +75,37 @@ pub fn Hasher.new(seed: u64) -> Hasher {
 // often, which makes searches slow but never wrong.
 pub fn Hasher.with_base(base: Residue) -> Hasher {
   var tables = Tables {
-    powers: [[1; 256]; 8],
+    powers: [[1; radix]; 2],
+    large_powers: [[1; 256]; 5],
     terms: [[0; 256]; word_size],
-    limbs: [[0; block_size]; 4],
+    strides: Strides.new(base),
   }
 
   var step = base
-  for edit row in tables.powers {
-    for digit in 1..256 { row[digit] = field.multiply(row[digit - 1], step) }
-    step = field.multiply(row[255], step)
-  }
+  for edit row in tables.powers { step = fill_with_powers(edit row, step) }
+  for edit row in tables.large_powers { step = fill_with_powers(edit row, step) }
 
   for k in 0..word_size {
     tables.terms[k] = multiples_of(tables.powers[0][word_size - 1 - k])
   }
 
-  for k in 0..block_size {
-    var rest = Int(tables.powers[0][block_size - 1 - k])
-    for edit row in tables.limbs {
-      row[k] = i16.wrap(rest)
-      rest = (rest - row[k]) >> 16
-    }
+  Hasher { base, tables: Frozen.of(tables) }
+}
+
+// Sets each row[k] to factor^k, and returns the next power. Doubling the part that's filled keeps
+// the multiplications from waiting for each other.
+fn fill_with_powers(edit row: [Residue], factor: Residue) -> Residue {
+  require row.size.is_power_of_two()
+
+  row[0] = 1
+  var filled: Size = 1, next = factor
+  while filled < row.size {
+    for k in 0..filled { row[filled + k] = field.multiply(row[k], next) }
+    next = field.multiply(next, next)
+    filled *= 2
   }
 
-  Hasher { base, tables: Frozen.of(tables) }
+  next
 }
 
 // Returns the factor's product with each value of a byte.
@@ -109,44 +119,46 @@ pub fn Hasher.fingerprint(self, bytes: [u8]) -> Fingerprint {
   Fingerprint { hash: @hash(bytes), size: bytes.size, base: @base, weight: @power(bytes.size) }
 }
 
-// Returns the fingerprint of the bytes that take one prefix's hash to a longer one's.
-internal inline fn Hasher.between(
+// Returns the fingerprint of some bytes, given a function that finds their hash from their weight.
+internal inline fn Hasher.fingerprint_by(
   self,
-  before: Residue,
-  after: Residue,
   size: Size,
+  hash_from: fn(Residue) -> Residue,
 ) -> Fingerprint {
   weight = @power(size)
-  Fingerprint {
-    hash: field.subtract(after, field.multiply(before, weight)),
-    size,
-    base: @base,
-    weight,
-  }
+  Fingerprint { hash: hash_from(weight), size, base: @base, weight }
 }
 
-// Returns base^exponent, with one multiplication for each byte of the exponent after its first.
+// Returns base^exponent.
 internal inline fn Hasher.power(self, exponent: Size) -> Residue {
-  var power = @tables.powers[0][exponent % 256], rest = exponent / 256
-  for place in 1..8 {
+  if exponent < radix { return @tables.powers[0][exponent] }
+  if exponent >= radix * radix { return @large_power(exponent) }
+  field.multiply(@tables.powers[0][exponent % radix], @tables.powers[1][exponent / radix])
+}
+
+fn Hasher.large_power(self, exponent: Size) -> Residue {
+  hint.no_inline()
+  var power =
+    field.multiply(@tables.powers[0][exponent % radix], @tables.powers[1][exponent / radix % radix])
+
+  var rest = exponent / (radix * radix)
+  for row in @tables.large_powers {
     if rest == 0 { break }
-    power = field.multiply(power, @tables.powers[place][rest % 256])
+    power = field.multiply(power, row[rest % 256])
     rest /= 256
   }
 
   power
 }
 
+internal inline fn Hasher.strides(self) -> read Strides { @tables.strides }
+
 internal fn Hasher.hash(self, bytes: [u8]) -> Residue { @extend(0, bytes) }
 
 // Given the hash of some bytes, returns the hash of those bytes followed by these.
 internal inline fn Hasher.extend(self, start: Residue, bytes: [u8]) -> Residue {
+  if bytes.size >= strides.piece_size { return @tables.strides.extend(start, bytes) }
   var hash: Loose = start, rest = bytes
-  if rest.size >= block_size {
-    hash = @add_blocks(hash, rest)
-    rest = rest[rest.size - rest.size % block_size..]
-  }
-
   while rest.size >= word_size {
     hash = @add_word(hash, rest[..word_size])
     rest = rest[word_size..]
@@ -162,33 +174,4 @@ inline fn Hasher.add_word(self, hash: Loose, word: [u8]) -> Loose {
   var sum: u64 = 0  // Eight residues just fit.
   for k, byte in word { sum += @tables.terms[word_size - word.size + k][byte] }
   field.fold(field.product(hash, @tables.powers[0][word.size]) + field.fold(sum))
-}
-
-// Adds all the whole blocks in the bytes. A block's hash is a dot product of its bytes with their
-// weights, and in 16-bit limbs that's what vector units do best.
-simd fn Hasher.add_blocks(self, start: Loose, bytes: [u8]) -> Loose {
-  limbs = @tables.limbs
-  block_weight = @tables.powers[1][1]
-  var hash = start
-  for number in 0..bytes.size / block_size {
-    block = bytes[number * block_size..][..block_size]
-
-    // These can't overflow, as 256 * 255 * 2^15 < 2^31, but a guard would stop the vectorizer.
-    var sum0: i32 = 0, sum1: i32 = 0, sum2: i32 = 0, sum3: i32 = 0
-    for k in 0..block_size {
-      byte = i32(block[k])
-      sum0 = sum0 +% byte * i32(limbs[0][k])
-      sum1 = sum1 +% byte * i32(limbs[1][k])
-      sum2 = sum2 +% byte * i32(limbs[2][k])
-      sum3 = sum3 +% byte * i32(limbs[3][k])
-    }
-
-    // A limb may be negative, and adding the prime makes up for that.
-    low = u64(Int(sum0) + Int(sum1) * 65536 + Int(prime))
-    high = field.fold(u64(Int(sum2) + Int(sum3) * 65536 + Int(prime)))
-    block_hash = field.fold(field.product(high, 1 << 32) + low)
-    hash = field.fold(field.product(hash, block_weight) + block_hash)
-  }
-
-  hash
 }

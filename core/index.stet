@@ -1,37 +1,47 @@
 // Prefix hashes of a buffer. A range's hash is the hash of the prefix that ends with it, less the
 // hash of the prefix before it, shifted by the range's size.
 
-import ./field { Residue }
+import hint
+import ./field { Loose, Residue }
 import ./hasher { Fingerprint, Hasher }
+import ./strides
 
 // The number of bytes from one checkpoint to the next.
 pub type Spacing = Size where it >= 1
 
-// An index borrows its buffer, and owns 8 bytes for each checkpoint.
+// Up to this spacing, every position is within a word of a checkpoint. Closer ones would be no
+// faster, so an index that can't keep them all keeps them this far apart.
+const word_spacing = 2 * strides.word_reach
+
+// An index borrows its buffer, and owns at most 8 bytes for every `spacing` of its bytes.
 pub type Index {
   pub readonly bytes: [u8],
   pub readonly spacing: Spacing,
   hasher: Hasher,
-  checkpoints: List<Residue>,  // Item k is the hash of the first k * spacing bytes.
-} where checkpoints.size == bytes.size / spacing + 1
+  step: Spacing,
+  checkpoints: List<Residue>,  // Item k is the hash of the first k * step bytes.
+  reciprocal: u64,             // 2^64 / step, rounded up, for dividing by it
+} where checkpoints.size == bytes.size / step + 1
 
 // Reads the bytes once. A wider spacing takes less memory, and changes no fingerprint, but each end
 // of a range then costs up to that many bytes of hashing.
 pub fn Index.new(hasher: Hasher, bytes: [u8], spacing: Spacing = 1) -> Index {
   from bytes
 
-  var checkpoints = List<Residue>.filled(bytes.size / spacing + 1, 0)
+  step = if spacing == 1 { 1 } else { max(spacing, word_spacing) }
+  var checkpoints = List<Residue>.filled(bytes.size / step + 1, 0)
   if spacing == 1 {
     hash_every_prefix(hasher, bytes, edit checkpoints)
   } else {
     var hash: Residue = 0
     for k in 1..checkpoints.size {
-      hash = hasher.extend(hash, bytes[(k - 1) * spacing..][..spacing])
+      hash = hasher.extend(hash, bytes[(k - 1) * step..][..step])
       checkpoints[k] = hash
     }
   }
 
-  Index { bytes, spacing, hasher, checkpoints }
+  reciprocal = u64.max_value() / u64(max(step, 2)) + 1
+  Index { bytes, spacing, hasher, step, checkpoints, reciprocal }
 }
 
 fn hash_every_prefix(hasher: Hasher, bytes: [u8], edit hashes: [Residue]) {
@@ -53,11 +63,97 @@ fn hash_every_prefix(hasher: Hasher, bytes: [u8], edit hashes: [Residue]) {
 
 // Returns what the hasher would give for bytes[start..end], in a time that depends on the spacing
 // and not on the range's size.
-pub fn Index.fingerprint(self, start: Int, end: Int) -> Fingerprint {
+pub inline fn Index.fingerprint(self, start: Int, end: Int) -> Fingerprint {
   require 0 <= start <= end <= @bytes.size
 
-  if end - start < @spacing { return @hasher.fingerprint(@bytes[start..end]) }
-  @hasher.between(@prefix_hash(start), @prefix_hash(end), end - start)
+  size = end - start
+  if @step == 1 {
+    return @hasher.fingerprint_by(size, weight => {
+      field.subtract_product(@checkpoints[end], @checkpoints[start], weight)
+    })
+  }
+
+  @bytes.prefetch(start)
+  @bytes.prefetch(end)
+  @hasher.fingerprint_by(size, weight => {
+    if size <= strides.block_size {
+      @hash_directly(start, end)
+    } else if @step == word_spacing {
+      @hash_by_words(start, end, weight)
+    } else {
+      @hash_by_pieces(start, end, weight)
+    }
+  })
+}
+
+// The next three read whole vectors, so they leave the buffer's edges to `hash_plainly`. It also
+// takes a base of 0, under which a hash can't be moved back from the checkpoint after it.
+simd fn Index.hash_directly(self, start: Size, end: Size) -> Residue {
+  require start <= end <= start + strides.block_size, end <= @bytes.size
+
+  if end + strides.piece_size > @bytes.size { return @hash_plainly(start, end) }
+  @hasher.strides().hash(@bytes[start..], end - start)
+}
+
+simd fn Index.hash_by_words(self, start: Size, end: Size, weight: Residue) -> Residue {
+  require @step == word_spacing, start <= end <= @bytes.size
+
+  if end + strides.word_reach > @bytes.size or @hasher.base == 0 {
+    return @hash_plainly(start, end)
+  }
+
+  field.subtract_product(@prefix_by_word(end), @prefix_by_word(start), weight)
+}
+
+inline fn Index.prefix_by_word(self, end: Size) -> Loose {
+  require @step == word_spacing, end + strides.word_reach <= @bytes.size
+
+  ahead = end + strides.word_reach
+  word_start = end - end % strides.word_reach
+  @hasher.strides().move_by_word(
+    @checkpoints[ahead / word_spacing],
+    ahead % word_spacing - strides.word_reach,
+    @bytes[word_start..word_start + strides.word_reach],
+  )
+}
+
+simd fn Index.hash_by_pieces(self, start: Size, end: Size, weight: Residue) -> Residue {
+  require start <= end <= @bytes.size
+
+  is_inside = strides.margin <= start and end + strides.margin <= @bytes.size
+  if not is_inside or @step > 2 * strides.reach or @hasher.base == 0 {
+    return @hash_plainly(start, end)
+  }
+
+  // The second end's loads would come too late to overlap with the first's.
+  last = @nearest(end)
+  @checkpoints.prefetch(last)
+  d = end - last * @step
+  @bytes.prefetch(end - (d >> 1))
+  first = @nearest(start)
+  before = @hasher.strides().move(@checkpoints[first], start - first * @step, @around(start))
+  field.subtract_product(
+    @hasher.strides().move(@checkpoints[last], d, @around(end)),
+    before,
+    weight,
+  )
+}
+
+inline fn Index.around(self, at: Size) -> [u8] {
+  require strides.margin <= at <= @bytes.size - strides.margin
+
+  @bytes[at - strides.margin..at + strides.margin]
+}
+
+// Returns the number of the nearest checkpoint. The division is exact for steps of up to 256.
+inline fn Index.nearest(self, at: Size) -> Size { Int(u64(at + @step / 2).mul_high(@reciprocal)) }
+
+fn Index.hash_plainly(self, start: Size, end: Size) -> Residue {
+  require start <= end <= @bytes.size
+
+  hint.no_inline()
+  if end - start < @step { return @hasher.hash(@bytes[start..end]) }
+  field.subtract_product(@prefix_hash(end), @prefix_hash(start), @hasher.power(end - start))
 }
 
 // Says whether the `size` bytes at two positions are the same. Long ranges that differ are told
@@ -124,6 +220,5 @@ fn Index.short_size(self) -> Int { 256 + 4 * @spacing }
 inline fn Index.prefix_hash(self, end: Size) -> Residue {
   require end <= @bytes.size
 
-  if @spacing == 1 { return @checkpoints[end] }
-  @hasher.extend(@checkpoints[end / @spacing], @bytes[end - end % @spacing..end])
+  @hasher.extend(@checkpoints[end / @step], @bytes[end - end % @step..end])
 }

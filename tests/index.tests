@@ -17,6 +17,20 @@ test "every range of a small buffer has its bytes' fingerprint, at any spacing" 
   }
 }
 
+// The ends take every place between two checkpoints, and near the buffer's ends. Bytes of 255 give
+// the largest sums.
+test "ranges that end anywhere agree with the plain version" {
+  hasher = each_hasher()
+  bytes = if each(true, false) { noise(1, 1100) } else { List.filled(1100, u8(255)) }
+  indexes = [1, 3, 16, 17, 100, 255, 256, 257].map(spacing => Index.new(hasher, bytes, spacing))
+  for at in 0..=bytes.size {
+    for (start, end) in [(at, min(at + 301, bytes.size)), (at - at % 270, at)] {
+      expected = plain.hash(hasher.base, bytes[start..end])
+      expect indexes.all(index => index.fingerprint(start, end).hash == expected)
+    }
+  }
+}
+
 test "adjacent ranges join to the whole" (base: Residue, seed: u64, cuts: [u16; 3]) {
   bytes = noise(seed, 3000)
   [start, middle, end] = cuts.map(cut => Int(cut) % 3001).sorted() else panic("there are three")
