@@ -158,21 +158,57 @@ fn Index.hash_plainly(self, start: Size, end: Size) -> Residue {
 
 // Says whether the `size` bytes at two positions are the same. Long ranges that differ are told
 // apart by their fingerprints, and a yes is confirmed by reading the bytes.
-pub fn Index.equal(self, first: Size, second: Size, size: Size) -> Bool {
+pub inline fn Index.equal(self, first: Size, second: Size, size: Size) -> Bool {
   require first + size <= @bytes.size, second + size <= @bytes.size
 
   claim if result { @bytes[first..first + size] == @bytes[second..second + size] }
 
-  (size <= @short_size() or @likely_equal(first, second, size))
-    and @bytes[first..first + size] == @bytes[second..second + size]
+  not @differ_at_once(first, second, size) and @confirm(first, second, size)
 }
 
 // Like `equal`, but trusts the fingerprints, so its time doesn't depend on the size. A no is
 // certain, and a yes is wrong if the hashes collide.
-pub fn Index.likely_equal(self, first: Size, second: Size, size: Size) -> Bool {
+pub inline fn Index.likely_equal(self, first: Size, second: Size, size: Size) -> Bool {
   require first + size <= @bytes.size, second + size <= @bytes.size
 
-  @fingerprint(first, first + size) == @fingerprint(second, second + size)
+  not @differ_at_once(first, second, size) and @seem_equal(first, second, size)
+}
+
+// Most ranges that differ do so in their first word. Only this test is inlined, so that a caller's
+// loop is short, and many of its queries can wait for memory together.
+inline fn Index.differ_at_once(self, first: Size, second: Size, size: Size) -> Bool {
+  require first + size <= @bytes.size, second + size <= @bytes.size
+
+  size >= 8 and @bytes.load_le64(first) != @bytes.load_le64(second)
+}
+
+fn Index.confirm(self, first: Size, second: Size, size: Size) -> Bool {
+  require first + size <= @bytes.size, second + size <= @bytes.size
+
+  claim if result { @bytes[first..first + size] == @bytes[second..second + size] }
+
+  hint.no_inline()
+  if size > @short_size() + confirming_size and not @seem_equal(first, second, size) {
+    return false
+  }
+
+  first == second or @bytes[first..first + size] == @bytes[second..second + size]
+}
+
+fn Index.seem_equal(self, first: Size, second: Size, size: Size) -> Bool {
+  require first + size <= @bytes.size, second + size <= @bytes.size
+
+  hint.no_inline()
+  head = if size <= @short_size() { size } else { head_size }
+  @bytes[first..first + head] == @bytes[second..second + head]
+    and (head == size or @same_hashes(first, second, size))
+}
+
+fn Index.same_hashes(self, first: Size, second: Size, size: Size) -> Bool {
+  require first + size <= @bytes.size, second + size <= @bytes.size
+
+  hint.no_inline()
+  @fingerprint(first, first + size).hash == @fingerprint(second, second + size).hash
 }
 
 // Returns exactly how many bytes are the same, going forward from two positions. Confirming those
@@ -184,6 +220,7 @@ pub fn Index.agreement(self, first: Size, second: Size) -> Size {
   claim max(first, second) + result == @bytes.size
     or @bytes[first + result] != @bytes[second + result]
 
+  if first == second { return @bytes.size - first }
   @bytes[first..].common_prefix(@bytes[second..]).size
 }
 
@@ -197,10 +234,17 @@ pub fn Index.likely_agreement(self, first: Size, second: Size) -> Size {
   var low = @agreement_within(first, second, 0, short)
   if low < short { return low }
 
-  // The answer is from low to high. Double low until that overshoots, and then bisect.
-  while high - low > short {
-    size = min(2 * low, (low + high + 1) / 2)
-    if @likely_equal(first, second, size) { low = size } else { high = size - 1 }
+  // The answer is from low to high. Multiply low until that overshoots, and then bisect.
+  while high - low > short + confirming_size {
+    size = min(4 * low, (low + high + 1) / 2)
+
+    // Whichever way this goes, the next try's memory is on its way.
+    for next in [(low + size) / 2, min(4 * size, (size + high + 1) / 2)] {
+      @prefetch(first + next)
+      @prefetch(second + next)
+    }
+
+    if @same_hashes(first, second, size) { low = size } else { high = size - 1 }
   }
 
   @agreement_within(first, second, low, high)
@@ -214,7 +258,22 @@ fn Index.agreement_within(self, first: Size, second: Size, low: Size, high: Size
 }
 
 // Up to this size, comparing two ranges' bytes is about as quick as fingerprinting them.
-fn Index.short_size(self) -> Int { 256 + 4 * @spacing }
+fn Index.short_size(self) -> Int { head_size + 4 * @spacing }
+
+const head_size = 256
+
+// Once two ranges are being read, this many more bytes take about as long as one more cache miss.
+const confirming_size = 1024
+
+// Starts to load what a range that ends here will need.
+inline fn Index.prefetch(self, at: Size) {
+  if @step == 1 {
+    @checkpoints.prefetch(at)
+  } else {
+    @checkpoints.prefetch(@nearest(at))
+    @bytes.prefetch(at)
+  }
+}
 
 // Returns the hash of bytes[..end].
 inline fn Index.prefix_hash(self, end: Size) -> Residue {

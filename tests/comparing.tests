@@ -30,6 +30,20 @@ test "a long agreement is measured to the byte, wherever it ends" {
   }
 }
 
+test "a difference is found at any depth in long ranges" (seed: u64, changed: u16) {
+  half = noise(seed, 20_000)
+  var bytes = half + half
+  at = Int(changed) % half.size
+  bytes[at] ^= 1
+  index = Index.new(Hasher.new(seed), bytes, each(1, 16, 256, 1000))
+  expect index.likely_agreement(0, half.size) == at and index.agreement(half.size, 0) == at
+  for size in [at, at + 1, half.size] {
+    expect index.equal(0, half.size, size) == (size == at)
+    expect index.likely_equal(0, half.size, size) == (size == at)
+    expect index.equal(5, 5, size) and index.likely_equal(5, 5, size)
+  }
+}
+
 test "an agreement stops at the end of the buffer" {
   bytes = List.filled(5000, u8(0))
   index = Index.new(each_hasher(), bytes, each(1, 100))
