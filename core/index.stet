@@ -4,6 +4,7 @@
 import hint
 import ./field { Loose, Residue }
 import ./hasher { Fingerprint, Hasher }
+import ./prefixes
 import ./strides
 
 // The number of bytes from one checkpoint to the next.
@@ -23,42 +24,15 @@ pub type Index {
   reciprocal: u64,             // 2^64 / step, rounded up, for dividing by it
 } where checkpoints.size == bytes.size / step + 1
 
-// Reads the bytes once. A wider spacing takes less memory, and changes no fingerprint, but each end
-// of a range then costs up to that many bytes of hashing.
+// Hashes the bytes, on all cores if there are many. A wider spacing takes less memory, and changes
+// no fingerprint, but each end of a range then costs up to that many bytes of hashing.
 pub fn Index.new(hasher: Hasher, bytes: [u8], spacing: Spacing = 1) -> Index {
   from bytes
 
   step = if spacing == 1 { 1 } else { max(spacing, word_spacing) }
-  var checkpoints = List<Residue>.filled(bytes.size / step + 1, 0)
-  if spacing == 1 {
-    hash_every_prefix(hasher, bytes, edit checkpoints)
-  } else {
-    var hash: Residue = 0
-    for k in 1..checkpoints.size {
-      hash = hasher.extend(hash, bytes[(k - 1) * step..][..step])
-      checkpoints[k] = hash
-    }
-  }
-
+  checkpoints = prefixes.hashes(hasher, bytes, step)
   reciprocal = u64.max_value() / u64(max(step, 2)) + 1
   Index { bytes, spacing, hasher, step, checkpoints, reciprocal }
-}
-
-fn hash_every_prefix(hasher: Hasher, bytes: [u8], edit hashes: [Residue]) {
-  require hashes.size == bytes.size + 1
-
-  // Four hashes come from the same earlier one, so they don't have to wait for each other.
-  var hash: Residue = 0, at: Size = 0
-  while at + 4 <= bytes.size {
-    hashes[at + 1] = hasher.extend(hash, bytes[at..at + 1])
-    hashes[at + 2] = hasher.extend(hash, bytes[at..at + 2])
-    hashes[at + 3] = hasher.extend(hash, bytes[at..at + 3])
-    hash = hasher.extend(hash, bytes[at..at + 4])
-    hashes[at + 4] = hash
-    at += 4
-  }
-
-  for end in at + 1..=bytes.size { hashes[end] = hasher.extend(hash, bytes[at..end]) }
 }
 
 // Returns what the hasher would give for bytes[start..end], in a time that depends on the spacing
