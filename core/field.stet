@@ -75,3 +75,7 @@ pub inline fn subtract(a: Residue, b: Residue) -> Residue {
 
   if a >= b { a - b } else { a + prime - b }
 }
+
+// Windows that differ only in their last byte have nearly the same hash. This spreads such
+// differences to the high bits, which choose a place in a table.
+pub inline fn scramble(hash: Residue) -> u64 { hash *% 0x9e37_79b9_7f4a_7c15 }

@@ -1,0 +1,22 @@
+test "each hash is linked to its first occurrence" (numbers: List<u8>) {
+  region_size = 7
+  hashes = numbers.map(number => field.reduce(u64(number % 32)))
+  layout = Layout.new(each(hashes.size, 1 << 33, 1 << 56), region_size, each(0, 3 * shard_size))
+  regions = hashes.chunks(region_size).list()
+  sources = layout.find_sources(regions.map(region => {
+    some(layout.deal(region, List.filled_by(region.size, offset => u32(offset))))
+  }))
+
+  for number, region in regions {
+    links = sources.links(number, region_size)
+    var count = 0
+    for offset, hash in region {
+      source = hashes.find(hash) else panic("it's one of them")
+      if source == number * region_size + offset { continue }
+      expect links.get(count) == Link { offset, source }
+      count += 1
+    }
+
+    expect links.get(count) is none
+  }
+}
