@@ -1,17 +1,24 @@
 // Finds passages that occur more than once in a buffer.
 //
-// A repeat of at least min_size bytes begins with a window of that size which occurred earlier. A
-// table of every window would be dozens of times the buffer's size, so this works in two stages.
+// A repeat of at least min_size bytes begins with a window of that size which occurred earlier. At
+// first every window is in doubt, and each round settles some.
 //
-// 1. The buffer is cut into blocks of at most half that size, so that each window holds a whole
-//    one, and a pass finds where each block first occurs. A window that holds a new block is new.
-//    For the others, the bytes around a block's first occurrence usually show the whole repeat.
-// 2. The windows that are still in doubt are looked for themselves, a limited number in each pass.
+// A round picks anchors, so that each window has one among its first `gap` positions, and equal
+// windows have theirs in the same places. It hashes as many bytes from each anchor as those windows
+// all hold, and finds where each hash first occurred. A window that holds a new anchor is new. For
+// the others, the bytes around an anchor's first occurrence usually show the whole repeat.
+//
+// The next round has a smaller gap, and only looks at the windows that are still in doubt. That's
+// enough, since if one of them is a repeat, its first occurrence is still in doubt too. (Had that
+// been settled as new, it would have been the place that the repeat was compared with.) With a gap
+// of 1, each window is its own anchor, and only a collision can leave it in doubt. Even then the
+// first of those that collide is settled, so the rounds end.
 
-import ./field { Residue }
+import parallel
+import ./anchors
 import ./hasher { Hasher }
-import ./table { Table }
-import ./window { Window, batch_size }
+import ./region { Region }
+import ./shards { Groups, Layout }
 
 // The `size` bytes at `second` are a copy of the earlier ones at `first`. The two may overlap, as
 // they do in a run of one byte.
@@ -26,228 +33,151 @@ pub spec fn Repeat.is_real(self, bytes: [u8], min_size: Size) -> Bool {
     and (@second + @size == bytes.size or bytes[@first + @size] != bytes[@second + @size])
 }
 
-// A pass looks for at most one window for this many bytes of the buffer, which bounds its memory.
-const bytes_per_window = 8
+// Regions are about this large, so that a core's work on one fits in its cache.
+const usual_region_size = 1 << 18
+
+// A larger buffer gets larger regions, as each has a group in each shard.
+const most_regions = 512
 
 // The package's function of this name says what it returns.
 pub fn find_repeats(hasher: Hasher, bytes: [u8], min_size: Size) -> List<Repeat> {
   require min_size >= 1
 
-  claim every repeat in result { repeat.is_real(bytes, min_size) }
+  tested claim every repeat in result { repeat.is_real(bytes, min_size) }
 
-  var finder = Finder.new(hasher, bytes, min_size)
-  while not finder.doubts.is_empty() { finder.settle_some_doubts() }
+  find_in_regions(hasher, bytes, min_size, region_size_for(bytes.size, min_size))
+}
 
-  var repeats = take finder.found, reached = 0
-  repeats.sort_by_int(repeat => repeat.second)
-  repeats.retain(repeat => {
-    end = repeat.second + repeat.size
-    reaches_further = end > reached
-    reached = max(reached, end)
-    reaches_further
+fn region_size_for(buffer_size: Size, min_size: Size) -> Size {
+  wanted = max(max(usual_region_size, buffer_size / most_regions), min_size)
+  min(wanted, shards.largest_region(buffer_size))
+}
+
+fn find_in_regions(hasher: Hasher, bytes: [u8], min_size: Size, region_size: Size) -> List<Repeat> {
+  require min_size >= 1, region_size >= 1
+
+  if min_size >= bytes.size { return [] }
+  window_count = bytes.size - min_size + 1
+  var regions = List.filled_by(window_count.ceil_div(region_size), number => {
+    start = number * region_size
+    Region.new(bytes, min_size, start, min(region_size, window_count - start))
+  })
+
+  var gap = min(first_gap(min_size), region_size), doubt_count = window_count
+  while doubt_count > 0 {
+    layout = Layout.new(bytes.size, region_size, 2 * doubt_count / (gap + 1))
+    doubt_count = run_round(hasher, edit regions, gap, layout)
+    gap = if gap >= 64 { gap / 8 } else { 1 }
+  }
+
+  regions.parallel_each((_, edit region) => region.tidy())
+  gather(bytes, regions)
+}
+
+// A wider gap has fewer anchors, but hashes fewer of a window's bytes at each, which leaves more
+// windows in doubt.
+fn first_gap(min_size: Size) -> Size {
+  // With under 16 bytes in each, most anchors would recur by chance in a large buffer of DNA.
+  var gap = min(max(min_size - 15, narrowest_gap), min(max(min_size / 4, 32), 1024))
+  while gap >= narrowest_gap and gap - 1 + anchors.bytes_needed(gap) > min_size { gap -= 1 }
+  if gap >= narrowest_gap { gap } else { 1 }
+}
+
+// With less, half of the positions would be anchors.
+const narrowest_gap = 4
+
+// Returns how many windows are still in doubt.
+fn run_round(hasher: Hasher, edit regions: [Region], gap: Size, layout: Layout) -> Size {
+  var dealt = List<Groups?>.filled_by(regions.size, _ => none)
+  parallel.each_index(regions.size, k => { dealt[k] = regions[k].ask(hasher, gap, layout) })
+  sources = layout.find_sources(dealt)
+
+  var left = List<Size>.filled(regions.size, 0)
+  parallel.each_index(regions.size, k => { left[k] = regions[k].settle(sources, k, gap) })
+  left.sum()
+}
+
+// Joins the regions' repeats. One that was cut short at its region's end is followed to its own
+// end, and replaces the later ones that lie inside it.
+fn gather(bytes: [u8], regions: [Region]) -> List<Repeat> {
+  var bounds = [0].list(), lasts = List<Repeat?>(), reached = 0
+  for region in regions {
+    count = region.count_past(reached)
+    bounds.push(bounds[lasts.size] + count)
+    last = if count > 0 { lengthen(bytes, region.repeat(region.repeat_count() - 1)) } else { none }
+    if last is some(repeat) { reached = repeat.second + repeat.size }
+    lasts.push(last)
+  }
+
+  var repeats = List.filled(bounds[regions.size], Repeat { first: 0, second: 0, size: 0 })
+  parallel.parts(edit repeats, bounds, (k, edit part) => {
+    skipped = regions[k].repeat_count() - part.size
+    for i, edit repeat in part { repeat = regions[k].repeat(skipped + i) }
+    if lasts[k] is some(last) { part[part.size - 1] = last }
   })
 
   repeats
 }
 
+// Returns the repeat with all the further bytes that its copies share.
+fn lengthen(bytes: [u8], repeat: Repeat) -> Repeat {
+  more = bytes[repeat.first + repeat.size..].common_prefix(bytes[repeat.second + repeat.size..])
+  Repeat { ..repeat, size: repeat.size + more.size }
+}
+
+// Ruling out short repeats is the slow part. So the longest in the first 16th of a buffer is found
+// first, and the whole is only searched for longer ones.
+const sample_shift = 4
+const smallest_sample = 32
+
 // The package's function of this name says what it returns.
 pub fn longest_repeat(hasher: Hasher, bytes: [u8], min_size: Size) -> Repeat? {
   require min_size >= 1
 
-  claim if result is some(repeat) { repeat.is_real(bytes, min_size) }
+  tested claim if result is some(repeat) { repeat.is_real(bytes, min_size) }
 
-  // Only the sizes from low to high could still improve on the best.
-  var best: Repeat? = none, low = min_size, high = bytes.size - 1
-
-  // Long repeats are much cheaper to look for than short ones, so don't start with the shortest.
-  var size = max(low, min(high, 64))
-  while low <= high {
-    invariant min_size <= low and (low > high or low <= size <= high)
-    decreases high - low
-
-    was_lowest = size == low
-    if some_repeat(hasher, bytes, size) is some(repeat) {
-      best = repeat
-      low = repeat.size + 1
-    } else {
-      high = size - 1
+  var best: Repeat? = none
+  for shift in reverse 0..56 by sample_shift {
+    if shift == 0 or bytes.size >> shift >= smallest_sample {
+      best = improve(hasher, bytes[..bytes.size >> shift], min_size, best)
     }
-
-    // What was found is often the longest already, and trying one byte more shows that. Every other
-    // try doubles or bisects instead, so that their number stays logarithmic.
-    middle = (low + high) / 2
-    size = if best is none { middle } else if was_lowest { min(2 * low, middle) } else { low }
   }
 
   best
 }
 
-// Returns a repeat of at least min_size bytes, if there is one, in as few passes as it can.
-fn some_repeat(hasher: Hasher, bytes: [u8], min_size: Size) -> Repeat? {
-  require min_size >= 1
+// Returns a longest repeat, given one that was found in fewer of the bytes.
+fn improve(hasher: Hasher, bytes: [u8], min_size: Size, known: Repeat?) -> Repeat? {
+  var best = known.map(repeat => lengthen(bytes, repeat))
 
-  claim if result is some(repeat) { repeat.is_real(bytes, min_size) }
-
-  var finder = Finder.new(hasher, bytes, min_size)
-  while finder.found.is_empty() and not finder.doubts.is_empty() { finder.settle_some_doubts() }
-  finder.found.max_by(repeat => repeat.size)
-}
-
-// The windows that start from `start` up to but not including `end`.
-type Span { start: Size, end: Size }
-
-type Finder {
-  hasher: read Hasher,
-  bytes: [u8],
-  min_size: Size,
-  found: List<Repeat> = [],
-  latest: Map<Size, Size> = Map(),  // From a window's first occurrence to its latest recorded copy
-  doubts: Deque<Span> = Deque(),  // The windows that may be repeats and aren't settled, in order
-  settled: Size = 0,  // The second stage has dealt with the windows that start before this.
-}
-  claim every repeat in @found { repeat.is_real(@bytes, @min_size) }
-
-// Runs the first stage.
-fn Finder.new(hasher: Hasher, bytes: [u8], min_size: Size) -> Finder {
-  require min_size >= 1
-
-  claim result.bytes == bytes and result.min_size == min_size
-
-  var finder = Finder { hasher, bytes, min_size }
-  if min_size >= bytes.size { return finder }
-
-  // Smaller blocks leave fewer windows in doubt, but there are more of them to store and follow.
-  block_size = max(min((min_size + 1) / 2, 128), min_size / 16)
-  if block_size >= bytes_per_window {
-    finder.follow_blocks(block_size)
-  } else {
-    finder.doubt(0, bytes.size - min_size + 1)
-  }
-
-  finder
-}
-
-fn Finder.follow_blocks(edit self, block_size: Size) {
-  require block_size >= 1
-
-  blocks = List<Size>.filled_by(@bytes.size / block_size, number => number * block_size)
-  sources = likely_first_occurrences(@hasher, @bytes, block_size, blocks)
-  blocks_held = (@min_size - block_size + 1) / block_size  // Every window holds at least this many.
-  window_count = @bytes.size - @min_size + 1
-  var covered = 0  // The repeats that were found hold the windows up to here.
-  for number, block in blocks {
-    // These are the windows in which this is the first whole block.
-    low = max(block - block_size + 1, covered)
-    high = min(block + 1, window_count)
-    if low >= high { continue }
-    if any held in number..number + blocks_held { sources[held] == blocks[held] } { continue }
-
-    distance = block - sources[number]
-    var start = block
-    while start > max(low, distance) and @bytes[start - 1] == @bytes[start - 1 - distance] {
-      start -= 1
-    }
-
-    if confirm(@bytes, start - distance, start, @min_size) is some(repeat) {
-      covered = @record(repeat)
-      @doubt(low, start)
-      @doubt(covered, high)
-    } else {
-      @doubt(low, high)
-    }
-  }
-}
-
-// Keeps a repeat, and returns the first window after it that it doesn't hold.
-//
-// A more recent copy is taken instead if it goes on for longer. Otherwise a long run of zeros would
-// be reported in pieces, each the size of the buffer's first such run.
-fn Finder.record(edit self, repeat: Repeat) -> Size {
-  proved require repeat.is_real(@bytes, @min_size)
-
-  var best = repeat
-  edit latest = @latest.get_or_insert(repeat.first, repeat.second)
-  if latest < repeat.second {
-    best = confirm(@bytes, latest, repeat.second, repeat.size + 1) else repeat
-  }
-
-  latest = repeat.second
-  @found.push(best)
-  best.second + best.size - @min_size + 1
-}
-
-fn Finder.doubt(edit self, start: Size, end: Size) {
-  if start < end { @doubts.push_back(Span { start, end }) }
-}
-
-// Runs one pass of the second stage.
-fn Finder.settle_some_doubts(edit self) {
-  starts = @take_doubts(@bytes.size / bytes_per_window + 1)
-  for i, source in likely_first_occurrences(@hasher, @bytes, @min_size, starts) {
-    start = starts[i]
-    if start < @settled or source == start { continue }
-    if repeat_at(@bytes, source, start, @min_size) is some(repeat) { @settled = @record(repeat) }
-  }
-}
-
-// Removes the first windows that are in doubt, up to a limit, and returns where they start.
-fn Finder.take_doubts(edit self, limit: Size) -> List<Size> {
-  var starts = List<Size>()
-  while starts.size < limit and @doubts.pop_front() is some(span) {
-    low = max(span.start, @settled)
-    high = min(span.end, low + limit - starts.size)
-    for start in low..high { starts.push(start) }
-    if high < span.end { @doubts.push_front(Span { start: high, end: span.end }) }
-  }
-
-  starts
-}
-
-// Returns the repeat that begins at `start`, if any does, given an earlier window with its hash.
-fn repeat_at(bytes: [u8], source: Size, start: Size, min_size: Size) -> Repeat? {
-  if confirm(bytes, source, start, min_size) is some(repeat) { return repeat }
-
-  // The hashes collided, and only the bytes can say whether there's a real copy.
-  first = try bytes[..start + min_size - 1].find_bytes(bytes[start..start + min_size])
-  confirm(bytes, first, start, min_size)
-}
-
-// Reads the bytes at two positions, and returns all that they share, if that's enough.
-fn confirm(bytes: [u8], first: Size, second: Size, min_size: Size) -> Repeat? {
-  require first < second <= bytes.size
-
-  claim if result is some(repeat) { repeat.is_real(bytes, min_size) }
-
-  size = bytes[first..].common_prefix(bytes[second..]).size
-  if size >= min_size { Repeat { first, second, size } } else { none }
-}
-
-// For each of these windows, which are in order, returns where the first one with its hash starts.
-// That's its first occurrence, or somewhere earlier if hashes collide.
-fn likely_first_occurrences(hasher: Hasher, bytes: [u8], size: Size, starts: [Size]) -> List<Size> {
-  last = starts.last() else return []
-  var window = Window.new(hasher, bytes, size), firsts = Table.new(starts.size)
-  wanted = starts.map(start => window.hash_at(start))
-  for i, hash in wanted {
-    if wanted.get(i + look_ahead) is some(later) { firsts.prefetch(later) }
-    _ = firsts.get_or_insert(hash, starts[i])
-  }
-
-  var hashes = List<Residue>.filled(batch_size, 0), positions = List.filled(batch_size, u16(0))
-  for batch_start in 0..last by batch_size {
-    count = min(batch_size, last - batch_start)
-    window.fill(batch_start, edit hashes[..count])
-    kept = firsts.screen(hashes[..count], edit positions)
-    for i in positions[..kept] {
-      if edit firsts.get(hashes[i]) is some(first) { first = min(first, batch_start + i) }
+  // Only the sizes from low to high could still improve on the best.
+  var low = if best is some(repeat) { repeat.size + 1 } else { min_size }, high = bytes.size - 1
+  var tries = 0
+  while low <= high {
+    // What was found is often the longest already, and trying one byte more shows that. Every third
+    // try bisects instead, so that their number stays logarithmic.
+    tries += 1
+    size = if tries % 3 == 0 { (low + high) / 2 } else { low }
+    repeats = find_repeats(hasher, bytes, size)
+    high = min(high, max(longest_covered(repeats, size), size - 1))
+    if repeats.max_by(repeat => repeat.size) is some(repeat) {
+      best = repeat
+      low = repeat.size + 1
     }
   }
 
-  List.filled_by(wanted.size, i => {
-    if wanted.get(i + look_ahead) is some(later) { firsts.prefetch(later) }
-    firsts.get(wanted[i]) else panic("every wanted hash was put in the table")
-  })
+  best
 }
 
-// How many lookups ahead a table's memory is asked for.
-const look_ahead = 16
+// Returns the size of the longest passage whose windows are all in these repeats' later copies. No
+// repeat can be longer.
+fn longest_covered(repeats: [Repeat], min_size: Size) -> Size {
+  var longest = 0, start = 0, end = 0
+  for repeat in repeats {
+    if repeat.second + min_size - 1 > end { start = repeat.second }
+    end = repeat.second + repeat.size
+    longest = max(longest, end - start)
+  }
+
+  longest
+}

@@ -1,7 +1,9 @@
 // A window of a fixed size that moves along a buffer, and keeps the hash of what's under it.
 
+import hint
 import ./field { Loose, Residue }
 import ./hasher { Hasher }
+import ./strides
 
 // Each step of a rolling hash waits for the one before, so `fill` rolls four lanes side by side.
 const lane_count = 4
@@ -14,30 +16,44 @@ pub type Window {
   hasher: read Hasher,
   bytes: [u8],
   pub readonly size: Size,
-  weight: Residue,  // base^size
+  leaving_weight: Residue,  // -base^size
   last: Placed? = none,
 }
 
 type Placed { start: Size, hash: Residue }
 
 pub fn Window.new(hasher: Hasher, bytes: [u8], size: Size) -> Window {
-  Window { hasher, bytes, size, weight: hasher.power(size) }
+  Window { hasher, bytes, size, leaving_weight: field.subtract(0, hasher.power(size)) }
 }
 
 // Moves the window, and returns the hash of bytes[start..start + size]. A short move forward only
 // reads the bytes that enter and leave, so any series of forward moves takes linear time in all.
-pub fn Window.hash_at(edit self, start: Size) -> Residue {
+pub inline fn Window.hash_at(edit self, start: Size) -> Residue {
   require start + @size <= @bytes.size
 
-  hash = if @last is some(last) and last.start <= start and start - last.start < @size / 2 {
-    longer = @hasher.extend(last.hash, @bytes[last.start + @size..start + @size])
-    field.subtract(longer, field.multiply(@hasher.hash(@bytes[last.start..start]), @weight))
+  hash = if @last is some(last) and start == last.start + 1 {
+    leaving = field.product(@bytes[last.start], @leaving_weight)
+    field.reduce(field.product(last.hash, @hasher.base) + (leaving + @bytes[last.start + @size]))
+  } else if @size <= strides.block_size and start + @size + strides.piece_size <= @bytes.size {
+    @hasher.strides().hash(@bytes[start..], @size)
   } else {
-    @hasher.hash(@bytes[start..start + @size])
+    @jump_to(start)
   }
 
   @last = Placed { start, hash }
   hash
+}
+
+fn Window.jump_to(self, start: Size) -> Residue {
+  require start + @size <= @bytes.size
+
+  hint.no_inline()
+  if @last is some(last) and last.start <= start and start - last.start < @size / 4 {
+    longer = @hasher.extend(last.hash, @bytes[last.start + @size..start + @size])
+    field.multiply_add(@hasher.hash(@bytes[last.start..start]), @leaving_weight, longer)
+  } else {
+    @hasher.hash(@bytes[start..start + @size])
+  }
 }
 
 // Sets each hashes[i] to the hash of the window at start + i.
@@ -46,7 +62,7 @@ pub fn Window.fill(edit self, start: Size, edit hashes: [Residue]) {
 
   leaving = @bytes[start..][..hashes.size - 1]
   entering = @bytes[start + @size..][..hashes.size - 1]
-  step = Step { base: @hasher.base, leaving_weight: field.subtract(0, @weight) }
+  step = Step { base: @hasher.base, leaving_weight: @leaving_weight }
   if hashes.size == batch_size {
     for lane in 0..lane_count {
       hashes[lane * lane_size] = @hash_at(start + lane * lane_size)

@@ -1,22 +1,10 @@
 import fingerprints { Hasher, Repeat, find_repeats, longest_repeat }
 import ./plain
+import ./promises { check_all_promises }
 import ./samples { each_hasher, letters, noise, patchwork }
 
-// Checks all that find_repeats promises. `longest` is what plain.longest_earlier gives.
 fn check_repeats(hasher: Hasher, bytes: [u8], longest: [Int], min_size: Size) {
-  repeats = find_repeats(hasher, bytes, min_size)
-  for i, repeat in repeats {
-    expect repeat.first < repeat.second and repeat.size >= min_size
-    expect repeat.size == plain.agreement(bytes, repeat.first, repeat.second)
-    if repeats.get(i + 1) is some(next) {
-      expect repeat.second < next.second and repeat.second + repeat.size < next.second + next.size
-    }
-  }
-
-  for start, size in longest {
-    is_covered = repeats.any(r => r.second <= start and start + min_size <= r.second + r.size)
-    expect is_covered == (size >= min_size)
-  }
+  check_all_promises(find_repeats(hasher, bytes, min_size), bytes, longest, min_size)
 }
 
 test "each later copy is reported with an earlier one" {
@@ -89,6 +77,13 @@ test "repeats are found across many batches" {
   for min_size in [10, 30, 400, 700] { check_repeats(Hasher.new(1), bytes, longest, min_size) }
 }
 
+test "the seed doesn't change which copies are reported" (seed: u64) {
+  bytes = patchwork(seed, 3000)
+  min_size = each(5, 30)
+  expect find_repeats(Hasher.new(seed), bytes, min_size)
+    == find_repeats(Hasher.new(1), bytes, min_size)
+}
+
 fn check_longest(hasher: Hasher, bytes: [u8]) {
   expected = plain.longest_earlier(bytes).max() else 0
   expect longest_repeat(hasher, bytes, expected + 1) is none
@@ -123,4 +118,14 @@ test "the longest repeat is found among runs that each beat the last" {
   }
 
   check_longest(Hasher.new(1), bytes)
+}
+
+// The search begins with the first 16th of the buffer, and of that.
+test "the longest repeat is found wherever it is in a larger buffer" {
+  first = each(5, 100, 2000)
+  second = first + each(3, 20, 450, 6000)
+  var bytes = noise(1, 9000)
+  for i in 0..40 { bytes[second + i] = bytes[first + i] }
+  size = plain.agreement(bytes, first, second)
+  expect longest_repeat(Hasher.new(1), bytes) == Repeat { first, second, size }
 }

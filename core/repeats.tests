@@ -1,0 +1,46 @@
+// A real region is larger than any test's buffer, so these use small ones. Most repeats then come
+// from another region, and many cross from one to the next.
+
+import /tests/plain
+import /tests/promises { check_all_promises }
+import /tests/samples { each_hasher, letters, patchwork }
+
+test "two letters in small regions agree with the plain version" (bits: List<Bool>) {
+  bytes = letters(bits)
+  min_size = each(1, 3, 12)
+  repeats = find_in_regions(each_hasher(), bytes, min_size, each(1, 5))
+  check_all_promises(repeats, bytes, plain.longest_earlier(bytes), min_size)
+}
+
+test "copies of copies in small regions agree with the plain version" (seed: u64, size: u8) {
+  bytes = patchwork(seed, 400)
+  longest = plain.longest_earlier(bytes)
+  hasher = each_hasher()
+  for min_size in [3, 11, 12, 20, 32, 64] {
+    repeats = find_in_regions(hasher, bytes, min_size, 10 + Int(size))
+    check_all_promises(repeats, bytes, longest, min_size)
+  }
+}
+
+// These take several rounds, as the first one's anchors hold only part of each window.
+test "long passages that almost repeat agree with the plain version" (seed: u64, edits: [u16; 6]) {
+  var bytes = patchwork(seed, 450).repeat(5)
+  for at in edits { bytes[Int(at) % bytes.size] ^= 1 }
+  longest = plain.longest_earlier(bytes)
+  for min_size in [130, 260, 520] {
+    repeats = find_in_regions(Hasher.new(seed), bytes, min_size, 300)
+    check_all_promises(repeats, bytes, longest, min_size)
+  }
+}
+
+test "a run that crosses many regions is a single repeat" {
+  expect find_in_regions(Hasher.new(1), List.filled(1000, u8(0)), each(1, 32), 50)
+    == [Repeat { first: 0, second: 1, size: 999 }]
+}
+
+test "a region's offsets fit beside the positions of any buffer" {
+  for bit in 0..=56 {
+    size = region_size_for(1 << bit, 1 << bit)
+    expect 2 * size <= 1 << 32 and i128(2 * size) << (bit + 1) <= 1 << 64
+  }
+}
