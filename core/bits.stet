@@ -56,6 +56,45 @@ inline fn Bits.next_in(self, start: Size, end: Size, flip: u64) -> Size {
   min(64 * number + word.trailing_zeros(), end)
 }
 
+// Visits the members in order, each with the number of those before it.
+pub inline fn Bits.each(self, visit: fn(Size, Size)) {
+  var count: Size = 0
+  for number, word in @words {
+    var rest = word
+    while rest != 0 {
+      visit(count, 64 * number + rest.trailing_zeros())
+      count += 1
+      rest &= rest - 1
+    }
+  }
+}
+
+// Returns the first thing that `f` makes of a member, from `start` on.
+pub inline fn Bits.find_map<T>(self, start: Size, f: fn(Size) -> T?) -> T? {
+  var mask = ones <<% (start % 64)
+  for number in start / 64..@words.size {
+    var rest = @words[number] & mask
+    while rest != 0 {
+      if take f(64 * number + rest.trailing_zeros()) is some(found) { return found }
+      rest &= rest - 1
+    }
+
+    mask = ones
+  }
+
+  none
+}
+
+// Visits the start and end of each run of members.
+pub inline fn Bits.each_range(self, visit: fn(Size, Size)) {
+  var start = @next(0, @size)
+  while start < @size {
+    end = @next_missing(start, @size)
+    visit(start, end)
+    start = @next(end, @size)
+  }
+}
+
 // Returns the last member before `end`, which there has to be.
 pub inline fn Bits.previous(self, end: Size) -> Size {
   var number = end / 64, word = @words[number] & ~(ones <<% (end % 64))

@@ -1,13 +1,13 @@
 // One core's share of a search for repeats: the windows that start in one stretch of the buffer.
 // repeats.stet explains the rounds that it takes part in.
 
+import masks
 import ./anchors
 import ./bits { Bits }
-import ./field { Residue }
 import ./hasher { Hasher }
 import ./repeats { Repeat }
 import ./shards { Groups, Layout, Sources }
-import ./window { Window }
+import ./window
 
 // Offsets are from the region's start.
 pub type Region {
@@ -29,12 +29,11 @@ pub fn Region.new(bytes: [u8], min_size: Size, start: Size, window_count: Size) 
   Region { bytes, min_size, start, doubts: Bits.full(window_count), asked: Bits.empty(0) }
 }
 
-// Hashes the anchors of the windows that are in doubt, and deals them out to be looked up. Repeats
-// from nearby are settled on the way, while their bytes are in the cache.
-pub fn Region.ask(edit self, hasher: Hasher, gap: Size, layout: Layout) -> Groups? {
+// Hashes the anchors of the windows that are in doubt, and deals them out to be looked up.
+pub fn Region.ask(edit self, hasher: Hasher, gap: Size, layout: Layout, is_first: Bool) -> Groups? {
   count = @doubts.size
   if @doubts.next(0, count) == count { return none }
-  candidates = if gap == 1 {
+  var asked = if gap == 1 {
     copy @doubts
   } else {
     anchors.find(@bytes[@start..], count + gap - 1, gap, (low, high) => {
@@ -42,92 +41,83 @@ pub fn Region.ask(edit self, hasher: Hasher, gap: Size, layout: Layout) -> Group
     })
   }
 
-  most = candidates.count()
-  var hashes = List<Residue>.filled(most, 0), offsets = List.filled(most, u32(0))
-  kept = @hash_anchors(hasher, gap, candidates, edit hashes, edit offsets)
-  @asked = Bits.empty(candidates.size)
-  for offset in offsets[..kept] { @asked.add(offset) }
-  layout.deal(hashes[..kept], offsets[..kept])
+  if is_first { @settle_nearby(asked, gap) }
+
+  // Leave out the anchors whose windows are all settled.
+  var wanted_end: Size = 0
+  @doubts.each_range((low, high) => {
+    asked.remove_range(wanted_end, low)
+    wanted_end = high + gap - 1
+  })
+
+  asked.remove_range(wanted_end, asked.size)
+  hashes =
+    window.hashes_at(hasher, @bytes[@start..], @min_size - gap + 1, asked, are_runs: gap == 1)
+  @asked = asked
+  layout.deal(hashes, @asked)
 }
 
 // The most anchors that are remembered for finding repeats from nearby.
 const most_recent = 1 << 12
 
-// Writes the hashes and offsets of the anchors to look up, and returns how many there are.
-simd fn Region.hash_anchors(
-  edit self,
-  hasher: Hasher,
-  gap: Size,
-  candidates: Bits,
-  edit hashes: [Residue],
-  edit offsets: [u32],
-) -> Size {
+// Finds many of the repeats that come from nearby, while their bytes are in the cache. Their
+// anchors then don't have to be looked up, which matters most in a long run of one byte.
+simd fn Region.settle_nearby(edit self, candidates: Bits, gap: Size) {
   bytes = @bytes[@start..]
-  var window = Window.new(hasher, bytes, @min_size - gap + 1)
-  var recent = List.filled(min(8 * hashes.size + 1, most_recent), u64(0))
-  var count: Size = 0, at: Size = 0
-  while @wanted_from(at, gap) is some((low, high)) {
-    at = candidates.next(low, high)
-    while at < high {
-      offset = at
-      hash = window.hash_at(offset)
-      at = candidates.next(offset + 1, high)
-      hashes[count] = hash
-      offsets[count] = u32(offset)
-      count += 1
-
-      // A slot has an anchor's offset in its low half, and stands for its hash in the other.
-      entry = (field.scramble(hash) | 0xffff_ffff) - u64(offset)
-      edit slot = recent[Int(glance(bytes[offset..][..window.size]).mul_high(u64(recent.size)))]
-      if (slot ^ entry) >> 32 != 0 or slot == 0 {
-        slot = entry
-        continue
-      }
-
-      reached = @found.last()?.high else 0
-      if not @follow(@start + Int(~slot & 0xffff_ffff), offset, gap) {
-        slot = entry
-        continue
-      }
-
-      // If one repeat comes right after another, this may be a run that's longer than the first of
-      // its kind. Only a recent copy would go on to its end.
-      if offset < reached + @min_size and reached > 0 { slot = entry }
-      if gap == 1 { count -= 1 }
-      break
-    }
+  key_size = @min_size - gap + 1
+  var recent = List.filled(min(8 * candidates.size, most_recent), u64(0)), at: Size = 0
+  while next_familiar(bytes, key_size, candidates, at, edit recent) is some(found) {
+    (is_repeat, ahead) = @follow(@start + found.earlier, found.offset, gap)
+    if not is_repeat { recent[found.slot] = found.entry }
+    at = found.offset + max(ahead - key_size, 0) + 1
   }
-
-  count
 }
 
-// Chooses a slot from the bytes themselves. If the hash chose, then which anchors are forgotten,
-// and so which copies are reported, would differ from one seed to the next.
+// An anchor that looks like an earlier one, and the entry that would replace that one's.
+type Familiar { offset: Size, earlier: Size, slot: Size, entry: u64 }
+
+// Remembers each anchor from `from` on, up to the first that looks like one that's remembered. An
+// entry has a glance at the anchor's bytes in its high half, and its offset plus 1 in the other.
+inline fn next_familiar(
+  bytes: [u8],
+  key_size: Size,
+  candidates: Bits,
+  from: Size,
+  edit recent: [u64],
+) -> Familiar? {
+  candidates.find_map(from, offset => {
+    look = glance(bytes[offset..offset + key_size])
+    slot = Int(look.mul_high(u64(recent.size)))
+    entry = ((look <<% 12) & ~0xffff_ffff) | u64(offset + 1)
+    if (recent[slot] ^ entry) >> 32 == 0 and u32.wrap(recent[slot]) != 0 {
+      return Familiar { offset, earlier: Int(u32.wrap(recent[slot])) - 1, slot, entry }
+    }
+
+    recent[slot] = entry
+    none
+  })
+}
+
+// This is quicker than a hash, and makes the copies that are reported the same under every seed.
 inline fn glance(bytes: [u8]) -> u64 {
   if bytes.size < 8 { return bytes.load_le64_padded() *% 0x9e37_79b9_7f4a_7c15 }
   (bytes.load_le64(0) *% 0x9e37_79b9_7f4a_7c15)
+    +% (bytes.load_le64((bytes.size - 8) >> 1) *% 0x94d0_49bb_1331_11eb)
     +% (bytes.load_le64(bytes.size - 8) *% 0xbf58_476d_1ce4_e5b9)
-}
-
-// Returns the next range of offsets, from `at` on, whose anchors are in a window that's in doubt.
-inline fn Region.wanted_from(self, at: Size, gap: Size) -> (Size, Size)? {
-  count = @doubts.size
-  low = @doubts.next(max(at - gap + 1, 0), count)
-  if low == count { return none }
-
-  // The range is kept short, as a repeat may soon make it out of date.
-  high = @doubts.next_missing(low, min(low + gap + 512, count))
-  (max(low, at), high + gap - 1)
 }
 
 // Takes the first occurrences of the anchors that were asked about, and settles all that they can.
 // Returns how many windows are still in doubt.
-pub fn Region.settle(edit self, sources: Sources, region_number: Size, gap: Size) -> Size {
+pub simd fn Region.settle(edit self, sources: Sources, region_number: Size, gap: Size) -> Size {
   if @asked.size == 0 { return 0 }
   links = sources.links(region_number, @asked.size)
   var number: Size = 0, at: Size = 0
   while links.get(number) is some(link) {
-    if links.get(number + look_ahead) is some(later) { @bytes.prefetch(later.source) }
+    if links.get(number + look_ahead) is some(later) {
+      @bytes.prefetch(later.source - vector_size)
+      @bytes.prefetch(later.source + vector_size - 1)
+    }
+
     @pass_new_anchors(at, link.offset, gap)
     end = min(link.offset + 1, @doubts.size)
     if @doubts.next(max(link.offset - gap + 1, 0), end) < end {
@@ -158,19 +148,22 @@ inline fn Region.pass_new_anchors(edit self, low: Size, high: Size, gap: Size) {
 const extra_reach = 256
 
 // Compares the bytes around an anchor with those around an earlier position. If they share a window
-// that holds the anchor, it records all that they share and returns true.
-inline fn Region.follow(edit self, source: Size, offset: Size, gap: Size) -> Bool {
+// that holds the anchor, it records all that they share.
+inline fn Region.follow(edit self, source: Size, offset: Size, gap: Size) -> (Bool, Size) {
   at = @start + offset
   reach = min(gap - 1 + extra_reach, min(offset, source))
-  behind = @bytes[source - reach..source].common_suffix(@bytes[at - reach..at]).size
+  behind = shared_behind(@bytes, source, at, reach)
   end = @start + @doubts.size - 1 + @min_size
-  ahead = @bytes[source..].common_prefix(@bytes[at..end]).size
-  if ahead <= @min_size - gap or behind + ahead < @min_size { return false }
+  ahead = shared_ahead(@bytes, source, at, end - at)
+  if ahead <= @min_size - gap or behind + ahead < @min_size { return (false, ahead) }
 
-  run = Run {
-    source: source - behind,
-    low: u32(offset - behind),
-    high: u32(offset + ahead - @min_size + 1),
+  var run = @run_of(source - behind, offset - behind, behind + ahead)
+
+  // If the same source is copied twice in a row, these bytes may be periodic for far longer than
+  // those were. Then the previous copy is a source that lasts to their end.
+  if @found.last() is some(last) and last.source == run.source and last.low < run.low <= last.high {
+    size = shared_ahead(@bytes, @start + last.low, at - behind, end - at + behind)
+    if size > behind + ahead { run = @run_of(@start + last.low, run.low, size) }
   }
 
   @doubts.remove_range(run.low, run.high)
@@ -179,7 +172,41 @@ inline fn Region.follow(edit self, source: Size, offset: Size, gap: Size) -> Boo
   }
 
   @found.push(run)
-  true
+  (true, Int(run.high) - 1 + @min_size - offset)
+}
+
+inline fn Region.run_of(self, source: Size, offset: Size, size: Size) -> Run {
+  Run { source, low: u32(offset), high: u32(offset + size - @min_size + 1) }
+}
+
+const vector_size = 32
+
+// Counts the bytes that are the same from two positions on, up to a limit. Most counts are small,
+// and one vector gives those with no call or mispredicted branch.
+inline fn shared_ahead(bytes: [u8], first: Size, second: Size, limit: Size) -> Size {
+  if limit >= vector_size {
+    differences = differences_at(bytes, first, second)
+    if differences != 0 { return differences.trailing_zeros() }
+  }
+
+  bytes[first..].common_prefix(bytes[second..second + limit]).size
+}
+
+// Like `shared_ahead`, for the bytes before the positions.
+inline fn shared_behind(bytes: [u8], first: Size, second: Size, limit: Size) -> Size {
+  var size: Size = 0
+  while size + vector_size <= limit {
+    differences = differences_at(bytes, first - size - vector_size, second - size - vector_size)
+    if differences != 0 { return size + differences.leading_zeros() }
+    size += vector_size
+  }
+
+  size + bytes[..first - size].common_suffix(bytes[second - limit..second - size]).size
+}
+
+inline fn differences_at(bytes: [u8], first: Size, second: Size) -> u32 {
+  (these, those) = (bytes[first..first + vector_size], bytes[second..second + vector_size])
+  masks.bitmask_x32(k => these[k] != those[k])
 }
 
 // Puts the runs in order, and drops each one that has no window of its own.

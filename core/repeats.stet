@@ -63,10 +63,11 @@ fn find_in_regions(hasher: Hasher, bytes: [u8], min_size: Size, region_size: Siz
     Region.new(bytes, min_size, start, min(region_size, window_count - start))
   })
 
-  var gap = min(first_gap(min_size), region_size), doubt_count = window_count
+  var gap = min(first_gap(min_size), region_size), doubt_count = window_count, is_first = true
   while doubt_count > 0 {
     layout = Layout.new(bytes.size, region_size, 2 * doubt_count / (gap + 1))
-    doubt_count = run_round(hasher, edit regions, gap, layout)
+    doubt_count = run_round(hasher, edit regions, gap, layout, is_first)
+    is_first = false
     gap = if gap >= 64 { gap / 8 } else { 1 }
   }
 
@@ -87,9 +88,18 @@ fn first_gap(min_size: Size) -> Size {
 const narrowest_gap = 4
 
 // Returns how many windows are still in doubt.
-fn run_round(hasher: Hasher, edit regions: [Region], gap: Size, layout: Layout) -> Size {
+fn run_round(
+  hasher: Hasher,
+  edit regions: [Region],
+  gap: Size,
+  layout: Layout,
+  is_first: Bool,
+) -> Size {
   var dealt = List<Groups?>.filled_by(regions.size, _ => none)
-  parallel.each_index(regions.size, k => { dealt[k] = regions[k].ask(hasher, gap, layout) })
+  parallel.each_index(regions.size, k => {
+    dealt[k] = regions[k].ask(hasher, gap, layout, is_first)
+  })
+
   sources = layout.find_sources(dealt)
 
   var left = List<Size>.filled(regions.size, 0)

@@ -38,6 +38,13 @@ test "a run that crosses many regions is a single repeat" {
     == [Repeat { first: 0, second: 1, size: 999 }]
 }
 
+test "a long run isn't reported in many pieces if a short one came in an earlier region" {
+  unit = each("0", "abc", "a longer unit")
+  min_size = each(6, 30, 100)
+  text = "{unit.repeat((min_size + each(0, 20)) / unit.size)}|{unit.repeat(3000 / unit.size)}"
+  expect find_in_regions(Hasher.new(1), text, min_size, 100).size < 10
+}
+
 test "a region's offsets fit beside the positions of any buffer" {
   for bit in 0..=56 {
     size = region_size_for(1 << bit, 1 << bit)

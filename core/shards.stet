@@ -5,7 +5,7 @@
 // table that fits in a core's cache.
 
 import parallel
-import ./bits
+import ./bits { Bits }
 import ./field { Residue }
 
 // A shard's table has two slots of 8 bytes for each of about this many hashes.
@@ -44,10 +44,8 @@ pub type Groups { items: List<u64> = [], cuts: List<Size> = [0] }
 
 inline fn Groups.group(self, number: Size) -> [u64] { @items[@cuts[number]..@cuts[number + 1]] }
 
-// Groups a region's hashes by shard. Each has an offset in the region, and those are in order.
-pub fn Layout.deal(self, hashes: [Residue], offsets: [u32]) -> Groups {
-  require hashes.size == offsets.size
-
+// Groups a region's hashes by shard. There's one for each of the offsets.
+pub fn Layout.deal(self, hashes: [Residue], offsets: Bits) -> Groups {
   shard_mask = u64(@shard_count - 1)
   var cuts = List<Size>.filled(@shard_count + 2, 0)
   for hash in hashes { cuts[Int(hash & shard_mask) + 2] += 1 }
@@ -56,11 +54,12 @@ pub fn Layout.deal(self, hashes: [Residue], offsets: [u32]) -> Groups {
   // One bit is always set, so that no entry is 0.
   mark = u64(1) << @position_bits
   var items = List.filled(hashes.size, u64(0))
-  for i, hash in hashes {
+  offsets.each((i, offset) => {
+    hash = hashes[i]
     edit next = cuts[Int(hash & shard_mask) + 1]
-    items[next] = (field.scramble(hash) & ~(mark - 1)) | mark | offsets[i]
+    items[next] = (field.scramble(hash) & ~(mark - 1)) | mark | u64(offset)
     next += 1
-  }
+  })
 
   Groups { items, cuts }
 }

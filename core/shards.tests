@@ -4,7 +4,7 @@ test "each hash is linked to its first occurrence" (numbers: List<u8>) {
   layout = Layout.new(each(hashes.size, 1 << 33, 1 << 56), region_size, each(0, 3 * shard_size))
   regions = hashes.chunks(region_size).list()
   sources = layout.find_sources(regions.map(region => {
-    some(layout.deal(region, List.filled_by(region.size, offset => u32(offset))))
+    some(layout.deal(region, Bits.full(region.size)))
   }))
 
   for number, region in regions {

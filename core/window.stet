@@ -1,6 +1,7 @@
 // A window of a fixed size that moves along a buffer, and keeps the hash of what's under it.
 
 import hint
+import ./bits { Bits }
 import ./field { Loose, Residue }
 import ./hasher { Hasher }
 import ./strides
@@ -31,10 +32,7 @@ pub fn Window.new(hasher: Hasher, bytes: [u8], size: Size) -> Window {
 pub inline fn Window.hash_at(edit self, start: Size) -> Residue {
   require start + @size <= @bytes.size
 
-  hash = if @last is some(last) and start == last.start + 1 {
-    leaving = field.product(@bytes[last.start], @leaving_weight)
-    field.reduce(field.product(last.hash, @hasher.base) + (leaving + @bytes[last.start + @size]))
-  } else if @size <= strides.block_size and start + @size + strides.piece_size <= @bytes.size {
+  hash = if @size <= strides.block_size and start + @size + strides.piece_size <= @bytes.size {
     @hasher.strides().hash(@bytes[start..], @size)
   } else {
     @jump_to(start)
@@ -57,7 +55,7 @@ fn Window.jump_to(self, start: Size) -> Residue {
 }
 
 // Sets each hashes[i] to the hash of the window at start + i.
-pub fn Window.fill(edit self, start: Size, edit hashes: [Residue]) {
+pub inline fn Window.fill(edit self, start: Size, edit hashes: [Residue]) {
   require hashes.size >= 1, start + hashes.size - 1 + @size <= @bytes.size
 
   leaving = @bytes[start..][..hashes.size - 1]
@@ -77,6 +75,32 @@ pub fn Window.fill(edit self, start: Size, edit hashes: [Residue]) {
   @last = Placed { start: start + hashes.size - 1, hash: hashes[hashes.size - 1] }
 }
 
+// Returns the hashes of the windows of this size that begin at these positions.
+pub simd fn hashes_at(
+  hasher: Hasher,
+  bytes: [u8],
+  size: Size,
+  starts: Bits,
+  are_runs: Bool,
+) -> List<Residue> {
+  var hashes = List<Residue>.filled(starts.count(), 0), window = Window.new(hasher, bytes, size)
+  if not are_runs {
+    starts.each((i, start) => { hashes[i] = window.hash_at(start) })
+    return hashes
+  }
+
+  var count: Size = 0
+  starts.each_range((low, high) => {
+    for start in low..high by batch_size {
+      more = min(batch_size, high - start)
+      window.fill(start, edit hashes[count..count + more])
+      count += more
+    }
+  })
+
+  hashes
+}
+
 // What it takes to move a window forward by one byte.
 type Step { base: Residue, leaving_weight: Residue }
 
@@ -85,7 +109,7 @@ inline fn Step.apply(self, hash: Loose, leaving: u8, entering: u8) -> Loose {
 }
 
 // Works out the rest of the hashes from the first.
-fn roll(step: Step, leaving: [u8], entering: [u8], edit hashes: [Residue]) {
+inline fn roll(step: Step, leaving: [u8], entering: [u8], edit hashes: [Residue]) {
   require hashes.size == leaving.size + 1, entering.size == leaving.size
 
   var hash: Loose = hashes[0]
