@@ -1,14 +1,14 @@
 // Finds every occurrence of many patterns at once.
 //
 // Rolling a window for each size of pattern would take a pass over the text for each size. So
-// patterns are put in at most three groups, each with one window, as long as its shortest pattern.
-// Where that window sees how some patterns begin, the text is hashed at those patterns' sizes, and
-// the patterns that have those hashes are compared with it.
+// patterns are put in at most five groups, each with one window. Where that sees part of a pattern,
+// the pattern is compared with the text. The text is cut into pieces, and each core takes some.
 
-import ./field { Residue }
+import parallel
+import ./group { Group, Probe }
 import ./hasher { Hasher }
-import ./table { Table }
-import ./window { Window, batch_size }
+import ./index { Index }
+import ./screen { word_size }
 
 // text[start..end] is the pattern whose position in the searcher's list is `pattern`.
 pub data Match { start: Size, end: Size, pattern: Size }
@@ -24,27 +24,9 @@ EmptyPattern is Shown {
 pub type Searcher {
   hasher: Hasher,
   pub readonly patterns: List<List<u8>>,
-  by_size: List<Lookup>,  // From a whole pattern's hash to its number, for each size, in order
-  groups: List<Lookup>,   // From the hash of a pattern's beginning to its place in by_size
-}
-
-// Lists of numbers, which are found by the hash of a window of this size.
-type Lookup { size: Size, table: Table, lists: List<List<Size>> }
-
-// Makes a lookup from hashes and numbers. Each list keeps its numbers in the order they came in.
-fn Lookup.new(size: Size, entries: [(Residue, Size)]) -> Lookup {
-  var table = Table.new(entries.size), lists = List<List<Size>>()
-  for (hash, number) in entries {
-    at = table.get_or_insert(hash, lists.size)
-    if at == lists.size { lists.push([]) }
-    if lists[at].last() != number { lists[at].push(number) }
-  }
-
-  Lookup { size, table, lists }
-}
-
-fn Lookup.get(self, hash: Residue) -> [Size] {
-  if @table.get(hash) is some(at) { @lists[at] } else { [] }
+  ranks: List<Size>,  // Each pattern's place in order of size, and then of number
+  groups: List<Group>,
+  longest: Size,
 }
 
 pub fn Searcher.new(hasher: Hasher, patterns: [[u8]]) -> Searcher fails EmptyPattern {
@@ -61,32 +43,25 @@ pub fn Searcher.new(hasher: Hasher, patterns: [[u8]]) -> Searcher fails EmptyPat
   var numbers = List<Size>.filled_by(patterns.size, number => number)
   numbers.sort_by_int(number => patterns[number].size)
 
-  var by_size = List<Lookup>()
-  var beginnings = Map<Size, List<(Residue, Size)>>()
-  var window_size: Size = 0
-  for alike in numbers.chunks_by(number => patterns[number].size) {
-    size = patterns[alike[0]].size
-    if not shares_window(window_size, size) { window_size = size }
-    edit group = beginnings.get_or_insert(window_size, [])
-    for number in alike {
-      group.push((hasher.hash(patterns[number][..window_size]), by_size.size))
-    }
+  var ranks = List<Size>.filled(patterns.size, 0)
+  for rank, number in numbers { ranks[number] = rank }
 
-    by_size.push(Lookup.new(size, alike.map(number => (hasher.hash(patterns[number]), number))))
+  var parts = List<[Size]>(), rest = numbers[..]
+  while rest.first() is some(first) {
+    count = rest.partition_point(
+      number => group.shares_window(patterns[first].size, patterns[number].size)
+    )
+    parts.push(rest[..count])
+    rest = rest[count..]
   }
 
   Searcher {
     hasher,
     patterns: patterns.map(pattern => copy pattern),
-    by_size,
-    groups: beginnings.map((size, entries) => Lookup.new(size, entries)),
+    ranks,
+    groups: parts.map(part => Group.new(hasher, patterns, part)),
+    longest: numbers.last().map(number => patterns[number].size) else 0,
   }
-}
-
-// Says whether a pattern can be looked for by just its first few bytes. Too few would raise false
-// alarms all the time, and that would cost more than rolling another window.
-fn shares_window(window_size: Size, pattern_size: Size) -> Bool {
-  window_size >= 16 or pattern_size < 4 * window_size
 }
 
 // Whether the text has the match's pattern where the match says.
@@ -98,72 +73,144 @@ pub spec fn Searcher.is_real(self, text: [u8], found: Match) -> Bool {
 
 // Returns every occurrence of every pattern, ordered by start, then end, then pattern.
 pub fn Searcher.find_all(self, text: [u8]) -> List<Match> {
-  claim every found in result { @is_real(text, found) }
+  tested claim every found in result { @is_real(text, found) }
 
   var matches = List<Match>()
-  @each_match(text, found => {
-    invariant every earlier in matches { @is_real(text, earlier) }
-
-    matches.push(found)
-  })
-
+  @each_batch(text, usual_pieces, batch => matches.extend(batch))
   matches
 }
 
-// A place where a group's window may have seen how a pattern begins.
-type Hit { start: Size, hash: Residue, group: Size }
-
-// Visits the matches that `find_all` would return, in the same order, without storing them. It
-// stops if `visit` fails.
+// Visits the matches that `find_all` would return, in the same order, and only stores a limited
+// number at a time. It stops if `visit` fails.
 pub fn Searcher.each_match<E>(self, text: [u8], visit: fn(Match) fails E) fails E {
-  var rolling = windows_that_fit(@hasher, text, @groups)
-  var whole = windows_that_fit(@hasher, text, @by_size)
-  var hashes = List<Residue>.filled(min(batch_size, text.size), 0)
-  var positions = List.filled(hashes.size, u16(0)), hits = List<Hit>()
+  @each_batch(text, usual_pieces, batch => {
+    for found in batch { visit(found) }
+  })
+}
 
-  for batch_start in 0..text.size by batch_size {
-    hits.clear()
-    for group, edit window in rolling {
-      count = min(batch_size, text.size - window.size + 1 - batch_start)
-      if count <= 0 { break }
-      window.fill(batch_start, edit hashes[..count])
-      kept = @groups[group].table.screen(hashes[..count], edit positions)
-      for i in positions[..kept] {
-        hits.push(Hit { start: batch_start + i, hash: hashes[i], group })
+// The cores search `count` pieces of `size` bytes between them, before their matches are visited. A
+// piece that has more than `most_matches` is searched again in smaller ones.
+data Pieces { size: Size, count: Size, most_matches: Size }
+
+const usual_pieces = Pieces { size: 1 << 15, count: 64, most_matches: 1 << 15 }
+
+fn Searcher.each_batch<E>(self, text: [u8], pieces: Pieces, visit: fn([Match]) fails E) fails E {
+  require pieces.size >= 1, pieces.count >= 1
+
+  if @groups.is_empty() { return }
+  index = if @longest > group.longest_read { Index.new(@hasher, text, 256) } else { none }
+  for batch_start in 0..text.size by pieces.count * pieces.size {
+    count = min((text.size - batch_start).ceil_div(pieces.size), pieces.count)
+    cuts = List.filled_by(count + 1, k => min(batch_start + k * pieces.size, text.size))
+    batches = parallel.filled_by(count, k => {
+      @matches_from(text, index, cuts[k], cuts[k + 1], pieces.most_matches)
+    })
+
+    for k, batch in batches {
+      if batch is some(matches) {
+        visit(matches)
+      } else {
+        @each_small_batch(text, index, cuts[k], cuts[k + 1], pieces.most_matches, visit)
       }
     }
-
-    if rolling.size > 1 { hits.sort_by_int(hit => hit.start) }
-    for hit in hits { @visit_matches_at(text, hit, edit whole, visit) }
   }
 }
 
-fn windows_that_fit(hasher: Hasher, text: [u8], lookups: [Lookup]) -> List<Window> {
-  from hasher, text
-
-  count = lookups.partition_point(lookup => lookup.size <= text.size)
-  lookups[..count].map(lookup => Window.new(hasher, text, lookup.size))
-}
-
-// Hits come in order, so each size's window only moves forward. However many hits there are, it
-// never does more work than rolling it over the whole text would.
-fn Searcher.visit_matches_at<E>(
+// Searches a piece that has too many matches, in parts that shrink until they don't.
+fn Searcher.each_small_batch<E>(
   self,
   text: [u8],
-  hit: Hit,
-  edit whole: [Window],
-  visit: fn(Match) fails E,
+  index: Index?,
+  start: Size,
+  end: Size,
+  most_matches: Size,
+  visit: fn([Match]) fails E,
 ) fails E {
-  group = @groups[hit.group]
-  for place in group.get(hit.hash) {
-    lookup = @by_size[place]
-    end = hit.start + lookup.size
-    if end > text.size { break }
-    hash = if lookup.size == group.size { hit.hash } else { whole[place].hash_at(hit.start) }
-    for pattern in lookup.get(hash) {
-      if text[hit.start..end] == @patterns[pattern] {
-        visit(Match { start: hit.start, end, pattern })
+  var at = start, size = (end - start).ceil_div(4)
+  while at < end {
+    next = min(at + size, end)
+    limit = if size == 1 { @patterns.size } else { most_matches }
+    if @matches_from(text, index, at, next, limit) is some(matches) {
+      visit(matches)
+      at = next
+    } else {
+      size = size.ceil_div(4)
+    }
+  }
+}
+
+// Returns the matches that start from `start` up to `end`, in order, or none if there are more than
+// the limit.
+simd fn Searcher.matches_from(
+  self,
+  text: [u8],
+  index: Index?,
+  start: Size,
+  end: Size,
+  limit: Size,
+) -> List<Match>? {
+  var matches = List<Match>()
+  var hits = List.filled((end - start + group.most_offset).ceil_div(word_size), u32(0))
+  for each_group in @groups {
+    keys = each_group.screen.keys
+    scan_end = min(end + group.most_offset - 1, text.size - keys.size + 1)
+    for first in start..min(start + word_size, scan_end) by each_group.stride {
+      count = each_group.screen.scan(text[first..], scan_end - first, edit hits)
+      for hit in hits[..count] {
+        at = first + hit
+        key = keys.of(text[at..])
+        for probe in each_group.probes_near(key) {
+          begin = at - probe.offset
+          if probe.key == key and start <= begin < end and probe.may_begin(text[begin..]) {
+            @try_probe(text, index, each_group, probe, begin, edit matches)
+          }
+        }
+
+        if matches.size > limit { return none }
       }
     }
   }
+
+  matches.sort_by_int(found => (found.start - start) * @ranks.size + @ranks[found.pattern])
+  matches
+}
+
+// Adds a match for each of the probe's patterns that the text has here.
+inline fn Searcher.try_probe(
+  self,
+  text: [u8],
+  index: Index?,
+  owner: Group,
+  probe: Probe,
+  start: Size,
+  edit matches: List<Match>,
+) {
+  end = start + probe.size
+  if end > text.size { return }
+  match probe.target {
+    :pattern(pattern) => @confirm(text, start, pattern, edit matches)
+    :members(low, high) => {
+      hash = if index is some(whole) {
+        whole.fingerprint(start, end).hash
+      } else {
+        @hasher.hash(text[start..end])
+      }
+
+      for member in owner.members_with(low, high, hash) {
+        @confirm(text, start, member.pattern, edit matches)
+      }
+    }
+  }
+}
+
+// Adds a match, if the text has the pattern here.
+inline fn Searcher.confirm(
+  self,
+  text: [u8],
+  start: Size,
+  pattern: Size,
+  edit matches: List<Match>,
+) {
+  end = start + @patterns[pattern].size
+  if text[start..end] == @patterns[pattern] { matches.push(Match { start, end, pattern }) }
 }

@@ -69,3 +69,21 @@ test "a visitor can stop the search" {
     found: Match { start: 2, end: 4, pattern: 0 },
   }
 }
+
+// With a long enough beginning in common, all that tells the patterns apart is their fingerprints.
+test "patterns that begin alike agree with the plain search" (seed: u64) {
+  var rng = random.new(seed)
+  shared = noise(seed, each(3, 20, 90, 600))
+  owned =
+    List.filled_by(30, _ => shared + letters(List.filled_by(rng.below(4), _ => rng.below(2) == 0)))
+  text = owned[..6].flatten()
+  patterns = owned.map(pattern => pattern[..])
+  expect matches(each_hasher(), text, patterns) == plain.matches(text, patterns)
+}
+
+test "each_match visits what find_all returns" {
+  searcher = Searcher.new(Hasher.new(1), ["na", "banana", "a", "na"])
+  var visited = List<Match>()
+  searcher.each_match("bananas and a banana", found => visited.push(found))
+  expect visited == searcher.find_all("bananas and a banana") and visited.size == 18
+}
