@@ -12,18 +12,16 @@ pub fn hashes(hasher: Hasher, bytes: [u8], step: Size, part_size: Size = 1 << 20
   claim result.size == bytes.size / step + 1
 
   var all = List<Residue>.filled(bytes.size / step + 1, 0)
+  if bytes.size <= part_size {
+    fill(hasher, bytes, step, edit all)
+    return all
+  }
+
   per_part = part_size.ceil_div(step)
   starts = part_starts(hasher, bytes, per_part * step)
   all.parallel_chunks(per_part, (first, edit part) => {
-    rest = bytes[first * step..]
     part[0] = starts[first / per_part]
-    if step == 1 {
-      fill_each_byte(hasher, rest[..part.size - 1], edit part)
-    } else {
-      for k in 1..part.size {
-        part[k] = hasher.extend(part[k - 1], rest.chunk(k - 1, step))
-      }
-    }
+    fill(hasher, bytes[first * step..], step, edit part)
   })
 
   all
@@ -44,6 +42,16 @@ fn part_starts(hasher: Hasher, bytes: [u8], size: Size) -> List<Residue> {
 }
 
 // Works out the rest of the hashes from the first.
+fn fill(hasher: Hasher, bytes: [u8], step: Size, edit part: [Residue]) {
+  if step == 1 {
+    fill_each_byte(hasher, bytes[..part.size - 1], edit part)
+  } else {
+    for k in 1..part.size {
+      part[k] = hasher.extend(part[k - 1], bytes.chunk(k - 1, step))
+    }
+  }
+}
+
 fn fill_each_byte(hasher: Hasher, bytes: [u8], edit part: [Residue]) {
   require part.size == bytes.size + 1
 

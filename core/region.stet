@@ -51,8 +51,13 @@ pub fn Region.ask(edit self, hasher: Hasher, gap: Size, layout: Layout, is_first
   })
 
   asked.remove_range(wanted_end, asked.size)
-  hashes =
-    window.hashes_at(hasher, @bytes[@start..], @min_size - gap + 1, asked, are_runs: gap == 1)
+  hashes = window.hashes_at(
+    hasher,
+    @bytes[@start..],
+    @min_size - gap + 1,
+    asked,
+    are_runs: gap == 1 or 2 * asked.count() > asked.size,
+  )
   @asked = asked
   layout.deal(hashes, @asked)
 }
@@ -67,9 +72,17 @@ simd fn Region.settle_nearby(edit self, candidates: Bits, gap: Size) {
   key_size = @min_size - gap + 1
   var recent = List.filled(min(8 * candidates.size, most_recent), u64(0)), at: Size = 0
   while next_familiar(bytes, key_size, candidates, at, edit recent) is some(found) {
+    reached = @found.last()?.high else 0
     (is_repeat, ahead) = @follow(@start + found.earlier, found.offset, gap)
-    if not is_repeat { recent[found.slot] = found.entry }
-    at = found.offset + max(ahead - key_size, 0) + 1
+
+    // A slot keeps the first copy, unless one repeat comes right after another. Then the bytes may
+    // be repetitive for a long way, and a recent copy is likelier to last.
+    if not is_repeat or (reached > 0 and found.offset < reached + @min_size) {
+      recent[found.slot] = found.entry
+    }
+
+    // Skipping some of what was read in vain keeps the reading linear.
+    at = found.offset + 1 + if is_repeat { ahead - key_size } else { ahead / 2 }
   }
 }
 

@@ -88,8 +88,8 @@ pub fn Searcher.each_match<E>(self, text: [u8], visit: fn(Match) fails E) fails 
   })
 }
 
-// The cores search `count` pieces of `size` bytes between them, before their matches are visited. A
-// piece that has more than `most_matches` is searched again in smaller ones.
+// The cores search `count` pieces of `size` bytes between them, before their matches are visited.
+// If a piece has more than `most_matches`, smaller ones are used until the matches thin out.
 data Pieces { size: Size, count: Size, most_matches: Size }
 
 const usual_pieces = Pieces { size: 1 << 15, count: 64, most_matches: 1 << 15 }
@@ -99,42 +99,26 @@ fn Searcher.each_batch<E>(self, text: [u8], pieces: Pieces, visit: fn([Match]) f
 
   if @groups.is_empty() { return }
   index = if @longest > group.longest_read { Index.new(@hasher, text, 256) } else { none }
-  for batch_start in 0..text.size by pieces.count * pieces.size {
-    count = min((text.size - batch_start).ceil_div(pieces.size), pieces.count)
-    cuts = List.filled_by(count + 1, k => min(batch_start + k * pieces.size, text.size))
+  var at: Size = 0, size = pieces.size
+  while at < text.size {
+    count = min((text.size - at).ceil_div(size), pieces.count)
+    limit = if size == 1 { @patterns.size } else { pieces.most_matches }
     batches = parallel.filled_by(count, k => {
-      @matches_from(text, index, cuts[k], cuts[k + 1], pieces.most_matches)
+      @matches_from(text, index, at + k * size, min(at + (k + 1) * size, text.size), limit)
     })
 
-    for k, batch in batches {
-      if batch is some(matches) {
-        visit(matches)
-      } else {
-        @each_small_batch(text, index, cuts[k], cuts[k + 1], pieces.most_matches, visit)
-      }
-    }
-  }
-}
-
-// Searches a piece that has too many matches, in parts that shrink until they don't.
-fn Searcher.each_small_batch<E>(
-  self,
-  text: [u8],
-  index: Index?,
-  start: Size,
-  end: Size,
-  most_matches: Size,
-  visit: fn([Match]) fails E,
-) fails E {
-  var at = start, size = (end - start).ceil_div(4)
-  while at < end {
-    next = min(at + size, end)
-    limit = if size == 1 { @patterns.size } else { most_matches }
-    if @matches_from(text, index, at, next, limit) is some(matches) {
+    var done = 0, most = 0
+    for batch in batches {
+      matches = batch else break
       visit(matches)
-      at = next
-    } else {
+      (done, most) = (done + 1, max(most, matches.size))
+    }
+
+    at = min(at + done * size, text.size)
+    if done < count {
       size = size.ceil_div(4)
+    } else if most < pieces.most_matches / 8 {
+      size = min(2 * size, pieces.size)
     }
   }
 }
