@@ -71,12 +71,21 @@ pub spec fn Searcher.is_real(self, text: [u8], found: Match) -> Bool {
     and text[found.start..found.end] == @patterns[found.pattern]
 }
 
+spec fn Searcher.are_real(self, text: [u8], matches: [Match]) -> Bool {
+  every found in matches { @is_real(text, found) }
+}
+
 // Returns every occurrence of every pattern, ordered by start, then end, then pattern.
 pub fn Searcher.find_all(self, text: [u8]) -> List<Match> {
-  tested claim every found in result { @is_real(text, found) }
+  claim every found in result { @is_real(text, found) }
 
   var matches = List<Match>()
-  @each_batch(text, usual_pieces, batch => matches.extend(batch))
+  @each_batch(text, usual_pieces, batch => {
+    invariant @are_real(text, matches)
+
+    matches.extend(batch)
+  })
+
   matches
 }
 
@@ -133,17 +142,27 @@ simd fn Searcher.matches_from(
   end: Size,
   limit: Size,
 ) -> List<Match>? {
+  claim if result is some(matches) { @are_real(text, matches) }
+
   var matches = List<Match>()
   var hits = List.filled((end - start + group.most_offset).ceil_div(word_size), u32(0))
   for each_group in @groups {
+    invariant @are_real(text, matches)
+
     keys = each_group.screen.keys
     scan_end = min(end + group.most_offset - 1, text.size - keys.size + 1)
     for first in start..min(start + word_size, scan_end) by each_group.stride {
+      invariant @are_real(text, matches)
+
       count = each_group.screen.scan(text[first..], scan_end - first, edit hits)
       for hit in hits[..count] {
+        invariant @are_real(text, matches)
+
         at = first + hit
         key = keys.of(text[at..])
         for probe in each_group.probes_near(key) {
+          invariant @are_real(text, matches)
+
           begin = at - probe.offset
           if probe.key == key and start <= begin < end and probe.may_begin(text[begin..]) {
             @try_probe(text, index, each_group, probe, begin, edit matches)
@@ -169,6 +188,8 @@ inline fn Searcher.try_probe(
   start: Size,
   edit matches: List<Match>,
 ) {
+  claim if @are_real(text, old matches) { @are_real(text, matches) }
+
   end = start + probe.size
   if end > text.size { return }
   match probe.target {
@@ -181,6 +202,8 @@ inline fn Searcher.try_probe(
       }
 
       for member in owner.members_with(low, high, hash) {
+        invariant if @are_real(text, old matches) { @are_real(text, matches) }
+
         @confirm(text, start, member.pattern, edit matches)
       }
     }
@@ -195,6 +218,8 @@ inline fn Searcher.confirm(
   pattern: Size,
   edit matches: List<Match>,
 ) {
+  claim if @are_real(text, old matches) { @are_real(text, matches) }
+
   end = start + @patterns[pattern].size
   if text[start..end] == @patterns[pattern] { matches.push(Match { start, end, pattern }) }
 }
