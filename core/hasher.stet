@@ -1,7 +1,6 @@
 // The hash of some bytes is the polynomial that has them as its coefficients, highest first,
 // evaluated at a base, modulo the prime.
 
-import hint
 import ./field { Loose, Residue, prime }
 import ./strides { Strides }
 
@@ -137,7 +136,6 @@ internal inline fn Hasher.power(self, exponent: Size) -> Residue {
 }
 
 fn Hasher.large_power(self, exponent: Size) -> Residue {
-  hint.no_inline()
   var power =
     field.multiply(@tables.powers[0][exponent % radix], @tables.powers[1][exponent / radix % radix])
 

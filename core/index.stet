@@ -1,7 +1,6 @@
 // Prefix hashes of a buffer. A range's hash is the hash of the prefix that ends with it, less the
 // hash of the prefix before it, shifted by the range's size.
 
-import hint
 import ./field { Loose, Residue }
 import ./hasher { Fingerprint, Hasher }
 import ./prefixes
@@ -125,7 +124,6 @@ inline fn Index.nearest(self, at: Size) -> Size { Int(u64(at + @step / 2).mul_hi
 fn Index.hash_plainly(self, start: Size, end: Size) -> Residue {
   require start <= end <= @bytes.size
 
-  hint.no_inline()
   if end - start < @step { return @hasher.hash(@bytes[start..end]) }
   field.subtract_product(@prefix_hash(end), @prefix_hash(start), @hasher.power(end - start))
 }
@@ -161,7 +159,6 @@ fn Index.confirm(self, first: Size, second: Size, size: Size) -> Bool {
 
   claim if result { @bytes[first..first + size] == @bytes[second..second + size] }
 
-  hint.no_inline()
   if size > @short_size() + confirming_size and not @seem_equal(first, second, size) {
     return false
   }
@@ -172,16 +169,18 @@ fn Index.confirm(self, first: Size, second: Size, size: Size) -> Bool {
 fn Index.seem_equal(self, first: Size, second: Size, size: Size) -> Bool {
   require first + size <= @bytes.size, second + size <= @bytes.size
 
-  hint.no_inline()
-  head = if size <= @short_size() { size } else { head_size }
-  @bytes[first..first + head] == @bytes[second..second + head]
-    and (head == size or @same_hashes(first, second, size))
+  if size <= @short_size() {
+    return @bytes[first..first + size] == @bytes[second..second + size]
+  }
+
+  // Reading a little more is quicker than hashing, unless every checkpoint is kept.
+  (@step == 1 or @bytes[first..first + head_size] == @bytes[second..second + head_size])
+    and @same_hashes(first, second, size)
 }
 
 fn Index.same_hashes(self, first: Size, second: Size, size: Size) -> Bool {
   require first + size <= @bytes.size, second + size <= @bytes.size
 
-  hint.no_inline()
   @fingerprint(first, first + size).hash == @fingerprint(second, second + size).hash
 }
 

@@ -1,6 +1,5 @@
 // A window of a fixed size that moves along a buffer, and keeps the hash of what's under it.
 
-import hint
 import ./bits { Bits }
 import ./field { Loose, Residue }
 import ./hasher { Hasher }
@@ -45,7 +44,6 @@ pub inline fn Window.hash_at(edit self, start: Size) -> Residue {
 fn Window.jump_to(self, start: Size) -> Residue {
   require start + @size <= @bytes.size
 
-  hint.no_inline()
   if @last is some(last) and last.start <= start and start - last.start < @size / 4 {
     longer = @hasher.extend(last.hash, @bytes[last.start + @size..start + @size])
     field.multiply_add(@hasher.hash(@bytes[last.start..start]), @leaving_weight, longer)
