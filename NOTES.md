@@ -19,7 +19,10 @@
 
 ## Other rules
 - A pattern that's listed twice is reported once under each of its numbers.
+- A `likely_` call reads short ranges and the start of long ones, so under a collision it may say
+  no where `==` on the fingerprints says yes.
 - The patterns of a searcher may be none at all, or longer than the text. Neither is an error.
 - No repeat's later copy lies inside another's, though they may overlap in part.
 - If a passage has several earlier copies, a repeat may name any of them, and not always the one that
-  agrees for longest. If several repeats tie for longest, any of them may be returned.
+  agrees for longest. If several repeats tie for longest, any of them may be returned. The choice never
+  depends on the number of cores, and depends on the seed only if parts of hashes collide.

@@ -1,7 +1,8 @@
 # fingerprints
 A Stet package of polynomial prefix hashes modulo 2^61 - 1. After one pass over a buffer, it can
 fingerprint and compare any ranges without rereading them. It also finds repeated passages, and
-searches for thousands of patterns at once. It needs no permissions.
+searches for thousands of patterns at once. On a large buffer, indexing, repeat finding and search use
+all cores, and give the same answers on any number of them. It needs no permissions.
 
 Add it to a project with `stet add PATH/TO/THIS/FOLDER local/fingerprints`, and then:
 
@@ -32,19 +33,19 @@ join of fingerprints from different bases is the caller's bug, and panics.
 
 | Call | What it does |
 |-|-|
-| `Hasher.new(seed)` | Chooses the hash function. A seed always gives the same one. `Hasher.with_base(base)` sets the polynomial's base directly. |
+| `Hasher.new(seed)` | Chooses the hash function, and makes 100 KB of tables in about 30 µs, so keep it. A seed always gives the same one. `Hasher.with_base(base)` sets the polynomial's base directly. |
 | `hasher.fingerprint(bytes)` | Returns a `Fingerprint`, which has a `hash` and a `size`, and can be compared or used as a key. |
 | `left.join(right)` | Returns the fingerprint of one run followed by the other, in constant time. |
-| `Index.new(hasher, bytes, spacing = 1)` | Borrows the buffer, and stores 8 bytes for every `spacing` of its bytes. Use 16 or more when memory is tight. |
+| `Index.new(hasher, bytes, spacing = 1)` | Borrows the buffer, and stores 8 bytes for every `spacing` of its bytes. Use 16 or more when memory is tight. A spacing from 2 to 15 is stored as 16, which is as fast. |
 | `index.fingerprint(start, end)` | Returns the fingerprint of `bytes[start..end]`, in a time that depends on the spacing and not on the range. |
 | `index.equal(first, second, size)` | Says whether two ranges are the same, and confirms a yes by reading them. |
 | `index.agreement(first, second)` | Counts the bytes that are the same from two positions on, by reading them. |
-| `index.likely_equal(…)`, `index.likely_agreement(…)` | The same, from the hashes, in constant and logarithmic time. A collision can make them say too much, but never too little. |
+| `index.likely_equal(…)`, `index.likely_agreement(…)` | The same in constant and logarithmic time, since they trust the hashes of long ranges. A collision can make them say too much, but never too little. |
 | `find_repeats(hasher, bytes, min_size)` | Returns each `Repeat { first, second, size }`, in order of `second`. Any `min_size` bytes that also occur earlier are inside one of the later copies. Copies may overlap. |
-| `longest_repeat(hasher, bytes, min_size = 1)` | Returns a longest repeat, or none. On a large buffer, a `min_size` of 32 or more saves a slow search for short ones. |
+| `longest_repeat(hasher, bytes, min_size = 1)` | Returns a longest repeat, or none. On a large buffer with only short repeats, a `min_size` of 32 or more saves a slower search for them. |
 | `Searcher.new(hasher, patterns)` | Prepares patterns of any sizes. It fails with `EmptyPattern` if one is empty. |
 | `searcher.find_all(text)` | Returns every `Match { start, end, pattern }`, overlapping ones included, ordered by those fields. |
-| `searcher.each_match(text, visit)` | Visits the same matches without storing them, and stops if `visit` fails. |
+| `searcher.each_match(text, visit)` | Visits the same matches, storing only a limited batch at a time, and stops if `visit` fails. |
 
 **Collisions.** Under a random seed, two different runs of n bytes have the same fingerprint with a
 chance of about n in 2^60 at most. Only `==` on fingerprints and the `likely_` calls can then be wrong.
@@ -52,29 +53,46 @@ The rest just take longer. This isn't a cryptographic hash: anyone who knows the
 fingerprint of bytes that they know, can make collisions.
 
 ## Speed
-These are for a 100 MB buffer, on one core of a 2.1 GHz Xeon. To measure your own machine, run
-`stet build bench/main.stet -o tmp/bench && tmp/bench 100`.
+These are for 100 MB buffers, on four shared cores of a 2.1 GHz Xeon with AVX-512, and vary by about
+a fifth from run to run. To measure your own machine, run
+`stet build bench/load/main.stet -o tmp/load && tmp/load 100`. bench/main.stet times other inputs.
 
-| Spacing | Memory for each byte | Indexing, for each byte | `likely_equal`, at random | `likely_agreement`, of megabytes |
-|-|-|-|-|-|
-| 1 | 8 bytes | 4.4 ns | 120 ns | 2 µs |
-| 16 | 1/2 byte | 0.5 ns | 300 ns | 5 µs |
-| 256 | 1/32 byte | 0.2 ns | 800 ns | 12 µs |
+A query runs on the caller's core. These are at random places, so they mostly wait for memory. Two
+ranges that differ near their start are told apart in about 30 ns, at any spacing.
 
-| Job | For each byte |
-|-|-|
-| Fingerprinting the whole buffer | 0.1 ns |
-| Searching for 10,000 patterns of 16 to 200 bytes | 3 ns |
-| Searching for 10,000 patterns of 2 to 40 bytes | 10 ns |
-| Finding repeats of 64 bytes or more | 9 ns |
-| Finding repeats of 12 bytes or more, in text | 70 ns |
-| Finding the longest repeat, if it's half of the buffer | 16 ns |
-| Finding the longest repeat in random bytes, where it's only a few bytes long | 410 ns |
+| Spacing | Memory for each byte | Indexing | `fingerprint` | `likely_equal`, of equal megabytes | `likely_agreement`, of megabytes |
+|-|-|-|-|-|-|
+| 1 | 8 bytes | 110 ms | 45 ns | 150 ns | 1.5 µs |
+| 16 | 1/2 byte | 30 ms | 105 ns | 320 ns | 2 µs |
+| 256 | 1/32 byte | 10 ms | 130 ns | 400 ns | 3 µs |
+
+| Job | Source code | Access log | Random DNA |
+|-|-|-|-|
+| Repeats of 32 bytes or more | 750 ms | 440 ms | 150 ms |
+| Repeats of 64 bytes or more | 330 ms | 500 ms | 80 ms |
+| Repeats of 1,000 bytes or more | 60 ms | 50 ms | 45 ms |
+| The longest repeat | 50 ms | 95 ms | 260 ms |
+| Searching for 10,000 patterns | 230 ms | 80 ms | 35 ms |
 
 Confirming a match or a repeat reads all of its bytes, so a long pattern that matches everywhere is
-slow. Repeat finding needs no index. Beside its results, it usually takes less than half the
-buffer's size in memory if `min_size` is 256 or more. That can reach about ten times its size if
-`min_size` is small, or the buffer is full of passages that almost repeat.
+slow, and so is an `agreement` of megabytes. A search is also slow if its patterns have many sizes,
+and the text keeps matching the first 80 bytes of them all.
+
+Repeat finding needs no index. Beside its results, it usually takes less than half the buffer's size
+in memory if `min_size` is 256 or more, and one to five times its size at 32 or 64. That can pass
+ten times if `min_size` is under 12, or the buffer is full of passages that almost repeat, such as
+long runs of one byte that are shorter than `min_size`.
+
+## How it works
+- An index reaches each end of a range from the nearest checkpoint, with one dot product in vectors
+  (core/strides.stet).
+- Repeat finding rolls a small window to pick anchors, and looks up the fingerprints at those. It
+  then rolls a whole window over just the places that are still in doubt (core/repeats.stet).
+- A search rolls a few short windows, each of which looks for a rare part of some patterns. Patterns
+  that are long, or much alike, are then told apart by their fingerprints (core/search.stet).
+
+The short windows' hashes are polynomials modulo 2^16 and 2^32, which suit vectors. They only choose
+where to look.
 
 ## What's proved, and what's tested
 These are proved for every input and every base, for calls that return:
@@ -82,16 +100,18 @@ These are proved for every input and every base, for calls that return:
   The modular arithmetic beneath it is exact.
 - Every match from `find_all` is really that pattern at that place. `Searcher.new` keeps the patterns
   as they were given, and refuses them only if one is empty.
-- Every repeat from `find_repeats` or `longest_repeat` is two equal ranges at different places, is at
-  least `min_size` long, and goes on for as long as they agree.
 - `agreement` is exact, and `equal` says yes only of equal bytes.
 
 These are only tested, against the slow versions in tests/plain.tests, and with bases that are
 chosen to collide as well as good ones:
 - A hasher and an index give the right fingerprint, at any spacing.
 - A search misses nothing, and reports each match once and in order.
+- Every repeat from `find_repeats` or `longest_repeat` is two equal ranges at different places, is at
+  least `min_size` long, and goes on for as long as they agree. Its bytes are always compared, but
+  the claims that say so haven't been proved since the code was tuned.
 - No repeat is overlooked, and the longest is the longest.
 - `equal` and the `likely_` calls never miss an agreement.
 - No call panics or loops forever on valid arguments.
 
-test/large.sh also runs each job as optimized code on 20 MB.
+test/large.sh and test/load.sh also run each job as optimized code on 20 MB, and on all cores. The
+second compares the answers with those of the package before it was tuned.

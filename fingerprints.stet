@@ -24,7 +24,7 @@ pub type Fingerprint = hashing.Fingerprint
 // Fingerprints and compares any ranges of one buffer.
 pub type Index = index.Index
 
-// The number of bytes from one of an index's checkpoints to the next.
+// The least number of bytes from one of an index's checkpoints to the next.
 pub type Spacing = index.Spacing
 
 // Finds every occurrence of many patterns at once.

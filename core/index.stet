@@ -6,7 +6,7 @@ import ./hasher { Fingerprint, Hasher }
 import ./prefixes
 import ./strides
 
-// The number of bytes from one checkpoint to the next.
+// The least number of bytes from one checkpoint to the next.
 pub type Spacing = Size where it >= 1
 
 // Up to this spacing, every position is within a word of a checkpoint. Closer ones would be no

@@ -161,7 +161,8 @@ inline fn Region.pass_new_anchors(edit self, low: Size, high: Size, gap: Size) {
 const extra_reach = 256
 
 // Compares the bytes around an anchor with those around an earlier position. If they share a window
-// that holds the anchor, it records all that they share.
+// that holds the anchor, it records all that they share. It returns whether they did, and how far
+// they agree from the anchor on.
 inline fn Region.follow(edit self, source: Size, offset: Size, gap: Size) -> (Bool, Size) {
   at = @start + offset
   reach = min(gap - 1 + extra_reach, min(offset, source))

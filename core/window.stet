@@ -26,8 +26,9 @@ pub fn Window.new(hasher: Hasher, bytes: [u8], size: Size) -> Window {
   Window { hasher, bytes, size, leaving_weight: field.subtract(0, hasher.power(size)) }
 }
 
-// Moves the window, and returns the hash of bytes[start..start + size]. A short move forward only
-// reads the bytes that enter and leave, so any series of forward moves takes linear time in all.
+// Moves the window, and returns the hash of bytes[start..start + size]. If the window is long, a
+// short move forward only reads the bytes that enter and leave, so any series of forward moves
+// takes linear time in all.
 pub inline fn Window.hash_at(edit self, start: Size) -> Residue {
   require start + @size <= @bytes.size
 
@@ -73,7 +74,8 @@ pub inline fn Window.fill(edit self, start: Size, edit hashes: [Residue]) {
   @last = Placed { start: start + hashes.size - 1, hash: hashes[hashes.size - 1] }
 }
 
-// Returns the hashes of the windows of this size that begin at these positions.
+// Returns the hashes of the windows of this size that begin at these positions. If those mostly
+// come in runs, the window is rolled along each run.
 pub simd fn hashes_at(
   hasher: Hasher,
   bytes: [u8],
