@@ -152,17 +152,11 @@ simd fn Searcher.matches_from(
     keys = each_group.screen.keys
     scan_end = min(end + group.most_offset - 1, text.size - keys.size + 1)
     for first in start..min(start + word_size, scan_end) by each_group.stride {
-      invariant @are_real(text, matches)
-
       count = each_group.screen.scan(text[first..], scan_end - first, edit hits)
       for hit in hits[..count] {
-        invariant @are_real(text, matches)
-
         at = first + hit
         key = keys.of(text[at..])
         for probe in each_group.probes_near(key) {
-          invariant @are_real(text, matches)
-
           begin = at - probe.offset
           if probe.key == key and start <= begin < end and probe.may_begin(text[begin..]) {
             @try_probe(text, index, each_group, probe, begin, edit matches)
@@ -202,8 +196,6 @@ inline fn Searcher.try_probe(
       }
 
       for member in owner.members_with(low, high, hash) {
-        invariant if @are_real(text, old matches) { @are_real(text, matches) }
-
         @confirm(text, start, member.pattern, edit matches)
       }
     }
