@@ -61,7 +61,9 @@ pub fn Group.new(hasher: Hasher, patterns: [[u8]], numbers: [Size]) -> Group {
   stride = if shortest >= longest_window { word_size } else { 1 }
   keys = Keys.new(hasher, min(shortest - stride + 1, longest_window))
   var choices = choose_windows(keys, stride, patterns, numbers)
-  choices.sort_by_int(choice => Int(choice.key) * most_offset + choice.offset)
+
+  // With the furthest offset first, a key's matches are found in order, and seldom need sorting.
+  choices.sort_by_int(choice => Int(choice.key) * most_offset - choice.offset)
 
   var screen = Screen.new(keys, choices.size), probes = List<Probe>(), members = List<Member>()
   for alike in choices.chunks_by(choice => (choice.key, choice.offset, choice.size)) {
