@@ -55,7 +55,8 @@ fingerprint of bytes that they know, can make collisions.
 ## Speed
 These are for 100 MB buffers, on four shared cores of a 2.1 GHz Xeon with AVX-512, and vary by about
 a fifth from run to run. To measure your own machine, run
-`stet build bench/load/main.stet -o tmp/load && tmp/load 100`. bench/main.stet times other inputs.
+`stet build bench/load/main.stet -o tmp/load && tmp/load 100`. bench/main.stet times other inputs,
+and bench/shapes/main.stet times unusual ones.
 
 A query runs on the caller's core. These are at random places, so they mostly wait for memory. Two
 ranges that differ near their start are told apart in about 30 ns, at any spacing.
@@ -113,5 +114,6 @@ chosen to collide as well as good ones:
 - `equal` and the `likely_` calls never miss an agreement.
 - No call panics or loops forever on valid arguments.
 
-test/large.sh and test/load.sh also run each job as optimized code on 20 MB, and on all cores. The
-second compares the answers with those of the package before it was tuned.
+test/large.sh and test/load.sh also run each job as optimized code on 20 MB, and on all cores.
+test/shapes.sh does so on 1 MB each of 11 unusual buffers, such as zeros and a Fibonacci word. The
+last two compare their answers with those of the package before it was tuned.
