@@ -101,15 +101,15 @@ These are proved for every input and every base, for calls that return:
   The modular arithmetic beneath it is exact.
 - Every match from `find_all` is really that pattern at that place. `Searcher.new` keeps the patterns
   as they were given, and refuses them only if one is empty.
+- Every repeat from `find_repeats` or `longest_repeat` is two equal ranges at different places, is at
+  least `min_size` long, and goes on for as long as they agree. That the source comes first is checked
+  on every call.
 - `agreement` is exact, and `equal` says yes only of equal bytes.
 
 These are only tested, against the slow versions in tests/plain.tests, and with bases that are
 chosen to collide as well as good ones:
 - A hasher and an index give the right fingerprint, at any spacing.
 - A search misses nothing, and reports each match once and in order.
-- Every repeat from `find_repeats` or `longest_repeat` is two equal ranges at different places, is at
-  least `min_size` long, and goes on for as long as they agree. Its bytes are always compared, but
-  the claims that say so haven't been proved since the code was tuned.
 - No repeat is overlooked, and the longest is the longest.
 - `equal` and the `likely_` calls never miss an agreement.
 - No call panics or loops forever on valid arguments.

@@ -45,7 +45,7 @@ pub type Repeat = repeats.Repeat
 pub fn find_repeats(hasher: Hasher, bytes: [u8], min_size: Size) -> List<Repeat> {
   require min_size >= 1
 
-  tested claim every repeat in result { repeat.is_real(bytes, min_size) }
+  claim every repeat in result { repeat.is_real(bytes, min_size) }
 
   repeats.find_repeats(hasher, bytes, min_size)
 }
@@ -56,7 +56,7 @@ pub fn find_repeats(hasher: Hasher, bytes: [u8], min_size: Size) -> List<Repeat>
 pub fn longest_repeat(hasher: Hasher, bytes: [u8], min_size: Size = 1) -> Repeat? {
   require min_size >= 1
 
-  tested claim if result is some(repeat) { repeat.is_real(bytes, min_size) }
+  claim if result is some(repeat) { repeat.is_real(bytes, min_size) }
 
   repeats.longest_repeat(hasher, bytes, min_size)
 }

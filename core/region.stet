@@ -5,6 +5,7 @@ import masks
 import ./anchors
 import ./bits { Bits }
 import ./hasher { Hasher }
+import ./passages { agree, agreements_join }
 import ./repeats { Repeat }
 import ./shards { Groups, Layout, Sources }
 import ./window
@@ -18,13 +19,41 @@ pub type Region {
   asked: Bits,   // The anchors that are being looked up in this round
   found: List<Run> = [],
 }
+  claim every run in @found { run.is_real(@bytes, @min_size, @start, @doubts.size) }
+  claim @min_size >= 1
 
 // The windows from offset `low` up to `high` are repeats, and the first is a copy of the bytes at
 // `source`. If the region has a window at `high`, it isn't a copy of the next.
 type Run { source: Size, low: u32, high: u32 }
 
+spec fn Run.is_real(self, bytes: [u8], min_size: Int, start: Int, window_count: Int) -> Bool {
+  size = @high - @low - 1 + min_size
+  @low < @high <= window_count
+    and @source < start + @low
+    and agree(bytes, @source, start + @low, size)
+    and (@high == window_count
+      or start + @low + size < bytes.size and bytes[@source + size] != bytes[start + @low + size])
+}
+
+// Whether this is a region of the search for these repeats.
+pub spec fn Region.is_for(self, bytes: [u8], min_size: Size) -> Bool {
+  @bytes == bytes and @min_size == min_size
+}
+
+// Whether each run starts and ends after the one before.
+pub spec fn Region.is_tidy(self) -> Bool { are_rising(@found) }
+
+spec fn are_rising(runs: [Run]) -> Bool {
+  every j in 0..runs.size {
+    every i in 0..j { runs[i].low < runs[j].low and runs[i].high < runs[j].high }
+  }
+}
+
 pub fn Region.new(bytes: [u8], min_size: Size, start: Size, window_count: Size) -> Region {
   from bytes
+  require min_size >= 1
+
+  claim result.is_for(bytes, min_size)
 
   Region { bytes, min_size, start, doubts: Bits.full(window_count), asked: Bits.empty(0) }
 }
@@ -164,6 +193,8 @@ const extra_reach = 256
 // that holds the anchor, it records all that they share. It returns whether they did, and how far
 // they agree from the anchor on.
 inline fn Region.follow(edit self, source: Size, offset: Size, gap: Size) -> (Bool, Size) {
+  require source < @start + offset, gap <= @min_size
+
   at = @start + offset
   reach = min(gap - 1 + extra_reach, min(offset, source))
   behind = shared_behind(@bytes, source, at, reach)
@@ -171,6 +202,7 @@ inline fn Region.follow(edit self, source: Size, offset: Size, gap: Size) -> (Bo
   ahead = shared_ahead(@bytes, source, at, end - at)
   if ahead <= @min_size - gap or behind + ahead < @min_size { return (false, ahead) }
 
+  proof agreements_join(@bytes, source - behind, at - behind, behind, ahead)
   var run = @run_of(source - behind, offset - behind, behind + ahead)
 
   // If the same source is copied twice in a row, these bytes may be periodic for far longer than
@@ -198,6 +230,11 @@ const vector_size = 32
 // Counts the bytes that are the same from two positions on, up to a limit. Most counts are small,
 // and one vector gives those with no call or mispredicted branch.
 inline fn shared_ahead(bytes: [u8], first: Size, second: Size, limit: Size) -> Size {
+  claim result <= limit and agree(bytes, first, second, result)
+  claim if result < limit and first < second {
+    second + result < bytes.size and bytes[first + result] != bytes[second + result]
+  }
+
   if limit >= vector_size {
     differences = differences_at(bytes, first, second)
     if differences != 0 { return differences.trailing_zeros() }
@@ -208,8 +245,12 @@ inline fn shared_ahead(bytes: [u8], first: Size, second: Size, limit: Size) -> S
 
 // Like `shared_ahead`, for the bytes before the positions.
 inline fn shared_behind(bytes: [u8], first: Size, second: Size, limit: Size) -> Size {
+  claim result <= limit and agree(bytes, first - result, second - result, result)
+
   var size: Size = 0
   while size + vector_size <= limit {
+    invariant size == 0 or agree(bytes, first - size, second - size, size)
+
     differences = differences_at(bytes, first - size - vector_size, second - size - vector_size)
     if differences != 0 { return size + differences.leading_zeros() }
     size += vector_size
@@ -219,15 +260,31 @@ inline fn shared_behind(bytes: [u8], first: Size, second: Size, limit: Size) -> 
 }
 
 inline fn differences_at(bytes: [u8], first: Size, second: Size) -> u32 {
+  claim first + vector_size <= bytes.size and second + vector_size <= bytes.size
+  claim every k in 0..vector_size {
+    has_bit(result, k) == (bytes[first + k] != bytes[second + k])
+  }
+
   (these, those) = (bytes[first..first + vector_size], bytes[second..second + vector_size])
   masks.bitmask_x32(k => these[k] != those[k])
 }
 
 // Puts the runs in order, and drops each one that has no window of its own.
 pub fn Region.tidy(edit self) {
+  claim @is_tidy()
+
   @found.sort_by_int(run => run.low)
   var kept: Size = 0
   for number in 0..@found.size {
+    invariant kept <= number and are_rising(@found[..kept])
+    invariant every i in 0..kept {
+      every j in number..@found.size { @found[i].low <= @found[j].low }
+    }
+
+    invariant every j in number..@found.size {
+      every i in number..j { @found[i].low <= @found[j].low }
+    }
+
     run = @found[number]
     if kept >= 1 and run.high <= @found[kept - 1].high { continue }
     if kept >= 1 and run.low == @found[kept - 1].low { kept -= 1 }
@@ -248,6 +305,9 @@ pub fn Region.count_past(self, at: Size) -> Size {
 
 // Returns a repeat that was found. It's cut short after the region's last window.
 pub inline fn Region.repeat(self, number: Size) -> Repeat {
+  claim result.is_copy(@bytes, @min_size)
+  claim if @is_tidy() and number + 1 < @repeat_count() { result.is_real(@bytes, @min_size) }
+
   run = @found[number]
   Repeat {
     first: run.source,

@@ -17,6 +17,7 @@
 import parallel
 import ./anchors
 import ./hasher { Hasher }
+import ./passages { agree, agreements_join }
 import ./region { Region }
 import ./shards { Groups, Layout }
 
@@ -33,6 +34,11 @@ pub spec fn Repeat.is_real(self, bytes: [u8], min_size: Size) -> Bool {
     and (@second + @size == bytes.size or bytes[@first + @size] != bytes[@second + @size])
 }
 
+// Whether the bytes have both copies, though they may agree for longer.
+internal spec fn Repeat.is_copy(self, bytes: [u8], min_size: Size) -> Bool {
+  @first < @second and @size >= min_size and agree(bytes, @first, @second, @size)
+}
+
 // Regions are about this large, so that a core's work on one fits in its cache.
 const usual_region_size = 1 << 18
 
@@ -43,7 +49,7 @@ const most_regions = 512
 pub fn find_repeats(hasher: Hasher, bytes: [u8], min_size: Size) -> List<Repeat> {
   require min_size >= 1
 
-  tested claim every repeat in result { repeat.is_real(bytes, min_size) }
+  claim every repeat in result { repeat.is_real(bytes, min_size) }
 
   find_in_regions(hasher, bytes, min_size, region_size_for(bytes.size, min_size))
 }
@@ -56,6 +62,8 @@ fn region_size_for(buffer_size: Size, min_size: Size) -> Size {
 fn find_in_regions(hasher: Hasher, bytes: [u8], min_size: Size, region_size: Size) -> List<Repeat> {
   require min_size >= 1, region_size >= 1
 
+  claim every repeat in result { repeat.is_real(bytes, min_size) }
+
   if min_size >= bytes.size { return [] }
   window_count = bytes.size - min_size + 1
   var regions = List.filled_by(window_count.ceil_div(region_size), number => {
@@ -65,6 +73,8 @@ fn find_in_regions(hasher: Hasher, bytes: [u8], min_size: Size, region_size: Siz
 
   var gap = min(first_gap(min_size), region_size), doubt_count = window_count, is_first = true
   while doubt_count > 0 {
+    invariant every region in regions { region.is_for(bytes, min_size) }
+
     layout = Layout.new(bytes.size, region_size, 2 * doubt_count / (gap + 1))
     doubt_count = run_round(hasher, edit regions, gap, layout, is_first)
     is_first = false
@@ -72,7 +82,7 @@ fn find_in_regions(hasher: Hasher, bytes: [u8], min_size: Size, region_size: Siz
   }
 
   regions.parallel_each((_, edit region) => region.tidy())
-  gather(bytes, regions)
+  gather(bytes, min_size, regions)
 }
 
 // A wider gap has fewer anchors, but hashes fewer of a window's bytes at each, which leaves more
@@ -109,9 +119,22 @@ fn run_round(
 
 // Joins the regions' repeats. One that was cut short at its region's end is followed to its own
 // end, and replaces the later ones that lie inside it.
-fn gather(bytes: [u8], regions: [Region]) -> List<Repeat> {
+fn gather(bytes: [u8], min_size: Size, regions: [Region]) -> List<Repeat> {
+  proved require every region in regions { region.is_for(bytes, min_size) and region.is_tidy() }
+
+  claim every repeat in result { repeat.is_real(bytes, min_size) }
+
   var bounds = [0].list(), lasts = List<Repeat?>(), reached = 0
-  for region in regions {
+  for number, region in regions {
+    invariant bounds.size == number + 1 and lasts.size == number and bounds[0] == 0
+    invariant every k in 0..number {
+      if lasts[k] is some(last) {
+        last.is_real(bytes, min_size)
+      } else {
+        bounds[k + 1] == bounds[k]
+      }
+    }
+
     count = region.count_past(reached)
     bounds.push(bounds[lasts.size] + count)
     last = if count > 0 { lengthen(bytes, region.repeat(region.repeat_count() - 1)) } else { none }
@@ -121,8 +144,15 @@ fn gather(bytes: [u8], regions: [Region]) -> List<Repeat> {
 
   var repeats = List.filled(bounds[regions.size], Repeat { first: 0, second: 0, size: 0 })
   parallel.parts(edit repeats, bounds, (k, edit part) => {
+    invariant every i in 0..bounds[k] { repeats[i].is_real(bytes, min_size) }
+
     skipped = regions[k].repeat_count() - part.size
-    for i, edit repeat in part { repeat = regions[k].repeat(skipped + i) }
+    for i, edit repeat in part {
+      invariant every j in 0..min(i, part.size - 1) { part[j].is_real(bytes, min_size) }
+
+      repeat = regions[k].repeat(skipped + i)
+    }
+
     if lasts[k] is some(last) { part[part.size - 1] = last }
   })
 
@@ -131,6 +161,11 @@ fn gather(bytes: [u8], regions: [Region]) -> List<Repeat> {
 
 // Returns the repeat with all the further bytes that its copies share.
 fn lengthen(bytes: [u8], repeat: Repeat) -> Repeat {
+  claim result.first == repeat.first
+    and result.second == repeat.second
+    and result.size >= repeat.size
+  claim if repeat.is_copy(bytes, 0) { result.is_real(bytes, 0) }
+
   more = bytes[repeat.first + repeat.size..].common_prefix(bytes[repeat.second + repeat.size..])
   Repeat { ..repeat, size: repeat.size + more.size }
 }
@@ -144,12 +179,17 @@ const smallest_sample = 32
 pub fn longest_repeat(hasher: Hasher, bytes: [u8], min_size: Size) -> Repeat? {
   require min_size >= 1
 
-  tested claim if result is some(repeat) { repeat.is_real(bytes, min_size) }
+  claim if result is some(repeat) { repeat.is_real(bytes, min_size) }
 
   var best: Repeat? = none
+  spec var searched = 0
   for shift in reverse 0..56 by sample_shift {
+    invariant if best is some(repeat) { repeat.is_real(bytes[..searched], min_size) }
+    invariant searched <= bytes.size >> shift
+
     if shift == 0 or bytes.size >> shift >= smallest_sample {
       best = improve(hasher, bytes[..bytes.size >> shift], min_size, best)
+      spec searched = bytes.size >> shift
     }
   }
 
@@ -158,12 +198,18 @@ pub fn longest_repeat(hasher: Hasher, bytes: [u8], min_size: Size) -> Repeat? {
 
 // Returns a longest repeat, given one that was found in fewer of the bytes.
 fn improve(hasher: Hasher, bytes: [u8], min_size: Size, known: Repeat?) -> Repeat? {
+  proved require if known is some(repeat) { repeat.is_copy(bytes, min_size) }
+
+  claim if result is some(repeat) { repeat.is_real(bytes, min_size) }
+
   var best = known.map(repeat => lengthen(bytes, repeat))
 
   // Only the sizes from low to high could still improve on the best.
   var low = if best is some(repeat) { repeat.size + 1 } else { min_size }, high = bytes.size - 1
   var tries = 0
   while low <= high {
+    invariant low >= min_size and if best is some(repeat) { repeat.is_real(bytes, min_size) }
+
     // What was found is often the longest already, and trying one byte more shows that. Every third
     // try bisects instead, so that their number stays logarithmic.
     tries += 1
