@@ -2,6 +2,7 @@
 // evaluated at a base, modulo the prime.
 
 import ./field { Loose, Residue, prime }
+import ./polynomials { hash_of, weight_of }
 import ./strides { Strides }
 
 // Stands for a run of bytes. Equal runs have equal fingerprints, if they come from equal bases.
@@ -14,20 +15,10 @@ pub type Fingerprint {
 
 Fingerprint is Equal
 
-// The definition of a hash.
-pub spec fn polynomial(base: Residue, bytes: [u8]) -> Int {
-  claim result >= 0
-
-  last = bytes.last() else return 0
-  polynomial(base, bytes[..bytes.size - 1]) * base + last
-}
-
 // Whether this is the fingerprint that the definition gives for these bytes. It fixes every field
 // but the base.
 pub spec fn Fingerprint.stands_for(self, bytes: [u8]) -> Bool {
-  @size == bytes.size
-    and @hash == polynomial(@base, bytes) % prime
-    and @weight == Int(@base).power(bytes.size) % prime
+  @size == bytes.size and @hash == hash_of(@base, bytes) and @weight == weight_of(@base, bytes.size)
 }
 
 // Returns the fingerprint of this one's bytes followed by the other's.
