@@ -125,3 +125,19 @@ pub proof fn prefixes_extend(
   polynomial_of_both(base, bytes[..start], bytes[start..end])
   scale_both(front, polynomial(base, bytes[..start]), raised(base, end - start))
 }
+
+// In a run of `size` bytes, the byte at `at` adds itself times its weight.
+pub proof fn add_term(base: Residue, bytes: [u8], at: Int, size: Int) {
+  require 0 <= at < size, at < bytes.size
+
+  claim congruent(
+    polynomial(base, bytes[..at + 1]) * raised(base, size - at - 1),
+    polynomial(base, bytes[..at]) * raised(base, size - at)
+      + bytes[at] * weight_of(base, size - at - 1),
+  )
+
+  scale_both(weight_of(base, size - at - 1), raised(base, size - at - 1), bytes[at])
+  prove polynomial(base, bytes[..at + 1]) * raised(base, size - at - 1)
+    == polynomial(base, bytes[..at]) * raised(base, size - at)
+      + raised(base, size - at - 1) * bytes[at]
+}

@@ -123,10 +123,7 @@ proof fn forward_terms(limbs: Limbs, base: Residue, bytes: [u8], size: Int, coun
     weigh_one_more(bytes, limbs, block_size - size, count - 1)
     if count <= size {
       prove weight_at(limbs, block_size - size + count - 1) == weight_of(base, size - count)
-      scale_both(weight_of(base, size - count), raised(base, size - count), bytes[count - 1])
-      prove polynomial(base, bytes[..count]) * raised(base, size - count)
-        == polynomial(base, bytes[..count - 1]) * raised(base, size - count + 1)
-          + raised(base, size - count) * bytes[count - 1]
+      polynomials.add_term(base, bytes, count - 1, size)
     } else {
       prove weight_at(limbs, block_size - size + count - 1) == 0
       prove raised(base, size - count) == 1 and raised(base, size - count + 1) == 1
