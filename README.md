@@ -97,8 +97,8 @@ where to look.
 
 ## What's proved, and what's tested
 These are proved for every input and every base, for calls that return:
-- If two fingerprints are right for their bytes, their join is exactly the fingerprint of the whole.
-  The modular arithmetic beneath it is exact.
+- `hasher.fingerprint` and `index.fingerprint` give the polynomial of the bytes, wherever the range is
+  and at any spacing. Joining the fingerprints of adjacent ranges gives exactly that of the whole.
 - Every match from `find_all` is really that pattern at that place. `Searcher.new` keeps the patterns
   as they were given, and refuses them only if one is empty.
 - Every repeat from `find_repeats` or `longest_repeat` is two equal ranges at different places, is at
@@ -108,7 +108,6 @@ These are proved for every input and every base, for calls that return:
 
 These are only tested, against the slow versions in tests/plain.tests, and with bases that are
 chosen to collide as well as good ones:
-- A hasher and an index give the right fingerprint, at any spacing.
 - A search misses nothing, and reports each match once and in order.
 - No repeat is overlooked, and the longest is the longest.
 - `equal` and the `likely_` calls never miss an agreement.

@@ -3,7 +3,10 @@
 
 import ./field { Loose, Residue }
 import ./hasher { Fingerprint, Hasher }
-import ./prefixes
+import ./polynomials {
+  congruent, hash_of, polynomial, prefixes_extend, subtract_prefixes, weight_of,
+}
+import ./prefixes { are_hashes, is_hash }
 import ./strides
 
 // The least number of bytes from one checkpoint to the next.
@@ -22,11 +25,17 @@ pub type Index {
   checkpoints: List<Residue>,  // Item k is the hash of the first k * step bytes.
   reciprocal: u64,             // 2^64 / step, rounded up, for dividing by it
 } where checkpoints.size == bytes.size / step + 1
+  claim are_hashes(@checkpoints, @hasher.base, @bytes, @step, 0)
+
+// The base of the index's hashes.
+pub spec fn Index.base(self) -> Residue { @hasher.base }
 
 // Hashes the bytes, on all cores if there are many. A wider spacing takes less memory, and changes
 // no fingerprint, but each end of a range then costs up to that many bytes of hashing.
 pub fn Index.new(hasher: Hasher, bytes: [u8], spacing: Spacing = 1) -> Index {
   from bytes
+
+  claim result.bytes == bytes and result.base() == hasher.base and result.spacing == spacing
 
   step = if spacing == 1 { 1 } else { max(spacing, word_spacing) }
   checkpoints = prefixes.hashes(hasher, bytes, step)
@@ -39,10 +48,12 @@ pub fn Index.new(hasher: Hasher, bytes: [u8], spacing: Spacing = 1) -> Index {
 pub inline fn Index.fingerprint(self, start: Int, end: Int) -> Fingerprint {
   require 0 <= start <= end <= @bytes.size
 
+  claim result.base == @base() and result.stands_for(@bytes[start..end])
+
   size = end - start
   if @step == 1 {
     return @hasher.fingerprint_by(size, weight => {
-      field.subtract_product(@checkpoints[end], @checkpoints[start], weight)
+      @hash_between(start, end, @checkpoints[start], @checkpoints[end], weight)
     })
   }
 
@@ -59,42 +70,107 @@ pub inline fn Index.fingerprint(self, start: Int, end: Int) -> Fingerprint {
   })
 }
 
+// Whether this stands for the hash of bytes[..end].
+spec fn Index.is_prefix(self, hash: Loose, end: Int) -> Bool {
+  0 <= end <= @bytes.size and congruent(hash, polynomial(@base(), @bytes[..end]))
+}
+
+// Returns a range's hash, given those of the prefixes that end where it starts and ends.
+inline fn Index.hash_between(
+  self,
+  start: Size,
+  end: Size,
+  front: Loose,
+  whole: Loose,
+  weight: Residue,
+) -> Residue {
+  proved require start <= end and weight == weight_of(@base(), end - start)
+  proved require @is_prefix(front, start) and @is_prefix(whole, end)
+
+  claim result == hash_of(@base(), @bytes[start..end])
+
+  hash = field.subtract_product(whole, front, weight)
+  proof subtract_prefixes(@base(), @bytes, start, end, front, whole, hash)
+  hash
+}
+
 // The next three read whole vectors, so they leave the buffer's edges to `hash_plainly`. It also
 // takes a base of 0, under which a hash can't be moved back from the checkpoint after it.
 simd fn Index.hash_directly(self, start: Size, end: Size) -> Residue {
   require start <= end <= start + strides.block_size, end <= @bytes.size
 
+  claim result == hash_of(@base(), @bytes[start..end])
+
+  prove @bytes[start..][..end - start] == @bytes[start..end]
   if end + strides.piece_size > @bytes.size { return @hash_plainly(start, end) }
   @hasher.strides().hash(@bytes[start..], end - start)
 }
 
 simd fn Index.hash_by_words(self, start: Size, end: Size, weight: Residue) -> Residue {
   require @step == word_spacing, start <= end <= @bytes.size
+  proved require weight == weight_of(@base(), end - start)
 
-  if end + strides.word_reach > @bytes.size or @hasher.base == 0 {
+  claim result == hash_of(@base(), @bytes[start..end])
+
+  if end + strides.word_reach > @bytes.size or not @hasher.strides().can_move_back {
     return @hash_plainly(start, end)
   }
 
-  field.subtract_product(@prefix_by_word(end), @prefix_by_word(start), weight)
+  whole = @prefix_by_word(end)
+  @hash_between(start, end, @prefix_by_word(start), whole, weight)
 }
 
 inline fn Index.prefix_by_word(self, end: Size) -> Loose {
   require @step == word_spacing, end + strides.word_reach <= @bytes.size
+  proved require @hasher.strides().can_move_back
+
+  claim @is_prefix(result, end)
 
   ahead = end + strides.word_reach
   word_start = end - end % strides.word_reach
-  @hasher.strides().move_by_word(
-    @checkpoints[ahead / word_spacing],
-    ahead % word_spacing - strides.word_reach,
-    @bytes[word_start..word_start + strides.word_reach],
-  )
+  word = @bytes[word_start..word_start + strides.word_reach]
+  (number, d) = (ahead / word_spacing, ahead % word_spacing - strides.word_reach)
+  moved = @hasher.strides().move_by_word(@checkpoints[number], d, word)
+  prove if d >= 0 {
+    word[..d] == @bytes[end - d..end]
+  } else {
+    word[strides.word_reach + d..] == @bytes[end..end - d]
+  }
+
+  proof is_moved(self, number, end, moved)
+  moved
+}
+
+// A checkpoint that's moved either way to a position gives the hash of the prefix there.
+proof fn is_moved(index: Index, number: Int, end: Int, moved: Loose) {
+  spec (base, bytes, from) = (index.base(), index.bytes, number * index.step)
+
+  require 0 <= number < index.checkpoints.size, 0 <= end <= bytes.size, from <= bytes.size
+  require index.hasher.strides().can_move_back, from - end <= strides.reach
+  require if from <= end {
+    polynomials.extends(base, index.checkpoints[number], bytes[from..end], moved)
+  } else {
+    polynomials.extends(base, moved, bytes[end..from], index.checkpoints[number])
+  }
+
+  claim index.is_prefix(moved, end)
+
+  prove is_hash(index.checkpoints[number], base, bytes, from)
+  if from <= end {
+    prefixes_extend(base, bytes, from, end, index.checkpoints[number], moved)
+  } else {
+    strides.moved_back(index.hasher.strides(), bytes, end, from, moved)
+  }
 }
 
 simd fn Index.hash_by_pieces(self, start: Size, end: Size, weight: Residue) -> Residue {
   require start <= end <= @bytes.size
+  proved require weight == weight_of(@base(), end - start)
+
+  claim result == hash_of(@base(), @bytes[start..end])
 
   is_inside = strides.margin <= start and end + strides.margin <= @bytes.size
-  if not is_inside or @step > 2 * strides.reach or @hasher.base == 0 {
+  if not is_inside or @step > 2 * strides.reach or not @hasher.strides().can_move_back {
     return @hash_plainly(start, end)
   }
 
@@ -103,19 +179,28 @@ simd fn Index.hash_by_pieces(self, start: Size, end: Size, weight: Residue) -> R
   @checkpoints.prefetch(last)
   d = end - last * @step
   @bytes.prefetch(end - (d >> 1))
-  first = @nearest(start)
-  before = @hasher.strides().move(@checkpoints[first], start - first * @step, @around(start))
-  field.subtract_product(
-    @hasher.strides().move(@checkpoints[last], d, @around(end)),
-    before,
-    weight,
-  )
+  front = @prefix_by_pieces(@nearest(start), start)
+  @hash_between(start, end, front, @prefix_by_pieces(last, end), weight)
 }
 
-inline fn Index.around(self, at: Size) -> [u8] {
-  require strides.margin <= at <= @bytes.size - strides.margin
+// Moves the checkpoint with this number to `end`.
+inline fn Index.prefix_by_pieces(self, number: Size, end: Size) -> Loose {
+  require strides.margin <= end <= @bytes.size - strides.margin
+  proved require @hasher.strides().can_move_back
 
-  @bytes[at - strides.margin..at + strides.margin]
+  claim @is_prefix(result, end)
+
+  around = @bytes[end - strides.margin..end + strides.margin]
+  d = end - number * @step
+  moved = @hasher.strides().move(@checkpoints[number], d, around)
+  prove if d >= 0 {
+    around[strides.margin - d..strides.margin] == @bytes[end - d..end]
+  } else {
+    around[strides.margin..strides.margin - d] == @bytes[end..end - d]
+  }
+
+  proof is_moved(self, number, end, moved)
+  moved
 }
 
 // Returns the number of the nearest checkpoint. The division is exact for steps of up to 256.
@@ -124,8 +209,10 @@ inline fn Index.nearest(self, at: Size) -> Size { Int(u64(at + @step / 2).mul_hi
 fn Index.hash_plainly(self, start: Size, end: Size) -> Residue {
   require start <= end <= @bytes.size
 
+  claim result == hash_of(@base(), @bytes[start..end])
+
   if end - start < @step { return @hasher.hash(@bytes[start..end]) }
-  field.subtract_product(@prefix_hash(end), @prefix_hash(start), @hasher.power(end - start))
+  @hash_between(start, end, @prefix_hash(start), @prefix_hash(end), @hasher.power(end - start))
 }
 
 // Says whether the `size` bytes at two positions are the same. Long ranges that differ are told
@@ -252,5 +339,8 @@ inline fn Index.prefetch(self, at: Size) {
 inline fn Index.prefix_hash(self, end: Size) -> Residue {
   require end <= @bytes.size
 
-  @hasher.extend(@checkpoints[end / @step], @bytes[end - end % @step..end])
+  claim is_hash(result, @base(), @bytes, end)
+
+  prove end / @step * @step == end - end % @step
+  prefixes.longer(@hasher, @bytes, @checkpoints[end / @step], end - end % @step, end % @step)
 }

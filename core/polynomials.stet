@@ -141,3 +141,25 @@ pub proof fn add_term(base: Residue, bytes: [u8], at: Int, size: Int) {
     == polynomial(base, bytes[..at]) * raised(base, size - at)
       + raised(base, size - at - 1) * bytes[at]
 }
+
+// A range's hash is the hash of the prefix that ends with it, less the shifted hash of the prefix
+// before it.
+pub proof fn subtract_prefixes(
+  base: Residue,
+  bytes: [u8],
+  start: Int,
+  end: Int,
+  front: Int,
+  whole: Int,
+  hash: Residue,
+) {
+  require 0 <= start <= end <= bytes.size
+  require congruent(front, polynomial(base, bytes[..start])),
+    congruent(whole, polynomial(base, bytes[..end]))
+  require congruent(hash + front * weight_of(base, end - start), whole)
+
+  claim hash == hash_of(base, bytes[start..end])
+
+  prefixes_extend(base, bytes, start, end, front, whole)
+  extend_by_weight(base, front, bytes[start..end], whole)
+}

@@ -236,3 +236,27 @@ proof fn word_is_weighed(word: [u8], gathered: WordLimbs, limbs: Limbs, column: 
 
   unfold weighed(word, limbs, column) 9
 }
+
+// Only one hash is extended by bytes[start..end] to that of bytes[..end].
+pub proof fn moved_back(strides: Strides, bytes: [u8], start: Int, end: Int, moved: Int) {
+  require strides.can_move_back, 0 <= start <= end <= bytes.size, end - start <= reach
+  require extends(strides.base, moved, bytes[start..end], hash_of(strides.base, bytes[..end]))
+
+  claim congruent(moved, polynomial(strides.base, bytes[..start]))
+
+  (base, d) = (strides.base, end - start)
+  (front, factor) = (polynomial(base, bytes[..start]), strides.factors[reach - d])
+  polynomials.prefixes_extend(base, bytes, start, end, front, hash_of(base, bytes[..end]))
+  prove undoes(factor, base, d)
+  cancel(moved, front, raised(base, d), factor)
+}
+
+proof fn cancel(a: Int, b: Int, weight: Int, inverse: Int) {
+  require congruent(a * weight, b * weight), congruent(inverse * weight, 1)
+
+  claim congruent(a, b)
+
+  scale_both(a * weight, b * weight, inverse)
+  scale_both(inverse * weight, 1, a)
+  scale_both(inverse * weight, 1, b)
+}
