@@ -104,13 +104,13 @@ These are proved for every input and every base, for calls that return:
 - Every repeat from `find_repeats` or `longest_repeat` is two equal ranges at different places, is at
   least `min_size` long, and goes on for as long as they agree. That the source comes first is checked
   on every call.
-- `agreement` is exact, and `equal` says yes only of equal bytes.
+- `equal` and `agreement` are exact. The `likely_` calls never say too little, and say too much only
+  of two ranges whose hashes collide.
 
 These are only tested, against the slow versions in tests/plain.tests, and with bases that are
 chosen to collide as well as good ones:
 - A search misses nothing, and reports each match once and in order.
 - No repeat is overlooked, and the longest is the longest.
-- `equal` and the `likely_` calls never miss an agreement.
 - No call panics or loops forever on valid arguments.
 
 test/large.sh and test/load.sh also run each job as optimized code on 20 MB, and on all cores.

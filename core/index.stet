@@ -3,6 +3,7 @@
 
 import ./field { Loose, Residue }
 import ./hasher { Fingerprint, Hasher }
+import ./passages { agree }
 import ./polynomials {
   congruent, hash_of, polynomial, prefixes_extend, subtract_prefixes, weight_of,
 }
@@ -220,7 +221,7 @@ fn Index.hash_plainly(self, start: Size, end: Size) -> Residue {
 pub inline fn Index.equal(self, first: Size, second: Size, size: Size) -> Bool {
   require first + size <= @bytes.size, second + size <= @bytes.size
 
-  claim if result { @bytes[first..first + size] == @bytes[second..second + size] }
+  claim result == (@bytes[first..first + size] == @bytes[second..second + size])
 
   not @differ_at_once(first, second, size) and @confirm(first, second, size)
 }
@@ -230,7 +231,17 @@ pub inline fn Index.equal(self, first: Size, second: Size, size: Size) -> Bool {
 pub inline fn Index.likely_equal(self, first: Size, second: Size, size: Size) -> Bool {
   require first + size <= @bytes.size, second + size <= @bytes.size
 
+  claim if @bytes[first..first + size] == @bytes[second..second + size] { result }
+  claim if result { @hash_alike(first, second, size) }
+
   not @differ_at_once(first, second, size) and @seem_equal(first, second, size)
+}
+
+// Whether two ranges have the same hash, as they do if they're equal or if they collide.
+pub spec fn Index.hash_alike(self, first: Size, second: Size, size: Int) -> Bool {
+  0 <= size <= @bytes.size - max(first, second)
+    and hash_of(@base(), @bytes[first..first + size])
+      == hash_of(@base(), @bytes[second..second + size])
 }
 
 // Most ranges that differ do so in their first word. Only this test is inlined, so that a caller's
@@ -238,13 +249,16 @@ pub inline fn Index.likely_equal(self, first: Size, second: Size, size: Size) ->
 inline fn Index.differ_at_once(self, first: Size, second: Size, size: Size) -> Bool {
   require first + size <= @bytes.size, second + size <= @bytes.size
 
+  claim if result { @bytes[first..first + size] != @bytes[second..second + size] }
+
+  proof if size >= 8 { loads_same(@bytes, first, @bytes, second) }
   size >= 8 and @bytes.load_le64(first) != @bytes.load_le64(second)
 }
 
 fn Index.confirm(self, first: Size, second: Size, size: Size) -> Bool {
   require first + size <= @bytes.size, second + size <= @bytes.size
 
-  claim if result { @bytes[first..first + size] == @bytes[second..second + size] }
+  claim result == (@bytes[first..first + size] == @bytes[second..second + size])
 
   if size > @short_size() + confirming_size and not @seem_equal(first, second, size) {
     return false
@@ -255,6 +269,9 @@ fn Index.confirm(self, first: Size, second: Size, size: Size) -> Bool {
 
 fn Index.seem_equal(self, first: Size, second: Size, size: Size) -> Bool {
   require first + size <= @bytes.size, second + size <= @bytes.size
+
+  claim if @bytes[first..first + size] == @bytes[second..second + size] { result }
+  claim if result { @hash_alike(first, second, size) }
 
   if size <= @short_size() {
     return @bytes[first..first + size] == @bytes[second..second + size]
@@ -267,6 +284,8 @@ fn Index.seem_equal(self, first: Size, second: Size, size: Size) -> Bool {
 
 fn Index.same_hashes(self, first: Size, second: Size, size: Size) -> Bool {
   require first + size <= @bytes.size, second + size <= @bytes.size
+
+  claim result == @hash_alike(first, second, size)
 
   @fingerprint(first, first + size).hash == @fingerprint(second, second + size).hash
 }
@@ -289,6 +308,9 @@ pub fn Index.agreement(self, first: Size, second: Size) -> Size {
 pub fn Index.likely_agreement(self, first: Size, second: Size) -> Size {
   require first <= @bytes.size, second <= @bytes.size
 
+  claim not agree(@bytes, first, second, result + 1)
+  claim @hash_alike(first, second, result)
+
   var high = @bytes.size - max(first, second)
   short = min(@short_size(), high)
   var low = @agreement_within(first, second, 0, short)
@@ -296,6 +318,10 @@ pub fn Index.likely_agreement(self, first: Size, second: Size) -> Size {
 
   // The answer is from low to high. Multiply low until that overshoots, and then bisect.
   while high - low > short + confirming_size {
+    invariant low <= high and @hash_alike(first, second, low)
+    invariant high <= @bytes.size - max(first, second)
+      and not agree(@bytes, first, second, high + 1)
+
     size = min(4 * low, (low + high + 1) / 2)
 
     // Whichever way this goes, the next try's memory is on its way.
@@ -314,7 +340,24 @@ pub fn Index.likely_agreement(self, first: Size, second: Size) -> Size {
 fn Index.agreement_within(self, first: Size, second: Size, low: Size, high: Size) -> Size {
   require low <= high, first + high <= @bytes.size, second + high <= @bytes.size
 
-  low + @bytes[first + low..first + high].common_prefix(@bytes[second + low..]).size
+  claim low <= result <= high
+  claim result == high or @bytes[first + result] != @bytes[second + result]
+  claim if @hash_alike(first, second, low) { @hash_alike(first, second, result) }
+
+  size = low + @bytes[first + low..first + high].common_prefix(@bytes[second + low..]).size
+  proof if @hash_alike(first, second, low) {
+    more = @bytes[first + low..first + size]
+    prove @bytes[first..first + size] == @bytes[first..first + low] + more
+    prove @bytes[second..second + size] == @bytes[second..second + low] + more
+    polynomials.collisions_go_on(
+      @base(),
+      @bytes[first..first + low],
+      @bytes[second..second + low],
+      more,
+    )
+  }
+
+  size
 }
 
 // Up to this size, comparing two ranges' bytes is about as quick as fingerprinting them.

@@ -163,3 +163,14 @@ pub proof fn subtract_prefixes(
   prefixes_extend(base, bytes, start, end, front, whole)
   extend_by_weight(base, front, bytes[start..end], whole)
 }
+
+// Two runs that have the same hash still do when the same bytes are added to both.
+pub proof fn collisions_go_on(base: Residue, first: [u8], second: [u8], more: [u8]) {
+  require hash_of(base, first) == hash_of(base, second)
+
+  claim hash_of(base, first + more) == hash_of(base, second + more)
+
+  polynomial_of_both(base, first, more)
+  polynomial_of_both(base, second, more)
+  scale_both(polynomial(base, first), polynomial(base, second), raised(base, more.size))
+}
