@@ -104,6 +104,7 @@ These are proved for every input and every base, for calls that return:
 - Every repeat from `find_repeats` or `longest_repeat` is two equal ranges at different places, is at
   least `min_size` long, and goes on for as long as they agree. That the source comes first is checked
   on every call.
+- An index keeps at most one 8-byte hash for every `spacing` bytes, and one more.
 - `equal` and `agreement` are exact. The `likely_` calls never say too little, and say too much only
   of two ranges whose hashes collide.
 

@@ -17,7 +17,8 @@ pub type Spacing = Size where it >= 1
 // faster, so an index that can't keep them all keeps them this far apart.
 const word_spacing = 2 * strides.word_reach
 
-// An index borrows its buffer, and owns at most 8 bytes for every `spacing` of its bytes.
+// An index borrows its buffer. Beside the empty prefix's hash, it owns at most 8 bytes for every
+// `spacing` of the buffer's.
 pub type Index {
   pub readonly bytes: [u8],
   pub readonly spacing: Spacing,
@@ -27,6 +28,7 @@ pub type Index {
   reciprocal: u64,             // 2^64 / step, rounded up, for dividing by it
 } where checkpoints.size == bytes.size / step + 1
   claim are_hashes(@checkpoints, @hasher.base, @bytes, @step, 0)
+  claim (@checkpoints.size - 1) * @spacing <= @bytes.size
 
 // The base of the index's hashes.
 pub spec fn Index.base(self) -> Residue { @hasher.base }
