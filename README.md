@@ -116,4 +116,5 @@ chosen to collide as well as good ones:
 
 test/large.sh and test/load.sh also run each job as optimized code on 20 MB, and on all cores.
 test/shapes.sh does so on 1 MB each of 11 unusual buffers, such as zeros and a Fibonacci word. The
-last two compare their answers with those of the package before it was tuned.
+last two compare their answers with those of the package before it was tuned. test/huge.sh indexes,
+searches and finds repeats in a buffer of over 4 GiB.

@@ -1,0 +1,50 @@
+// Indexes, searches and finds repeats in a buffer of over 4 GiB, and prints answers that have
+// positions past 2^32.
+//
+// The buffer is zeros, which take no memory until they're written, with a few passages of noise.
+
+import fingerprints { Hasher, Index, Searcher, find_repeats }
+import random
+
+const border = 1 << 32
+const passage_size = 5000
+
+fn main() {
+  var rng = random.new(1), bytes = List.filled(border + 20_000_000, u8(0))
+  passages = List.filled_by(3, _ => rng.bytes(passage_size).map(byte => byte | 1))
+
+  // The copies are of a passage before the border, of one across it, and of one after it.
+  firsts = [1000, border - 2000, border + 3_000_000]
+  seconds = [border + 6_000_000, border + 9_000_000, border + 12_000_000]
+  for k, passage in passages {
+    for start in [firsts[k], seconds[k]] { bytes[start..start + passage_size].copy_from(passage) }
+  }
+
+  hasher = Hasher.new(1)
+  for spacing in [256, 5000] {
+    index = Index.new(hasher, bytes, spacing)
+    for k, passage in passages {
+      (first, second) = (firsts[k], seconds[k])
+      is_right = [first, second].all(start => {
+        index.fingerprint(start, start + passage_size) == hasher.fingerprint(passage)
+      })
+
+      agreements = (index.agreement(first, second), index.likely_agreement(first, second))
+      Console.print("spacing {spacing}, passage {k}: {is_right} {agreements}")
+    }
+
+    whole = index.fingerprint(0, border + 1).join(index.fingerprint(border + 1, bytes.size))
+    Console.print("spacing {spacing}, whole: {whole == hasher.fingerprint(bytes)}")
+  }
+
+  for found in Searcher.new(hasher, passages.map(passage => passage[..])).find_all(bytes) {
+    Console.print("pattern {found.pattern} is at {found.start}")
+  }
+
+  // Which zeros a repeat begins or ends with may vary, so this only says where it has each passage.
+  repeats = find_repeats(hasher, bytes, 4096)
+  for second in seconds {
+    copies = repeats.filter(r => r.second <= second and second + passage_size <= r.second + r.size)
+    Console.print("{second} is a copy of {copies.map(r => second - r.second + r.first)}")
+  }
+}

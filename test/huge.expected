@@ -1,0 +1,17 @@
+spacing 256, passage 0: true (3000000, 3000000)
+spacing 256, passage 1: true (3000000, 3000000)
+spacing 256, passage 2: true (3000000, 3000000)
+spacing 256, whole: true
+spacing 5000, passage 0: true (3000000, 3000000)
+spacing 5000, passage 1: true (3000000, 3000000)
+spacing 5000, passage 2: true (3000000, 3000000)
+spacing 5000, whole: true
+pattern 0 is at 1000
+pattern 1 is at 4294965296
+pattern 2 is at 4297967296
+pattern 0 is at 4300967296
+pattern 1 is at 4303967296
+pattern 2 is at 4306967296
+4300967296 is a copy of [1000]
+4303967296 is a copy of [4294965296]
+4306967296 is a copy of [4297967296]
