@@ -3,8 +3,11 @@
 // Patterns often begin alike, as URLs and indented lines do. So the window looks for a part of each
 // pattern that few others have, and a *probe* says which pattern that is, and where it would start.
 
+part proofs/group
+
 import ./field { Residue }
 import ./hasher { Hasher }
+import ./polynomials { hash_of }
 import ./screen { Keys, Screen, longest_window, word_size }
 
 // A window is looked for among this many of a pattern's first positions.
@@ -25,6 +28,9 @@ pub type Group {
   shift: Int where 0 <= it < 32,
   members: List<Member>,
 }
+  claim @stride == 1 or @stride == word_size
+  claim every probe in @probes { @screen.passes(probe.key) }
+  claim @buckets.size == (1 << (32 - @shift)) + 1 and are_cuts(@buckets, @probes, @shift)
 
 // If the window has this key, one of the members may start `offset` bytes before it.
 pub data Probe {
@@ -51,9 +57,35 @@ pub fn shares_window(shortest: Size, size: Size) -> Bool {
   shortest >= longest_window or size < 2 * shortest
 }
 
+// Whether the group has a window for the pattern wherever it starts, given that the windows are
+// tried at every `stride` positions.
+pub spec fn Group.finds(self, base: Residue, pattern: [u8], number: Int) -> Bool {
+  every remainder in 0..@stride {
+    any offset in 0..most_offset {
+      offset % @stride == remainder and @has_window(base, pattern, number, offset)
+    }
+  }
+}
+
+// Whether seeing the window at this offset in the pattern leads to the pattern.
+pub spec fn Group.has_window(self, base: Residue, pattern: [u8], number: Int, offset: Int) -> Bool {
+  any probe in @probes {
+    probe.offset == offset and @leads_to(probe, base, pattern, number)
+  }
+}
+
+pub spec fn Group.leads_to(self, probe: Probe, base: Residue, pattern: [u8], number: Int) -> Bool {
+  probe.fits(@screen.keys, pattern)
+    and aims_at(probe.target, @members, hash_of(base, pattern), number)
+}
+
 // Takes the numbers of the group's patterns, in order of size.
 pub fn Group.new(hasher: Hasher, patterns: [[u8]], numbers: [Size]) -> Group {
   require numbers.size >= 1
+
+  claim every number in numbers {
+    number < patterns.size and result.finds(hasher.base, patterns[number], number)
+  }
 
   // Long patterns each get a window for every remainder of their start, so most positions of the
   // text can be skipped.
@@ -63,45 +95,176 @@ pub fn Group.new(hasher: Hasher, patterns: [[u8]], numbers: [Size]) -> Group {
   var choices = choose_windows(keys, stride, patterns, numbers)
 
   // With the furthest offset first, a key's matches are found in order, and seldom need sorting.
+  spec unsorted = choices
   choices.sort_by_int(choice => Int(choice.key) * most_offset - choice.offset)
-
-  var screen = Screen.new(keys, choices.size), probes = List<Probe>(), members = List<Member>()
-  for alike in choices.chunks_by(choice => (choice.key, choice.offset, choice.size)) {
-    Choice { key, offset, size, .. } = alike[0]
-    screen.add(key)
-    if alike.size < smallest_crowd and size <= longest_read {
-      for choice in alike {
-        head = patterns[choice.pattern].first_items(8)
-        probes.push(Probe {
-          key,
-          offset,
-          head_size: u8(head.size),
-          head: head.load_le64_padded(),
-          size,
-          target: :pattern(choice.pattern),
-        })
-      }
-    } else {
-      crowd = alike.map(choice => Member {
-        hash: hasher.hash(patterns[choice.pattern]),
-        pattern: choice.pattern,
-      })
-
-      target = Target.members(members.size, members.size + crowd.size)
-      probes.push(Probe { key, offset, head_size: 0, head: 0, size, target })
-      members.append(crowd.sorted_by(member => member.hash))
-    }
+  proof permutation_has_same_items(choices, unsorted)
+  prove every choice in choices { choice.fits(keys, patterns) }
+  prove every j in 0..choices.size {
+    every i in 0..j { choices[i].key <= choices[j].key }
   }
 
-  shift = 32 - min(u64(probes.size).bit_width(), 32)
-  var buckets = List<Size>.filled((1 << (32 - shift)) + 1, 0)
-  for probe in probes { buckets[Int(probe.key >> shift) + 1] += 1 }
-  for k in 1..buckets.size { buckets[k] += buckets[k - 1] }
-  Group { screen, stride, probes, buckets, shift, members }
+  prove every number in numbers { has_choices(choices, stride, number, stride) }
+
+  var screen = Screen.new(keys, choices.size), probes = List<Probe>(), members = List<Member>()
+  var at: Size = 0
+  while at < choices.size {
+    invariant identical(screen.keys, keys) and every probe in probes { screen.passes(probe.key) }
+    invariant are_in_order(probes)
+    invariant every probe in probes {
+      every i in at..choices.size { probe.key <= choices[i].key }
+    }
+
+    invariant every i in 0..min(at, choices.size) {
+      is_served(choices[i], keys, hasher.base, patterns, probes, members)
+    }
+
+    decreases choices.size - at
+
+    first = choices[at]
+    count = choices[at..].find_where(choice => not choice.is_like(first)) else choices.size - at
+    screen.add(first.key)
+    spec (probes_before, members_before) = (probes, members)
+    add_probes(
+      hasher,
+      proof_only(keys),
+      patterns,
+      choices[at..at + count],
+      edit probes,
+      edit members,
+    )
+    prove every i in 0..at {
+      is_served(choices[i], keys, hasher.base, patterns, probes, members)
+    } by {
+      stays_served(
+        choices[i],
+        keys,
+        hasher.base,
+        patterns,
+        probes_before,
+        members_before,
+        probes,
+        members,
+      )
+    }
+
+    prove every i in at..at + count { identical(choices[i], choices[at..at + count][i - at]) }
+    at += count
+  }
+
+  shift = 32 - u64(probes.size).bit_width().clamp(1, 32)
+  group = Group { screen, stride, probes, buckets: cuts_of(probes, shift), shift, members }
+  prove every number in numbers {
+    number < patterns.size and group.finds(hasher.base, patterns[number], number)
+  } by {
+    is_found(group, hasher.base, patterns, choices, number)
+  }
+
+  group
+}
+
+// Whether two choices can share a probe.
+fn Choice.is_like(self, other: Choice) -> Bool {
+  @key == other.key and @offset == other.offset and @size == other.size
+}
+
+// Adds a probe for each of some choices that are alike, or one for them all.
+fn add_probes(
+  hasher: Hasher,
+  keys: ProofOnly<Keys>,
+  patterns: [[u8]],
+  alike: [Choice],
+  edit probes: List<Probe>,
+  edit members: List<Member>,
+) {
+  proved require alike.size >= 1
+  proved require every choice in alike { choice.fits(keys, patterns) and choice.is_like(alike[0]) }
+
+  claim (old probes).is_prefix_of(probes) and (old members).is_prefix_of(members)
+  claim every i in (old probes).size..probes.size { probes[i].key == alike[0].key }
+  claim every choice in alike {
+    is_served(choice, keys, hasher.base, patterns, probes, members)
+  }
+
+  Choice { key, offset, size, .. } = alike[0]
+  if alike.size < smallest_crowd and size <= longest_read {
+    for done, choice in alike {
+      invariant (old probes).is_prefix_of(probes) and probes.size == (old probes).size + done
+      invariant every i in (old probes).size..probes.size { probes[i].key == key }
+      invariant every i in 0..done {
+        serves(probes[(old probes).size + i], alike[i], keys, hasher.base, patterns, members)
+      }
+
+      head = patterns[choice.pattern].first_items(8)
+      probes.push(Probe {
+        key,
+        offset,
+        head_size: u8(head.size),
+        head: head.load_le64_padded(),
+        size,
+        target: :pattern(choice.pattern),
+      })
+    }
+  } else {
+    var crowd = alike.map(choice => Member {
+      hash: hasher.hash(patterns[choice.pattern]),
+      pattern: choice.pattern,
+    })
+
+    spec unsorted = crowd
+    prove every i, choice in alike {
+      crowd[i].pattern == choice.pattern
+        and crowd[i].hash == hash_of(hasher.base, patterns[choice.pattern])
+    }
+
+    crowd.sort_by_int(member => Int(member.hash))
+    proof permutation_has_same_items(crowd, unsorted)
+    target = Target.members(members.size, members.size + crowd.size)
+    probes.push(Probe { key, offset, head_size: 0, head: 0, size, target })
+    members.extend(crowd)
+    prove members[(old members).size..members.size] == crowd
+    prove every i, choice in alike {
+      serves(probes[probes.size - 1], choice, keys, hasher.base, patterns, members)
+    } by {
+      prove has_member(crowd, unsorted[i].hash, unsorted[i].pattern)
+    }
+  }
+}
+
+// Returns where the probes start, for each value of a key's top bits, and then where they end.
+fn cuts_of(probes: [Probe], shift: Int) -> List<Size> {
+  require 0 <= shift < 32
+  proved require are_in_order(probes)
+
+  claim result.size == (1 << (32 - shift)) + 1 and are_cuts(result, probes, shift)
+
+  var cuts = List<Size>.filled((1 << (32 - shift)) + 1, 0), at: Size = 0
+  for bucket in 0..cuts.size {
+    invariant at <= probes.size and every i in 0..at { probes[i].key >> shift < bucket }
+    invariant every done in 0..bucket { is_cut(cuts[done], probes, shift, done) }
+
+    while at < probes.size and probes[at].key >> shift < bucket {
+      invariant at <= probes.size and every i in 0..at { probes[i].key >> shift < bucket }
+
+      at += 1
+    }
+
+    prove every i in at..probes.size { probes[i].key >> shift >= bucket } by {
+      shifts_keep_order(probes[at].key, probes[i].key, shift)
+    }
+
+    cuts[bucket] = at
+  }
+
+  cuts
 }
 
 // The text isn't known yet, so a window is taken to be rare if few patterns have it.
 fn choose_windows(keys: Keys, stride: Size, patterns: [[u8]], numbers: [Size]) -> List<Choice> {
+  proved require stride == 1 or stride == word_size
+
+  claim every choice in result { choice.fits(keys, patterns) }
+  claim every number in numbers { has_choices(result, stride, number, stride) }
+
   shift = 32 - u64(64 * patterns.size).bit_width().clamp(1, 20)
   var counts = List.filled(1 << (32 - shift), u16(0))
   for pattern in patterns {
@@ -112,22 +275,36 @@ fn choose_windows(keys: Keys, stride: Size, patterns: [[u8]], numbers: [Size]) -
   }
 
   var choices = List<Choice>()
-  for number in numbers {
+  for done, number in numbers {
+    invariant every choice in choices { choice.fits(keys, patterns) }
+    invariant every i in 0..done { has_choices(choices, stride, numbers[i], stride) }
+
     pattern = patterns[number]
     for first in 0..stride {
+      invariant every choice in choices { choice.fits(keys, patterns) }
+      invariant every i in 0..done { has_choices(choices, stride, numbers[i], stride) }
+      invariant has_choices(choices, stride, number, first)
+
       var best = first, least = Int.max_value()
       for offset in first..min(pattern.size - keys.size + 1, most_offset) by stride {
+        invariant 0 <= best < most_offset and best % stride == first
+
         // Where no window is much rarer, staying with the first lets patterns share a probe.
         count = Int(counts[keys.of(pattern[offset..]) >> shift])
         if count + count / 4 < least { (best, least) = (offset, count) }
       }
 
+      spec before = choices
       choices.push(Choice {
         key: keys.of(pattern[best..]),
         offset: u8(best),
         size: pattern.size,
         pattern: number,
       })
+
+      proof screen.same_key(keys, pattern[best..], 0, pattern, best)
+      prove every i in 0..before.size { identical(choices[i], before[i]) }
+      prove choices[before.size].pattern == number
     }
   }
 
@@ -136,20 +313,57 @@ fn choose_windows(keys: Keys, stride: Size, patterns: [[u8]], numbers: [Size]) -
 
 // Returns the probes that have this key, and perhaps a few others.
 pub inline fn Group.probes_near(self, key: u32) -> [Probe] {
+  claim every probe in @probes {
+    if probe.key == key { result.has(probe) }
+  }
+
   bucket = Int(key >> @shift)
+  prove is_cut(@buckets[bucket], @probes, @shift, bucket)
+    and is_cut(@buckets[bucket + 1], @probes, @shift, bucket + 1)
+  prove every i, probe in @probes {
+    if probe.key == key {
+      @buckets[bucket] <= i < @buckets[bucket + 1]
+        and @probes[@buckets[bucket]..@buckets[bucket + 1]][i - @buckets[bucket]] == probe
+    }
+  }
+
   @probes[@buckets[bucket]..@buckets[bucket + 1]]
 }
 
 // Returns the members in a range that have this hash.
 pub fn Group.members_with(self, start: Size, end: Size, hash: Residue) -> [Member] {
+  claim every number: Size {
+    if @lists(start, end, hash, number) { has_member(result, hash, number) }
+  }
+
   crowd = @members[start..end]
-  rest = crowd[crowd.partition_point(member => member.hash < hash)..]
-  rest[..rest.find_where(member => member.hash != hash) else rest.size]
+  first = crowd.partition_point(member => member.hash < hash)
+  rest = crowd[first..]
+  found = rest[..rest.find_where(member => member.hash != hash) else rest.size]
+  prove if are_in_hash_order(crowd) {
+    every i, member in crowd {
+      if member.hash == hash {
+        first <= i < first + found.size and found[i - first] == member
+      }
+    }
+  }
+
+  found
 }
 
 // Whether these bytes begin as the probe's pattern does. It says yes if there are only a few.
 pub inline fn Probe.may_begin(self, bytes: [u8]) -> Bool {
+  claim if @has_head_of(bytes) { result }
+
+  proof if bytes.size >= 8 and @has_head_of(bytes) {
+    prove every k in 0..8 { u8.wrap(bytes.load_le64(0) >> (8 * k)) == bytes[k] } by { cases k }
+    same_low_bytes(bytes.load_le64(0), @head, @head_size)
+  }
+
   bytes.size < 8 or ((bytes.load_le64(0) ^ @head) & low_bytes[@head_size]) == 0
 }
 
-const low_bytes: List<u64> = List.filled_by(9, count => u64((i128(1) << (8 * count)) - 1))
+const low_bytes: [u64; 9] = [
+  0, 0xff, 0xffff, 0xff_ffff, 0xffff_ffff, 0xff_ffff_ffff, 0xffff_ffff_ffff, 0xff_ffff_ffff_ffff,
+  0xffff_ffff_ffff_ffff,
+]
