@@ -23,8 +23,8 @@ pub type Group {
   pub readonly screen: Screen,
   // The window is tried at every position that's a multiple of this, which is 1 or word_size.
   pub readonly stride: Size,
-  probes: List<Probe>,  // In order of key
-  buckets: List<Size>,  // Where the probes start, for each value of a key's top bits
+  pub readonly probes: List<Probe>,  // In order of key
+  buckets: List<Size>,               // Where the probes start, for each value of a key's top bits
   shift: Int where 0 <= it < 32,
   members: List<Member>,
 }

@@ -4,10 +4,13 @@
 // patterns are put in at most five groups, each with one window. Where that sees part of a pattern,
 // the pattern is compared with the text. The text is cut into pieces, and each core takes some.
 
+part proofs/search
+
 import parallel
 import ./group { Group, Probe }
 import ./hasher { Hasher }
 import ./index { Index }
+import ./polynomials { hash_of }
 import ./screen { word_size }
 
 // text[start..end] is the pattern whose position in the searcher's list is `pattern`.
@@ -28,9 +31,14 @@ pub type Searcher {
   groups: List<Group>,
   longest: Size,
 }
+  claim every number, pattern in @patterns {
+    pattern.size >= 1
+      and any each_group in @groups { each_group.finds(@hasher.base, pattern, number) }
+  }
 
 pub fn Searcher.new(hasher: Hasher, patterns: [[u8]]) -> Searcher fails EmptyPattern {
   claim fails == patterns.any(pattern => pattern.is_empty())
+  claim terminates
   claim if succeeds {
     result.patterns.size == patterns.size
       and every i, pattern in patterns { result.patterns[i] == pattern }
@@ -41,17 +49,43 @@ pub fn Searcher.new(hasher: Hasher, patterns: [[u8]]) -> Searcher fails EmptyPat
   }
 
   var numbers = List<Size>.filled_by(patterns.size, number => number)
+  spec unsorted = numbers
   numbers.sort_by_int(number => patterns[number].size)
+  proof permutation_has_same_items(numbers, unsorted)
+  prove every number in 0..patterns.size {
+    numbers.has(unsorted[number]) and unsorted[number] == number
+  }
+
+  prove every number in numbers { number < patterns.size }
 
   var ranks = List<Size>.filled(patterns.size, 0)
   for rank, number in numbers { ranks[number] = rank }
 
-  var parts = List<[Size]>(), rest = numbers[..]
+  var groups = List<Group>(), rest = numbers[..]
   while rest.first() is some(first) {
+    spec done = numbers.size - rest.size
+
+    invariant done >= 0 and rest == numbers[done..]
+    invariant every i in 0..done {
+      any each_group in groups {
+        each_group.finds(hasher.base, patterns[numbers[i]], numbers[i])
+      }
+    }
+
+    decreases rest.size
+
     count = rest.partition_point(
       number => group.shares_window(patterns[first].size, patterns[number].size)
     )
-    parts.push(rest[..count])
+    spec before = groups
+    groups.push(Group.new(hasher, patterns, rest[..count]))
+    prove every i in 0..before.size { identical(groups[i], before[i]) }
+    prove every i in done..done + count {
+      groups[before.size].finds(hasher.base, patterns[numbers[i]], numbers[i])
+    } by {
+      prove numbers[i] == rest[..count][i - done]
+    }
+
     rest = rest[count..]
   }
 
@@ -59,7 +93,7 @@ pub fn Searcher.new(hasher: Hasher, patterns: [[u8]]) -> Searcher fails EmptyPat
     hasher,
     patterns: patterns.map(pattern => copy pattern),
     ranks,
-    groups: parts.map(part => Group.new(hasher, patterns, part)),
+    groups,
     longest: numbers.last().map(number => patterns[number].size) else 0,
   }
 }
@@ -78,13 +112,26 @@ spec fn Searcher.are_real(self, text: [u8], matches: [Match]) -> Bool {
 // Returns every occurrence of every pattern, ordered by start, then end, then pattern.
 pub fn Searcher.find_all(self, text: [u8]) -> List<Match> {
   claim every found in result { @is_real(text, found) }
+  claim every found: Match {
+    if @is_real(text, found) { result.has(found) }
+  }
 
-  var matches = List<Match>()
-  @each_batch(text, usual_pieces, batch => {
-    invariant @are_real(text, matches)
+  var matches = List<Match>(), sweep = @sweep(text, usual_pieces)
+  while sweep.at < text.size {
+    invariant @is_sweep(text, sweep) and @are_real(text, matches)
+    invariant @has_all(text, 0, sweep.at, matches)
 
-    matches.extend(batch)
-  })
+    spec from = sweep.at
+    batches = @next_batches(text, edit sweep)
+    for done, batch in batches {
+      invariant @are_real(text, matches) and @has_all(text, 0, from, matches)
+      invariant every k in 0..done {
+        every found in batches[k] { matches.has(found) }
+      }
+
+      matches.extend(batch)
+    }
+  }
 
   matches
 }
@@ -92,44 +139,118 @@ pub fn Searcher.find_all(self, text: [u8]) -> List<Match> {
 // Visits the matches that `find_all` would return, in the same order, and only stores a limited
 // number at a time. It stops if `visit` fails.
 pub fn Searcher.each_match<E>(self, text: [u8], visit: fn(Match) fails E) fails E {
-  @each_batch(text, usual_pieces, batch => {
-    for found in batch { visit(found) }
-  })
+  claim before report(found, _) { @is_real(text, found) }
+  claim if succeeds {
+    every found: Match {
+      if @is_real(text, found) { report(found) called }
+    }
+  }
+
+  claim every Searcher.next_batches returned batches {
+    batches.size <= 64 and every batch in batches { batch.size <= max(32_768, @patterns.size) }
+  }
+
+  var sweep = @sweep(text, usual_pieces)
+  while sweep.at < text.size {
+    invariant @is_sweep(text, sweep) and sweep.pieces == usual_pieces
+    invariant every found: Match {
+      if @is_real(text, found) and found.start < sweep.at { report(found) called }
+    }
+
+    spec from = sweep.at
+    batches = @next_batches(text, edit sweep)
+    for done, batch in batches {
+      invariant every found: Match {
+        if @is_real(text, found) and found.start < from { report(found) called }
+      }
+
+      invariant every k in 0..done {
+        every found in batches[k] { report(found) called }
+      }
+
+      for number, found in batch {
+        invariant every other: Match {
+          if @is_real(text, other) and other.start < from { report(other) called }
+        }
+
+        invariant every k in 0..done {
+          every other in batches[k] { report(other) called }
+        }
+
+        invariant every i in 0..number { report(batch[i]) called }
+
+        report(found, visit)
+      }
+    }
+  }
 }
+
+// A claim can't name the calls of `visit`, so they all have to go through here.
+inline fn report<E>(found: Match, visit: fn(Match) fails E) fails E { visit(found) }
 
 // The cores search `count` pieces of `size` bytes between them, before their matches are visited.
 // If a piece has more than `most_matches`, smaller ones are used until the matches thin out.
-data Pieces { size: Size, count: Size, most_matches: Size }
+data Pieces { size: PieceSize, count: PieceSize, most_matches: Size }
+
+type PieceSize = Size where it >= 1
 
 const usual_pieces = Pieces { size: 1 << 15, count: 64, most_matches: 1 << 15 }
 
-fn Searcher.each_batch<E>(self, text: [u8], pieces: Pieces, visit: fn([Match]) fails E) fails E {
-  require pieces.size >= 1, pieces.count >= 1
+// A search that has handed over the matches that start before `at`.
+type Sweep { index: Index?, pieces: Pieces, at: Size, size: PieceSize }
 
-  if @groups.is_empty() { return }
+fn Searcher.sweep(self, text: [u8], pieces: Pieces) -> Sweep {
+  from text
+
+  claim @is_sweep(text, result) and result.pieces == pieces and @has_all(text, 0, result.at, [])
+
   index = if @longest > group.longest_read { Index.new(@hasher, text, 256) } else { none }
-  var at: Size = 0, size = pieces.size
-  while at < text.size {
-    count = min((text.size - at).ceil_div(size), pieces.count)
-    limit = if size == 1 { @patterns.size } else { pieces.most_matches }
-    batches = parallel.filled_by(count, k => {
-      @matches_from(text, index, at + k * size, min(at + (k + 1) * size, text.size), limit)
-    })
+  Sweep { index, pieces, at: if @groups.is_empty() { text.size } else { 0 }, size: pieces.size }
+}
 
-    var done = 0, most = 0
-    for batch in batches {
-      matches = batch else break
-      visit(matches)
-      (done, most) = (done + 1, max(most, matches.size))
-    }
+// Searches the next few pieces, and returns each one's matches.
+fn Searcher.next_batches(self, text: [u8], edit sweep: Sweep) -> List<List<Match>> {
+  require sweep.at < text.size
+  proved require @is_sweep(text, sweep)
 
-    at = min(at + done * size, text.size)
-    if done < count {
-      size = size.ceil_div(4)
-    } else if most < pieces.most_matches / 8 {
-      size = min(2 * size, pieces.size)
-    }
+  claim @is_sweep(text, sweep) and sweep.pieces == old sweep.pieces
+  claim sweep.at > old sweep.at or sweep.at == old sweep.at and sweep.size < old sweep.size
+  claim result.size <= sweep.pieces.count
+  claim every batch in result {
+    @are_real(text, batch) and batch.size <= max(sweep.pieces.most_matches, @patterns.size)
   }
+
+  claim @are_in_batches(text, old sweep.at, sweep.at, result)
+
+  (at, size, pieces) = (sweep.at, sweep.size, sweep.pieces)
+  count = min((text.size - at).ceil_div(size), pieces.count)
+  limit = if size == 1 { @patterns.size } else { pieces.most_matches }
+  tried = parallel.filled_by(count, k => {
+    @matches_from(text, sweep.index, at + k * size, min(at + (k + 1) * size, text.size), limit)
+  })
+
+  var batches = List<List<Match>>(), most = 0
+  for k, batch in take tried {
+    invariant batches.size == k and @are_in_batches(text, at, at + k * size, batches)
+    invariant every matches in batches { @are_real(text, matches) and matches.size <= limit }
+
+    matches = take batch else break
+    most = max(most, matches.size)
+    spec before = batches
+    prove @has_all(text, at + k * size, min(at + (k + 1) * size, text.size), matches)
+    batches.push(matches)
+    prove every i in 0..before.size { batches[i] == before[i] }
+  }
+
+  sweep.at = min(at + batches.size * size, text.size)
+  if batches.size < count {
+    if size == 1 { panic("a pattern was matched twice at one position") }
+    sweep.size = size.ceil_div(4)
+  } else if most < pieces.most_matches / 8 {
+    sweep.size = min(2 * size, pieces.size)
+  }
+
+  batches
 }
 
 // Returns the matches that start from `start` up to `end`, in order, or none if there are more than
@@ -142,34 +263,95 @@ simd fn Searcher.matches_from(
   end: Size,
   limit: Size,
 ) -> List<Match>? {
-  claim if result is some(matches) { @are_real(text, matches) }
-
-  var matches = List<Match>()
-  var hits = List.filled((end - start + group.most_offset).ceil_div(word_size), u32(0))
-  for each_group in @groups {
-    invariant @are_real(text, matches)
-
-    keys = each_group.screen.keys
-    scan_end = min(end + group.most_offset - 1, text.size - keys.size + 1)
-    for first in start..min(start + word_size, scan_end) by each_group.stride {
-      count = each_group.screen.scan(text[first..], scan_end - first, edit hits)
-      for hit in hits[..count] {
-        at = first + hit
-        key = keys.of(text[at..])
-        for probe in each_group.probes_near(key) {
-          begin = at - probe.offset
-          if probe.key == key and start <= begin < end and probe.may_begin(text[begin..]) {
-            @try_probe(text, index, each_group, probe, begin, edit matches)
-          }
-        }
-
-        if matches.size > limit { return none }
-      }
-    }
+  claim if result is some(matches) { @are_real(text, matches) and matches.size <= limit }
+  claim if result is some(matches) and @is_index(text, index) {
+    @has_all(text, start, end, matches)
   }
 
+  claim terminates
+
+  spec piece = Piece { text, start, end, is_indexed: @is_index(text, index) }
+  var matches = List<Match>()
+  var hits = List.filled((end - start + group.most_offset).ceil_div(word_size), u32(0))
+  for done, each_group in @groups {
+    invariant @are_real(text, matches) and matches.size <= limit
+    invariant every k in 0..done { @has_group(piece, @groups[k], matches) }
+
+    spec before = matches
+    scan_end = min(end + group.most_offset - 1, text.size - each_group.screen.keys.size + 1)
+    spec var lanes_done = 0
+    for first in start..min(start + word_size, scan_end) by each_group.stride {
+      invariant @are_real(text, matches) and matches.size <= limit and before.is_prefix_of(matches)
+      invariant lanes_done == first - start
+      invariant @has_lanes(piece, each_group, scan_end, lanes_done, matches)
+
+      spec earlier = matches
+      count = each_group.screen.scan(text[first..], scan_end - first, edit hits)
+      for number, hit in hits[..count] {
+        invariant @are_real(text, matches)
+          and matches.size <= limit
+          and earlier.is_prefix_of(matches)
+        invariant every i in 0..number { @has_window(piece, each_group, first + hits[i], matches) }
+
+        spec so_far = matches
+        @try_window(text, index, each_group, first + hit, start, end, edit matches)
+        if matches.size > limit { return none }
+        proof keep_matches(so_far, matches)
+      }
+
+      proof one_more_lane(self, piece, each_group, scan_end, first, hits[..count], earlier, matches)
+      spec lanes_done += each_group.stride
+      prove @has_lanes(piece, each_group, scan_end, lanes_done, matches)
+    }
+
+    proof lanes_cover_group(self, piece, each_group, scan_end, lanes_done, matches)
+    proof keep_matches(before, matches)
+  }
+
+  spec unsorted = matches
   matches.sort_by_int(found => (found.start - start) * @ranks.size + @ranks[found.pattern])
+  proof permutation_has_same_items(matches, unsorted)
+  proof if piece.is_indexed { groups_cover_patterns(self, piece, unsorted) }
   matches
+}
+
+// Adds the matches that start from `start` up to `end`, and whose window is at `at`.
+inline fn Searcher.try_window(
+  self,
+  text: [u8],
+  index: Index?,
+  owner: Group,
+  at: Size,
+  start: Size,
+  end: Size,
+  edit matches: List<Match>,
+) {
+  spec piece = Piece { text, start, end, is_indexed: @is_index(text, index) }
+  claim if @are_real(text, old matches) { @are_real(text, matches) }
+  claim (old matches).is_prefix_of(matches) and @has_window(piece, owner, at, matches)
+
+  key = owner.screen.keys.of(text[at..])
+  proof screen.same_key(owner.screen.keys, text[at..], 0, text, at)
+  probes = owner.probes_near(key)
+  for done, probe in probes {
+    invariant if @are_real(text, old matches) { @are_real(text, matches) }
+    invariant (old matches).is_prefix_of(matches)
+    invariant every i in 0..done {
+      @has_probe(piece, owner, probes[i], at - probes[i].offset, matches)
+    }
+
+    spec before = matches
+    begin = at - probe.offset
+    proof probe_matches_text(self, piece, owner, probe, begin, before)
+    if probe.key == key and start <= begin < end and probe.may_begin(text[begin..]) {
+      @try_probe(text, index, owner, probe, begin, edit matches)
+    }
+
+    proof keep_matches(before, matches)
+    prove @has_probe(piece, owner, probe, begin, matches)
+  }
+
+  proof probes_cover_window(self, piece, owner, probes, at, matches)
 }
 
 // Adds a match for each of the probe's patterns that the text has here.
@@ -183,6 +365,15 @@ inline fn Searcher.try_probe(
   edit matches: List<Match>,
 ) {
   claim if @are_real(text, old matches) { @are_real(text, matches) }
+  claim (old matches).is_prefix_of(matches)
+  claim every found: Match {
+    if @is_index(text, index)
+        and @is_real(text, found)
+        and found.start == start
+        and @leads_to(owner, probe, found) {
+      matches.has(found)
+    }
+  }
 
   end = start + probe.size
   if end > text.size { return }
@@ -195,8 +386,16 @@ inline fn Searcher.try_probe(
         @hasher.hash(text[start..end])
       }
 
-      for member in owner.members_with(low, high, hash) {
+      prove if @is_index(text, index) { hash == hash_of(@hasher.base, text[start..end]) }
+      members = owner.members_with(low, high, hash)
+      for done, member in members {
+        invariant if @are_real(text, old matches) { @are_real(text, matches) }
+        invariant (old matches).is_prefix_of(matches)
+        invariant every i in 0..done { @has_pattern(text, start, members[i].pattern, matches) }
+
+        spec before = matches
         @confirm(text, start, member.pattern, edit matches)
+        proof keep_matches(before, matches)
       }
     }
   }
@@ -211,6 +410,7 @@ inline fn Searcher.confirm(
   edit matches: List<Match>,
 ) {
   claim if @are_real(text, old matches) { @are_real(text, matches) }
+  claim (old matches).is_prefix_of(matches) and @has_pattern(text, start, pattern, matches)
 
   end = start + @patterns[pattern].size
   if text[start..end] == @patterns[pattern] { matches.push(Match { start, end, pattern }) }

@@ -10,8 +10,12 @@ fn matches_in(
   text: [u8],
   patterns: [[u8]],
 ) -> List<(Int, Int, Int)> {
-  var all = List<Match>()
-  Searcher.new(hasher, patterns).each_batch(text, pieces, batch => all.extend(batch))
+  searcher = Searcher.new(hasher, patterns)
+  var all = List<Match>(), sweep = searcher.sweep(text, pieces)
+  while sweep.at < text.size {
+    all.append(searcher.next_batches(text, edit sweep).flatten())
+  }
+
   all.map(found => (found.start, found.end, found.pattern))
 }
 
@@ -25,4 +29,17 @@ test "small and crowded pieces agree with the plain search" (seed: u64, size: u8
 
   pieces = Pieces { size: 1 + Int(size), count: 3, most_matches: limit }
   expect matches_in(pieces, each_hasher(), text, patterns) == plain.matches(text, patterns)
+}
+
+test "a text that matches everywhere is handed over in limited batches" {
+  text = List.filled(40_000, u8('a'))
+  searcher = Searcher.new(Hasher.new(1), ["a", "aa", "aaa"])
+  var count = 0, sweep = searcher.sweep(text, usual_pieces)
+  while sweep.at < text.size {
+    batches = searcher.next_batches(text, edit sweep)
+    expect batches.size <= 64 and batches.all(batch => batch.size <= 32_768)
+    count += batches.sum(batch => batch.size)
+  }
+
+  expect count == 3 * text.size - 3
 }

@@ -1,0 +1,299 @@
+// Why a search misses nothing. Each `has_` says that a list has all of some kind of real match,
+// from those of one pattern at one place up to all those of a piece of the text.
+
+part of search
+
+// The matches that start from `start` up to `end`. Nothing is owed if the text's index is wrong.
+spec data Piece { text: [u8], start: Int, end: Int, is_indexed: Bool }
+
+spec fn Searcher.is_index(self, text: [u8], index: Index?) -> Bool {
+  if index is some(whole) { whole.bytes == text and whole.base() == @hasher.base } else { true }
+}
+
+spec fn Searcher.is_sweep(self, text: [u8], sweep: Sweep) -> Bool {
+  sweep.at <= text.size and @is_index(text, sweep.index)
+}
+
+spec fn Searcher.is_wanted(self, piece: Piece, found: Match) -> Bool {
+  piece.is_indexed and @is_real(piece.text, found) and piece.start <= found.start < piece.end
+}
+
+spec fn Searcher.leads_to(self, owner: Group, probe: Probe, found: Match) -> Bool {
+  found.pattern < @patterns.size
+    and owner.leads_to(probe, @hasher.base, @patterns[found.pattern], found.pattern)
+}
+
+spec fn Searcher.has_pattern(self, text: [u8], start: Int, pattern: Int, matches: [Match]) -> Bool {
+  every found: Match {
+    if @is_real(text, found) and found.start == start and found.pattern == pattern {
+      matches.has(found)
+    }
+  }
+}
+
+spec fn Searcher.has_probe(
+  self,
+  piece: Piece,
+  owner: Group,
+  probe: Probe,
+  start: Int,
+  matches: [Match],
+) -> Bool {
+  every found: Match {
+    if @is_wanted(piece, found) and found.start == start and @leads_to(owner, probe, found) {
+      matches.has(found)
+    }
+  }
+}
+
+// The matches that the group's window would see at this position.
+spec fn Searcher.has_window(self, piece: Piece, owner: Group, at: Int, matches: [Match]) -> Bool {
+  every found: Match {
+    if @is_wanted(piece, found)
+        and owner.has_window(
+          @hasher.base,
+          @patterns[found.pattern],
+          found.pattern,
+          at - found.start,
+        ) {
+      matches.has(found)
+    }
+  }
+}
+
+// Whether one of the first `count` lanes tries this position. Each tries every fourth one.
+spec fn is_tried(piece: Piece, owner: Group, count: Int, at: Int) -> Bool {
+  lane = (at - piece.start) % word_size
+  lane < count and (owner.stride == 1 or lane == 0)
+}
+
+spec fn Searcher.has_lanes(
+  self,
+  piece: Piece,
+  owner: Group,
+  end: Int,
+  count: Int,
+  matches: [Match],
+) -> Bool {
+  every at in piece.start..end {
+    if is_tried(piece, owner, count, at) { @has_window(piece, owner, at, matches) }
+  }
+}
+
+spec fn Searcher.has_group(self, piece: Piece, owner: Group, matches: [Match]) -> Bool {
+  every found: Match {
+    if @is_wanted(piece, found)
+        and owner.finds(@hasher.base, @patterns[found.pattern], found.pattern) {
+      matches.has(found)
+    }
+  }
+}
+
+spec fn Searcher.has_all(self, text: [u8], start: Int, end: Int, matches: [Match]) -> Bool {
+  every found: Match {
+    if @is_real(text, found) and start <= found.start < end { matches.has(found) }
+  }
+}
+
+spec fn Searcher.are_in_batches(
+  self,
+  text: [u8],
+  start: Int,
+  end: Int,
+  batches: [List<Match>],
+) -> Bool {
+  every found: Match {
+    if @is_real(text, found) and start <= found.start < end {
+      any batch in batches { batch.has(found) }
+    }
+  }
+}
+
+proof fn keep_matches(before: [Match], after: [Match]) {
+  require before.is_prefix_of(after)
+
+  claim every found: Match {
+    if before.has(found) { after.has(found) }
+  }
+
+  prove every i in 0..before.size { after[i] == before[i] }
+}
+
+// Where the text has a probe's pattern, it has the probe's key and head.
+proof fn text_fits_probe(searcher: Searcher, text: [u8], owner: Group, probe: Probe, found: Match) {
+  require searcher.is_real(text, found), searcher.leads_to(owner, probe, found)
+
+  claim owner.screen.keys.at(text, found.start + probe.offset) == probe.key
+  claim found.start + probe.offset + owner.screen.keys.size <= text.size
+  claim probe.has_head_of(text[found.start..])
+
+  (keys, pattern, at) =
+    (owner.screen.keys, searcher.patterns[found.pattern], found.start + probe.offset)
+  prove text[at..at + keys.size] == pattern[probe.offset..probe.offset + keys.size]
+  screen.same_key(keys, text, at, pattern, probe.offset)
+}
+
+// So a probe that doesn't fit the text leads to no match there.
+proof fn probe_matches_text(
+  searcher: Searcher,
+  piece: Piece,
+  owner: Group,
+  probe: Probe,
+  start: Int,
+  matches: [Match],
+) {
+  claim searcher.has_probe(piece, owner, probe, start, matches)
+    or (0 <= start <= piece.text.size
+      and piece.start <= start < piece.end
+      and probe.key == owner.screen.keys.at(piece.text, start + probe.offset)
+      and probe.has_head_of(piece.text[start..]))
+
+  prove every found: Match {
+    if searcher.is_wanted(piece, found)
+        and found.start == start
+        and searcher.leads_to(owner, probe, found) {
+      probe.key == owner.screen.keys.at(piece.text, start + probe.offset)
+        and probe.has_head_of(piece.text[start..])
+    }
+  } by {
+    text_fits_probe(searcher, piece.text, owner, probe, found)
+  }
+}
+
+proof fn probes_cover_window(
+  searcher: Searcher,
+  piece: Piece,
+  owner: Group,
+  probes: [Probe],
+  at: Int,
+  matches: [Match],
+) {
+  require every probe in owner.probes {
+    if probe.key == owner.screen.keys.at(piece.text, at) { probes.has(probe) }
+  }
+
+  require every probe in probes {
+    searcher.has_probe(piece, owner, probe, at - probe.offset, matches)
+  }
+
+  claim searcher.has_window(piece, owner, at, matches)
+
+  prove every found: Match {
+    if searcher.is_wanted(piece, found)
+        and owner.has_window(
+          searcher.hasher.base,
+          searcher.patterns[found.pattern],
+          found.pattern,
+          at - found.start,
+        ) {
+      matches.has(found)
+    }
+  } by {
+    if owner.probes.first_where(
+      probe => probe.offset == at - found.start and searcher.leads_to(owner, probe, found)
+    ) is some(probe) {
+      text_fits_probe(searcher, piece.text, owner, probe, found)
+      prove probes.has(probe)
+      prove searcher.has_probe(piece, owner, probe, found.start, matches)
+    }
+  }
+}
+
+// A scan's hits are the only places in its lane where the window can see anything.
+proof fn one_more_lane(
+  searcher: Searcher,
+  piece: Piece,
+  owner: Group,
+  end: Int,
+  first: Int,
+  hits: [u32],
+  before: [Match],
+  after: [Match],
+) {
+  spec lane = first - piece.start
+
+  require 0 <= piece.start <= first <= piece.text.size, lane < word_size, lane % owner.stride == 0
+  require end + owner.screen.keys.size - 1 <= piece.text.size
+  require searcher.has_lanes(piece, owner, end, lane, before), before.is_prefix_of(after)
+  require owner.screen.has_hits(piece.text[first..], end - first, hits)
+  require every hit in hits { searcher.has_window(piece, owner, first + hit, after) }
+
+  claim searcher.has_lanes(piece, owner, end, lane + owner.stride, after)
+
+  keep_matches(before, after)
+  prove every at in piece.start..end {
+    if is_tried(piece, owner, lane + owner.stride, at) {
+      searcher.has_window(piece, owner, at, after)
+    }
+  } by {
+    if is_tried(piece, owner, lane, at) {
+      prove searcher.has_window(piece, owner, at, before)
+    } else {
+      prove at >= first and (at - first) % word_size == 0
+      screen.same_key(owner.screen.keys, piece.text[first..], at - first, piece.text, at)
+      screened_out(searcher, piece, owner, at, after)
+    }
+  }
+}
+
+proof fn screened_out(searcher: Searcher, piece: Piece, owner: Group, at: Int, matches: [Match]) {
+  claim owner.screen.passes(owner.screen.keys.at(piece.text, at))
+    or searcher.has_window(piece, owner, at, matches)
+
+  if not owner.screen.passes(owner.screen.keys.at(piece.text, at)) {
+    probes_cover_window(searcher, piece, owner, [], at, matches)
+  }
+}
+
+// Wherever a pattern starts, one of its windows is at a position that's tried.
+proof fn lanes_cover_group(
+  searcher: Searcher,
+  piece: Piece,
+  owner: Group,
+  end: Int,
+  count: Int,
+  matches: [Match],
+) {
+  require end
+    == min(piece.end + group.most_offset - 1, piece.text.size - owner.screen.keys.size + 1)
+  require count >= min(word_size, end - piece.start),
+    searcher.has_lanes(piece, owner, end, count, matches)
+
+  claim searcher.has_group(piece, owner, matches)
+
+  base = searcher.hasher.base
+  prove every found: Match {
+    if searcher.is_wanted(piece, found)
+        and owner.finds(base, searcher.patterns[found.pattern], found.pattern) {
+      matches.has(found)
+    }
+  } by {
+    pattern = searcher.patterns[found.pattern]
+    remainder = if owner.stride == 1 {
+      0
+    } else {
+      (word_size - (found.start - piece.start) % word_size) % word_size
+    }
+
+    prove any offset in 0..group.most_offset {
+      offset % owner.stride == remainder and owner.has_window(base, pattern, found.pattern, offset)
+    }
+
+    prove every offset in 0..group.most_offset {
+      if offset % owner.stride == remainder
+          and owner.has_window(base, pattern, found.pattern, offset) {
+        matches.has(found)
+      }
+    } by {
+      prove found.start + offset < end and is_tried(piece, owner, count, found.start + offset)
+      prove searcher.has_window(piece, owner, found.start + offset, matches)
+    }
+  }
+}
+
+proof fn groups_cover_patterns(searcher: Searcher, piece: Piece, matches: [Match]) {
+  require piece.is_indexed,
+    every owner in searcher.groups { searcher.has_group(piece, owner, matches) }
+
+  claim searcher.has_all(piece.text, piece.start, piece.end, matches)
+}
