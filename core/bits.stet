@@ -143,7 +143,7 @@ inline fn Bits.next_in(self, start: Size, end: Size, flip: u64) -> Size {
 }
 
 // Visits the members in order, each with the number of those before it.
-pub inline fn Bits.each(self, visit: fn(Size, Size)) {
+pub inline fn Bits.each(self, visit: fn(Int, Int)) {
   var count: Size = 0
   for number, word in @words {
     invariant count == @rank(64 * number)
