@@ -1,7 +1,7 @@
 import random
 
 fn all_anchors(bytes: [u8], gap: Size) -> Bits {
-  find(bytes, bytes.size - bytes_needed(gap) + 1, gap, (_, _) => true)
+  find(bytes, Bits.full(bytes.size - bytes_needed(gap) - gap + 2), gap)
 }
 
 fn text(seed: u64, size: Size, letters: Int) -> List<u8> {

@@ -62,14 +62,7 @@ pub fn Region.new(bytes: [u8], min_size: Size, start: Size, window_count: Size) 
 pub fn Region.ask(edit self, hasher: Hasher, gap: Size, layout: Layout, is_first: Bool) -> Groups? {
   count = @doubts.size
   if @doubts.next(0, count) == count { return none }
-  var asked = if gap == 1 {
-    copy @doubts
-  } else {
-    anchors.find(@bytes[@start..], count + gap - 1, gap, (low, high) => {
-      @doubts.next(max(low - gap + 1, 0), min(high, count)) < min(high, count)
-    })
-  }
-
+  var asked = if gap == 1 { copy @doubts } else { anchors.find(@bytes[@start..], @doubts, gap) }
   if is_first { @settle_nearby(asked, gap) }
 
   // Leave out the anchors whose windows are all settled.
