@@ -81,7 +81,18 @@ pub fn Region.ask(edit self, hasher: Hasher, gap: Size, layout: Layout, is_first
     are_runs: gap == 1 or 2 * asked.count() > asked.size,
   )
   @asked = asked
-  layout.deal(hashes, @asked)
+  spec track = window.Track { base: hasher.base, bytes: @bytes, size: @min_size - gap + 1 }
+  prove every offset in 0..@asked.size {
+    if @asked.holds(offset) {
+      @asked.rank(offset) < hashes.size
+        and hashes[@asked.rank(offset)] == track.hash_at(@start + offset)
+    }
+  } by {
+    bits.rank_grows(@asked, offset, @asked.size)
+    window.window_of_rest(track, @start, offset, hashes[@asked.rank(offset)])
+  }
+
+  layout.deal(hashes, @asked, proof_only(shards.Ask { track, start: @start, offsets: @asked }))
 }
 
 // The most anchors that are remembered for finding repeats from nearby.

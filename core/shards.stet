@@ -4,9 +4,12 @@
 // its hashes out to shards, and each shard then reads its share from every region, in order, into a
 // table that fits in a core's cache.
 
+part proofs/dealing
+
 import parallel
 import ./bits { Bits }
 import ./field { Residue }
+import ./window { Track }
 
 // A shard's table has two slots of 8 bytes for each of about this many hashes.
 const shard_size = 40_000
@@ -20,18 +23,26 @@ pub type Layout {
   // that agree in those bits and in their shard are taken to be equal.
   position_bits: Int where 1 <= it <= 57,
   shard_count: Int where 1 <= it <= most_shards,
-  region_size: Size,
+  pub readonly region_size: Size,
 }
 
 pub fn Layout.new(buffer_size: Size, region_size: Size, hash_count: Size) -> Layout {
   require region_size <= largest_region(buffer_size)
 
+  claim result.region_size == region_size and result.fits(buffer_size)
+
+  proof positions_fit(u64(buffer_size))
   wanted = min(hash_count / shard_size, most_shards - 1)
   Layout {
     position_bits: position_bits(buffer_size),
     shard_count: 1 << u64(wanted).bit_width(),
     region_size,
   }
+}
+
+// Whether an entry has room for any position in such a buffer, and a link for any offset beside it.
+pub spec fn Layout.fits(self, buffer_size: Int) -> Bool {
+  buffer_size <= @mark() and 2 * @region_size <= 1 << (64 - @position_bits)
 }
 
 fn position_bits(buffer_size: Size) -> Int { max(u64(buffer_size).bit_width(), 1) }
@@ -44,24 +55,70 @@ pub type Groups { items: List<u64> = [], cuts: List<Size> = [0] }
 
 inline fn Groups.group(self, number: Size) -> [u64] { @items[@cuts[number]..@cuts[number + 1]] }
 
+// The positions whose hashes a region looks up: these offsets from its start.
+pub spec data Ask { track: Track, start: Int, offsets: Bits }
+
+// Whether each shard's group has the entries that belong there, in order of offset.
+pub spec fn Layout.has_dealt(self, ask: Ask, groups: Groups) -> Bool {
+  every shard in 0..@shard_count {
+    groups.items_of(shard) == @share(ask, shard, ask.offsets.size)
+  }
+}
+
 // Groups a region's hashes by shard. There's one for each of the offsets.
-pub fn Layout.deal(self, hashes: [Residue], offsets: Bits) -> Groups {
-  shard_mask = u64(@shard_count - 1)
-  var cuts = List<Size>.filled(@shard_count + 2, 0)
-  for hash in hashes { cuts[Int(hash & shard_mask) + 2] += 1 }
-  for shard in 2..cuts.size { cuts[shard] += cuts[shard - 1] }
+pub fn Layout.deal(self, hashes: [Residue], offsets: Bits, ask: ProofOnly<Ask>) -> Groups {
+  proved require identical(ask.offsets, offsets) and ask.has_hashes(hashes)
+
+  claim @has_dealt(ask, result)
+
+  var cuts = @starts_of_groups(hashes)
 
   // One bit is always set, so that no entry is 0.
   mark = u64(1) << @position_bits
   var items = List.filled(hashes.size, u64(0))
   offsets.each((i, offset) => {
+    invariant @is_dealing(ask, hashes, i, cuts, items)
+
     hash = hashes[i]
-    edit next = cuts[Int(hash & shard_mask) + 1]
+    spec (cuts_before, items_before) = (cuts, items)
+    edit next = cuts[@shard_of(hash) + 1]
     items[next] = (field.scramble(hash) & ~(mark - 1)) | mark | u64(offset)
     next += 1
+    proof deal_one(self, ask, hashes, offset, cuts_before, items_before, cuts, items)
   })
 
-  Groups { items, cuts }
+  groups = Groups { items, cuts }
+  proof all_are_dealt(self, ask, hashes, groups)
+  groups
+}
+
+inline fn Layout.shard_of(self, hash: Residue) -> Size {
+  claim result < @shard_count
+
+  Int(hash & u64(@shard_count - 1))
+}
+
+// Item shard + 1 is where that shard's group starts. Dealing moves it on to where the group ends.
+fn Layout.starts_of_groups(self, hashes: [Residue]) -> List<Size> {
+  claim result.size == @shard_count + 2 and result[0] == 0
+  claim every shard in 0..@shard_count { result[shard + 1] == @count_before(hashes, shard) }
+
+  var cuts = List<Size>.filled(@shard_count + 2, 0)
+  for done, hash in hashes {
+    invariant cuts[0] == 0 and cuts[1] == 0
+    invariant every shard in 0..@shard_count { cuts[shard + 2] == @count_in(hashes, shard, done) }
+
+    cuts[@shard_of(hash) + 2] += 1
+  }
+
+  for at in 2..cuts.size {
+    invariant cuts[0] == 0 and every i in 1..at { cuts[i] == @count_before(hashes, i - 1) }
+    invariant every i in at..cuts.size { cuts[i] == @count_in(hashes, i - 2, hashes.size) }
+
+    cuts[at] += cuts[at - 1]
+  }
+
+  cuts
 }
 
 // For the hashes that occurred earlier, where they first did.

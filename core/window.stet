@@ -39,6 +39,16 @@ pub spec fn Track.has(self, start: Int, hash: Int) -> Bool {
     and hash == hash_of(@base, @bytes[start..start + @size])
 }
 
+// The hash of the window at `start`, or 0 if there's no such window.
+pub spec fn Track.hash_at(self, start: Int) -> Residue {
+  opaque
+  if 0 <= start and 0 <= @size and start + @size <= @bytes.size {
+    u64(hash_of(@base, @bytes[start..start + @size]))
+  } else {
+    0
+  }
+}
+
 spec fn Window.track(self) -> Track { Track { base: @hasher.base, bytes: @bytes, size: @size } }
 
 // Whether the hashes are those of the windows at these starts, in order.

@@ -143,3 +143,16 @@ proof fn slide_by_one(
     moved % field.prime,
   )
 }
+
+// A window of the bytes from `start` on is one of the whole buffer.
+pub proof fn window_of_rest(track: Track, start: Int, offset: Int, hash: Int) {
+  require 0 <= start <= track.bytes.size
+  require Track { ..track, bytes: track.bytes[start..] }.has(offset, hash)
+
+  claim hash == track.hash_at(start + offset)
+
+  prove track.bytes[start..][offset..offset + track.size]
+    == track.bytes[start + offset..start + offset + track.size]
+
+  unfold track.hash_at(start + offset)
+}
