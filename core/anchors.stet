@@ -29,6 +29,12 @@ fn doublings(gap: Size) -> Int {
 // Whether a position is an anchor depends on just this many bytes from there on.
 pub fn bytes_needed(gap: Size) -> Size { gap + (1 << doublings(gap)) + 1 }
 
+// Whether a window of this size has all the bytes that decide which of its first `gap` positions
+// are anchors. With a gap of 1, every position is one.
+pub spec fn suits(gap: Size, size: Size) -> Bool {
+  1 <= gap <= size and (gap == 1 or 2 * gap + (1 << doublings(gap)) <= size)
+}
+
 pub spec fn is_anchor(bytes: [u8], gap: Size, at: Int) -> Bool {
   opaque
   level = doublings(gap)

@@ -185,16 +185,6 @@ pub inline fn Bits.find_map<T>(self, start: Size, f: fn(Size) -> T?) -> T? {
   none
 }
 
-// Visits the start and end of each run of members.
-pub inline fn Bits.each_range(self, visit: fn(Size, Size)) {
-  var start = @next(0, @size)
-  while start < @size {
-    end = @next_missing(start, @size)
-    visit(start, end)
-    start = @next(end, @size)
-  }
-}
-
 // Returns the last member before `end`, which there has to be.
 pub inline fn Bits.previous(self, end: Size) -> Size {
   claim result < end and @holds(result) and every n in result + 1..end { not @holds(n) }

@@ -11,10 +11,9 @@ test "a set of bits agrees with a list" (added: List<u8>, cut: [u8; 2], is_full:
 
   expect bits.count() == model.count(is_in => is_in)
   members = List.filled_by(size, n => n).filter(n => model[n])
-  var visited = List<Int>(), ranged = List<Int>()
+  var visited = List<Int>()
   bits.each((count, n) => visited.insert(count, n))
-  bits.each_range((start, end) => ranged.append(List.filled_by(end - start, k => start + k)))
-  expect visited == members and ranged == members
+  expect visited == members
   for n in 0..size {
     expect bits.find_map(n, member => some(member)) == members.first_where(member => member >= n)
     end = min(n + 100, size)

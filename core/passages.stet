@@ -16,3 +16,11 @@ pub proof fn agreements_join(bytes: [u8], first: Int, second: Int, front: Int, b
 
   claim agree(bytes, first, second, front + back)
 }
+
+pub proof fn same_byte(bytes: [u8], first: Int, second: Int, size: Int, offset: Int) {
+  require agree(bytes, first, second, size), 0 <= offset < size
+
+  claim bytes[first + offset] == bytes[second + offset]
+
+  prove bytes[first..first + size][offset] == bytes[second..second + size][offset]
+}

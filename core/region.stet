@@ -1,14 +1,16 @@
 // One core's share of a search for repeats: the windows that start in one stretch of the buffer.
 // repeats.stet explains the rounds that it takes part in.
 
+part proofs/region
+
 import masks
-import ./anchors
+import ./anchors { is_anchor, is_wanted }
 import ./bits { Bits }
 import ./hasher { Hasher }
-import ./passages { agree, agreements_join }
+import ./passages { agree, agreements_join, same_byte }
 import ./repeats { Repeat }
-import ./shards { Groups, Layout, Sources }
-import ./window
+import ./shards { Ask, Groups, Layout, Sources }
+import ./window { Track }
 
 // Offsets are from the region's start.
 pub type Region {
@@ -20,7 +22,7 @@ pub type Region {
   found: List<Run> = [],
 }
   claim every run in @found { run.is_real(@bytes, @min_size, @start, @doubts.size) }
-  claim @min_size >= 1
+  claim @min_size >= 1 and @start + @doubts.size - 1 + @min_size <= @bytes.size
 
 // The windows from offset `low` up to `high` are repeats, and the first is a copy of the bytes at
 // `source`. If the region has a window at `high`, it isn't a copy of the next.
@@ -40,39 +42,87 @@ pub spec fn Region.is_for(self, bytes: [u8], min_size: Size) -> Bool {
   @bytes == bytes and @min_size == min_size
 }
 
-// Whether each run starts and ends after the one before.
-pub spec fn Region.is_tidy(self) -> Bool { are_rising(@found) }
+// Whether the region has just the windows that start from `start` up to `end`.
+pub spec fn Region.spans(self, start: Int, end: Int) -> Bool {
+  @start == start and @start + @doubts.size == end
+}
 
-spec fn are_rising(runs: [Run]) -> Bool {
-  every j in 0..runs.size {
-    every i in 0..j { runs[i].low < runs[j].low and runs[i].high < runs[j].high }
+// Whether the window at this position of the buffer is one of the region's, and is in doubt.
+pub spec fn Region.doubts_at(self, at: Int) -> Bool { @doubts.holds(at - @start) }
+
+// Whether it's in one of the region's runs.
+pub spec fn Region.covers(self, at: Int) -> Bool { is_in_runs(@found, at - @start) }
+
+// Whether the region is between rounds.
+pub spec fn Region.is_resting(self) -> Bool { @asked.size == 0 }
+
+// Whether this is a later state of a region. No doubt comes back, and no repeat is forgotten.
+pub spec fn Region.narrows(self, earlier: Region) -> Bool {
+  @bytes == earlier.bytes
+    and @min_size == earlier.min_size
+    and @start == earlier.start
+    and @doubts.size == earlier.doubts.size
+    and (every at in @start..@start + @doubts.size {
+      if @doubts_at(at) { earlier.doubts_at(at) }
+    })
+    and every at in @start..@start + @doubts.size {
+      if earlier.covers(at) { @covers(at) }
+    }
+}
+
+// Whether, besides, every window that has been settled since is a repeat that was recorded.
+pub spec fn Region.only_adds_to(self, earlier: Region) -> Bool {
+  @narrows(earlier) and every at in @start..@start + @doubts.size {
+    if earlier.doubts_at(at) { @doubts_at(at) or @covers(at) }
   }
 }
 
+// What the region is looking up, given the windows that the round hashes.
+pub spec fn Region.asking(self, track: Track) -> Ask {
+  Ask { track, start: @start, offsets: @asked }
+}
+
+// Whether it's looking up just the anchors of its windows that are in doubt.
+pub spec fn Region.has_asked(self, gap: Size) -> Bool {
+  @asked.size <= @doubts.size + gap - 1 and every offset in 0..@doubts.size + gap - 1 {
+    @asked.holds(offset)
+      == (is_anchor(@bytes, gap, @start + offset) and is_wanted(@doubts, gap, offset))
+  }
+}
+
+// Whether each run starts and ends after the one before.
+pub spec fn Region.is_tidy(self) -> Bool { are_rising(@found) }
+
 pub fn Region.new(bytes: [u8], min_size: Size, start: Size, window_count: Size) -> Region {
   from bytes
-  require min_size >= 1
+  require min_size >= 1, start + window_count - 1 + min_size <= bytes.size
 
   claim result.is_for(bytes, min_size)
+    and result.spans(start, start + window_count)
+    and result.is_resting()
+  claim every at in start..start + window_count { result.doubts_at(at) }
 
   Region { bytes, min_size, start, doubts: Bits.full(window_count), asked: Bits.empty(0) }
 }
 
 // Hashes the anchors of the windows that are in doubt, and deals them out to be looked up.
 pub fn Region.ask(edit self, hasher: Hasher, gap: Size, layout: Layout, is_first: Bool) -> Groups? {
+  proved require @is_resting() and anchors.suits(gap, @min_size)
+
+  spec track = Track { base: hasher.base, bytes: old @bytes, size: old @min_size - gap + 1 }
+  claim @only_adds_to(old self) and @has_asked(gap)
+  claim if result is some(groups) {
+    layout.has_dealt(@asking(track), groups)
+  } else {
+    @is_resting()
+  }
+
   count = @doubts.size
   if @doubts.next(0, count) == count { return none }
-  var asked = if gap == 1 { copy @doubts } else { anchors.find(@bytes[@start..], @doubts, gap) }
+  var asked = @candidates(gap)
   if is_first { @settle_nearby(asked, gap) }
 
-  // Leave out the anchors whose windows are all settled.
-  var wanted_end: Size = 0
-  @doubts.each_range((low, high) => {
-    asked.remove_range(wanted_end, low)
-    wanted_end = high + gap - 1
-  })
-
-  asked.remove_range(wanted_end, asked.size)
+  keep_wanted(edit asked, @doubts, gap)
   hashes = window.hashes_at(
     hasher,
     @bytes[@start..],
@@ -81,7 +131,6 @@ pub fn Region.ask(edit self, hasher: Hasher, gap: Size, layout: Layout, is_first
     are_runs: gap == 1 or 2 * asked.count() > asked.size,
   )
   @asked = asked
-  spec track = window.Track { base: hasher.base, bytes: @bytes, size: @min_size - gap + 1 }
   prove every offset in 0..@asked.size {
     if @asked.holds(offset) {
       @asked.rank(offset) < hashes.size
@@ -92,7 +141,78 @@ pub fn Region.ask(edit self, hasher: Hasher, gap: Size, layout: Layout, is_first
     window.window_of_rest(track, @start, offset, hashes[@asked.rank(offset)])
   }
 
-  layout.deal(hashes, @asked, proof_only(shards.Ask { track, start: @start, offsets: @asked }))
+  layout.deal(hashes, @asked, proof_only(@asking(track)))
+}
+
+// Returns the anchors of the windows that are in doubt, and perhaps other anchors.
+fn Region.candidates(self, gap: Size) -> Bits {
+  proved require anchors.suits(gap, @min_size)
+
+  claim result.size == @doubts.size + gap - 1
+  claim every offset in 0..result.size {
+    if result.holds(offset) { is_anchor(@bytes, gap, @start + offset) }
+  }
+
+  claim every offset in 0..result.size {
+    if is_anchor(@bytes, gap, @start + offset) and is_wanted(@doubts, gap, offset) {
+      result.holds(offset)
+    }
+  }
+
+  if gap == 1 {
+    prove every offset in 0..@doubts.size { is_anchor(@bytes, 1, @start + offset) } by {
+      anchors.all_are_anchors(@bytes, @start + offset)
+    }
+
+    return copy @doubts
+  }
+
+  prove every offset in 0..@doubts.size + gap - 1 {
+    is_anchor(@bytes[@start..], gap, offset) == is_anchor(@bytes, gap, @start + offset)
+  } by {
+    anchors.same_bytes_same_anchor(@bytes[@start..], offset, @bytes, @start + offset, gap)
+  }
+
+  anchors.find(@bytes[@start..], @doubts, gap)
+}
+
+// Leaves out the anchors whose windows are all settled.
+fn keep_wanted(edit asked: Bits, doubts: Bits, gap: Size) {
+  proved require gap >= 1 and asked.size == doubts.size + gap - 1
+
+  claim asked.size == old asked.size
+  claim every offset in 0..asked.size {
+    asked.holds(offset) == ((old asked).holds(offset) and is_wanted(doubts, gap, offset))
+  }
+
+  var wanted_end: Size = 0, low = doubts.next(0, doubts.size)
+  while low < doubts.size {
+    invariant asked.size == old asked.size and wanted_end <= asked.size and low <= doubts.size
+    invariant low == doubts.size or doubts.holds(low)
+    invariant wanted_end == 0 or wanted_end - gap < low
+    invariant every start in 0..low {
+      if doubts.holds(start) { start + gap <= wanted_end }
+    }
+
+    invariant every offset in 0..asked.size {
+      asked.holds(offset)
+        == ((old asked).holds(offset) and (offset >= wanted_end or is_wanted(doubts, gap, offset)))
+    }
+
+    decreases doubts.size - low
+
+    high = doubts.next_missing(low, doubts.size)
+    prove every offset in wanted_end..low { not is_wanted(doubts, gap, offset) }
+    prove every offset in low..high + gap - 1 { is_wanted(doubts, gap, offset) } by {
+      prove doubts.holds(min(offset, high - 1))
+    }
+
+    asked.remove_range(wanted_end, low)
+    wanted_end = high + gap - 1
+    low = doubts.next(high, doubts.size)
+  }
+
+  asked.remove_range(wanted_end, asked.size)
 }
 
 // The most anchors that are remembered for finding repeats from nearby.
@@ -101,10 +221,14 @@ const most_recent = 1 << 12
 // Finds many of the repeats that come from nearby, while their bytes are in the cache. Their
 // anchors then don't have to be looked up, which matters most in a long run of one byte.
 simd fn Region.settle_nearby(edit self, candidates: Bits, gap: Size) {
+  claim @only_adds_to(old self) and identical(@asked, old @asked)
+
   bytes = @bytes[@start..]
   key_size = @min_size - gap + 1
   var recent = List.filled(min(8 * candidates.size, most_recent), u64(0)), at: Size = 0
   while next_familiar(bytes, key_size, candidates, at, edit recent) is some(found) {
+    invariant @only_adds_to(old self) and identical(@asked, old @asked)
+
     reached = @found.last()?.high else 0
     (is_repeat, ahead) = @follow(@start + found.earlier, found.offset, gap)
 
@@ -199,11 +323,34 @@ const extra_reach = 256
 inline fn Region.follow(edit self, source: Size, offset: Size, gap: Size) -> (Bool, Size) {
   require source < @start + offset, gap <= @min_size
 
+  claim @only_adds_to(old self) and identical(@asked, old @asked)
+
+  // It settles each window that holds the anchor, if that's a copy of the one around the source.
+  claim every back in 0..gap {
+    if agree(@bytes, source - back, @start + offset - back, @min_size) {
+      not @doubts_at(@start + offset - back)
+    }
+  }
+
   at = @start + offset
   reach = min(gap - 1 + extra_reach, min(offset, source))
   behind = shared_behind(@bytes, source, at, reach)
   end = @start + @doubts.size - 1 + @min_size
   ahead = shared_ahead(@bytes, source, at, end - at)
+  prove every back in 0..gap {
+    if agree(@bytes, source - back, at - back, @min_size) and @doubts_at(at - back) {
+      back <= behind and @min_size - back <= ahead
+    }
+  } by {
+    if back > behind {
+      same_byte(@bytes, source - back, at - back, @min_size, back - behind - 1)
+    }
+
+    if @min_size - back > ahead {
+      same_byte(@bytes, source - back, at - back, @min_size, back + ahead)
+    }
+  }
+
   if ahead <= @min_size - gap or behind + ahead < @min_size { return (false, ahead) }
 
   proof agreements_join(@bytes, source - behind, at - behind, behind, ahead)
@@ -217,12 +364,28 @@ inline fn Region.follow(edit self, source: Size, offset: Size, gap: Size) -> (Bo
   }
 
   @doubts.remove_range(run.low, run.high)
-  while @found.last() is some(last) and run.low <= last.low and last.high <= run.high {
-    @found.pop()
+  add_run(edit @found, run)
+  (true, Int(run.high) - 1 + @min_size - offset)
+}
+
+// Adds a run, in place of any at the end that lie inside it.
+inline fn add_run(edit runs: List<Run>, run: Run) {
+  claim every kept in runs { kept == run or (old runs).has(kept) }
+  claim every offset in 0..1 << 32 {
+    if is_in_runs(old runs, offset) or run.low <= offset < run.high { is_in_runs(runs, offset) }
   }
 
-  @found.push(run)
-  (true, Int(run.high) - 1 + @min_size - offset)
+  while runs.last() is some(last) and run.low <= last.low and last.high <= run.high {
+    invariant runs.is_prefix_of(old runs)
+    invariant every i in runs.size..(old runs).size {
+      run.low <= (old runs)[i].low and (old runs)[i].high <= run.high
+    }
+
+    runs.pop()
+  }
+
+  runs.push(run)
+  prove runs[runs.size - 1] == run and every i in 0..runs.size - 1 { runs[i] == (old runs)[i] }
 }
 
 inline fn Region.run_of(self, source: Size, offset: Size, size: Size) -> Run {
@@ -250,6 +413,9 @@ inline fn shared_ahead(bytes: [u8], first: Size, second: Size, limit: Size) -> S
 // Like `shared_ahead`, for the bytes before the positions.
 inline fn shared_behind(bytes: [u8], first: Size, second: Size, limit: Size) -> Size {
   claim result <= limit and agree(bytes, first - result, second - result, result)
+  claim result == limit
+    or result >= first
+    or bytes[first - result - 1] != bytes[second - result - 1]
 
   var size: Size = 0
   while size + vector_size <= limit {

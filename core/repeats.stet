@@ -73,10 +73,19 @@ fn find_in_regions(hasher: Hasher, bytes: [u8], min_size: Size, region_size: Siz
 
   var gap = min(first_gap(min_size), region_size), doubt_count = window_count, is_first = true
   while doubt_count > 0 {
-    invariant every region in regions { region.is_for(bytes, min_size) }
+    invariant every region in regions { region.is_for(bytes, min_size) and region.is_resting() }
+    invariant anchors.suits(gap, min_size)
 
     layout = Layout.new(bytes.size, region_size, 2 * doubt_count / (gap + 1))
-    doubt_count = run_round(hasher, edit regions, gap, layout, is_first)
+    doubt_count = run_round(
+      hasher,
+      proof_only(bytes),
+      proof_only(min_size),
+      edit regions,
+      gap,
+      layout,
+      is_first,
+    )
     is_first = false
     gap = if gap >= 64 { gap / 8 } else { 1 }
   }
@@ -88,6 +97,10 @@ fn find_in_regions(hasher: Hasher, bytes: [u8], min_size: Size, region_size: Siz
 // A wider gap has fewer anchors, but hashes fewer of a window's bytes at each, which leaves more
 // windows in doubt.
 fn first_gap(min_size: Size) -> Size {
+  require min_size >= 1
+
+  claim anchors.suits(result, min_size)
+
   // With under 16 bytes in each, most anchors would recur by chance in a large buffer of DNA.
   var gap = min(max(min_size - 15, narrowest_gap), min(max(min_size / 4, 32), 1024))
   while gap >= narrowest_gap and gap - 1 + anchors.bytes_needed(gap) > min_size { gap -= 1 }
@@ -100,11 +113,18 @@ const narrowest_gap = 4
 // Returns how many windows are still in doubt.
 fn run_round(
   hasher: Hasher,
+  bytes: ProofOnly<[u8]>,
+  min_size: ProofOnly<Size>,
   edit regions: [Region],
   gap: Size,
   layout: Layout,
   is_first: Bool,
 ) -> Size {
+  proved require anchors.suits(gap, min_size)
+  proved require every region in regions { region.is_for(bytes, min_size) and region.is_resting() }
+
+  claim every region in regions { region.is_for(bytes, min_size) and region.is_resting() }
+
   var dealt = List<Groups?>.filled_by(regions.size, _ => none)
   parallel.each_index(regions.size, k => {
     dealt[k] = regions[k].ask(hasher, gap, layout, is_first)
