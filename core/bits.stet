@@ -207,16 +207,78 @@ pub inline fn Bits.previous(self, end: Size) -> Size {
 
 // Puts items in order of a key, where the keys all differ and are below a size. A key's place is
 // the number of bits that are set below its own, so nothing is compared.
-pub inline fn sorted_by_distinct(items: [u64], size: Size, key: fn(u64) -> Size) -> List<u64> {
-  var keys = Bits.empty(size), count = 0
-  for item in items { keys.add(key(item)) }
-  earlier = keys.words.map(word => replace(edit count, count + word.count_ones()))
+pub inline fn sorted_by_distinct(items: [u64], size: Size, key: pure fn(u64) -> Size) -> List<u64> {
+  proved require every j in 0..items.size {
+    every i in 0..j { key(items[i]) != key(items[j]) }
+  }
 
+  claim every item in items { result.has(item) }
+  claim every item in result { items.has(item) }
+  claim every j in 0..result.size {
+    every i in 0..j { key(result[i]) < key(result[j]) }
+  }
+
+  var keys = Bits.empty(size)
+  proof rank_is_flat(keys, 0, size)
+  for done, item in items {
+    invariant keys.size == size and keys.rank(size) == done
+    invariant every i in 0..done { keys.holds(key(items[i])) }
+    invariant every n in 0..size {
+      if keys.holds(n) {
+        any i in 0..done { key(items[i]) == n }
+      }
+    }
+
+    spec before = keys
+    keys.add(key(item))
+    proof one_more_member(before, keys, key(item), size)
+  }
+
+  earlier = keys.word_ranks()
   var sorted = List.filled(items.size, u64(0))
-  for item in items {
+  for done, item in items {
+    invariant sorted.size == items.size
+    invariant every i in 0..done {
+      keys.rank(key(items[i])) < items.size and sorted[keys.rank(key(items[i]))] == items[i]
+    }
+
     n = key(item)
+    proof rank_in_word(keys, n / 64, n % 64)
+    prove every i in 0..done { keys.rank(key(items[i])) != keys.rank(n) } by {
+      rank_grows(keys, min(key(items[i]), n), max(key(items[i]), n))
+    }
+
     sorted[earlier[n / 64] + (keys.words[n / 64] & ~(ones <<% (n % 64))).count_ones()] = item
   }
 
+  prove every place in 0..sorted.size {
+    items.has(sorted[place]) and keys.rank(key(sorted[place])) == place
+  } by {
+    prove keys.holds(member_at(keys, place, size))
+  }
+
+  prove every j in 0..sorted.size {
+    every i in 0..j { key(sorted[i]) < key(sorted[j]) }
+  } by {
+    if key(sorted[j]) <= key(sorted[i]) { rank_grows(keys, key(sorted[j]), key(sorted[i])) }
+  }
+
   sorted
+}
+
+// Returns the number of members before each word.
+fn Bits.word_ranks(self) -> List<Size> {
+  claim result.size == @words.size
+    and every number in 0..result.size { result[number] == @rank(64 * number) }
+
+  var ranks = List<Size>.filled(@words.size, 0), count: Size = 0
+  for number, word in @words {
+    invariant count == @rank(64 * number) and every i in 0..number { ranks[i] == @rank(64 * i) }
+
+    ranks[number] = count
+    proof rank_in_word(self, number, 64)
+    count += word.count_ones()
+  }
+
+  ranks
 }

@@ -9,7 +9,7 @@ import ./bits { Bits }
 import ./hasher { Hasher }
 import ./passages { agree, agreements_join, same_byte }
 import ./repeats { Repeat }
-import ./shards { Ask, Groups, Layout, Sources }
+import ./shards { Ask, Groups, Layout, Lookup, Sources }
 import ./window { Track }
 
 // Offsets are from the region's start.
@@ -278,11 +278,23 @@ inline fn glance(bytes: [u8]) -> u64 {
 
 // Takes the first occurrences of the anchors that were asked about, and settles all that they can.
 // Returns how many windows are still in doubt.
-pub simd fn Region.settle(edit self, sources: Sources, region_number: Size, gap: Size) -> Size {
+pub simd fn Region.settle(
+  edit self,
+  sources: Sources,
+  region_number: Size,
+  gap: Size,
+  lookup: ProofOnly<Lookup>,
+) -> Size {
+  proved require sources.answer(lookup) and region_number < lookup.asked.size
+
+  claim @narrows(old self) and @is_resting()
+
   if @asked.size == 0 { return 0 }
-  links = sources.links(region_number, @asked.size)
+  links = sources.links(region_number, @asked.size, lookup)
   var number: Size = 0, at: Size = 0
   while links.get(number) is some(link) {
+    invariant @narrows(old self)
+
     if links.get(number + look_ahead) is some(later) {
       @bytes.prefetch(later.source - vector_size)
       @bytes.prefetch(later.source + vector_size - 1)

@@ -14,12 +14,15 @@
 // of 1, each window is its own anchor, and only a collision can leave it in doubt. Even then the
 // first of those that collide is settled, so the rounds end.
 
+part proofs/rounds
+
 import parallel
 import ./anchors
 import ./hasher { Hasher }
 import ./passages { agree, agreements_join }
 import ./region { Region }
-import ./shards { Groups, Layout }
+import ./shards { Groups, Layout, Lookup }
+import ./window { Track }
 
 // The `size` bytes at `second` are a copy of the earlier ones at `first`. The two may overlap, as
 // they do in a run of one byte.
@@ -71,21 +74,14 @@ fn find_in_regions(hasher: Hasher, bytes: [u8], min_size: Size, region_size: Siz
     Region.new(bytes, min_size, start, min(region_size, window_count - start))
   })
 
+  spec plan = Plan { bytes, min_size, region_size }
   var gap = min(first_gap(min_size), region_size), doubt_count = window_count, is_first = true
   while doubt_count > 0 {
-    invariant every region in regions { region.is_for(bytes, min_size) and region.is_resting() }
-    invariant anchors.suits(gap, min_size)
+    invariant plan.has(regions) and every region in regions { region.is_resting() }
+    invariant anchors.suits(gap, min_size) and gap <= region_size
 
     layout = Layout.new(bytes.size, region_size, 2 * doubt_count / (gap + 1))
-    doubt_count = run_round(
-      hasher,
-      proof_only(bytes),
-      proof_only(min_size),
-      edit regions,
-      gap,
-      layout,
-      is_first,
-    )
+    doubt_count = run_round(hasher, edit regions, gap, layout, is_first, proof_only(plan))
     is_first = false
     gap = if gap >= 64 { gap / 8 } else { 1 }
   }
@@ -113,27 +109,55 @@ const narrowest_gap = 4
 // Returns how many windows are still in doubt.
 fn run_round(
   hasher: Hasher,
-  bytes: ProofOnly<[u8]>,
-  min_size: ProofOnly<Size>,
   edit regions: [Region],
   gap: Size,
   layout: Layout,
   is_first: Bool,
+  plan: ProofOnly<Plan>,
 ) -> Size {
-  proved require anchors.suits(gap, min_size)
-  proved require every region in regions { region.is_for(bytes, min_size) and region.is_resting() }
+  proved require plan.allows(gap, layout) and plan.has(regions)
+  proved require every region in regions { region.is_resting() }
 
-  claim every region in regions { region.is_for(bytes, min_size) and region.is_resting() }
+  claim plan.has(regions) and every region in regions { region.is_resting() }
 
+  spec track = Track { base: hasher.base, bytes: plan.bytes, size: plan.min_size - gap + 1 }
   var dealt = List<Groups?>.filled_by(regions.size, _ => none)
   parallel.each_index(regions.size, k => {
+    invariant every i in k..regions.size { identical(regions[i], (old regions)[i]) }
+    invariant every i in 0..k {
+      regions[i].only_adds_to((old regions)[i]) and regions[i].has_asked(gap)
+    }
+
+    invariant every i in 0..k {
+      if dealt[i] is some(groups) {
+        layout.has_dealt(regions[i].asking(track), groups)
+      } else {
+        regions[i].is_resting()
+      }
+    }
+
     dealt[k] = regions[k].ask(hasher, gap, layout, is_first)
   })
 
-  sources = layout.find_sources(dealt)
+  spec asking = regions
+  proof keep_plan(plan, old regions, asking)
+  lookup: ProofOnly<Lookup> = proof_only(lookup_of(layout, track, asking))
+  proof lookup_is_valid(plan, gap, lookup, asking)
+  prove every k in 0..regions.size { lookup.is_dealt(k, dealt[k]) } by {
+    prove identical(lookup.ask_of(k), asking[k].asking(track))
+  }
+
+  sources = layout.find_sources(dealt, lookup)
 
   var left = List<Size>.filled(regions.size, 0)
-  parallel.each_index(regions.size, k => { left[k] = regions[k].settle(sources, k, gap) })
+  parallel.each_index(regions.size, k => {
+    invariant every i in k..regions.size { identical(regions[i], asking[i]) }
+    invariant every i in 0..k { regions[i].narrows(asking[i]) and regions[i].is_resting() }
+
+    left[k] = regions[k].settle(sources, k, gap, lookup)
+  })
+
+  proof keep_plan(plan, asking, regions)
   left.sum()
 }
 

@@ -4,7 +4,7 @@
 // its hashes out to shards, and each shard then reads its share from every region, in order, into a
 // table that fits in a core's cache.
 
-part proofs/dealing
+part proofs/dealing, proofs/lookup, proofs/probing
 
 import parallel
 import ./bits { Bits }
@@ -121,52 +121,203 @@ fn Layout.starts_of_groups(self, hashes: [Residue]) -> List<Size> {
   cuts
 }
 
+// All that the regions look up in one round. Region k asks about asked[k], from k * region_size on.
+pub spec data Lookup { layout: Layout, track: Track, asked: [Bits] }
+
+pub spec fn Lookup.start_of(self, region: Int) -> Int { region * @layout.region_size }
+
+pub spec fn Lookup.asks(self, region: Int, at: Int) -> Bool {
+  0 <= region < @asked.size and @asked[region].holds(at - @start_of(region))
+}
+
+pub spec fn Lookup.is_asked(self, at: Int) -> Bool {
+  any region in 0..@asked.size { @asks(region, at) }
+}
+
+// The first position that's asked about, of those whose hashes are taken to be equal to this one's.
+pub spec fn Lookup.leader(self, at: Int) -> Int { @first_alike(at, at) }
+
+// Whether the positions fit in entries, and reading the regions in order meets each position before
+// any later one. Regions overlap, so that takes an earlier region to ask about all of the overlap
+// that comes before its own last position.
+pub spec fn Lookup.is_valid(self) -> Bool {
+  @layout.fits(@track.bytes.size)
+    and (every region in 0..@asked.size {
+      @asked[region].size <= 2 * @layout.region_size
+        and @start_of(region) + @asked[region].size <= @track.bytes.size
+    })
+    and every later in 0..@asked.size {
+      every region in 0..later { @overlap_well(region, later) }
+    }
+}
+
+pub spec fn Lookup.overlap_well(self, region: Int, later: Int) -> Bool {
+  every high in 0..@track.bytes.size {
+    every low in 0..high {
+      if @asks(region, high) and @asks(later, low) { @asks(region, low) }
+    }
+  }
+}
+
+// Whether this is what `deal` returned for a region, or none if it asks about nothing.
+pub spec fn Lookup.is_dealt(self, region: Int, groups: Groups?) -> Bool {
+  0 <= region < @asked.size
+    and if groups is some(all) {
+      @layout.has_dealt(@ask_of(region), all)
+    } else {
+      @asked[region].size == 0
+    }
+}
+
 // For the hashes that occurred earlier, where they first did.
 pub type Sources { layout: Layout, shards: List<Groups> }
 
+pub spec fn Sources.answer(self, lookup: Lookup) -> Bool {
+  identical(@layout, lookup.layout)
+    and @shards.size == @layout.shard_count
+    and every shard, groups in @shards { lookup.are_found(shard, groups) }
+}
+
 // Takes what `deal` returned for each region, or none for a region without hashes.
-pub fn Layout.find_sources(self, take dealt: List<Groups?>) -> Sources {
-  Sources { layout: self, shards: parallel.filled_by(@shard_count, shard => @search(dealt, shard)) }
+pub fn Layout.find_sources(self, take dealt: List<Groups?>, lookup: ProofOnly<Lookup>) -> Sources {
+  proved require lookup.is_for(self, dealt)
+
+  claim result.answer(lookup)
+
+  Sources {
+    layout: self,
+    shards: parallel.filled_by(@shard_count, shard => @search(dealt, shard, lookup)),
+  }
 }
 
 // Returns a shard's links, grouped by region.
-fn Layout.search(self, dealt: [Groups?], shard: Size) -> Groups {
+fn Layout.search(self, dealt: [Groups?], shard: Size, lookup: ProofOnly<Lookup>) -> Groups {
+  proved require lookup.is_for(self, dealt) and shard < @shard_count
+
+  claim lookup.are_found(shard, result)
+
   shares = dealt.map(groups => if groups is some(all) { all.group(shard) } else { [] })
   count = shares.sum(share => share.size)
   var slots = List.filled(2 * count + 1, u64(0))
-  var links = Groups { items: List.filled(count + 1, u64(0)) }, link_count: Size = 0
+  var links = List.filled(count + 1, u64(0)), cuts: List<Size> = [0], link_count: Size = 0
   for region, share in shares {
+    invariant lookup.is_table(shard, slots) and lookup.has_regions(shard, slots, region)
+    invariant cuts.size == region + 1 and cuts[region] == link_count and link_count <= links.size
+    invariant every k in 0..region {
+      cuts[k] <= cuts[k + 1] <= link_count
+        and lookup.are_links(k, shard, shard + 1, links[cuts[k]..cuts[k + 1]])
+    }
+
     if shares.get(region + 2) is some(later) {
       for at in 0..min(later.size, 256) by 8 { later.prefetch(at) }
     }
 
-    link_count += @look_up(share, region * @region_size, edit slots, edit links.items[link_count..])
-    links.cuts.push(link_count)
+    spec (before, first) = (links, link_count)
+    prove lookup.is_dealt(region, dealt[region]) and share == lookup.share_of(region, shard)
+    link_count += @look_up(
+      share,
+      region,
+      edit slots,
+      edit links[link_count..],
+      lookup,
+      proof_only(shard),
+    )
+    prove every k in 0..region { links[cuts[k]..cuts[k + 1]] == before[cuts[k]..cuts[k + 1]] }
+    prove links[first..][..link_count - first] == links[first..link_count]
+    cuts.push(link_count)
   }
 
-  Groups { items: copy links.items[..link_count], cuts: take links.cuts }
+  groups = Groups { items: copy links[..link_count], cuts }
+  prove every k in 0..shares.size {
+    groups.items_of(k) == links[groups.cuts[k]..groups.cuts[k + 1]]
+  }
+
+  groups
 }
 
 // Adds a region's entries to a table. Writes a link for each whose hash was already there, and
 // returns how many it wrote.
-fn Layout.look_up(self, entries: [u64], start: Size, edit slots: [u64], edit links: [u64]) -> Size {
-  position_mask = (u64(1) << @position_bits) - 1
+fn Layout.look_up(
+  self,
+  entries: [u64],
+  region: Size,
+  edit slots: [u64],
+  edit links: [u64],
+  lookup: ProofOnly<Lookup>,
+  shard: ProofOnly<Size>,
+) -> Size {
+  proved require identical(lookup.layout, self) and lookup.is_valid() and region < lookup.asked.size
+  proved require entries == lookup.share_of(region, shard)
+  proved require lookup.is_table(shard, slots) and lookup.has_regions(shard, slots, region)
+
+  claim lookup.is_table(shard, slots) and lookup.has_regions(shard, slots, region + 1)
+  claim result <= links.size and lookup.are_links(region, shard, shard + 1, links[..result])
+
+  start: Size = region * @region_size
+  prove start == lookup.start_of(region)
   var count: Size = 0
-  for relative in entries {
+  spec var end = 0
+  proof share_is_in_order(lookup, region, shard, lookup.asked[region].size)
+  for done, relative in entries {
+    invariant lookup.is_table(shard, slots) and lookup.has_regions(shard, slots, region)
+    invariant end == if done == 0 { 0 } else { @position_of(entries[done - 1]) + 1 }
+    invariant lookup.has_offsets(shard, slots, region, end)
+    invariant count <= links.size and lookup.are_links_below(region, shard, end, links[..count])
+
+    spec (offset, slots_before, written) = (Int(@position_of(relative)), slots, links[..count])
+    prove lookup.is_entry(region, shard, relative) and end <= offset
+    prove every skipped in end..offset { not lookup.has_entry(region, shard, skipped) }
     entry = relative + u64(start)
-    var at = Int((entry & ~position_mask).mul_high(u64(slots.size)))
-    while (slots[at] != 0) & ((slots[at] ^ entry) > position_mask) {
-      at = if at + 1 == slots.size { 0 } else { at + 1 }
-    }
+    prove @position_of(relative) + start < @mark()
+    proof move_entry(self, relative, start)
+    first = @insert(entry, edit slots)
+    proof first_is_leader(lookup, region, shard, end, offset, entry, first, slots_before, slots)
 
     // Regions overlap a little, so an entry may meet itself.
-    first = if slots[at] == 0 { entry } else { slots[at] }
-    slots[at] = first
-    links[count] = ((relative & position_mask) <<% @position_bits) | (first & position_mask)
+    links[count] = @link(@position_of(relative), @position_of(first))
+    proof order_of_entries(self, first, entry)
+    spec link = links[count]
     count += Int(first < entry)
+    prove links[..count] == if first < entry { written + [link] } else { written }
+    proof one_more_link(lookup, region, shard, end, offset, link, written, links[..count])
+    spec end = offset + 1
   }
 
+  prove every skipped in end..lookup.asked[region].size {
+    not lookup.has_entry(region, shard, skipped)
+  }
+
+  proof region_is_done(lookup, region, shard, end, slots, links[..count])
   count
+}
+
+// Returns the table's entry for the same hash, after adding this one if it had none.
+inline fn Layout.insert(self, entry: u64, edit slots: [u64]) -> u64 {
+  proved require @is_probed(slots) and @tag_of(entry) != 0
+
+  claim @is_probed(slots) and @has_inserted(entry, result, old slots, slots)
+
+  position_mask = (u64(1) << @position_bits) - 1
+  var at = Int((entry & ~position_mask).mul_high(u64(slots.size)))
+  while (slots[at] != 0) & ((slots[at] ^ entry) > position_mask) {
+    invariant 0 <= at and @is_path(slots, @tag_of(entry), at)
+
+    proof tags_differ(self, slots[at], entry)
+    at = if at + 1 == slots.size { 0 } else { at + 1 }
+  }
+
+  proof tags_differ(self, slots[at], entry)
+  first = if slots[at] == 0 { entry } else { slots[at] }
+  slots[at] = first
+  proof path_ends(self, entry, at, old slots, slots)
+  first
+}
+
+inline fn Layout.position_of(self, entry: u64) -> u64 { entry & ((u64(1) << @position_bits) - 1) }
+
+// Packs an offset in a region with the position of its source.
+inline fn Layout.link(self, offset: u64, source: u64) -> u64 {
+  (offset <<% @position_bits) | source
 }
 
 // The hash at this offset in a region first occurred at `source` in the buffer.
@@ -175,23 +326,69 @@ pub data Link { offset: Size, source: Size }
 // A region's links, in order of offset.
 pub type Links { position_bits: Int where 1 <= it <= 57, packed: List<u64> }
 
+pub spec fn Links.count(self) -> Int { @packed.size }
+
+pub spec fn Links.offset(self, number: Int) -> Int {
+  if 0 <= number < @packed.size { @packed[number] >> @position_bits } else { 0 }
+}
+
+pub spec fn Links.source(self, number: Int) -> Int {
+  if 0 <= number < @packed.size { @packed[number] & ((u64(1) << @position_bits) - 1) } else { 0 }
+}
+
+// Whether there's a link to its leader from each position that the region asks about, unless it's
+// its own leader.
+pub spec fn Links.answer(self, lookup: Lookup, region: Int) -> Bool {
+  start = lookup.start_of(region)
+  (every i in 0..@count() {
+    lookup.asks(region, start + @offset(i))
+      and @source(i) == lookup.leader(start + @offset(i))
+      and @source(i) < start + @offset(i)
+  })
+    and (every j in 0..@count() {
+      every i in 0..j { @offset(i) < @offset(j) }
+    })
+    and every at in 0..lookup.track.bytes.size {
+      if lookup.asks(region, at) and lookup.leader(at) < at {
+        any i in 0..@count() { start + @offset(i) == at }
+      }
+    }
+}
+
 // The region's offsets are below `size`.
-pub fn Sources.links(self, region: Size, size: Size) -> Links {
+pub fn Sources.links(self, region: Size, size: Size, lookup: ProofOnly<Lookup>) -> Links {
+  proved require @answer(lookup) and region < lookup.asked.size
+
+  claim result.answer(lookup, region)
+
   var packed = List<u64>()
   packed.reserve(@shards.sum(shard => shard.group(region).size))
   for number, shard in @shards {
+    invariant lookup.are_links(region, 0, number, packed)
+
     if @shards.get(number + 4) is some(later) { later.group(region).prefetch(0) }
+    spec before = packed
     packed.extend(shard.group(region))
+    prove lookup.are_found(number, shard)
+    proof join_shards(lookup, region, number, before, shard.items_of(region))
   }
 
   shift = @layout.position_bits
-  Links {
+  links = Links {
     position_bits: shift,
     packed: bits.sorted_by_distinct(packed, size, link => Int(link >> shift)),
   }
+
+  proof sorted_links_answer(lookup, region, packed, links)
+  links
 }
 
 pub inline fn Links.get(self, number: Size) -> Link? {
+  claim (result is none) == (number >= @count())
+  claim if result is some(link) {
+    link.offset == @offset(number) and link.source == @source(number)
+  }
+
   link = try @packed.get(number)
   Link { offset: Int(link >> @position_bits), source: Int(link & ((u64(1) << @position_bits) - 1)) }
 }

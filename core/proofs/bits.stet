@@ -75,3 +75,12 @@ pub spec fn member_at(bits: Bits, rank: Int, end: Int) -> Int {
 
   if bits.rank(end - 1) > rank { member_at(bits, rank, end - 1) } else { end - 1 }
 }
+
+proof fn one_more_member(before: Bits, after: Bits, member: Int, end: Int) {
+  require before.size == after.size, 0 <= member < after.size, not before.holds(member), end >= 0
+  require every n in 0..after.size { after.holds(n) == (n == member or before.holds(n)) }
+
+  claim after.rank(end) == before.rank(end) + if member < end { 1 } else { 0 }
+
+  if end > 0 { one_more_member(before, after, member, end - 1) }
+}
