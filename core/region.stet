@@ -7,9 +7,9 @@ import masks
 import ./anchors { is_anchor, is_wanted }
 import ./bits { Bits }
 import ./hasher { Hasher }
-import ./passages { agree, agreements_join, same_byte }
+import ./passages { agree, agreements_join, first_copy, same_byte }
 import ./repeats { Repeat }
-import ./shards { Ask, Groups, Layout, Lookup, Sources }
+import ./shards { Ask, Groups, Layout, Links, Lookup, Sources }
 import ./window { Track }
 
 // Offsets are from the region's start.
@@ -88,6 +88,29 @@ pub spec fn Region.has_asked(self, gap: Size) -> Bool {
     @asked.holds(offset)
       == (is_anchor(@bytes, gap, @start + offset) and is_wanted(@doubts, gap, offset))
   }
+}
+
+pub spec fn Region.doubt_count(self) -> Int { @doubts.rank(@doubts.size) }
+
+// Whether this is the region with that number, in a round's lookup.
+pub spec fn Region.is_part_of(self, lookup: Lookup, number: Int, gap: Size) -> Bool {
+  1 <= gap <= @min_size
+    and @has_asked(gap)
+    and 0 <= number < lookup.asked.size
+    and identical(lookup.asked[number], @asked)
+    and lookup.start_of(number) == @start
+    and lookup.track.bytes == @bytes
+}
+
+// Whether a region that was asking has made all that it can of the answers.
+pub spec fn Region.has_settled(
+  self,
+  asking: Region,
+  lookup: Lookup,
+  number: Int,
+  gap: Size,
+) -> Bool {
+  @is_settling(asking, Round { lookup, number, gap }, @bytes.size)
 }
 
 // Whether each run starts and ends after the one before.
@@ -285,32 +308,45 @@ pub simd fn Region.settle(
   gap: Size,
   lookup: ProofOnly<Lookup>,
 ) -> Size {
-  proved require sources.answer(lookup) and region_number < lookup.asked.size
+  proved require sources.answer(lookup) and @is_part_of(lookup, region_number, gap)
 
-  claim @narrows(old self) and @is_resting()
+  spec round = Round { lookup, number: region_number, gap }
+  claim @has_settled(old self, lookup, region_number, gap) and @is_resting()
+  claim result == @doubt_count()
 
+  proof doubts_are_asked(self, round)
+  proof if @asked.size == 0 { bits.rank_is_flat(@doubts, 0, @doubts.size) }
   if @asked.size == 0 { return 0 }
   links = sources.links(region_number, @asked.size, lookup)
   var number: Size = 0, at: Size = 0
   while links.get(number) is some(link) {
-    invariant @narrows(old self)
+    invariant @is_settling(old self, round, @start + at) and identical(@asked, old @asked)
+    invariant at <= @asked.size and number <= links.count()
+    invariant every i in 0..links.count() { (i < number) == (links.offset(i) < at) }
+    decreases links.count() - number
 
     if links.get(number + look_ahead) is some(later) {
       @bytes.prefetch(later.source - vector_size)
       @bytes.prefetch(later.source + vector_size - 1)
     }
 
+    spec before = self
     @pass_new_anchors(at, link.offset, gap)
+    proof pass_new(old self, before, self, round, links, at, link.offset)
+    spec passed = self
     end = min(link.offset + 1, @doubts.size)
     if @doubts.next(max(link.offset - gap + 1, 0), end) < end {
       _ = @follow(link.source, link.offset, gap)
     }
 
+    proof pass_link(old self, passed, self, round, @start + link.offset)
     at = link.offset + 1
     number += 1
   }
 
+  spec before = self
   @pass_new_anchors(at, @asked.size, gap)
+  proof pass_new(old self, before, self, round, links, at, @asked.size)
   @asked = Bits.empty(0)
   @doubts.count()
 }
@@ -321,6 +357,8 @@ const look_ahead = 12
 // The anchors from `low` up to `high` haven't occurred before, so nor has any window that holds
 // one.
 inline fn Region.pass_new_anchors(edit self, low: Size, high: Size, gap: Size) {
+  claim @has_passed(old self, low, high, gap)
+
   first = @asked.next(low, high)
   if first == high { return }
   @doubts.remove_range(max(first - gap + 1, 0), min(@asked.previous(high) + 1, @doubts.size))

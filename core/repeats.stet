@@ -19,7 +19,7 @@ part proofs/rounds
 import parallel
 import ./anchors
 import ./hasher { Hasher }
-import ./passages { agree, agreements_join }
+import ./passages { agree, first_copy }
 import ./region { Region }
 import ./shards { Groups, Layout, Lookup }
 import ./window { Track }
@@ -75,16 +75,20 @@ fn find_in_regions(hasher: Hasher, bytes: [u8], min_size: Size, region_size: Siz
   })
 
   spec plan = Plan { bytes, min_size, region_size }
+  proof nothing_is_lost_yet(plan, regions)
   var gap = min(first_gap(min_size), region_size), doubt_count = window_count, is_first = true
   while doubt_count > 0 {
     invariant plan.has(regions) and every region in regions { region.is_resting() }
     invariant anchors.suits(gap, min_size) and gap <= region_size
+    invariant plan.loses_nothing(regions) and (doubt_count > 0 or count_doubts(regions) == 0)
 
     layout = Layout.new(bytes.size, region_size, 2 * doubt_count / (gap + 1))
     doubt_count = run_round(hasher, edit regions, gap, layout, is_first, proof_only(plan))
     is_first = false
-    gap = if gap >= 64 { gap / 8 } else { 1 }
+    gap = next_gap(gap)
   }
+
+  proof all_are_covered(plan, regions)
 
   regions.parallel_each((_, edit region) => region.tidy())
   gather(bytes, min_size, regions)
@@ -103,6 +107,12 @@ fn first_gap(min_size: Size) -> Size {
   if gap >= narrowest_gap { gap } else { 1 }
 }
 
+fn next_gap(gap: Size) -> Size {
+  claim result == 1 or 1 <= result < gap
+
+  if gap >= 64 { gap / 8 } else { 1 }
+}
+
 // With less, half of the positions would be anchors.
 const narrowest_gap = 4
 
@@ -115,10 +125,16 @@ fn run_round(
   is_first: Bool,
   plan: ProofOnly<Plan>,
 ) -> Size {
-  proved require plan.allows(gap, layout) and plan.has(regions)
+  proved require plan.allows(gap, layout) and plan.has(regions) and plan.loses_nothing(regions)
   proved require every region in regions { region.is_resting() }
 
   claim plan.has(regions) and every region in regions { region.is_resting() }
+  claim plan.loses_nothing(regions)
+  claim result == count_doubts(regions)
+
+  // No doubt comes back, and a round with a gap of 1 settles some, so the rounds come to an end.
+  claim result <= count_doubts(old regions)
+  claim if gap == 1 { result == 0 or result < count_doubts(old regions) }
 
   spec track = Track { base: hasher.base, bytes: plan.bytes, size: plan.min_size - gap + 1 }
   var dealt = List<Groups?>.filled_by(regions.size, _ => none)
@@ -141,6 +157,7 @@ fn run_round(
 
   spec asking = regions
   proof keep_plan(plan, old regions, asking)
+  proof asking_loses_nothing(plan, old regions, asking)
   lookup: ProofOnly<Lookup> = proof_only(lookup_of(layout, track, asking))
   proof lookup_is_valid(plan, gap, lookup, asking)
   prove every k in 0..regions.size { lookup.is_dealt(k, dealt[k]) } by {
@@ -152,12 +169,23 @@ fn run_round(
   var left = List<Size>.filled(regions.size, 0)
   parallel.each_index(regions.size, k => {
     invariant every i in k..regions.size { identical(regions[i], asking[i]) }
-    invariant every i in 0..k { regions[i].narrows(asking[i]) and regions[i].is_resting() }
+    invariant every i in 0..k {
+      regions[i].has_settled(asking[i], lookup, i, gap) and regions[i].is_resting()
+    }
 
+    invariant every i in 0..k { left[i] == regions[i].doubt_count() }
+
+    proof region_is_part(plan, gap, lookup, asking, k)
+    prove identical(regions[k], asking[k]) and regions[k].is_part_of(lookup, k, gap)
     left[k] = regions[k].settle(sources, k, gap, lookup)
   })
 
   proof keep_plan(plan, asking, regions)
+  proof settling_loses_nothing(plan, gap, lookup, asking, regions)
+  proof doubts_add_up(regions, left)
+  proof doubts_shrink(old regions, asking, -1, 0)
+  proof doubts_shrink(asking, regions, -1, 0)
+  proof if gap == 1 { first_doubt_is_settled(plan, lookup, asking, regions) }
   left.sum()
 }
 

@@ -5,6 +5,7 @@ part proofs/window
 import ./bits { Bits, rank_grows, rank_is_flat }
 import ./field { Loose, Residue }
 import ./hasher { Hasher }
+import ./passages
 import ./polynomials { congruent, hash_of, polynomial, raised, weight_of }
 import ./strides
 

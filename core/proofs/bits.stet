@@ -84,3 +84,18 @@ proof fn one_more_member(before: Bits, after: Bits, member: Int, end: Int) {
 
   if end > 0 { one_more_member(before, after, member, end - 1) }
 }
+
+pub proof fn subset_has_fewer(part: Bits, whole: Bits, missing: Int, end: Int) {
+  require end >= 0,
+    every n in 0..part.size {
+      if part.holds(n) { whole.holds(n) }
+    }
+
+  decreases end
+
+  claim part.rank(end)
+      + (if missing < end and whole.holds(missing) and not part.holds(missing) { 1 } else { 0 })
+    <= whole.rank(end)
+
+  if end > 0 { subset_has_fewer(part, whole, missing, end - 1) }
+}

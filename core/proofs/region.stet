@@ -38,3 +38,184 @@ pub proof fn asks_what_it_wants(
 
   prove region.wants(gap, at) == is_wanted(region.doubts, gap, offset)
 }
+
+// A region's part in a round.
+spec data Round { lookup: Lookup, number: Int, gap: Size }
+
+// Whether the window holds an anchor that hasn't occurred before.
+spec fn Round.is_new(self, window: Int) -> Bool {
+  any at in window..window + @gap { @lookup.asks(@number, at) and @lookup.leader(at) == at }
+}
+
+// Whether an anchor occurred before, but not with the rest of this window around it.
+spec fn Round.leaves_open(self, bytes: [u8], min_size: Int, window: Int, at: Int) -> Bool {
+  @lookup.leader(at) < at and not agree(bytes, @lookup.leader(at) - (at - window), window, min_size)
+}
+
+// Whether every window that's been settled is a recorded repeat or is new, and the anchors before
+// `end` can settle no more.
+spec fn Region.is_settling(self, asking: Region, round: Round, end: Int) -> Bool {
+  @narrows(asking)
+    and (every window in @start..@start + @doubts.size {
+      if asking.doubts_at(window) {
+        @doubts_at(window) or @covers(window) or round.is_new(window)
+      }
+    })
+    and every window in @start..@start + @doubts.size {
+      every at in window..min(window + round.gap, end) {
+        if @doubts_at(window) and round.lookup.asks(round.number, at) {
+          round.leaves_open(@bytes, @min_size, window, at)
+        }
+      }
+    }
+}
+
+// Every window that's in doubt has an anchor that's asked about.
+proof fn doubts_are_asked(region: Region, round: Round) {
+  require region.is_part_of(round.lookup, round.number, round.gap)
+
+  claim every window in 0..region.doubts.size {
+    if region.doubts.holds(window) {
+      any offset in window..window + round.gap { region.asked.holds(offset) }
+    }
+  } by {
+    offset = anchors.anchor_near(region.bytes, round.gap, region.start + window) - region.start
+    prove is_wanted(region.doubts, round.gap, offset)
+    prove region.asked.holds(offset)
+  }
+}
+
+// Whether the windows that hold an anchor from `low` up to `high` are settled, and no others but
+// those between them.
+spec fn Region.has_passed(self, earlier: Region, low: Int, high: Int, gap: Int) -> Bool {
+  @narrows(earlier) and identical(@asked, earlier.asked) and every window in 0..@doubts.size {
+    @doubts.holds(window)
+      == (earlier.doubts.holds(window)
+        and not ((any offset in low..min(high, window + gap) { @asked.holds(offset) })
+          and any offset in max(low, window)..high { @asked.holds(offset) }))
+  }
+}
+
+proof fn pass_new(
+  asking: Region,
+  before: Region,
+  after: Region,
+  round: Round,
+  links: Links,
+  low: Int,
+  high: Int,
+) {
+  spec start = asking.start
+
+  require asking.is_part_of(round.lookup, round.number, round.gap),
+    links.answer(round.lookup, round.number)
+  require 0 <= low <= high,
+    every i in 0..links.count() { links.offset(i) < low or links.offset(i) >= high }
+  require before.is_settling(asking, round, start + low), identical(before.asked, asking.asked)
+  require after.has_passed(before, low, high, round.gap)
+
+  claim after.is_settling(asking, round, start + high)
+
+  doubts_are_asked(asking, round)
+  prove every offset in low..high {
+    if asking.asked.holds(offset) {
+      round.lookup.asks(round.number, start + offset)
+        and round.lookup.leader(start + offset) == start + offset
+    }
+  }
+
+  prove every window in start..start + asking.doubts.size {
+    if before.doubts_at(window) and not after.doubts_at(window) { round.is_new(window) }
+  } by {
+    prove asking.doubts_at(window)
+    prove any offset in max(low, window - start)..min(high, window - start + round.gap) {
+      asking.asked.holds(offset)
+    }
+  }
+
+  prove every window in start..start + asking.doubts.size {
+    every at in max(window, start + low)..min(window + round.gap, start + high) {
+      not (after.doubts_at(window) and round.lookup.asks(round.number, at))
+    }
+  } by {
+    prove after.asked.holds(at - start) == round.lookup.asks(round.number, at)
+  }
+}
+
+proof fn pass_link(asking: Region, before: Region, after: Region, round: Round, at: Int) {
+  spec source = round.lookup.leader(at)
+
+  require before.is_settling(asking, round, at), after.only_adds_to(before), source < at
+  require every back in 0..round.gap {
+    if agree(after.bytes, source - back, at - back, after.min_size) {
+      not after.doubts_at(at - back)
+    }
+  }
+
+  claim after.is_settling(asking, round, at + 1)
+
+  prove every window in at - round.gap + 1..at + 1 {
+    if after.doubts_at(window) { round.leaves_open(after.bytes, after.min_size, window, at) }
+  } by {
+    prove not agree(after.bytes, source - (at - window), at - (at - window), after.min_size)
+  }
+}
+
+// A window in a run is a copy of an earlier one.
+pub proof fn covered_is_repeated(region: Region, bytes: [u8], min_size: Size, window: Int) {
+  require region.is_for(bytes, min_size), region.covers(window)
+
+  claim first_copy(bytes, min_size, window) < window
+
+  if region.found.first_where(run => run.low <= window - region.start < run.high) is some(run) {
+    skipped = window - region.start - run.low
+    passages.part_agrees(
+      bytes,
+      run.source,
+      region.start + run.low,
+      run.high - run.low - 1 + min_size,
+      skipped,
+      min_size,
+    )
+    prove agree(bytes, run.source + skipped, window, min_size)
+  }
+}
+
+// Settling a window leaves fewer in doubt.
+pub proof fn fewer_doubts(before: Region, after: Region, window: Int) {
+  require after.narrows(before)
+
+  claim after.doubt_count() <= before.doubt_count()
+  claim if before.doubts_at(window) and not after.doubts_at(window) {
+    after.doubt_count() < before.doubt_count()
+  }
+
+  prove every n in 0..after.doubts.size {
+    if after.doubts.holds(n) { before.doubts.holds(n) }
+  } by {
+    prove after.doubts_at(after.start + n)
+  }
+
+  bits.subset_has_fewer(after.doubts, before.doubts, window - before.start, after.doubts.size)
+}
+
+pub proof fn doubts_are_counted(region: Region, window: Int) {
+  require region.doubts_at(window)
+
+  claim region.doubt_count() > 0
+
+  bits.rank_grows(region.doubts, window - region.start, region.doubts.size)
+}
+
+pub proof fn no_doubts(region: Region, bytes: [u8], min_size: Size) {
+  require region.is_for(bytes, min_size),
+    every window in 0..bytes.size { not region.doubts_at(window) }
+
+  claim region.doubt_count() == 0
+
+  prove every n in 0..region.doubts.size { not region.doubts.holds(n) } by {
+    prove not region.doubts_at(region.start + n)
+  }
+
+  bits.rank_is_flat(region.doubts, 0, region.doubts.size)
+}

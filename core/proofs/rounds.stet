@@ -51,6 +51,7 @@ spec fn lookup_of(layout: Layout, track: Track, regions: [Region]) -> Lookup {
 
 // Whether this is the lookup that the regions make, in a round with this gap.
 spec fn Plan.is_round(self, gap: Size, lookup: Lookup, regions: [Region]) -> Bool {
+  opaque
   @allows(gap, lookup.layout)
     and @has(regions)
     and lookup.track.bytes == @bytes
@@ -85,6 +86,14 @@ proof fn lookup_is_valid(plan: Plan, gap: Size, lookup: Lookup, regions: [Region
   }
 }
 
+proof fn region_is_part(plan: Plan, gap: Size, lookup: Lookup, regions: [Region], k: Int) {
+  require plan.is_round(gap, lookup, regions), 0 <= k < regions.size
+
+  claim regions[k].is_part_of(lookup, k, gap)
+
+  prove lookup.start_of(k) == plan.start_of(k)
+}
+
 proof fn overlaps_agree(
   plan: Plan,
   gap: Size,
@@ -106,5 +115,354 @@ proof fn overlaps_agree(
     what_is_asked(plan, gap, lookup, regions, k, high)
     what_is_asked(plan, gap, lookup, regions, later, low)
     what_is_asked(plan, gap, lookup, regions, k, low)
+  }
+}
+
+spec fn Plan.is_repeated(self, window: Int) -> Bool {
+  first_copy(@bytes, @min_size, window) < window
+}
+
+// The number of the region that has this window.
+spec fn Plan.home_of(self, window: Int) -> Int {
+  opaque
+
+  require @region_size >= 1, window >= 0
+
+  claim result >= 0 and @start_of(result) <= window < @start_of(result) + @region_size
+
+  window / @region_size
+}
+
+proof fn home_is_a_region(plan: Plan, regions: [Region], window: Int) {
+  require plan.has(regions), 0 <= window < plan.window_count()
+
+  claim plan.home_of(window) < regions.size
+
+  if plan.home_of(window) > regions.size { starts_grow(plan, regions.size, plan.home_of(window)) }
+}
+
+spec fn is_in_doubt(regions: [Region], window: Int) -> Bool {
+  any region in regions { region.doubts_at(window) }
+}
+
+// Whether a repeated window is either recorded, or is still in doubt along with its first copy.
+spec fn Plan.keeps(self, regions: [Region], k: Int, window: Int) -> Bool {
+  0 <= k < regions.size
+    and (regions[k].covers(window)
+      or regions[k].doubts_at(window)
+        and is_in_doubt(regions, first_copy(@bytes, @min_size, window)))
+}
+
+// This holds from one round to the next.
+spec fn Plan.loses_nothing(self, regions: [Region]) -> Bool {
+  opaque
+  every k in 0..regions.size {
+    every window in @start_of(k)..@end_of(k) {
+      if @is_repeated(window) { @keeps(regions, k, window) }
+    }
+  }
+}
+
+proof fn nothing_is_lost_yet(plan: Plan, regions: [Region]) {
+  require plan.has(regions)
+  require every k, region in regions {
+    every window in plan.start_of(k)..plan.end_of(k) { region.doubts_at(window) }
+  }
+
+  claim plan.loses_nothing(regions)
+
+  prove every window in 0..plan.window_count() { is_in_doubt(regions, window) } by {
+    home_is_a_region(plan, regions, window)
+    prove regions[plan.home_of(window)].doubts_at(window)
+  }
+
+  prove every k in 0..regions.size { plan.start_of(k) >= 0 }
+}
+
+// A first copy is never recorded as a repeat.
+proof fn first_is_not_covered(plan: Plan, owner: Region, window: Int) {
+  require 1 <= plan.min_size <= 1 << 56, owner.is_for(plan.bytes, plan.min_size)
+
+  claim not owner.covers(first_copy(plan.bytes, plan.min_size, window))
+
+  first = first_copy(plan.bytes, plan.min_size, window)
+  passages.first_copy_is_new(plan.bytes, plan.min_size, window)
+  if owner.covers(first) {
+    region.covered_is_repeated(owner, plan.bytes, plan.min_size, first)
+  }
+}
+
+proof fn asking_loses_nothing(plan: Plan, before: [Region], after: [Region]) {
+  require plan.has(before), plan.has(after), plan.loses_nothing(before)
+  require after.size == before.size, every k in 0..after.size { after[k].only_adds_to(before[k]) }
+
+  claim plan.loses_nothing(after)
+
+  prove every k in 0..after.size {
+    every window in plan.start_of(k)..plan.end_of(k) {
+      if plan.is_repeated(window) { plan.keeps(after, k, window) }
+    }
+  } by {
+    first = first_copy(plan.bytes, plan.min_size, window)
+    prove plan.keeps(before, k, window)
+    if before.find_where(owner => owner.doubts_at(first)) is some(j) {
+      first_is_not_covered(plan, after[j], window)
+      prove after[j].doubts_at(first)
+    }
+  }
+}
+
+// While two equal windows are both in doubt, they ask about the same anchors, and get the same
+// answers.
+proof fn copies_ask_alike(
+  plan: Plan,
+  gap: Size,
+  lookup: Lookup,
+  regions: [Region],
+  j: Int,
+  first: Int,
+  k: Int,
+  second: Int,
+  offset: Int,
+) {
+  require plan.is_round(gap, lookup, regions),
+    0 <= j < regions.size,
+    0 <= k < regions.size,
+    0 <= offset < gap
+  require regions[j].doubts_at(first),
+    regions[k].doubts_at(second),
+    agree(plan.bytes, first, second, plan.min_size)
+  require lookup.asks(j, first + offset) or lookup.asks(k, second + offset)
+
+  claim lookup.asks(j, first + offset) and lookup.asks(k, second + offset)
+  claim lookup.leader(first + offset) == lookup.leader(second + offset)
+    and lookup.leader(first + offset) <= first + offset
+
+  (bytes, a, b) = (plan.bytes, first + offset, second + offset)
+  if gap == 1 {
+    anchors.all_are_anchors(bytes, a)
+    anchors.all_are_anchors(bytes, b)
+  } else {
+    passages.part_agrees(bytes, first, second, plan.min_size, offset, anchors.bytes_needed(gap))
+    anchors.same_bytes_same_anchor(bytes, a, bytes, b, gap)
+  }
+
+  prove regions[j].wants(gap, a) and regions[k].wants(gap, b)
+  what_is_asked(plan, gap, lookup, regions, j, a)
+  what_is_asked(plan, gap, lookup, regions, k, b)
+  passages.part_agrees(bytes, first, second, plan.min_size, offset, lookup.track.size)
+  window.same_bytes_same_hash(lookup.track, a, b)
+  shards.same_hash_same_leader(lookup, a, b)
+}
+
+spec fn Plan.are_settled(
+  self,
+  gap: Size,
+  lookup: Lookup,
+  asking: [Region],
+  settled: [Region],
+) -> Bool {
+  @is_round(gap, lookup, asking)
+    and @has(settled)
+    and settled.size == asking.size
+    and every k in 0..settled.size { settled[k].has_settled(asking[k], lookup, k, gap) }
+}
+
+// A repeat isn't taken to be new, since its first copy has each of its anchors earlier. And if that
+// first copy is settled as new, the repeat is compared with it, and so is recorded.
+proof fn settling_keeps(
+  plan: Plan,
+  gap: Size,
+  lookup: Lookup,
+  asking: [Region],
+  settled: [Region],
+  j: Int,
+  k: Int,
+  second: Int,
+) {
+  spec first = first_copy(plan.bytes, plan.min_size, second)
+
+  require plan.are_settled(gap, lookup, asking, settled), 0 <= j < asking.size, 0 <= k < asking.size
+  require first < second, asking[j].doubts_at(first), asking[k].doubts_at(second)
+
+  claim settled[k].covers(second) or settled[k].doubts_at(second) and settled[j].doubts_at(first)
+
+  prove settled[j].has_settled(asking[j], lookup, j, gap)
+    and settled[k].has_settled(asking[k], lookup, k, gap)
+  prove every at in second..second + gap {
+    if lookup.asks(k, at) { lookup.leader(at) < at }
+  } by {
+    copies_ask_alike(plan, gap, lookup, asking, j, first, k, second, at - second)
+  }
+
+  if not settled[k].covers(second) {
+    prove settled[k].doubts_at(second)
+    first_is_not_covered(plan, settled[j], second)
+    prove every at in first..first + gap {
+      if lookup.asks(j, at) { lookup.leader(at) != at }
+    } by {
+      copies_ask_alike(plan, gap, lookup, asking, j, first, k, second, at - first)
+      later = second + (at - first)
+      prove not agree(plan.bytes, lookup.leader(later) - (later - second), second, plan.min_size)
+    }
+  }
+}
+
+proof fn settling_loses_nothing(
+  plan: Plan,
+  gap: Size,
+  lookup: Lookup,
+  asking: [Region],
+  settled: [Region],
+) {
+  require plan.are_settled(gap, lookup, asking, settled), plan.loses_nothing(asking)
+
+  claim plan.loses_nothing(settled)
+
+  prove every k in 0..settled.size {
+    every window in plan.start_of(k)..plan.end_of(k) {
+      if plan.is_repeated(window) { plan.keeps(settled, k, window) }
+    }
+  } by {
+    first = first_copy(plan.bytes, plan.min_size, window)
+    prove plan.keeps(asking, k, window) and settled[k].narrows(asking[k])
+    if not asking[k].covers(window)
+        and asking.find_where(owner => owner.doubts_at(first)) is some(j) {
+      settling_keeps(plan, gap, lookup, asking, settled, j, k, window)
+    }
+  }
+}
+
+spec fn count_doubts(regions: [Region]) -> Int {
+  decreases regions.size
+
+  claim result >= 0
+
+  last = regions.last() else return 0
+  count_doubts(regions[..regions.size - 1]) + last.doubt_count()
+}
+
+proof fn doubts_add_up(regions: [Region], counts: [Size]) {
+  require counts.size == regions.size,
+    every k in 0..counts.size { counts[k] == regions[k].doubt_count() }
+  decreases counts.size
+
+  claim counts.sum() == count_doubts(regions)
+
+  if counts.size > 0 {
+    doubts_add_up(regions[..counts.size - 1], counts[..counts.size - 1])
+  }
+}
+
+proof fn doubts_shrink(before: [Region], after: [Region], k: Int, window: Int) {
+  require after.size == before.size, every i in 0..after.size { after[i].narrows(before[i]) }
+  decreases after.size
+
+  claim count_doubts(after) <= count_doubts(before)
+  claim if 0 <= k < after.size and before[k].doubts_at(window) and not after[k].doubts_at(window) {
+    count_doubts(after) < count_doubts(before)
+  }
+
+  if after.size > 0 {
+    last = after.size - 1
+    doubts_shrink(before[..last], after[..last], k, window)
+    region.fewer_doubts(before[last], after[last], window)
+  }
+}
+
+proof fn doubt_is_counted(regions: [Region], k: Int, window: Int) {
+  require 0 <= k < regions.size, regions[k].doubts_at(window)
+  decreases regions.size
+
+  claim count_doubts(regions) > 0
+
+  if k == regions.size - 1 {
+    region.doubts_are_counted(regions[k], window)
+  } else {
+    doubt_is_counted(regions[..regions.size - 1], k, window)
+  }
+}
+
+// With a gap of 1, a window stays in doubt only if an earlier one is in doubt, so the first
+// doesn't.
+proof fn first_doubt_is_settled(plan: Plan, lookup: Lookup, asking: [Region], settled: [Region]) {
+  require plan.are_settled(1, lookup, asking, settled)
+
+  claim count_doubts(settled) == 0 or count_doubts(settled) < count_doubts(asking)
+
+  prove every k in 0..settled.size { settled[k].narrows(asking[k]) }
+
+  doubts_shrink(asking, settled, -1, 0)
+  if count_doubts(settled) == count_doubts(asking) {
+    no_doubt_below(plan, lookup, asking, settled, plan.bytes.size)
+    no_doubts_count_zero(settled, plan.bytes, plan.min_size)
+  }
+}
+
+proof fn no_doubt_below(plan: Plan, lookup: Lookup, asking: [Region], settled: [Region], end: Int) {
+  require plan.are_settled(1, lookup, asking, settled),
+    count_doubts(settled) == count_doubts(asking),
+    0 <= end <= plan.bytes.size
+  decreases end
+
+  claim every k in 0..asking.size {
+    every window in 0..end { not asking[k].doubts_at(window) }
+  }
+
+  if end > 0 {
+    no_doubt_below(plan, lookup, asking, settled, end - 1)
+    window = end - 1
+    prove every k in 0..settled.size { settled[k].narrows(asking[k]) }
+    prove every k in 0..asking.size {
+      not lookup.asks(k, lookup.leader(window)) or lookup.leader(window) == window
+    } by {
+      what_is_asked(plan, 1, lookup, asking, k, lookup.leader(window))
+    }
+
+    prove every k in 0..asking.size { not asking[k].doubts_at(window) } by {
+      doubts_shrink(asking, settled, k, window)
+      anchors.all_are_anchors(plan.bytes, window)
+      what_is_asked(plan, 1, lookup, asking, k, window)
+      prove settled[k].has_settled(asking[k], lookup, k, 1)
+    }
+  }
+}
+
+proof fn no_doubts_count_zero(regions: [Region], bytes: [u8], min_size: Size) {
+  require every owner in regions {
+    owner.is_for(bytes, min_size) and every window in 0..bytes.size { not owner.doubts_at(window) }
+  }
+
+  decreases regions.size
+
+  claim count_doubts(regions) == 0
+
+  if regions.last() is some(last) {
+    no_doubts_count_zero(regions[..regions.size - 1], bytes, min_size)
+    region.no_doubts(last, bytes, min_size)
+  }
+}
+
+// Whether each repeated window is in one of its region's runs.
+spec fn Plan.is_done(self, regions: [Region]) -> Bool {
+  every k in 0..regions.size {
+    every window in @start_of(k)..@end_of(k) {
+      if @is_repeated(window) { regions[k].covers(window) }
+    }
+  }
+}
+
+proof fn all_are_covered(plan: Plan, regions: [Region]) {
+  require plan.loses_nothing(regions), count_doubts(regions) == 0
+
+  claim plan.is_done(regions)
+
+  prove every k in 0..regions.size {
+    every window in plan.start_of(k)..plan.end_of(k) {
+      if plan.is_repeated(window) { regions[k].covers(window) }
+    }
+  } by {
+    prove plan.keeps(regions, k, window)
+    if regions[k].doubts_at(window) { doubt_is_counted(regions, k, window) }
   }
 }

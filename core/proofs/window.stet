@@ -156,3 +156,12 @@ pub proof fn window_of_rest(track: Track, start: Int, offset: Int, hash: Int) {
 
   unfold track.hash_at(start + offset)
 }
+
+pub proof fn same_bytes_same_hash(track: Track, first: Int, second: Int) {
+  require passages.agree(track.bytes, first, second, track.size)
+
+  claim track.hash_at(first) == track.hash_at(second)
+
+  unfold track.hash_at(first)
+  unfold track.hash_at(second)
+}
