@@ -46,6 +46,8 @@ pub fn find_repeats(hasher: Hasher, bytes: [u8], min_size: Size) -> List<Repeat>
   require min_size >= 1
 
   claim every repeat in result { repeat.is_real(bytes, min_size) }
+  claim repeats.are_in_order(result)
+  claim repeats.overlook_nothing(result, bytes, min_size)
 
   repeats.find_repeats(hasher, bytes, min_size)
 }

@@ -491,9 +491,11 @@ inline fn differences_at(bytes: [u8], first: Size, second: Size) -> u32 {
 
 // Puts the runs in order, and drops each one that has no window of its own.
 pub fn Region.tidy(edit self) {
-  claim @is_tidy()
+  claim @is_tidy() and @narrows(old self)
 
   @found.sort_by_int(run => run.low)
+  proof permutation_has_same_items(@found, old @found)
+  spec sorted = @found
   var kept: Size = 0
   for number in 0..@found.size {
     invariant kept <= number and are_rising(@found[..kept])
@@ -505,28 +507,49 @@ pub fn Region.tidy(edit self) {
       every i in number..j { @found[i].low <= @found[j].low }
     }
 
+    invariant @found.size == sorted.size
+      and every i in number..sorted.size { @found[i] == sorted[i] }
+    invariant every i in 0..number { are_in_runs(@found[..kept], sorted[i].low, sorted[i].high) }
+
     run = @found[number]
+    spec before = @found[..kept]
     if kept >= 1 and run.high <= @found[kept - 1].high { continue }
     if kept >= 1 and run.low == @found[kept - 1].low { kept -= 1 }
-    while kept >= 2 and run.low <= @found[kept - 2].high { kept -= 1 }
+    while kept >= 2 and run.low <= @found[kept - 2].high {
+      invariant kept <= before.size and (kept == 0 or before[kept - 1].low < run.low)
+      invariant every i in kept..before.size {
+        run.low <= before[i].low or kept >= 1 and run.low <= before[kept - 1].high
+      }
+
+      kept -= 1
+    }
+
     @found[kept] = run
     kept += 1
+    proof replace_runs(before, kept - 1, run, @found[..kept])
   }
 
   @found.truncate(kept)
+  prove every run in old @found { are_in_runs(@found, run.low, run.high) }
 }
 
 pub fn Region.repeat_count(self) -> Size { @found.size }
 
 // Counts the repeats that go on past a position. Once the runs are tidy, those are the last ones.
 pub fn Region.count_past(self, at: Size) -> Size {
+  claim result <= @repeat_count()
+  claim if @is_tidy() {
+    every i in 0..@repeat_count() {
+      (i >= @repeat_count() - result) == (@repeat_at(i).end() > at)
+    }
+  }
+
   @found.size - @found.partition_point(run => @start + run.high - 1 + @min_size <= at)
 }
 
 // Returns a repeat that was found. It's cut short after the region's last window.
 pub inline fn Region.repeat(self, number: Size) -> Repeat {
-  claim result.is_copy(@bytes, @min_size)
-  claim if @is_tidy() and number + 1 < @repeat_count() { result.is_real(@bytes, @min_size) }
+  claim number < @repeat_count() and result == @repeat_at(number)
 
   run = @found[number]
   Repeat {

@@ -14,7 +14,7 @@
 // of 1, each window is its own anchor, and only a collision can leave it in doubt. Even then the
 // first of those that collide is settled, so the rounds end.
 
-part proofs/rounds
+part proofs/gathering, proofs/rounds
 
 import parallel
 import ./anchors
@@ -42,6 +42,37 @@ internal spec fn Repeat.is_copy(self, bytes: [u8], min_size: Size) -> Bool {
   @first < @second and @size >= min_size and agree(bytes, @first, @second, @size)
 }
 
+// Where the later copy ends.
+pub spec fn Repeat.end(self) -> Int { @second + @size }
+
+// Whether the later copy has all of the `size` bytes at this position.
+pub spec fn Repeat.has_window(self, at: Int, size: Int) -> Bool {
+  @second <= at and at + size <= @end()
+}
+
+// Whether the later copy both starts and ends before the other's.
+pub spec fn Repeat.precedes(self, other: Repeat) -> Bool {
+  @second < other.second and @end() < other.end()
+}
+
+// Whether the repeats are in order, and no later copy lies inside another.
+pub spec fn are_in_order(repeats: [Repeat]) -> Bool {
+  every j in 0..repeats.size {
+    every i in 0..j { repeats[i].precedes(repeats[j]) }
+  }
+}
+
+// Whether any min_size bytes that also occur earlier are inside one of the later copies.
+pub spec fn overlook_nothing(repeats: [Repeat], bytes: [u8], min_size: Size) -> Bool {
+  every second in 0..bytes.size {
+    every first in 0..second {
+      if agree(bytes, first, second, min_size) {
+        any repeat in repeats { repeat.has_window(second, min_size) }
+      }
+    }
+  }
+}
+
 // Regions are about this large, so that a core's work on one fits in its cache.
 const usual_region_size = 1 << 18
 
@@ -53,6 +84,7 @@ pub fn find_repeats(hasher: Hasher, bytes: [u8], min_size: Size) -> List<Repeat>
   require min_size >= 1
 
   claim every repeat in result { repeat.is_real(bytes, min_size) }
+  claim are_in_order(result) and overlook_nothing(result, bytes, min_size)
 
   find_in_regions(hasher, bytes, min_size, region_size_for(bytes.size, min_size))
 }
@@ -66,6 +98,7 @@ fn find_in_regions(hasher: Hasher, bytes: [u8], min_size: Size, region_size: Siz
   require min_size >= 1, region_size >= 1
 
   claim every repeat in result { repeat.is_real(bytes, min_size) }
+  claim are_in_order(result) and overlook_nothing(result, bytes, min_size)
 
   if min_size >= bytes.size { return [] }
   window_count = bytes.size - min_size + 1
@@ -90,8 +123,16 @@ fn find_in_regions(hasher: Hasher, bytes: [u8], min_size: Size, region_size: Siz
 
   proof all_are_covered(plan, regions)
 
-  regions.parallel_each((_, edit region) => region.tidy())
-  gather(bytes, min_size, regions)
+  spec untidy = regions
+  regions.parallel_each((k, edit region) => {
+    invariant every i in 0..k { regions[i].is_tidy() and regions[i].narrows(untidy[i]) }
+    invariant every i in k..regions.size { identical(regions[i], untidy[i]) }
+
+    region.tidy()
+  })
+
+  proof keep_plan(plan, untidy, regions)
+  gather(bytes, regions, proof_only(plan))
 }
 
 // A wider gap has fewer anchors, but hashes fewer of a window's bytes at each, which leaves more
@@ -191,52 +232,65 @@ fn run_round(
 
 // Joins the regions' repeats. One that was cut short at its region's end is followed to its own
 // end, and replaces the later ones that lie inside it.
-fn gather(bytes: [u8], min_size: Size, regions: [Region]) -> List<Repeat> {
-  proved require every region in regions { region.is_for(bytes, min_size) and region.is_tidy() }
+fn gather(bytes: [u8], regions: [Region], plan: ProofOnly<Plan>) -> List<Repeat> {
+  proved require plan.bytes == bytes and plan.has(regions) and plan.is_done(regions)
+  proved require every region in regions { region.is_tidy() }
 
-  claim every repeat in result { repeat.is_real(bytes, min_size) }
+  claim every repeat in result { repeat.is_real(bytes, plan.min_size) }
+  claim are_in_order(result) and overlook_nothing(result, bytes, plan.min_size)
 
   var bounds = [0].list(), lasts = List<Repeat?>(), reached = 0
+  spec var all: List<Repeat> = []
   for number, region in regions {
     invariant bounds.size == number + 1 and lasts.size == number and bounds[0] == 0
-    invariant every k in 0..number {
-      if lasts[k] is some(last) {
-        last.is_real(bytes, min_size)
-      } else {
-        bounds[k + 1] == bounds[k]
-      }
-    }
+    invariant bounds[number] == all.size and plan.has_gathered(all, plan.start_of(number), reached)
+    invariant every k in 0..number { is_part(all, bounds[k], bounds[k + 1], regions[k], lasts[k]) }
 
     count = region.count_past(reached)
     bounds.push(bounds[lasts.size] + count)
     last = if count > 0 { lengthen(bytes, region.repeat(region.repeat_count() - 1)) } else { none }
+    spec before = all
+    spec all = all + last_repeats(region, count, last)
+    proof gather_one(plan, regions, number, before, reached, count, last, all)
+    prove every k in 0..number { is_part(all, bounds[k], bounds[k + 1], regions[k], lasts[k]) } by {
+      prove is_part(before, bounds[k], bounds[k + 1], regions[k], lasts[k])
+    }
+
     if last is some(repeat) { reached = repeat.second + repeat.size }
     lasts.push(last)
   }
 
   var repeats = List.filled(bounds[regions.size], Repeat { first: 0, second: 0, size: 0 })
   parallel.parts(edit repeats, bounds, (k, edit part) => {
-    invariant every i in 0..bounds[k] { repeats[i].is_real(bytes, min_size) }
+    invariant every i in 0..bounds[k] { repeats[i] == all[i] }
 
+    prove is_part(all, bounds[k], bounds[k + 1], regions[k], lasts[k])
     skipped = regions[k].repeat_count() - part.size
     for i, edit repeat in part {
-      invariant every j in 0..min(i, part.size - 1) { part[j].is_real(bytes, min_size) }
+      invariant every j in 0..min(i, part.size - 1) { part[j] == all[bounds[k] + j] }
 
       repeat = regions[k].repeat(skipped + i)
     }
 
     if lasts[k] is some(last) { part[part.size - 1] = last }
+    prove every i in bounds[k]..bounds[k + 1] { part[i - bounds[k]] == all[i] }
   })
 
+  prove repeats == all
+  proof all_are_gathered(plan, all, plan.start_of(regions.size), reached)
   repeats
+}
+
+spec fn Repeat.lengthens(self, shorter: Repeat, bytes: [u8]) -> Bool {
+  @first == shorter.first
+    and @second == shorter.second
+    and @size >= shorter.size
+    and if shorter.is_copy(bytes, 0) { @is_real(bytes, 0) }
 }
 
 // Returns the repeat with all the further bytes that its copies share.
 fn lengthen(bytes: [u8], repeat: Repeat) -> Repeat {
-  claim result.first == repeat.first
-    and result.second == repeat.second
-    and result.size >= repeat.size
-  claim if repeat.is_copy(bytes, 0) { result.is_real(bytes, 0) }
+  claim result.lengthens(repeat, bytes)
 
   more = bytes[repeat.first + repeat.size..].common_prefix(bytes[repeat.second + repeat.size..])
   Repeat { ..repeat, size: repeat.size + more.size }

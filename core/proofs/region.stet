@@ -219,3 +219,68 @@ pub proof fn no_doubts(region: Region, bytes: [u8], min_size: Size) {
 
   bits.rank_is_flat(region.doubts, 0, region.doubts.size)
 }
+
+spec fn are_in_runs(runs: [Run], low: Int, high: Int) -> Bool {
+  every offset in low..high { is_in_runs(runs, offset) }
+}
+
+// A run can take the place of the last few, if it joins on to the one before them.
+proof fn replace_runs(before: [Run], kept: Int, run: Run, after: [Run]) {
+  require 0 <= kept <= before.size, after == before[..kept] + [run], are_rising(before)
+  require every other in before { other.high < run.high }
+  require every i in kept..before.size {
+    run.low <= before[i].low or kept >= 1 and run.low <= before[kept - 1].high
+  }
+
+  claim every offset in 0..1 << 32 {
+    if is_in_runs(before, offset) or run.low <= offset < run.high { is_in_runs(after, offset) }
+  }
+
+  prove after[kept] == run and every i in 0..kept { after[i] == before[i] }
+}
+
+// What `repeat` returns.
+pub spec fn Region.repeat_at(self, number: Int) -> Repeat {
+  if number < 0 or number >= @found.size { return Repeat { first: 0, second: 0, size: 0 } }
+  run = @found[number]
+  size = run.high - run.low - 1 + @min_size
+  if size < 0 or @start + run.low + size > 1 << 56 {
+    return Repeat { first: 0, second: 0, size: 0 }
+  }
+
+  Repeat { first: run.source, second: @start + run.low, size }
+}
+
+// A tidy region's repeats are in order, start at its windows, and hold all that it covers. Only the
+// last can have been cut short.
+pub proof fn repeats_are_tidy(region: Region, bytes: [u8], min_size: Size, start: Int, end: Int) {
+  spec count = region.repeat_count()
+
+  require region.is_for(bytes, min_size),
+    region.spans(start, end),
+    region.is_tidy(),
+    bytes.size <= 1 << 56
+
+  claim every i in 0..count {
+    region.repeat_at(i).is_copy(bytes, min_size) and start <= region.repeat_at(i).second < end
+  }
+
+  claim every i in 0..count - 1 { region.repeat_at(i).is_real(bytes, min_size) }
+  claim every j in 0..count {
+    every i in 0..j { region.repeat_at(i).precedes(region.repeat_at(j)) }
+  }
+
+  claim every window in start..end {
+    if region.covers(window) {
+      any i in 0..count { region.repeat_at(i).has_window(window, min_size) }
+    }
+  }
+
+  prove every i, run in region.found {
+    region.repeat_at(i).first == run.source
+      and region.repeat_at(i).second == start + run.low
+      and region.repeat_at(i).size == run.high - run.low - 1 + min_size
+  }
+
+  prove every i in 0..count - 1 { region.found[i].high < region.found[i + 1].high }
+}
