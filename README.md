@@ -109,13 +109,13 @@ These are proved for every input and every base, for calls that return:
 - An index keeps at most one 8-byte hash for every `spacing` bytes, and one more.
 - `find_repeats` overlooks nothing: any `min_size` bytes that also occur earlier are inside one of its
   later copies. Those are in order, and none lies inside another.
+- No repeat is longer than the one from `longest_repeat`, which returns none only if there's none.
 - `equal` and `agreement` are exact. The `likely_` calls never say too little, and say too much only
   of two ranges whose hashes collide.
 
 These are only tested, against the slow versions in tests/plain.tests, and with bases that are
 chosen to collide as well as good ones:
 - A search reports each match once and in order.
-- The longest repeat is the longest.
 - No call panics or loops forever on valid arguments.
 
 test/large.sh and test/load.sh also run each job as optimized code on 20 MB, and on all cores.

@@ -59,6 +59,10 @@ pub fn longest_repeat(hasher: Hasher, bytes: [u8], min_size: Size = 1) -> Repeat
   require min_size >= 1
 
   claim if result is some(repeat) { repeat.is_real(bytes, min_size) }
+  claim repeats.has_no_repeat(
+    bytes,
+    if result is some(repeat) { repeat.size + 1 } else { min_size },
+  )
 
   repeats.longest_repeat(hasher, bytes, min_size)
 }

@@ -14,7 +14,7 @@
 // of 1, each window is its own anchor, and only a collision can leave it in doubt. Even then the
 // first of those that collide is settled, so the rounds end.
 
-part proofs/gathering, proofs/rounds
+part proofs/gathering, proofs/longest, proofs/rounds
 
 import parallel
 import ./anchors
@@ -70,6 +70,13 @@ pub spec fn overlook_nothing(repeats: [Repeat], bytes: [u8], min_size: Size) -> 
         any repeat in repeats { repeat.has_window(second, min_size) }
       }
     }
+  }
+}
+
+// Whether no passage of this size occurs twice, and so nor does any longer one.
+pub spec fn has_no_repeat(bytes: [u8], size: Int) -> Bool {
+  every second in 0..bytes.size {
+    every first in 0..second { not agree(bytes, first, second, size) }
   }
 }
 
@@ -306,20 +313,21 @@ pub fn longest_repeat(hasher: Hasher, bytes: [u8], min_size: Size) -> Repeat? {
   require min_size >= 1
 
   claim if result is some(repeat) { repeat.is_real(bytes, min_size) }
+  claim has_no_repeat(bytes, if result is some(repeat) { repeat.size + 1 } else { min_size })
 
   var best: Repeat? = none
   spec var searched = 0
-  for shift in reverse 0..56 by sample_shift {
-    invariant if best is some(repeat) { repeat.is_real(bytes[..searched], min_size) }
+  for shift in reverse sample_shift..56 by sample_shift {
+    invariant if best is some(repeat) { repeat.is_copy(bytes[..searched], min_size) }
     invariant searched <= bytes.size >> shift
 
-    if shift == 0 or bytes.size >> shift >= smallest_sample {
+    if bytes.size >> shift >= smallest_sample {
       best = improve(hasher, bytes[..bytes.size >> shift], min_size, best)
       spec searched = bytes.size >> shift
     }
   }
 
-  best
+  improve(hasher, bytes, min_size, best)
 }
 
 // Returns a longest repeat, given one that was found in fewer of the bytes.
@@ -327,6 +335,7 @@ fn improve(hasher: Hasher, bytes: [u8], min_size: Size, known: Repeat?) -> Repea
   proved require if known is some(repeat) { repeat.is_copy(bytes, min_size) }
 
   claim if result is some(repeat) { repeat.is_real(bytes, min_size) }
+  claim has_no_repeat(bytes, if result is some(repeat) { repeat.size + 1 } else { min_size })
 
   var best = known.map(repeat => lengthen(bytes, repeat))
 
@@ -335,30 +344,47 @@ fn improve(hasher: Hasher, bytes: [u8], min_size: Size, known: Repeat?) -> Repea
   var tries = 0
   while low <= high {
     invariant low >= min_size and if best is some(repeat) { repeat.is_real(bytes, min_size) }
+    invariant low == if best is some(repeat) { repeat.size + 1 } else { min_size }
+    invariant high >= -1 and has_no_repeat(bytes, high + 1)
 
     // What was found is often the longest already, and trying one byte more shows that. Every third
     // try bisects instead, so that their number stays logarithmic.
     tries += 1
     size = if tries % 3 == 0 { (low + high) / 2 } else { low }
     repeats = find_repeats(hasher, bytes, size)
-    high = min(high, max(longest_covered(repeats, size), size - 1))
+    longest = max(longest_covered(repeats, size), size - 1)
+    proof nothing_is_longer(bytes, size, repeats, longest)
+    high = min(high, longest)
     if repeats.max_by(repeat => repeat.size) is some(repeat) {
       best = repeat
       low = repeat.size + 1
     }
   }
 
+  proof no_longer_repeat(bytes, high + 1, low)
   best
 }
 
 // Returns the size of the longest passage whose windows are all in these repeats' later copies. No
 // repeat can be longer.
 fn longest_covered(repeats: [Repeat], min_size: Size) -> Size {
+  proved require are_in_order(repeats) and min_size >= 1
+
+  claim every repeat in repeats { limits_stretches(repeats, min_size, repeat, result) }
+
   var longest = 0, start = 0, end = 0
-  for repeat in repeats {
+  for done, repeat in repeats {
+    invariant every i in 0..done {
+      limits_stretches(repeats, min_size, repeats[i], longest) and repeats[i].end() <= end
+    }
+
+    invariant start == 0 or done > 0 and start <= repeats[done - 1].second
+    invariant not is_in_copies(repeats, min_size, start - 1)
+
     if repeat.second + min_size - 1 > end { start = repeat.second }
     end = repeat.second + repeat.size
     longest = max(longest, end - start)
+    prove start <= repeat.second and not is_in_copies(repeats, min_size, start - 1)
   }
 
   longest
