@@ -104,8 +104,7 @@ These are proved for every input and every base, for calls that return:
   time, each of at most 32,768 matches, or one for each pattern if that's more.
 - `Searcher.new` keeps the patterns as they were given, and refuses them only if one is empty.
 - Every repeat from `find_repeats` or `longest_repeat` is two equal ranges at different places, is at
-  least `min_size` long, and goes on for as long as they agree. That the source comes first is checked
-  on every call.
+  least `min_size` long, and goes on for as long as they agree.
 - An index keeps at most one 8-byte hash for every `spacing` bytes, and one more.
 - `find_repeats` overlooks nothing: any `min_size` bytes that also occur earlier are inside one of its
   later copies. Those are in order, and none lies inside another.

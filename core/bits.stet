@@ -170,7 +170,7 @@ pub inline fn Bits.each(self, visit: fn(Int, Int)) {
 }
 
 // Returns the first thing that `f` makes of a member, from `start` on.
-pub inline fn Bits.find_map<T>(self, start: Size, f: fn(Size) -> T?) -> T? {
+pub inline fn Bits.find_map<T>(self, start: Size, f: fn(Int) -> T?) -> T? {
   var mask = ones <<% (start % 64)
   for number in start / 64..@words.size {
     var rest = @words[number] & mask

@@ -244,6 +244,8 @@ const most_recent = 1 << 12
 // Finds many of the repeats that come from nearby, while their bytes are in the cache. Their
 // anchors then don't have to be looked up, which matters most in a long run of one byte.
 simd fn Region.settle_nearby(edit self, candidates: Bits, gap: Size) {
+  proved require gap <= @min_size
+
   claim @only_adds_to(old self) and identical(@asked, old @asked)
 
   bytes = @bytes[@start..]
@@ -251,6 +253,7 @@ simd fn Region.settle_nearby(edit self, candidates: Bits, gap: Size) {
   var recent = List.filled(min(8 * candidates.size, most_recent), u64(0)), at: Size = 0
   while next_familiar(bytes, key_size, candidates, at, edit recent) is some(found) {
     invariant @only_adds_to(old self) and identical(@asked, old @asked)
+    invariant are_before(recent, at)
 
     reached = @found.last()?.high else 0
     (is_repeat, ahead) = @follow(@start + found.earlier, found.offset, gap)
@@ -278,10 +281,21 @@ inline fn next_familiar(
   from: Size,
   edit recent: [u64],
 ) -> Familiar? {
+  proved require are_before(recent, from)
+
+  claim if result is some(found) {
+    found.earlier < found.offset
+      and are_before(recent, found.offset)
+      and u32.wrap(found.entry) <= found.offset + 1
+  }
+
   candidates.find_map(from, offset => {
+    invariant are_before(recent, offset)
+
     look = glance(bytes[offset..offset + key_size])
     slot = Int(look.mul_high(u64(recent.size)))
     entry = ((look <<% 12) & ~0xffff_ffff) | u64(offset + 1)
+    prove u32.wrap(entry) <= offset + 1 by bits
     if (recent[slot] ^ entry) >> 32 == 0 and u32.wrap(recent[slot]) != 0 {
       return Familiar { offset, earlier: Int(u32.wrap(recent[slot])) - 1, slot, entry }
     }
@@ -371,9 +385,11 @@ const extra_reach = 256
 // that holds the anchor, it records all that they share. It returns whether they did, and how far
 // they agree from the anchor on.
 inline fn Region.follow(edit self, source: Size, offset: Size, gap: Size) -> (Bool, Size) {
-  require source < @start + offset, gap <= @min_size
+  proved require source < @start + offset and gap <= @min_size
 
   claim @only_adds_to(old self) and identical(@asked, old @asked)
+
+  claim if result.0 { result.1 > @min_size - gap }
 
   // It settles each window that holds the anchor, if that's a copy of the one around the source.
   claim every back in 0..gap {

@@ -284,3 +284,8 @@ pub proof fn repeats_are_tidy(region: Region, bytes: [u8], min_size: Size, start
 
   prove every i in 0..count - 1 { region.found[i].high < region.found[i + 1].high }
 }
+
+// Whether each anchor that's remembered comes before this offset.
+spec fn are_before(recent: [u64], offset: Int) -> Bool {
+  every entry in recent { u32.wrap(entry) <= offset }
+}
