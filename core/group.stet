@@ -3,7 +3,7 @@
 // Patterns often begin alike, as URLs and indented lines do. So the window looks for a part of each
 // pattern that few others have, and a *probe* says which pattern that is, and where it would start.
 
-part proofs/group
+part proofs/group, proofs/probes_apart
 
 import ./field { Residue }
 import ./hasher { Hasher }
@@ -30,6 +30,7 @@ pub type Group {
 }
   claim @stride == 1 or @stride == word_size
   claim every probe in @probes { @screen.passes(probe.key) }
+  claim are_apart(@probes, @members, @stride)
   claim @buckets.size == (1 << (32 - @shift)) + 1 and are_cuts(@buckets, @probes, @shift)
 
 // If the window has this key, one of the members may start `offset` bytes before it.
@@ -82,6 +83,11 @@ pub spec fn Group.leads_to(self, probe: Probe, base: Residue, pattern: [u8], num
 // Takes the numbers of the group's patterns, in order of size.
 pub fn Group.new(hasher: Hasher, patterns: [[u8]], numbers: [Size]) -> Group {
   require numbers.size >= 1
+  proved require numbers.all_distinct(number => number)
+
+  claim every number: Size {
+    if result.has_pattern(number) { numbers.has(number) }
+  }
 
   claim every number in numbers {
     number < patterns.size and result.finds(hasher.base, patterns[number], number)
@@ -98,7 +104,9 @@ pub fn Group.new(hasher: Hasher, patterns: [[u8]], numbers: [Size]) -> Group {
   spec unsorted = choices
   choices.sort_by_int(choice => Int(choice.key) * most_offset - choice.offset)
   proof permutation_has_same_items(choices, unsorted)
-  prove every choice in choices { choice.fits(keys, patterns) }
+  proof permutation_distinct(choices, unsorted, choice => choice.place(stride))
+  prove every choice in choices { choice.fits(keys, patterns) and numbers.has(choice.pattern) }
+  prove are_distinct(choices, stride)
   prove every j in 0..choices.size {
     every i in 0..j { choices[i].key <= choices[j].key }
   }
@@ -109,7 +117,8 @@ pub fn Group.new(hasher: Hasher, patterns: [[u8]], numbers: [Size]) -> Group {
   var at: Size = 0
   while at < choices.size {
     invariant identical(screen.keys, keys) and every probe in probes { screen.passes(probe.key) }
-    invariant are_in_order(probes)
+    invariant are_in_order(probes) and are_apart(probes, members, stride)
+    invariant at <= choices.size and come_from(probes, members, choices[..at])
     invariant every probe in probes {
       every i in at..choices.size { probe.key <= choices[i].key }
     }
@@ -124,6 +133,11 @@ pub fn Group.new(hasher: Hasher, patterns: [[u8]], numbers: [Size]) -> Group {
     count = choices[at..].find_where(choice => not choice.is_like(first)) else choices.size - at
     screen.add(first.key)
     spec (probes_before, members_before) = (probes, members)
+    prove every i in 0..count { choices[at..at + count][i].is_like(first) }
+    prove every j in 0..count {
+      every i in 0..j { choices[at + i].pattern != choices[at + j].pattern }
+    }
+
     add_probes(
       hasher,
       proof_only(keys),
@@ -147,6 +161,16 @@ pub fn Group.new(hasher: Hasher, patterns: [[u8]], numbers: [Size]) -> Group {
       )
     }
 
+    proof stay_apart(
+      choices,
+      stride,
+      at,
+      at + count,
+      probes_before,
+      members_before,
+      probes,
+      members,
+    )
     prove every i in at..at + count { identical(choices[i], choices[at..at + count][i - at]) }
     at += count
   }
@@ -178,9 +202,12 @@ fn add_probes(
 ) {
   proved require alike.size >= 1
   proved require every choice in alike { choice.fits(keys, patterns) and choice.is_like(alike[0]) }
+  proved require alike.all_distinct(choice => choice.pattern)
 
   claim (old probes).is_prefix_of(probes) and (old members).is_prefix_of(members)
   claim every i in (old probes).size..probes.size { probes[i].key == alike[0].key }
+  claim are_apart(probes[(old probes).size..], members, 1)
+    and come_from(probes[(old probes).size..], members, alike)
   claim every choice in alike {
     is_served(choice, keys, hasher.base, patterns, probes, members)
   }
@@ -189,7 +216,14 @@ fn add_probes(
   if alike.size < smallest_crowd and size <= longest_read {
     for done, choice in alike {
       invariant (old probes).is_prefix_of(probes) and probes.size == (old probes).size + done
-      invariant every i in (old probes).size..probes.size { probes[i].key == key }
+      invariant every i in (old probes).size..probes.size {
+        probes[i].key == key and probes[i].offset == offset
+      }
+
+      invariant every i in (old probes).size..probes.size {
+        probes[i].target is :pattern(number) and number == alike[i - (old probes).size].pattern
+      }
+
       invariant every i in 0..done {
         serves(probes[(old probes).size + i], alike[i], keys, hasher.base, patterns, members)
       }
@@ -218,6 +252,11 @@ fn add_probes(
 
     crowd.sort_by_int(member => Int(member.hash))
     proof permutation_has_same_items(crowd, unsorted)
+    proof permutation_distinct(crowd, unsorted, member => member.pattern)
+    prove every member in crowd {
+      any choice in alike { choice.pattern == member.pattern }
+    }
+
     target = Target.members(members.size, members.size + crowd.size)
     probes.push(Probe { key, offset, head_size: 0, head: 0, size, target })
     members.extend(crowd)
@@ -260,9 +299,10 @@ fn cuts_of(probes: [Probe], shift: Int) -> List<Size> {
 
 // The text isn't known yet, so a window is taken to be rare if few patterns have it.
 fn choose_windows(keys: Keys, stride: Size, patterns: [[u8]], numbers: [Size]) -> List<Choice> {
-  proved require stride == 1 or stride == word_size
+  proved require (stride == 1 or stride == word_size) and numbers.all_distinct(number => number)
 
-  claim every choice in result { choice.fits(keys, patterns) }
+  claim every choice in result { choice.fits(keys, patterns) and numbers.has(choice.pattern) }
+  claim are_distinct(result, stride)
   claim every number in numbers { has_choices(result, stride, number, stride) }
 
   shift = 32 - u64(64 * patterns.size).bit_width().clamp(1, 20)
@@ -278,12 +318,19 @@ fn choose_windows(keys: Keys, stride: Size, patterns: [[u8]], numbers: [Size]) -
   for done, number in numbers {
     invariant every choice in choices { choice.fits(keys, patterns) }
     invariant every i in 0..done { has_choices(choices, stride, numbers[i], stride) }
+    invariant are_distinct(choices, stride)
+      and every choice in choices { numbers[..done].has(choice.pattern) }
 
     pattern = patterns[number]
+    prove not numbers[..done].has(number)
     for first in 0..stride {
       invariant every choice in choices { choice.fits(keys, patterns) }
       invariant every i in 0..done { has_choices(choices, stride, numbers[i], stride) }
-      invariant has_choices(choices, stride, number, first)
+      invariant has_choices(choices, stride, number, first) and are_distinct(choices, stride)
+      invariant every choice in choices {
+        numbers[..done].has(choice.pattern)
+          or choice.pattern == number and choice.offset % stride < first
+      }
 
       var best = first, least = Int.max_value()
       for offset in first..min(pattern.size - keys.size + 1, most_offset) by stride {
@@ -317,6 +364,8 @@ pub inline fn Group.probes_near(self, key: u32) -> [Probe] {
     if probe.key == key { result.has(probe) }
   }
 
+  claim @are_apart(result) and every probe in result { @probes.has(probe) }
+
   bucket = Int(key >> @shift)
   prove is_cut(@buckets[bucket], @probes, @shift, bucket)
     and is_cut(@buckets[bucket + 1], @probes, @shift, bucket + 1)
@@ -335,6 +384,9 @@ pub fn Group.members_with(self, start: Size, end: Size, hash: Residue) -> [Membe
   claim every number: Size {
     if @lists(start, end, hash, number) { has_member(result, hash, number) }
   }
+
+  claim every member in result { @names(:members(start, end), member.pattern) }
+  claim if @is_plain(:members(start, end)) { result.all_distinct(member => member.pattern) }
 
   crowd = @members[start..end]
   first = crowd.partition_point(member => member.hash < hash)

@@ -94,6 +94,13 @@ pub spec fn Screen.has_hits(self, text: [u8], end: Int, hits: [u32]) -> Bool {
   }
 }
 
+// Whether the hits are positions that a scan tries below `end`, in order and once each.
+pub spec fn are_rising(hits: [u32], end: Int) -> Bool {
+  every j in 0..hits.size {
+    hits[j] % word_size == 0 and hits[j] < end and every i in 0..j { hits[i] < hits[j] }
+  }
+}
+
 // A screen for this many keys lets through at most one in 32 of the others, unless it would be
 // huge. It's made finer than that as long as it fits in a core's first cache.
 pub fn Screen.new(keys: Keys, count: Size) -> Screen {
@@ -119,11 +126,13 @@ pub simd fn Screen.scan(self, text: [u8], end: Size, edit hits: [u32]) -> Size {
   require end - 1 + @keys.size <= text.size, hits.size >= end.ceil_div(word_size)
 
   claim result <= hits.size and @has_hits(text, end, hits[..result])
+  claim are_rising(hits[..result], text.size + word_size)
 
   simd.enable_gathers()
   var at: Size = 0, count: Size = 0, passed = [u64(0); 32]
   loop {
     invariant at % word_size == 0 and count <= hits.size and @has_hits(text, at, hits[..count])
+    invariant at <= text.size and are_rising(hits[..count], at)
     decreases text.size - at
 
     // A branch on each vector's result would often be mispredicted, and only after its slow gather.
@@ -138,6 +147,8 @@ pub simd fn Screen.scan(self, text: [u8], end: Size, edit hits: [u32]) -> Size {
     spec first = at
     for block, mask in passed[..blocks] {
       invariant at == first + block * block_size
+        and count <= hits.size
+        and are_rising(hits[..count], at)
       invariant count <= hits.size and @has_hits(text, at, hits[..count])
 
       spec before = hits[..count]
@@ -157,6 +168,7 @@ pub simd fn Screen.scan(self, text: [u8], end: Size, edit hits: [u32]) -> Size {
 
   for rest in at..end by word_size {
     invariant count <= hits.size and @has_hits(text, rest, hits[..count])
+    invariant are_rising(hits[..count], min(rest, text.size + word_size))
 
     place = @keys.of(text[rest..]) >> @shift
     proof same_key(@keys, text[rest..], 0, text, rest)
@@ -167,6 +179,7 @@ pub simd fn Screen.scan(self, text: [u8], end: Size, edit hits: [u32]) -> Size {
     prove if @has_place(place) { hits[..count][count - 1] == rest }
     prove place == @keys.at(text, rest) >> @shift and rest % word_size == 0
     proof one_more_hit(self, text, rest, before, hits[..count])
+    prove are_rising(hits[..count], min(rest + word_size, text.size + word_size))
   }
 
   count
@@ -201,10 +214,11 @@ inline fn Screen.try_block(self, text: [u8], at: Size) -> u64 {
 
 // Writes the position of each word whose bit is set.
 inline fn write_hits(mask: u64, at: Size, edit hits: [u32], edit count: Size) {
-  proved require count <= hits.size
+  proved require count <= hits.size and at % word_size == 0 and are_rising(hits[..count], at)
 
   spec before = (old hits)[..old count]
   claim count <= hits.size and before.is_prefix_of(hits[..count])
+  claim are_rising(hits[..count], at + block_size)
   claim every bit in 0..64 {
     if has_bit(mask, bit) {
       any hit in hits[..count] { hit == at + word_size * bit }
@@ -214,6 +228,7 @@ inline fn write_hits(mask: u64, at: Size, edit hits: [u32], edit count: Size) {
   var rest = mask
   while rest != 0 {
     invariant count <= hits.size and before.is_prefix_of(hits[..count])
+    invariant are_rising(hits[..count], at + word_size * masks.first_set_bit(rest))
     invariant every bit in 0..64 {
       if has_bit(mask, bit) and not has_bit(rest, bit) {
         any hit in hits[..count] { hit == at + word_size * bit }

@@ -56,6 +56,7 @@ pub fn Searcher.new(hasher: Hasher, patterns: [[u8]]) -> Searcher fails EmptyPat
     numbers.has(unsorted[number]) and unsorted[number] == number
   }
 
+  proof permutation_distinct(numbers, unsorted, number => number)
   prove every number in numbers { number < patterns.size }
 
   var ranks = List<Size>.filled(patterns.size, 0)
