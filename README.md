@@ -99,8 +99,8 @@ where to look.
 These are proved for every input and every base, for calls that return:
 - `hasher.fingerprint` and `index.fingerprint` give the polynomial of the bytes, wherever the range is
   and at any spacing. Joining the fingerprints of adjacent ranges gives exactly that of the whole.
-- `find_all` returns every occurrence of every pattern and nothing else. `each_match`
-  visits just those, and all of them unless `visit` fails. It's handed them in at most 64 batches at a
+- `find_all` returns every occurrence of every pattern and nothing else, once each and in order. `each_match`
+  visits just those, in that order, and all of them unless `visit` fails. It's handed them in at most 64 batches at a
   time, each of at most 32,768 matches, or one for each pattern if that's more.
 - `Searcher.new` keeps the patterns as they were given, and refuses them only if one is empty.
 - Every repeat from `find_repeats` or `longest_repeat` is two equal ranges at different places, is at
@@ -114,7 +114,6 @@ These are proved for every input and every base, for calls that return:
 
 These are only tested, against the slow versions in tests/plain.tests, and with bases that are
 chosen to collide as well as good ones:
-- A search reports each match once and in order.
 - No call panics or loops forever on valid arguments.
 
 test/large.sh and test/load.sh also run each job as optimized code on 20 MB, and on all cores.

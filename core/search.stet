@@ -4,7 +4,7 @@
 // patterns are put in at most five groups, each with one window. Where that sees part of a pattern,
 // the pattern is compared with the text. The text is cut into pieces, and each core takes some.
 
-part proofs/search
+part proofs/search, proofs/search_order
 
 import parallel
 import ./group { Group, Probe }
@@ -35,6 +35,17 @@ pub type Searcher {
     pattern.size >= 1
       and any each_group in @groups { each_group.finds(@hasher.base, pattern, number) }
   }
+  claim share_no_pattern(@groups)
+  claim @ranks.size == @patterns.size and every rank in @ranks { rank < @ranks.size }
+  claim every second in 0..@patterns.size {
+    every first in 0..second {
+      if @patterns[first].size <= @patterns[second].size {
+        @ranks[first] < @ranks[second]
+      } else {
+        @ranks[first] > @ranks[second]
+      }
+    }
+  }
 
 pub fn Searcher.new(hasher: Hasher, patterns: [[u8]]) -> Searcher fails EmptyPattern {
   claim fails == patterns.any(pattern => pattern.is_empty())
@@ -60,13 +71,33 @@ pub fn Searcher.new(hasher: Hasher, patterns: [[u8]]) -> Searcher fails EmptyPat
   prove every number in numbers { number < patterns.size }
 
   var ranks = List<Size>.filled(patterns.size, 0)
-  for rank, number in numbers { ranks[number] = rank }
+  for rank, number in numbers {
+    invariant every i in 0..rank { ranks[numbers[i]] == i }
+
+    ranks[number] = rank
+  }
+
+  prove every j in 0..numbers.size {
+    every i in 0..j {
+      (patterns[numbers[i]].size, numbers[i]) < (patterns[numbers[j]].size, numbers[j])
+    }
+  }
+
+  prove every number in 0..patterns.size {
+    ranks[number] < patterns.size and numbers[ranks[number]] == number
+  }
 
   var groups = List<Group>(), rest = numbers[..]
   while rest.first() is some(first) {
     spec done = numbers.size - rest.size
 
-    invariant done >= 0 and rest == numbers[done..]
+    invariant done >= 0 and rest == numbers[done..] and share_no_pattern(groups)
+    invariant every each_group in groups {
+      every number: Size {
+        if each_group.has_pattern(number) { number < ranks.size and ranks[number] < done }
+      }
+    }
+
     invariant every i in 0..done {
       any each_group in groups {
         each_group.finds(hasher.base, patterns[numbers[i]], numbers[i])
@@ -81,6 +112,10 @@ pub fn Searcher.new(hasher: Hasher, patterns: [[u8]]) -> Searcher fails EmptyPat
     spec before = groups
     groups.push(Group.new(hasher, patterns, rest[..count]))
     prove every i in 0..before.size { identical(groups[i], before[i]) }
+    prove every number in rest[..count] {
+      number < ranks.size and done <= ranks[number] < done + count
+    }
+
     prove every i in done..done + count {
       groups[before.size].finds(hasher.base, patterns[numbers[i]], numbers[i])
     } by {
@@ -106,6 +141,18 @@ pub spec fn Searcher.is_real(self, text: [u8], found: Match) -> Bool {
     and text[found.start..found.end] == @patterns[found.pattern]
 }
 
+// Whether this match comes before the other, by start, then end, then pattern.
+pub spec fn Match.precedes(self, other: Match) -> Bool {
+  (@start, @end, @pattern) < (other.start, other.end, other.pattern)
+}
+
+// Whether the matches are in order, and so none is there twice.
+pub spec fn are_in_order(matches: [Match]) -> Bool {
+  every j in 0..matches.size {
+    every i in 0..j { matches[i].precedes(matches[j]) }
+  }
+}
+
 spec fn Searcher.are_real(self, text: [u8], matches: [Match]) -> Bool {
   every found in matches { @is_real(text, found) }
 }
@@ -117,10 +164,13 @@ pub fn Searcher.find_all(self, text: [u8]) -> List<Match> {
     if @is_real(text, found) { result.has(found) }
   }
 
+  claim are_in_order(result)
+
   var matches = List<Match>(), sweep = @sweep(text, usual_pieces)
   while sweep.at < text.size {
     invariant @is_sweep(text, sweep) and @are_real(text, matches)
     invariant @has_all(text, 0, sweep.at, matches)
+    invariant are_in_order(matches) and start_within(matches, 0, sweep.at)
 
     spec from = sweep.at
     batches = @next_batches(text, edit sweep)
@@ -130,6 +180,10 @@ pub fn Searcher.find_all(self, text: [u8]) -> List<Match> {
         every found in batches[k] { matches.has(found) }
       }
 
+      invariant are_in_order(matches) and start_within(matches, 0, sweep.at)
+      invariant every k in done..batches.size { start_earlier(matches, batches[k]) }
+
+      proof join_batches(matches, batch)
       matches.extend(batch)
     }
   }
@@ -141,6 +195,10 @@ pub fn Searcher.find_all(self, text: [u8]) -> List<Match> {
 // number at a time. It stops if `visit` fails.
 pub fn Searcher.each_match<E>(self, text: [u8], visit: fn(Match) fails E) fails E {
   claim before report(found, _) { @is_real(text, found) }
+  claim before report(found, _) {
+    every report(earlier, _) returned _ { earlier.precedes(found) }
+  }
+
   claim if succeeds {
     every found: Match {
       if @is_real(text, found) { report(found) called }
@@ -154,6 +212,7 @@ pub fn Searcher.each_match<E>(self, text: [u8], visit: fn(Match) fails E) fails 
   var sweep = @sweep(text, usual_pieces)
   while sweep.at < text.size {
     invariant @is_sweep(text, sweep) and sweep.pieces == usual_pieces
+    invariant every report(earlier, _) returned _ { earlier.start < sweep.at }
     invariant every found: Match {
       if @is_real(text, found) and found.start < sweep.at { report(found) called }
     }
@@ -169,7 +228,18 @@ pub fn Searcher.each_match<E>(self, text: [u8], visit: fn(Match) fails E) fails 
         every found in batches[k] { report(found) called }
       }
 
+      invariant every report(earlier, _) returned _ {
+        earlier.start < sweep.at
+          and every k in done..batches.size { start_earlier([earlier], batches[k]) }
+      }
+
       for number, found in batch {
+        invariant every report(earlier, _) returned _ {
+          earlier.start < sweep.at
+            and (every k in done + 1..batches.size { start_earlier([earlier], batches[k]) })
+            and every i in number..batch.size { earlier.precedes(batch[i]) }
+        }
+
         invariant every other: Match {
           if @is_real(text, other) and other.start < from { report(other) called }
         }
@@ -191,11 +261,14 @@ inline fn report<E>(found: Match, visit: fn(Match) fails E) fails E { visit(foun
 
 // The cores search `count` pieces of `size` bytes between them, before their matches are visited.
 // If a piece has more than `most_matches`, smaller ones are used until the matches thin out.
-data Pieces { size: PieceSize, count: PieceSize, most_matches: Size }
+data Pieces { size: PieceSize, count: Size where it >= 1, most_matches: Size }
 
-type PieceSize = Size where it >= 1
+// With any more, the key that sorts a piece's matches could overflow.
+const largest_piece = 1 << 15
 
-const usual_pieces = Pieces { size: 1 << 15, count: 64, most_matches: 1 << 15 }
+type PieceSize = Size where 1 <= it <= largest_piece
+
+const usual_pieces = Pieces { size: largest_piece, count: 64, most_matches: 1 << 15 }
 
 // A search that has handed over the matches that start before `at`.
 type Sweep { index: Index?, pieces: Pieces, at: Size, size: PieceSize }
@@ -222,6 +295,7 @@ fn Searcher.next_batches(self, text: [u8], edit sweep: Sweep) -> List<List<Match
   }
 
   claim @are_in_batches(text, old sweep.at, sweep.at, result)
+  claim follow_on(result, old sweep.at, sweep.at)
 
   (at, size, pieces) = (sweep.at, sweep.size, sweep.pieces)
   count = min((text.size - at).ceil_div(size), pieces.count)
@@ -232,6 +306,7 @@ fn Searcher.next_batches(self, text: [u8], edit sweep: Sweep) -> List<List<Match
 
   var batches = List<List<Match>>(), most = 0
   for k, batch in take tried {
+    invariant follow_on(batches, at, min(at + k * size, text.size))
     invariant batches.size == k and @are_in_batches(text, at, at + k * size, batches)
     invariant every matches in batches { @are_real(text, matches) and matches.size <= limit }
 
@@ -239,6 +314,8 @@ fn Searcher.next_batches(self, text: [u8], edit sweep: Sweep) -> List<List<Match
     most = max(most, matches.size)
     spec before = batches
     prove @has_all(text, at + k * size, min(at + (k + 1) * size, text.size), matches)
+    prove are_in_order(matches)
+      and start_within(matches, at + k * size, min(at + (k + 1) * size, text.size))
     batches.push(matches)
     prove every i in 0..before.size { batches[i] == before[i] }
   }
@@ -264,11 +341,14 @@ simd fn Searcher.matches_from(
   end: Size,
   limit: Size,
 ) -> List<Match>? {
+  require end - start <= largest_piece
+
   claim if result is some(matches) { @are_real(text, matches) and matches.size <= limit }
   claim if result is some(matches) and @is_index(text, index) {
     @has_all(text, start, end, matches)
   }
 
+  claim if result is some(matches) { are_in_order(matches) and start_within(matches, start, end) }
   claim terminates
 
   spec piece = Piece { text, start, end, is_indexed: @is_index(text, index) }
@@ -277,13 +357,20 @@ simd fn Searcher.matches_from(
   for done, each_group in @groups {
     invariant @are_real(text, matches) and matches.size <= limit
     invariant every k in 0..done { @has_group(piece, @groups[k], matches) }
+    invariant are_distinct(matches, 0) and start_within(matches, start, end)
+    invariant every found in matches {
+      any k in 0..done { @groups[k].has_pattern(found.pattern) }
+    }
 
     spec before = matches
     scan_end = min(end + group.most_offset - 1, text.size - each_group.screen.keys.size + 1)
     spec var lanes_done = 0
+    prove every found in matches { not each_group.has_pattern(found.pattern) }
     for first in start..min(start + word_size, scan_end) by each_group.stride {
       invariant @are_real(text, matches) and matches.size <= limit and before.is_prefix_of(matches)
-      invariant lanes_done == first - start
+      invariant lanes_done == first - start and lanes_done % each_group.stride == 0
+      invariant are_distinct(matches, 0) and start_within(matches, start, end)
+      invariant were_seen(matches, before.size, piece, each_group, lanes_done, 0)
       invariant @has_lanes(piece, each_group, scan_end, lanes_done, matches)
 
       spec earlier = matches
@@ -293,11 +380,30 @@ simd fn Searcher.matches_from(
           and matches.size <= limit
           and earlier.is_prefix_of(matches)
         invariant every i in 0..number { @has_window(piece, each_group, first + hits[i], matches) }
+        invariant are_distinct(matches, 0) and start_within(matches, start, end)
+        invariant were_seen(
+          matches,
+          before.size,
+          piece,
+          each_group,
+          lanes_done,
+          if number == 0 { 0 } else { first + hits[number - 1] + 1 },
+        )
 
         spec so_far = matches
         @try_window(text, index, each_group, first + hit, start, end, edit matches)
         if matches.size > limit { return none }
         proof keep_matches(so_far, matches)
+        proof one_more_window(
+          piece,
+          each_group,
+          before,
+          so_far,
+          matches,
+          lanes_done,
+          if number == 0 { 0 } else { first + hits[number - 1] + 1 },
+          first + hit,
+        )
       }
 
       proof one_more_lane(self, piece, each_group, scan_end, first, hits[..count], earlier, matches)
@@ -307,13 +413,43 @@ simd fn Searcher.matches_from(
 
     proof lanes_cover_group(self, piece, each_group, scan_end, lanes_done, matches)
     proof keep_matches(before, matches)
+    prove every i, found in matches {
+      if i < before.size { found == before[i] } else { each_group.has_pattern(found.pattern) }
+    }
   }
 
   spec unsorted = matches
-  matches.sort_by_int(found => (found.start - start) * @ranks.size + @ranks[found.pattern])
+  @sort(edit matches, start, proof_only(text))
   proof permutation_has_same_items(matches, unsorted)
   proof if piece.is_indexed { groups_cover_patterns(self, piece, unsorted) }
   matches
+}
+
+// Puts a piece's matches in order.
+inline fn Searcher.sort(self, edit matches: [Match], start: Size, text: ProofOnly<[u8]>) {
+  proved require @are_real(text, matches) and are_distinct(matches, 0)
+  proved require start_within(matches, start, start + largest_piece)
+
+  claim is_permutation(matches, old matches) and are_in_order(matches)
+
+  matches.sort_by_int(found => @place(start, found))
+  proof permutation_has_same_items(matches, old matches)
+  proof permutation_distinct(matches, old matches, found => (found.start, found.pattern))
+  prove every found in matches {
+    found.pattern < @ranks.size and start <= found.start < start + largest_piece
+  }
+
+  prove every found in matches { @place(start, found) == @place_of(start, found) }
+  proof sorting_orders(self, text, start, matches)
+}
+
+inline fn Searcher.place(self, start: Size, found: Match) -> Int {
+  require start <= found.start < start + largest_piece, found.pattern < @ranks.size
+
+  claim never panics
+  claim result == @place_of(start, found)
+
+  (found.start - start) * @ranks.size + @ranks[found.pattern]
 }
 
 // Adds the matches that start from `start` up to `end`, and whose window is at `at`.
@@ -330,6 +466,10 @@ inline fn Searcher.try_window(
   spec piece = Piece { text, start, end, is_indexed: @is_index(text, index) }
   claim if @are_real(text, old matches) { @are_real(text, matches) }
   claim (old matches).is_prefix_of(matches) and @has_window(piece, owner, at, matches)
+  claim are_distinct(matches, (old matches).size)
+  claim every found in matches[(old matches).size..] {
+    start <= found.start < end and owner.has_offset(found.pattern, at - found.start)
+  }
 
   key = owner.screen.keys.of(text[at..])
   proof screen.same_key(owner.screen.keys, text[at..], 0, text, at)
@@ -337,6 +477,12 @@ inline fn Searcher.try_window(
   for done, probe in probes {
     invariant if @are_real(text, old matches) { @are_real(text, matches) }
     invariant (old matches).is_prefix_of(matches)
+    invariant are_distinct(matches, (old matches).size)
+    invariant every i in (old matches).size..matches.size {
+      start <= matches[i].start < end
+        and any k in 0..done { gives(owner, probes[k], at, matches[i]) }
+    }
+
     invariant every i in 0..done {
       @has_probe(piece, owner, probes[i], at - probes[i].offset, matches)
     }
@@ -350,6 +496,7 @@ inline fn Searcher.try_window(
 
     proof keep_matches(before, matches)
     prove @has_probe(piece, owner, probe, begin, matches)
+    proof one_more_probe(owner, probes, done, at, (old matches).size, before, matches)
   }
 
   proof probes_cover_window(self, piece, owner, probes, at, matches)
@@ -367,6 +514,11 @@ inline fn Searcher.try_probe(
 ) {
   claim if @are_real(text, old matches) { @are_real(text, matches) }
   claim (old matches).is_prefix_of(matches)
+  claim if owner.is_plain(probe.target) { are_distinct(matches, (old matches).size) }
+  claim every i in (old matches).size..matches.size {
+    matches[i].start == start and owner.names(probe.target, matches[i].pattern)
+  }
+
   claim every found: Match {
     if @is_index(text, index)
         and @is_real(text, found)
@@ -393,6 +545,11 @@ inline fn Searcher.try_probe(
         invariant if @are_real(text, old matches) { @are_real(text, matches) }
         invariant (old matches).is_prefix_of(matches)
         invariant every i in 0..done { @has_pattern(text, start, members[i].pattern, matches) }
+        invariant if owner.is_plain(probe.target) { are_distinct(matches, (old matches).size) }
+        invariant every i in (old matches).size..matches.size {
+          matches[i].start == start
+            and any k in 0..done { members[k].pattern == matches[i].pattern }
+        }
 
         spec before = matches
         @confirm(text, start, member.pattern, edit matches)
@@ -412,6 +569,10 @@ inline fn Searcher.confirm(
 ) {
   claim if @are_real(text, old matches) { @are_real(text, matches) }
   claim (old matches).is_prefix_of(matches) and @has_pattern(text, start, pattern, matches)
+  claim matches.size == (old matches).size
+    or matches.size == (old matches).size + 1
+      and matches[matches.size - 1].start == start
+      and matches[matches.size - 1].pattern == pattern
 
   end = start + @patterns[pattern].size
   if text[start..end] == @patterns[pattern] { matches.push(Match { start, end, pattern }) }
