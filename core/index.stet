@@ -312,6 +312,7 @@ pub fn Index.likely_agreement(self, first: Size, second: Size) -> Size {
 
   claim not agree(@bytes, first, second, result + 1)
   claim @hash_alike(first, second, result)
+  claim terminates
 
   var high = @bytes.size - max(first, second)
   short = min(@short_size(), high)
@@ -323,6 +324,9 @@ pub fn Index.likely_agreement(self, first: Size, second: Size) -> Size {
     invariant low <= high and @hash_alike(first, second, low)
     invariant high <= @bytes.size - max(first, second)
       and not agree(@bytes, first, second, high + 1)
+
+    invariant low >= short and (low >= 1 or high == 0)
+    decreases high - low
 
     size = min(4 * low, (low + high + 1) / 2)
 

@@ -133,6 +133,7 @@ pub fn Region.ask(edit self, hasher: Hasher, gap: Size, layout: Layout, is_first
   proved require @is_resting() and anchors.suits(gap, @min_size)
 
   spec track = Track { base: hasher.base, bytes: old @bytes, size: old @min_size - gap + 1 }
+  claim terminates
   claim @only_adds_to(old self) and @has_asked(gap)
   claim if result is some(groups) {
     layout.has_dealt(@asking(track), groups)
@@ -254,6 +255,7 @@ simd fn Region.settle_nearby(edit self, candidates: Bits, gap: Size) {
   while next_familiar(bytes, key_size, candidates, at, edit recent) is some(found) {
     invariant @only_adds_to(old self) and identical(@asked, old @asked)
     invariant are_before(recent, at)
+    decreases bytes.size + 64 - at
 
     reached = @found.last()?.high else 0
     (is_repeat, ahead) = @follow(@start + found.earlier, found.offset, gap)
@@ -284,7 +286,8 @@ inline fn next_familiar(
   proved require are_before(recent, from)
 
   claim if result is some(found) {
-    found.earlier < found.offset
+    from <= found.offset <= bytes.size
+      and found.earlier < found.offset
       and are_before(recent, found.offset)
       and u32.wrap(found.entry) <= found.offset + 1
   }
@@ -327,6 +330,7 @@ pub simd fn Region.settle(
   spec round = Round { lookup, number: region_number, gap }
   claim @has_settled(old self, lookup, region_number, gap) and @is_resting()
   claim result == @doubt_count()
+  claim terminates
 
   proof doubts_are_asked(self, round)
   proof if @asked.size == 0 { bits.rank_is_flat(@doubts, 0, @doubts.size) }
@@ -508,6 +512,7 @@ inline fn differences_at(bytes: [u8], first: Size, second: Size) -> u32 {
 // Puts the runs in order, and drops each one that has no window of its own.
 pub fn Region.tidy(edit self) {
   claim @is_tidy() and @narrows(old self)
+  claim terminates
 
   @found.sort_by_int(run => run.low)
   proof permutation_has_same_items(@found, old @found)

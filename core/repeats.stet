@@ -349,6 +349,7 @@ fn improve(hasher: Hasher, bytes: [u8], min_size: Size, known: Repeat?) -> Repea
 
     // What was found is often the longest already, and trying one byte more shows that. Every third
     // try bisects instead, so that their number stays logarithmic.
+    spec sizes_left = high - low
     tries += 1
     size = if tries % 3 == 0 { (low + high) / 2 } else { low }
     repeats = find_repeats(hasher, bytes, size)
@@ -359,6 +360,10 @@ fn improve(hasher: Hasher, bytes: [u8], min_size: Size, known: Repeat?) -> Repea
       best = repeat
       low = repeat.size + 1
     }
+
+    // So this loop ends. `terminates` can't say that, as it doesn't cover a parallel loop that has
+    // guards.
+    prove high - low < sizes_left
   }
 
   proof no_longer_repeat(bytes, high + 1, low)

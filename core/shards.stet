@@ -195,6 +195,7 @@ fn Layout.search(self, dealt: [Groups?], shard: Size, lookup: ProofOnly<Lookup>)
   proved require lookup.is_for(self, dealt) and shard < @shard_count
 
   claim lookup.are_found(shard, result)
+  claim terminates
 
   shares = dealt.map(groups => if groups is some(all) { all.group(shard) } else { [] })
   count = shares.sum(share => share.size)
@@ -202,6 +203,7 @@ fn Layout.search(self, dealt: [Groups?], shard: Size, lookup: ProofOnly<Lookup>)
   var links = List.filled(count + 1, u64(0)), cuts: List<Size> = [0], link_count: Size = 0
   for region, share in shares {
     invariant lookup.is_table(shard, slots) and lookup.has_regions(shard, slots, region)
+    invariant count_empty(slots) > count - shares[..region].sum(share => share.size)
     invariant cuts.size == region + 1 and cuts[region] == link_count and link_count <= links.size
     invariant every k in 0..region {
       cuts[k] <= cuts[k + 1] <= link_count
@@ -213,6 +215,7 @@ fn Layout.search(self, dealt: [Groups?], shard: Size, lookup: ProofOnly<Lookup>)
     }
 
     spec (before, first) = (links, link_count)
+    prove shares[..region + 1].sum(each => each.size) <= count
     prove lookup.is_dealt(region, dealt[region]) and share == lookup.share_of(region, shard)
     link_count += @look_up(
       share,
@@ -247,10 +250,11 @@ fn Layout.look_up(
   shard: ProofOnly<Size>,
 ) -> Size {
   proved require identical(lookup.layout, self) and lookup.is_valid() and region < lookup.asked.size
-  proved require entries == lookup.share_of(region, shard)
+  proved require entries == lookup.share_of(region, shard) and count_empty(slots) > entries.size
   proved require lookup.is_table(shard, slots) and lookup.has_regions(shard, slots, region)
 
   claim lookup.is_table(shard, slots) and lookup.has_regions(shard, slots, region + 1)
+  claim count_empty(slots) >= count_empty(old slots) - entries.size
   claim result <= links.size and lookup.are_links(region, shard, shard + 1, links[..result])
 
   start: Size = region * @region_size
@@ -262,6 +266,7 @@ fn Layout.look_up(
     invariant lookup.is_table(shard, slots) and lookup.has_regions(shard, slots, region)
     invariant end == if done == 0 { 0 } else { @position_of(entries[done - 1]) + 1 }
     invariant lookup.has_offsets(shard, slots, region, end)
+    invariant count_empty(slots) >= count_empty(old slots) - done
     invariant count <= links.size and lookup.are_links_below(region, shard, end, links[..count])
 
     spec (offset, slots_before, written) = (Int(@position_of(relative)), slots, links[..count])
@@ -293,14 +298,19 @@ fn Layout.look_up(
 
 // Returns the table's entry for the same hash, after adding this one if it had none.
 inline fn Layout.insert(self, entry: u64, edit slots: [u64]) -> u64 {
-  proved require @is_probed(slots) and @tag_of(entry) != 0
+  proved require @is_probed(slots) and @tag_of(entry) != 0 and count_empty(slots) > 0
 
+  claim count_empty(slots) >= count_empty(old slots) - 1
+  claim terminates
   claim @is_probed(slots) and @has_inserted(entry, result, old slots, slots)
 
   position_mask = (u64(1) << @position_bits) - 1
   var at = Int((entry & ~position_mask).mul_high(u64(slots.size)))
+  spec empty = slots.find(0) else 0
+  prove slots[empty] == 0
   while (slots[at] != 0) & ((slots[at] ^ entry) > position_mask) {
     invariant 0 <= at and @is_path(slots, @tag_of(entry), at)
+    decreases if at <= empty { empty - at } else { empty + slots.size - at }
 
     proof tags_differ(self, slots[at], entry)
     at = if at + 1 == slots.size { 0 } else { at + 1 }

@@ -90,3 +90,6 @@ proof fn unpack_link(layout: Layout, offset: u64, source: u64) {
   claim layout.link(offset, source) >> layout.position_bits == offset by bits
   claim layout.position_of(layout.link(offset, source)) == source by bits
 }
+
+// Probing ends because the table is never full.
+spec fn count_empty(slots: [u64]) -> Int { slots.count(slot => slot == 0) }
