@@ -3,6 +3,7 @@
 import ./core/hasher { Fingerprint, Hasher }
 import ./core/index { Index, Spacing }
 import ./core/polynomials { extend_by_weight, prefixes_extend, weights_multiply }
+import ./core/search { Match, Searcher }
 
 // Joining the fingerprints of two runs of bytes gives exactly the fingerprint of the whole.
 pub proof fn join_gives_the_whole(left: Fingerprint, right: Fingerprint, front: [u8], back: [u8]) {
@@ -56,4 +57,22 @@ pub fn adjacent_ranges_join(
   prove bytes[start..middle] + bytes[middle..end] == bytes[start..end]
   proof join_gives_the_whole(left, right, bytes[start..middle], bytes[middle..end])
   joined == whole
+}
+
+pub data Enough {}
+
+// The claims on `each_match` are about the helper that calls its visitor. This one is about what a
+// visitor is really given, and has them all proved for a visitor that can fail.
+pub fn first_matches(searcher: Searcher, text: [u8], count: Size) -> List<Match> {
+  claim every found in result { searcher.is_real(text, found) }
+
+  var visited = List<Match>()
+  searcher.each_match(text, found => {
+    invariant every earlier in visited { searcher.is_real(text, earlier) }
+
+    if visited.size == count { fail Enough {} }
+    visited.push(found)
+  }) catch _ {}
+
+  visited
 }
