@@ -54,7 +54,6 @@ pub fn adjacent_ranges_join(
   right = Index.new(hasher, bytes, spacings[1]).fingerprint(middle, end)
   whole = Index.new(hasher, bytes, spacings[2]).fingerprint(start, end)
   joined = left.join(right)
-  prove bytes[start..middle] + bytes[middle..end] == bytes[start..end]
   proof join_gives_the_whole(left, right, bytes[start..middle], bytes[middle..end])
   joined == whole
 }
@@ -68,8 +67,6 @@ pub fn first_matches(searcher: Searcher, text: [u8], count: Size) -> List<Match>
 
   var visited = List<Match>()
   searcher.each_match(text, found => {
-    invariant every earlier in visited { searcher.is_real(text, earlier) }
-
     if visited.size == count { fail Enough {} }
     visited.push(found)
   }) catch _ {}

@@ -113,7 +113,6 @@ simd fn rank(bytes: [u8], doubling_count: Int, edit ranks: [u16]) {
   for level, factors in multipliers[..doubling_count] {
     invariant are_ranks(ranks, bytes, level)
 
-    prove span(level) == 1 << level and span(level + 1) == 2 * span(level) by { cases level }
     combine(edit ranks, count, 1 << level, (a, b) => a *% factors[0] +% b *% factors[1])
   }
 }
@@ -146,19 +145,15 @@ simd fn mark_peaks(
     invariant 1 <= width <= gap and peaks.size == ranks.size
     invariant every i in 0..count + gap - width + 1 { is_highest(peaks[i], ranks, i, i + width) }
 
-    spec before = peaks
     combine(edit peaks, count + gap, width, (a, b) => max(a, b))
     prove every i in 0..count + gap - 2 * width + 1 {
       is_highest(peaks[i], ranks, i, i + 2 * width)
-    } by {
-      prove is_highest(before[i + width], ranks, i + width, i + 2 * width)
     }
 
     width *= 2
   }
 
   for at in 0..count by 64 {
-    invariant anchors.size == old anchors.size
     invariant every n in 0..anchors.size {
       anchors.holds(n)
         == ((old anchors).holds(n)
@@ -168,9 +163,7 @@ simd fn mark_peaks(
     (firsts, lasts) = (ranks[at..][..64], ranks[at + gap..][..64])
     (fronts, backs) = (peaks[at..][..64], peaks[at + gap + 1 - width..][..64])
     word = masks.bitmask_x64(k => max(firsts[k], lasts[k]) == max(fronts[k], backs[k]))
-    prove every k in 0..min(64, count - at) { has_bit(word, k) == is_peak(ranks, gap, at + k) } by {
-      two_halves(ranks, gap, width, at + k, peaks[at + k], peaks[at + gap + 1 - width + k])
-    }
+    prove every k in 0..min(64, count - at) { has_bit(word, k) == is_peak(ranks, gap, at + k) }
 
     anchors.add_word((start + at) / 64, word)
   }
@@ -182,7 +175,6 @@ inline fn combine(edit items: [u16], count: Size, distance: Size, f: fn(u16, u16
   claim every i in 0..count { items[i] == f((old items)[i], (old items)[i + distance]) }
 
   for at in 0..count by lanes {
-    invariant at == 0 or at + distance <= items.size
     invariant every i in 0..at { items[i] == f((old items)[i], (old items)[i + distance]) }
     invariant every i in at..items.size { items[i] == (old items)[i] }
 
@@ -201,10 +193,6 @@ inline fn combine(edit items: [u16], count: Size, distance: Size, f: fn(u16, u16
       row[k] = f(near[k], far[k])
     }
 
-    spec written = row
-    prove every i in at..at + lanes { items[i] == written[i - at] }
     prove every i in 0..at { items[i] == before[i] }
-    prove every i in at..at + lanes { items[i] == f(near[i - at], far[i - at]) }
-    prove every i in at..at + lanes { items[i] == f((old items)[i], (old items)[i + distance]) }
   }
 }

@@ -50,8 +50,6 @@ pub fn Bits.count(self) -> Size {
   claim result == @rank(@size)
 
   proof words_add_up(self, @words.size)
-  proof rank_is_flat(self, @size, 64 * @words.size)
-  prove @words[..@words.size] == @words
   @words.sum(word => word.count_ones())
 }
 
@@ -128,7 +126,6 @@ inline fn Bits.next_in(self, start: Size, end: Size, flip: u64) -> Size {
   if start >= end { return end }
   var number = start / 64, word = (@words[number] ^ flip) & bits_from(start % 64)
   while word == 0 {
-    invariant start / 64 <= number and 64 * number < end
     invariant every n in start..64 * number { @holds(n) != (flip == 0) }
     invariant every k in 0..64 {
       has_bit(word, k) == (64 * number + k >= start and has_bit(@words[number], k) == (flip == 0))
@@ -191,7 +188,6 @@ pub inline fn Bits.previous(self, end: Size) -> Size {
 
   var number = end / 64, word = @words[number] & ~bits_from(end % 64)
   while word == 0 {
-    invariant 0 <= number <= end / 64 and number < @words.size
     invariant every n in 64 * number + 64..end { not @holds(n) }
     invariant every k in 0..64 {
       has_bit(word, k) == (64 * number + k < end and has_bit(@words[number], k))
@@ -219,7 +215,6 @@ pub inline fn sorted_by_distinct(items: [u64], size: Size, key: pure fn(u64) -> 
   }
 
   var keys = Bits.empty(size)
-  proof rank_is_flat(keys, 0, size)
   for done, item in items {
     invariant keys.size == size and keys.rank(size) == done
     invariant every i in 0..done { keys.holds(key(items[i])) }
@@ -237,7 +232,6 @@ pub inline fn sorted_by_distinct(items: [u64], size: Size, key: pure fn(u64) -> 
   earlier = keys.word_ranks()
   var sorted = List.filled(items.size, u64(0))
   for done, item in items {
-    invariant sorted.size == items.size
     invariant every i in 0..done {
       keys.rank(key(items[i])) < items.size and sorted[keys.rank(key(items[i]))] == items[i]
     }

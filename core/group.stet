@@ -116,9 +116,6 @@ pub fn Group.new(hasher: Hasher, patterns: [[u8]], numbers: [Size]) -> Group {
   var screen = Screen.new(keys, choices.size), probes = List<Probe>(), members = List<Member>()
   var at: Size = 0
   while at < choices.size {
-    invariant identical(screen.keys, keys) and every probe in probes { screen.passes(probe.key) }
-    invariant are_in_order(probes) and are_apart(probes, members, stride)
-    invariant at <= choices.size and come_from(probes, members, choices[..at])
     invariant every probe in probes {
       every i in at..choices.size { probe.key <= choices[i].key }
     }
@@ -146,20 +143,6 @@ pub fn Group.new(hasher: Hasher, patterns: [[u8]], numbers: [Size]) -> Group {
       edit probes,
       edit members,
     )
-    prove every i in 0..at {
-      is_served(choices[i], keys, hasher.base, patterns, probes, members)
-    } by {
-      stays_served(
-        choices[i],
-        keys,
-        hasher.base,
-        patterns,
-        probes_before,
-        members_before,
-        probes,
-        members,
-      )
-    }
 
     proof stay_apart(
       choices,
@@ -171,7 +154,6 @@ pub fn Group.new(hasher: Hasher, patterns: [[u8]], numbers: [Size]) -> Group {
       probes,
       members,
     )
-    prove every i in at..at + count { identical(choices[i], choices[at..at + count][i - at]) }
     at += count
   }
 
@@ -216,9 +198,6 @@ fn add_probes(
   if alike.size < smallest_crowd and size <= longest_read {
     for done, choice in alike {
       invariant (old probes).is_prefix_of(probes) and probes.size == (old probes).size + done
-      invariant every i in (old probes).size..probes.size {
-        probes[i].key == key and probes[i].offset == offset
-      }
 
       invariant every i in (old probes).size..probes.size {
         probes[i].target is :pattern(number) and number == alike[i - (old probes).size].pattern
@@ -245,13 +224,8 @@ fn add_probes(
     })
 
     spec unsorted = crowd
-    prove every i, choice in alike {
-      crowd[i].pattern == choice.pattern
-        and crowd[i].hash == hash_of(hasher.base, patterns[choice.pattern])
-    }
 
     crowd.sort_by_int(member => Int(member.hash))
-    proof permutation_has_same_items(crowd, unsorted)
     proof permutation_distinct(crowd, unsorted, member => member.pattern)
     prove every member in crowd {
       any choice in alike { choice.pattern == member.pattern }
@@ -279,17 +253,8 @@ fn cuts_of(probes: [Probe], shift: Int) -> List<Size> {
   var cuts = List<Size>.filled((1 << (32 - shift)) + 1, 0), at: Size = 0
   for bucket in 0..cuts.size {
     invariant at <= probes.size and every i in 0..at { probes[i].key >> shift < bucket }
-    invariant every done in 0..bucket { is_cut(cuts[done], probes, shift, done) }
 
-    while at < probes.size and probes[at].key >> shift < bucket {
-      invariant at <= probes.size and every i in 0..at { probes[i].key >> shift < bucket }
-
-      at += 1
-    }
-
-    prove every i in at..probes.size { probes[i].key >> shift >= bucket } by {
-      shifts_keep_order(probes[at].key, probes[i].key, shift)
-    }
+    while at < probes.size and probes[at].key >> shift < bucket { at += 1 }
 
     cuts[bucket] = at
   }
@@ -316,16 +281,9 @@ fn choose_windows(keys: Keys, stride: Size, patterns: [[u8]], numbers: [Size]) -
 
   var choices = List<Choice>()
   for done, number in numbers {
-    invariant every choice in choices { choice.fits(keys, patterns) }
-    invariant every i in 0..done { has_choices(choices, stride, numbers[i], stride) }
-    invariant are_distinct(choices, stride)
-      and every choice in choices { numbers[..done].has(choice.pattern) }
-
     pattern = patterns[number]
     prove not numbers[..done].has(number)
     for first in 0..stride {
-      invariant every choice in choices { choice.fits(keys, patterns) }
-      invariant every i in 0..done { has_choices(choices, stride, numbers[i], stride) }
       invariant has_choices(choices, stride, number, first) and are_distinct(choices, stride)
       invariant every choice in choices {
         numbers[..done].has(choice.pattern)
@@ -341,7 +299,6 @@ fn choose_windows(keys: Keys, stride: Size, patterns: [[u8]], numbers: [Size]) -
         if count + count / 4 < least { (best, least) = (offset, count) }
       }
 
-      spec before = choices
       choices.push(Choice {
         key: keys.of(pattern[best..]),
         offset: u8(best),
@@ -350,8 +307,6 @@ fn choose_windows(keys: Keys, stride: Size, patterns: [[u8]], numbers: [Size]) -
       })
 
       proof screen.same_key(keys, pattern[best..], 0, pattern, best)
-      prove every i in 0..before.size { identical(choices[i], before[i]) }
-      prove choices[before.size].pattern == number
     }
   }
 
@@ -367,14 +322,6 @@ pub inline fn Group.probes_near(self, key: u32) -> [Probe] {
   claim @are_apart(result) and every probe in result { @probes.has(probe) }
 
   bucket = Int(key >> @shift)
-  prove is_cut(@buckets[bucket], @probes, @shift, bucket)
-    and is_cut(@buckets[bucket + 1], @probes, @shift, bucket + 1)
-  prove every i, probe in @probes {
-    if probe.key == key {
-      @buckets[bucket] <= i < @buckets[bucket + 1]
-        and @probes[@buckets[bucket]..@buckets[bucket + 1]][i - @buckets[bucket]] == probe
-    }
-  }
 
   @probes[@buckets[bucket]..@buckets[bucket + 1]]
 }
@@ -392,13 +339,6 @@ pub fn Group.members_with(self, start: Size, end: Size, hash: Residue) -> [Membe
   first = crowd.partition_point(member => member.hash < hash)
   rest = crowd[first..]
   found = rest[..rest.find_where(member => member.hash != hash) else rest.size]
-  prove if are_in_hash_order(crowd) {
-    every i, member in crowd {
-      if member.hash == hash {
-        first <= i < first + found.size and found[i - first] == member
-      }
-    }
-  }
 
   found
 }
@@ -406,11 +346,6 @@ pub fn Group.members_with(self, start: Size, end: Size, hash: Residue) -> [Membe
 // Whether these bytes begin as the probe's pattern does. It says yes if there are only a few.
 pub inline fn Probe.may_begin(self, bytes: [u8]) -> Bool {
   claim if @has_head_of(bytes) { result }
-
-  proof if bytes.size >= 8 and @has_head_of(bytes) {
-    prove every k in 0..8 { u8.wrap(bytes.load_le64(0) >> (8 * k)) == bytes[k] } by { cases k }
-    same_low_bytes(bytes.load_le64(0), @head, @head_size)
-  }
 
   bytes.size < 8 or ((bytes.load_le64(0) ^ @head) & low_bytes[@head_size]) == 0
 }

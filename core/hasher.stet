@@ -3,8 +3,8 @@
 
 import ./field { Loose, Residue, prime }
 import ./polynomials {
-  congruent, extend_by_weight, extend_twice, extends, hash_of, polynomial, raised, scale_both,
-  weight_of, weights_multiply,
+  congruent, extend_twice, extends, hash_of, polynomial, raised, scale_both, weight_of,
+  weights_multiply,
 }
 import ./strides { Strides }
 
@@ -103,12 +103,6 @@ pub fn Hasher.with_base(base: Residue) -> Hasher {
   step = fill_with_powers(edit tables.powers[0], step, proof_only(base), proof_only(1))
   step = fill_with_powers(edit tables.powers[1], step, proof_only(base), proof_only(radix))
   for place in 0..5 {
-    invariant step == weight_of(base, large_unit(place))
-    invariant every done in 0..place {
-      has_powers(tables.large_powers[done], base, large_unit(done))
-    }
-
-    prove large_unit(place) <= 1 << 56 by { unfold large_unit(place) 5 }
     step = fill_with_powers(
       edit tables.large_powers[place],
       step,
@@ -145,7 +139,6 @@ fn fill_with_powers(
   var filled: Size = 1, next = factor
   while filled < row.size {
     invariant 1 <= filled <= row.size and next == weight_of(base, filled * unit)
-    invariant every digit in 0..filled { row[digit] == weight_of(base, digit * unit) }
 
     for k in 0..filled {
       invariant filled + k <= row.size
@@ -168,11 +161,7 @@ fn multiples_of(factor: Residue) -> [Residue; 256] {
   claim has_multiples(result, factor)
 
   var multiples: [Residue; 256] = [0; 256]
-  for byte in 1..256 {
-    invariant every done in 0..byte { congruent(multiples[done], done * factor) }
-
-    multiples[byte] = field.reduce(multiples[byte - 1] + factor)
-  }
+  for byte in 1..256 { multiples[byte] = field.reduce(multiples[byte - 1] + factor) }
 
   multiples
 }
@@ -225,7 +214,6 @@ fn Hasher.large_power(self, exponent: Size) -> Residue {
     rest /= 256
   }
 
-  prove large_unit(5) == 1 << 64 by { unfold large_unit(5) 6 }
   power
 }
 
@@ -250,17 +238,13 @@ internal inline fn Hasher.extend(self, start: Residue, bytes: [u8]) -> Residue {
   while rest.size >= word_size {
     spec done = bytes.size - rest.size
 
-    invariant 0 <= done and rest == bytes[done..] and extends(@base, start, bytes[..done], hash)
-
     spec before = hash
     hash = @add_word(hash, rest[..word_size])
-    prove rest[..word_size] == bytes[done..done + word_size]
     proof extend_twice(@base, bytes, done, done + word_size, start, before, hash)
     rest = rest[word_size..]
   }
 
   whole = if rest.is_empty() { hash } else { @add_word(hash, rest) }
-  prove rest == bytes[bytes.size - rest.size..bytes.size] and bytes[..bytes.size] == bytes
   proof extend_twice(@base, bytes, bytes.size - rest.size, bytes.size, start, hash, whole)
   field.tighten(whole)
 }
@@ -279,7 +263,6 @@ inline fn Hasher.add_word(self, hash: Loose, word: [u8]) -> Loose {
       @tables.terms[word_size - word.size + k],
       weight_of(@base, word.size - 1 - k),
     )
-    proof polynomials.add_term(@base, word, k, word.size)
     sum += @tables.terms[word_size - word.size + k][byte]
   }
 

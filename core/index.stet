@@ -104,7 +104,6 @@ simd fn Index.hash_directly(self, start: Size, end: Size) -> Residue {
 
   claim result == hash_of(@base(), @bytes[start..end])
 
-  prove @bytes[start..][..end - start] == @bytes[start..end]
   if end + strides.piece_size > @bytes.size { return @hash_plainly(start, end) }
   @hasher.strides().hash(@bytes[start..], end - start)
 }
@@ -134,11 +133,6 @@ inline fn Index.prefix_by_word(self, end: Size) -> Loose {
   word = @bytes[word_start..word_start + strides.word_reach]
   (number, d) = (ahead / word_spacing, ahead % word_spacing - strides.word_reach)
   moved = @hasher.strides().move_by_word(@checkpoints[number], d, word)
-  prove if d >= 0 {
-    word[..d] == @bytes[end - d..end]
-  } else {
-    word[strides.word_reach + d..] == @bytes[end..end - d]
-  }
 
   proof is_moved(self, number, end, moved)
   moved
@@ -158,7 +152,6 @@ proof fn is_moved(index: Index, number: Int, end: Int, moved: Loose) {
 
   claim index.is_prefix(moved, end)
 
-  prove is_hash(index.checkpoints[number], base, bytes, from)
   if from <= end {
     prefixes_extend(base, bytes, from, end, index.checkpoints[number], moved)
   } else {
@@ -196,11 +189,6 @@ inline fn Index.prefix_by_pieces(self, number: Size, end: Size) -> Loose {
   around = @bytes[end - strides.margin..end + strides.margin]
   d = end - number * @step
   moved = @hasher.strides().move(@checkpoints[number], d, around)
-  prove if d >= 0 {
-    around[strides.margin - d..strides.margin] == @bytes[end - d..end]
-  } else {
-    around[strides.margin..strides.margin - d] == @bytes[end..end - d]
-  }
 
   proof is_moved(self, number, end, moved)
   moved
@@ -253,7 +241,6 @@ inline fn Index.differ_at_once(self, first: Size, second: Size, size: Size) -> B
 
   claim if result { @bytes[first..first + size] != @bytes[second..second + size] }
 
-  proof if size >= 8 { loads_same(@bytes, first, @bytes, second) }
   size >= 8 and @bytes.load_le64(first) != @bytes.load_le64(second)
 }
 
@@ -325,7 +312,6 @@ pub fn Index.likely_agreement(self, first: Size, second: Size) -> Size {
     invariant high <= @bytes.size - max(first, second)
       and not agree(@bytes, first, second, high + 1)
 
-    invariant low >= short and (low >= 1 or high == 0)
     decreases high - low
 
     size = min(4 * low, (low + high + 1) / 2)
@@ -353,8 +339,6 @@ fn Index.agreement_within(self, first: Size, second: Size, low: Size, high: Size
   size = low + @bytes[first + low..first + high].common_prefix(@bytes[second + low..]).size
   proof if @hash_alike(first, second, low) {
     more = @bytes[first + low..first + size]
-    prove @bytes[first..first + size] == @bytes[first..first + low] + more
-    prove @bytes[second..second + size] == @bytes[second..second + low] + more
     polynomials.collisions_go_on(
       @base(),
       @bytes[first..first + low],
@@ -390,6 +374,5 @@ inline fn Index.prefix_hash(self, end: Size) -> Residue {
 
   claim is_hash(result, @base(), @bytes, end)
 
-  prove end / @step * @step == end - end % @step
   prefixes.longer(@hasher, @bytes, @checkpoints[end / @step], end - end % @step, end % @step)
 }

@@ -34,18 +34,12 @@ pub proof fn scale_both(a: Int, b: Int, factor: Int) {
   require congruent(a, b)
 
   claim congruent(a * factor, b * factor)
-
-  prove a - b == (a - b) / prime * prime
-  prove a * factor - b * factor == (a - b) / prime * factor * prime
 }
 
 pub proof fn multiply_both(a: Int, b: Int, c: Int, d: Int) {
   require congruent(a, b), congruent(c, d)
 
   claim congruent(a * c, b * d)
-
-  scale_both(a, b, c)
-  scale_both(c, d, b)
 }
 
 pub proof fn powers_add(base: Residue, m: Int, n: Int) {
@@ -60,9 +54,6 @@ pub proof fn weights_multiply(base: Residue, m: Int, n: Int) {
   require m >= 0, n >= 0
 
   claim weight_of(base, m) * weight_of(base, n) % prime == weight_of(base, m + n)
-
-  powers_add(base, m, n)
-  multiply_both(weight_of(base, m), raised(base, m), weight_of(base, n), raised(base, n))
 }
 
 pub proof fn polynomial_of_both(base: Residue, front: [u8], back: [u8]) {
@@ -76,8 +67,6 @@ pub proof fn polynomial_of_both(base: Residue, front: [u8], back: [u8]) {
 pub proof fn extend_by_weight(base: Residue, front: Int, bytes: [u8], whole: Int) {
   claim extends(base, front, bytes, whole)
     == congruent(front * weight_of(base, bytes.size) + hash_of(base, bytes), whole)
-
-  scale_both(weight_of(base, bytes.size), raised(base, bytes.size), front)
 }
 
 // Extending a hash by bytes[start..middle] and then by bytes[middle..end] extends it by both.
@@ -95,15 +84,8 @@ pub proof fn extend_twice(
 
   claim extends(base, a, bytes[..end], c)
 
-  prove bytes[..end] == bytes[..middle] + bytes[middle..end]
-
   polynomial_of_both(base, bytes[..middle], bytes[middle..end])
   powers_add(base, middle, end - middle)
-  scale_both(
-    a * raised(base, middle) + polynomial(base, bytes[..middle]),
-    b,
-    raised(base, end - middle),
-  )
 }
 
 // A prefix's hash, extended by the bytes that follow it, is the longer prefix's.
@@ -120,26 +102,7 @@ pub proof fn prefixes_extend(
   claim extends(base, front, bytes[start..end], whole)
     == congruent(whole, polynomial(base, bytes[..end]))
 
-  prove bytes[..end] == bytes[..start] + bytes[start..end]
-
   polynomial_of_both(base, bytes[..start], bytes[start..end])
-  scale_both(front, polynomial(base, bytes[..start]), raised(base, end - start))
-}
-
-// In a run of `size` bytes, the byte at `at` adds itself times its weight.
-pub proof fn add_term(base: Residue, bytes: [u8], at: Int, size: Int) {
-  require 0 <= at < size, at < bytes.size
-
-  claim congruent(
-    polynomial(base, bytes[..at + 1]) * raised(base, size - at - 1),
-    polynomial(base, bytes[..at]) * raised(base, size - at)
-      + bytes[at] * weight_of(base, size - at - 1),
-  )
-
-  scale_both(weight_of(base, size - at - 1), raised(base, size - at - 1), bytes[at])
-  prove polynomial(base, bytes[..at + 1]) * raised(base, size - at - 1)
-    == polynomial(base, bytes[..at]) * raised(base, size - at)
-      + raised(base, size - at - 1) * bytes[at]
 }
 
 // A range's hash is the hash of the prefix that ends with it, less the shifted hash of the prefix
@@ -161,7 +124,6 @@ pub proof fn subtract_prefixes(
   claim hash == hash_of(base, bytes[start..end])
 
   prefixes_extend(base, bytes, start, end, front, whole)
-  extend_by_weight(base, front, bytes[start..end], whole)
 }
 
 // Two runs that have the same hash still do when the same bytes are added to both.
@@ -171,6 +133,4 @@ pub proof fn collisions_go_on(base: Residue, first: [u8], second: [u8], more: [u
   claim hash_of(base, first + more) == hash_of(base, second + more)
 
   polynomial_of_both(base, first, more)
-  polynomial_of_both(base, second, more)
-  scale_both(polynomial(base, first), polynomial(base, second), raised(base, more.size))
 }

@@ -41,14 +41,8 @@ pub fn hashes(hasher: Hasher, bytes: [u8], step: Size, part_size: Size = 1 << 20
   all.parallel_chunks(per_part, (first, edit part) => {
     invariant every k in 0..min(first, all.size) { is_hash(all[k], hasher.base, bytes, k * step) }
 
-    prove first / per_part * per_part == first
-    prove first / per_part * (per_part * step) == first * step
     part[0] = starts[first / per_part]
-    prove is_hash(part[0], hasher.base, bytes, first * step)
     fill(hasher, bytes, step, first, edit part)
-    prove every k in first..first + part.size {
-      is_hash(part[k - first], hasher.base, bytes, k * step)
-    }
   })
 
   all
@@ -68,7 +62,6 @@ fn part_starts(hasher: Hasher, bytes: [u8], size: Size) -> List<Residue> {
 
     next = field.multiply_add(starts[k], weight, hash)
     proof {
-      prove (k + 1) * size <= bytes.size
       prove hash == hash_of(hasher.base, bytes[k * size..(k + 1) * size])
       extend_by_weight(hasher.base, starts[k], bytes[k * size..(k + 1) * size], next)
       prefixes_extend(hasher.base, bytes, k * size, (k + 1) * size, starts[k], next)
@@ -91,13 +84,10 @@ fn fill(hasher: Hasher, bytes: [u8], step: Size, first: Size, edit part: [Residu
     own = bytes[first..first + part.size - 1]
     fill_each_byte(hasher, own, edit part)
     prove every i in 0..part.size { is_hash(part[i], hasher.base, bytes, first + i) } by {
-      prove own[..i] == bytes[first..first + i]
       prefixes_extend(hasher.base, bytes, first, first + i, start, part[i])
     }
   } else {
     for k in 1..part.size {
-      invariant every i in 0..k { is_hash(part[i], hasher.base, bytes, (first + i) * step) }
-
       part[k] = longer(hasher, bytes, part[k - 1], (first + k - 1) * step, step)
     }
   }
@@ -113,11 +103,7 @@ fn fill_each_byte(hasher: Hasher, bytes: [u8], edit part: [Residue]) {
   // Four hashes come from the same earlier one, so they don't have to wait for each other.
   var hash = part[0], at: Size = 0
   while at + 4 <= bytes.size {
-    invariant at <= bytes.size and hash == part[at]
-    invariant every i in 0..at + 1 { extends(base, start, bytes[..i], part[i]) }
-
     for size in 1..=4 {
-      invariant hash == part[at]
       invariant every i in 0..at + size { extends(base, start, bytes[..i], part[i]) }
 
       part[at + size] = hasher.extend(hash, bytes[at..at + size])
@@ -129,7 +115,6 @@ fn fill_each_byte(hasher: Hasher, bytes: [u8], edit part: [Residue]) {
   }
 
   for end in at + 1..=bytes.size {
-    invariant hash == part[at]
     invariant every i in 0..end { extends(base, start, bytes[..i], part[i]) }
 
     part[end] = hasher.extend(hash, bytes[at..end])

@@ -7,7 +7,7 @@ import masks
 import ./anchors { is_anchor, is_wanted }
 import ./bits { Bits }
 import ./hasher { Hasher }
-import ./passages { agree, agreements_join, first_copy, same_byte }
+import ./passages { agree, first_copy }
 import ./repeats { Repeat }
 import ./shards { Ask, Groups, Layout, Links, Lookup, Sources }
 import ./window { Track }
@@ -183,13 +183,7 @@ fn Region.candidates(self, gap: Size) -> Bits {
     }
   }
 
-  if gap == 1 {
-    prove every offset in 0..@doubts.size { is_anchor(@bytes, 1, @start + offset) } by {
-      anchors.all_are_anchors(@bytes, @start + offset)
-    }
-
-    return copy @doubts
-  }
+  if gap == 1 { return copy @doubts }
 
   prove every offset in 0..@doubts.size + gap - 1 {
     is_anchor(@bytes[@start..], gap, offset) == is_anchor(@bytes, gap, @start + offset)
@@ -211,7 +205,6 @@ fn keep_wanted(edit asked: Bits, doubts: Bits, gap: Size) {
 
   var wanted_end: Size = 0, low = doubts.next(0, doubts.size)
   while low < doubts.size {
-    invariant asked.size == old asked.size and wanted_end <= asked.size and low <= doubts.size
     invariant low == doubts.size or doubts.holds(low)
     invariant wanted_end == 0 or wanted_end - gap < low
     invariant every start in 0..low {
@@ -226,7 +219,6 @@ fn keep_wanted(edit asked: Bits, doubts: Bits, gap: Size) {
     decreases doubts.size - low
 
     high = doubts.next_missing(low, doubts.size)
-    prove every offset in wanted_end..low { not is_wanted(doubts, gap, offset) }
     prove every offset in low..high + gap - 1 { is_wanted(doubts, gap, offset) } by {
       prove doubts.holds(min(offset, high - 1))
     }
@@ -253,8 +245,6 @@ simd fn Region.settle_nearby(edit self, candidates: Bits, gap: Size) {
   key_size = @min_size - gap + 1
   var recent = List.filled(min(8 * candidates.size, most_recent), u64(0)), at: Size = 0
   while next_familiar(bytes, key_size, candidates, at, edit recent) is some(found) {
-    invariant @only_adds_to(old self) and identical(@asked, old @asked)
-    invariant are_before(recent, at)
     decreases bytes.size + 64 - at
 
     reached = @found.last()?.high else 0
@@ -407,23 +397,9 @@ inline fn Region.follow(edit self, source: Size, offset: Size, gap: Size) -> (Bo
   behind = shared_behind(@bytes, source, at, reach)
   end = @start + @doubts.size - 1 + @min_size
   ahead = shared_ahead(@bytes, source, at, end - at)
-  prove every back in 0..gap {
-    if agree(@bytes, source - back, at - back, @min_size) and @doubts_at(at - back) {
-      back <= behind and @min_size - back <= ahead
-    }
-  } by {
-    if back > behind {
-      same_byte(@bytes, source - back, at - back, @min_size, back - behind - 1)
-    }
-
-    if @min_size - back > ahead {
-      same_byte(@bytes, source - back, at - back, @min_size, back + ahead)
-    }
-  }
 
   if ahead <= @min_size - gap or behind + ahead < @min_size { return (false, ahead) }
 
-  proof agreements_join(@bytes, source - behind, at - behind, behind, ahead)
   var run = @run_of(source - behind, offset - behind, behind + ahead)
 
   // If the same source is copied twice in a row, these bytes may be periodic for far longer than
@@ -445,17 +421,9 @@ inline fn add_run(edit runs: List<Run>, run: Run) {
     if is_in_runs(old runs, offset) or run.low <= offset < run.high { is_in_runs(runs, offset) }
   }
 
-  while runs.last() is some(last) and run.low <= last.low and last.high <= run.high {
-    invariant runs.is_prefix_of(old runs)
-    invariant every i in runs.size..(old runs).size {
-      run.low <= (old runs)[i].low and (old runs)[i].high <= run.high
-    }
-
-    runs.pop()
-  }
+  while runs.last() is some(last) and run.low <= last.low and last.high <= run.high { runs.pop() }
 
   runs.push(run)
-  prove runs[runs.size - 1] == run and every i in 0..runs.size - 1 { runs[i] == (old runs)[i] }
 }
 
 inline fn Region.run_of(self, source: Size, offset: Size, size: Size) -> Run {
@@ -515,17 +483,12 @@ pub fn Region.tidy(edit self) {
   claim terminates
 
   @found.sort_by_int(run => run.low)
-  proof permutation_has_same_items(@found, old @found)
   spec sorted = @found
   var kept: Size = 0
   for number in 0..@found.size {
     invariant kept <= number and are_rising(@found[..kept])
     invariant every i in 0..kept {
       every j in number..@found.size { @found[i].low <= @found[j].low }
-    }
-
-    invariant every j in number..@found.size {
-      every i in number..j { @found[i].low <= @found[j].low }
     }
 
     invariant @found.size == sorted.size
@@ -538,9 +501,6 @@ pub fn Region.tidy(edit self) {
     if kept >= 1 and run.low == @found[kept - 1].low { kept -= 1 }
     while kept >= 2 and run.low <= @found[kept - 2].high {
       invariant kept <= before.size and (kept == 0 or before[kept - 1].low < run.low)
-      invariant every i in kept..before.size {
-        run.low <= before[i].low or kept >= 1 and run.low <= before[kept - 1].high
-      }
 
       kept -= 1
     }
@@ -551,7 +511,6 @@ pub fn Region.tidy(edit self) {
   }
 
   @found.truncate(kept)
-  prove every run in old @found { are_in_runs(@found, run.low, run.high) }
 }
 
 pub fn Region.repeat_count(self) -> Size { @found.size }

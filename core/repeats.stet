@@ -214,6 +214,11 @@ fn run_round(
 
   sources = layout.find_sources(dealt, lookup)
 
+  // This comes before the loop, since a pass can't rely on the ones that run beside it.
+  prove every k in 0..regions.size { regions[k].is_part_of(lookup, k, gap) } by {
+    region_is_part(plan, gap, lookup, asking, k)
+  }
+
   var left = List<Size>.filled(regions.size, 0)
   parallel.each_index(regions.size, k => {
     invariant every i in k..regions.size { identical(regions[i], asking[i]) }
@@ -223,8 +228,6 @@ fn run_round(
 
     invariant every i in 0..k { left[i] == regions[i].doubt_count() }
 
-    proof region_is_part(plan, gap, lookup, asking, k)
-    prove identical(regions[k], asking[k]) and regions[k].is_part_of(lookup, k, gap)
     left[k] = regions[k].settle(sources, k, gap, lookup)
   })
 
@@ -259,9 +262,6 @@ fn gather(bytes: [u8], regions: [Region], plan: ProofOnly<Plan>) -> List<Repeat>
     spec before = all
     spec all = all + last_repeats(region, count, last)
     proof gather_one(plan, regions, number, before, reached, count, last, all)
-    prove every k in 0..number { is_part(all, bounds[k], bounds[k + 1], regions[k], lasts[k]) } by {
-      prove is_part(before, bounds[k], bounds[k + 1], regions[k], lasts[k])
-    }
 
     if last is some(repeat) { reached = repeat.second + repeat.size }
     lasts.push(last)
@@ -273,18 +273,12 @@ fn gather(bytes: [u8], regions: [Region], plan: ProofOnly<Plan>) -> List<Repeat>
 
     prove is_part(all, bounds[k], bounds[k + 1], regions[k], lasts[k])
     skipped = regions[k].repeat_count() - part.size
-    for i, edit repeat in part {
-      invariant every j in 0..min(i, part.size - 1) { part[j] == all[bounds[k] + j] }
-
-      repeat = regions[k].repeat(skipped + i)
-    }
+    for i, edit repeat in part { repeat = regions[k].repeat(skipped + i) }
 
     if lasts[k] is some(last) { part[part.size - 1] = last }
-    prove every i in bounds[k]..bounds[k + 1] { part[i - bounds[k]] == all[i] }
   })
 
   prove repeats == all
-  proof all_are_gathered(plan, all, plan.start_of(regions.size), reached)
   repeats
 }
 
@@ -316,14 +310,9 @@ pub fn longest_repeat(hasher: Hasher, bytes: [u8], min_size: Size) -> Repeat? {
   claim has_no_repeat(bytes, if result is some(repeat) { repeat.size + 1 } else { min_size })
 
   var best: Repeat? = none
-  spec var searched = 0
   for shift in reverse sample_shift..56 by sample_shift {
-    invariant if best is some(repeat) { repeat.is_copy(bytes[..searched], min_size) }
-    invariant searched <= bytes.size >> shift
-
     if bytes.size >> shift >= smallest_sample {
       best = improve(hasher, bytes[..bytes.size >> shift], min_size, best)
-      spec searched = bytes.size >> shift
     }
   }
 
@@ -343,7 +332,6 @@ fn improve(hasher: Hasher, bytes: [u8], min_size: Size, known: Repeat?) -> Repea
   var low = if best is some(repeat) { repeat.size + 1 } else { min_size }, high = bytes.size - 1
   var tries = 0
   while low <= high {
-    invariant low >= min_size and if best is some(repeat) { repeat.is_real(bytes, min_size) }
     invariant low == if best is some(repeat) { repeat.size + 1 } else { min_size }
     invariant high >= -1 and has_no_repeat(bytes, high + 1)
 
@@ -366,7 +354,6 @@ fn improve(hasher: Hasher, bytes: [u8], min_size: Size, known: Repeat?) -> Repea
     prove high - low < sizes_left
   }
 
-  proof no_longer_repeat(bytes, high + 1, low)
   best
 }
 
@@ -379,12 +366,13 @@ fn longest_covered(repeats: [Repeat], min_size: Size) -> Size {
 
   var longest = 0, start = 0, end = 0
   for done, repeat in repeats {
+    // The current stretch can't reach back past `start`, as the window before it isn't a repeat.
+    invariant not is_in_copies(repeats, min_size, start - 1)
+
+    // No stretch that has ended so far is longer than `longest`.
     invariant every i in 0..done {
       limits_stretches(repeats, min_size, repeats[i], longest) and repeats[i].end() <= end
     }
-
-    invariant start == 0 or done > 0 and start <= repeats[done - 1].second
-    invariant not is_in_copies(repeats, min_size, start - 1)
 
     if repeat.second + min_size - 1 > end { start = repeat.second }
     end = repeat.second + repeat.size

@@ -35,8 +35,6 @@ pub spec fn Keys.at(self, bytes: [u8], at: Int) -> u32 {
 pub fn Keys.new(hasher: Hasher, size: Size) -> Keys {
   var factors = [u32(0); 4], kept = [u32(0); 4]
   for k in 0..4 {
-    invariant every done in 0..k { kept[done] == low_bytes(size - word_size * done) }
-
     factors[k] = u32.wrap(hasher.power(4 - k)) | 1
     kept[k] = u32((1 << (8 * (size - word_size * k).clamp(0, word_size))) - 1)
   }
@@ -56,19 +54,11 @@ pub inline fn Keys.of(self, bytes: [u8]) -> u32 {
     (bytes.first_items(8).load_le64_padded(), bytes[min(8, bytes.size)..].load_le64_padded())
   }
 
-  prove every j in 0..8 { u8.wrap(low >> (8 * j)) == (bytes.get(j) else 0) } by { cases j }
-  prove every j in 0..8 { u8.wrap(high >> (8 * j)) == (bytes.get(8 + j) else 0) } by { cases j }
+  prove every j in 0..8 { u8.wrap(low >> (8 * j)) == (bytes.get(j) else 0) }
+  prove every j in 0..8 { u8.wrap(high >> (8 * j)) == (bytes.get(8 + j) else 0) }
 
   var key: u32 = 0
   for k, word in [u32.wrap(low), u32(low >> 32), u32.wrap(high), u32(high >> 32)] {
-    invariant key == @part_of(bytes[..@size], k)
-
-    prove every j in 0..4 {
-      u8.wrap(word >> (8 * j)) == (bytes.get(word_size * k + j) else 0)
-    } by {
-      cases k, j
-    }
-
     proof mask_word(bytes, @size, k, word)
     key = key +% (word & @kept[k]) *% @factors[k]
   }
@@ -151,16 +141,7 @@ pub simd fn Screen.scan(self, text: [u8], end: Size, edit hits: [u32]) -> Size {
         and are_rising(hits[..count], at)
       invariant count <= hits.size and @has_hits(text, at, hits[..count])
 
-      spec before = hits[..count]
       write_hits(mask, at, edit hits, edit count)
-      prove @is_mask(text, at, 64, mask)
-      prove every position in at..at + block_size {
-        if position % word_size == 0 and @passes(@keys.at(text, position)) {
-          any hit in hits[..count] { hit == position }
-        }
-      } by {
-        prove has_bit(mask, (position - at) / word_size)
-      }
 
       at += block_size
     }
@@ -171,15 +152,9 @@ pub simd fn Screen.scan(self, text: [u8], end: Size, edit hits: [u32]) -> Size {
     invariant are_rising(hits[..count], min(rest, text.size + word_size))
 
     place = @keys.of(text[rest..]) >> @shift
-    proof same_key(@keys, text[rest..], 0, text, rest)
-    spec before = hits[..count]
     hits[count] = u32(rest)
     count += Int((@words[place >> 5] >> Int(place & 31)) & 1)
-    prove before.is_prefix_of(hits[..count])
-    prove if @has_place(place) { hits[..count][count - 1] == rest }
     prove place == @keys.at(text, rest) >> @shift and rest % word_size == 0
-    proof one_more_hit(self, text, rest, before, hits[..count])
-    prove are_rising(hits[..count], min(rest + word_size, text.size + word_size))
   }
 
   count
@@ -197,14 +172,7 @@ inline fn Screen.try_block(self, text: [u8], at: Size) -> u64 {
     more = @try_lanes(text[start..])
     prove every lane in 0..lanes {
       @keys.at(text[start..], word_size * lane) == @keys.at(text, start + word_size * lane)
-    } by {
-      same_key(@keys, text[start..], word_size * lane, text, start + word_size * lane)
     }
-
-    prove every bit in 0..64 {
-      has_bit(mask | (u64(more) << (lanes * k)), bit)
-        == (has_bit(mask, bit) or has_bit(more, bit - lanes * k))
-    } by bits
 
     mask |= u64(more) << (lanes * k)
   }
@@ -227,7 +195,6 @@ inline fn write_hits(mask: u64, at: Size, edit hits: [u32], edit count: Size) {
 
   var rest = mask
   while rest != 0 {
-    invariant count <= hits.size and before.is_prefix_of(hits[..count])
     invariant are_rising(hits[..count], at + word_size * masks.first_set_bit(rest))
     invariant every bit in 0..64 {
       if has_bit(mask, bit) and not has_bit(rest, bit) {
@@ -237,10 +204,8 @@ inline fn write_hits(mask: u64, at: Size, edit hits: [u32], edit count: Size) {
 
     decreases rest
 
-    spec written = hits[..count]
     hits[count] = u32(at + word_size * masks.first_set_bit(rest))
     count += 1
-    prove hits[..count] == written + [hits[count - 1]]
     rest = masks.clear_first_set_bit(rest)
   }
 }
@@ -254,11 +219,6 @@ inline fn Screen.try_lanes(self, text: [u8]) -> u16 {
   bytes = text[..lanes * word_size + longest_window]
   spec var added = 0
   for k in 0..4 {
-    invariant added == k
-    invariant every lane in 0..lanes {
-      places[lane] == @keys.part_of(text[word_size * lane..][..@keys.size], k)
-    }
-
     if k > 0 and word_size * k >= @keys.size { break }
     (kept, factor) = (@keys.kept[k], @keys.factors[k])
     spec added += 1
@@ -269,11 +229,6 @@ inline fn Screen.try_lanes(self, text: [u8]) -> u16 {
       }
 
       spec word = bytes.load_le32(word_size * (k + lane))
-      prove every j in 0..4 {
-        u8.wrap(word >> (8 * j)) == bytes[word_size * (k + lane) + j]
-      } by {
-        cases j
-      }
 
       proof mask_word(text[word_size * lane..], @keys.size, k, word)
       places[lane] = places[lane] +% (bytes.load_le32(word_size * (k + lane)) & kept) *% factor
@@ -281,8 +236,6 @@ inline fn Screen.try_lanes(self, text: [u8]) -> u16 {
   }
 
   prove every lane in 0..lanes { places[lane] == @keys.at(text, word_size * lane) } by {
-    prove text[word_size * lane..][..@keys.size]
-      == text[word_size * lane..word_size * lane + @keys.size]
     padding_adds_nothing(@keys, text[word_size * lane..][..@keys.size], added)
   }
 

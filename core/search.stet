@@ -62,13 +62,9 @@ pub fn Searcher.new(hasher: Hasher, patterns: [[u8]]) -> Searcher fails EmptyPat
   var numbers = List<Size>.filled_by(patterns.size, number => number)
   spec unsorted = numbers
   numbers.sort_by_int(number => patterns[number].size)
-  proof permutation_has_same_items(numbers, unsorted)
   prove every number in 0..patterns.size {
     numbers.has(unsorted[number]) and unsorted[number] == number
   }
-
-  proof permutation_distinct(numbers, unsorted, number => number)
-  prove every number in numbers { number < patterns.size }
 
   var ranks = List<Size>.filled(patterns.size, 0)
   for rank, number in numbers {
@@ -109,17 +105,9 @@ pub fn Searcher.new(hasher: Hasher, patterns: [[u8]]) -> Searcher fails EmptyPat
     count = rest.partition_point(
       number => group.shares_window(patterns[first].size, patterns[number].size)
     )
-    spec before = groups
     groups.push(Group.new(hasher, patterns, rest[..count]))
-    prove every i in 0..before.size { identical(groups[i], before[i]) }
     prove every number in rest[..count] {
       number < ranks.size and done <= ranks[number] < done + count
-    }
-
-    prove every i in done..done + count {
-      groups[before.size].finds(hasher.base, patterns[numbers[i]], numbers[i])
-    } by {
-      prove numbers[i] == rest[..count][i - done]
     }
 
     rest = rest[count..]
@@ -168,10 +156,6 @@ pub fn Searcher.find_all(self, text: [u8]) -> List<Match> {
 
   var matches = List<Match>(), sweep = @sweep(text, usual_pieces)
   while sweep.at < text.size {
-    invariant @is_sweep(text, sweep) and @are_real(text, matches)
-    invariant @has_all(text, 0, sweep.at, matches)
-    invariant are_in_order(matches) and start_within(matches, 0, sweep.at)
-
     spec from = sweep.at
     batches = @next_batches(text, edit sweep)
     for done, batch in batches {
@@ -183,7 +167,6 @@ pub fn Searcher.find_all(self, text: [u8]) -> List<Match> {
       invariant are_in_order(matches) and start_within(matches, 0, sweep.at)
       invariant every k in done..batches.size { start_earlier(matches, batches[k]) }
 
-      proof join_batches(matches, batch)
       matches.extend(batch)
     }
   }
@@ -355,9 +338,7 @@ simd fn Searcher.matches_from(
   var matches = List<Match>()
   var hits = List.filled((end - start + group.most_offset).ceil_div(word_size), u32(0))
   for done, each_group in @groups {
-    invariant @are_real(text, matches) and matches.size <= limit
     invariant every k in 0..done { @has_group(piece, @groups[k], matches) }
-    invariant are_distinct(matches, 0) and start_within(matches, start, end)
     invariant every found in matches {
       any k in 0..done { @groups[k].has_pattern(found.pattern) }
     }
@@ -369,17 +350,11 @@ simd fn Searcher.matches_from(
     for first in start..min(start + word_size, scan_end) by each_group.stride {
       invariant @are_real(text, matches) and matches.size <= limit and before.is_prefix_of(matches)
       invariant lanes_done == first - start and lanes_done % each_group.stride == 0
-      invariant are_distinct(matches, 0) and start_within(matches, start, end)
       invariant were_seen(matches, before.size, piece, each_group, lanes_done, 0)
-      invariant @has_lanes(piece, each_group, scan_end, lanes_done, matches)
 
       spec earlier = matches
       count = each_group.screen.scan(text[first..], scan_end - first, edit hits)
       for number, hit in hits[..count] {
-        invariant @are_real(text, matches)
-          and matches.size <= limit
-          and earlier.is_prefix_of(matches)
-        invariant every i in 0..number { @has_window(piece, each_group, first + hits[i], matches) }
         invariant are_distinct(matches, 0) and start_within(matches, start, end)
         invariant were_seen(
           matches,
@@ -408,19 +383,13 @@ simd fn Searcher.matches_from(
 
       proof one_more_lane(self, piece, each_group, scan_end, first, hits[..count], earlier, matches)
       spec lanes_done += each_group.stride
-      prove @has_lanes(piece, each_group, scan_end, lanes_done, matches)
     }
 
     proof lanes_cover_group(self, piece, each_group, scan_end, lanes_done, matches)
-    proof keep_matches(before, matches)
-    prove every i, found in matches {
-      if i < before.size { found == before[i] } else { each_group.has_pattern(found.pattern) }
-    }
   }
 
   spec unsorted = matches
   @sort(edit matches, start, proof_only(text))
-  proof permutation_has_same_items(matches, unsorted)
   proof if piece.is_indexed { groups_cover_patterns(self, piece, unsorted) }
   matches
 }
@@ -433,11 +402,6 @@ inline fn Searcher.sort(self, edit matches: [Match], start: Size, text: ProofOnl
   claim is_permutation(matches, old matches) and are_in_order(matches)
 
   matches.sort_by_int(found => @place(start, found))
-  proof permutation_has_same_items(matches, old matches)
-  proof permutation_distinct(matches, old matches, found => (found.start, found.pattern))
-  prove every found in matches {
-    found.pattern < @ranks.size and start <= found.start < start + largest_piece
-  }
 
   prove every found in matches { @place(start, found) == @place_of(start, found) }
   proof sorting_orders(self, text, start, matches)
@@ -475,18 +439,6 @@ inline fn Searcher.try_window(
   proof screen.same_key(owner.screen.keys, text[at..], 0, text, at)
   probes = owner.probes_near(key)
   for done, probe in probes {
-    invariant if @are_real(text, old matches) { @are_real(text, matches) }
-    invariant (old matches).is_prefix_of(matches)
-    invariant are_distinct(matches, (old matches).size)
-    invariant every i in (old matches).size..matches.size {
-      start <= matches[i].start < end
-        and any k in 0..done { gives(owner, probes[k], at, matches[i]) }
-    }
-
-    invariant every i in 0..done {
-      @has_probe(piece, owner, probes[i], at - probes[i].offset, matches)
-    }
-
     spec before = matches
     begin = at - probe.offset
     proof probe_matches_text(self, piece, owner, probe, begin, before)
@@ -494,8 +446,6 @@ inline fn Searcher.try_window(
       @try_probe(text, index, owner, probe, begin, edit matches)
     }
 
-    proof keep_matches(before, matches)
-    prove @has_probe(piece, owner, probe, begin, matches)
     proof one_more_probe(owner, probes, done, at, (old matches).size, before, matches)
   }
 
@@ -542,18 +492,13 @@ inline fn Searcher.try_probe(
       prove if @is_index(text, index) { hash == hash_of(@hasher.base, text[start..end]) }
       members = owner.members_with(low, high, hash)
       for done, member in members {
-        invariant if @are_real(text, old matches) { @are_real(text, matches) }
-        invariant (old matches).is_prefix_of(matches)
         invariant every i in 0..done { @has_pattern(text, start, members[i].pattern, matches) }
-        invariant if owner.is_plain(probe.target) { are_distinct(matches, (old matches).size) }
         invariant every i in (old matches).size..matches.size {
           matches[i].start == start
             and any k in 0..done { members[k].pattern == matches[i].pattern }
         }
 
-        spec before = matches
         @confirm(text, start, member.pattern, edit matches)
-        proof keep_matches(before, matches)
       }
     }
   }

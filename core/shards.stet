@@ -31,7 +31,6 @@ pub fn Layout.new(buffer_size: Size, region_size: Size, hash_count: Size) -> Lay
 
   claim result.region_size == region_size and result.fits(buffer_size)
 
-  proof positions_fit(u64(buffer_size))
   wanted = min(hash_count / shard_size, most_shards - 1)
   Layout {
     position_bits: position_bits(buffer_size),
@@ -113,7 +112,6 @@ fn Layout.starts_of_groups(self, hashes: [Residue]) -> List<Size> {
 
   for at in 2..cuts.size {
     invariant cuts[0] == 0 and every i in 1..at { cuts[i] == @count_before(hashes, i - 1) }
-    invariant every i in at..cuts.size { cuts[i] == @count_in(hashes, i - 2, hashes.size) }
 
     cuts[at] += cuts[at - 1]
   }
@@ -307,16 +305,13 @@ inline fn Layout.insert(self, entry: u64, edit slots: [u64]) -> u64 {
   position_mask = (u64(1) << @position_bits) - 1
   var at = Int((entry & ~position_mask).mul_high(u64(slots.size)))
   spec empty = slots.find(0) else 0
-  prove slots[empty] == 0
   while (slots[at] != 0) & ((slots[at] ^ entry) > position_mask) {
-    invariant 0 <= at and @is_path(slots, @tag_of(entry), at)
     decreases if at <= empty { empty - at } else { empty + slots.size - at }
 
     proof tags_differ(self, slots[at], entry)
     at = if at + 1 == slots.size { 0 } else { at + 1 }
   }
 
-  proof tags_differ(self, slots[at], entry)
   first = if slots[at] == 0 { entry } else { slots[at] }
   slots[at] = first
   proof path_ends(self, entry, at, old slots, slots)
@@ -374,12 +369,9 @@ pub fn Sources.links(self, region: Size, size: Size, lookup: ProofOnly<Lookup>) 
   var packed = List<u64>()
   packed.reserve(@shards.sum(shard => shard.group(region).size))
   for number, shard in @shards {
-    invariant lookup.are_links(region, 0, number, packed)
-
     if @shards.get(number + 4) is some(later) { later.group(region).prefetch(0) }
     spec before = packed
     packed.extend(shard.group(region))
-    prove lookup.are_found(number, shard)
     proof join_shards(lookup, region, number, before, shard.items_of(region))
   }
 

@@ -13,8 +13,7 @@ part proofs/strides
 
 import ./field { Loose, Residue, prime }
 import ./polynomials {
-  congruent, extend_by_weight, extend_twice, extends, hash_of, multiply_both, polynomial, raised,
-  scale_both, weight_of, weights_multiply,
+  congruent, extend_twice, extends, hash_of, polynomial, raised, scale_both, weight_of,
 }
 
 // The bytes in a vector of 16-bit lanes.
@@ -98,14 +97,12 @@ pub fn Strides.new(base: Residue) -> Strides {
     }
 
     set_weight(edit forward, block_size - d, factors[reach + d - 1])
-    proof weights_multiply(base, d - 1, 1)
     factors[reach + d] = field.multiply(factors[reach + d - 1], base)
   }
 
   inverse = field.inverse(base)
   can_move_back = field.multiply(base, inverse) == 1
   for d in 1..reach + 1 {
-    invariant every k in 0..block_size + 1 { factors[reach + k] == weight_of(base, k) }
     invariant every column in 0..piece_size { weight_at(backward, column) == 0 }
     invariant if can_move_back {
       every k in 0..d { undoes(factors[reach - k], base, k) }
@@ -128,7 +125,6 @@ pub fn Strides.new(base: Residue) -> Strides {
   var words: [WordLimbs; 2 * word_reach] = [[0; 4 * word_reach]; 2 * word_reach]
   for d in 0..word_reach {
     invariant every k in 0..d { has_columns(words[word_reach + k], forward, block_size - k) }
-    invariant every k in 0..d { has_columns(words[k], backward, piece_size - k) }
 
     words[word_reach + d] = word_limbs(forward, block_size - d)
     words[d] = word_limbs(backward, piece_size - d)
@@ -145,15 +141,7 @@ fn word_limbs(limbs: Limbs, column: Size) -> WordLimbs {
 
   var gathered: WordLimbs = [0; 4 * word_reach]
   for at in 0..4 * word_reach {
-    invariant every i in 0..at {
-      gathered[i] == limbs[lane_limbs[i / 2 % 4]][column + i / 8 * 2 + i % 2]
-    }
-
     gathered[at] = limbs[lane_limbs[at / 2 % 4]][column + at / 8 * 2 + at % 2]
-  }
-
-  prove every k in 0..word_reach { word_weight(gathered, k) == weight_at(limbs, column + k) } by {
-    cases k
   }
 
   gathered
@@ -168,15 +156,12 @@ pub inline fn Strides.move_by_word(self, hash: Residue, d: Int, word: [u8]) -> L
 
   moved = @finish(hash, d, sum_word(word, @words[word_reach + d]))
   proof {
-    prove word[..word_reach] == word
     if d >= 0 {
       word_is_weighed(word, @words[word_reach + d], @forward, block_size - d)
       forward_terms(@forward, @base, word, d, word_reach)
-      extend_by_weight(@base, hash, word[..d], moved)
     } else {
       if @can_move_back {
         column = piece_size - word_reach - d
-        word_is_weighed(word, @words[word_reach + d], @backward, column)
         backward_terms(@backward, @base, word, word_reach + d, word_reach)
         move_back(
           @base,
@@ -207,24 +192,6 @@ pub inline fn Strides.move(self, hash: Residue, d: Int, around: [u8]) -> Loose {
   }
 
   moved = @finish(hash, d, total(sums))
-  proof {
-    if d >= 0 {
-      prove around[margin - d..][..d] == around[margin - d..margin]
-      extend_by_weight(@base, hash, around[margin - d..margin], moved)
-    } else {
-      if @can_move_back {
-        prove around[reach..][piece_size..piece_size - d] == around[margin..margin - d]
-        move_back(
-          @base,
-          hash,
-          @factors[reach + d],
-          value_of(sums),
-          around[margin..margin - d],
-          moved,
-        )
-      }
-    }
-  }
 
   moved
 }
@@ -251,18 +218,13 @@ pub simd fn Strides.extend(self, start: Residue, bytes: [u8]) -> Residue {
   while rest.size >= block_size {
     spec done = bytes.size - rest.size
 
-    invariant 0 <= done and rest == bytes[done..] and extends(@base, start, bytes[..done], hash)
-
     spec before = hash
     hash = @move_forward(hash, rest, block_size)
-    prove rest[..block_size] == bytes[done..done + block_size]
     proof extend_twice(@base, bytes, done, done + block_size, start, before, hash)
     rest = rest[block_size..]
   }
 
   whole = if rest.is_empty() { hash } else { @move_forward(hash, rest, rest.size) }
-  prove rest[..rest.size] == bytes[bytes.size - rest.size..bytes.size]
-    and bytes[..bytes.size] == bytes
   proof extend_twice(@base, bytes, bytes.size - rest.size, bytes.size, start, hash, whole)
   field.tighten(whole)
 }
@@ -273,7 +235,6 @@ inline fn Strides.move_forward(self, hash: Loose, bytes: [u8], size: Size) -> Lo
   claim size <= bytes.size and extends(@base, hash, bytes[..size], result)
 
   moved = @finish(hash, size, total(@sum_forward(bytes, size)))
-  proof extend_by_weight(@base, hash, bytes[..size], moved)
   moved
 }
 
@@ -286,7 +247,6 @@ inline fn Strides.sum_forward(self, bytes: [u8], size: Size) -> Sums {
 
   var sums: Sums = [[0; 16]; 4]
   spec var count = 0
-  prove value_of(sums) == 0 by { unfold lanes_value(sums, 16) 17 }
   for piece in 0..block_size / piece_size {
     invariant count == piece * piece_size and count <= bytes.size and are_within(sums, piece)
     invariant value_of(sums) == weighed(bytes[0..count], @forward, block_size - size)
@@ -320,7 +280,6 @@ inline fn Strides.sum_backward(self, bytes: [u8], size: Size) -> Sums {
   var sums: Sums = [[0; 16]; 4]
   spec end = piece_size + size
   spec var low = end
-  prove value_of(sums) == 0 by { unfold lanes_value(sums, 16) 17 }
   for piece in 0..reach / piece_size {
     invariant low == end - piece * piece_size and low >= 0 and are_within(sums, piece)
     invariant value_of(sums) == weighed(bytes[low..end], @backward, low)
@@ -329,14 +288,11 @@ inline fn Strides.sum_backward(self, bytes: [u8], size: Size) -> Sums {
     if done > 0 and done >= size { break }
     column = size - done
     add_piece(edit sums, bytes[column..column + piece_size], @backward, column, proof_only(piece))
-    proof weigh_both(bytes, @backward, column, column, low, end)
     spec low = column
   }
 
   proof if @can_move_back {
     backward_terms(@backward, @base, bytes[low..], piece_size - low, end - low)
-    prove bytes[low..][..end - low] == bytes[low..end]
-    prove bytes[low..][piece_size - low..end - low] == bytes[piece_size..end]
   }
 
   sums
@@ -373,24 +329,11 @@ inline fn add_piece(
   var wide = [i16(0); piece_size]
   for k in 0..piece_size { wide[k] = i16(piece[k]) }
   for l in 0..4 {
-    invariant every done in 0..l {
-      has_gained(sums[done], (old sums)[done], piece, limbs[done], column)
-    }
-
-    invariant every done in 0..l {
-      every k in 0..16 {
-        -2 * largest_term <= sums[done][k] - (old sums)[done][k] <= 2 * largest_term
-      }
-    }
-
-    invariant every later in l..4 { sums[later] == (old sums)[later] }
-
     var weights = [i16(0); piece_size]
     for k in 0..piece_size { weights[k] = limbs[l][column + k] }
     add_pairs(edit sums[l], wide, weights)
   }
 
-  prove piece[..piece_size] == piece
   proof lanes_gain(sums, old sums, piece, limbs, column, 16)
 }
 
@@ -407,20 +350,7 @@ inline fn add_pairs<n, m>(edit sums: [i32; n], bytes: [i16; m], weights: [i16; m
     -2 * largest_term <= sums[k] - (old sums)[k] <= 2 * largest_term
   }
 
-  for k in 0..n {
-    invariant every i in 0..k {
-      sums[i]
-        == (old sums)[i] + bytes[2 * i] * weights[2 * i] + bytes[2 * i + 1] * weights[2 * i + 1]
-    }
-
-    invariant every i in 0..k {
-      -2 * largest_term <= sums[i] - (old sums)[i] <= 2 * largest_term
-    }
-
-    invariant every i in k..n { sums[i] == (old sums)[i] }
-
-    sums[k] = sums[k] +% pair_product(bytes, weights, k)
-  }
+  for k in 0..n { sums[k] = sums[k] +% pair_product(bytes, weights, k) }
 }
 
 inline fn pair_product<n>(a: [i16; n], b: [i16; n], k: Size) -> i32 {
@@ -456,7 +386,6 @@ inline fn total(sums: Sums) -> Terms {
 
   claim congruent(result, value_of(sums))
 
-  proof unfold lanes_value(sums, 16) 17
   mixed = interleave<2>(interleave<1>(sums[0], sums[2]), interleave<1>(sums[1], sums[3]))
   var halved = [i32(0); 8]
   for k in 0..8 { halved[k] = mixed[k] +% mixed[k + 8] }
@@ -507,8 +436,6 @@ inline fn join_limbs(sums: [i32; 8]) -> Terms {
 
 inline fn join_halves(low: Int, high: Int) -> Terms {
   claim congruent(result, low + high * (1 << 32))
-
-  prove (u64.wrap(high) <<% 32) & prime == (high - (high >> 29) * (1 << 29)) * (1 << 32) by bits
 
   // Multiplying by 2^32 rotates a number's 61 bits. Adding the prime makes up for negative limbs.
   u64(low + (high >> 29) + Int(prime)) + ((u64.wrap(high) <<% 32) & prime)

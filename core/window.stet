@@ -6,7 +6,7 @@ import ./bits { Bits, rank_grows, rank_is_flat }
 import ./field { Loose, Residue }
 import ./hasher { Hasher }
 import ./passages
-import ./polynomials { congruent, hash_of, polynomial, raised, weight_of }
+import ./polynomials { congruent, hash_of, polynomial, raised }
 import ./strides
 
 // Each step of a rolling hash waits for the one before, so `fill` rolls four lanes side by side.
@@ -73,7 +73,6 @@ pub inline fn Window.hash_at(edit self, start: Size) -> Residue {
 
   claim @track() == (old self).track() and @track().has(start, result)
 
-  prove if @size <= @bytes.size - start { @bytes[start..][..@size] == @bytes[start..start + @size] }
   hash = if @size <= strides.block_size and start + @size + strides.piece_size <= @bytes.size {
     @hasher.strides().hash(@bytes[start..], @size)
   } else {
@@ -112,11 +111,6 @@ pub inline fn Window.fill(edit self, start: Size, edit hashes: [Residue]) {
   step = Step { base: @hasher.base, leaving_weight: @leaving_weight }
   if hashes.size == batch_size {
     for lane in 0..lane_count {
-      invariant @track() == track
-      invariant every done in 0..lane {
-        track.has(start + done * lane_size, hashes[done * lane_size])
-      }
-
       hashes[lane * lane_size] = @hash_at(start + lane * lane_size)
     }
 
@@ -144,7 +138,6 @@ pub simd fn hashes_at(
   var hashes = List<Residue>.filled(starts.count(), 0), window = Window.new(hasher, bytes, size)
   if not are_runs {
     starts.each((i, start) => {
-      invariant window.track() == track and hashes.size == starts.rank(starts.size)
       invariant track.has_first(starts, hashes, i)
 
       proof ranks_differ(starts, start)
@@ -157,7 +150,6 @@ pub simd fn hashes_at(
   var count: Size = 0, start = starts.next(0, starts.size)
   proof rank_is_flat(starts, 0, start)
   while start < starts.size {
-    invariant window.track() == track and hashes.size == starts.rank(starts.size)
     invariant start <= starts.size
       and count == starts.rank(start)
       and track.has_first(starts, hashes, count)
@@ -201,9 +193,6 @@ inline fn roll(
 
   var hash: Loose = hashes[0]
   for i in 0..leaving.size {
-    invariant every done in 0..i + 1 { track.has(start + done, hashes[done]) }
-    invariant hash % field.prime == hashes[i]
-
     spec before = hash
     hash = step.apply(hash, leaving[i], entering[i])
     proof slide_by_one(step, track, start, leaving, entering, i, before, hash)
@@ -231,9 +220,6 @@ fn roll_lanes(
   var lanes: [Loose; lane_count] = [0; lane_count]
   for lane in 0..lane_count { lanes[lane] = hashes[lane * lane_size] }
   for offset in 0..lane_size - 1 {
-    invariant every k in 0..batch_size { k % lane_size > offset or track.has(start + k, hashes[k]) }
-    invariant every k in 0..lane_count { lanes[k] % field.prime == hashes[k * lane_size + offset] }
-
     for lane in 0..lane_count {
       invariant every k in 0..batch_size {
         k % lane_size > offset + Int(k / lane_size < lane) or track.has(start + k, hashes[k])

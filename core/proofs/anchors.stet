@@ -39,36 +39,12 @@ spec fn is_peak(ranks: [u16], gap: Size, at: Int) -> Bool {
     and every i in at..at + gap + 1 { ranks[i] <= max(ranks[at], ranks[at + gap]) }
 }
 
-// Two stretches that overlap have the highest rank between them.
-proof fn two_halves(ranks: [u16], gap: Size, width: Int, at: Int, front: u16, back: u16) {
-  require 1 <= width <= gap < 2 * width
-  require is_highest(front, ranks, at, at + width),
-    is_highest(back, ranks, at + gap + 1 - width, at + gap + 1)
-
-  claim is_peak(ranks, gap, at) == (max(ranks[at], ranks[at + gap]) == max(front, back))
-}
-
-proof fn span_is_needed(gap: Size) {
-  require gap < 1 << 55
-
-  claim bytes_needed(gap) == gap + span(doublings(gap)) + 1
-
-  unfold span(doublings(gap)) 5
-}
-
 proof fn peaks_are_anchors(ranks: [u16], bytes: [u8], gap: Size, at: Int) {
   require gap < 1 << 55,
     are_ranks(ranks, bytes, doublings(gap)),
     0 <= at <= bytes.size - bytes_needed(gap)
 
   claim is_peak(ranks, gap, at) == is_anchor(bytes, gap, at)
-
-  span_is_needed(gap)
-  prove every i in at..at + gap + 1 {
-    i < ranks.size and ranks[i] == rank_at(bytes, doublings(gap), i)
-  }
-
-  unfold is_anchor(bytes, gap, at)
 }
 
 proof fn same_bytes_same_rank(first: [u8], i: Int, second: [u8], j: Int, level: Int) {
@@ -92,11 +68,7 @@ pub proof fn same_bytes_same_anchor(first: [u8], i: Int, second: [u8], j: Int, g
 
   claim is_anchor(first, gap, i) == is_anchor(second, gap, j)
 
-  span_is_needed(gap)
   level = doublings(gap)
-  prove every at in i..i + bytes_needed(gap) { first.get(at) == second.get(at - i + j) } by {
-    prove first[i..i + bytes_needed(gap)][at - i] == second[j..j + bytes_needed(gap)][at - i]
-  }
 
   prove every at in i..i + gap + 1 {
     rank_at(first, level, at) == rank_at(second, level, at - i + j)
@@ -107,9 +79,6 @@ pub proof fn same_bytes_same_anchor(first: [u8], i: Int, second: [u8], j: Int, g
   prove every at in j..j + gap + 1 {
     rank_at(second, level, at) == rank_at(first, level, at - j + i)
   }
-
-  unfold is_anchor(first, gap, i)
-  unfold is_anchor(second, gap, j)
 }
 
 // Where the highest of `count` ranks is.
@@ -138,10 +107,4 @@ pub spec fn anchor_near(bytes: [u8], gap: Size, start: Int) -> Int {
 
   top = summit(bytes, doublings(gap), start, 2 * gap)
   if top < start + gap { top } else { top - gap }
-}
-
-pub proof fn all_are_anchors(bytes: [u8], at: Int) {
-  claim is_anchor(bytes, 1, at)
-
-  unfold is_anchor(bytes, 1, at)
 }

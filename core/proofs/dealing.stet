@@ -15,12 +15,6 @@ spec fn Layout.entry_for(self, ask: Ask, offset: Int) -> u64 {
   @tag_for(ask.track.hash_at(ask.start + offset)) | u64(offset)
 }
 
-proof fn positions_fit(size: u64) {
-  require size <= 1 << 56
-
-  claim size < 1 << max(size.bit_width(), 1) by bits
-}
-
 spec fn Groups.items_of(self, number: Int) -> [u64] {
   if number < 0 or number + 1 >= @cuts.size { return [] }
   if @cuts[number] <= @cuts[number + 1] <= @items.size {
@@ -75,15 +69,6 @@ spec fn Layout.count_before(self, hashes: [Residue], shard: Int) -> Int {
   }
 }
 
-proof fn counts_grow(layout: Layout, hashes: [Residue], shard: Int, low: Int, high: Int) {
-  require 0 <= low <= high <= hashes.size
-  decreases high
-
-  claim layout.count_in(hashes, shard, low) <= layout.count_in(hashes, shard, high)
-
-  if low < high { counts_grow(layout, hashes, shard, low, high - 1) }
-}
-
 proof fn groups_are_apart(layout: Layout, hashes: [Residue], low: Int, high: Int, done: Int) {
   require 0 <= low < high, 0 <= done <= hashes.size
   decreases high
@@ -91,11 +76,7 @@ proof fn groups_are_apart(layout: Layout, hashes: [Residue], low: Int, high: Int
   claim layout.count_before(hashes, low) + layout.count_in(hashes, low, done)
     <= layout.count_before(hashes, high)
 
-  if low + 1 < high {
-    groups_are_apart(layout, hashes, low, high - 1, done)
-  } else {
-    counts_grow(layout, hashes, low, done, hashes.size)
-  }
+  if low + 1 < high { groups_are_apart(layout, hashes, low, high - 1, done) }
 }
 
 // The first offset that comes after this many members.
@@ -144,10 +125,7 @@ proof fn share_is_flat(layout: Layout, ask: Ask, shard: Int, low: Int, high: Int
 
   claim layout.share(ask, shard, low) == layout.share(ask, shard, high)
 
-  if low < high {
-    bits.rank_grows(ask.offsets, low, high - 1)
-    share_is_flat(layout, ask, shard, low, high - 1)
-  }
+  if low < high { share_is_flat(layout, ask, shard, low, high - 1) }
 }
 
 proof fn share_by_rank(layout: Layout, ask: Ask, shard: Int, end: Int) {
@@ -155,9 +133,7 @@ proof fn share_by_rank(layout: Layout, ask: Ask, shard: Int, end: Int) {
 
   claim layout.share(ask, shard, ask.end_of(ask.offsets.rank(end))) == layout.share(ask, shard, end)
 
-  bits.rank_grows(ask.offsets, end, ask.offsets.size)
   other = ask.end_of(ask.offsets.rank(end))
-  prove other >= 0 and ask.offsets.rank(other) == ask.offsets.rank(end)
   share_is_flat(layout, ask, shard, min(other, end), max(other, end))
 }
 
@@ -186,22 +162,12 @@ proof fn deal_one(
 
   claim layout.is_dealing(ask, hashes, done + 1, new_cuts, new_items)
 
-  prove done < hashes.size
-    and layout.shard_of(hashes[done]) == own
-    and ask.offsets.rank(offset + 1) == done + 1
-  prove layout.is_filling(ask, hashes, done, own, cuts[own + 1], items)
   prove every shard in 0..layout.shard_count {
     layout.is_filling(ask, hashes, done + 1, shard, new_cuts[shard + 1], new_items)
   } by {
-    (first, next) = (layout.count_before(hashes, shard), cuts[shard + 1])
-    prove layout.is_filling(ask, hashes, done, shard, next, items)
-    share_by_rank(layout, ask, shard, offset)
     share_by_rank(layout, ask, shard, offset + 1)
-    if shard == own {
-      prove new_items[first..next + 1] == items[first..next] + [layout.entry_for(ask, offset)]
-    } else {
+    if shard != own {
       groups_are_apart(layout, hashes, min(shard, own), max(shard, own), done + 1)
-      prove next == first or new_items[first..next] == items[first..next]
     }
   }
 }
@@ -216,11 +182,5 @@ proof fn all_are_dealt(layout: Layout, ask: Ask, hashes: [Residue], groups: Grou
     groups.items_of(shard) == layout.share(ask, shard, ask.offsets.size)
   } by {
     share_by_rank(layout, ask, shard, ask.offsets.size)
-    prove layout.is_filling(ask, hashes, hashes.size, shard, groups.cuts[shard + 1], groups.items)
-    if shard > 0 {
-      prove layout.is_filling(ask, hashes, hashes.size, shard - 1, groups.cuts[shard], groups.items)
-    }
-
-    prove groups.cuts[shard] == layout.count_before(hashes, shard)
   }
 }

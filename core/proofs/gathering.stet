@@ -89,36 +89,4 @@ proof fn gather_one(
   }
 
   prove are_in_order(after)
-  prove every window in 0..end {
-    if plan.is_repeated(window) { plan.is_reported(after, window) }
-  } by {
-    if window < start {
-      prove plan.is_reported(before, window)
-    } else {
-      prove owner.covers(window)
-      prove every i in 0..total {
-        if owner.repeat_at(i).has_window(window, plan.min_size) { plan.is_reported(after, window) }
-      } by {
-        prove after[if i >= total - count { i - shift } else { before.size - 1 }].has_window(
-          window, plan.min_size,
-        )
-      }
-    }
-  }
-}
-
-proof fn all_are_gathered(plan: Plan, repeats: [Repeat], end: Int, reached: Int) {
-  require plan.has_gathered(repeats, end, reached),
-    end >= plan.window_count(),
-    0 <= plan.min_size <= 1 << 56
-
-  claim overlook_nothing(repeats, plan.bytes, plan.min_size)
-
-  prove every second in 0..plan.bytes.size {
-    every first in 0..second {
-      if agree(plan.bytes, first, second, plan.min_size) {
-        plan.is_repeated(second) and plan.is_reported(repeats, second)
-      }
-    }
-  }
 }

@@ -79,12 +79,6 @@ spec fn are_cuts(cuts: [Size], probes: [Probe], shift: Int) -> Bool {
   every bucket in 0..cuts.size { is_cut(cuts[bucket], probes, shift, bucket) }
 }
 
-proof fn shifts_keep_order(low: u32, high: u32, shift: Int) {
-  require 0 <= shift < 32, low <= high
-
-  claim low >> shift <= high >> shift by bits
-}
-
 spec fn serves(
   probe: Probe,
   choice: Choice,
@@ -110,31 +104,6 @@ spec fn is_served(
   any probe in probes { serves(probe, choice, keys, base, patterns, members) }
 }
 
-// Adding probes and members spoils none.
-proof fn stays_served(
-  choice: Choice,
-  keys: Keys,
-  base: Residue,
-  patterns: [[u8]],
-  probes: [Probe],
-  members: [Member],
-  more_probes: [Probe],
-  more_members: [Member],
-) {
-  require is_served(choice, keys, base, patterns, probes, members)
-  require probes.is_prefix_of(more_probes), members.is_prefix_of(more_members)
-
-  claim is_served(choice, keys, base, patterns, more_probes, more_members)
-
-  if probes.find_where(probe => serves(probe, choice, keys, base, patterns, members)) is some(i) {
-    if probes[i].target is :members(low, high) {
-      prove more_members[low..high] == members[low..high]
-    }
-
-    prove serves(more_probes[i], choice, keys, base, patterns, more_members)
-  }
-}
-
 proof fn is_found(group: Group, base: Residue, patterns: [[u8]], choices: [Choice], number: Int) {
   require has_choices(choices, group.stride, number, group.stride)
   require every choice in choices {
@@ -143,23 +112,10 @@ proof fn is_found(group: Group, base: Residue, patterns: [[u8]], choices: [Choic
 
   claim 0 <= number < patterns.size and group.finds(base, patterns[number], number)
 
-  prove any choice in choices {
-    choice.pattern == number and choice.offset % group.stride == 0
-  }
-
   prove every choice in choices {
     if choice.pattern == number {
       choice.offset < most_offset
         and group.has_window(base, patterns[number], number, choice.offset)
     }
   }
-}
-
-proof fn same_low_bytes(first: u64, second: u64, count: Int) {
-  require 0 <= count <= 8
-  require every k in 0..8 {
-    k >= count or u8.wrap(first >> (8 * k)) == u8.wrap(second >> (8 * k))
-  }
-
-  claim (first ^ second) & low_bytes[count] == 0 by bits
 }

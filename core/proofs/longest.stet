@@ -32,21 +32,8 @@ proof fn nothing_is_longer(bytes: [u8], size: Size, repeats: [Repeat], longest: 
     high = second + longest + 1 - size
     prove every window in second..high + 1 { is_in_copies(repeats, size, window) } by {
       passages.part_agrees(bytes, first, second, longest + 1, window - second, size)
-      prove agree(bytes, first + (window - second), window, size)
     }
 
     prove is_stretch(repeats, size, second, high) and is_in_copies(repeats, size, high)
-  }
-}
-
-proof fn no_longer_repeat(bytes: [u8], size: Int, longer: Int) {
-  require 0 <= size <= longer, has_no_repeat(bytes, size)
-
-  claim has_no_repeat(bytes, longer)
-
-  prove every second in 0..bytes.size {
-    every first in 0..second { not agree(bytes, first, second, longer) }
-  } by {
-    passages.part_agrees(bytes, first, second, longer, 0, size)
   }
 }

@@ -42,9 +42,6 @@ proof fn alike_share_leader(lookup: Lookup, first: Int, second: Int) {
     lookup.are_alike(first, second)
 
   claim lookup.leader(first) == lookup.leader(second)
-
-  prove lookup.is_asked(lookup.leader(first)) and lookup.are_alike(lookup.leader(first), second)
-  prove lookup.is_asked(lookup.leader(second)) and lookup.are_alike(lookup.leader(second), first)
 }
 
 // Positions with the same hash have the same leader, which is no later than either.
@@ -53,12 +50,6 @@ pub proof fn same_hash_same_leader(lookup: Lookup, first: Int, second: Int) {
   require lookup.track.hash_at(first) == lookup.track.hash_at(second)
 
   claim lookup.leader(first) == lookup.leader(second) and lookup.leader(first) <= first
-
-  unfold lookup.tag_at(first)
-  unfold lookup.tag_at(second)
-  unfold lookup.shard_at(first)
-  unfold lookup.shard_at(second)
-  alike_share_leader(lookup, first, second)
 }
 
 pub spec fn Lookup.ask_of(self, region: Int) -> Ask {
@@ -118,19 +109,10 @@ proof fn share_is_in_order(lookup: Lookup, region: Int, shard: Int, end: Int) {
 
   if end > 0 {
     at = lookup.start_of(region) + end - 1
-    earlier = layout.share(lookup.ask_of(region), shard, end - 1)
     share_is_in_order(lookup, region, shard, end - 1)
     unfold lookup.shard_at(at)
-    unfold lookup.tag_at(at)
     if lookup.has_entry(region, shard, end - 1) {
-      prove 0 <= lookup.start_of(region) and at < layout.mark()
       make_entry(layout, lookup.track.hash_at(at), u64(end - 1))
-      prove share == earlier + [layout.entry_for(lookup.ask_of(region), end - 1)]
-      prove lookup.is_entry(region, shard, share[earlier.size])
-        and layout.position_of(share[earlier.size]) == end - 1
-      prove every i in 0..earlier.size { share[i] == earlier[i] }
-    } else {
-      prove share == earlier
     }
   }
 }
@@ -180,20 +162,6 @@ proof fn earlier_is_in_table(
     lookup.shard_at(earlier) == shard
 
   claim lookup.layout.has_tag(slots, lookup.tag_at(earlier))
-
-  prove every other in 0..lookup.asked.size {
-    if lookup.asks(other, earlier) { lookup.layout.has_tag(slots, lookup.tag_at(earlier)) }
-  } by {
-    if other < region {
-      prove lookup.has_entry(other, shard, earlier - lookup.start_of(other))
-      prove lookup.has_offsets(shard, slots, other, lookup.asked[other].size)
-    } else {
-      if other > region { prove lookup.overlap_well(region, other) }
-      prove lookup.asks(region, lookup.start_of(region) + offset)
-        and lookup.start_of(region) + offset < lookup.track.bytes.size
-      prove lookup.has_entry(region, shard, earlier - lookup.start_of(region))
-    }
-  }
 }
 
 proof fn first_is_leader(
@@ -221,7 +189,6 @@ proof fn first_is_leader(
   claim lookup.is_table(shard, after) and lookup.has_regions(shard, after, region)
   claim lookup.has_offsets(shard, after, region, offset + 1)
 
-  prove lookup.is_asked(at) and lookup.has_offsets(shard, before, region, offset)
   if before.has(first) {
     prove lookup.is_leading(shard, first)
     alike_share_leader(lookup, layout.position_of(first), at)
@@ -231,8 +198,6 @@ proof fn first_is_leader(
     }
   }
 
-  prove lookup.is_leading(shard, first) and layout.has_tag(after, lookup.tag_at(at))
-  prove every i in 0..before.size { before[i] == 0 or after[i] == before[i] }
   prove every tag: u64 {
     if layout.has_tag(before, tag) { layout.has_tag(after, tag) }
   }
@@ -309,17 +274,6 @@ proof fn one_more_link(
   claim lookup.are_links_below(region, shard, offset + 1, after)
 
   unpack_link(lookup.layout, u64(offset), u64(lookup.leader(at)))
-  prove lookup.offset_of(link) == offset
-  prove every i in 0..before.size { after[i] == before[i] }
-  prove every skipped in end..offset {
-    not lookup.needs_link(region, shard, shard + 1, skipped)
-  } by {
-    prove not lookup.has_entry(region, shard, skipped)
-  }
-
-  if lookup.leader(at) < at {
-    prove after[before.size] == link and lookup.is_link(region, shard, shard + 1, link)
-  }
 }
 
 proof fn region_is_done(
@@ -337,12 +291,6 @@ proof fn region_is_done(
 
   claim lookup.has_regions(shard, slots, region + 1)
     and lookup.are_links(region, shard, shard + 1, links)
-
-  prove every skipped in end..lookup.asked[region].size {
-    not lookup.needs_link(region, shard, shard + 1, skipped)
-  } by {
-    prove not lookup.has_entry(region, shard, skipped)
-  }
 }
 
 proof fn join_shards(lookup: Lookup, region: Int, shard: Int, front: [u64], back: [u64]) {
@@ -351,28 +299,6 @@ proof fn join_shards(lookup: Lookup, region: Int, shard: Int, front: [u64], back
     lookup.are_links(region, shard, shard + 1, back)
 
   claim lookup.are_links(region, 0, shard + 1, front + back)
-
-  both = front + back
-  prove every i in 0..front.size { both[i] == front[i] }
-  prove every i in 0..back.size { both[front.size + i] == back[i] }
-  prove every i in 0..both.size {
-    lookup.is_link(
-      region,
-      if i < front.size { 0 } else { shard },
-      if i < front.size { shard } else { shard + 1 },
-      both[i],
-    )
-  }
-
-  prove lookup.are_distinct(both)
-  prove every offset in 0..lookup.asked[region].size {
-    if lookup.needs_link(region, 0, shard + 1, offset) {
-      any link in both { lookup.offset_of(link) == offset }
-    }
-  } by {
-    prove lookup.needs_link(region, 0, shard, offset)
-      or lookup.needs_link(region, shard, shard + 1, offset)
-  }
 }
 
 proof fn sorted_links_answer(lookup: Lookup, region: Int, unsorted: [u64], links: Links) {
@@ -388,17 +314,11 @@ proof fn sorted_links_answer(lookup: Lookup, region: Int, unsorted: [u64], links
 
   claim links.answer(lookup, region)
 
-  prove every i in 0..links.count() {
-    lookup.is_link(region, 0, lookup.layout.shard_count, links.packed[i])
-      and links.offset(i) == lookup.offset_of(links.packed[i])
-  }
-
   prove every at in 0..lookup.track.bytes.size {
     if lookup.asks(region, at) and lookup.leader(at) < at {
       any i in 0..links.count() { lookup.start_of(region) + links.offset(i) == at }
     }
   } by {
-    prove lookup.needs_link(region, 0, lookup.layout.shard_count, at - lookup.start_of(region))
     prove any link in links.packed { lookup.offset_of(link) == at - lookup.start_of(region) }
   }
 }

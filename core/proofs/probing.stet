@@ -44,19 +44,6 @@ proof fn path_ends(layout: Layout, entry: u64, at: Int, before: [u64], after: [u
   require after == before.with_item_at(at, if before[at] == 0 { entry } else { before[at] })
 
   claim layout.is_probed(after) and layout.has_inserted(entry, after[at], before, after)
-
-  prove entry != 0
-  prove every other in 0..before.size {
-    other == at or before[other] == 0 or layout.tag_of(before[other]) != tag
-  } by {
-    prove before[other] == 0 or layout.is_path(before, layout.tag_of(before[other]), other)
-  }
-
-  prove every other in 0..after.size {
-    after[other] == 0 or layout.is_path(after, layout.tag_of(after[other]), other)
-  } by {
-    prove layout.is_path(before, layout.tag_of(after[other]), other)
-  }
 }
 
 proof fn tags_differ(layout: Layout, a: u64, b: u64) {

@@ -30,13 +30,6 @@ pub proof fn asks_what_it_wants(
   require region.is_for(bytes, min_size), region.has_asked(gap), gap >= 1
 
   claim ask.offsets.holds(at - ask.start) == (is_anchor(bytes, gap, at) and region.wants(gap, at))
-
-  offset = at - region.start
-  prove every start in offset - gap + 1..offset + 1 {
-    region.doubts.holds(start) == region.doubts_at(region.start + start)
-  }
-
-  prove region.wants(gap, at) == is_wanted(region.doubts, gap, offset)
 }
 
 // A region's part in a round.
@@ -123,23 +116,6 @@ proof fn pass_new(
         and round.lookup.leader(start + offset) == start + offset
     }
   }
-
-  prove every window in start..start + asking.doubts.size {
-    if before.doubts_at(window) and not after.doubts_at(window) { round.is_new(window) }
-  } by {
-    prove asking.doubts_at(window)
-    prove any offset in max(low, window - start)..min(high, window - start + round.gap) {
-      asking.asked.holds(offset)
-    }
-  }
-
-  prove every window in start..start + asking.doubts.size {
-    every at in max(window, start + low)..min(window + round.gap, start + high) {
-      not (after.doubts_at(window) and round.lookup.asks(round.number, at))
-    }
-  } by {
-    prove after.asked.holds(at - start) == round.lookup.asks(round.number, at)
-  }
 }
 
 proof fn pass_link(asking: Region, before: Region, after: Region, round: Round, at: Int) {
@@ -153,12 +129,6 @@ proof fn pass_link(asking: Region, before: Region, after: Region, round: Round, 
   }
 
   claim after.is_settling(asking, round, at + 1)
-
-  prove every window in at - round.gap + 1..at + 1 {
-    if after.doubts_at(window) { round.leaves_open(after.bytes, after.min_size, window, at) }
-  } by {
-    prove not agree(after.bytes, source - (at - window), at - (at - window), after.min_size)
-  }
 }
 
 // A window in a run is a copy of an earlier one.
@@ -177,7 +147,6 @@ pub proof fn covered_is_repeated(region: Region, bytes: [u8], min_size: Size, wi
       skipped,
       min_size,
     )
-    prove agree(bytes, run.source + skipped, window, min_size)
   }
 }
 
@@ -190,34 +159,7 @@ pub proof fn fewer_doubts(before: Region, after: Region, window: Int) {
     after.doubt_count() < before.doubt_count()
   }
 
-  prove every n in 0..after.doubts.size {
-    if after.doubts.holds(n) { before.doubts.holds(n) }
-  } by {
-    prove after.doubts_at(after.start + n)
-  }
-
   bits.subset_has_fewer(after.doubts, before.doubts, window - before.start, after.doubts.size)
-}
-
-pub proof fn doubts_are_counted(region: Region, window: Int) {
-  require region.doubts_at(window)
-
-  claim region.doubt_count() > 0
-
-  bits.rank_grows(region.doubts, window - region.start, region.doubts.size)
-}
-
-pub proof fn no_doubts(region: Region, bytes: [u8], min_size: Size) {
-  require region.is_for(bytes, min_size),
-    every window in 0..bytes.size { not region.doubts_at(window) }
-
-  claim region.doubt_count() == 0
-
-  prove every n in 0..region.doubts.size { not region.doubts.holds(n) } by {
-    prove not region.doubts_at(region.start + n)
-  }
-
-  bits.rank_is_flat(region.doubts, 0, region.doubts.size)
 }
 
 spec fn are_in_runs(runs: [Run], low: Int, high: Int) -> Bool {
@@ -235,8 +177,6 @@ proof fn replace_runs(before: [Run], kept: Int, run: Run, after: [Run]) {
   claim every offset in 0..1 << 32 {
     if is_in_runs(before, offset) or run.low <= offset < run.high { is_in_runs(after, offset) }
   }
-
-  prove after[kept] == run and every i in 0..kept { after[i] == before[i] }
 }
 
 // What `repeat` returns.
@@ -275,14 +215,6 @@ pub proof fn repeats_are_tidy(region: Region, bytes: [u8], min_size: Size, start
       any i in 0..count { region.repeat_at(i).has_window(window, min_size) }
     }
   }
-
-  prove every i, run in region.found {
-    region.repeat_at(i).first == run.source
-      and region.repeat_at(i).second == start + run.low
-      and region.repeat_at(i).size == run.high - run.low - 1 + min_size
-  }
-
-  prove every i in 0..count - 1 { region.found[i].high < region.found[i + 1].high }
 }
 
 // Whether each anchor that's remembered comes before this offset.

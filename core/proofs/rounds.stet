@@ -38,13 +38,6 @@ proof fn keep_plan(plan: Plan, before: [Region], after: [Region]) {
   claim plan.has(after)
 }
 
-proof fn starts_grow(plan: Plan, earlier: Int, later: Int) {
-  require 0 <= earlier < later, plan.region_size >= 0
-
-  claim 0 <= plan.start_of(earlier)
-    and plan.start_of(earlier) + plan.region_size <= plan.start_of(later)
-}
-
 spec fn lookup_of(layout: Layout, track: Track, regions: [Region]) -> Lookup {
   Lookup { layout, track, asked: regions.map(region => region.asking(track).offsets) }
 }
@@ -79,19 +72,13 @@ proof fn lookup_is_valid(plan: Plan, gap: Size, lookup: Lookup, regions: [Region
   claim lookup.is_valid()
 
   prove every k in 0..regions.size { lookup.start_of(k) == plan.start_of(k) }
+
+  // Without this, a table could meet a later copy of an anchor before its first.
   prove every later in 0..regions.size {
     every k in 0..later { lookup.overlap_well(k, later) }
   } by {
     overlaps_agree(plan, gap, lookup, regions, k, later)
   }
-}
-
-proof fn region_is_part(plan: Plan, gap: Size, lookup: Lookup, regions: [Region], k: Int) {
-  require plan.is_round(gap, lookup, regions), 0 <= k < regions.size
-
-  claim regions[k].is_part_of(lookup, k, gap)
-
-  prove lookup.start_of(k) == plan.start_of(k)
 }
 
 proof fn overlaps_agree(
@@ -106,7 +93,7 @@ proof fn overlaps_agree(
 
   claim lookup.overlap_well(k, later)
 
-  starts_grow(plan, k, later)
+  // The window that wants the later position starts before the overlap, so it wants both.
   prove every high in 0..plan.bytes.size {
     every low in 0..high {
       if lookup.asks(k, high) and lookup.asks(later, low) { lookup.asks(k, low) }
@@ -116,6 +103,12 @@ proof fn overlaps_agree(
     what_is_asked(plan, gap, lookup, regions, later, low)
     what_is_asked(plan, gap, lookup, regions, k, low)
   }
+}
+
+proof fn region_is_part(plan: Plan, gap: Size, lookup: Lookup, regions: [Region], k: Int) {
+  require plan.is_round(gap, lookup, regions), 0 <= k < regions.size
+
+  claim regions[k].is_part_of(lookup, k, gap)
 }
 
 spec fn Plan.is_repeated(self, window: Int) -> Bool {
@@ -137,8 +130,6 @@ proof fn home_is_a_region(plan: Plan, regions: [Region], window: Int) {
   require plan.has(regions), 0 <= window < plan.window_count()
 
   claim plan.home_of(window) < regions.size
-
-  if plan.home_of(window) > regions.size { starts_grow(plan, regions.size, plan.home_of(window)) }
 }
 
 spec fn is_in_doubt(regions: [Region], window: Int) -> Bool {
@@ -173,10 +164,7 @@ proof fn nothing_is_lost_yet(plan: Plan, regions: [Region]) {
 
   prove every window in 0..plan.window_count() { is_in_doubt(regions, window) } by {
     home_is_a_region(plan, regions, window)
-    prove regions[plan.home_of(window)].doubts_at(window)
   }
-
-  prove every k in 0..regions.size { plan.start_of(k) >= 0 }
 }
 
 // A first copy is never recorded as a repeat.
@@ -186,7 +174,6 @@ proof fn first_is_not_covered(plan: Plan, owner: Region, window: Int) {
   claim not owner.covers(first_copy(plan.bytes, plan.min_size, window))
 
   first = first_copy(plan.bytes, plan.min_size, window)
-  passages.first_copy_is_new(plan.bytes, plan.min_size, window)
   if owner.covers(first) {
     region.covered_is_repeated(owner, plan.bytes, plan.min_size, first)
   }
@@ -204,10 +191,8 @@ proof fn asking_loses_nothing(plan: Plan, before: [Region], after: [Region]) {
     }
   } by {
     first = first_copy(plan.bytes, plan.min_size, window)
-    prove plan.keeps(before, k, window)
     if before.find_where(owner => owner.doubts_at(first)) is some(j) {
       first_is_not_covered(plan, after[j], window)
-      prove after[j].doubts_at(first)
     }
   }
 }
@@ -239,17 +224,14 @@ proof fn copies_ask_alike(
     and lookup.leader(first + offset) <= first + offset
 
   (bytes, a, b) = (plan.bytes, first + offset, second + offset)
-  if gap == 1 {
-    anchors.all_are_anchors(bytes, a)
-    anchors.all_are_anchors(bytes, b)
-  } else {
-    passages.part_agrees(bytes, first, second, plan.min_size, offset, anchors.bytes_needed(gap))
-    anchors.same_bytes_same_anchor(bytes, a, bytes, b, gap)
-  }
 
-  prove regions[j].wants(gap, a) and regions[k].wants(gap, b)
+  // Both positions are anchors, or neither is.
+  if gap > 1 { anchors.same_bytes_same_anchor(bytes, a, bytes, b, gap) }
+
   what_is_asked(plan, gap, lookup, regions, j, a)
   what_is_asked(plan, gap, lookup, regions, k, b)
+
+  // The bytes that are hashed at them are inside the two windows.
   passages.part_agrees(bytes, first, second, plan.min_size, offset, lookup.track.size)
   window.same_bytes_same_hash(lookup.track, a, b)
   shards.same_hash_same_leader(lookup, a, b)
@@ -296,7 +278,6 @@ proof fn settling_keeps(
   }
 
   if not settled[k].covers(second) {
-    prove settled[k].doubts_at(second)
     first_is_not_covered(plan, settled[j], second)
     prove every at in first..first + gap {
       if lookup.asks(j, at) { lookup.leader(at) != at }
@@ -325,7 +306,6 @@ proof fn settling_loses_nothing(
     }
   } by {
     first = first_copy(plan.bytes, plan.min_size, window)
-    prove plan.keeps(asking, k, window) and settled[k].narrows(asking[k])
     if not asking[k].covers(window)
         and asking.find_where(owner => owner.doubts_at(first)) is some(j) {
       settling_keeps(plan, gap, lookup, asking, settled, j, k, window)
@@ -376,11 +356,7 @@ proof fn doubt_is_counted(regions: [Region], k: Int, window: Int) {
 
   claim count_doubts(regions) > 0
 
-  if k == regions.size - 1 {
-    region.doubts_are_counted(regions[k], window)
-  } else {
-    doubt_is_counted(regions[..regions.size - 1], k, window)
-  }
+  if k < regions.size - 1 { doubt_is_counted(regions[..regions.size - 1], k, window) }
 }
 
 // With a gap of 1, a window stays in doubt only if an earlier one is in doubt, so the first
@@ -389,8 +365,6 @@ proof fn first_doubt_is_settled(plan: Plan, lookup: Lookup, asking: [Region], se
   require plan.are_settled(1, lookup, asking, settled)
 
   claim count_doubts(settled) == 0 or count_doubts(settled) < count_doubts(asking)
-
-  prove every k in 0..settled.size { settled[k].narrows(asking[k]) }
 
   doubts_shrink(asking, settled, -1, 0)
   if count_doubts(settled) == count_doubts(asking) {
@@ -412,7 +386,6 @@ proof fn no_doubt_below(plan: Plan, lookup: Lookup, asking: [Region], settled: [
   if end > 0 {
     no_doubt_below(plan, lookup, asking, settled, end - 1)
     window = end - 1
-    prove every k in 0..settled.size { settled[k].narrows(asking[k]) }
     prove every k in 0..asking.size {
       not lookup.asks(k, lookup.leader(window)) or lookup.leader(window) == window
     } by {
@@ -421,7 +394,6 @@ proof fn no_doubt_below(plan: Plan, lookup: Lookup, asking: [Region], settled: [
 
     prove every k in 0..asking.size { not asking[k].doubts_at(window) } by {
       doubts_shrink(asking, settled, k, window)
-      anchors.all_are_anchors(plan.bytes, window)
       what_is_asked(plan, 1, lookup, asking, k, window)
       prove settled[k].has_settled(asking[k], lookup, k, 1)
     }
@@ -439,7 +411,6 @@ proof fn no_doubts_count_zero(regions: [Region], bytes: [u8], min_size: Size) {
 
   if regions.last() is some(last) {
     no_doubts_count_zero(regions[..regions.size - 1], bytes, min_size)
-    region.no_doubts(last, bytes, min_size)
   }
 }
 
@@ -462,7 +433,6 @@ proof fn all_are_covered(plan: Plan, regions: [Region]) {
       if plan.is_repeated(window) { regions[k].covers(window) }
     }
   } by {
-    prove plan.keeps(regions, k, window)
     if regions[k].doubts_at(window) { doubt_is_counted(regions, k, window) }
   }
 }

@@ -52,8 +52,6 @@ proof fn mask_word(bytes: [u8], size: Int, k: Int, word: u32) {
   claim word & low_bytes(size - word_size * k) == word_of(bytes[..size], k)
 
   (a, b, c, d) = (u8.wrap(word), u8.wrap(word >> 8), u8.wrap(word >> 16), u8.wrap(word >> 24))
-  prove a == (bytes.get(4 * k) else 0) and b == (bytes.get(4 * k + 1) else 0)
-  prove c == (bytes.get(4 * k + 2) else 0) and d == (bytes.get(4 * k + 3) else 0)
   prove word & 0xff == a and word & 0xffff == a + 0x100 * b by bits
   prove word & 0xff_ffff == a + 0x100 * b + 0x1_0000 * c by bits
   prove word & 0xffff_ffff == a + 0x100 * b + 0x1_0000 * c + 0x100_0000 * d by bits
@@ -65,10 +63,7 @@ proof fn padding_adds_nothing(keys: Keys, window: [u8], count: Int) {
 
   claim keys.part_of(window, count) == keys.part_of(window, 4)
 
-  if count < 4 {
-    prove word_of(window, count) == 0
-    padding_adds_nothing(keys, window, count + 1)
-  }
+  if count < 4 { padding_adds_nothing(keys, window, count + 1) }
 }
 
 // Whether a mask has a bit for each of `count` positions from `at` on that gets through.
@@ -76,13 +71,4 @@ spec fn Screen.is_mask(self, text: [u8], at: Int, count: Int, mask: u64) -> Bool
   every lane in 0..count {
     if @passes(@keys.at(text, at + word_size * lane)) { has_bit(mask, lane) }
   }
-}
-
-proof fn one_more_hit(screen: Screen, text: [u8], at: Int, before: [u32], hits: [u32]) {
-  require at >= 0, at % word_size == 0, screen.has_hits(text, at, before), before.is_prefix_of(hits)
-  require if screen.passes(screen.keys.at(text, at)) { hits.size > 0 and hits[hits.size - 1] == at }
-
-  claim screen.has_hits(text, at + word_size, hits)
-
-  prove every i in 0..before.size { hits[i] == before[i] }
 }

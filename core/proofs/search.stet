@@ -115,22 +115,6 @@ proof fn keep_matches(before: [Match], after: [Match]) {
   claim every found: Match {
     if before.has(found) { after.has(found) }
   }
-
-  prove every i in 0..before.size { after[i] == before[i] }
-}
-
-// Where the text has a probe's pattern, it has the probe's key and head.
-proof fn text_fits_probe(searcher: Searcher, text: [u8], owner: Group, probe: Probe, found: Match) {
-  require searcher.is_real(text, found), searcher.leads_to(owner, probe, found)
-
-  claim owner.screen.keys.at(text, found.start + probe.offset) == probe.key
-  claim found.start + probe.offset + owner.screen.keys.size <= text.size
-  claim probe.has_head_of(text[found.start..])
-
-  (keys, pattern, at) =
-    (owner.screen.keys, searcher.patterns[found.pattern], found.start + probe.offset)
-  prove text[at..at + keys.size] == pattern[probe.offset..probe.offset + keys.size]
-  screen.same_key(keys, text, at, pattern, probe.offset)
 }
 
 // So a probe that doesn't fit the text leads to no match there.
@@ -147,17 +131,6 @@ proof fn probe_matches_text(
       and piece.start <= start < piece.end
       and probe.key == owner.screen.keys.at(piece.text, start + probe.offset)
       and probe.has_head_of(piece.text[start..]))
-
-  prove every found: Match {
-    if searcher.is_wanted(piece, found)
-        and found.start == start
-        and searcher.leads_to(owner, probe, found) {
-      probe.key == owner.screen.keys.at(piece.text, start + probe.offset)
-        and probe.has_head_of(piece.text[start..])
-    }
-  } by {
-    text_fits_probe(searcher, piece.text, owner, probe, found)
-  }
 }
 
 proof fn probes_cover_window(
@@ -177,26 +150,6 @@ proof fn probes_cover_window(
   }
 
   claim searcher.has_window(piece, owner, at, matches)
-
-  prove every found: Match {
-    if searcher.is_wanted(piece, found)
-        and owner.has_window(
-          searcher.hasher.base,
-          searcher.patterns[found.pattern],
-          found.pattern,
-          at - found.start,
-        ) {
-      matches.has(found)
-    }
-  } by {
-    if owner.probes.first_where(
-      probe => probe.offset == at - found.start and searcher.leads_to(owner, probe, found)
-    ) is some(probe) {
-      text_fits_probe(searcher, piece.text, owner, probe, found)
-      prove probes.has(probe)
-      prove searcher.has_probe(piece, owner, probe, found.start, matches)
-    }
-  }
 }
 
 // A scan's hits are the only places in its lane where the window can see anything.
@@ -226,22 +179,9 @@ proof fn one_more_lane(
       searcher.has_window(piece, owner, at, after)
     }
   } by {
-    if is_tried(piece, owner, lane, at) {
-      prove searcher.has_window(piece, owner, at, before)
-    } else {
-      prove at >= first and (at - first) % word_size == 0
+    if not is_tried(piece, owner, lane, at) {
       screen.same_key(owner.screen.keys, piece.text[first..], at - first, piece.text, at)
-      screened_out(searcher, piece, owner, at, after)
     }
-  }
-}
-
-proof fn screened_out(searcher: Searcher, piece: Piece, owner: Group, at: Int, matches: [Match]) {
-  claim owner.screen.passes(owner.screen.keys.at(piece.text, at))
-    or searcher.has_window(piece, owner, at, matches)
-
-  if not owner.screen.passes(owner.screen.keys.at(piece.text, at)) {
-    probes_cover_window(searcher, piece, owner, [], at, matches)
   }
 }
 
@@ -275,10 +215,6 @@ proof fn lanes_cover_group(
       (word_size - (found.start - piece.start) % word_size) % word_size
     }
 
-    prove any offset in 0..group.most_offset {
-      offset % owner.stride == remainder and owner.has_window(base, pattern, found.pattern, offset)
-    }
-
     prove every offset in 0..group.most_offset {
       if offset % owner.stride == remainder
           and owner.has_window(base, pattern, found.pattern, offset) {
@@ -286,7 +222,6 @@ proof fn lanes_cover_group(
       }
     } by {
       prove found.start + offset < end and is_tried(piece, owner, count, found.start + offset)
-      prove searcher.has_window(piece, owner, found.start + offset, matches)
     }
   }
 }

@@ -40,12 +40,6 @@ spec fn follow_on(batches: [List<Match>], start: Int, end: Int) -> Bool {
   }
 }
 
-proof fn join_batches(front: [Match], back: [Match]) {
-  require are_in_order(front), are_in_order(back), start_earlier(front, back)
-
-  claim are_in_order(front + back)
-}
-
 // Whether the probe would give this match, from a window at `at`.
 spec fn gives(owner: Group, probe: Probe, at: Int, found: Match) -> Bool {
   found.start + probe.offset == at and owner.names(probe.target, found.pattern)
@@ -72,8 +66,6 @@ proof fn one_more_probe(
   require every i in before.size..after.size { gives(owner, probes[done], at, after[i]) }
 
   claim are_distinct(after, from)
-
-  prove every i in 0..before.size { after[i] == before[i] }
 }
 
 // Whether a position is in one of the first `lane` lanes, or is before `end` in the next.
@@ -125,33 +117,6 @@ proof fn one_more_window(
 
   claim are_distinct(after, 0) and start_within(after, piece.start, piece.end)
   claim were_seen(after, others.size, piece, owner, lane, at + 1)
-
-  prove every i in 0..before.size { after[i] == before[i] }
-  prove every i in 0..others.size { before[i] == others[i] }
-  prove every j in before.size..after.size {
-    after[j] == after[before.size..][j - before.size]
-      and piece.start <= after[j].start < piece.end
-      and owner.has_offset(after[j].pattern, at - after[j].start)
-      and 0 <= at - after[j].start < 256
-  }
-
-  prove every j in before.size..after.size {
-    every i in 0..before.size {
-      after[i].start != after[j].start or after[i].pattern != after[j].pattern
-    }
-  } by {
-    prove owner.has_pattern(after[j].pattern)
-    prove every offset in 0..256 {
-      not (owner.has_offset(after[j].pattern, offset)
-        and is_passed(piece, owner, lane, end, after[j].start + offset))
-    } by {
-      group.one_offset(owner, after[j].pattern, offset, at - after[j].start)
-    }
-  }
-
-  prove every j in before.size..after.size {
-    is_passed(piece, owner, lane, at + 1, after[j].start + (at - after[j].start))
-  }
 }
 
 // The key that a piece's matches are sorted by.
@@ -168,23 +133,4 @@ proof fn sorting_orders(searcher: Searcher, text: [u8], start: Int, matches: [Ma
   }
 
   claim are_in_order(matches)
-
-  prove every j in 0..matches.size {
-    every i in 0..j { matches[i].precedes(matches[j]) }
-  } by {
-    places_order(searcher, text, start, matches[i], matches[j])
-  }
-}
-
-proof fn places_order(searcher: Searcher, text: [u8], start: Int, first: Match, second: Match) {
-  require searcher.is_real(text, first), searcher.is_real(text, second)
-  require first.start != second.start or first.pattern != second.pattern
-  require searcher.place_of(start, first) <= searcher.place_of(start, second)
-
-  claim first.precedes(second)
-
-  count = searcher.ranks.size
-  if first.start > second.start {
-    prove (first.start - start) * count >= (second.start - start) * count + count
-  }
 }

@@ -70,24 +70,10 @@ proof fn lanes_gain(after: Sums, before: Sums, piece: [u8], limbs: Limbs, column
   if count > 0 {
     k = count - 1
     lanes_gain(after, before, piece, limbs, column, k)
-    prove has_gained(after[0], before[0], piece, limbs[0], column)
     prove has_gained(after[1], before[1], piece, limbs[1], column)
     prove has_gained(after[2], before[2], piece, limbs[2], column)
     prove has_gained(after[3], before[3], piece, limbs[3], column)
-    prove lane_value(after, k)
-      == lane_value(before, k)
-        + piece[2 * k] * weight_at(limbs, column + 2 * k)
-        + piece[2 * k + 1] * weight_at(limbs, column + 2 * k + 1)
-    weigh_one_more(piece, limbs, column, 2 * k)
-    weigh_one_more(piece, limbs, column, 2 * k + 1)
   }
-}
-
-proof fn weigh_one_more(bytes: [u8], limbs: Limbs, column: Int, at: Int) {
-  require 0 <= at < bytes.size
-
-  claim weighed(bytes[..at + 1], limbs, column)
-    == weighed(bytes[..at], limbs, column) + bytes[at] * weight_at(limbs, column + at)
 }
 
 proof fn weigh_both(bytes: [u8], limbs: Limbs, column: Int, start: Int, middle: Int, end: Int) {
@@ -118,17 +104,7 @@ proof fn forward_terms(limbs: Limbs, base: Residue, bytes: [u8], size: Int, coun
     polynomial(base, bytes[..min(count, size)]) * raised(base, size - count),
   )
 
-  if count > 0 {
-    forward_terms(limbs, base, bytes, size, count - 1)
-    weigh_one_more(bytes, limbs, block_size - size, count - 1)
-    if count <= size {
-      prove weight_at(limbs, block_size - size + count - 1) == weight_of(base, size - count)
-      polynomials.add_term(base, bytes, count - 1, size)
-    } else {
-      prove weight_at(limbs, block_size - size + count - 1) == 0
-      prove raised(base, size - count) == 1 and raised(base, size - count + 1) == 1
-    }
-  }
+  if count > 0 { forward_terms(limbs, base, bytes, size, count - 1) }
 }
 
 // Whether multiplying by the factor undoes multiplying by base^d.
@@ -154,22 +130,7 @@ proof fn backward_terms(limbs: Limbs, base: Residue, bytes: [u8], zeros: Int, co
     extends(base, weighed(bytes[..count], limbs, piece_size - zeros), bytes[zeros..count], 0)
   }
 
-  if count > 0 {
-    backward_terms(limbs, base, bytes, zeros, count - 1)
-    weigh_one_more(bytes, limbs, piece_size - zeros, count - 1)
-    if count > zeros {
-      (d, byte) = (count - zeros, bytes[count - 1])
-      weight = weight_at(limbs, piece_size + d - 1)
-      sum = weighed(bytes[..count - 1], limbs, piece_size - zeros)
-      hash = polynomial(base, bytes[zeros..count - 1])
-      prove undoes(-weight, base, d)
-      scale_both(-weight * raised(base, d), 1, byte)
-      scale_both(sum * raised(base, d - 1) + hash, 0, base)
-      prove polynomial(base, bytes[zeros..count]) == hash * base + byte
-      prove (sum + byte * weight) * raised(base, d) + hash * base + byte
-        == (sum * raised(base, d - 1) + hash) * base + (byte + weight * raised(base, d) * byte)
-    }
-  }
+  if count > 0 { backward_terms(limbs, base, bytes, zeros, count - 1) }
 }
 
 // Undoing the shift and cancelling the bytes gives a hash that they extend to the first one.
@@ -178,9 +139,6 @@ proof fn move_back(base: Residue, hash: Int, factor: Int, terms: Int, bytes: [u8
   require congruent(moved, hash * factor + terms)
 
   claim extends(base, moved, bytes, hash)
-
-  scale_both(moved, hash * factor + terms, raised(base, bytes.size))
-  scale_both(factor * raised(base, bytes.size), 1, hash)
 }
 
 proof fn undo_one_more(base: Residue, inverse: Residue, factor: Residue, d: Int) {
@@ -188,12 +146,6 @@ proof fn undo_one_more(base: Residue, inverse: Residue, factor: Residue, d: Int)
 
   claim if undoes(factor, base, d) and base * inverse % prime == 1 {
     undoes(factor * inverse % prime, base, d + 1)
-  }
-
-  if undoes(factor, base, d) and base * inverse % prime == 1 {
-    multiply_both(factor * raised(base, d), 1, base * inverse, 1)
-    scale_both(factor * inverse % prime, factor * inverse, raised(base, d + 1))
-    prove factor * inverse * raised(base, d + 1) == factor * raised(base, d) * (base * inverse)
   }
 }
 
@@ -233,8 +185,6 @@ proof fn word_is_weighed(word: [u8], gathered: WordLimbs, limbs: Limbs, column: 
   require word.size == word_reach, has_columns(gathered, limbs, column)
 
   claim word_terms(word, gathered) == weighed(word, limbs, column)
-
-  unfold weighed(word, limbs, column) 9
 }
 
 // Only one hash is extended by bytes[start..end] to that of bytes[..end].
@@ -247,16 +197,4 @@ pub proof fn moved_back(strides: Strides, bytes: [u8], start: Int, end: Int, mov
   (base, d) = (strides.base, end - start)
   (front, factor) = (polynomial(base, bytes[..start]), strides.factors[reach - d])
   polynomials.prefixes_extend(base, bytes, start, end, front, hash_of(base, bytes[..end]))
-  prove undoes(factor, base, d)
-  cancel(moved, front, raised(base, d), factor)
-}
-
-proof fn cancel(a: Int, b: Int, weight: Int, inverse: Int) {
-  require congruent(a * weight, b * weight), congruent(inverse * weight, 1)
-
-  claim congruent(a, b)
-
-  scale_both(a * weight, b * weight, inverse)
-  scale_both(inverse * weight, 1, a)
-  scale_both(inverse * weight, 1, b)
 }

@@ -54,12 +54,7 @@ proof fn add_run(
       track.has(start, after[starts.rank(start)])
     }
   } by {
-    if start < low { rank_grows(starts, start, low) }
-    if start >= high { rank_grows(starts, high, start) }
-    if low <= start < high {
-      rank_in_run(starts, low, start)
-      prove track.has(low + (start - low), after[count..count + high - low][start - low])
-    }
+    if low <= start < high { rank_in_run(starts, low, start) }
   }
 }
 
@@ -88,10 +83,7 @@ proof fn slide(
   claim track.has(to, moved)
 
   rest = bytes[from..]
-  prove rest[..size] == bytes[from..from + size]
-    and rest[size..to + size - from] == bytes[from + size..to + size]
   polynomials.prefixes_extend(base, rest, size, to + size - from, hash, longer)
-  prove rest[..to + size - from] == bytes[from..to] + bytes[to..to + size]
   polynomials.polynomial_of_both(base, bytes[from..to], bytes[to..to + size])
   polynomials.multiply_both(
     hash_of(base, bytes[from..to]),
@@ -129,10 +121,6 @@ proof fn slide_by_one(
   claim track.has(start + i + 1, moved % field.prime)
 
   at = start + i
-  prove polynomial(step.base, track.bytes[at..at + 1]) == leaving[i]
-    and hash_of(step.base, track.bytes[at..at + 1]) == leaving[i]
-  prove polynomial(step.base, track.bytes[at + track.size..at + 1 + track.size]) == entering[i]
-  prove raised(step.base, 1) == step.base
   slide(
     track,
     at,
@@ -150,18 +138,10 @@ pub proof fn window_of_rest(track: Track, start: Int, offset: Int, hash: Int) {
   require Track { ..track, bytes: track.bytes[start..] }.has(offset, hash)
 
   claim hash == track.hash_at(start + offset)
-
-  prove track.bytes[start..][offset..offset + track.size]
-    == track.bytes[start + offset..start + offset + track.size]
-
-  unfold track.hash_at(start + offset)
 }
 
 pub proof fn same_bytes_same_hash(track: Track, first: Int, second: Int) {
   require passages.agree(track.bytes, first, second, track.size)
 
   claim track.hash_at(first) == track.hash_at(second)
-
-  unfold track.hash_at(first)
-  unfold track.hash_at(second)
 }
