@@ -16,6 +16,9 @@
 4. A search never misses an occurrence, including overlapping ones, and reports none twice.
 5. No repeated passage of the size that I asked for is overlooked.
 6. Equal ranges are never called different, and an agreement is never measured too short.
+7. An index stores no more than its spacing allows, and `each_match` holds only a limited batch of
+   matches, however many the text has.
+8. All of this holds for buffers of over 4 GiB.
 
 ## Other rules
 - A pattern that's listed twice is reported once under each of its numbers.

@@ -77,7 +77,9 @@ ranges that differ near their start are told apart in about 30 ns, at any spacin
 
 Confirming a match or a repeat reads all of its bytes, so a long pattern that matches everywhere is
 slow, and so is an `agreement` of megabytes. A search is also slow if its patterns have many sizes,
-and the text keeps matching the first 80 bytes of them all.
+and the text keeps matching the first 80 bytes of them all. Repeat finding may read a run of one byte
+about a thousand times, if the run is almost `min_size` long and other bytes follow it.
+`longest_repeat` meets that case by itself, and takes over a second on 30 MB of zeros before 1 MB of noise.
 
 Repeat finding needs no index. Beside its results, it usually takes less than half the buffer's size
 in memory if `min_size` is 256 or more, and one to five times its size at 32 or 64. That can pass
@@ -96,27 +98,54 @@ The short windows' hashes are polynomials modulo 2^16 and 2^32, which suit vecto
 where to look.
 
 ## What's proved, and what's tested
-These are proved for every input and every base, for calls that return:
+These are proved for every input and every base, however often hashes collide, for calls that return:
 - `hasher.fingerprint` and `index.fingerprint` give the polynomial of the bytes, wherever the range is
   and at any spacing. Joining the fingerprints of adjacent ranges gives exactly that of the whole.
-- `find_all` returns every occurrence of every pattern and nothing else, once each and in order. `each_match`
-  visits just those, in that order, and all of them unless `visit` fails. It's handed them in at most 64 batches at a
-  time, each of at most 32,768 matches, or one for each pattern if that's more.
-- `Searcher.new` keeps the patterns as they were given, and refuses them only if one is empty.
-- Every repeat from `find_repeats` or `longest_repeat` is two equal ranges at different places, is at
-  least `min_size` long, and goes on for as long as they agree.
 - An index keeps at most one 8-byte hash for every `spacing` bytes, and one more.
-- `find_repeats` overlooks nothing: any `min_size` bytes that also occur earlier are inside one of its
-  later copies. Those are in order, and none lies inside another.
-- No repeat is longer than the one from `longest_repeat`, which returns none only if there's none.
 - `equal` and `agreement` are exact. The `likely_` calls never say too little, and say too much only
   of two ranges whose hashes collide.
+- `Searcher.new` keeps the patterns as they were given, and refuses them only if one is empty.
+- `find_all` returns every occurrence of every pattern and nothing else, once each and in order.
+- `each_match` visits only real matches, once each and in order, and all of them unless `visit` fails.
+  It takes them in at most 64 batches at a time, each of at most 32,768 matches, or one for each
+  pattern if that's more.
+- Every repeat from `find_repeats` or `longest_repeat` is two equal ranges at different places, is at
+  least `min_size` long, and goes on for as long as they agree.
+- `find_repeats` overlooks nothing: any `min_size` bytes that also occur earlier are inside one of its
+  later copies. Those are in order, and none lies inside another.
+- No repeat is longer than the one from `longest_repeat`, which returns none only if there's no repeat
+  of `min_size` bytes.
 
-These are only tested, against the slow versions in tests/plain.tests, and with bases that are
-chosen to collide as well as good ones:
+The claims are in fingerprints.stet, in proved.stet, and on the methods in core/. The lemmas are in
+core/proofs/.
+
+**Where the proofs stop.**
+- That a call ends is proved in parts. `likely_agreement` and `Searcher.new` end, and so does a core's
+  work on one piece of a search, or on one region or shard in a round of repeat finding. Each step of a
+  search moves on or shrinks its pieces. The rounds' gap falls to 1, and each round then leaves fewer
+  windows in doubt. Each try of `longest_repeat` rules out a size. But no claim says that a whole call
+  which uses all cores ends, since Stet can prove that only of code that can't panic.
+- The claims that `each_match` misses nothing and keeps the order are about `report`, the one-line
+  helper that calls `visit`. That the visitor itself is given them all, in order, is only tested.
+- The limits on memory count an index's hashes, and the batches that a search hands over. They leave
+  out the hasher's tables, a list's spare room, and a core's scratch space.
+- The proofs rely on the claims of Stet's own library, and on parallel loops giving a plain loop's result.
+
+**Checked on every call:** the rules for arguments under "The calls", and any index or sum that the
+compiler can't show to be in range. A mistake there panics, and doesn't give a wrong answer.
+
+**Only tested:**
 - No call panics or loops forever on valid arguments.
+- A seed always gives the same base, and which copies are reported doesn't depend on the seed unless
+  hashes collide.
+- A long run is reported in few pieces.
 
-test/large.sh and test/load.sh also run each job as optimized code on 20 MB, and on all cores.
-test/shapes.sh does so on 1 MB each of 11 unusual buffers, such as zeros and a Fibonacci word. The
-last two compare their answers with those of the package before it was tuned. test/huge.sh indexes,
-searches and finds repeats in a buffer of over 4 GiB.
+The chance of a collision, the times, and the memory that repeat finding takes are neither proved nor
+tested.
+
+The tests also compare the answers with the slow versions in tests/plain.tests, with bases that are
+chosen to collide as well as good ones. Four scripts run the optimized code on all cores:
+- test/large.sh and test/load.sh run each job on 20 MB. test/load.sh does so on one core too.
+- test/shapes.sh does so on 1 MB each of 11 unusual buffers, such as zeros and a Fibonacci word. It and
+  test/load.sh compare their answers with those of the package before it was tuned.
+- test/huge.sh indexes, searches and finds repeats in a buffer of over 4 GiB.
