@@ -108,7 +108,7 @@ These are proved for every input and every base, however often hashes collide, f
 - `find_all` returns every occurrence of every pattern and nothing else, once each and in order.
 - `each_match` visits only real matches, once each and in order, and all of them unless `visit` fails.
   It takes them in at most 64 batches at a time, each of at most 32,768 matches, or one for each
-  pattern if that's more.
+  pattern if that's more. It visits them all before it looks for more.
 - Every repeat from `find_repeats` or `longest_repeat` is two equal ranges at different places, is at
   least `min_size` long, and goes on for as long as they agree.
 - `find_repeats` overlooks nothing: any `min_size` bytes that also occur earlier are inside one of its
@@ -125,8 +125,10 @@ core/proofs/.
   search moves on or shrinks its pieces. The rounds' gap falls to 1, and each round then leaves fewer
   windows in doubt. Each try of `longest_repeat` rules out a size. But no claim says that a whole call
   which uses all cores ends, since Stet can prove that only of code that can't panic.
-- The claims that `each_match` misses nothing and keeps the order are about `report`, the one-line
-  helper that calls `visit`. That the visitor itself is given them all, in order, is only tested.
+- The claims that `each_match` misses nothing, keeps the order and lets no batches pile up are about
+  `report`, the one-line helper that calls `visit`. That the visitor itself is given them all, in order,
+  is only tested. `each_match` is generic, so it's proved for the visitors that this package gives it,
+  of which the one in proved.stet can fail.
 - The limits on memory count an index's hashes, and the batches that a search hands over. They leave
   out the hasher's tables, a list's spare room, and a core's scratch space.
 - The proofs rely on the claims of Stet's own library, and on parallel loops giving a plain loop's result.

@@ -192,6 +192,15 @@ pub fn Searcher.each_match<E>(self, text: [u8], visit: fn(Match) fails E) fails 
     batches.size <= 64 and every batch in batches { batch.size <= max(32_768, @patterns.size) }
   }
 
+  // Batches can't pile up, since the matches so far are all visited before any more are sought.
+  claim before Searcher.next_batches(_, _, progress) {
+    every found: Match {
+      if @is_real(text, found) and found.start < progress.at { report(found) called }
+    }
+  }
+
+  claim never uses Searcher.matches_from except [Searcher.next_batches]
+
   var sweep = @sweep(text, usual_pieces)
   while sweep.at < text.size {
     invariant @is_sweep(text, sweep) and sweep.pieces == usual_pieces

@@ -87,3 +87,15 @@ test "each_match visits what find_all returns" {
   searcher.each_match("bananas and a banana", found => visited.push(found))
   expect visited == searcher.find_all("bananas and a banana") and visited.size == 18
 }
+
+test "each_match visits every match in order, when there are too many for one batch" {
+  text = List.filled(40_000, u8('a'))
+  var count = 0
+  Searcher.new(Hasher.new(1), ["a", "aa"]).each_match(text, found => {
+    (start, pattern) = (count / 2, count % 2)
+    expect found == Match { start, end: start + pattern + 1, pattern }
+    count += 1
+  })
+
+  expect count == 2 * text.size - 1
+}
