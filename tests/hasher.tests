@@ -14,6 +14,12 @@ test "a seed always gives the same base" {
   expect Hasher.new(0).base == 0xe220_a839_7b1d_cdaf % prime
 }
 
+// This is 2^64 less 2^64 / the golden ratio, which Linux and many others use as a hash constant.
+test "a seed that the mixer turns into 0 still tells words apart" {
+  hasher = Hasher.new(0x61c8_8646_80b5_83eb)
+  expect hasher.fingerprint("cat") != hasher.fingerprint("hat")
+}
+
 test "hashes agree with the plain version" (base: Residue, seed: u64, size: u16) {
   bytes = noise(seed, size % 2000)
   expect Hasher.with_base(base).fingerprint(bytes).hash == plain.hash(base, bytes)
