@@ -80,6 +80,9 @@ spec fn has_multiples(row: [Residue], factor: Int) -> Bool {
 // Makes a hasher whose base is derived from a seed. If the bytes may come from an adversary, use a
 // random seed, and keep both it and the fingerprints from them.
 pub fn Hasher.new(seed: u64) -> Hasher {
+  // Under a base that's no further from 0 than a byte is, even runs of two bytes collide.
+  claim 256 <= result.base <= prime - 256
+
   // This is SplitMix64, which keeps a seed such as 0 or 1 from giving a weak base.
   var mixed = seed +% 0x9e37_79b9_7f4a_7c15
   mixed = (mixed ^ (mixed >> 30)) *% 0xbf58_476d_1ce4_e5b9
