@@ -101,6 +101,7 @@ where to look.
 These are proved for every input and every base, however often hashes collide, for calls that return:
 - `hasher.fingerprint` and `index.fingerprint` give the polynomial of the bytes, wherever the range is
   and at any spacing. Joining the fingerprints of adjacent ranges gives exactly that of the whole.
+- No seed gives a base that's less than 256 from 0 or from the prime, such as 0, 1 or -1.
 - An index keeps at most one 8-byte hash for every `spacing` bytes, and one more.
 - `equal` and `agreement` are exact. The `likely_` calls never say too little, and say too much only
   of two ranges whose hashes collide.

@@ -83,12 +83,17 @@ pub fn Hasher.new(seed: u64) -> Hasher {
   // Under a base that's no further from 0 than a byte is, even runs of two bytes collide.
   claim 256 <= result.base <= prime - 256
 
-  // This is SplitMix64, which keeps a seed such as 0 or 1 from giving a weak base.
+  // This is SplitMix64, which makes seeds such as 0 and 1 look random. It can give any number.
   var mixed = seed +% 0x9e37_79b9_7f4a_7c15
   mixed = (mixed ^ (mixed >> 30)) *% 0xbf58_476d_1ce4_e5b9
   mixed = (mixed ^ (mixed >> 27)) *% 0x94d0_49bb_1331_11eb
-  Hasher.with_base(field.reduce(mixed ^ (mixed >> 31)))
+  base = field.reduce(mixed ^ (mixed >> 31))
+  is_weak = min(base, prime - base) < 256
+  Hasher.with_base(if is_weak { field.subtract(base, weak_base_shift) } else { base })
 }
+
+// Any number that looks random would do.
+const weak_base_shift: Residue = 0x1e37_79b9_7f4a_7c15
 
 // Makes a hasher with exactly this base, to match another program's hashes. A small base collides
 // often, which makes searches slow but never wrong.
