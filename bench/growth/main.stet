@@ -4,6 +4,7 @@
 // Only their ratio is judged, so a slow machine passes too.
 
 import fingerprints { EmptyPattern, Hasher, Searcher }
+import random { Rng }
 
 data TooSlow { job: Text, easy: Duration, hard: Duration }
 
@@ -48,7 +49,35 @@ fn search_for_zeros(hasher: Hasher) {
   )
 }
 
+// Returns a run that repeats itself at multiples of the period, and at no other distance.
+fn periodic(edit rng: Rng, period: Size, size: Size) -> List<u8> {
+  unit = [0] + rng.bytes(period - 1).map(byte => byte | 1)
+  List.filled_by(size, at => unit[at % period])
+}
+
+// A few patterns are cut from anywhere in a run, and so their matches overlap and take turns.
+fn search_in_runs(hasher: Hasher, edit rng: Rng) {
+  for period in [1, 2, 3, 4, 5, 7, 12, 17, 30] {
+    text = periodic(edit rng, period, 2_000_000)
+    cuts = List.filled_by(rng.between(1, 3), _ => (rng.below(period), rng.below(100)))
+    compare(
+      "{cuts.size.with_noun("long pattern", "long patterns")} of period {period}",
+      () => finds_cuts(hasher, text, period, cuts, 1000),
+      () => finds_cuts(hasher, text, period, cuts, 200_000),
+    )
+  }
+}
+
+// Each cut says where a pattern starts in the run, and by how much it's longer than `size`.
+fn finds_cuts(hasher: Hasher, run: [u8], period: Size, cuts: [(Int, Int)], size: Size) -> Bool {
+  patterns = cuts.map(((start, extra)) => run[start..start + size + extra])
+  count_matches(hasher, run, patterns)
+    == cuts.sum(((start, extra)) => (run.size - start - size - extra) / period + 1)
+}
+
 fn main() {
+  var rng = random.new(1)
   hasher = Hasher.new(1)
+  search_in_runs(hasher, edit rng)
   search_for_zeros(hasher)
 }
