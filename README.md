@@ -75,9 +75,13 @@ ranges that differ near their start are told apart in about 30 ns, at any spacin
 | The longest repeat | 50 ms | 95 ms | 260 ms |
 | Searching for 10,000 patterns | 230 ms | 80 ms | 35 ms |
 
-Confirming a match or a repeat reads all of its bytes, so a long pattern that matches everywhere is
-slow, and so is an `agreement` of megabytes. A search is also slow if its patterns have many sizes,
-and the text keeps matching the first 80 bytes of them all. Repeat finding may read a run of one byte
+Confirming a match or a repeat reads its bytes, so an `agreement` of megabytes is slow. Where a long
+pattern's matches overlap, most of them only read the bytes that are new, but a few in each piece of
+the text read it all. That shows if it has megabytes, or if dozens of such patterns match everywhere.
+A search is also slow if its patterns have many sizes, and the text keeps matching the first 80 bytes
+of them all.
+
+Repeat finding may read a run of one byte
 about a thousand times, if the run is almost `min_size` long and other bytes follow it.
 `longest_repeat` meets that case by itself, and takes over a second on 30 MB of zeros before 1 MB of noise.
 
@@ -147,8 +151,9 @@ The chance of a collision, the times, and the memory that repeat finding takes a
 tested.
 
 The tests also compare the answers with the slow versions in tests/plain.tests, with bases that are
-chosen to collide as well as good ones. Four scripts run the optimized code on all cores:
+chosen to collide as well as good ones. Five scripts run the optimized code on all cores:
 - test/large.sh and test/load.sh run each job on 20 MB. test/load.sh does so on one core too.
 - test/shapes.sh does so on 1 MB each of 11 unusual buffers, such as zeros and a Fibonacci word. It and
   test/load.sh compare their answers with those of the package before it was tuned.
 - test/huge.sh indexes, searches and finds repeats in a buffer of over 4 GiB.
+- test/growth.sh checks that a long pattern in a run takes about as long as a short one.

@@ -528,6 +528,53 @@ inline fn Searcher.confirm(
       and matches[matches.size - 1].start == start
       and matches[matches.size - 1].pattern == pattern
 
-  end = start + @patterns[pattern].size
-  if text[start..end] == @patterns[pattern] { matches.push(Match { start, end, pattern }) }
+  bytes = @patterns[pattern]
+  end = start + bytes.size
+  known = if bytes.size > group.longest_read {
+    @already_confirmed(proof_only(text), start, pattern, matches)
+  } else {
+    0
+  }
+
+  if text[start + known..end] == bytes[known..] { matches.push(Match { start, end, pattern }) }
+}
+
+// Looking at an earlier match takes about as long as comparing this many bytes.
+const bytes_for_each_look = 64
+
+// Returns how many of the pattern's first bytes the matches so far show to be at `start`.
+//
+// Two matches that overlap show that the pattern repeats itself at their distance. So at the same
+// distance again, only the bytes after the second one's end are new.
+fn Searcher.already_confirmed(
+  self,
+  text: ProofOnly<[u8]>,
+  start: Size,
+  pattern: Size,
+  matches: [Match],
+) -> Size {
+  require pattern < @patterns.size
+
+  claim result <= @patterns[pattern].size
+  claim if result > 0 and @are_real(text, matches) {
+    start + result <= text.size and text[start..start + result] == @patterns[pattern][..result]
+  }
+
+  size = @patterns[pattern].size
+  recent = matches.last_items(size / bytes_for_each_look)
+  number = recent.find_last_where(found => found.shares_lane(pattern, start)) else return 0
+  first = recent[..number].last_where(found => found.shares_lane(pattern, start)) else return 0
+  second = recent[number]
+  period = start - second.start
+  if period <= 0 or period >= size or second.start - first.start != period { return 0 }
+  proof if @are_real(text, matches) {
+    overlaps_go_on(text, @patterns[pattern], first.start, period)
+  }
+
+  size - period
+}
+
+// A pattern's matches are only sure to be found in order if they start at the same place in a word.
+fn Match.shares_lane(self, pattern: Size, start: Size) -> Bool {
+  @pattern == pattern and @start % word_size == start % word_size
 }

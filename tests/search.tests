@@ -81,6 +81,17 @@ test "patterns that begin alike agree with the plain search" (seed: u64) {
   expect matches(each_hasher(), text, patterns) == plain.matches(text, patterns)
 }
 
+// Under the bases that collide, a swap gets past the fingerprints, and has to be seen by reading.
+test "long patterns in a damaged run agree with the plain search" (seed: u64, swaps: [u16; 2]) {
+  var rng = random.new(seed)
+  var text = noise(seed, rng.between(1, 9)).repeat(1800)
+  text.truncate(1800)
+  owned = List.filled_by(2, _ => copy text[rng.below(9)..][..rng.between(513, 700)])
+  for swap in swaps { text.swap(Int(swap) % 1799, Int(swap) % 1799 + 1) }
+  patterns = owned.map(pattern => pattern[..])
+  expect matches(each_hasher(), text, patterns) == plain.matches(text, patterns)
+}
+
 test "each_match visits what find_all returns" {
   searcher = Searcher.new(Hasher.new(1), ["na", "banana", "a", "na"])
   var visited = List<Match>()
