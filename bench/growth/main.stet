@@ -3,7 +3,7 @@
 // Each job is timed on an easy input, and on a hard one that's as large and has as many answers.
 // Only their ratio is judged, so a slow machine passes too.
 
-import fingerprints { EmptyPattern, Hasher, Searcher }
+import fingerprints { EmptyPattern, Hasher, Searcher, find_repeats }
 import random { Rng }
 
 data TooSlow { job: Text, easy: Duration, hard: Duration }
@@ -75,9 +75,20 @@ fn finds_cuts(hasher: Hasher, run: [u8], period: Size, cuts: [(Int, Int)], size:
     == cuts.sum(((start, extra)) => (run.size - start - size - extra) / period + 1)
 }
 
+fn repeats_in_zeros(hasher: Hasher, edit rng: Rng) {
+  run = List.filled(16_000_000, u8(0))
+  bytes = run + rng.bytes(3000).map(byte => byte | 1)
+  compare(
+    "zeros that are just too short to repeat",
+    () => find_repeats(hasher, bytes, 1000).size == 1,
+    () => find_repeats(hasher, bytes, run.size).is_empty(),
+  )
+}
+
 fn main() {
   var rng = random.new(1)
   hasher = Hasher.new(1)
   search_in_runs(hasher, edit rng)
   search_for_zeros(hasher)
+  repeats_in_zeros(hasher, edit rng)
 }
