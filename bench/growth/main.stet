@@ -3,7 +3,7 @@
 // Each job is timed on an easy input, and on a hard one that's as large and has as many answers.
 // Only their ratio is judged, so a slow machine passes too.
 
-import fingerprints { EmptyPattern, Hasher, Searcher, find_repeats }
+import fingerprints { EmptyPattern, Hasher, Searcher, find_repeats, longest_repeat }
 import random { Rng }
 
 data TooSlow { job: Text, easy: Duration, hard: Duration }
@@ -85,10 +85,49 @@ fn repeats_in_zeros(hasher: Hasher, edit rng: Rng) {
   )
 }
 
+// The run is between two stretches of noise, and its one repeat is a little short of min_size.
+fn repeats_in_runs(hasher: Hasher, edit rng: Rng) {
+  for period in [1, 1, 2, 3, 4, 7, 30] {
+    run = periodic(edit rng, period, 16_000_000)
+    (before, after) = (rng.bytes(rng.below(2) * 5000), rng.bytes(rng.between(2000, 20_000)))
+
+    // No run has a 2 in it, so the noise can't make the repeat any longer.
+    bytes = before + [2] + run + [2] + after
+    size = run.size - period
+    min_size = size + rng.between(1, 300)
+    compare(
+      "a run of period {period} that's too short to repeat",
+      () => find_repeats(hasher, bytes, 1000).size == 1,
+      () => find_repeats(hasher, bytes, min_size).is_empty(),
+    )
+    compare(
+      "the longest repeat in a run of period {period}",
+      () => find_repeats(hasher, bytes, 1000).size == 1,
+      () => longest_repeat(hasher, bytes, 1000)?.size == size,
+    )
+  }
+}
+
+// A passage that begins with a run has many anchors, around the end of the windows that repeat.
+fn repeats_after_runs(hasher: Hasher, edit rng: Rng) {
+  for period in [1, 1, 2, 3, 4, 7, 30] {
+    passage = periodic(edit rng, period, rng.between(2000, 5000)) + rng.bytes(8_000_000)
+    bytes = passage + [2] + passage + [4] + rng.bytes(5000)
+    min_size = passage.size - rng.below(1000)
+    compare(
+      "a copy that begins with a run of period {period}",
+      () => find_repeats(hasher, bytes, 1000).any(repeat => repeat.size == passage.size),
+      () => find_repeats(hasher, bytes, min_size).map(repeat => repeat.size) == [passage.size],
+    )
+  }
+}
+
 fn main() {
   var rng = random.new(1)
   hasher = Hasher.new(1)
   search_in_runs(hasher, edit rng)
   search_for_zeros(hasher)
+  repeats_in_runs(hasher, edit rng)
+  repeats_after_runs(hasher, edit rng)
   repeats_in_zeros(hasher, edit rng)
 }
