@@ -81,14 +81,11 @@ the text read it all. That shows if it has megabytes, or if dozens of such patte
 A search is also slow if its patterns have many sizes, and the text keeps matching the first 80 bytes
 of them all.
 
-Repeat finding may read a run of one byte
-about a thousand times, if the run is almost `min_size` long and other bytes follow it.
-`longest_repeat` meets that case by itself, and takes over a second on 30 MB of zeros before 1 MB of noise.
-
 Repeat finding needs no index. Beside its results, it usually takes less than half the buffer's size
 in memory if `min_size` is 256 or more, and one to five times its size at 32 or 64. That can pass
-ten times if `min_size` is under 12, or the buffer is full of passages that almost repeat, such as
-long runs of one byte that are shorter than `min_size`.
+ten times if `min_size` is under 12. The worst case is a buffer that's full of passages that almost
+repeat, such as runs of one byte that are shorter than `min_size`. That can take 25 times the buffer's
+size in memory, and 4 seconds for 100 MB. `longest_repeat` meets it in any buffer of many long runs.
 
 ## How it works
 - An index reaches each end of a range from the nearest checkpoint, with one dot product in vectors
@@ -156,4 +153,4 @@ chosen to collide as well as good ones. Five scripts run the optimized code on a
 - test/shapes.sh does so on 1 MB each of 11 unusual buffers, such as zeros and a Fibonacci word. It and
   test/load.sh compare their answers with those of the package before it was tuned.
 - test/huge.sh indexes, searches and finds repeats in a buffer of over 4 GiB.
-- test/growth.sh checks that a long pattern in a run takes about as long as a short one.
+- test/growth.sh checks that in a run, a long pattern or `min_size` takes about as long as a short one.

@@ -342,10 +342,7 @@ pub simd fn Region.settle(
     @pass_new_anchors(at, link.offset, gap)
     proof pass_new(old self, before, self, round, links, at, link.offset)
     spec passed = self
-    end = min(link.offset + 1, @doubts.size)
-    if @doubts.next(max(link.offset - gap + 1, 0), end) < end {
-      _ = @follow(link.source, link.offset, gap)
-    }
+    if @may_settle(link.source, link.offset, gap) { _ = @follow(link.source, link.offset, gap) }
 
     proof pass_link(old self, passed, self, round, @start + link.offset)
     at = link.offset + 1
@@ -370,6 +367,35 @@ inline fn Region.pass_new_anchors(edit self, low: Size, high: Size, gap: Size) {
   first = @asked.next(low, high)
   if first == high { return }
   @doubts.remove_range(max(first - gap + 1, 0), min(@asked.previous(high) + 1, @doubts.size))
+}
+
+// An anchor that hashes more bytes than this is only followed after a look at those around them.
+const longest_plain_key = 4096
+
+// Whether a doubtful window that holds the anchor may be a copy of the one around the source.
+//
+// The anchor's own bytes are nearly sure to agree, and may be megabytes. In a run, a thousand
+// anchors in a row would each read them in vain, so this reads only the bytes on each side.
+inline fn Region.may_settle(self, source: Size, offset: Size, gap: Size) -> Bool {
+  proved require source < @start + offset and gap <= @min_size
+
+  claim every back in 0..gap {
+    if agree(@bytes, source - back, @start + offset - back, @min_size) {
+      result or not @doubts_at(@start + offset - back)
+    }
+  }
+
+  (low, end) = (max(offset - gap + 1, 0), min(offset + 1, @doubts.size))
+  if @doubts.next(low, end) >= end { return false }
+  key_size = @min_size - gap + 1
+  if key_size <= longest_plain_key { return true }
+
+  // Of the windows that agree up to the anchor, the first needs the fewest bytes after it.
+  at = @start + offset
+  first = @doubts.next(offset - shared_behind(@bytes, source, at, min(offset - low, source)), end)
+  if first >= end { return false }
+  needed = @min_size - (offset - first)
+  @bytes[source + key_size..source + needed] == @bytes[at + key_size..at + needed]
 }
 
 // Reading back further than an anchor's windows isn't needed, but lets one run replace several.

@@ -47,7 +47,7 @@ test "a repeat of exactly the least size is found at every alignment" {
 
 // Windows of these sizes hold several blocks, and a block just outside the repeat is new.
 test "a long repeat of exactly the least size is found at every alignment" {
-  size = each(382, 383, 384, 2100)
+  size = each(382, 383, 384, 2100, 5200)
   noisy = noise(1, 2 * size + 300).map(byte => byte % 128)
   for second in size + 10..size + 145 {
     var bytes = copy noisy
