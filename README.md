@@ -144,8 +144,8 @@ compiler can't show to be in range. A mistake there panics, and doesn't give a w
   hashes collide.
 - A long run is reported in few pieces.
 
-The chance of a collision, the times, and the memory that repeat finding takes are neither proved nor
-tested.
+The chance of a collision, the times in the tables, and the memory that repeat finding takes are
+neither proved nor tested.
 
 The tests also compare the answers with the slow versions in tests/plain.tests, with bases that are
 chosen to collide as well as good ones. Five scripts run the optimized code on all cores:
@@ -153,4 +153,5 @@ chosen to collide as well as good ones. Five scripts run the optimized code on a
 - test/shapes.sh does so on 1 MB each of 11 unusual buffers, such as zeros and a Fibonacci word. It and
   test/load.sh compare their answers with those of the package before it was tuned.
 - test/huge.sh indexes, searches and finds repeats in a buffer of over 4 GiB.
-- test/growth.sh checks that in a run, a long pattern or `min_size` takes about as long as a short one.
+- test/growth.sh checks that an index's queries take about as long on long ranges as on short ones,
+  and that in a run, so does a long pattern or `min_size`.

@@ -3,7 +3,7 @@
 // Each job is timed on an easy input, and on a hard one that's as large and has as many answers.
 // Only their ratio is judged, so a slow machine passes too.
 
-import fingerprints { EmptyPattern, Hasher, Searcher, find_repeats, longest_repeat }
+import fingerprints { EmptyPattern, Hasher, Index, Searcher, find_repeats, longest_repeat }
 import random { Rng }
 
 data TooSlow { job: Text, easy: Duration, hard: Duration }
@@ -32,6 +32,33 @@ fn compare(job: Str, easy: fn() -> Bool fails EmptyPattern, hard: fn() -> Bool f
 
     if tries_left == 0 { fail TooSlow { job, easy: easy_time, hard: hard_time } }
   }
+}
+
+// The buffer's halves are the same, so a comparison can't stop early.
+fn query_ranges(hasher: Hasher, edit rng: Rng) {
+  bytes = rng.bytes(4_000_000).repeat(2)
+  for spacing in [1, 2, 16, 17, 256, 257, 1000] {
+    index = Index.new(hasher, bytes, spacing)
+    compare(
+      "long ranges at a spacing of {spacing}",
+      () => halves_agree(index, 10_000),
+      () => halves_agree(index, 3_900_000),
+    )
+  }
+}
+
+// Compares ranges of about this size at the ends of the buffer's two halves.
+fn halves_agree(index: Index, size: Size) -> Bool {
+  half = index.bytes.size / 2
+  for first in half - size - 3000..half - size {
+    (second, end) = (half + first, half - first % 500)
+    is_right = index.fingerprint(first, end) == index.fingerprint(second, half + end)
+      and index.likely_equal(first, second, end - first)
+      and index.likely_agreement(first, second) == half - first
+    if not is_right { return false }
+  }
+
+  true
 }
 
 fn count_matches(hasher: Hasher, text: [u8], patterns: [[u8]]) -> Int {
@@ -130,4 +157,5 @@ fn main() {
   repeats_in_runs(hasher, edit rng)
   repeats_after_runs(hasher, edit rng)
   repeats_in_zeros(hasher, edit rng)
+  query_ranges(hasher, edit rng)
 }
