@@ -149,6 +149,17 @@ fn repeats_after_runs(hasher: Hasher, edit rng: Rng) {
   }
 }
 
+// Millions of windows differ only in how far along they have the 1. The zeros take no memory.
+fn repeats_in_blank_image(hasher: Hasher) {
+  var bytes = List.filled(604_000_000, u8(0))
+  bytes[600_000_000] = 1
+  compare(
+    "a blank image with one byte set",
+    () => find_repeats(hasher, bytes, 1000).size >= 1,
+    () => find_repeats(hasher, bytes, 600_000_000).is_empty(),
+  )
+}
+
 fn main() {
   var rng = random.new(1)
   hasher = Hasher.new(1)
@@ -157,5 +168,6 @@ fn main() {
   repeats_in_runs(hasher, edit rng)
   repeats_after_runs(hasher, edit rng)
   repeats_in_zeros(hasher, edit rng)
+  repeats_in_blank_image(hasher)
   query_ranges(hasher, edit rng)
 }
