@@ -160,6 +160,24 @@ fn repeats_in_blank_image(hasher: Hasher) {
   )
 }
 
+// One long stretch of zeros is the longest repeat, and there are marks anywhere around it.
+fn longest_in_blank_images(hasher: Hasher, edit rng: Rng) {
+  for mark_count in 1..=3 {
+    (start, end) = (rng.below(2_000_000), 600_000_000)
+    var bytes = List.filled(end + rng.between(2_000_000, 3_000_000), u8(0))
+    for at in [start, end] { bytes[at] = u8(rng.between(1, 255)) }
+    for _ in 1..mark_count {
+      bytes[rng.between(end, bytes.size - 1)] = u8(rng.between(1, 255))
+    }
+
+    compare(
+      "the longest repeat in blank image {mark_count}",
+      () => find_repeats(hasher, bytes, 1000).size >= 1,
+      () => longest_repeat(hasher, bytes)?.size == end - start - 2,
+    )
+  }
+}
+
 fn main() {
   var rng = random.new(1)
   hasher = Hasher.new(1)
@@ -168,6 +186,7 @@ fn main() {
   repeats_in_runs(hasher, edit rng)
   repeats_after_runs(hasher, edit rng)
   repeats_in_zeros(hasher, edit rng)
+  longest_in_blank_images(hasher, edit rng)
   repeats_in_blank_image(hasher)
   query_ranges(hasher, edit rng)
 }
