@@ -81,17 +81,18 @@ the text read it all. That shows if it has megabytes, or if dozens of such patte
 A search is also slow if its patterns have many sizes, and the text keeps matching the first 80 bytes
 of them all.
 
-Repeat finding needs no index. Beside its results, it usually takes less than half the buffer's size
-in memory if `min_size` is 256 or more, and one to five times its size at 32 or 64. That can pass
-ten times if `min_size` is under 12. The worst case is a buffer that's full of passages that almost
-repeat, such as runs of one byte that are shorter than `min_size`. That can take 25 times the buffer's
-size in memory, and 4 seconds for 100 MB. `longest_repeat` meets it in any buffer of many long runs.
+Beside its results, repeat finding usually takes less than half the buffer's size in memory if
+`min_size` is 256 or more, and one to five times its size at 32 or 64. That can pass ten times if
+`min_size` is under 12. The worst case is a buffer that's full of passages that almost repeat, such as
+runs of one byte that are shorter than `min_size`. That can take 25 times the buffer's size in memory,
+and 4 seconds for 100 MB. `longest_repeat` meets it in a buffer that has several long runs.
 
 ## How it works
 - An index reaches each end of a range from the nearest checkpoint, with one dot product in vectors
   (core/strides.stet).
 - Repeat finding rolls a small window to pick anchors, and looks up the fingerprints at those. It
-  then rolls a whole window over just the places that are still in doubt (core/repeats.stet).
+  then rolls a whole window over just the places that are still in doubt (core/repeats.stet). Long
+  windows are compared by an index before they're read.
 - A search rolls a few short windows, each of which looks for a rare part of some patterns. Patterns
   that are long, or much alike, are then told apart by their fingerprints (core/search.stet).
 

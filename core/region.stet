@@ -7,6 +7,7 @@ import masks
 import ./anchors { is_anchor, is_wanted }
 import ./bits { Bits }
 import ./hasher { Hasher }
+import ./index { Index }
 import ./passages { agree, first_copy }
 import ./repeats { Repeat }
 import ./shards { Ask, Groups, Layout, Links, Lookup, Sources }
@@ -15,6 +16,7 @@ import ./window { Track }
 // Offsets are from the region's start.
 pub type Region {
   bytes: [u8],
+  index: read Index?,  // The buffer's, if the windows are long
   min_size: Size,
   start: Size,
   doubts: Bits,  // The windows that aren't known to be new, or to be repeats
@@ -23,6 +25,7 @@ pub type Region {
 }
   claim every run in @found { run.is_real(@bytes, @min_size, @start, @doubts.size) }
   claim @min_size >= 1 and @start + @doubts.size - 1 + @min_size <= @bytes.size
+  claim if @index is some(index) { index.bytes == @bytes }
 
 // The windows from offset `low` up to `high` are repeats, and the first is a copy of the bytes at
 // `source`. If the region has a window at `high`, it isn't a copy of the next.
@@ -116,16 +119,23 @@ pub spec fn Region.has_settled(
 // Whether each run starts and ends after the one before.
 pub spec fn Region.is_tidy(self) -> Bool { are_rising(@found) }
 
-pub fn Region.new(bytes: [u8], min_size: Size, start: Size, window_count: Size) -> Region {
-  from bytes
+pub fn Region.new(
+  bytes: [u8],
+  index: Index?,
+  min_size: Size,
+  start: Size,
+  window_count: Size,
+) -> Region {
+  from bytes, index
   require min_size >= 1, start + window_count - 1 + min_size <= bytes.size
+  proved require if index is some(whole) { whole.bytes == bytes }
 
   claim result.is_for(bytes, min_size)
     and result.spans(start, start + window_count)
     and result.is_resting()
   claim every at in start..start + window_count { result.doubts_at(at) }
 
-  Region { bytes, min_size, start, doubts: Bits.full(window_count), asked: Bits.empty(0) }
+  Region { bytes, index, min_size, start, doubts: Bits.full(window_count), asked: Bits.empty(0) }
 }
 
 // Hashes the anchors of the windows that are in doubt, and deals them out to be looked up.
@@ -369,13 +379,11 @@ inline fn Region.pass_new_anchors(edit self, low: Size, high: Size, gap: Size) {
   @doubts.remove_range(max(first - gap + 1, 0), min(@asked.previous(high) + 1, @doubts.size))
 }
 
-// An anchor that hashes more bytes than this is only followed after a look at those around them.
-const longest_plain_key = 4096
-
 // Whether a doubtful window that holds the anchor may be a copy of the one around the source.
 //
-// The anchor's own bytes are nearly sure to agree, and may be megabytes. In a run, a thousand
-// anchors in a row would each read them in vain, so this reads only the bytes on each side.
+// Reading a long window to find out is too slow. In a run, nearly all of it agrees with the wrong
+// source too, and many anchors have one: those next to each other have the same hash, and others
+// seem to, since a shard keeps only part of each.
 inline fn Region.may_settle(self, source: Size, offset: Size, gap: Size) -> Bool {
   proved require source < @start + offset and gap <= @min_size
 
@@ -387,15 +395,12 @@ inline fn Region.may_settle(self, source: Size, offset: Size, gap: Size) -> Bool
 
   (low, end) = (max(offset - gap + 1, 0), min(offset + 1, @doubts.size))
   if @doubts.next(low, end) >= end { return false }
-  key_size = @min_size - gap + 1
-  if key_size <= longest_plain_key { return true }
+  index = @index else return true
 
   // Of the windows that agree up to the anchor, the first needs the fewest bytes after it.
-  at = @start + offset
-  first = @doubts.next(offset - shared_behind(@bytes, source, at, min(offset - low, source)), end)
-  if first >= end { return false }
-  needed = @min_size - (offset - first)
-  @bytes[source + key_size..source + needed] == @bytes[at + key_size..at + needed]
+  behind = shared_behind(@bytes, source, @start + offset, min(offset - low, source))
+  first = @doubts.next(offset - behind, end)
+  first < end and index.likely_equal(source - (offset - first), @start + first, @min_size)
 }
 
 // Reading back further than an anchor's windows isn't needed, but lets one run replace several.

@@ -19,6 +19,7 @@ part proofs/gathering, proofs/longest, proofs/rounds
 import parallel
 import ./anchors
 import ./hasher { Hasher }
+import ./index { Index }
 import ./passages { agree, first_copy }
 import ./region { Region }
 import ./shards { Groups, Layout, Lookup }
@@ -86,6 +87,9 @@ const usual_region_size = 1 << 18
 // A larger buffer gets larger regions, as each has a group in each shard.
 const most_regions = 512
 
+// A longer window's fingerprint is checked before it's read, since a near miss would be slow.
+const longest_read = 4096
+
 // The package's function of this name says what it returns.
 pub fn find_repeats(hasher: Hasher, bytes: [u8], min_size: Size) -> List<Repeat> {
   require min_size >= 1
@@ -109,9 +113,10 @@ fn find_in_regions(hasher: Hasher, bytes: [u8], min_size: Size, region_size: Siz
 
   if min_size >= bytes.size { return [] }
   window_count = bytes.size - min_size + 1
+  index = if min_size > longest_read { Index.new(hasher, bytes, 256) } else { none }
   var regions = List.filled_by(window_count.ceil_div(region_size), number => {
     start = number * region_size
-    Region.new(bytes, min_size, start, min(region_size, window_count - start))
+    Region.new(bytes, index, min_size, start, min(region_size, window_count - start))
   })
 
   spec plan = Plan { bytes, min_size, region_size }
