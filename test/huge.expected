@@ -12,6 +12,8 @@ pattern 2 is at 4297967296
 pattern 0 is at 4300967296
 pattern 1 is at 4303967296
 pattern 2 is at 4306967296
+each_match visits the same: true
 4300967296 is a copy of [1000]
 4303967296 is a copy of [4294965296]
 4306967296 is a copy of [4297967296]
+the longest is Repeat { first: 0, second: 1, size: 4297967295 }

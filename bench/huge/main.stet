@@ -3,7 +3,7 @@
 //
 // The buffer is zeros, which take no memory until they're written, with a few passages of noise.
 
-import fingerprints { Hasher, Index, Searcher, find_repeats }
+import fingerprints { Hasher, Index, Match, Searcher, find_repeats, longest_repeat }
 import random
 
 const border = 1 << 32
@@ -37,9 +37,13 @@ fn main() {
     Console.print("spacing {spacing}, whole: {whole == hasher.fingerprint(bytes)}")
   }
 
-  for found in Searcher.new(hasher, passages.map(passage => passage[..])).find_all(bytes) {
-    Console.print("pattern {found.pattern} is at {found.start}")
-  }
+  searcher = Searcher.new(hasher, passages.map(passage => passage[..]))
+  matches = searcher.find_all(bytes)
+  for found in matches { Console.print("pattern {found.pattern} is at {found.start}") }
+
+  var visited = List<Match>()
+  searcher.each_match(bytes, found => visited.push(found))
+  Console.print("each_match visits the same: {visited == matches}")
 
   // Which zeros a repeat begins or ends with may vary, so this only says where it has each passage.
   repeats = find_repeats(hasher, bytes, 4096)
@@ -47,4 +51,8 @@ fn main() {
     copies = repeats.filter(r => r.second <= second and second + passage_size <= r.second + r.size)
     Console.print("{second} is a copy of {copies.map(r => second - r.second + r.first)}")
   }
+
+  // Without the first two passages, the zeros at the start go on past the border.
+  for start in firsts[..2] { bytes[start..start + passage_size].fill(0) }
+  if longest_repeat(hasher, bytes) is some(longest) { Console.print("the longest is {longest}") }
 }
