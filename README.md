@@ -29,7 +29,7 @@ demo/main.stet is a whole program: `stet build demo/main.stet -o tmp/demo && tmp
 
 ## The calls
 Positions and sizes count bytes. A range outside the buffer, a `min_size` or `spacing` of 0, or a
-join of fingerprints from different bases is the caller's bug, and panics.
+join of fingerprints from different bases or of over 2^56 bytes in all is the caller's bug, and panics.
 
 | Call | What it does |
 |-|-|

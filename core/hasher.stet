@@ -24,7 +24,8 @@ pub spec fn Fingerprint.stands_for(self, bytes: [u8]) -> Bool {
   @size == bytes.size and @hash == hash_of(@base, bytes) and @weight == weight_of(@base, bytes.size)
 }
 
-// Returns the fingerprint of this one's bytes followed by the other's.
+// Returns the fingerprint of this one's bytes followed by the other's. It panics if there would be
+// more than a Size can count.
 pub fn Fingerprint.join(self, right: Fingerprint) -> Fingerprint {
   require @base == right.base
 

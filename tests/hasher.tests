@@ -63,6 +63,15 @@ test "fingerprints from different bases can't be joined" {
   expect tasks.isolated(() => left.join(right)) fails tasks.StopReport { .. }
 }
 
+test "a join can stand for up to 2^56 bytes, and no more" {
+  sim.allow_panics(1)
+  one = Hasher.new(1).fingerprint("a")
+  var doubled = one
+  for _ in 0..56 { doubled = doubled.join(doubled) }
+  expect doubled.size == 1 << 56
+  expect tasks.isolated(() => doubled.join(one)) fails tasks.StopReport { .. }
+}
+
 test "a fingerprint can be a key" {
   hasher = Hasher.new(1)
   var counts = Map<Fingerprint, Int>()
