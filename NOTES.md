@@ -7,6 +7,12 @@
   trust the hashes and say so in their names.
 - **Which repeats are wanted?** Listing every pair of copies can take quadratic space. The package
   reports enough repeats to cover every passage that occurred earlier, each with one earlier copy.
+- **Must a search be quick when many sizes of pattern share a long beginning?** Each size is tried
+  wherever the text has that beginning, so 1,000 sizes that begin with 100 zeros take 9 seconds for
+  each MB of zeros. A trie of the patterns would avoid that, but the spec asks for rolling windows.
+- **May repeat finding take 25 times the buffer's size in memory?** It can if the buffer is mostly runs
+  of one byte that are shorter than `min_size`, as a disk image may be. The spec only limits an index's
+  memory. Using less would take a new way to pick anchors in a run, or a slower search in several passes.
 
 ## Rules that must always hold
 1. Joining the fingerprints of adjacent ranges gives exactly the fingerprint of the whole.

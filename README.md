@@ -45,7 +45,7 @@ join of fingerprints from different bases or of over 2^56 bytes in all is the ca
 | `longest_repeat(hasher, bytes, min_size = 1)` | Returns a longest repeat, or none. On a large buffer with only short repeats, a `min_size` of 32 or more saves a slower search for them. |
 | `Searcher.new(hasher, patterns)` | Prepares patterns of any sizes. It fails with `EmptyPattern` if one is empty. |
 | `searcher.find_all(text)` | Returns every `Match { start, end, pattern }`, overlapping ones included, ordered by those fields. |
-| `searcher.each_match(text, visit)` | Visits the same matches, storing only a limited batch at a time, and stops if `visit` fails. |
+| `searcher.each_match(text, visit)` | Visits the same matches, storing only a limited batch at a time, and stops if `visit` fails. If a pattern has over 512 bytes, both calls first index the whole text, in 1/32 of its size. |
 
 **Collisions.** Under a random seed, two different runs of n bytes have the same fingerprint with a
 chance of about n in 2^60 at most. Only `==` on fingerprints and the `likely_` calls can then be wrong.
@@ -79,7 +79,7 @@ Confirming a match or a repeat reads its bytes, so an `agreement` of megabytes i
 pattern's matches overlap, most of them only read the bytes that are new, but a few in each piece of
 the text read it all. That shows if it has megabytes, or if dozens of such patterns match everywhere.
 A search is also slow if its patterns have many sizes, and the text keeps matching the first 80 bytes
-of them all.
+of them all: 1,000 sizes that begin with 100 zeros take 9 seconds for each MB of zeros.
 
 Beside its results, repeat finding usually takes less than half the buffer's size in memory if
 `min_size` is 256 or more, and one to five times its size at 32 or 64. That can pass ten times if
@@ -133,7 +133,7 @@ core/proofs/.
   is only tested. `each_match` is generic, so it's proved for the visitors that this package gives it,
   of which the one in proved.stet can fail.
 - The limits on memory count an index's hashes, and the batches that a search hands over. They leave
-  out the hasher's tables, a list's spare room, and a core's scratch space.
+  out the hasher's tables, a search's own index, a list's spare room, and a core's scratch space.
 - The proofs rely on the claims of Stet's own library, and on parallel loops giving a plain loop's result.
 
 **Checked on every call:** the rules for arguments under "The calls", and any index or sum that the
