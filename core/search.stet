@@ -567,9 +567,6 @@ fn Searcher.already_confirmed(
   second = recent[number]
   period = start - second.start
   if period <= 0 or period >= size or second.start - first.start != period { return 0 }
-  proof if @are_real(text, matches) {
-    overlaps_go_on(text, @patterns[pattern], first.start, period)
-  }
 
   size - period
 }

@@ -232,19 +232,3 @@ proof fn groups_cover_patterns(searcher: Searcher, piece: Piece, matches: [Match
 
   claim searcher.has_all(piece.text, piece.start, piece.end, matches)
 }
-
-// If a pattern is at `first` and a period later, then all but its last period is there once more.
-proof fn overlaps_go_on(text: [u8], pattern: [u8], first: Int, period: Int) {
-  spec (size, second) = (pattern.size, first + period)
-
-  require 0 <= first, 0 < period < size, second + size <= text.size
-  require text[first..first + size] == pattern, text[second..second + size] == pattern
-
-  claim text[second + period..second + size] == pattern[..size - period]
-
-  prove every i in 0..size - period { text[second + period + i] == pattern[i] } by {
-    prove text[second + period + i] == pattern[period + i]
-    prove pattern[period + i] == text[first + period + i]
-    prove text[second + i] == pattern[i]
-  }
-}
