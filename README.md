@@ -149,7 +149,7 @@ The chance of a collision, the times in the tables, and the memory that repeat f
 neither proved nor tested.
 
 The tests also compare the answers with the slow versions in tests/plain.tests, with bases that are
-chosen to collide as well as good ones. Five scripts run the optimized code on all cores:
+chosen to collide as well as good ones. Five scripts run the optimized code on several cores:
 - test/large.sh and test/load.sh run each job on 20 MB. test/load.sh does so on one core too.
 - test/shapes.sh does so on 1 MB each of 11 unusual buffers, such as zeros and a Fibonacci word. It and
   test/load.sh compare their answers with those of the package before it was tuned.
