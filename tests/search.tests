@@ -110,3 +110,9 @@ test "each_match visits every match in order, when there are too many for one ba
 
   expect count == 2 * text.size - 1
 }
+
+test "patterns that are prefixes of each other and of a blank stretch are all found" {
+  text = List.filled(102, u8(0)) + ['x']
+  expect matches(each_hasher(), text, [text[..100], text[..101], text[..102], text[2..]])
+    == [(0, 100, 0), (0, 101, 1), (0, 102, 2), (1, 101, 0), (1, 102, 1), (2, 102, 0), (2, 103, 3)]
+}

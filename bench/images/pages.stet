@@ -1,0 +1,22 @@
+// Makes page files: rows of pages that each begin with random bytes, and are blank after those.
+
+import random { Rng }
+
+pub const page_size = 8192
+
+// What a blank stretch has, over and over.
+pub const fills: List<List<u8>> = [[0], [0xff], [0xde, 0xad, 0xbe, 0xef]]
+
+pub fn blank(fill: [u8], size: Size) -> List<u8> {
+  List.filled_by(size, at => fill[at % fill.size])
+}
+
+pub fn page_file(edit rng: Rng, fill: [u8], page_count: Size) -> List<u8> {
+  var bytes = blank(fill, page_count * page_size)
+  for page in 0..page_count {
+    used = rng.between(200, 3000)
+    bytes[page * page_size..][..used].copy_from(rng.bytes(used))
+  }
+
+  bytes
+}

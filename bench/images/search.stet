@@ -1,0 +1,101 @@
+// Checks the answers and the times of searches in buffers that are mostly blank.
+
+import codec
+import fingerprints { Hasher, Match, Searcher }
+import random { Rng }
+import unix { Process }
+import ./pages { blank, fills, page_file }
+
+data WrongMatches { job: Text }
+
+data TooSlow { job: Text, spent: Duration }
+
+// Other scripts run beside this one, so a second on four cores is judged by the processor's time.
+const most_work = 4s
+
+fn work_so_far() -> Duration {
+  :ok(user, system, _) = Process.resource_usage() else panic("no processor time is reported")
+  Duration.from_ms((user + system) / 1000)
+}
+
+fn time(job: Str, expected: [Match], search: fn() -> List<Match> fails fingerprints.EmptyPattern) {
+  (start, work_before) = (Clock.monotonic(), work_so_far())
+  matches = search()
+  spent = work_so_far() - work_before
+  Console.print("{job.pad_end(60)} {(Clock.monotonic() - start).ms()} ms, {matches.size} matches")
+  if matches != expected { fail WrongMatches { job } }
+  if spent > most_work { fail TooSlow { job, spent } }
+}
+
+fn check(job: Str, text: [u8], patterns: [[u8]], expected: [Match]) {
+  hasher = Hasher.new(1)
+  time("{job}, collected", expected, () => Searcher.new(hasher, patterns).find_all(text))
+  time("{job}, visited", expected, () => {
+    var visited = List<Match>()
+    Searcher.new(hasher, patterns).each_match(text, found => visited.push(found))
+    visited
+  })
+}
+
+fn zeros_of_many_sizes() {
+  text = blank([0], 1_000_000) + ['x']
+  patterns = List.filled_by(1000, k => text.last_items(101 + k))
+  expected =
+    List.filled_by(1000, i => Match { start: 998_901 + i, end: 1_000_001, pattern: 999 - i })
+  check("1,000 sizes of zeros and then x", text, patterns, expected)
+}
+
+// Compares each pattern with the text wherever that has a word of it that isn't blank.
+fn plain_matches(text: [u8], fill: [u8], patterns: [[u8]]) -> List<Match> {
+  filler = blank(fill, fill.size + 8)
+  blanks = Set.of(List.filled_by(fill.size, at => filler.load_le64(at)))
+  var marks = Map<u64, List<(Size, Size)>>()
+  for number, pattern in patterns {
+    var offset = 0
+    while blanks.has(pattern.load_le64(offset)) { offset += 1 }
+    offset = min(offset + 7, pattern.size - 8)
+    marks.get_or_insert(pattern.load_le64(offset), []).push((number, offset))
+  }
+
+  var found = List<Match>()
+  for at in 0..=text.size - 8 {
+    for (pattern, offset) in marks.get(text.load_le64(at)) else continue {
+      start = at - offset
+      if start >= 0 and text[start..].starts_with(patterns[pattern]) {
+        found.push(Match { start, end: start + patterns[pattern].size, pattern })
+      }
+    }
+  }
+
+  found.sorted_by(each => (each.start, each.end, each.pattern))
+}
+
+// Cuts fragments from anywhere, so long as each has 16 bytes that aren't blank.
+fn fragments(edit rng: Rng, text: [u8], fill: [u8], count: Size, longest: Size) -> List<[u8]> {
+  from text
+
+  var cuts = List<[u8]>()
+  while cuts.size < count {
+    size = rng.between(64, longest)
+    start = rng.below(text.size - size + 1)
+    var used = 0
+    for at in start..start + size { used += Int(text[at] != fill[at % fill.size]) }
+    if used >= 16 { cuts.push(text[start..start + size]) }
+  }
+
+  cuts
+}
+
+fn fragments_of_page_files(edit rng: Rng) {
+  for fill in fills {
+    text = page_file(edit rng, fill, 1280)
+    patterns = fragments(edit rng, text, fill, 5000, 1024)
+    check("fragments in {codec.hex(fill)}", text, patterns, plain_matches(text, fill, patterns))
+  }
+}
+
+fn main() {
+  var rng = random.new(1)
+  zeros_of_many_sizes()
+  fragments_of_page_files(edit rng)
+}
