@@ -94,8 +94,57 @@ fn fragments_of_page_files(edit rng: Rng) {
   }
 }
 
+// Returns a fill with this period. No fill has a 1 in it, so that can mark the end of a run.
+fn drawn_fill(edit rng: Rng, period: Size) -> List<u8> { rng.bytes(period).map(byte => byte | 2) }
+
+const periods = [1, 2, 3, 5, 16, 61, 600]
+
+fn fragments_in_drawn_fills(edit rng: Rng) {
+  for period in periods {
+    (fill, longest) = (drawn_fill(edit rng, period), 1024 << rng.below(5))
+    text = page_file(edit rng, fill, 400)
+    patterns = fragments(edit rng, text, fill, 3000, longest)
+    job = "fragments of up to {longest} bytes, period {period}"
+    check(job, text, patterns, plain_matches(text, fill, patterns))
+  }
+}
+
+// Each pattern is some of a run, and then some of what follows it. Those with more of the run may
+// be the longer ones or the shorter, or they may all have the same amount.
+fn shared_beginnings(edit rng: Rng) {
+  for period in periods {
+    fill = drawn_fill(edit rng, period)
+    text = blank(fill, 2_000_000) + [1] + rng.bytes(3000)
+    for least in [100, 30_000] {
+      (more_before, more_after) = rng.choice([(1, 0), (1, -2), (0, 1), (3, 1)]) else continue
+      patterns = List.filled_by(1000, k => {
+        text[2_000_000 - least - more_before * k..2_002_000 + more_after * k]
+      })
+
+      job = "beginnings of {least} bytes or more, period {period}"
+      check(job, text, patterns, plain_matches(text, fill, patterns))
+    }
+  }
+}
+
+// Every blank stretch is a near miss of all of the patterns.
+fn blanks_that_are_too_long(edit rng: Rng) {
+  for period in periods {
+    fill = drawn_fill(edit rng, period)
+    (text, run) = (page_file(edit rng, fill, 400), blank(fill, 3 * pages.page_size))
+    patterns = List.filled_by(1000, _ => {
+      run[rng.below(period)..][..pages.page_size + rng.below(pages.page_size)]
+    })
+
+    check("blanks that are longer than a page, period {period}", text, patterns, [])
+  }
+}
+
 fn main() {
   var rng = random.new(1)
-  zeros_of_many_sizes()
+  shared_beginnings(edit rng)
+  blanks_that_are_too_long(edit rng)
+  fragments_in_drawn_fills(edit rng)
   fragments_of_page_files(edit rng)
+  zeros_of_many_sizes()
 }
