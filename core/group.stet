@@ -2,21 +2,20 @@
 //
 // Patterns often begin alike, as URLs and indented lines do. So the window looks for a part of each
 // pattern that few others have, and a *probe* says which pattern that is, and where it would start.
+// Patterns that have no such part share a probe, and a trie tells them apart.
 
 part proofs/group, proofs/probes_apart
 
-import ./field { Residue }
 import ./hasher { Hasher }
-import ./polynomials { hash_of }
+import ./reader { longest_read }
 import ./screen { Keys, Screen, longest_window, word_size }
+import ./trie { Trie }
 
 // A window is looked for among this many of a pattern's first positions.
 pub const most_offset = 64
 
-// A longer pattern's fingerprint is checked before it's read, since a near miss would be slow.
-pub const longest_read = 512
-
-// So are the fingerprints of a probe's patterns, if it has at least this many.
+// This many patterns that have the same window are put in a trie. So is any that's longer than
+// `longest_read`, since a trie's reader doesn't start again at every near miss.
 const smallest_crowd = 4
 
 pub type Group {
@@ -26,31 +25,28 @@ pub type Group {
   pub readonly probes: List<Probe>,  // In order of key
   buckets: List<Size>,               // Where the probes start, for each value of a key's top bits
   shift: Int where 0 <= it < 32,
-  members: List<Member>,
+  pub readonly tries: List<Trie>,
 }
   claim @stride == 1 or @stride == word_size
   claim every probe in @probes { @screen.passes(probe.key) }
-  claim are_apart(@probes, @members, @stride)
+  claim are_apart(@probes, @tries, @stride)
   claim @buckets.size == (1 << (32 - @shift)) + 1 and are_cuts(@buckets, @probes, @shift)
 
-// If the window has this key, one of the members may start `offset` bytes before it.
+// If the window has this key, one of its target's patterns may start `offset` bytes before it.
 pub data Probe {
   key: u32,
   offset: u8,
   // The first bytes of the pattern, and their number. For several patterns there are none.
   head_size: u8 where it <= 8,
   head: u64,
-  size: Size,
   target: Target,
 }
 
-// A pattern's number, or a range of members of one size, in order of hash.
-pub type Target = pattern(Size) | members(Size, Size)
-
-pub data Member { hash: Residue, pattern: Size }
+// The number of a pattern, or of one of the group's tries.
+pub type Target = pattern(Size) | trie(Size)
 
 // A pattern that can be found by the window at this offset in it.
-data Choice { key: u32, offset: u8, size: Size, pattern: Size }
+data Choice { key: u32, offset: u8, pattern: Size }
 
 // Whether a pattern can be looked for with the window of a shorter one. Too short a window would
 // raise false alarms all the time, and that would cost more than rolling another.
@@ -60,28 +56,28 @@ pub fn shares_window(shortest: Size, size: Size) -> Bool {
 
 // Whether the group has a window for the pattern wherever it starts, given that the windows are
 // tried at every `stride` positions.
-pub spec fn Group.finds(self, base: Residue, pattern: [u8], number: Int) -> Bool {
+pub spec fn Group.finds(self, pattern: [u8], number: Int) -> Bool {
   every remainder in 0..@stride {
     any offset in 0..most_offset {
-      offset % @stride == remainder and @has_window(base, pattern, number, offset)
+      offset % @stride == remainder and @has_window(pattern, number, offset)
     }
   }
 }
 
 // Whether seeing the window at this offset in the pattern leads to the pattern.
-pub spec fn Group.has_window(self, base: Residue, pattern: [u8], number: Int, offset: Int) -> Bool {
-  any probe in @probes {
-    probe.offset == offset and @leads_to(probe, base, pattern, number)
-  }
+pub spec fn Group.has_window(self, pattern: [u8], number: Int, offset: Int) -> Bool {
+  any probe in @probes { probe.offset == offset and @leads_to(probe, pattern, number) }
 }
 
-pub spec fn Group.leads_to(self, probe: Probe, base: Residue, pattern: [u8], number: Int) -> Bool {
-  probe.fits(@screen.keys, pattern)
-    and aims_at(probe.target, @members, hash_of(base, pattern), number)
+pub spec fn Group.leads_to(self, probe: Probe, pattern: [u8], number: Int) -> Bool {
+  probe.fits(@screen.keys, pattern) and @names(probe.target, number)
 }
+
+// Whether the group's tries were made from these patterns.
+pub spec fn Group.is_for(self, patterns: [List<u8>]) -> Bool { are_for(@tries, patterns) }
 
 // Takes the numbers of the group's patterns, in order of size.
-pub fn Group.new(hasher: Hasher, patterns: [[u8]], numbers: [Size]) -> Group {
+pub fn Group.new(hasher: Hasher, patterns: [List<u8>], numbers: [Size]) -> Group {
   require numbers.size >= 1
   proved require numbers.all_distinct(number => number)
 
@@ -89,8 +85,9 @@ pub fn Group.new(hasher: Hasher, patterns: [[u8]], numbers: [Size]) -> Group {
     if result.has_pattern(number) { numbers.has(number) }
   }
 
+  claim result.is_for(patterns)
   claim every number in numbers {
-    number < patterns.size and result.finds(hasher.base, patterns[number], number)
+    number < patterns.size and result.finds(patterns[number], number)
   }
 
   // Long patterns each get a window for every remainder of their start, so most positions of the
@@ -113,7 +110,7 @@ pub fn Group.new(hasher: Hasher, patterns: [[u8]], numbers: [Size]) -> Group {
 
   prove every number in numbers { has_choices(choices, stride, number, stride) }
 
-  var screen = Screen.new(keys, choices.size), probes = List<Probe>(), members = List<Member>()
+  var screen = Screen.new(keys, choices.size), probes = List<Probe>(), tries = List<Trie>()
   var at: Size = 0
   while at < choices.size {
     invariant every probe in probes {
@@ -121,81 +118,64 @@ pub fn Group.new(hasher: Hasher, patterns: [[u8]], numbers: [Size]) -> Group {
     }
 
     invariant every i in 0..min(at, choices.size) {
-      is_served(choices[i], keys, hasher.base, patterns, probes, members)
+      is_served(choices[i], keys, patterns, probes, tries)
     }
 
+    invariant are_for(tries, patterns)
     decreases choices.size - at
 
     first = choices[at]
     count = choices[at..].find_where(choice => not choice.is_like(first)) else choices.size - at
     screen.add(first.key)
-    spec (probes_before, members_before) = (probes, members)
+    spec (probes_before, tries_before) = (probes, tries)
     prove every i in 0..count { choices[at..at + count][i].is_like(first) }
     prove every j in 0..count {
       every i in 0..j { choices[at + i].pattern != choices[at + j].pattern }
     }
 
-    add_probes(
-      hasher,
-      proof_only(keys),
-      patterns,
-      choices[at..at + count],
-      edit probes,
-      edit members,
-    )
+    add_probes(proof_only(keys), patterns, choices[at..at + count], edit probes, edit tries)
 
-    proof stay_apart(
-      choices,
-      stride,
-      at,
-      at + count,
-      probes_before,
-      members_before,
-      probes,
-      members,
-    )
+    proof stay_apart(choices, stride, at, at + count, probes_before, tries_before, probes, tries)
     at += count
   }
 
   shift = 32 - u64(probes.size).bit_width().clamp(1, 32)
-  group = Group { screen, stride, probes, buckets: cuts_of(probes, shift), shift, members }
+  group = Group { screen, stride, probes, buckets: cuts_of(probes, shift), shift, tries }
   prove every number in numbers {
-    number < patterns.size and group.finds(hasher.base, patterns[number], number)
+    number < patterns.size and group.finds(patterns[number], number)
   } by {
-    is_found(group, hasher.base, patterns, choices, number)
+    is_found(group, patterns, choices, number)
   }
 
   group
 }
 
 // Whether two choices can share a probe.
-fn Choice.is_like(self, other: Choice) -> Bool {
-  @key == other.key and @offset == other.offset and @size == other.size
-}
+fn Choice.is_like(self, other: Choice) -> Bool { @key == other.key and @offset == other.offset }
 
 // Adds a probe for each of some choices that are alike, or one for them all.
 fn add_probes(
-  hasher: Hasher,
   keys: ProofOnly<Keys>,
-  patterns: [[u8]],
+  patterns: [List<u8>],
   alike: [Choice],
   edit probes: List<Probe>,
-  edit members: List<Member>,
+  edit tries: List<Trie>,
 ) {
   proved require alike.size >= 1
   proved require every choice in alike { choice.fits(keys, patterns) and choice.is_like(alike[0]) }
   proved require alike.all_distinct(choice => choice.pattern)
 
-  claim (old probes).is_prefix_of(probes) and (old members).is_prefix_of(members)
+  claim (old probes).is_prefix_of(probes) and (old tries).is_prefix_of(tries)
   claim every i in (old probes).size..probes.size { probes[i].key == alike[0].key }
-  claim are_apart(probes[(old probes).size..], members, 1)
-    and come_from(probes[(old probes).size..], members, alike)
-  claim every choice in alike {
-    is_served(choice, keys, hasher.base, patterns, probes, members)
-  }
+  claim are_apart(probes[(old probes).size..], tries, 1)
+    and come_from(probes[(old probes).size..], tries, alike)
+  claim every choice in alike { is_served(choice, keys, patterns, probes, tries) }
 
-  Choice { key, offset, size, .. } = alike[0]
-  if alike.size < smallest_crowd and size <= longest_read {
+  claim if are_for(old tries, patterns) { are_for(tries, patterns) }
+
+  Choice { key, offset, .. } = alike[0]
+  are_few = alike.size < smallest_crowd
+  if are_few and alike.all(choice => patterns[choice.pattern].size <= longest_read) {
     for done, choice in alike {
       invariant (old probes).is_prefix_of(probes) and probes.size == (old probes).size + done
 
@@ -204,7 +184,7 @@ fn add_probes(
       }
 
       invariant every i in 0..done {
-        serves(probes[(old probes).size + i], alike[i], keys, hasher.base, patterns, members)
+        serves(probes[(old probes).size + i], alike[i], keys, patterns, tries)
       }
 
       head = patterns[choice.pattern].first_items(8)
@@ -213,32 +193,14 @@ fn add_probes(
         offset,
         head_size: u8(head.size),
         head: head.load_le64_padded(),
-        size,
         target: :pattern(choice.pattern),
       })
     }
   } else {
-    var crowd = alike.map(choice => Member {
-      hash: hasher.hash(patterns[choice.pattern]),
-      pattern: choice.pattern,
-    })
-
-    spec unsorted = crowd
-
-    crowd.sort_by_int(member => Int(member.hash))
-    proof permutation_distinct(crowd, unsorted, member => member.pattern)
-    prove every member in crowd {
-      any choice in alike { choice.pattern == member.pattern }
-    }
-
-    target = Target.members(members.size, members.size + crowd.size)
-    probes.push(Probe { key, offset, head_size: 0, head: 0, size, target })
-    members.extend(crowd)
-    prove members[(old members).size..members.size] == crowd
-    prove every i, choice in alike {
-      serves(probes[probes.size - 1], choice, keys, hasher.base, patterns, members)
-    } by {
-      prove has_member(crowd, unsorted[i].hash, unsorted[i].pattern)
+    probes.push(Probe { key, offset, head_size: 0, head: 0, target: :trie(tries.size) })
+    tries.push(Trie.new(patterns, alike.map(choice => choice.pattern)))
+    prove every choice in alike {
+      serves(probes[probes.size - 1], choice, keys, patterns, tries)
     }
   }
 }
@@ -263,7 +225,7 @@ fn cuts_of(probes: [Probe], shift: Int) -> List<Size> {
 }
 
 // The text isn't known yet, so a window is taken to be rare if few patterns have it.
-fn choose_windows(keys: Keys, stride: Size, patterns: [[u8]], numbers: [Size]) -> List<Choice> {
+fn choose_windows(keys: Keys, stride: Size, patterns: [List<u8>], numbers: [Size]) -> List<Choice> {
   proved require (stride == 1 or stride == word_size) and numbers.all_distinct(number => number)
 
   claim every choice in result { choice.fits(keys, patterns) and numbers.has(choice.pattern) }
@@ -299,12 +261,7 @@ fn choose_windows(keys: Keys, stride: Size, patterns: [[u8]], numbers: [Size]) -
         if count + count / 4 < least { (best, least) = (offset, count) }
       }
 
-      choices.push(Choice {
-        key: keys.of(pattern[best..]),
-        offset: u8(best),
-        size: pattern.size,
-        pattern: number,
-      })
+      choices.push(Choice { key: keys.of(pattern[best..]), offset: u8(best), pattern: number })
 
       proof screen.same_key(keys, pattern[best..], 0, pattern, best)
     }
@@ -324,23 +281,6 @@ pub inline fn Group.probes_near(self, key: u32) -> [Probe] {
   bucket = Int(key >> @shift)
 
   @probes[@buckets[bucket]..@buckets[bucket + 1]]
-}
-
-// Returns the members in a range that have this hash.
-pub fn Group.members_with(self, start: Size, end: Size, hash: Residue) -> [Member] {
-  claim every number: Size {
-    if @lists(start, end, hash, number) { has_member(result, hash, number) }
-  }
-
-  claim every member in result { @names(:members(start, end), member.pattern) }
-  claim if @is_plain(:members(start, end)) { result.all_distinct(member => member.pattern) }
-
-  crowd = @members[start..end]
-  first = crowd.partition_point(member => member.hash < hash)
-  rest = crowd[first..]
-  found = rest[..rest.find_where(member => member.hash != hash) else rest.size]
-
-  found
 }
 
 // Whether these bytes begin as the probe's pattern does. It says yes if there are only a few.

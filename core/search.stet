@@ -2,15 +2,15 @@
 //
 // Rolling a window for each size of pattern would take a pass over the text for each size. So
 // patterns are put in at most five groups, each with one window. Where that sees part of a pattern,
-// the pattern is compared with the text. The text is cut into pieces, and each core takes some.
+// the pattern is compared with the text, or a trie of those that share the part. The text is cut
+// into pieces, and each core takes some.
 
 part proofs/search, proofs/search_order
 
 import parallel
 import ./group { Group, Probe }
 import ./hasher { Hasher }
-import ./index { Index }
-import ./polynomials { hash_of }
+import ./reader { Reader }
 import ./screen { word_size }
 
 // text[start..end] is the pattern whose position in the searcher's list is `pattern`.
@@ -25,17 +25,14 @@ EmptyPattern is Shown {
 
 // A searcher has its own copy of the patterns, and can search any number of texts.
 pub type Searcher {
-  hasher: Hasher,
   pub readonly patterns: List<List<u8>>,
   ranks: List<Size>,  // Each pattern's place in order of size, and then of number
   groups: List<Group>,
-  longest: Size,
 }
   claim every number, pattern in @patterns {
-    pattern.size >= 1
-      and any each_group in @groups { each_group.finds(@hasher.base, pattern, number) }
+    pattern.size >= 1 and any each_group in @groups { each_group.finds(pattern, number) }
   }
-  claim share_no_pattern(@groups)
+  claim share_no_pattern(@groups) and every each_group in @groups { each_group.is_for(@patterns) }
   claim @ranks.size == @patterns.size and every rank in @ranks { rank < @ranks.size }
   claim every second in 0..@patterns.size {
     every first in 0..second {
@@ -83,6 +80,7 @@ pub fn Searcher.new(hasher: Hasher, patterns: [[u8]]) -> Searcher fails EmptyPat
     ranks[number] < patterns.size and numbers[ranks[number]] == number
   }
 
+  owned = patterns.map(pattern => copy pattern)
   var groups = List<Group>(), rest = numbers[..]
   while rest.first() is some(first) {
     spec done = numbers.size - rest.size
@@ -95,17 +93,16 @@ pub fn Searcher.new(hasher: Hasher, patterns: [[u8]]) -> Searcher fails EmptyPat
     }
 
     invariant every i in 0..done {
-      any each_group in groups {
-        each_group.finds(hasher.base, patterns[numbers[i]], numbers[i])
-      }
+      any each_group in groups { each_group.finds(owned[numbers[i]], numbers[i]) }
     }
 
+    invariant every each_group in groups { each_group.is_for(owned) }
     decreases rest.size
 
     count = rest.partition_point(
       number => group.shares_window(patterns[first].size, patterns[number].size)
     )
-    groups.push(Group.new(hasher, patterns, rest[..count]))
+    groups.push(Group.new(hasher, owned, rest[..count]))
     prove every number in rest[..count] {
       number < ranks.size and done <= ranks[number] < done + count
     }
@@ -113,13 +110,7 @@ pub fn Searcher.new(hasher: Hasher, patterns: [[u8]]) -> Searcher fails EmptyPat
     rest = rest[count..]
   }
 
-  Searcher {
-    hasher,
-    patterns: patterns.map(pattern => copy pattern),
-    ranks,
-    groups,
-    longest: numbers.last().map(number => patterns[number].size) else 0,
-  }
+  Searcher { patterns: owned, ranks, groups }
 }
 
 // Whether the text has the match's pattern where the match says.
@@ -203,7 +194,7 @@ pub fn Searcher.each_match<E>(self, text: [u8], visit: fn(Match) fails E) fails 
 
   var sweep = @sweep(text, usual_pieces)
   while sweep.at < text.size {
-    invariant @is_sweep(text, sweep) and sweep.pieces == usual_pieces
+    invariant sweep.at <= text.size and sweep.pieces == usual_pieces
     invariant every report(earlier, _) returned _ { earlier.start < sweep.at }
     invariant every found: Match {
       if @is_real(text, found) and found.start < sweep.at { report(found) called }
@@ -263,23 +254,19 @@ type PieceSize = Size where 1 <= it <= largest_piece
 const usual_pieces = Pieces { size: largest_piece, count: 64, most_matches: 1 << 15 }
 
 // A search that has handed over the matches that start before `at`.
-type Sweep { index: Index?, pieces: Pieces, at: Size, size: PieceSize }
+type Sweep { pieces: Pieces, at: Size, size: PieceSize }
 
 fn Searcher.sweep(self, text: [u8], pieces: Pieces) -> Sweep {
-  from text
+  claim result.at <= text.size and result.pieces == pieces and @has_all(text, 0, result.at, [])
 
-  claim @is_sweep(text, result) and result.pieces == pieces and @has_all(text, 0, result.at, [])
-
-  index = if @longest > group.longest_read { Index.new(@hasher, text, 256) } else { none }
-  Sweep { index, pieces, at: if @groups.is_empty() { text.size } else { 0 }, size: pieces.size }
+  Sweep { pieces, at: if @groups.is_empty() { text.size } else { 0 }, size: pieces.size }
 }
 
 // Searches the next few pieces, and returns each one's matches.
 fn Searcher.next_batches(self, text: [u8], edit sweep: Sweep) -> List<List<Match>> {
   require sweep.at < text.size
-  proved require @is_sweep(text, sweep)
 
-  claim @is_sweep(text, sweep) and sweep.pieces == old sweep.pieces
+  claim sweep.at <= text.size and sweep.pieces == old sweep.pieces
   claim sweep.at > old sweep.at or sweep.at == old sweep.at and sweep.size < old sweep.size
   claim result.size <= sweep.pieces.count
   claim every batch in result {
@@ -293,7 +280,7 @@ fn Searcher.next_batches(self, text: [u8], edit sweep: Sweep) -> List<List<Match
   count = min((text.size - at).ceil_div(size), pieces.count)
   limit = if size == 1 { @patterns.size } else { pieces.most_matches }
   tried = parallel.filled_by(count, k => {
-    @matches_from(text, sweep.index, at + k * size, min(at + (k + 1) * size, text.size), limit)
+    @matches_from(text, at + k * size, min(at + (k + 1) * size, text.size), limit)
   })
 
   var batches = List<List<Match>>(), most = 0
@@ -328,7 +315,6 @@ fn Searcher.next_batches(self, text: [u8], edit sweep: Sweep) -> List<List<Match
 simd fn Searcher.matches_from(
   self,
   text: [u8],
-  index: Index?,
   start: Size,
   end: Size,
   limit: Size,
@@ -336,15 +322,12 @@ simd fn Searcher.matches_from(
   require end - start <= largest_piece
 
   claim if result is some(matches) { @are_real(text, matches) and matches.size <= limit }
-  claim if result is some(matches) and @is_index(text, index) {
-    @has_all(text, start, end, matches)
-  }
-
+  claim if result is some(matches) { @has_all(text, start, end, matches) }
   claim if result is some(matches) { are_in_order(matches) and start_within(matches, start, end) }
   claim terminates
 
-  spec piece = Piece { text, start, end, is_indexed: @is_index(text, index) }
-  var matches = List<Match>()
+  spec piece = Piece { text, start, end }
+  var matches = List<Match>(), reader = Reader.new(text, @patterns)
   var hits = List.filled((end - start + group.most_offset).ceil_div(word_size), u32(0))
   for done, each_group in @groups {
     invariant every k in 0..done { @has_group(piece, @groups[k], matches) }
@@ -375,7 +358,7 @@ simd fn Searcher.matches_from(
         )
 
         spec so_far = matches
-        @try_window(text, index, each_group, first + hit, start, end, edit matches)
+        @try_window(edit reader, each_group, first + hit, start, end, edit matches)
         if matches.size > limit { return none }
         proof keep_matches(so_far, matches)
         proof one_more_window(
@@ -399,7 +382,7 @@ simd fn Searcher.matches_from(
 
   spec unsorted = matches
   @sort(edit matches, start, proof_only(text))
-  proof if piece.is_indexed { groups_cover_patterns(self, piece, unsorted) }
+  proof groups_cover_patterns(self, piece, unsorted)
   matches
 }
 
@@ -428,15 +411,18 @@ inline fn Searcher.place(self, start: Size, found: Match) -> Int {
 // Adds the matches that start from `start` up to `end`, and whose window is at `at`.
 inline fn Searcher.try_window(
   self,
-  text: [u8],
-  index: Index?,
+  edit reader: Reader,
   owner: Group,
   at: Size,
   start: Size,
   end: Size,
   edit matches: List<Match>,
 ) {
-  spec piece = Piece { text, start, end, is_indexed: @is_index(text, index) }
+  proved require reader.patterns == @patterns and owner.is_for(@patterns)
+
+  spec text = old reader.text
+  spec piece = Piece { text, start, end }
+  claim reader.text == text and reader.patterns == @patterns
   claim if @are_real(text, old matches) { @are_real(text, matches) }
   claim (old matches).is_prefix_of(matches) and @has_window(piece, owner, at, matches)
   claim are_distinct(matches, (old matches).size)
@@ -444,15 +430,15 @@ inline fn Searcher.try_window(
     start <= found.start < end and owner.has_offset(found.pattern, at - found.start)
   }
 
-  key = owner.screen.keys.of(text[at..])
+  key = owner.screen.keys.of(reader.text[at..])
   proof screen.same_key(owner.screen.keys, text[at..], 0, text, at)
   probes = owner.probes_near(key)
   for done, probe in probes {
     spec before = matches
     begin = at - probe.offset
     proof probe_matches_text(self, piece, owner, probe, begin, before)
-    if probe.key == key and start <= begin < end and probe.may_begin(text[begin..]) {
-      @try_probe(text, index, owner, probe, begin, edit matches)
+    if probe.key == key and start <= begin < end and probe.may_begin(reader.text[begin..]) {
+      @try_probe(edit reader, owner, probe, begin, edit matches)
     }
 
     proof one_more_probe(owner, probes, done, at, (old matches).size, before, matches)
@@ -464,114 +450,36 @@ inline fn Searcher.try_window(
 // Adds a match for each of the probe's patterns that the text has here.
 inline fn Searcher.try_probe(
   self,
-  text: [u8],
-  index: Index?,
+  edit reader: Reader,
   owner: Group,
   probe: Probe,
   start: Size,
   edit matches: List<Match>,
 ) {
+  require start <= reader.text.size
+  proved require reader.patterns == @patterns and owner.is_for(@patterns)
+
+  spec text = old reader.text
+  claim reader.text == text and reader.patterns == @patterns
   claim if @are_real(text, old matches) { @are_real(text, matches) }
-  claim (old matches).is_prefix_of(matches)
-  claim if owner.is_plain(probe.target) { are_distinct(matches, (old matches).size) }
+  claim (old matches).is_prefix_of(matches) and are_distinct(matches, (old matches).size)
   claim every i in (old matches).size..matches.size {
     matches[i].start == start and owner.names(probe.target, matches[i].pattern)
   }
 
   claim every found: Match {
-    if @is_index(text, index)
-        and @is_real(text, found)
-        and found.start == start
-        and @leads_to(owner, probe, found) {
+    if @is_real(text, found) and found.start == start and @leads_to(owner, probe, found) {
       matches.has(found)
     }
   }
 
-  end = start + probe.size
-  if end > text.size { return }
   match probe.target {
-    :pattern(pattern) => @confirm(text, start, pattern, edit matches)
-    :members(low, high) => {
-      hash = if index is some(whole) {
-        whole.fingerprint(start, end).hash
-      } else {
-        @hasher.hash(text[start..end])
-      }
-
-      prove if @is_index(text, index) { hash == hash_of(@hasher.base, text[start..end]) }
-      members = owner.members_with(low, high, hash)
-      for done, member in members {
-        invariant every i in 0..done { @has_pattern(text, start, members[i].pattern, matches) }
-        invariant every i in (old matches).size..matches.size {
-          matches[i].start == start
-            and any k in 0..done { members[k].pattern == matches[i].pattern }
-        }
-
-        @confirm(text, start, member.pattern, edit matches)
+    :pattern(pattern) => {
+      bytes = @patterns[pattern]
+      if reader.text[start..].starts_with(bytes) {
+        matches.push(Match { start, end: start + bytes.size, pattern })
       }
     }
+    :trie(number) => owner.tries[number].find(edit reader, start, edit matches)
   }
-}
-
-// Adds a match, if the text has the pattern here.
-inline fn Searcher.confirm(
-  self,
-  text: [u8],
-  start: Size,
-  pattern: Size,
-  edit matches: List<Match>,
-) {
-  claim if @are_real(text, old matches) { @are_real(text, matches) }
-  claim (old matches).is_prefix_of(matches) and @has_pattern(text, start, pattern, matches)
-  claim matches.size == (old matches).size
-    or matches.size == (old matches).size + 1
-      and matches[matches.size - 1].start == start
-      and matches[matches.size - 1].pattern == pattern
-
-  bytes = @patterns[pattern]
-  end = start + bytes.size
-  known = if bytes.size > group.longest_read {
-    @already_confirmed(proof_only(text), start, pattern, matches)
-  } else {
-    0
-  }
-
-  if text[start + known..end] == bytes[known..] { matches.push(Match { start, end, pattern }) }
-}
-
-// Looking at an earlier match takes about as long as comparing this many bytes.
-const bytes_for_each_look = 64
-
-// Returns how many of the pattern's first bytes the matches so far show to be at `start`.
-//
-// Two matches that overlap show that the pattern repeats itself at their distance. So at the same
-// distance again, only the bytes after the second one's end are new.
-fn Searcher.already_confirmed(
-  self,
-  text: ProofOnly<[u8]>,
-  start: Size,
-  pattern: Size,
-  matches: [Match],
-) -> Size {
-  require pattern < @patterns.size
-
-  claim result <= @patterns[pattern].size
-  claim if result > 0 and @are_real(text, matches) {
-    start + result <= text.size and text[start..start + result] == @patterns[pattern][..result]
-  }
-
-  size = @patterns[pattern].size
-  recent = matches.last_items(size / bytes_for_each_look)
-  number = recent.find_last_where(found => found.shares_lane(pattern, start)) else return 0
-  first = recent[..number].last_where(found => found.shares_lane(pattern, start)) else return 0
-  second = recent[number]
-  period = start - second.start
-  if period <= 0 or period >= size or second.start - first.start != period { return 0 }
-
-  size - period
-}
-
-// A pattern's matches are only sure to be found in order if they start at the same place in a word.
-fn Match.shares_lane(self, pattern: Size, start: Size) -> Bool {
-  @pattern == pattern and @start % word_size == start % word_size
 }

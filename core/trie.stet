@@ -4,24 +4,66 @@
 // here is a whole path of that trie. The text is compared with one pattern, the *stem*, and where
 // they part says which branch to take. A branch has at most half of the node's patterns.
 
-import ./reader { Reader }
+part proofs/trie
+
+import ./reader { Reader, begins, is_agreement }
 import ./search { Match }
 
 pub type Trie {
   stem: Size,
-  ends: List<Size>,        // The stem and the patterns that it begins with, in order of size
-  branches: List<Branch>,  // The other patterns, in order of fork
+  ends: List<End>,  // The stem and the patterns that it begins with, in order of size
+  // The other patterns, by where and how they leave the stem. A search of the forks is much of a
+  // trie's work, so they're kept close together.
+  forks: List<Int>,
+  branches: List<Trie>,
 }
 
-// The patterns that leave the stem in the same way.
-type Branch { fork: Int, trie: Trie }
+data End { size: Size, pattern: Size }
 
 // Says in one number that bytes have `depth` of a stem's, and then this other one.
 fn fork_of(depth: Size, byte: u8) -> Int { 256 * depth + byte }
 
+// Whether this is one of the trie's patterns.
+pub spec fn Trie.has(self, number: Int) -> Bool {
+  (any end in @ends { end.pattern == number }) or any branch in @branches { branch.has(number) }
+}
+
+// Whether each of the trie's patterns is where its bytes lead.
+pub spec fn Trie.is_for(self, patterns: [List<u8>]) -> Bool {
+  @is_node(patterns) and every branch in @branches { branch.is_for(patterns) }
+}
+
+// Whether this is an occurrence, at `start`, of one of the trie's patterns.
+pub spec fn Trie.gives(self, text: [u8], patterns: [List<u8>], start: Int, found: Match) -> Bool {
+  @has(found.pattern)
+    and found.pattern < patterns.size
+    and found.start == start
+    and found.end == start + patterns[found.pattern].size
+    and begins(text, start, patterns[found.pattern], patterns[found.pattern].size)
+}
+
+// Whether the trie has these patterns and no others.
+pub spec fn Trie.has_just(self, numbers: [Size]) -> Bool {
+  every number: Size { @has(number) == numbers.has(number) }
+}
+
+// Whether these are the numbers of some patterns, once each.
+pub spec fn can_grow(patterns: [List<u8>], numbers: [Size]) -> Bool {
+  numbers.size >= 1
+    and (every number in numbers { number < patterns.size })
+    and numbers.all_distinct(number => number)
+}
+
 // Takes the numbers of the trie's patterns.
 pub fn Trie.new(patterns: [List<u8>], take numbers: List<Size>) -> Trie {
+  proved require can_grow(patterns, numbers)
+
+  claim result.is_for(patterns) and result.has_just(old numbers)
+
+  spec unsorted = numbers
   numbers.sort_by(number => patterns[number][..])
+  proof permutation_has_same_items(numbers, unsorted)
+  proof permutation_distinct(numbers, unsorted, number => number)
   grow(patterns, numbers)
 }
 
@@ -29,39 +71,83 @@ data Leaver { fork: Int, pattern: Size }
 
 // The patterns' order keeps the trie shallow, but isn't needed for it to be right.
 fn grow(patterns: [List<u8>], numbers: [Size]) -> Trie {
+  proved require can_grow(patterns, numbers)
+  decreases numbers.size
+
+  claim result.is_for(patterns) and result.has_just(numbers)
   claim terminates
 
   stem = choose_stem(patterns, numbers)
-  var ends = List<Size>(), leavers = List<Leaver>()
-  for number in numbers {
+  (ends, leavers) = split(patterns, numbers, stem)
+  var forks = List<Int>(), branches = List<Trie>(), at: Size = 0
+  while at < leavers.size {
+    invariant at <= leavers.size and are_grown(patterns, stem, leavers, at, forks, branches)
+    decreases leavers.size - at
+
+    fork = leavers[at].fork
+    count = leavers[at..].find_where(leaver => leaver.fork != fork) else leavers.size - at
+    alike = leavers[at..at + count].map(leaver => leaver.pattern)
+
+    // allow(deep-input): a branch has at most half of the patterns
+    branch = grow(patterns, alike)
+    proof one_more_branch(patterns, stem, leavers, at, count, forks, branches, alike, branch)
+    forks.push(fork)
+    branches.push(branch)
+    at += count
+  }
+
+  trie = Trie { stem, ends, forks, branches }
+  proof is_grown(trie, patterns, numbers, leavers)
+  trie
+}
+
+// Returns the patterns that the stem begins with, and the others.
+fn split(patterns: [List<u8>], numbers: [Size], stem: Size) -> (List<End>, List<Leaver>) {
+  proved require can_grow(patterns, numbers) and numbers.has(stem)
+
+  claim are_ends(patterns, stem, result.0) and are_leavers(patterns, stem, result.1)
+  claim share_out(numbers, result.0, result.1) and result.1.size < numbers.size
+
+  var ends = List<End>(), leavers = List<Leaver>()
+  for done, number in numbers {
+    invariant share_out(numbers[..done], ends, leavers) and ends.size + leavers.size == done
+    invariant every end in ends { end.fits(patterns, stem) }
+    invariant every leaver in leavers { leaves(patterns, leaver.pattern, stem, leaver.fork) }
+    invariant ends.all_distinct(end => end.pattern)
+    invariant leavers.all_distinct(leaver => leaver.pattern)
+
+    prove not numbers[..done].has(number)
     pattern = patterns[number]
     depth = pattern.common_prefix(patterns[stem]).size
     if depth == pattern.size {
-      ends.push(number)
+      ends.push(End { size: depth, pattern: number })
     } else {
       leavers.push(Leaver { fork: fork_of(depth, pattern[depth]), pattern: number })
     }
   }
 
-  ends.sort_by_int(number => patterns[number].size)
+  prove ends.size >= 1
+  spec (unsorted_ends, unsorted_leavers) = (ends, leavers)
+  ends.sort_by_int(end => end.size)
   leavers.sort_by_int(leaver => leaver.fork)
-  var branches = List<Branch>(), rest = leavers[..]
-  while rest.first() is some(first) {
-    count = rest.find_where(leaver => leaver.fork != first.fork) else rest.size
-
-    // allow(deep-input): a branch has at most half of the patterns
-    trie = grow(patterns, rest[..count].map(leaver => leaver.pattern))
-    branches.push(Branch { fork: first.fork, trie })
-    rest = rest[count..]
-  }
-
-  Trie { stem, ends, branches }
+  proof permutation_has_same_items(ends, unsorted_ends)
+  proof permutation_has_same_items(leavers, unsorted_leavers)
+  proof permutation_distinct(ends, unsorted_ends, end => end.pattern)
+  proof permutation_distinct(leavers, unsorted_leavers, leaver => leaver.pattern)
+  (ends, leavers)
 }
 
 // Wherever the patterns part, this stays with the middle one, and so with any majority.
 fn choose_stem(patterns: [List<u8>], numbers: [Size]) -> Size {
+  require numbers.size >= 1
+
+  claim numbers.has(result)
+
   var low = 0, high = numbers.size
   loop {
+    invariant 0 <= low < high <= numbers.size
+    decreases high - low
+
     middle = (low + high) / 2
     depth = patterns[numbers[low]].common_prefix(patterns[numbers[high - 1]]).size
     next = patterns[numbers[middle]].get(depth)
@@ -72,19 +158,51 @@ fn choose_stem(patterns: [List<u8>], numbers: [Size]) -> Size {
   }
 }
 
-// Adds a match for each of the trie's patterns that the text has at `start`. It's known to have the
-// first `known` bytes of them all.
-pub fn Trie.find(self, edit reader: Reader, start: Size, known: Size, edit matches: List<Match>) {
-  depth = reader.agreement(@stem, start, known)
-  for pattern in @ends {
-    size = reader.patterns[pattern].size
-    if size > depth { break }
-    matches.push(Match { start, end: start + size, pattern })
+// Adds a match for each of the trie's patterns that the text has at `start`.
+pub inline fn Trie.find(self, edit reader: Reader, start: Size, edit matches: List<Match>) {
+  require start <= reader.text.size
+  proved require @is_for(reader.patterns)
+
+  spec text = old reader.text
+  spec patterns = old reader.patterns
+  spec from = (old matches).size
+  claim reader.text == text and reader.patterns == patterns
+  claim (old matches).is_prefix_of(matches) and are_different(matches, from)
+  claim every i in from..matches.size { @gives(text, patterns, start, matches[i]) }
+  claim every found: Match {
+    if @gives(text, patterns, start, found) { matches.has(found) }
   }
 
-  fork = fork_of(depth, reader.text.get(start + depth) else return)
-  place = @branches.partition_point(branch => branch.fork < fork)
-  if @branches.get(place) is some(branch) and branch.fork == fork {
-    branch.trie.find(edit reader, start, depth + 1, edit matches)
+  var node: read Trie = self, known: Size = 0
+  loop {
+    invariant reader.text == text and reader.patterns == patterns
+    invariant (old matches).is_prefix_of(matches) and node.is_for(patterns)
+    invariant node.stem < patterns.size and begins(text, start, patterns[node.stem], known)
+    invariant @has_left(node, text, patterns, start, matches, from)
+    decreases text.size - known
+
+    depth = reader.agreement(node.stem, start, known)
+    spec before = matches
+    node.add_ends(start, depth, edit matches)
+    proof pass_node(self, node, text, patterns, start, depth, before, matches, from)
+    fork = fork_of(depth, reader.text.get(start + depth) else return)
+    place = node.forks.partition_point(other => other < fork)
+    if node.forks.get(place) != fork { return }
+    node = node.branches[place]
+    known = depth + 1
+  }
+}
+
+// Adds the matches of the node's ends, where the text has `depth` bytes of its stem.
+inline fn Trie.add_ends(self, start: Size, depth: Size, edit matches: List<Match>) {
+  proved require are_by_size(@ends)
+
+  claim @has_added(start, depth, old matches, matches)
+
+  for done, end in @ends {
+    invariant @has_added_first(done, start, depth, old matches, matches)
+
+    if end.size > depth { break }
+    matches.push(Match { start, end: start + end.size, pattern: end.pattern })
   }
 }

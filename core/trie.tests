@@ -6,9 +6,7 @@ fn trie_of(patterns: [List<u8>]) -> Trie {
   Trie.new(patterns, List<Size>.filled_by(patterns.size, number => number))
 }
 
-fn Trie.height(self) -> Int {
-  1 + (@branches.map(branch => branch.trie.height()).max() else 0)
-}
+fn Trie.height(self) -> Int { 1 + (@branches.map(branch => branch.height()).max() else 0) }
 
 // With mostly one letter, many patterns are the same, or begin with each other.
 test "a trie finds what the plain search does, and is shallow" (seed: u64) {
@@ -21,7 +19,7 @@ test "a trie finds what the plain search does, and is shallow" (seed: u64) {
 
   trie = trie_of(patterns)
   var reader = Reader.new(text, patterns), matches = List<Match>()
-  for start in 0..=text.size { trie.find(edit reader, start, 0, edit matches) }
+  for start in 0..=text.size { trie.find(edit reader, start, edit matches) }
   expect matches
     == plain.matches(text, patterns.map(pattern => pattern[..]))
       .map(((start, end, pattern)) => Match { start, end, pattern })

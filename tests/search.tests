@@ -70,7 +70,7 @@ test "a visitor can stop the search" {
   }
 }
 
-// With a long enough beginning in common, all that tells the patterns apart is their fingerprints.
+// With a long enough beginning in common, no window tells the patterns apart.
 test "patterns that begin alike agree with the plain search" (seed: u64) {
   var rng = random.new(seed)
   shared = noise(seed, each(3, 20, 90, 600))
@@ -81,7 +81,7 @@ test "patterns that begin alike agree with the plain search" (seed: u64) {
   expect matches(each_hasher(), text, patterns) == plain.matches(text, patterns)
 }
 
-// Under the bases that collide, a swap gets past the fingerprints, and has to be seen by reading.
+// Most of a long pattern isn't read again along a run, and a swap has to be seen all the same.
 test "long patterns in a damaged run agree with the plain search" (seed: u64, swaps: [u16; 2]) {
   var rng = random.new(seed)
   var text = noise(seed, rng.between(1, 9)).repeat(1800)
@@ -115,4 +115,23 @@ test "patterns that are prefixes of each other and of a blank stretch are all fo
   text = List.filled(102, u8(0)) + ['x']
   expect matches(each_hasher(), text, [text[..100], text[..101], text[..102], text[2..]])
     == [(0, 100, 0), (0, 101, 1), (0, 102, 2), (1, 101, 0), (1, 102, 1), (2, 102, 0), (2, 103, 3)]
+}
+
+// Some of the patterns are all blank, some begin or end so, and some are changed and may not occur.
+test "fragments of blank pages agree with the plain search" (seed: u64) {
+  var rng = random.new(seed), text = List<u8>()
+  fill = rng.bytes(rng.between(1, 5))
+  while text.size < 1500 {
+    text.extend(fill.repeat(rng.below(900) / fill.size) + rng.bytes(rng.between(1, 3)))
+  }
+
+  shortest = rng.between(1, 100)
+  owned = List.filled_by(24, _ => {
+    var pattern = copy text[rng.below(text.size - 800)..][..rng.between(shortest, 800)]
+    if rng.below(4) == 0 { pattern[rng.below(pattern.size)] ^= 1 }
+    pattern
+  })
+
+  patterns = owned.map(pattern => pattern[..])
+  expect matches(Hasher.new(seed), text, patterns) == plain.matches(text, patterns)
 }

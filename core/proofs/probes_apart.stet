@@ -9,57 +9,47 @@ spec fn are_distinct(choices: [Choice], stride: Int) -> Bool {
   choices.all_distinct(choice => choice.place(stride))
 }
 
-spec fn names(target: Target, members: [Member], number: Int) -> Bool {
+spec fn names(target: Target, tries: [Trie], number: Int) -> Bool {
   match target {
     :pattern(only) => only == number
-    :members(low, high) => any i in low..min(high, members.size) { members[i].pattern == number }
+    :trie(i) => i < tries.size and tries[i].has(number)
   }
 }
 
-// Whether a target names no pattern twice.
-spec fn is_plain(target: Target, members: [Member]) -> Bool {
-  if target is :members(low, high) {
-    high <= members.size and every j in low..high {
-      every i in low..j { members[i].pattern != members[j].pattern }
-    }
-  } else {
-    true
-  }
+// Whether a target names the same patterns however many tries are added.
+spec fn is_inside(target: Target, tries: [Trie]) -> Bool {
+  if target is :trie(i) { i < tries.size } else { true }
 }
 
 // Whether two probes name the same pattern only for different remainders.
-spec fn is_apart(first: Probe, second: Probe, members: [Member], stride: Int) -> Bool {
+spec fn is_apart(first: Probe, second: Probe, tries: [Trie], stride: Int) -> Bool {
   first.offset % max(stride, 1) != second.offset % max(stride, 1) or every number: Size {
-    not (names(first.target, members, number) and names(second.target, members, number))
+    not (names(first.target, tries, number) and names(second.target, tries, number))
   }
 }
 
-spec fn are_apart(probes: [Probe], members: [Member], stride: Int) -> Bool {
+spec fn are_apart(probes: [Probe], tries: [Trie], stride: Int) -> Bool {
   every j in 0..probes.size {
-    is_plain(probes[j].target, members)
-      and every i in 0..j { is_apart(probes[i], probes[j], members, stride) }
+    is_inside(probes[j].target, tries)
+      and every i in 0..j { is_apart(probes[i], probes[j], tries, stride) }
   }
 }
 
-spec fn comes_from(probe: Probe, members: [Member], choices: [Choice]) -> Bool {
+spec fn comes_from(probe: Probe, tries: [Trie], choices: [Choice]) -> Bool {
   every number: Size {
-    if names(probe.target, members, number) {
+    if names(probe.target, tries, number) {
       any choice in choices { choice.pattern == number and choice.offset == probe.offset }
     }
   }
 }
 
-spec fn come_from(probes: [Probe], members: [Member], choices: [Choice]) -> Bool {
-  every probe in probes { comes_from(probe, members, choices) }
+spec fn come_from(probes: [Probe], tries: [Trie], choices: [Choice]) -> Bool {
+  every probe in probes { comes_from(probe, tries, choices) }
 }
 
-pub spec fn Group.names(self, target: Target, number: Int) -> Bool {
-  names(target, @members, number)
-}
+pub spec fn Group.names(self, target: Target, number: Int) -> Bool { names(target, @tries, number) }
 
-pub spec fn Group.is_plain(self, target: Target) -> Bool { is_plain(target, @members) }
-
-pub spec fn Group.are_apart(self, probes: [Probe]) -> Bool { are_apart(probes, @members, @stride) }
+pub spec fn Group.are_apart(self, probes: [Probe]) -> Bool { are_apart(probes, @tries, @stride) }
 
 pub spec fn Group.has_pattern(self, number: Int) -> Bool {
   any probe in @probes { @names(probe.target, number) }
@@ -76,17 +66,17 @@ proof fn stay_apart(
   low: Int,
   high: Int,
   probes: [Probe],
-  members: [Member],
+  tries: [Trie],
   more_probes: [Probe],
-  more_members: [Member],
+  more_tries: [Trie],
 ) {
   spec added = more_probes[probes.size..]
 
   require 0 <= low <= high <= choices.size, are_distinct(choices, stride)
-  require probes.is_prefix_of(more_probes), members.is_prefix_of(more_members)
-  require are_apart(probes, members, stride), come_from(probes, members, choices[..low])
-  require are_apart(added, more_members, 1), come_from(added, more_members, choices[low..high])
+  require probes.is_prefix_of(more_probes), tries.is_prefix_of(more_tries)
+  require are_apart(probes, tries, stride), come_from(probes, tries, choices[..low])
+  require are_apart(added, more_tries, 1), come_from(added, more_tries, choices[low..high])
 
-  claim are_apart(more_probes, more_members, stride)
-    and come_from(more_probes, more_members, choices[..high])
+  claim are_apart(more_probes, more_tries, stride)
+    and come_from(more_probes, more_tries, choices[..high])
 }

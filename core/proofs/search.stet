@@ -3,32 +3,15 @@
 
 part of search
 
-// The matches that start from `start` up to `end`. Nothing is owed if the text's index is wrong.
-spec data Piece { text: [u8], start: Int, end: Int, is_indexed: Bool }
-
-spec fn Searcher.is_index(self, text: [u8], index: Index?) -> Bool {
-  if index is some(whole) { whole.bytes == text and whole.base() == @hasher.base } else { true }
-}
-
-spec fn Searcher.is_sweep(self, text: [u8], sweep: Sweep) -> Bool {
-  sweep.at <= text.size and @is_index(text, sweep.index)
-}
+// The matches that start from `start` up to `end`.
+spec data Piece { text: [u8], start: Int, end: Int }
 
 spec fn Searcher.is_wanted(self, piece: Piece, found: Match) -> Bool {
-  piece.is_indexed and @is_real(piece.text, found) and piece.start <= found.start < piece.end
+  @is_real(piece.text, found) and piece.start <= found.start < piece.end
 }
 
 spec fn Searcher.leads_to(self, owner: Group, probe: Probe, found: Match) -> Bool {
-  found.pattern < @patterns.size
-    and owner.leads_to(probe, @hasher.base, @patterns[found.pattern], found.pattern)
-}
-
-spec fn Searcher.has_pattern(self, text: [u8], start: Int, pattern: Int, matches: [Match]) -> Bool {
-  every found: Match {
-    if @is_real(text, found) and found.start == start and found.pattern == pattern {
-      matches.has(found)
-    }
-  }
+  found.pattern < @patterns.size and owner.leads_to(probe, @patterns[found.pattern], found.pattern)
 }
 
 spec fn Searcher.has_probe(
@@ -50,12 +33,7 @@ spec fn Searcher.has_probe(
 spec fn Searcher.has_window(self, piece: Piece, owner: Group, at: Int, matches: [Match]) -> Bool {
   every found: Match {
     if @is_wanted(piece, found)
-        and owner.has_window(
-          @hasher.base,
-          @patterns[found.pattern],
-          found.pattern,
-          at - found.start,
-        ) {
+        and owner.has_window(@patterns[found.pattern], found.pattern, at - found.start) {
       matches.has(found)
     }
   }
@@ -82,8 +60,7 @@ spec fn Searcher.has_lanes(
 
 spec fn Searcher.has_group(self, piece: Piece, owner: Group, matches: [Match]) -> Bool {
   every found: Match {
-    if @is_wanted(piece, found)
-        and owner.finds(@hasher.base, @patterns[found.pattern], found.pattern) {
+    if @is_wanted(piece, found) and owner.finds(@patterns[found.pattern], found.pattern) {
       matches.has(found)
     }
   }
@@ -201,10 +178,9 @@ proof fn lanes_cover_group(
 
   claim searcher.has_group(piece, owner, matches)
 
-  base = searcher.hasher.base
   prove every found: Match {
     if searcher.is_wanted(piece, found)
-        and owner.finds(base, searcher.patterns[found.pattern], found.pattern) {
+        and owner.finds(searcher.patterns[found.pattern], found.pattern) {
       matches.has(found)
     }
   } by {
@@ -216,8 +192,7 @@ proof fn lanes_cover_group(
     }
 
     prove every offset in 0..group.most_offset {
-      if offset % owner.stride == remainder
-          and owner.has_window(base, pattern, found.pattern, offset) {
+      if offset % owner.stride == remainder and owner.has_window(pattern, found.pattern, offset) {
         matches.has(found)
       }
     } by {
@@ -227,8 +202,7 @@ proof fn lanes_cover_group(
 }
 
 proof fn groups_cover_patterns(searcher: Searcher, piece: Piece, matches: [Match]) {
-  require piece.is_indexed,
-    every owner in searcher.groups { searcher.has_group(piece, owner, matches) }
+  require every owner in searcher.groups { searcher.has_group(piece, owner, matches) }
 
   claim searcher.has_all(piece.text, piece.start, piece.end, matches)
 }
