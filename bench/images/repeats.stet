@@ -1,0 +1,88 @@
+// Finds the repeats in one buffer that's mostly blank, and fails if that takes too much memory. A
+// process only has one peak, so each job needs a run of its own.
+//
+// It prints an answer that every correct version of the package would give, and logs the costs.
+
+import codec
+import fingerprints { Hasher, Repeat, find_repeats, longest_repeat }
+import random { Rng }
+import unix { Process }
+import ./pages { page_file, page_size }
+
+data FalseRepeat { repeat: Repeat }
+
+data TooMuchMemory { megabytes: Int, allowed: Int }
+
+const repeat_bytes = 24
+
+fn peak_memory() -> Int {
+  :ok(_, _, peak) = Process.resource_usage() else panic("no peak memory is reported")
+  peak
+}
+
+fn measure(bytes: [u8], find: fn() -> List<Repeat>) -> List<Repeat> {
+  (start, peak_before) = (Clock.monotonic(), peak_memory())
+  repeats = find()
+  spent = Clock.monotonic() - start
+  megabytes = (peak_memory() - peak_before - repeat_bytes * repeats.size) / 1_000_000
+  Log.line("{spent.ms()} ms, {megabytes} MB, {repeats.size} repeats")
+  allowed = 2 * bytes.size / 1_000_000 + 20
+  if megabytes > allowed { fail TooMuchMemory { megabytes, allowed } }
+  for repeat in repeats {
+    shared = bytes[repeat.first..].common_prefix(bytes[repeat.second..]).size
+    if repeat.first >= repeat.second or repeat.size != shared { fail FalseRepeat { repeat } }
+  }
+
+  repeats
+}
+
+// Counts the windows that the later copies hold.
+fn windows_covered(repeats: [Repeat], min_size: Size) -> Int {
+  var count = 0, reached = 0
+  for repeat in repeats {
+    end = repeat.second + repeat.size - min_size + 1
+    count += end - max(reached, repeat.second)
+    reached = end
+  }
+
+  count
+}
+
+// In a file that's filled with zeros, copies a page and the blank stretch before it.
+fn copy_a_page(edit rng: Rng, edit bytes: [u8]) {
+  for (page, used) in [(4, 1000), (8999, 2000)] {
+    edit these = bytes[page * page_size..][..page_size]
+    these.fill(0)
+    these[..used].copy_from(rng.bytes(used))
+    these[used - 1] |= 1
+  }
+
+  page = copy bytes[5 * page_size..][..page_size]
+  bytes[9000 * page_size..][..page_size].copy_from(page)
+  bytes[9001 * page_size] = ~bytes[6 * page_size]
+}
+
+fn usage() -> u8 {
+  Log.line("usage: repeats FILL_IN_HEX PAGES MIN_SIZE|longest|copied")
+  2
+}
+
+fn main() -> u8 {
+  [hex, count, job] = Env.args() else return usage()
+  fill = codec.from_hex("{hex}") else return usage()
+  page_count = count.to_int() else return usage()
+  var rng = random.new(1), bytes = page_file(edit rng, fill, page_count)
+  if job == "copied" { copy_a_page(edit rng, edit bytes) }
+
+  hasher = Hasher.new(1)
+  answer = if job.to_int() is some(min_size) {
+    repeats = measure(bytes, () => find_repeats(hasher, bytes, min_size))
+    "{windows_covered(repeats, min_size)} windows"
+  } else {
+    [longest] = measure(bytes, () => [longest_repeat(hasher, bytes) else return []]) else return 1
+    if job == "copied" { "{longest}" } else { "{longest.size} bytes" }
+  }
+
+  Console.print("{hex} {count} {job}: {answer}")
+  0
+}

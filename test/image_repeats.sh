@@ -1,0 +1,13 @@
+#!/bin/sh
+# Checks the memory that repeat finding takes in buffers that are mostly blank. The answers in
+# image_repeats.expected came from the package as it was when it had no limit on memory.
+set -e
+stet build bench/images/repeats.stet -o tmp/image_repeats
+{
+  for fill in 00 ff deadbeef; do
+    for job in 256 4096 8192 65536 longest; do tmp/image_repeats $fill 12800 $job; done
+  done
+
+  tmp/image_repeats 00 12800 copied
+} > tmp/image_repeats.answers
+diff test/image_repeats.expected tmp/image_repeats.answers
