@@ -4,6 +4,7 @@
 set -e
 stet build bench/images/repeats.stet -o tmp/image_repeats
 {
+  for seed in $(seq 30); do tmp/image_repeats $seed; done
   for fill in 00 ff deadbeef; do
     for job in 256 4096 8192 65536 longest; do tmp/image_repeats $fill 12800 $job; done
   done

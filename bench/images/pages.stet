@@ -11,11 +11,12 @@ pub fn blank(fill: [u8], size: Size) -> List<u8> {
   List.filled_by(size, at => fill[at % fill.size])
 }
 
-pub fn page_file(edit rng: Rng, fill: [u8], page_count: Size) -> List<u8> {
-  var bytes = blank(fill, page_count * page_size)
+// Pages of any size have the same share of random bytes.
+pub fn page_file(edit rng: Rng, fill: [u8], page_count: Size, size: Size = page_size) -> List<u8> {
+  var bytes = blank(fill, page_count * size)
   for page in 0..page_count {
-    used = rng.between(200, 3000)
-    bytes[page * page_size..][..used].copy_from(rng.bytes(used))
+    used = rng.between(200 * size / page_size, 3000 * size / page_size)
+    bytes[page * size..][..used].copy_from(rng.bytes(used))
   }
 
   bytes

@@ -62,25 +62,53 @@ fn copy_a_page(edit rng: Rng, edit bytes: [u8]) {
   bytes[9001 * page_size] = ~bytes[6 * page_size]
 }
 
+fn all_repeats(bytes: [u8], min_size: Size) -> Text {
+  repeats = measure(bytes, () => find_repeats(Hasher.new(1), bytes, min_size))
+  "{windows_covered(repeats, min_size)} windows"
+}
+
+fn longest(bytes: [u8]) -> Repeat {
+  measure(bytes, () => [longest_repeat(Hasher.new(1), bytes) else panic("a blank repeats")])[0]
+}
+
+// Draws a fill, a size of page and a job. The blank stretches are mostly a little too short to
+// repeat, or far too short.
+fn drawn_job(seed: u64) -> Text {
+  var rng = random.new(seed)
+  (period, size) = (rng.between(1, 1 << rng.below(7)), 256 << rng.below(1 + rng.below(16)))
+  var bytes = page_file(edit rng, rng.bytes(period), 50_000_000 / size, size)
+  name = "period {period}, pages of {size}"
+  if rng.below(4) == 0 { return "{name}, longest: {longest(bytes).size} bytes" }
+  min_size = match rng.below(4) {
+    0 => rng.between(size, bytes.size / 2)
+    else => max(rng.between(size / 2, size + size / 4), 256)
+  }
+
+  "{name}, {min_size}: {all_repeats(bytes, min_size)}"
+}
+
 fn usage() -> u8 {
-  Log.line("usage: repeats FILL_IN_HEX PAGES MIN_SIZE|longest|copied")
+  Log.line("usage: repeats SEED, or repeats FILL_IN_HEX PAGES MIN_SIZE|longest|copied")
   2
 }
 
 fn main() -> u8 {
-  [hex, count, job] = Env.args() else return usage()
-  fill = codec.from_hex("{hex}") else return usage()
-  page_count = count.to_int() else return usage()
-  var rng = random.new(1), bytes = page_file(edit rng, fill, page_count)
-  if job == "copied" { copy_a_page(edit rng, edit bytes) }
+  args = Env.args()
+  if args is [seed] {
+    Console.print(drawn_job(seed.to_u64() else return usage()))
+    return 0
+  }
 
-  hasher = Hasher.new(1)
-  answer = if job.to_int() is some(min_size) {
-    repeats = measure(bytes, () => find_repeats(hasher, bytes, min_size))
-    "{windows_covered(repeats, min_size)} windows"
+  [hex, count, job] = args else return usage()
+  fill = codec.from_hex("{hex}") else return usage()
+  var rng = random.new(1), bytes = page_file(edit rng, fill, count.to_int() else return usage())
+  answer = if job == "copied" {
+    copy_a_page(edit rng, edit bytes)
+    "{longest(bytes)}"
+  } else if job == "longest" {
+    "{longest(bytes).size} bytes"
   } else {
-    [longest] = measure(bytes, () => [longest_repeat(hasher, bytes) else return []]) else return 1
-    if job == "copied" { "{longest}" } else { "{longest.size} bytes" }
+    all_repeats(bytes, job.to_int() else return usage())
   }
 
   Console.print("{hex} {count} {job}: {answer}")
