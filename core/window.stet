@@ -50,7 +50,7 @@ pub spec fn Track.hash_at(self, start: Int) -> Residue {
   }
 }
 
-spec fn Window.track(self) -> Track { Track { base: @hasher.base, bytes: @bytes, size: @size } }
+pub spec fn Window.track(self) -> Track { Track { base: @hasher.base, bytes: @bytes, size: @size } }
 
 // Whether the hashes are those of the windows at these starts, in order.
 pub spec fn Track.has_all(self, starts: Bits, hashes: [Residue]) -> Bool {
