@@ -122,16 +122,20 @@ inline fn Drawer.each_lot(self, bytes: [u8], origin: Size, anchors: Bits, visit:
   }
 }
 
+// Whether a lot that was drawn is kept, if any was.
+pub spec fn Lots.has_some_of(self, tallies: [Tally]) -> Bool {
+  (any lot in 0..lot_count {
+    @is_kept[lot] and any tally in tallies { tally[lot] > 0 }
+  })
+    or every tally in tallies {
+      every lot in 0..lot_count { tally[lot] == 0 }
+    }
+}
+
 // Keeps as many lots as there's room for, and at least one that was drawn. Those with the most
 // anchors come last, since they're mostly the same blank bytes, and looking them up settles little.
 pub fn Lots.choose(tallies: [Tally], room: Size) -> Lots {
-  claim every tally in tallies {
-    every drawn in 0..lot_count {
-      tally[drawn] == 0 or any lot in 0..lot_count {
-        result.is_kept[lot] and any other in tallies { other[lot] > 0 }
-      }
-    }
-  }
+  claim result.has_some_of(tallies)
 
   var counts: Tally = [0; lot_count]
   for done, tally in tallies {

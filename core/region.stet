@@ -8,6 +8,7 @@ import ./anchors { is_anchor, is_wanted }
 import ./bits { Bits }
 import ./hasher { Hasher }
 import ./index { Index }
+import ./lots { Drawer, Lots, Tally, lot_at }
 import ./passages { agree, first_copy }
 import ./repeats { Repeat }
 import ./shards { Ask, Groups, Layout, Links, Lookup, Sources }
@@ -19,8 +20,9 @@ pub type Region {
   index: read Index?,  // The buffer's, if the windows are long
   min_size: Size,
   start: Size,
-  doubts: Bits,  // The windows that aren't known to be new, or to be repeats
-  asked: Bits,   // The anchors that are being looked up in this round
+  doubts: Bits,                     // The windows that aren't known to be new, or to be repeats
+  asked: Bits,                      // The anchors that are being looked up in this round
+  pub readonly kept: Lots? = none,  // The lots that they were thinned to, if any
   found: List<Run> = [],
 }
   claim every run in @found { run.is_real(@bytes, @min_size, @start, @doubts.size) }
@@ -85,12 +87,60 @@ pub spec fn Region.asking(self, track: Track) -> Ask {
   Ask { track, start: @start, offsets: @asked }
 }
 
-// Whether it's looking up just the anchors of its windows that are in doubt.
+// Whether it's looking up just the anchors of its windows that are in doubt, and that it keeps.
 pub spec fn Region.has_asked(self, gap: Size) -> Bool {
-  @asked.size <= @doubts.size + gap - 1 and every offset in 0..@doubts.size + gap - 1 {
-    @asked.holds(offset)
-      == (is_anchor(@bytes, gap, @start + offset) and is_wanted(@doubts, gap, offset))
+  (@asked.size == @doubts.size + gap - 1 or @asked.size == 0 and @is_settled())
+    and @asked.size <= @doubts.size + gap - 1
+    and every offset in 0..@doubts.size + gap - 1 {
+      @asked.holds(offset)
+        == (is_anchor(@bytes, gap, @start + offset)
+          and is_wanted(@doubts, gap, offset)
+          and @keeps(gap, @start + offset))
+    }
+}
+
+// Whether thinning would leave an anchor at this position of the buffer.
+pub spec fn Region.keeps(self, gap: Size, at: Int) -> Bool {
+  if @kept is some(some_lots) {
+    some_lots.is_kept[lot_at(@bytes, @min_size - gap + 1, at)]
+  } else {
+    true
   }
+}
+
+// Whether none of its windows is in doubt.
+pub spec fn Region.is_settled(self) -> Bool {
+  every offset in 0..@doubts.size { not @doubts.holds(offset) }
+}
+
+// Whether it's looking up any anchor.
+pub spec fn Region.is_asking(self) -> Bool {
+  any offset in 0..@asked.size { @asked.holds(offset) }
+}
+
+// Whether one of those anchors draws this lot, by its first `size` bytes.
+pub spec fn Region.draws(self, size: Int, lot: Int) -> Bool {
+  lots.is_drawn(@bytes, size, @start, @asked, lot)
+}
+
+pub spec fn Region.has_tally(self, size: Int, tally: Tally) -> Bool {
+  every lot in 0..tally.size { (tally[lot] > 0) == @draws(size, lot) }
+}
+
+// Whether it has all of its anchors still, and hashes this many bytes at each.
+pub spec fn Region.can_thin(self, gap: Size, size: Int) -> Bool {
+  opaque
+  @has_asked(gap) and @kept is none and size == @min_size - gap + 1
+}
+
+// Whether it's looking up those of an earlier state's anchors that draw these lots.
+pub spec fn Region.has_thinned(self, whole: Region, gap: Size, kept: Lots) -> Bool {
+  @only_adds_to(whole)
+    and @has_asked(gap)
+    and identical(@kept, kept)
+    and every lot in 0..kept.is_kept.size {
+      if kept.is_kept[lot] and whole.draws(@min_size - gap + 1, lot) { @is_asking() }
+    }
 }
 
 pub spec fn Region.doubt_count(self) -> Int { @doubts.rank(@doubts.size) }
@@ -138,33 +188,63 @@ pub fn Region.new(
   Region { bytes, index, min_size, start, doubts: Bits.full(window_count), asked: Bits.empty(0) }
 }
 
-// Hashes the anchors of the windows that are in doubt, and deals them out to be looked up.
-pub fn Region.ask(edit self, hasher: Hasher, gap: Size, layout: Layout, is_first: Bool) -> Groups? {
+// Picks the anchors of the windows that are in doubt, and returns how many there are.
+pub fn Region.ask(edit self, gap: Size, is_first: Bool) -> Size {
   proved require @is_resting() and anchors.suits(gap, @min_size)
 
-  spec track = Track { base: hasher.base, bytes: old @bytes, size: old @min_size - gap + 1 }
   claim terminates
-  claim @only_adds_to(old self) and @has_asked(gap)
+  claim @only_adds_to(old self) and @has_asked(gap) and @kept is none
+  claim @is_asking() or @is_settled()
+
+  @kept = none
+  count = @doubts.size
+  if @doubts.next(0, count) == count { return 0 }
+  var asked = @candidates(gap)
+  if is_first { @settle_nearby(asked, gap) }
+
+  keep_wanted(edit asked, @doubts, gap)
+  @asked = asked
+  proof doubts_are_asked(self, gap)
+  @asked.count()
+}
+
+// Counts the anchors that draw each lot.
+pub fn Region.tally(self, drawer: Drawer) -> Tally {
+  claim @has_tally(drawer.size, result)
+
+  drawer.tally(@bytes, @start, @asked)
+}
+
+// Leaves out the anchors that draw other lots than these.
+pub fn Region.thin(edit self, drawer: Drawer, kept: Lots, gap: Size) {
+  proved require @can_thin(gap, drawer.size)
+
+  claim @has_thinned(old self, gap, kept)
+
+  @asked = drawer.thin(@bytes, @start, @asked, kept)
+  @kept = kept
+}
+
+// Hashes the anchors, and deals them out to be looked up.
+pub fn Region.deal(self, hasher: Hasher, gap: Size, layout: Layout) -> Groups? {
+  proved require 1 <= gap <= @min_size
+
+  spec track = Track { base: hasher.base, bytes: @bytes, size: @min_size - gap + 1 }
+  claim terminates
   claim if result is some(groups) {
     layout.has_dealt(@asking(track), groups)
   } else {
     @is_resting()
   }
 
-  count = @doubts.size
-  if @doubts.next(0, count) == count { return none }
-  var asked = @candidates(gap)
-  if is_first { @settle_nearby(asked, gap) }
-
-  keep_wanted(edit asked, @doubts, gap)
+  if @asked.size == 0 { return none }
   hashes = window.hashes_at(
     hasher,
     @bytes[@start..],
     @min_size - gap + 1,
-    asked,
-    are_runs: gap == 1 or 2 * asked.count() > asked.size,
+    @asked,
+    are_runs: @kept is none and (gap == 1 or 2 * @asked.count() > @asked.size),
   )
-  @asked = asked
   prove every offset in 0..@asked.size {
     if @asked.holds(offset) {
       @asked.rank(offset) < hashes.size
@@ -332,13 +412,14 @@ pub simd fn Region.settle(
   claim result == @doubt_count()
   claim terminates
 
-  proof doubts_are_asked(self, round)
+  proof doubts_are_asked(self, gap)
   proof if @asked.size == 0 { bits.rank_is_flat(@doubts, 0, @doubts.size) }
   if @asked.size == 0 { return 0 }
   links = sources.links(region_number, @asked.size, lookup)
   var number: Size = 0, at: Size = 0
   while links.get(number) is some(link) {
     invariant @is_settling(old self, round, @start + at) and identical(@asked, old @asked)
+    invariant identical(@kept, old @kept)
     invariant at <= @asked.size and number <= links.count()
     invariant every i in 0..links.count() { (i < number) == (links.offset(i) < at) }
     decreases links.count() - number
@@ -372,11 +453,30 @@ const look_ahead = 12
 // The anchors from `low` up to `high` haven't occurred before, so nor has any window that holds
 // one.
 inline fn Region.pass_new_anchors(edit self, low: Size, high: Size, gap: Size) {
+  proved require @kept is not none or @are_all_asked(gap)
+
   claim @has_passed(old self, low, high, gap)
 
   first = @asked.next(low, high)
   if first == high { return }
+  if @kept is not none { return @pass_each_anchor(low, high, gap) }
+
+  // Each window that's in doubt holds an anchor, so they can all go at once.
   @doubts.remove_range(max(first - gap + 1, 0), min(@asked.previous(high) + 1, @doubts.size))
+}
+
+inline fn Region.pass_each_anchor(edit self, low: Size, high: Size, gap: Size) {
+  claim @has_passed(old self, low, high, gap)
+
+  var at = @asked.next(low, high)
+  while at < high {
+    invariant at <= high <= @asked.size and (at == high or low <= at and @asked.holds(at))
+    invariant @has_passed(old self, low, at, gap)
+    decreases high - at
+
+    @doubts.remove_range(max(at - gap + 1, 0), min(at + 1, @doubts.size))
+    at = @asked.next(at + 1, high)
+  }
 }
 
 // Whether a doubtful window that holds the anchor may be a copy of the one around the source.

@@ -13,6 +13,11 @@
 // been settled as new, it would have been the place that the repeat was compared with.) With a gap
 // of 1, each window is its own anchor, and only a collision can leave it in doubt. Even then the
 // first of those that collide is settled, so the rounds end.
+//
+// In a blank stretch every position is an anchor, and looking them all up would take many times the
+// buffer's size in memory. So a round with too many only keeps some, which it chooses by their
+// bytes. Equal windows still have theirs in the same places, and one that has none stays in doubt.
+// Few do, since one new anchor settles all the windows that hold it.
 
 part proofs/gathering, proofs/longest, proofs/rounds
 
@@ -20,6 +25,7 @@ import parallel
 import ./anchors
 import ./hasher { Hasher }
 import ./index { Index }
+import ./lots { Drawer, Lots }
 import ./passages { agree, first_copy }
 import ./region { Region }
 import ./shards { Groups, Layout, Lookup }
@@ -97,7 +103,8 @@ pub fn find_repeats(hasher: Hasher, bytes: [u8], min_size: Size) -> List<Repeat>
   claim every repeat in result { repeat.is_real(bytes, min_size) }
   claim are_in_order(result) and overlook_nothing(result, bytes, min_size)
 
-  find_in_regions(hasher, bytes, min_size, region_size_for(bytes.size, min_size))
+  region_size = region_size_for(bytes.size, min_size)
+  find_in_regions(hasher, bytes, min_size, region_size, room_for(bytes.size, min_size))
 }
 
 fn region_size_for(buffer_size: Size, min_size: Size) -> Size {
@@ -105,7 +112,23 @@ fn region_size_for(buffer_size: Size, min_size: Size) -> Size {
   min(wanted, shards.largest_region(buffer_size))
 }
 
-fn find_in_regions(hasher: Hasher, bytes: [u8], min_size: Size, region_size: Size) -> List<Repeat> {
+// Returns how many anchors a round may look up. Each takes 20 to 40 bytes, and ordinary text has
+// about 2 in every gap + 1 positions.
+fn room_for(buffer_size: Size, min_size: Size) -> Int {
+  spacing = if min_size >= 256 { 24 } else { max((first_gap(min_size) + 1) / 4, 1) }
+  buffer_size / spacing + least_room
+}
+
+// So few anchors aren't worth thinning.
+const least_room = 1 << 18
+
+fn find_in_regions(
+  hasher: Hasher,
+  bytes: [u8],
+  min_size: Size,
+  region_size: Size,
+  first_room: Size,
+) -> List<Repeat> {
   require min_size >= 1, region_size >= 1
 
   claim every repeat in result { repeat.is_real(bytes, min_size) }
@@ -122,13 +145,19 @@ fn find_in_regions(hasher: Hasher, bytes: [u8], min_size: Size, region_size: Siz
   spec plan = Plan { bytes, min_size, region_size }
   proof nothing_is_lost_yet(plan, regions)
   var gap = min(first_gap(min_size), region_size), doubt_count = window_count, is_first = true
+  var room: Size? = first_room
   while doubt_count > 0 {
     invariant plan.has(regions) and every region in regions { region.is_resting() }
     invariant anchors.suits(gap, min_size) and gap <= region_size
     invariant plan.loses_nothing(regions) and (doubt_count > 0 or count_doubts(regions) == 0)
 
     layout = Layout.new(bytes.size, region_size, 2 * doubt_count / (gap + 1))
-    doubt_count = run_round(hasher, edit regions, gap, layout, is_first, proof_only(plan))
+    round = Round { gap, key_size: min_size - gap + 1, layout, is_first, room }
+    doubt_count = run_round(hasher, edit regions, round, proof_only(plan))
+
+    // Passages that almost repeat may crowd a later round too. But that's ordinary in text, where
+    // thinning would cost more time than the memory is worth.
+    if is_first and regions.all(region => region.kept is none) { room = none }
     is_first = false
     gap = next_gap(gap)
   }
@@ -169,16 +198,12 @@ fn next_gap(gap: Size) -> Size {
 // With less, half of the positions would be anchors.
 const narrowest_gap = 4
 
+// A round hashes `key_size` bytes at each anchor, and thins them if there isn't room for them all.
+type Round { gap: Size, key_size: Size, layout: Layout, is_first: Bool, room: Size? }
+
 // Returns how many windows are still in doubt.
-fn run_round(
-  hasher: Hasher,
-  edit regions: [Region],
-  gap: Size,
-  layout: Layout,
-  is_first: Bool,
-  plan: ProofOnly<Plan>,
-) -> Size {
-  proved require plan.allows(gap, layout) and plan.has(regions) and plan.loses_nothing(regions)
+fn run_round(hasher: Hasher, edit regions: [Region], round: Round, plan: ProofOnly<Plan>) -> Size {
+  proved require plan.suits(round) and plan.has(regions) and plan.loses_nothing(regions)
   proved require every region in regions { region.is_resting() }
 
   claim plan.has(regions) and every region in regions { region.is_resting() }
@@ -187,26 +212,11 @@ fn run_round(
 
   // No doubt comes back, and a round with a gap of 1 settles some, so the rounds come to an end.
   claim result <= count_doubts(old regions)
-  claim if gap == 1 { result == 0 or result < count_doubts(old regions) }
+  claim if round.gap == 1 { result == 0 or result < count_doubts(old regions) }
 
-  spec track = Track { base: hasher.base, bytes: plan.bytes, size: plan.min_size - gap + 1 }
-  var dealt = List<Groups?>.filled_by(regions.size, _ => none)
-  parallel.each_index(regions.size, k => {
-    invariant every i in k..regions.size { identical(regions[i], (old regions)[i]) }
-    invariant every i in 0..k {
-      regions[i].only_adds_to((old regions)[i]) and regions[i].has_asked(gap)
-    }
-
-    invariant every i in 0..k {
-      if dealt[i] is some(groups) {
-        layout.has_dealt(regions[i].asking(track), groups)
-      } else {
-        regions[i].is_resting()
-      }
-    }
-
-    dealt[k] = regions[k].ask(hasher, gap, layout, is_first)
-  })
+  (gap, layout) = (round.gap, round.layout)
+  spec track = plan.track(hasher, round)
+  dealt = ask_all(hasher, edit regions, round, plan)
 
   spec asking = regions
   proof keep_plan(plan, old regions, asking)
@@ -243,6 +253,94 @@ fn run_round(
   proof doubts_shrink(asking, regions, -1, 0)
   proof if gap == 1 { first_doubt_is_settled(plan, lookup, asking, regions) }
   left.sum()
+}
+
+// Picks the round's anchors, and returns what each region dealt out.
+fn ask_all(
+  hasher: Hasher,
+  edit regions: [Region],
+  round: Round,
+  plan: ProofOnly<Plan>,
+) -> List<Groups?> {
+  proved require plan.suits(round) and plan.has(regions)
+  proved require every region in regions { region.is_resting() }
+
+  spec track = plan.track(hasher, round)
+  claim have_asked(old regions, regions, round.gap) and is_busy(regions)
+  claim result.size == regions.size and every k in 0..regions.size {
+    if result[k] is some(groups) {
+      round.layout.has_dealt(regions[k].asking(track), groups)
+    } else {
+      regions[k].is_resting()
+    }
+  }
+
+  // A region deals while its bytes are in the cache, unless it has more than its share of anchors.
+  room = round.room else Int.max_value()
+  share = room / regions.size
+  var counts = List<Size>.filled(regions.size, 0)
+  var dealt = List<Groups?>.filled_by(regions.size, _ => none)
+  parallel.each_index(regions.size, k => {
+    invariant every i in k..regions.size { identical(regions[i], (old regions)[i]) }
+    invariant every i in 0..k {
+      regions[i].only_adds_to((old regions)[i])
+        and regions[i].has_asked(round.gap)
+        and regions[i].kept is none
+        and (regions[i].is_asking() or regions[i].is_settled())
+    }
+
+    invariant every i in k..regions.size { dealt[i] is none }
+    invariant every i in 0..k {
+      if dealt[i] is some(groups) { round.layout.has_dealt(regions[i].asking(track), groups) }
+    }
+
+    counts[k] = regions[k].ask(round.gap, round.is_first)
+    if counts[k] <= share { dealt[k] = regions[k].deal(hasher, round.gap, round.layout) }
+  })
+
+  spec whole = regions
+  proof keep_plan(plan, old regions, whole)
+  if counts.sum() > room {
+    dealt = List<Groups?>.filled_by(regions.size, _ => none)
+    thin_all(edit regions, round, room, plan)
+    proof adding_twice(old regions, whole, regions, round.gap)
+  }
+
+  proof keep_plan(plan, old regions, regions)
+  parallel.each_index(regions.size, k => {
+    invariant every i in 0..regions.size {
+      if dealt[i] is some(groups) {
+        round.layout.has_dealt(regions[i].asking(track), groups)
+      } else {
+        i >= k or regions[i].is_resting()
+      }
+    }
+
+    if dealt[k] is none { dealt[k] = regions[k].deal(hasher, round.gap, round.layout) }
+  })
+
+  dealt
+}
+
+// Keeps the anchors of as many lots as there's room for.
+fn thin_all(edit regions: [Region], round: Round, room: Size, plan: ProofOnly<Plan>) {
+  proved require plan.suits(round) and plan.has(regions) and is_busy(regions)
+  proved require every region in regions { region.has_asked(round.gap) and region.kept is none }
+
+  claim have_asked(old regions, regions, round.gap) and is_busy(regions)
+
+  drawer = Drawer.new(round.key_size)
+  tallies = parallel.filled_by(regions.size, k => regions[k].tally(drawer))
+  kept = Lots.choose(tallies, room)
+  prove every k in 0..regions.size { regions[k].can_thin(round.gap, drawer.size) }
+  parallel.each_index(regions.size, k => {
+    invariant every i in k..regions.size { identical(regions[i], (old regions)[i]) }
+    invariant every i in 0..k { regions[i].has_thinned((old regions)[i], round.gap, kept) }
+
+    regions[k].thin(drawer, kept, round.gap)
+  })
+
+  proof thinning_keeps_some(plan, round, old regions, regions, tallies, kept)
 }
 
 // Joins the regions' repeats. One that was cut short at its region's end is followed to its own

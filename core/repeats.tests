@@ -1,14 +1,18 @@
 // A real region is larger than any test's buffer, so these use small ones. Most repeats then come
-// from another region, and many cross from one to the next.
+// from another region, and many cross from one to the next. Many also have little room, so that
+// their anchors are thinned.
 
+import random
 import /tests/plain
 import /tests/promises { check_all_promises }
 import /tests/samples { each_hasher, letters, patchwork }
 
+const plenty = 1 << 18
+
 test "two letters in small regions agree with the plain version" (bits: List<Bool>) {
   bytes = letters(bits)
   min_size = each(1, 3, 12)
-  repeats = find_in_regions(each_hasher(), bytes, min_size, each(1, 5))
+  repeats = find_in_regions(each_hasher(), bytes, min_size, each(1, 5), each(plenty, 2))
   check_all_promises(repeats, bytes, plain.longest_earlier(bytes), min_size)
 }
 
@@ -17,9 +21,18 @@ test "copies of copies in small regions agree with the plain version" (seed: u64
   longest = plain.longest_earlier(bytes)
   hasher = each_hasher()
   for min_size in [3, 11, 12, 20, 32, 64] {
-    repeats = find_in_regions(hasher, bytes, min_size, 10 + Int(size))
+    repeats = find_in_regions(hasher, bytes, min_size, 10 + Int(size), plenty)
     check_all_promises(repeats, bytes, longest, min_size)
   }
+}
+
+test "copies of copies agree with the plain version when anchors are thinned" (
+  seed: u64,
+  pick: u8,
+) {
+  (bytes, min_size) = (patchwork(seed, 300), [3, 12, 20, 32, 64][pick % 5])
+  repeats = find_in_regions(each_hasher(), bytes, min_size, 70, 30)
+  check_all_promises(repeats, bytes, plain.longest_earlier(bytes), min_size)
 }
 
 // These take several rounds, as the first one's anchors hold only part of each window.
@@ -27,14 +40,38 @@ test "long passages that almost repeat agree with the plain version" (seed: u64,
   var bytes = patchwork(seed, 450).repeat(5)
   for at in edits { bytes[Int(at) % bytes.size] ^= 1 }
   longest = plain.longest_earlier(bytes)
+  room = each(plenty, 10)
   for min_size in [130, 260, 520] {
-    repeats = find_in_regions(Hasher.new(seed), bytes, min_size, 300)
+    repeats = find_in_regions(Hasher.new(seed), bytes, min_size, 300, room)
     check_all_promises(repeats, bytes, longest, min_size)
   }
 }
 
+// Some blank stretches are too short to repeat, and some pages end as others do.
+fn pages(seed: u64) -> List<u8> {
+  var rng = random.new(seed), bytes = List<u8>()
+  fill = rng.bytes(rng.between(1, 5))
+  while bytes.size < 600 {
+    bytes.extend(rng.bytes(rng.between(1, 12)).map(byte => byte % 2))
+    bytes.extend(fill.repeat(rng.between(30, 150) / fill.size))
+  }
+
+  bytes
+}
+
+test "blank pages agree with the plain version, however little room there is" (
+  seed: u64,
+  room: u8,
+) {
+  bytes = pages(seed)
+  min_size = [60, 140, 270][seed % 3]
+  repeats = find_in_regions(Hasher.new(seed), bytes, min_size, 200, room)
+  check_all_promises(repeats, bytes, plain.longest_earlier(bytes), min_size)
+  expect repeats == find_in_regions(Hasher.new(1), bytes, min_size, 200, room)
+}
+
 test "a run that crosses many regions is a single repeat" {
-  expect find_in_regions(Hasher.new(1), List.filled(1000, u8(0)), each(1, 32), 50)
+  expect find_in_regions(Hasher.new(1), List.filled(1000, u8(0)), each(1, 32), 50, plenty)
     == [Repeat { first: 0, second: 1, size: 999 }]
 }
 
@@ -42,7 +79,7 @@ test "a long run isn't reported in many pieces if a short one came in an earlier
   unit = each("0", "abc", "a longer unit")
   min_size = each(6, 30, 100)
   text = "{unit.repeat((min_size + each(0, 20)) / unit.size)}|{unit.repeat(3000 / unit.size)}"
-  expect find_in_regions(Hasher.new(1), text, min_size, 100).size < 10
+  expect find_in_regions(Hasher.new(1), text, min_size, 100, plenty).size < 10
 }
 
 test "a region's offsets fit beside the positions of any buffer" {

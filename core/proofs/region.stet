@@ -29,7 +29,50 @@ pub proof fn asks_what_it_wants(
 
   require region.is_for(bytes, min_size), region.has_asked(gap), gap >= 1
 
-  claim ask.offsets.holds(at - ask.start) == (is_anchor(bytes, gap, at) and region.wants(gap, at))
+  claim ask.offsets.holds(at - ask.start)
+    == (is_anchor(bytes, gap, at) and region.wants(gap, at) and region.keeps(gap, at))
+}
+
+// Regions that kept the same lots keep an anchor at both of two equal passages, or at neither.
+pub proof fn copies_are_kept_alike(
+  these: Region,
+  first: Int,
+  those: Region,
+  second: Int,
+  bytes: [u8],
+  min_size: Size,
+  gap: Size,
+) {
+  require these.is_for(bytes, min_size), those.is_for(bytes, min_size)
+  require identical(these.kept, those.kept), agree(bytes, first, second, min_size - gap + 1)
+
+  claim these.keeps(gap, first) == those.keeps(gap, second)
+
+  lots.same_bytes_same_lot(bytes, min_size - gap + 1, first, second)
+}
+
+pub proof fn asking_draws(region: Region, size: Int, tally: Tally) {
+  require region.is_asking(), region.has_tally(size, tally)
+
+  claim any lot in 0..tally.size { tally[lot] > 0 }
+
+  prove every offset in 0..region.asked.size {
+    if region.asked.holds(offset) { tally[lot_at(region.bytes, size, region.start + offset)] > 0 }
+  }
+}
+
+pub proof fn asking_is_looked_up(region: Region, lookup: Lookup, number: Int, gap: Size) {
+  require region.is_part_of(lookup, number, gap)
+
+  claim if region.is_asking() {
+    any at in 0..lookup.track.bytes.size { lookup.asks(number, at) }
+  }
+
+  prove every offset in 0..region.asked.size {
+    if region.asked.holds(offset) {
+      region.start + offset < lookup.track.bytes.size and lookup.asks(number, region.start + offset)
+    }
+  }
 }
 
 // A region's part in a round.
@@ -63,29 +106,37 @@ spec fn Region.is_settling(self, asking: Region, round: Round, end: Int) -> Bool
     }
 }
 
-// Every window that's in doubt has an anchor that's asked about.
-proof fn doubts_are_asked(region: Region, round: Round) {
-  require region.is_part_of(round.lookup, round.number, round.gap)
+// Whether every window that's in doubt has an anchor that's asked about.
+spec fn Region.are_all_asked(self, gap: Int) -> Bool {
+  every window in 0..@doubts.size {
+    if @doubts.holds(window) {
+      any offset in window..window + gap { @asked.holds(offset) }
+    }
+  }
+}
 
-  claim every window in 0..region.doubts.size {
-    if region.doubts.holds(window) {
-      any offset in window..window + round.gap { region.asked.holds(offset) }
+proof fn doubts_are_asked(region: Region, gap: Size) {
+  require gap >= 1, region.has_asked(gap)
+
+  claim region.kept is not none or region.are_all_asked(gap)
+
+  prove every window in 0..region.doubts.size {
+    if region.kept is none and region.doubts.holds(window) {
+      any offset in window..window + gap { region.asked.holds(offset) }
     }
   } by {
-    offset = anchors.anchor_near(region.bytes, round.gap, region.start + window) - region.start
-    prove is_wanted(region.doubts, round.gap, offset)
+    offset = anchors.anchor_near(region.bytes, gap, region.start + window) - region.start
+    prove is_wanted(region.doubts, gap, offset)
     prove region.asked.holds(offset)
   }
 }
 
-// Whether the windows that hold an anchor from `low` up to `high` are settled, and no others but
-// those between them.
+// Whether the windows that hold an anchor from `low` up to `high` are settled, and no others.
 spec fn Region.has_passed(self, earlier: Region, low: Int, high: Int, gap: Int) -> Bool {
   @narrows(earlier) and identical(@asked, earlier.asked) and every window in 0..@doubts.size {
     @doubts.holds(window)
       == (earlier.doubts.holds(window)
-        and not ((any offset in low..min(high, window + gap) { @asked.holds(offset) })
-          and any offset in max(low, window)..high { @asked.holds(offset) }))
+        and not any offset in max(low, window)..min(high, window + gap) { @asked.holds(offset) })
   }
 }
 
@@ -109,7 +160,6 @@ proof fn pass_new(
 
   claim after.is_settling(asking, round, start + high)
 
-  doubts_are_asked(asking, round)
   prove every offset in low..high {
     if asking.asked.holds(offset) {
       round.lookup.asks(round.number, start + offset)

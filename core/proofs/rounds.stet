@@ -30,6 +30,60 @@ spec fn Plan.allows(self, gap: Size, layout: Layout) -> Bool {
     and layout.fits(@bytes.size)
 }
 
+spec fn Plan.suits(self, round: Round) -> Bool {
+  @allows(round.gap, round.layout) and round.key_size == @min_size - round.gap + 1
+}
+
+// The windows that a round hashes.
+spec fn Plan.track(self, hasher: Hasher, round: Round) -> Track {
+  Track { base: hasher.base, bytes: @bytes, size: round.key_size }
+}
+
+spec fn keep_the_same_lots(regions: [Region]) -> Bool {
+  every j in 0..regions.size {
+    every k in 0..regions.size { identical(regions[j].kept, regions[k].kept) }
+  }
+}
+
+// Whether the regions have picked a round's anchors.
+spec fn have_asked(before: [Region], after: [Region], gap: Size) -> Bool {
+  after.size == before.size
+    and keep_the_same_lots(after)
+    and every k in 0..after.size { after[k].only_adds_to(before[k]) and after[k].has_asked(gap) }
+}
+
+proof fn adding_twice(first: [Region], second: [Region], third: [Region], gap: Size) {
+  require have_asked(first, second, gap), have_asked(second, third, gap)
+
+  claim have_asked(first, third, gap)
+}
+
+// Whether some anchor is being looked up, unless nothing is left to do.
+spec fn is_busy(regions: [Region]) -> Bool {
+  (any owner in regions { owner.is_asking() }) or every owner in regions { owner.is_settled() }
+}
+
+proof fn thinning_keeps_some(
+  plan: Plan,
+  round: Round,
+  whole: [Region],
+  thinned: [Region],
+  tallies: [lots.Tally],
+  kept: Lots,
+) {
+  require plan.suits(round), plan.has(whole), is_busy(whole), kept.has_some_of(tallies)
+  require thinned.size == whole.size, tallies.size == whole.size
+  require every k in 0..whole.size { thinned[k].has_thinned(whole[k], round.gap, kept) }
+  require every k in 0..whole.size { whole[k].has_tally(round.key_size, tallies[k]) }
+
+  claim is_busy(thinned)
+
+  if whole.find_where(owner => owner.is_asking()) is some(k) {
+    region.asking_draws(whole[k], round.key_size, tallies[k])
+    prove any j in 0..whole.size { thinned[j].is_asking() }
+  }
+}
+
 proof fn keep_plan(plan: Plan, before: [Region], after: [Region]) {
   require plan.has(before),
     after.size == before.size,
@@ -50,16 +104,21 @@ spec fn Plan.is_round(self, gap: Size, lookup: Lookup, regions: [Region]) -> Boo
     and lookup.track.bytes == @bytes
     and lookup.track.size == @min_size - gap + 1
     and lookup.asked.size == regions.size
+    and keep_the_same_lots(regions)
     and every k, region in regions {
       region.has_asked(gap) and identical(lookup.asked[k], region.asking(lookup.track).offsets)
     }
 }
 
-// A region asks about a position just if it's an anchor of one of its windows that's in doubt.
+// A region asks about a position just if it's an anchor of one of its windows that's in doubt, and
+// wasn't thinned out.
 proof fn what_is_asked(plan: Plan, gap: Size, lookup: Lookup, regions: [Region], k: Int, at: Int) {
   require plan.is_round(gap, lookup, regions), 0 <= k < regions.size
 
-  claim lookup.asks(k, at) == (anchors.is_anchor(plan.bytes, gap, at) and regions[k].wants(gap, at))
+  claim lookup.asks(k, at)
+    == (anchors.is_anchor(plan.bytes, gap, at)
+      and regions[k].wants(gap, at)
+      and regions[k].keeps(gap, at))
 
   prove lookup.start_of(k) == plan.start_of(k)
 
@@ -102,6 +161,7 @@ proof fn overlaps_agree(
     what_is_asked(plan, gap, lookup, regions, k, high)
     what_is_asked(plan, gap, lookup, regions, later, low)
     what_is_asked(plan, gap, lookup, regions, k, low)
+    prove regions[k].keeps(gap, low) == regions[later].keeps(gap, low)
   }
 }
 
@@ -233,6 +293,7 @@ proof fn copies_ask_alike(
 
   // The bytes that are hashed at them are inside the two windows.
   passages.part_agrees(bytes, first, second, plan.min_size, offset, lookup.track.size)
+  region.copies_are_kept_alike(regions[j], a, regions[k], b, bytes, plan.min_size, gap)
   window.same_bytes_same_hash(lookup.track, a, b)
   shards.same_hash_same_leader(lookup, a, b)
 }
@@ -359,32 +420,43 @@ proof fn doubt_is_counted(regions: [Region], k: Int, window: Int) {
   if k < regions.size - 1 { doubt_is_counted(regions[..regions.size - 1], k, window) }
 }
 
-// With a gap of 1, a window stays in doubt only if an earlier one is in doubt, so the first
-// doesn't.
+// With a gap of 1, a window that's asked about stays in doubt only if an earlier one is asked
+// about, so the first doesn't.
 proof fn first_doubt_is_settled(plan: Plan, lookup: Lookup, asking: [Region], settled: [Region]) {
-  require plan.are_settled(1, lookup, asking, settled)
+  require plan.are_settled(1, lookup, asking, settled), is_busy(asking)
 
   claim count_doubts(settled) == 0 or count_doubts(settled) < count_doubts(asking)
 
   doubts_shrink(asking, settled, -1, 0)
   if count_doubts(settled) == count_doubts(asking) {
-    no_doubt_below(plan, lookup, asking, settled, plan.bytes.size)
+    none_asked_below(plan, lookup, asking, settled, plan.bytes.size)
+    prove every k in 0..asking.size { not asking[k].is_asking() } by {
+      region_is_part(plan, 1, lookup, asking, k)
+      region.asking_is_looked_up(asking[k], lookup, k, 1)
+    }
+
     no_doubts_count_zero(settled, plan.bytes, plan.min_size)
   }
 }
 
-proof fn no_doubt_below(plan: Plan, lookup: Lookup, asking: [Region], settled: [Region], end: Int) {
+proof fn none_asked_below(
+  plan: Plan,
+  lookup: Lookup,
+  asking: [Region],
+  settled: [Region],
+  end: Int,
+) {
   require plan.are_settled(1, lookup, asking, settled),
     count_doubts(settled) == count_doubts(asking),
     0 <= end <= plan.bytes.size
   decreases end
 
   claim every k in 0..asking.size {
-    every window in 0..end { not asking[k].doubts_at(window) }
+    every window in 0..end { not lookup.asks(k, window) }
   }
 
   if end > 0 {
-    no_doubt_below(plan, lookup, asking, settled, end - 1)
+    none_asked_below(plan, lookup, asking, settled, end - 1)
     window = end - 1
     prove every k in 0..asking.size {
       not lookup.asks(k, lookup.leader(window)) or lookup.leader(window) == window
@@ -392,7 +464,7 @@ proof fn no_doubt_below(plan: Plan, lookup: Lookup, asking: [Region], settled: [
       what_is_asked(plan, 1, lookup, asking, k, lookup.leader(window))
     }
 
-    prove every k in 0..asking.size { not asking[k].doubts_at(window) } by {
+    prove every k in 0..asking.size { not lookup.asks(k, window) } by {
       doubts_shrink(asking, settled, k, window)
       what_is_asked(plan, 1, lookup, asking, k, window)
       prove settled[k].has_settled(asking[k], lookup, k, 1)
