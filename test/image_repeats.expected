@@ -44,3 +44,4 @@ deadbeef 12800 8192: 0 windows
 deadbeef 12800 65536: 0 windows
 deadbeef 12800 longest: 7992 bytes
 00 12800 copied: Repeat { first: 34768, second: 73721808, size: 14384 }
+ff 12800 packed: 7992 bytes

@@ -10,5 +10,6 @@ stet build bench/images/repeats.stet -o tmp/image_repeats
   done
 
   tmp/image_repeats 00 12800 copied
+  tmp/image_repeats ff 12800 packed
 } > tmp/image_repeats.answers
 diff test/image_repeats.expected tmp/image_repeats.answers

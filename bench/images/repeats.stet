@@ -87,8 +87,13 @@ fn drawn_job(seed: u64) -> Text {
   "{name}, {min_size}: {all_repeats(bytes, min_size)}"
 }
 
+// The start of a flash dump is often compressed, and has nothing blank.
+fn pack_the_front(edit rng: Rng, edit bytes: [u8], size: Size) {
+  for edit byte in bytes[..size] { byte = u8(rng.below(256)) }
+}
+
 fn usage() -> u8 {
-  Log.line("usage: repeats SEED, or repeats FILL_IN_HEX PAGES MIN_SIZE|longest|copied")
+  Log.line("usage: repeats SEED, or repeats FILL_IN_HEX PAGES MIN_SIZE|longest|copied|packed")
   2
 }
 
@@ -105,7 +110,8 @@ fn main() -> u8 {
   answer = if job == "copied" {
     copy_a_page(edit rng, edit bytes)
     "{longest(bytes)}"
-  } else if job == "longest" {
+  } else if job == "longest" or job == "packed" {
+    if job == "packed" { pack_the_front(edit rng, edit bytes, bytes.size / 4) }
     "{longest(bytes).size} bytes"
   } else {
     all_repeats(bytes, job.to_int() else return usage())
