@@ -115,9 +115,12 @@ fn region_size_for(buffer_size: Size, min_size: Size) -> Size {
 // Returns how many anchors a round may look up. Each takes 20 to 40 bytes, and ordinary text has
 // about 2 in every gap + 1 positions.
 fn room_for(buffer_size: Size, min_size: Size) -> Int {
-  spacing = if min_size >= 256 { 24 } else { max((first_gap(min_size) + 1) / 4, 1) }
+  spacing = if min_size >= thrifty_size { 24 } else { max((first_gap(min_size) + 1) / 4, 1) }
   buffer_size / spacing + least_room
 }
+
+// From this min_size on, finding repeats in a disk image takes under twice its size in memory.
+const thrifty_size = 256
 
 // So few anchors aren't worth thinning.
 const least_room = 1 << 18
@@ -442,7 +445,14 @@ fn improve(hasher: Hasher, bytes: [u8], min_size: Size, known: Repeat?) -> Repea
     // try bisects instead, so that their number stays logarithmic.
     spec sizes_left = high - low
     tries += 1
-    size = if tries % 3 == 0 { (low + high) / 2 } else { low }
+    size = if tries % 3 == 0 {
+      (low + high) / 2
+    } else if tries == 1 and low < thrifty_size <= high and seems_partly_blank(bytes) {
+      thrifty_size
+    } else {
+      low
+    }
+
     repeats = find_repeats(hasher, bytes, size)
     longest = max(longest_covered(repeats, size), size - 1)
     proof nothing_is_longer(bytes, size, repeats, longest)
@@ -458,6 +468,25 @@ fn improve(hasher: Hasher, bytes: [u8], min_size: Size, known: Repeat?) -> Repea
   }
 
   best
+}
+
+const blank_sample_count = 256
+const longest_fill = 1024
+
+// Looks at a few places for `thrifty_size` bytes that soon recur. If there are any, shorter repeats
+// needn't be sought, even though the start of the buffer had no others.
+fn seems_partly_blank(bytes: [u8]) -> Bool {
+  require bytes.size > thrifty_size
+
+  for k in 1..=min(bytes.size / longest_fill, blank_sample_count) {
+    // Evenly spaced places might all be at the start of a page, but multiples of the golden ratio
+    // aren't.
+    at = Int((u64(k) *% 0x9e37_79b9_7f4a_7c15).mul_high(u64(bytes.size - thrifty_size)))
+    nearby = bytes[at + 1..].first_items(longest_fill + thrifty_size)
+    if nearby.contains(bytes[at..at + thrifty_size]) { return true }
+  }
+
+  false
 }
 
 // Returns the size of the longest passage whose windows are all in these repeats' later copies. No

@@ -129,3 +129,12 @@ test "the longest repeat is found wherever it is in a larger buffer" {
   size = plain.agreement(bytes, first, second)
   expect longest_repeat(Hasher.new(1), bytes) == Repeat { first, second, size }
 }
+
+test "the longest repeat is found whether or not it's a blank stretch after packed data" {
+  var bytes = noise(1, 20_000).map(byte => byte | 1)
+  run = each(200, 290, 3000)
+  bytes[16_384..][..run].fill(0)
+  for i in 0..300 { bytes[9000 + i] = bytes[5000 + i] }
+  size = max(run - 1, plain.agreement(bytes, 5000, 9000))
+  expect longest_repeat(Hasher.new(1), bytes)?.size == size
+}
