@@ -140,6 +140,16 @@ fn blanks_that_are_too_long(edit rng: Rng) {
   }
 }
 
+// Each piece of the text has to read the pattern's blank beginning at least once.
+fn huge_pattern_in_a_run(edit rng: Rng) {
+  for period in [1, 7] {
+    text = blank(drawn_fill(edit rng, period), 24_000_000) + [1]
+    start = 2_000_000
+    expected = [Match { start, end: text.size, pattern: 0 }]
+    check("a pattern of 22 MB, period {period}", text, [text[start..]], expected)
+  }
+}
+
 fn main() {
   var rng = random.new(1)
   shared_beginnings(edit rng)
@@ -147,4 +157,5 @@ fn main() {
   fragments_in_drawn_fills(edit rng)
   fragments_of_page_files(edit rng)
   zeros_of_many_sizes()
+  huge_pattern_in_a_run(edit rng)
 }
