@@ -28,6 +28,7 @@ pub type Searcher {
   pub readonly patterns: List<List<u8>>,
   ranks: List<Size>,  // Each pattern's place in order of size, and then of number
   groups: List<Group>,
+  longest: Size,
 }
   claim every number, pattern in @patterns {
     pattern.size >= 1 and any each_group in @groups { each_group.finds(pattern, number) }
@@ -110,7 +111,8 @@ pub fn Searcher.new(hasher: Hasher, patterns: [[u8]]) -> Searcher fails EmptyPat
     rest = rest[count..]
   }
 
-  Searcher { patterns: owned, ranks, groups }
+  longest = numbers.last().map(number => patterns[number].size) else 0
+  Searcher { patterns: owned, ranks, groups, longest }
 }
 
 // Whether the text has the match's pattern where the match says.
@@ -145,7 +147,7 @@ pub fn Searcher.find_all(self, text: [u8]) -> List<Match> {
 
   claim are_in_order(result)
 
-  var matches = List<Match>(), sweep = @sweep(text, usual_pieces)
+  var matches = List<Match>(), sweep = @sweep(text, @pieces())
   while sweep.at < text.size {
     spec from = sweep.at
     batches = @next_batches(text, edit sweep)
@@ -192,9 +194,11 @@ pub fn Searcher.each_match<E>(self, text: [u8], visit: fn(Match) fails E) fails 
 
   claim never uses Searcher.matches_from except [Searcher.next_batches]
 
-  var sweep = @sweep(text, usual_pieces)
+  var sweep = @sweep(text, @pieces())
   while sweep.at < text.size {
-    invariant sweep.at <= text.size and sweep.pieces == usual_pieces
+    invariant sweep.at <= text.size
+      and sweep.pieces.count == 64
+      and sweep.pieces.most_matches == 1 << 15
     invariant every report(earlier, _) returned _ { earlier.start < sweep.at }
     invariant every found: Match {
       if @is_real(text, found) and found.start < sweep.at { report(found) called }
@@ -246,12 +250,20 @@ inline fn report<E>(found: Match, visit: fn(Match) fails E) fails E { visit(foun
 // If a piece has more than `most_matches`, smaller ones are used until the matches thin out.
 data Pieces { size: PieceSize, count: Size where it >= 1, most_matches: Size }
 
+type PieceSize = Size where it >= 1
+
+const usual_piece = 1 << 15
+
+// Each piece may have to read the longest pattern a few times, so it mustn't be far smaller.
+fn Searcher.pieces(self) -> Pieces {
+  size = (@longest / 8).clamp(usual_piece, @largest_piece())
+  Pieces { size, count: 64, most_matches: 1 << 15 }
+}
+
 // With any more, the key that sorts a piece's matches could overflow.
-const largest_piece = 1 << 15
-
-type PieceSize = Size where 1 <= it <= largest_piece
-
-const usual_pieces = Pieces { size: largest_piece, count: 64, most_matches: 1 << 15 }
+inline fn Searcher.largest_piece(self) -> Size {
+  if @ranks.size <= 1 << 32 { 1 << 30 } else { usual_piece }
+}
 
 // A search that has handed over the matches that start before `at`.
 type Sweep { pieces: Pieces, at: Size, size: PieceSize }
@@ -319,7 +331,7 @@ simd fn Searcher.matches_from(
   end: Size,
   limit: Size,
 ) -> List<Match>? {
-  require end - start <= largest_piece
+  require end - start <= @largest_piece()
 
   claim if result is some(matches) { @are_real(text, matches) and matches.size <= limit }
   claim if result is some(matches) { @has_all(text, start, end, matches) }
@@ -389,7 +401,7 @@ simd fn Searcher.matches_from(
 // Puts a piece's matches in order.
 inline fn Searcher.sort(self, edit matches: [Match], start: Size, text: ProofOnly<[u8]>) {
   proved require @are_real(text, matches) and are_distinct(matches, 0)
-  proved require start_within(matches, start, start + largest_piece)
+  proved require start_within(matches, start, start + @largest_piece())
 
   claim is_permutation(matches, old matches) and are_in_order(matches)
 
@@ -400,7 +412,7 @@ inline fn Searcher.sort(self, edit matches: [Match], start: Size, text: ProofOnl
 }
 
 inline fn Searcher.place(self, start: Size, found: Match) -> Int {
-  require start <= found.start < start + largest_piece, found.pattern < @ranks.size
+  require start <= found.start < start + @largest_piece(), found.pattern < @ranks.size
 
   claim never panics
   claim result == @place_of(start, found)

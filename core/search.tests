@@ -34,7 +34,7 @@ test "small and crowded pieces agree with the plain search" (seed: u64, size: u8
 test "a text that matches everywhere is handed over in limited batches" {
   text = List.filled(40_000, u8('a'))
   searcher = Searcher.new(Hasher.new(1), ["a", "aa", "aaa"])
-  var count = 0, sweep = searcher.sweep(text, usual_pieces)
+  var count = 0, sweep = searcher.sweep(text, searcher.pieces())
   while sweep.at < text.size {
     batches = searcher.next_batches(text, edit sweep)
     expect batches.size <= 64 and batches.all(batch => batch.size <= 32_768)
