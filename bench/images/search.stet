@@ -150,6 +150,17 @@ fn huge_pattern_in_a_run(edit rng: Rng) {
   }
 }
 
+// The pattern agrees for a short way all along each blank, and for megabytes once in each page.
+fn empty_pages(edit rng: Rng) {
+  for size in [1024, rng.between(1100, 3000), 65_536] {
+    page = [1] + blank(drawn_fill(edit rng, rng.between(1, 2)), size - 1)
+    text = page.repeat(16_000_000 / size) + [0]
+    start = 8_000_000 / size * size + 100
+    expected = [Match { start, end: text.size, pattern: 0 }]
+    check("8 MB of empty pages of {size} bytes", text, [text[start..]], expected)
+  }
+}
+
 fn main() {
   var rng = random.new(1)
   shared_beginnings(edit rng)
@@ -158,4 +169,5 @@ fn main() {
   fragments_of_page_files(edit rng)
   zeros_of_many_sizes()
   huge_pattern_in_a_run(edit rng)
+  empty_pages(edit rng)
 }
