@@ -12,15 +12,21 @@ pub const longest_read = 512
 pub type Reader {
   pub readonly text: [u8],
   pub readonly patterns: [List<u8>],
-  // A pattern is only sure to be tried in order at starts that have the same place in a word, so it
-  // has a trail for each of those places.
-  trails: Map<Int, Trail>,
+  trails: Map<TrailKey, Trail>,
 }
   claim every key, trail in @trails {
-    0 <= key
-      and key / word_size < @patterns.size
-      and trail.is_true(@text, @patterns[key / word_size])
+    key.pattern < @patterns.size and trail.is_true(@text, @patterns[key.pattern])
   }
+
+// A pattern is only sure to be tried in order at starts that have the same place in a word, so it
+// has trails for each of those lanes.
+//
+// It may also repeat itself at several distances, as a row of empty pages does. So it's read in
+// stages that grow longer, and each has a trail that agreements which end sooner can't disturb.
+data TrailKey { pattern: Size, lane_and_stage: Int }
+
+// Each stage is this many times as long as the one before.
+const growth = 256
 
 // The text has the pattern's first `size` bytes at `start`.
 data Sighting { start: Size = 0, size: Size = 0 }
@@ -75,11 +81,21 @@ fn Reader.long_agreement(edit self, number: Size, start: Size, known: Size) -> S
   claim is_agreement(@text, start, @patterns[number], result)
 
   (text, pattern) = (@text, @patterns[number][..])
-  edit trail = @trails.get_or_insert(number * word_size + start % word_size, Trail {})
-  shown = max(known, trail.shows(start, proof_only(text), proof_only(pattern)))
-  size = shown + pattern[shown..].common_prefix(text[start + shown..]).size
-  trail = Trail { earlier: trail.last, last: Sighting { start, size } }
-  size
+  var size = known, stage = longest_read
+  loop {
+    invariant @text == text and @patterns == old @patterns
+    invariant stage >= 1 and begins(text, start, pattern, size)
+    decreases pattern.size - size
+
+    stage *= growth
+    end = min(size + stage, pattern.size)
+    key = TrailKey { pattern: number, lane_and_stage: stage + start % word_size }
+    edit trail = @trails.get_or_insert(key, Trail {})
+    shown = trail.shows(start, proof_only(text), proof_only(pattern)).clamp(size, end)
+    size = shown + pattern[shown..end].common_prefix(text[start + shown..]).size
+    trail = Trail { earlier: trail.last, last: Sighting { start, size } }
+    if size < end or size == pattern.size { return size }
+  }
 }
 
 // Returns how many of the pattern's first bytes have to be at `start`.

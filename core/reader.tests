@@ -23,3 +23,14 @@ test "agreements in a damaged run are those that reading it all gives" (
     start += if rng.below(30) == 0 { rng.between(1, 40) } else { period }
   }
 }
+
+test "agreements in a row of empty pages are right in every stage" {
+  (page_size, flip) = (each(600, 1001), each(20_000, 131_584, 135_000))
+  var text = ([u8(1)] + List.filled(page_size - 1, u8(0))).repeat(160_000 / page_size)
+  patterns = [copy text[4..140_004]]
+  text[4 * page_size + flip] = 2
+  var reader = Reader.new(text, patterns)
+  for start in 0..12 * page_size {
+    expect reader.agreement(0, start, 0) == patterns[0].common_prefix(text[start..]).size
+  }
+}
