@@ -45,7 +45,7 @@ join of fingerprints from different bases or of over 2^56 bytes in all is the ca
 | `longest_repeat(hasher, bytes, min_size = 1)` | Returns a longest repeat, or none. On a large buffer with only short repeats, a `min_size` of 32 or more saves a slower search for them. |
 | `Searcher.new(hasher, patterns)` | Prepares patterns of any sizes. It fails with `EmptyPattern` if one is empty. |
 | `searcher.find_all(text)` | Returns every `Match { start, end, pattern }`, overlapping ones included, ordered by those fields. |
-| `searcher.each_match(text, visit)` | Visits the same matches, storing only a limited batch at a time, and stops if `visit` fails. If a pattern has over 512 bytes, both calls first index the whole text, in 1/32 of its size. |
+| `searcher.each_match(text, visit)` | Visits the same matches, storing only a limited batch at a time, and stops if `visit` fails. |
 
 **Collisions.** Under a random seed, two different runs of n bytes have the same fingerprint with a
 chance of about n in 2^60 at most. Only `==` on fingerprints and the `likely_` calls can then be wrong.
@@ -75,26 +75,52 @@ ranges that differ near their start are told apart in about 30 ns, at any spacin
 | The longest repeat | 50 ms | 95 ms | 260 ms |
 | Searching for 10,000 patterns | 230 ms | 80 ms | 35 ms |
 
-Confirming a match or a repeat reads its bytes, so an `agreement` of megabytes is slow. Where a long
-pattern's matches overlap, most of them only read the bytes that are new, but a few in each piece of
-the text read it all. That shows if it has megabytes, or if dozens of such patterns match everywhere.
-A search is also slow if its patterns have many sizes, and the text keeps matching the first 80 bytes
-of them all: 1,000 sizes that begin with 100 zeros take 9 seconds for each MB of zeros.
+Disk images and database files are full of blank stretches. These figures are for page files, whose
+pages of 8,192 bytes each have 200 to 3,000 random bytes and then a fill. The memory is beside the
+buffer and the results. bench/images/ has the programs.
 
-Beside its results, repeat finding usually takes less than half the buffer's size in memory if
+| Job | Size | Filled with 00 or FF | Filled with DE AD BE EF |
+|-|-|-|-|
+| Searching for 5,000 fragments of 64 to 1,024 bytes | 10 MB | 270 ms | 250 ms |
+| Repeats of 256 bytes or more | 105 MB | 200 ms, 120 MB | 120 ms, 60 MB |
+| Repeats of 4,096 bytes or more | 105 MB | 900 ms, 145 MB | 550 ms, 145 MB |
+| Repeats of 8,192 bytes or more, which it hasn't | 105 MB | 850 ms, 135 MB | 450 ms, 130 MB |
+| The longest repeat | 105 MB | 2 s, 140 MB | 1 s, 140 MB |
+
+In 4.3 GB that's filled with zeros, repeats of 4,096 bytes take 37 s and 5.2 GB, and the longest repeat
+takes 115 s and 3.1 GB.
+
+**What's still slow.**
+- Confirming a match or a repeat reads its bytes, so an `agreement` of megabytes is slow.
+- If any pattern is blank for most of its first 80 bytes, a search has to stop at every blank position
+  of the text. That takes about 30 ms for each MB of blanks, even with thousands of such patterns of
+  different sizes, and so two minutes for 4 GB.
+- Along a run, a long pattern mostly reads only the bytes that are new, but it's read afresh a few
+  times in each piece of the text. That shows if it has megabytes and the text has so many matches that
+  the pieces must be small, or if dozens of long patterns that begin differently all fit the run.
+- Where blank stretches are a little shorter than `min_size`, repeat finding takes about 30 ms for each
+  MB. A `min_size` of a large part of the buffer leaves work for only one or two cores.
+
+**Memory.** Beside its results, repeat finding usually takes less than half the buffer's size if
 `min_size` is 256 or more, and one to five times its size at 32 or 64. That can pass ten times if
-`min_size` is under 12. The worst case is a buffer that's full of passages that almost repeat, such as
-runs of one byte that are shorter than `min_size`. That can take 25 times the buffer's size in memory,
-and 4 seconds for 100 MB. `longest_repeat` meets it in a buffer that has several long runs.
+`min_size` is under 12. In a buffer with many blank stretches, of any fill, it takes at most twice
+the buffer's size and 20 MB if `min_size` is 256 or more, and so does `longest_repeat`. These can take
+more:
+- `longest_repeat` of a buffer that has only short repeats takes what so small a `min_size` would,
+  which is nine times the size of random bytes.
+- A buffer that isn't blank, but is full of passages that almost repeat, has no such limit. It takes
+  8 bytes or more for each window that the first anchors leave in doubt.
+- Nor has a buffer that was made to defeat the package's fixed way of thinning its anchors.
 
 ## How it works
 - An index reaches each end of a range from the nearest checkpoint, with one dot product in vectors
   (core/strides.stet).
 - Repeat finding rolls a small window to pick anchors, and looks up the fingerprints at those. It
   then rolls a whole window over just the places that are still in doubt (core/repeats.stet). Long
-  windows are compared by an index before they're read.
+  windows are compared by an index before they're read. If blank stretches give it too many anchors,
+  it only looks up some of them at a time (core/lots.stet).
 - A search rolls a few short windows, each of which looks for a rare part of some patterns. Patterns
-  that are long, or much alike, are then told apart by their fingerprints (core/search.stet).
+  that are long, or much alike, are then told apart by a trie (core/search.stet, core/trie.stet).
 
 The short windows' hashes are polynomials modulo 2^16 and 2^32, which suit vectors. They only choose
 where to look.
@@ -133,7 +159,7 @@ core/proofs/.
   is only tested. `each_match` is generic, so it's proved for the visitors that this package gives it,
   of which the one in proved.stet can fail.
 - The limits on memory count an index's hashes, and the batches that a search hands over. They leave
-  out the hasher's tables, a search's own index, a list's spare room, and a core's scratch space.
+  out the hasher's tables, a searcher's tries, a list's spare room, and a core's scratch space.
 - The proofs rely on the claims of Stet's own library, and on parallel loops giving a plain loop's result.
 
 **Checked on every call:** the rules for arguments under "The calls", and any index or sum that the
@@ -144,15 +170,21 @@ compiler can't show to be in range. A mistake there panics, and doesn't give a w
 - A seed always gives the same base, and which copies are reported doesn't depend on the seed unless
   hashes collide.
 - A long run is reported in few pieces.
+- Blank stretches don't make a search slow, and repeat finding keeps to its limit on memory in page
+  files. That its answers are right, however few anchors it looks up at a time, is proved.
 
-The chance of a collision, the times in the tables, and the memory that repeat finding takes are
-neither proved nor tested.
+The chance of a collision, the times in the tables, and the memory that repeat finding takes in other
+buffers are neither proved nor tested.
 
 The tests also compare the answers with the slow versions in tests/plain.tests, with bases that are
-chosen to collide as well as good ones. Five scripts run the optimized code on several cores:
+chosen to collide as well as good ones. Seven scripts run the optimized code on several cores:
 - test/large.sh and test/load.sh run each job on 20 MB. test/load.sh does so on one core too.
 - test/shapes.sh does so on 1 MB each of 11 unusual buffers, such as zeros and a Fibonacci word. It and
   test/load.sh compare their answers with those of the package before it was tuned.
 - test/huge.sh indexes, searches and finds repeats in a buffer of over 4 GiB.
 - test/growth.sh checks that an index's queries take about as long on long ranges as on short ones,
   and that in a run, so does a long pattern or `min_size`.
+- test/image_search.sh times searches of blank stretches with many fills, for patterns that look like
+  them or like each other, and checks every match.
+- test/image_repeats.sh measures repeat finding's peak memory in page files with many fills and sizes of
+  page, and compares its answers with those of the package before it had a limit.
