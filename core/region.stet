@@ -211,6 +211,7 @@ pub fn Region.ask(edit self, gap: Size, is_first: Bool) -> Size {
 // Counts the anchors that draw each lot.
 pub fn Region.tally(self, drawer: Drawer) -> Tally {
   claim @has_tally(drawer.size, result)
+  claim terminates
 
   drawer.tally(@bytes, @start, @asked)
 }
@@ -220,6 +221,7 @@ pub fn Region.thin(edit self, drawer: Drawer, kept: Lots, gap: Size) {
   proved require @can_thin(gap, drawer.size)
 
   claim @has_thinned(old self, gap, kept)
+  claim terminates
 
   @asked = drawer.thin(@bytes, @start, @asked, kept)
   @kept = kept

@@ -113,7 +113,7 @@ fn region_size_for(buffer_size: Size, min_size: Size) -> Size {
 }
 
 // Returns how many anchors a round may look up. Each takes 20 to 40 bytes, and ordinary text has
-// about 2 in every gap + 1 positions.
+// about 2 in every gap + 1 positions, which fit.
 fn room_for(buffer_size: Size, min_size: Size) -> Int {
   spacing = if min_size >= thrifty_size { 24 } else { max((first_gap(min_size) + 1) / 4, 1) }
   buffer_size / spacing + least_room
@@ -453,6 +453,8 @@ fn improve(hasher: Hasher, bytes: [u8], min_size: Size, known: Repeat?) -> Repea
       low
     }
 
+    // Whatever the try finds, it then rules out a size.
+    prove low <= size <= high
     repeats = find_repeats(hasher, bytes, size)
     longest = max(longest_covered(repeats, size), size - 1)
     proof nothing_is_longer(bytes, size, repeats, longest)
