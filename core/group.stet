@@ -121,7 +121,6 @@ pub fn Group.new(hasher: Hasher, patterns: [List<u8>], numbers: [Size]) -> Group
       is_served(choices[i], keys, patterns, probes, tries)
     }
 
-    invariant are_for(tries, patterns)
     decreases choices.size - at
 
     first = choices[at]
@@ -199,9 +198,6 @@ fn add_probes(
   } else {
     probes.push(Probe { key, offset, head_size: 0, head: 0, target: :trie(tries.size) })
     tries.push(Trie.new(patterns, alike.map(choice => choice.pattern)))
-    prove every choice in alike {
-      serves(probes[probes.size - 1], choice, keys, patterns, tries)
-    }
   }
 }
 

@@ -37,8 +37,6 @@ pub proof fn same_bytes_same_lot(bytes: [u8], size: Int, first: Int, second: Int
   require agree(bytes, first, second, size)
 
   claim lot_at(bytes, size, first) == lot_at(bytes, size, second)
-
-  window.same_bytes_same_hash(Track { base, bytes, size }, first, second)
 }
 
 // Whether one of the anchors, which are offsets from `origin`, draws this lot.
@@ -147,9 +145,7 @@ pub fn Lots.choose(tallies: [Tally], room: Size) -> Lots {
   }
 
   var order = List<Size>.filled_by(lot_count, lot => lot)
-  spec unsorted = order
   order.sort_by_int(lot => counts[lot])
-  prove every lot in 0..lot_count { order.has(unsorted[lot]) and unsorted[lot] == lot }
   var is_kept = [false; lot_count], total = 0
   for done, lot in order {
     invariant if total > 0 {

@@ -421,7 +421,6 @@ pub simd fn Region.settle(
   var number: Size = 0, at: Size = 0
   while links.get(number) is some(link) {
     invariant @is_settling(old self, round, @start + at) and identical(@asked, old @asked)
-    invariant identical(@kept, old @kept)
     invariant at <= @asked.size and number <= links.count()
     invariant every i in 0..links.count() { (i < number) == (links.offset(i) < at) }
     decreases links.count() - number

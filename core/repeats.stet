@@ -284,15 +284,6 @@ fn ask_all(
   var counts = List<Size>.filled(regions.size, 0)
   var dealt = List<Groups?>.filled_by(regions.size, _ => none)
   parallel.each_index(regions.size, k => {
-    invariant every i in k..regions.size { identical(regions[i], (old regions)[i]) }
-    invariant every i in 0..k {
-      regions[i].only_adds_to((old regions)[i])
-        and regions[i].has_asked(round.gap)
-        and regions[i].kept is none
-        and (regions[i].is_asking() or regions[i].is_settled())
-    }
-
-    invariant every i in k..regions.size { dealt[i] is none }
     invariant every i in 0..k {
       if dealt[i] is some(groups) { round.layout.has_dealt(regions[i].asking(track), groups) }
     }
@@ -301,24 +292,13 @@ fn ask_all(
     if counts[k] <= share { dealt[k] = regions[k].deal(hasher, round.gap, round.layout) }
   })
 
-  spec whole = regions
-  proof keep_plan(plan, old regions, whole)
   if counts.sum() > room {
     dealt = List<Groups?>.filled_by(regions.size, _ => none)
     thin_all(edit regions, round, room, plan)
-    proof adding_twice(old regions, whole, regions, round.gap)
   }
 
   proof keep_plan(plan, old regions, regions)
   parallel.each_index(regions.size, k => {
-    invariant every i in 0..regions.size {
-      if dealt[i] is some(groups) {
-        round.layout.has_dealt(regions[i].asking(track), groups)
-      } else {
-        i >= k or regions[i].is_resting()
-      }
-    }
-
     if dealt[k] is none { dealt[k] = regions[k].deal(hasher, round.gap, round.layout) }
   })
 
@@ -337,7 +317,6 @@ fn thin_all(edit regions: [Region], round: Round, room: Size, plan: ProofOnly<Pl
   kept = Lots.choose(tallies, room)
   prove every k in 0..regions.size { regions[k].can_thin(round.gap, drawer.size) }
   parallel.each_index(regions.size, k => {
-    invariant every i in k..regions.size { identical(regions[i], (old regions)[i]) }
     invariant every i in 0..k { regions[i].has_thinned((old regions)[i], round.gap, kept) }
 
     regions[k].thin(drawer, kept, round.gap)
@@ -453,8 +432,6 @@ fn improve(hasher: Hasher, bytes: [u8], min_size: Size, known: Repeat?) -> Repea
       low
     }
 
-    // Whatever the try finds, it then rules out a size.
-    prove low <= size <= high
     repeats = find_repeats(hasher, bytes, size)
     longest = max(longest_covered(repeats, size), size - 1)
     proof nothing_is_longer(bytes, size, repeats, longest)
@@ -466,6 +443,7 @@ fn improve(hasher: Hasher, bytes: [u8], min_size: Size, known: Repeat?) -> Repea
 
     // So this loop ends. `terminates` can't say that, as it doesn't cover a parallel loop that has
     // guards.
+    prove low > size or high < size
     prove high - low < sizes_left
   }
 
@@ -497,6 +475,7 @@ fn longest_covered(repeats: [Repeat], min_size: Size) -> Size {
   proved require are_in_order(repeats) and min_size >= 1
 
   claim every repeat in repeats { limits_stretches(repeats, min_size, repeat, result) }
+  claim if repeats.is_empty() { result == 0 }
 
   var longest = 0, start = 0, end = 0
   for done, repeat in repeats {

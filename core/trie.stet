@@ -60,10 +60,7 @@ pub fn Trie.new(patterns: [List<u8>], take numbers: List<Size>) -> Trie {
 
   claim result.is_for(patterns) and result.has_just(old numbers)
 
-  spec unsorted = numbers
   numbers.sort_by(number => patterns[number][..])
-  proof permutation_has_same_items(numbers, unsorted)
-  proof permutation_distinct(numbers, unsorted, number => number)
   grow(patterns, numbers)
 }
 
@@ -81,6 +78,7 @@ fn grow(patterns: [List<u8>], numbers: [Size]) -> Trie {
   (ends, leavers) = split(patterns, numbers, stem)
   var forks = List<Int>(), branches = List<Trie>(), at: Size = 0
   while at < leavers.size {
+    // The branches so far have just the leavers before `at`.
     invariant at <= leavers.size and are_grown(patterns, stem, leavers, at, forks, branches)
     decreases leavers.size - at
 
@@ -96,9 +94,7 @@ fn grow(patterns: [List<u8>], numbers: [Size]) -> Trie {
     at += count
   }
 
-  trie = Trie { stem, ends, forks, branches }
-  proof is_grown(trie, patterns, numbers, leavers)
-  trie
+  Trie { stem, ends, forks, branches }
 }
 
 // Returns the patterns that the stem begins with, and the others.
@@ -111,12 +107,9 @@ fn split(patterns: [List<u8>], numbers: [Size], stem: Size) -> (List<End>, List<
   var ends = List<End>(), leavers = List<Leaver>()
   for done, number in numbers {
     invariant share_out(numbers[..done], ends, leavers) and ends.size + leavers.size == done
-    invariant every end in ends { end.fits(patterns, stem) }
     invariant every leaver in leavers { leaves(patterns, leaver.pattern, stem, leaver.fork) }
-    invariant ends.all_distinct(end => end.pattern)
     invariant leavers.all_distinct(leaver => leaver.pattern)
 
-    prove not numbers[..done].has(number)
     pattern = patterns[number]
     depth = pattern.common_prefix(patterns[stem]).size
     if depth == pattern.size {
@@ -126,12 +119,9 @@ fn split(patterns: [List<u8>], numbers: [Size], stem: Size) -> (List<End>, List<
     }
   }
 
-  prove ends.size >= 1
   spec (unsorted_ends, unsorted_leavers) = (ends, leavers)
   ends.sort_by_int(end => end.size)
   leavers.sort_by_int(leaver => leaver.fork)
-  proof permutation_has_same_items(ends, unsorted_ends)
-  proof permutation_has_same_items(leavers, unsorted_leavers)
   proof permutation_distinct(ends, unsorted_ends, end => end.pattern)
   proof permutation_distinct(leavers, unsorted_leavers, leaver => leaver.pattern)
   (ends, leavers)
@@ -175,9 +165,7 @@ pub inline fn Trie.find(self, edit reader: Reader, start: Size, edit matches: Li
 
   var node: read Trie = self, known: Size = 0
   loop {
-    invariant reader.text == text and reader.patterns == patterns
-    invariant (old matches).is_prefix_of(matches) and node.is_for(patterns)
-    invariant node.stem < patterns.size and begins(text, start, patterns[node.stem], known)
+    // Every match has been added but for those of this node's patterns.
     invariant @has_left(node, text, patterns, start, matches, from)
     decreases text.size - known
 
@@ -199,9 +187,7 @@ inline fn Trie.add_ends(self, start: Size, depth: Size, edit matches: List<Match
 
   claim @has_added(start, depth, old matches, matches)
 
-  for done, end in @ends {
-    invariant @has_added_first(done, start, depth, old matches, matches)
-
+  for end in @ends {
     if end.size > depth { break }
     matches.push(Match { start, end: start + end.size, pattern: end.pattern })
   }

@@ -48,6 +48,7 @@ pub proof fn copies_are_kept_alike(
 
   claim these.keeps(gap, first) == those.keeps(gap, second)
 
+  // A lot depends only on the bytes that are hashed at the anchor.
   lots.same_bytes_same_lot(bytes, min_size - gap + 1, first, second)
 }
 
@@ -58,20 +59,6 @@ pub proof fn asking_draws(region: Region, size: Int, tally: Tally) {
 
   prove every offset in 0..region.asked.size {
     if region.asked.holds(offset) { tally[lot_at(region.bytes, size, region.start + offset)] > 0 }
-  }
-}
-
-pub proof fn asking_is_looked_up(region: Region, lookup: Lookup, number: Int, gap: Size) {
-  require region.is_part_of(lookup, number, gap)
-
-  claim if region.is_asking() {
-    any at in 0..lookup.track.bytes.size { lookup.asks(number, at) }
-  }
-
-  prove every offset in 0..region.asked.size {
-    if region.asked.holds(offset) {
-      region.start + offset < lookup.track.bytes.size and lookup.asks(number, region.start + offset)
-    }
   }
 }
 
@@ -159,13 +146,6 @@ proof fn pass_new(
   require after.has_passed(before, low, high, round.gap)
 
   claim after.is_settling(asking, round, start + high)
-
-  prove every offset in low..high {
-    if asking.asked.holds(offset) {
-      round.lookup.asks(round.number, start + offset)
-        and round.lookup.leader(start + offset) == start + offset
-    }
-  }
 }
 
 proof fn pass_link(asking: Region, before: Region, after: Region, round: Round, at: Int) {

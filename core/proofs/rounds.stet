@@ -52,12 +52,6 @@ spec fn have_asked(before: [Region], after: [Region], gap: Size) -> Bool {
     and every k in 0..after.size { after[k].only_adds_to(before[k]) and after[k].has_asked(gap) }
 }
 
-proof fn adding_twice(first: [Region], second: [Region], third: [Region], gap: Size) {
-  require have_asked(first, second, gap), have_asked(second, third, gap)
-
-  claim have_asked(first, third, gap)
-}
-
 // Whether some anchor is being looked up, unless nothing is left to do.
 spec fn is_busy(regions: [Region]) -> Bool {
   (any owner in regions { owner.is_asking() }) or every owner in regions { owner.is_settled() }
@@ -130,8 +124,6 @@ proof fn lookup_is_valid(plan: Plan, gap: Size, lookup: Lookup, regions: [Region
 
   claim lookup.is_valid()
 
-  prove every k in 0..regions.size { lookup.start_of(k) == plan.start_of(k) }
-
   // Without this, a table could meet a later copy of an anchor before its first.
   prove every later in 0..regions.size {
     every k in 0..later { lookup.overlap_well(k, later) }
@@ -160,8 +152,6 @@ proof fn overlaps_agree(
   } by {
     what_is_asked(plan, gap, lookup, regions, k, high)
     what_is_asked(plan, gap, lookup, regions, later, low)
-    what_is_asked(plan, gap, lookup, regions, k, low)
-    prove regions[k].keeps(gap, low) == regions[later].keeps(gap, low)
   }
 }
 
@@ -294,7 +284,6 @@ proof fn copies_ask_alike(
   // The bytes that are hashed at them are inside the two windows.
   passages.part_agrees(bytes, first, second, plan.min_size, offset, lookup.track.size)
   region.copies_are_kept_alike(regions[j], a, regions[k], b, bytes, plan.min_size, gap)
-  window.same_bytes_same_hash(lookup.track, a, b)
   shards.same_hash_same_leader(lookup, a, b)
 }
 
@@ -430,11 +419,6 @@ proof fn first_doubt_is_settled(plan: Plan, lookup: Lookup, asking: [Region], se
   doubts_shrink(asking, settled, -1, 0)
   if count_doubts(settled) == count_doubts(asking) {
     none_asked_below(plan, lookup, asking, settled, plan.bytes.size)
-    prove every k in 0..asking.size { not asking[k].is_asking() } by {
-      region_is_part(plan, 1, lookup, asking, k)
-      region.asking_is_looked_up(asking[k], lookup, k, 1)
-    }
-
     no_doubts_count_zero(settled, plan.bytes, plan.min_size)
   }
 }
@@ -460,14 +444,11 @@ proof fn none_asked_below(
     window = end - 1
     prove every k in 0..asking.size {
       not lookup.asks(k, lookup.leader(window)) or lookup.leader(window) == window
-    } by {
-      what_is_asked(plan, 1, lookup, asking, k, lookup.leader(window))
     }
 
     prove every k in 0..asking.size { not lookup.asks(k, window) } by {
       doubts_shrink(asking, settled, k, window)
       what_is_asked(plan, 1, lookup, asking, k, window)
-      prove settled[k].has_settled(asking[k], lookup, k, 1)
     }
   }
 }

@@ -120,29 +120,6 @@ proof fn one_more_branch(
     forks + [leavers[at].fork],
     branches + [branch],
   )
-
-  prove every i in at..at + count { branch.has(leavers[i].pattern) } by {
-    prove alike.has(alike[i - at])
-  }
-
-  prove every number: Size {
-    if branch.has(number) { leaves(patterns, number, stem, leavers[at].fork) }
-  }
-
-  prove are_branches(patterns, stem, forks + [leavers[at].fork], branches + [branch])
-  prove (branches + [branch])[branches.size].has_just(alike)
-}
-
-proof fn is_grown(trie: Trie, patterns: [List<u8>], numbers: [Size], leavers: [Leaver]) {
-  require can_grow(patterns, numbers), numbers.has(trie.stem), leavers.size <= 1 << 56
-  require are_ends(patterns, trie.stem, trie.ends), share_out(numbers, trie.ends, leavers)
-  require are_grown(patterns, trie.stem, leavers, leavers.size, trie.forks, trie.branches)
-
-  claim trie.is_for(patterns) and trie.has_just(numbers)
-
-  prove every number in numbers { trie.has(number) }
-  prove trie.has_just(numbers)
-  prove trie.is_node(patterns)
 }
 
 // Whether the matches from this one on are of different patterns.
@@ -223,41 +200,6 @@ proof fn leaves_with_text(
   }
 
   claim if takes(text, start, depth, fork) { begins(text, start, patterns[number], depth + 1) }
-
-  (pattern, bytes, own) = (patterns[number], patterns[stem], fork / 256)
-  prove every i in 0..own { pattern[i] == bytes[i] }
-  prove every i in 0..depth { text[start + i] == bytes[i] }
-  if begins(text, start, pattern, pattern.size) {
-    prove every i in 0..pattern.size { text[start + i] == pattern[i] }
-    prove text[start + own] == pattern[own]
-    prove depth <= own
-    prove text[start + depth] == pattern[depth]
-  }
-}
-
-// The text has an end just if it has that much of the stem.
-proof fn end_occurs(
-  text: [u8],
-  patterns: [List<u8>],
-  start: Size,
-  depth: Size,
-  stem: Size,
-  end: End,
-) {
-  require end.fits(patterns, stem), is_agreement(text, start, patterns[stem], depth)
-
-  claim begins(text, start, patterns[end.pattern], end.size) == (end.size <= depth)
-
-  prove every i in 0..end.size { patterns[end.pattern][i] == patterns[stem][i] }
-}
-
-proof fn end_is_in_no_branch(node: Trie, patterns: [List<u8>], i: Int, place: Int) {
-  require node.is_node(patterns), 0 <= i < node.ends.size, 0 <= place < node.branches.size
-
-  claim not node.branches[place].has(node.ends[i].pattern)
-
-  prove node.ends[i].fits(patterns, node.stem)
-  prove not leaves(patterns, node.ends[i].pattern, node.stem, node.forks[place])
 }
 
 // Once a node's ends are added, all that's left is in the branch that the text takes, if any.
@@ -294,36 +236,14 @@ proof fn pass_node(
     }
   } by {
     branch = node.branches[place]
-    prove branch.is_for(patterns) and branch.is_node(patterns)
     leaves_with_text(text, patterns, start, depth, branch.stem, node.stem, node.forks[place])
-    prove every number: Size {
-      if branch.has(number) { node.has(number) }
-    }
-
-    prove every i in before.size..after.size { not branch.has(after[i].pattern) } by {
-      end_is_in_no_branch(node, patterns, i - before.size, place)
-    }
   }
 
-  prove every i in before.size..after.size {
-    node.has(after[i].pattern) and trie.gives(text, patterns, start, after[i])
-  } by {
-    end_occurs(text, patterns, start, depth, node.stem, node.ends[i - before.size])
-  }
-
-  prove are_different(after, from)
   prove every found: Match {
     if trie.gives(text, patterns, start, found) {
       after.has(found) or any place in 0..node.forks.size {
         node.branches[place].has(found.pattern) and takes(text, start, depth, node.forks[place])
       }
-    }
-  } by {
-    if node.ends.find_where(end => end.pattern == found.pattern) is some(i) {
-      end_occurs(text, patterns, start, depth, node.stem, node.ends[i])
-      prove after[before.size + i] == found
-    } else if node.branches.find_where(branch => branch.has(found.pattern)) is some(place) {
-      leaves_with_text(text, patterns, start, depth, found.pattern, node.stem, node.forks[place])
     }
   }
 }
