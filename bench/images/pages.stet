@@ -8,7 +8,9 @@ pub const page_size = 8192
 pub const fills: List<List<u8>> = [[0], [0xff], [0xde, 0xad, 0xbe, 0xef]]
 
 pub fn blank(fill: [u8], size: Size) -> List<u8> {
-  List.filled_by(size, at => fill[at % fill.size])
+  var bytes = fill.repeat(size.ceil_div(fill.size))
+  bytes.truncate(size)
+  bytes
 }
 
 // Pages of any size have the same share of random bytes.
