@@ -40,3 +40,27 @@ pub fn longest_earlier(bytes: [u8]) -> List<Int> {
 
   longest
 }
+
+// Returns each start of min_size bytes in a document that are also in one of another group, with
+// each such document and the start there.
+pub fn shared_windows(
+  documents: [[u8]],
+  groups: [Int],
+  min_size: Int,
+  document: Int,
+) -> List<(Int, Int, Int)> {
+  var found = List<(Int, Int, Int)>()
+  for start in 0..documents[document].size - min_size + 1 {
+    window = documents[document][start..start + min_size]
+    for other, bytes in documents {
+      if groups[other] == groups[document] { continue }
+      for at in 0..bytes.size {
+        if bytes[at] == window[0] and bytes[at..].starts_with(window) {
+          found.push((start, other, at))
+        }
+      }
+    }
+  }
+
+  found
+}

@@ -38,3 +38,13 @@ pub fn patchwork(seed: u64, size: Size) -> List<u8> {
   bytes.truncate(size)
   bytes
 }
+
+// Cuts bytes into documents at random places, so that some are empty or short, and puts each in one
+// of a few groups.
+pub fn cut_up(seed: u64, bytes: [u8]) -> (List<[u8]>, List<Int>) {
+  var rng = random.new(seed), cuts: List<Int> = [0, bytes.size]
+  for _ in 0..rng.between(1, 6) { cuts.push(rng.below(bytes.size + 1)) }
+  cuts.sort()
+  documents = List.filled_by(cuts.size - 1, k => bytes[cuts[k]..cuts[k + 1]])
+  (documents, List.filled_by(documents.size, _ => rng.between(-1, 2)))
+}
