@@ -11,3 +11,12 @@ pub inline fn Passage.end(self) -> Int { @start + @size }
 
 // What one document shares with the documents of other groups.
 pub data Shared { byte_count: Size, passages: List<Passage> }
+
+pub inline fn Corpus.group_of(self, document: Size) -> Int {
+  if @groups is some(groups) { groups[document] } else { document }
+}
+
+// A window is any min_size bytes of one document.
+pub inline fn Corpus.window_count(self, document: Size) -> Size {
+  max(@documents[document].size - @min_size + 1, 0)
+}
