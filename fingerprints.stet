@@ -3,11 +3,13 @@
 
 pub module
 
+import ./core/corpus { Corpus }
 import ./core/field
 import ./core/hasher as hashing
 import ./core/index
 import ./core/repeats
 import ./core/search
+import ./core/sharing
 
 // The modulus of every hash.
 pub const prime: u64 = field.prime
@@ -39,6 +41,12 @@ pub type EmptyPattern = search.EmptyPattern
 // A passage that occurs twice, at `first` and at `second`.
 pub type Repeat = repeats.Repeat
 
+// What one document shares with other groups: how many bytes, and the passages that cover them.
+pub type Shared = corpus.Shared
+
+// The `size` bytes at `start` in one document, which are also at `other_start` in document `other`.
+pub type Passage = corpus.Passage
+
 // Returns repeats of at least min_size bytes, in order of `second`. Each goes on for as long as its
 // copies agree, and no later copy lies inside another. Any min_size bytes that also occur earlier
 // in the buffer are inside one of the later copies.
@@ -65,4 +73,22 @@ pub fn longest_repeat(hasher: Hasher, bytes: [u8], min_size: Size = 1) -> Repeat
   )
 
   repeats.longest_repeat(hasher, bytes, min_size)
+}
+
+// Returns what each document shares. A byte is shared if it's in min_size bytes of its document
+// that also occur inside one document of another group. Without groups, each document has its own.
+//
+// A document's passages are in order, and cover exactly its shared bytes. Each reaches both ways
+// for as long as its copies agree, and has a byte that no other covers. The document that it names
+// may be one of many that have it.
+pub fn find_shared(
+  hasher: Hasher,
+  documents: [[u8]],
+  min_size: Size,
+  groups: [Int]? = none,
+) -> List<Shared> {
+  require min_size >= 1
+  require if groups is some(all) { all.size == documents.size }
+
+  sharing.find_shared(hasher, Corpus { documents, groups, min_size })
 }

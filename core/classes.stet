@@ -1,0 +1,22 @@
+// Sorts windows into classes by a key. Two of a class's windows, from different groups, are enough
+// to give every member one of another group.
+
+pub type Classes<K: Key + Copy> { by_key: Map<K, Class> }
+
+// The first window and its group, and the first window of any other group.
+type Class { first: Size, group: Int, other: Size? = none }
+
+pub fn Classes.new() -> Classes<K> { Classes { by_key: Map() } }
+
+pub inline fn Classes.add(edit self, key: K, at: Size, group: Int) {
+  from key
+
+  edit class = @by_key.get_or_insert(key, Class { first: at, group })
+  if class.group != group and class.other is none { class.other = at }
+}
+
+// Returns the first window that was added with this key, and that isn't in this group.
+pub inline fn Classes.outside(self, key: K, group: Int) -> Size? {
+  class = try @by_key.get(key)
+  if class.group != group { class.first } else { class.other }
+}
