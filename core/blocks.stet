@@ -3,6 +3,7 @@
 // The positions come in blocks, and each document starts a new one. A block is so short that its
 // first and last windows overlap, so any two of its windows have all the bytes of those between.
 
+import ./bits { Bits }
 import ./corpus { Corpus, Passage }
 
 pub type Blocks {
@@ -45,6 +46,18 @@ pub inline fn Blocks.group_at(self, at: Size) -> Int { @corpus.group_of(@documen
 
 pub inline fn Blocks.window_at(self, at: Size) -> [u8] {
   @corpus.documents[@document_at(at)][@offset_at(at)..][..@corpus.min_size]
+}
+
+// Returns the windows of the blocks from `low` up to `high`, as offsets from the first one's start.
+pub fn Blocks.windows_in(self, low: Size, high: Size) -> Bits {
+  var offsets = Bits.full((high - low) * @width)
+  for block in low..high {
+    offset = (block - low) * @width
+    count = min(@windows_from(block * @width), @width)
+    offsets.remove_range(offset + count, offset + @width)
+  }
+
+  offsets
 }
 
 // The positions of two equal windows, in different groups.

@@ -1,0 +1,22 @@
+import /core/corpus { Corpus }
+import /tests/samples { cut_up, patchwork }
+
+test "each window is dealt once, to the shard and with the tag that its hash gives" (seed: u64) {
+  (documents, groups) = cut_up(seed, patchwork(seed, 3000))
+  (hasher, min_size) = (Hasher.new(seed), [1, 7, 300][seed % 3])
+  blocks = Blocks.new(Corpus { documents, groups, min_size })
+  dealer = Dealer.new(hasher, blocks, each(100, 5000), 200)
+  var times = List.filled(blocks.count() * blocks.width, 0)
+  for sector in 0..dealer.sector_count() {
+    for shard, hand in dealer.deal(sector) {
+      for entry in hand {
+        at = dealer.start_of(sector) + entry.offset
+        hash = hasher.fingerprint(blocks.window_at(at)).hash
+        expect shard == dealer.shard_of(hash) and entry.tag == u32.wrap(hash)
+        times[at] += 1
+      }
+    }
+  }
+
+  for at, count in times { expect count == Int(blocks.windows_from(at) > 0) }
+}
