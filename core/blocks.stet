@@ -63,6 +63,10 @@ pub fn Blocks.windows_in(self, low: Size, high: Size) -> Bits {
 // The positions of two equal windows, in different groups.
 pub data Twins { at: Size, other: Size }
 
+pub fn Blocks.confirm(self, twins: Twins) -> Bool {
+  @group_at(twins.at) != @group_at(twins.other) and @window_at(twins.at) == @window_at(twins.other)
+}
+
 pub fn Blocks.passage_of(self, twins: Twins) -> Passage {
   Passage {
     start: @offset_at(twins.at),

@@ -1,24 +1,113 @@
 // Finds the windows that have a twin, which is an equal window in another group.
+//
+// Every window is hashed and dealt to a shard, which guesses a twin for it by its tag. A window
+// with no guess has no twin. Reading all the others would be slow, so a sector only confirms the
+// first and last guess in each block. If one was a collision, the windows that it leaves in doubt
+// are looked up by their bytes.
+//
+// Either way, a window gets the first of its twins, so the answer is the same under every hasher.
 
+import parallel
 import ./blocks { Blocks, Twins }
 import ./classes { Classes }
+import ./dealer { Dealer, Entry, Hands }
 import ./ends { Ends }
 import ./hasher { Hasher }
 
-// Returns the first and last window of each block that has a twin, in order, each with its first
-// one.
-pub fn find(_hasher: Hasher, blocks: Blocks) -> List<Twins> {
-  var classes = Classes<[u8]>.new(), ends = Ends.new(0, blocks.width, blocks.count())
-  for at in 0..blocks.count() * blocks.width {
-    if blocks.windows_from(at) > 0 { classes.add(blocks.window_at(at), at, blocks.group_at(at)) }
+// Smaller sectors aren't worth a core.
+const usual_sector_size = 1 << 16
+
+// A table of this many tags fits in a core's cache.
+const usual_shard_size = 30_000
+
+// Returns the first and last window of each block that has a twin, in order.
+pub fn find(hasher: Hasher, blocks: Blocks) -> List<Twins> {
+  find_with(Dealer.new(hasher, blocks, usual_sector_size, usual_shard_size))
+}
+
+fn find_with(dealer: Dealer) -> List<Twins> {
+  var ends = List.filled_by(dealer.sector_count(), sector => {
+    Ends.new(dealer.start_of(sector), dealer.blocks.width, dealer.blocks_in(sector))
+  })
+
+  hands = parallel.filled_by(ends.size, sector => dealer.deal(sector))
+  guesses = parallel.filled_by(dealer.shard_count, shard => guess(dealer, hands, shard))
+  pass = Pass { dealer, hands, guesses }
+  ends.parallel_each((sector, edit own) => pass.settle(sector, edit own))
+  ends.flat_map(own => own.list())
+}
+
+// For each sector's entries in a shard, the first window of another group that has the same tag.
+type Guesses = List<List<Size?>>
+
+fn guess(dealer: Dealer, hands: [Hands], shard: Size) -> Guesses {
+  var classes = Classes<u32>.new()
+  for sector, own in hands {
+    for entry in own[shard] {
+      at = dealer.start_of(sector) + entry.offset
+      classes.add(entry.tag, at, dealer.blocks.group_at(at))
+    }
   }
 
-  for at in 0..blocks.count() * blocks.width {
-    if blocks.windows_from(at) == 0 { continue }
+  List.filled_by(hands.size, sector => {
+    hands[sector][shard].map(entry => {
+      classes.outside(entry.tag, dealer.blocks.group_at(dealer.start_of(sector) + entry.offset))
+    })
+  })
+}
+
+// What each sector dealt, and what each shard made of it.
+type Pass { dealer: read Dealer, hands: [Hands], guesses: [Guesses] }
+
+// Widens a sector's ends until they surround each of its entries that has a twin.
+fn Pass.settle(self, sector: Size, edit ends: Ends) {
+  start = @dealer.start_of(sector)
+  var guessed = copy ends
+  for shard, hand in @hands[sector] {
+    for i, other in @guesses[shard][sector] {
+      if other is some(at) {
+        guessed.widen(Twins { at: start + hand[i].offset, other: at })
+      }
+    }
+  }
+
+  for pair in guessed.list() {
+    if not ends.surround(pair.at) and @dealer.blocks.confirm(pair) { ends.widen(pair) }
+  }
+
+  for shard in 0..@guesses.size { @settle_doubts(sector, shard, edit ends) }
+}
+
+// Only a collision leaves an entry that has a guess outside the ends.
+fn Pass.settle_doubts(self, sector: Size, shard: Size, edit ends: Ends) {
+  (start, blocks) = (@dealer.start_of(sector), @dealer.blocks)
+  var doubts = List<Entry>()
+  for i, entry in @hands[sector][shard] {
+    if @guesses[shard][sector][i] is not none and not ends.surround(start + entry.offset) {
+      doubts.push(entry)
+    }
+  }
+
+  if doubts.is_empty() { return }
+  classes = @classes_by_bytes(shard, Set.of(doubts.map(entry => entry.tag)))
+  for entry in doubts {
+    at = start + entry.offset
     if classes.outside(blocks.window_at(at), blocks.group_at(at)) is some(other) {
       ends.widen(Twins { at, other })
     }
   }
+}
 
-  ends.list()
+// Sorts those of a shard's windows that have one of these tags.
+fn Pass.classes_by_bytes(self, shard: Size, tags: Set<u32>) -> Classes<[u8]> {
+  var classes = Classes<[u8]>.new()
+  for sector, own in @hands {
+    for entry in own[shard] {
+      if not tags.has(entry.tag) { continue }
+      at = @dealer.start_of(sector) + entry.offset
+      classes.add(@dealer.blocks.window_at(at), at, @dealer.blocks.group_at(at))
+    }
+  }
+
+  classes
 }

@@ -1,0 +1,39 @@
+// A real sector or shard is larger than any test's documents, so these use small ones.
+
+import /core/corpus { Corpus, Passage }
+import /tests/plain
+import /tests/samples { cut_up, each_hasher, letters, patchwork }
+
+// Returns the first and last shared window of each block, each with its first copy.
+fn plain_ends(documents: [[u8]], groups: [Int], min_size: Size, width: Size) -> List<Passage> {
+  var ends = List<Passage>()
+  for document in 0..documents.size {
+    var windows = plain.shared_windows(documents, groups, min_size, document)
+    windows.dedup_by(window => window.0)
+    for i, (start, other, other_start) in windows {
+      is_inner =
+        [i - 1, i + 1].all(k => windows.get(k) is some(near) and near.0 / width == start / width)
+      if not is_inner {
+        ends.push(Passage { start, size: min_size, other, other_start })
+      }
+    }
+  }
+
+  ends
+}
+
+fn check_ends(hasher: Hasher, seed: u64, bytes: [u8], min_size: Size) {
+  (documents, groups) = cut_up(seed, bytes)
+  blocks = Blocks.new(Corpus { documents, groups, min_size })
+  found = find_with(Dealer.new(hasher, blocks, 20, 10))
+  expect found.map(pair => blocks.passage_of(pair))
+    == plain_ends(documents, groups, min_size, blocks.width)
+}
+
+test "two letters have the plain version's ends, under any hasher" (seed: u64, bits: List<Bool>) {
+  check_ends(each_hasher(), seed, letters(bits), each(1, 4, 7))
+}
+
+test "copies of copies have the plain version's ends, under any hasher" (seed: u64) {
+  check_ends(each_hasher(), seed, patchwork(seed, 300), [3, 8, 13, 24, 50][seed % 5])
+}
