@@ -4,6 +4,7 @@
 // first and last windows overlap, so any two of its windows have all the bytes of those between.
 
 import ./bits { Bits }
+import ./blanks
 import ./corpus { Corpus, Passage }
 
 pub type Blocks {
@@ -49,12 +50,18 @@ pub inline fn Blocks.window_at(self, at: Size) -> [u8] {
 }
 
 // Returns the windows of the blocks from `low` up to `high`, as offsets from the first one's start.
-pub fn Blocks.windows_in(self, low: Size, high: Size) -> Bits {
+// It leaves out the inner ones of blank stretches.
+pub fn Blocks.needed_in(self, low: Size, high: Size) -> Bits {
   var offsets = Bits.full((high - low) * @width)
   for block in low..high {
-    offset = (block - low) * @width
-    count = min(@windows_from(block * @width), @width)
+    (at, offset) = (block * @width, (block - low) * @width)
+    count = min(@windows_from(at), @width)
     offsets.remove_range(offset + count, offset + @width)
+
+    bytes = @corpus.documents[@document_at(at)][@offset_at(at)..][..count - 1 + @corpus.min_size]
+    if blanks.inner_windows(bytes, @corpus.min_size) is some(inner) {
+      offsets.remove_range(offset + inner.low, offset + inner.high)
+    }
   }
 
   offsets

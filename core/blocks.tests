@@ -17,3 +17,16 @@ test "each window has one position, and they're in order" (seed: u64) {
 
   expect listed == expected
 }
+
+test "every window is needed, unless it's inside a blank stretch" (seed: u64) {
+  (documents, groups) = cut_up(seed, noise(seed, 100) + List.filled(100, u8(0)))
+  blocks = Blocks.new(Corpus { documents, groups, min_size: 16 })
+  needed = blocks.needed_in(0, blocks.count())
+  for at in 0..needed.size {
+    is_inner = 0 < at % 8 < 7
+      and blocks.windows_from(at) > 1
+      and blocks.window_at(at - 1) == blocks.window_at(at + 1)
+
+    expect needed.has(at) == (blocks.windows_from(at) > 0 and not is_inner)
+  }
+}

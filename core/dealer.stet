@@ -35,7 +35,7 @@ pub fn Dealer.new(hasher: Hasher, blocks: Blocks, sector_size: Size, shard_size:
   sector_blocks = wanted.clamp(1, Int(u32.max_value()) / blocks.width)
   dealt = parallel.filled_by(blocks.count().ceil_div(sector_blocks), sector => {
     first = sector * sector_blocks
-    blocks.windows_in(first, min(first + sector_blocks, blocks.count()))
+    blocks.needed_in(first, min(first + sector_blocks, blocks.count()))
   })
 
   shard_count = dealt.sum(offsets => offsets.count()) / shard_size + 1

@@ -1,7 +1,7 @@
 import /core/corpus { Corpus }
 import /tests/samples { cut_up, patchwork }
 
-test "each window is dealt once, to the shard and with the tag that its hash gives" (seed: u64) {
+test "each needed window is dealt once, with the shard and tag that its hash gives" (seed: u64) {
   (documents, groups) = cut_up(seed, patchwork(seed, 3000))
   (hasher, min_size) = (Hasher.new(seed), [1, 7, 300][seed % 3])
   blocks = Blocks.new(Corpus { documents, groups, min_size })
@@ -18,5 +18,6 @@ test "each window is dealt once, to the shard and with the tag that its hash giv
     }
   }
 
-  for at, count in times { expect count == Int(blocks.windows_from(at) > 0) }
+  needed = blocks.needed_in(0, blocks.count())
+  for at, count in times { expect count == Int(needed.has(at)) }
 }

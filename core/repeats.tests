@@ -2,10 +2,9 @@
 // from another region, and many cross from one to the next. Many also have little room, so that
 // their anchors are thinned.
 
-import random
 import /tests/plain
 import /tests/promises { check_all_promises }
-import /tests/samples { each_hasher, letters, patchwork }
+import /tests/samples { each_hasher, letters, pages, patchwork }
 
 const plenty = 1 << 18
 
@@ -45,18 +44,6 @@ test "long passages that almost repeat agree with the plain version" (seed: u64,
     repeats = find_in_regions(Hasher.new(seed), bytes, min_size, 300, room)
     check_all_promises(repeats, bytes, longest, min_size)
   }
-}
-
-// Some blank stretches are too short to repeat, and some pages end as others do.
-fn pages(seed: u64) -> List<u8> {
-  var rng = random.new(seed), bytes = List<u8>()
-  fill = rng.bytes(rng.between(1, 5))
-  while bytes.size < 600 {
-    bytes.extend(rng.bytes(rng.between(1, 12)).map(byte => byte % 2))
-    bytes.extend(fill.repeat(rng.between(30, 150) / fill.size))
-  }
-
-  bytes
 }
 
 test "blank pages agree with the plain version, however little room there is" (

@@ -2,7 +2,7 @@
 
 import /core/corpus { Corpus, Passage }
 import /tests/plain
-import /tests/samples { cut_up, each_hasher, letters, patchwork }
+import /tests/samples { cut_up, each_hasher, letters, pages, patchwork }
 
 // Returns the first and last shared window of each block, each with its first copy.
 fn plain_ends(documents: [[u8]], groups: [Int], min_size: Size, width: Size) -> List<Passage> {
@@ -36,4 +36,8 @@ test "two letters have the plain version's ends, under any hasher" (seed: u64, b
 
 test "copies of copies have the plain version's ends, under any hasher" (seed: u64) {
   check_ends(each_hasher(), seed, patchwork(seed, 300), [3, 8, 13, 24, 50][seed % 5])
+}
+
+test "blank pages have the plain version's ends, under any hasher" (seed: u64) {
+  check_ends(each_hasher(), seed, pages(seed), [16, 40, 90][seed % 3])
 }

@@ -39,6 +39,18 @@ pub fn patchwork(seed: u64, size: Size) -> List<u8> {
   bytes
 }
 
+// Some blank stretches are too short to repeat, and some pages end as others do.
+pub fn pages(seed: u64) -> List<u8> {
+  var rng = random.new(seed), bytes = List<u8>()
+  fill = rng.bytes(rng.between(1, 5))
+  while bytes.size < 600 {
+    bytes.extend(rng.bytes(rng.between(1, 12)).map(byte => byte % 2))
+    bytes.extend(fill.repeat(rng.between(30, 150) / fill.size))
+  }
+
+  bytes
+}
+
 // Cuts bytes into documents at random places, so that some are empty or short, and puts each in one
 // of a few groups.
 pub fn cut_up(seed: u64, bytes: [u8]) -> (List<[u8]>, List<Int>) {

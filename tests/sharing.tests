@@ -2,7 +2,7 @@ import fingerprints { Hasher, Shared, find_shared }
 import sim
 import tasks
 import ./promises { check_shared }
-import ./samples { cut_up, each_hasher, letters, patchwork }
+import ./samples { cut_up, each_hasher, letters, pages, patchwork }
 
 fn counts(found: [Shared]) -> List<Int> { found.map(each_one => Int(each_one.byte_count)) }
 
@@ -98,4 +98,8 @@ test "documents of two letters agree with the plain version" (seed: u64, bits: L
 
 test "copies of copies in documents agree with the plain version" (seed: u64) {
   check_all(each_hasher(), seed, patchwork(seed, 250), [2, 5, 8, 13, 24, 50][seed % 6])
+}
+
+test "documents of blank pages agree with the plain version" (seed: u64) {
+  check_all(Hasher.new(seed), seed, pages(seed), [16, 40, 90][seed % 3])
 }
