@@ -12,7 +12,7 @@ import ./window { Window, batch_size }
 // A window's offset in its sector, and part of its hash. The rest of the hash chose its shard.
 pub data Entry { tag: u32, offset: u32 }
 
-// A sector's entries for each shard, in order of offset.
+// A sector's entries for each of some shards, in order of offset.
 pub type Hands = List<List<Entry>>
 
 pub type Dealer {
@@ -51,10 +51,20 @@ pub inline fn Dealer.start_of(self, sector: Size) -> Size {
 
 pub fn Dealer.blocks_in(self, sector: Size) -> Size { @dealt[sector].size / @blocks.width }
 
-pub fn Dealer.deal(self, sector: Size) -> Hands {
-  var hands: Hands = List.filled_by(@shard_count, _ => [])
-  @each_hash(sector, (offset, hash) => {
-    hands[@shard_of(hash)].push(Entry { tag: u32.wrap(hash), offset: u32(offset) })
+// Counts a sector's entries for each shard.
+pub simd fn Dealer.tally(self, sector: Size) -> List<Size> {
+  var counts = List<Size>.filled(@shard_count, 0)
+  @each_hash(sector, 0, @shard_count, (_, hash) => { counts[@shard_of(hash)] += 1 })
+  counts
+}
+
+// Returns a sector's entries for the shards from `low` up to `high`. With its tally, the lists take
+// no more memory than they need.
+pub simd fn Dealer.deal(self, sector: Size, low: Size, high: Size, tally: [Size]) -> Hands {
+  var hands: Hands = List.filled_by(high - low, _ => [])
+  for k, edit hand in hands { hand.reserve(tally[low + k]) }
+  @each_hash(sector, low, high, (offset, hash) => {
+    hands[@shard_of(hash) - low].push(Entry { tag: u32.wrap(hash), offset: u32(offset) })
   })
 
   hands
@@ -64,8 +74,8 @@ inline fn Dealer.shard_of(self, hash: Residue) -> Size {
   Int(field.scramble(hash).mul_high(u64(@shard_count)))
 }
 
-// Visits each window that a sector deals, with its offset and its hash.
-inline fn Dealer.each_hash(self, sector: Size, visit: fn(Int, Residue)) {
+// Visits each window that a sector deals to these shards, with its offset and its hash.
+inline fn Dealer.each_hash(self, sector: Size, low: Size, high: Size, visit: fn(Int, Residue)) {
   (start, dealt, corpus) = (@start_of(sector), @dealt[sector], @blocks.corpus)
   var hashes = List<Residue>.filled(min(batch_size, dealt.size), 0)
   var offset = dealt.next(0, dealt.size)
@@ -77,7 +87,7 @@ inline fn Dealer.each_hash(self, sector: Size, visit: fn(Int, Residue)) {
       count = min(batch_size, end - offset)
       rolling.fill(@blocks.offset_at(start + offset), edit hashes[..count])
       for i, hash in hashes[..count] {
-        if dealt.has(offset + i) { visit(offset + i, hash) }
+        if low <= @shard_of(hash) < high and dealt.has(offset + i) { visit(offset + i, hash) }
       }
 
       offset = dealt.next(offset + count, dealt.size)

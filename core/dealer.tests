@@ -8,7 +8,10 @@ test "each needed window is dealt once, with the shard and tag that its hash giv
   dealer = Dealer.new(hasher, blocks, each(100, 5000), 200)
   var times = List.filled(blocks.count() * blocks.width, 0)
   for sector in 0..dealer.sector_count() {
-    for shard, hand in dealer.deal(sector) {
+    (tally, half) = (dealer.tally(sector), dealer.shard_count / 2)
+    hands = dealer.deal(sector, 0, half, tally) + dealer.deal(sector, half, tally.size, tally)
+    expect hands.map(hand => Size(hand.size)) == tally
+    for shard, hand in hands {
       for entry in hand {
         at = dealer.start_of(sector) + entry.offset
         hash = hasher.fingerprint(blocks.window_at(at)).hash

@@ -6,6 +6,9 @@
 // are looked up by their bytes.
 //
 // Either way, a window gets the first of its twins, so the answer is the same under every hasher.
+//
+// Entries for all the windows would take too much memory. So each pass hashes the documents again,
+// and only deals to as many shards as there's room for.
 
 import parallel
 import ./blocks { Blocks, Twins }
@@ -20,21 +23,46 @@ const usual_sector_size = 1 << 16
 // A table of this many tags fits in a core's cache.
 const usual_shard_size = 30_000
 
+// An entry and its guess take 16 bytes, so a pass takes under three times the documents' size.
+const bytes_per_entry = 6
+
+// So few entries aren't worth another pass.
+const least_room = 1 << 18
+
 // Returns the first and last window of each block that has a twin, in order.
 pub fn find(hasher: Hasher, blocks: Blocks) -> List<Twins> {
-  find_with(Dealer.new(hasher, blocks, usual_sector_size, usual_shard_size))
+  room = blocks.corpus.documents.sum(bytes => bytes.size) / bytes_per_entry + least_room
+  find_with(Dealer.new(hasher, blocks, usual_sector_size, usual_shard_size), room)
 }
 
-fn find_with(dealer: Dealer) -> List<Twins> {
+fn find_with(dealer: Dealer, room: Size) -> List<Twins> {
   var ends = List.filled_by(dealer.sector_count(), sector => {
     Ends.new(dealer.start_of(sector), dealer.blocks.width, dealer.blocks_in(sector))
   })
 
-  hands = parallel.filled_by(ends.size, sector => dealer.deal(sector))
-  guesses = parallel.filled_by(dealer.shard_count, shard => guess(dealer, hands, shard))
-  pass = Pass { dealer, hands, guesses }
-  ends.parallel_each((sector, edit own) => pass.settle(sector, edit own))
+  tallies = parallel.filled_by(ends.size, sector => dealer.tally(sector))
+  var low: Size = 0
+  while low < dealer.shard_count {
+    high = end_of_pass(tallies, low, dealer.shard_count, room)
+    hands = parallel.filled_by(ends.size, sector => dealer.deal(sector, low, high, tallies[sector]))
+    guesses = parallel.filled_by(high - low, shard => guess(dealer, hands, shard))
+    pass = Pass { dealer, hands, guesses }
+    ends.parallel_each((sector, edit own) => pass.settle(sector, edit own))
+    low = high
+  }
+
   ends.flat_map(own => own.list())
+}
+
+// A pass takes the shards from `low` on whose entries there's room for, and at least one.
+fn end_of_pass(tallies: [List<Size>], low: Size, shard_count: Size, room: Size) -> Size {
+  var total = 0
+  for shard in low..shard_count {
+    total += tallies.sum(tally => tally[shard])
+    if total > room and shard > low { return shard }
+  }
+
+  shard_count
 }
 
 // For each sector's entries in a shard, the first window of another group that has the same tag.
@@ -56,7 +84,7 @@ fn guess(dealer: Dealer, hands: [Hands], shard: Size) -> Guesses {
   })
 }
 
-// What each sector dealt, and what each shard made of it.
+// What each sector dealt, and what each shard made of it. A pass numbers its own shards from 0.
 type Pass { dealer: read Dealer, hands: [Hands], guesses: [Guesses] }
 
 // Widens a sector's ends until they surround each of its entries that has a twin.

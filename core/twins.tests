@@ -1,4 +1,4 @@
-// A real sector or shard is larger than any test's documents, so these use small ones.
+// A real sector, shard or pass is larger than any test's documents, so these use small ones.
 
 import /core/corpus { Corpus, Passage }
 import /tests/plain
@@ -25,7 +25,7 @@ fn plain_ends(documents: [[u8]], groups: [Int], min_size: Size, width: Size) -> 
 fn check_ends(hasher: Hasher, seed: u64, bytes: [u8], min_size: Size) {
   (documents, groups) = cut_up(seed, bytes)
   blocks = Blocks.new(Corpus { documents, groups, min_size })
-  found = find_with(Dealer.new(hasher, blocks, 20, 10))
+  found = find_with(Dealer.new(hasher, blocks, 20, 10), room: [0, 40, 1000][seed / 16 % 3])
   expect found.map(pair => blocks.passage_of(pair))
     == plain_ends(documents, groups, min_size, blocks.width)
 }
@@ -40,4 +40,9 @@ test "copies of copies have the plain version's ends, under any hasher" (seed: u
 
 test "blank pages have the plain version's ends, under any hasher" (seed: u64) {
   check_ends(each_hasher(), seed, pages(seed), [16, 40, 90][seed % 3])
+}
+
+test "a pass takes as many shards as there's room for, and at least one" {
+  tallies: List<List<Size>> = [[1, 2, 9, 0], [3, 0, 9, 1]]
+  expect [0, 1, 2, 3].map(low => end_of_pass(tallies, low, 4, 6)) == [2, 2, 3, 4]
 }
