@@ -6,7 +6,12 @@ pub type Classes<K: Key + Copy> { by_key: Map<K, Class> }
 // The first window and its group, and the first window of any other group.
 type Class { first: Size, group: Int, other: Size? = none }
 
-pub fn Classes.new() -> Classes<K> { Classes { by_key: Map() } }
+// Makes room for about this many classes.
+pub fn Classes.new(count: Size) -> Classes<K> {
+  var by_key = Map<K, Class>()
+  by_key.reserve(count)
+  Classes { by_key }
+}
 
 pub inline fn Classes.add(edit self, key: K, at: Size, group: Int) {
   from key

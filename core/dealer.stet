@@ -78,6 +78,7 @@ inline fn Dealer.shard_of(self, hash: Residue) -> Size {
 inline fn Dealer.each_hash(self, sector: Size, low: Size, high: Size, visit: fn(Int, Residue)) {
   (start, dealt, corpus) = (@start_of(sector), @dealt[sector], @blocks.corpus)
   var hashes = List<Residue>.filled(min(batch_size, dealt.size), 0)
+  var picks = List<Size>.filled(hashes.size, 0)
   var offset = dealt.next(0, dealt.size)
   while offset < dealt.size {
     bytes = corpus.documents[@blocks.document_at(start + offset)]
@@ -86,11 +87,24 @@ inline fn Dealer.each_hash(self, sector: Size, low: Size, high: Size, visit: fn(
     while offset < end {
       count = min(batch_size, end - offset)
       rolling.fill(@blocks.offset_at(start + offset), edit hashes[..count])
-      for i, hash in hashes[..count] {
-        if low <= @shard_of(hash) < high and dealt.has(offset + i) { visit(offset + i, hash) }
+      for i in picks[..@pick(hashes[..count], low, high, edit picks)] {
+        if dealt.has(offset + i) { visit(offset + i, hashes[i]) }
       }
 
       offset = dealt.next(offset + count, dealt.size)
     }
   }
+}
+
+// Lists the places of the hashes that go to these shards, and returns how many there are. A branch
+// for each hash would often be mispredicted.
+inline fn Dealer.pick(self, hashes: [Residue], low: Size, high: Size, edit picks: [Size]) -> Size {
+  span = u64(high - low)
+  var count: Size = 0
+  for i, hash in hashes {
+    picks[count] = i
+    count += Int(u64(@shard_of(hash)) -% u64(low) < span)
+  }
+
+  count
 }

@@ -23,8 +23,9 @@ const usual_sector_size = 1 << 16
 // A table of this many tags fits in a core's cache.
 const usual_shard_size = 30_000
 
-// An entry and its guess take 16 bytes, so a pass takes under three times the documents' size.
-const bytes_per_entry = 6
+// An entry and its guess take 16 bytes, and the allocator adds about a quarter. So a pass takes
+// under three times the documents' size.
+const bytes_per_entry = 7
 
 // So few entries aren't worth another pass.
 const least_room = 1 << 18
@@ -69,19 +70,26 @@ fn end_of_pass(tallies: [List<Size>], low: Size, shard_count: Size, room: Size) 
 type Guesses = List<List<Size?>>
 
 fn guess(dealer: Dealer, hands: [Hands], shard: Size) -> Guesses {
-  var classes = Classes<u32>.new()
-  for sector, own in hands {
-    for entry in own[shard] {
-      at = dealer.start_of(sector) + entry.offset
-      classes.add(entry.tag, at, dealer.blocks.group_at(at))
-    }
+  // In a loop of their own, many of these can wait for memory together.
+  groups = List.filled_by(hands.size, sector => {
+    start = dealer.start_of(sector)
+    hands[sector][shard].map(entry => dealer.blocks.group_at(start + entry.offset))
+  })
+
+  var classes = Classes<u32>.new(min(groups.sum(own => own.size), 2 * usual_shard_size))
+  for sector in 0..hands.size {
+    (start, hand, own) = (dealer.start_of(sector), hands[sector][shard][..], groups[sector][..])
+    for i, entry in hand { classes.add(entry.tag, start + entry.offset, own[i]) }
   }
 
-  List.filled_by(hands.size, sector => {
-    hands[sector][shard].map(entry => {
-      classes.outside(entry.tag, dealer.blocks.group_at(dealer.start_of(sector) + entry.offset))
-    })
-  })
+  // A crowded shard's groups are large, so they're freed as they're used.
+  var guesses = Guesses()
+  for sector, own in take groups {
+    hand = hands[sector][shard][..]
+    guesses.push(List.filled_by(hand.size, i => classes.outside(hand[i].tag, own[i])))
+  }
+
+  guesses
 }
 
 // What each sector dealt, and what each shard made of it. A pass numbers its own shards from 0.
@@ -91,7 +99,8 @@ type Pass { dealer: read Dealer, hands: [Hands], guesses: [Guesses] }
 fn Pass.settle(self, sector: Size, edit ends: Ends) {
   start = @dealer.start_of(sector)
   var guessed = copy ends
-  for shard, hand in @hands[sector] {
+  for shard in 0..@guesses.size {
+    hand = @hands[sector][shard]
     for i, other in @guesses[shard][sector] {
       if other is some(at) {
         guessed.widen(Twins { at: start + hand[i].offset, other: at })
@@ -99,10 +108,13 @@ fn Pass.settle(self, sector: Size, edit ends: Ends) {
     }
   }
 
+  var is_sure = true
   for pair in guessed.list() {
-    if not ends.surround(pair.at) and @dealer.blocks.confirm(pair) { ends.widen(pair) }
+    if ends.surround(pair.at) { continue }
+    if @dealer.blocks.confirm(pair) { ends.widen(pair) } else { is_sure = false }
   }
 
+  if is_sure { return }
   for shard in 0..@guesses.size { @settle_doubts(sector, shard, edit ends) }
 }
 
@@ -128,7 +140,7 @@ fn Pass.settle_doubts(self, sector: Size, shard: Size, edit ends: Ends) {
 
 // Sorts those of a shard's windows that have one of these tags.
 fn Pass.classes_by_bytes(self, shard: Size, tags: Set<u32>) -> Classes<[u8]> {
-  var classes = Classes<[u8]>.new()
+  var classes = Classes<[u8]>.new(tags.size)
   for sector, own in @hands {
     for entry in own[shard] {
       if not tags.has(entry.tag) { continue }

@@ -1,0 +1,171 @@
+// Finds what about 100 MB of documents share, and fails if that takes too much time or memory, or
+// if a passage is wrong. A process only has one peak, so each job needs a run of its own.
+//
+// It prints an answer that every correct version of the package would give, and logs the costs.
+
+import codec
+import fingerprints { Hasher, Passage, Shared, find_shared }
+import random { Rng }
+import unix { Process }
+import ../images/pages { blank, page_size }
+import ../load/buffers
+
+data Wrong { what: Text }
+
+data TooSlow { spent: Duration }
+
+data TooMuchMemory { megabytes: Int, allowed: Int }
+
+const total_size = 100_000_000
+
+// Other scripts run beside this one, so 5 seconds on four cores are judged by the processor's time.
+const most_work = 20s
+
+const passage_bytes = 32
+
+// Returns the processor's time and the peak memory so far.
+fn usage_so_far() -> (Duration, Int) {
+  :ok(user, system, peak) = Process.resource_usage() else panic("no usage is reported")
+  (Duration.from_ms((user + system) / 1000), peak)
+}
+
+fn measure(documents: [[u8]], min_size: Size, groups: [Int]? = none) -> List<Shared> {
+  (start, (work_before, _)) = (Clock.monotonic(), usage_so_far())
+  found = find_shared(Hasher.new(1), documents, min_size, groups)
+  (elapsed, (work, peak)) = (Clock.monotonic() - start, usage_so_far())
+  (size, passage_count) = (documents.sum(bytes => bytes.size), found.sum(one => one.passages.size))
+  (spent, megabytes) =
+    (work - work_before, (peak - size - passage_bytes * passage_count) / 1_000_000)
+  Log.line("{elapsed.ms()} ms, {spent.ms()} ms of work, {megabytes} MB, {passage_count} passages")
+
+  allowed = 4 * size / 1_000_000 + 20
+  if megabytes > allowed { fail TooMuchMemory { megabytes, allowed } }
+  if size > total_size / 2 and spent > most_work { fail TooSlow { spent } }
+  for document, one in found {
+    for passage in one.passages {
+      is_apart = if groups is some(all) {
+        all[passage.other] != all[document]
+      } else {
+        passage.other != document
+      }
+
+      check(is_apart and passage.size >= min_size, "{passage} doesn't count")
+      check(
+        is_whole(passage, documents[document], documents[passage.other]),
+        "{passage} isn't whole",
+      )
+    }
+  }
+
+  found
+}
+
+fn check(is_right: Bool, what: Str) {
+  if not is_right { fail Wrong { what } }
+}
+
+fn is_whole(passage: Passage, own: [u8], other: [u8]) -> Bool {
+  own[..passage.start].common_suffix(other[..passage.other_start]).is_empty()
+    and own[passage.start..].common_prefix(other[passage.other_start..]).size == passage.size
+}
+
+fn cut(bytes: [u8], count: Size) -> List<[u8]> {
+  List.filled_by(count, k => bytes[k * bytes.size / count..(k + 1) * bytes.size / count])
+}
+
+// Unlike `rng.bytes`, this takes no memory beside the bytes.
+fn scribble(edit rng: Rng, edit bytes: [u8]) {
+  for edit byte in bytes { byte = u8(rng.below(256)) }
+}
+
+fn zeros_and_a_few() -> List<Shared> {
+  (many, few) = (blank([0], 1_000_000), blank([0], 256))
+  found = measure([many[..], few[..]], 256)
+  check(found.map(one => Int(one.byte_count)) == [1_000_000, 256], "the counts")
+  check(3907 <= found[0].passages.size <= 7782 and found[1].passages.size == 1, "the lists")
+  check(found.all(one => one.passages.all(passage => passage.size == 256)), "the sizes")
+  check(measure([many[..], few[..]], 257).all(one => one.byte_count == 0), "257 bytes")
+  found
+}
+
+// With `is_last_apart`, all of the other copies are in one group.
+fn copies(count: Size, min_size: Size, is_last_apart: Bool) -> List<Shared> {
+  size = total_size / count
+  var all = blank([0], count * size)
+  for k in 0..count {
+    var rng = random.new(1)
+    scribble(edit rng, edit all.chunk(k, size))
+  }
+
+  groups = List.filled_by(count, k => Int(k == count - 1))
+  found = measure(cut(all, count), min_size, if is_last_apart { groups } else { none })
+  for document, one in found {
+    check(one.byte_count == size and one.passages.size == 1, "copy {document}")
+    if is_last_apart and document < count - 1 {
+      whole = Passage { start: 0, size, other: count - 1, other_start: 0 }
+      check(one.passages[0] == whole, "the passage of copy {document}")
+    }
+  }
+
+  found
+}
+
+// Two page files, in which `min_size` of the fill either fits in every page, or in none.
+fn page_files(fill: [u8], min_size: Size) -> List<Shared> {
+  var rng = random.new(1), bytes = blank(fill, 12_200 * page_size)
+  used = List.filled_by(12_200, _ => rng.between(200, 3000))
+  for page, size in used { scribble(edit rng, edit bytes[page * page_size..][..size]) }
+  found = measure(cut(bytes, 2), min_size)
+  for document, one in found {
+    check(min_size < page_size or one.passages.is_empty(), "a whole page is shared")
+    if min_size >= page_size { continue }
+    var is_covered = List.filled(bytes.size / 2, false)
+    for passage in one.passages { is_covered[passage.start..][..passage.size].fill(true) }
+    for page, size in used[6100 * document..][..6100] {
+      check(not is_covered[page * page_size..][size..page_size].has(false), "page {page}'s fill")
+    }
+  }
+
+  found
+}
+
+// Draws a fill, a size of page, a number of documents and a least size. The blank stretches are
+// often about as long as that.
+fn drawn_pages(seed: u64) -> List<Shared> {
+  var rng = random.new(seed)
+  (period, size) = (rng.between(1, 1 << rng.below(11)), 512 << rng.below(1 + rng.below(16)))
+  var bytes = blank(rng.bytes(period), total_size)
+  for start in 0..total_size - size by size {
+    scribble(edit rng, edit bytes[start..][..rng.between(1, size >> rng.between(1, 6))])
+  }
+
+  count = [2, 2, 50, 100_000][rng.below(4)]
+  min_size = if rng.below(2) == 0 { 256 } else { rng.between(256, min(size, total_size / count)) }
+  Log.line("period {period}, pages of {size}, {count} documents, at least {min_size}")
+  measure(cut(bytes, count), min_size)
+}
+
+fn run(words: [Text]) -> List<Shared>? {
+  numbers = words.filter_map(word => word.to_int())
+  match words.map(word => word[..]) {
+    ["zeros"] => zeros_and_a_few()
+    ["copies", _, _] => copies(numbers[0], numbers[1], is_last_apart: false)
+    ["grouped", _, _] => copies(numbers[0], numbers[1], is_last_apart: true)
+    ["source", _, _] => measure(cut(buffers.source_code(total_size).bytes, numbers[0]), numbers[1])
+    ["pages", hex, size] => page_files(try codec.from_hex(hex), try size.to_int())
+    ["drawn", _] => drawn_pages(u64(numbers[0]))
+    else => none
+  }
+}
+
+fn main() -> u8 {
+  words = Env.args().map(arg => "{arg}")
+  found = run(words) else {
+    Log.line("usage: sharing zeros | drawn SEED | pages FILL_IN_HEX MIN_SIZE")
+    Log.line("    or sharing copies|grouped|source DOCUMENT_COUNT MIN_SIZE")
+    return 2
+  }
+
+  Console.print("{words.join(" ")}: {found.sum(one => one.byte_count)} bytes")
+  0
+}
