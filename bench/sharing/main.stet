@@ -1,7 +1,7 @@
 // Finds what about 100 MB of documents share, and fails if that takes too much time or memory, or
 // if a passage is wrong. A process only has one peak, so each job needs a run of its own.
 //
-// It prints an answer that every correct version of the package would give, and logs the costs.
+// It prints the number of shared bytes and a digest of the passages, and logs the costs.
 
 import codec
 import fingerprints { Hasher, Passage, Shared, find_shared }
@@ -158,6 +158,13 @@ fn run(words: [Text]) -> List<Shared>? {
   }
 }
 
+fn digest(found: [Shared]) -> u64 {
+  hasher = Hasher.new(1)
+  var all = hasher.fingerprint("")
+  for one in found { all = all.join(hasher.fingerprint("{one}")) }
+  all.hash
+}
+
 fn main() -> u8 {
   words = Env.args().map(arg => "{arg}")
   found = run(words) else {
@@ -166,6 +173,7 @@ fn main() -> u8 {
     return 2
   }
 
-  Console.print("{words.join(" ")}: {found.sum(one => one.byte_count)} bytes")
+  byte_count = found.sum(one => one.byte_count)
+  Console.print("{words.join(" ")}: {byte_count} bytes (passages {digest(found)})")
   0
 }
