@@ -16,4 +16,17 @@ each_match visits the same: true
 4300967296 is a copy of [1000]
 4303967296 is a copy of [4294965296]
 4306967296 is a copy of [4297967296]
+document 0 shares 30000 bytes
+5000 at 1000 are in document 1: true
+5000 at 4294965296 are in document 2: true
+5000 at 4297967296 are in document 3: true
+5000 at 4300967296 are in document 1: true
+5000 at 4303967296 are in document 2: true
+5000 at 4306967296 are in document 3: true
+document 1 shares 5000 bytes
+5000 at 0 are in document 0: true
+document 2 shares 5000 bytes
+5000 at 0 are in document 0: true
+document 3 shares 5000 bytes
+5000 at 0 are in document 0: true
 the longest is Repeat { first: 0, second: 1, size: 4297967295 }

@@ -1,9 +1,9 @@
-// Indexes, searches and finds repeats in a buffer of over 4 GiB, and prints answers that have
-// positions past 2^32.
+// Indexes, searches and finds repeats and shared passages in a buffer of over 4 GiB, and prints
+// answers that have positions past 2^32.
 //
 // The buffer is zeros, which take no memory until they're written, with a few passages of noise.
 
-import fingerprints { Hasher, Index, Match, Searcher, find_repeats, longest_repeat }
+import fingerprints { Hasher, Index, Match, Searcher, find_repeats, find_shared, longest_repeat }
 import random
 
 const border = 1 << 32
@@ -50,6 +50,19 @@ fn main() {
   for second in seconds {
     copies = repeats.filter(r => r.second <= second and second + passage_size <= r.second + r.size)
     Console.print("{second} is a copy of {copies.map(r => second - r.second + r.first)}")
+  }
+
+  // The small documents come after the border. Each passage has two copies, and either may be
+  // named.
+  documents = [bytes[..]] + passages.map(passage => passage[..])
+  for document, found in find_shared(hasher, documents, 4096) {
+    Console.print("document {document} shares {found.byte_count} bytes")
+    for passage in found.passages {
+      is_real = documents[passage.other][passage.other_start..].starts_with(
+        documents[document][passage.start..][..passage.size]
+      )
+      Console.print("{passage.size} at {passage.start} are in document {passage.other}: {is_real}")
+    }
   }
 
   // Without the first two passages, the zeros at the start go on past the border.
