@@ -8,6 +8,10 @@ type Class { first: Size, group: Int, other: Size? = none }
 
 // Makes room for about this many classes.
 pub fn Classes.new(count: Size) -> Classes<K> {
+  claim every key: K {
+    every group: Int { result.outside(key, group) is none }
+  }
+
   var by_key = Map<K, Class>()
   by_key.reserve(count)
   Classes { by_key }
@@ -15,6 +19,14 @@ pub fn Classes.new(count: Size) -> Classes<K> {
 
 pub inline fn Classes.add(edit self, key: K, at: Size, group: Int) {
   from key
+
+  claim every asked: K {
+    every asker: Int {
+      before = (old self).outside(asked, asker)
+      @outside(asked, asker)
+        == if before is none and asked == key and asker != group { at } else { before }
+    }
+  }
 
   edit class = @by_key.get_or_insert(key, Class { first: at, group })
   if class.group != group and class.other is none { class.other = at }

@@ -49,7 +49,10 @@ pub inline fn Dealer.start_of(self, sector: Size) -> Size {
   sector * @sector_blocks * @blocks.width
 }
 
-pub fn Dealer.blocks_in(self, sector: Size) -> Size { @dealt[sector].size / @blocks.width }
+// Returns a sector's first block, or the number of blocks if it's past the last sector.
+pub fn Dealer.first_block(self, sector: Size) -> Size {
+  min(sector * @sector_blocks, @blocks.count())
+}
 
 // Counts a sector's entries for each shard.
 pub simd fn Dealer.tally(self, sector: Size) -> List<Size> {

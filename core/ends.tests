@@ -1,14 +1,14 @@
 test "each block keeps its first and last window, in whatever order they come" (offsets: List<u8>) {
-  var ends = Ends.new(1000, 16, 16)
-  for offset in offsets { ends.widen(Twins { at: 1000 + Int(offset), other: offset }) }
+  var ends = Ends.new(100, 116, 16)
+  for offset in offsets { ends.widen(Twins { at: 1600 + Int(offset), other: offset }) }
 
   var expected = List<Twins>()
   for offset in 0..256 {
     near = offsets.filter(other => other / 16 == offset / 16)
     is_inside = near.any(other => other <= offset) and near.any(other => other >= offset)
-    expect ends.surround(1000 + offset) == is_inside
+    expect ends.surround(1600 + offset) == is_inside
     if near.min() == u8(offset) or near.max() == u8(offset) {
-      expected.push(Twins { at: 1000 + offset, other: offset })
+      expected.push(Twins { at: 1600 + offset, other: offset })
     }
   }
 

@@ -38,7 +38,7 @@ pub fn find(hasher: Hasher, blocks: Blocks) -> List<Twins> {
 
 fn find_with(dealer: Dealer, room: Size) -> List<Twins> {
   var ends = List.filled_by(dealer.sector_count(), sector => {
-    Ends.new(dealer.start_of(sector), dealer.blocks.width, dealer.blocks_in(sector))
+    Ends.new(dealer.first_block(sector), dealer.first_block(sector + 1), dealer.blocks.width)
   })
 
   tallies = parallel.filled_by(ends.size, sector => dealer.tally(sector))
