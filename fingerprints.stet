@@ -88,7 +88,13 @@ pub fn find_shared(
   groups: [Int]? = none,
 ) -> List<Shared> {
   require min_size >= 1
-  require if groups is some(all) { all.size == documents.size }
+  require if groups is some(given) { given.size == documents.size }
+
+  spec all = Corpus { documents, groups, min_size }
+  claim result.size == documents.size
+  claim every document, found in result { all.are_whole(document, found.passages) }
+  claim every document, found in result { all.is_exact(document, found) }
+  claim every found in result { found.is_tidy() }
 
   sharing.find_shared(hasher, Corpus { documents, groups, min_size })
 }

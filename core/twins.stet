@@ -10,11 +10,13 @@
 // Entries for all the windows would take too much memory. So each pass hashes the documents again,
 // and only deals to as many shards as there's room for.
 
+part proofs/twins
+
 import parallel
-import ./blocks { Blocks, Twins }
+import ./blocks { Blocks, Twins, share_a_block }
 import ./classes { Classes }
-import ./dealer { Dealer, Entry, Hands }
-import ./ends { Ends }
+import ./dealer { Dealer, Entry, Hands, equal_windows_meet, is_dealt_around }
+import ./ends { Ends, are_in_order, is_between }
 import ./hasher { Hasher }
 
 // Smaller sectors aren't worth a core.
@@ -30,33 +32,49 @@ const bytes_per_entry = 7
 // So few entries aren't worth another pass.
 const least_room = 1 << 18
 
+// Whether these are real twins, in order, and any window that has a twin is between two of them.
+pub spec fn are_enough(found: [Twins], blocks: Blocks) -> Bool {
+  are_in_order(found)
+    and (every pair in found { blocks.are_twins(pair.at, pair.other) })
+    and every pair: Twins {
+      if blocks.are_twins(pair.at, pair.other) { is_between(found, blocks.width, pair.at) }
+    }
+}
+
 // Returns the first and last window of each block that has a twin, in order.
 pub fn find(hasher: Hasher, blocks: Blocks) -> List<Twins> {
+  claim are_enough(result, blocks)
+
   room = blocks.corpus.documents.sum(bytes => bytes.size) / bytes_per_entry + least_room
   find_with(Dealer.new(hasher, blocks, usual_sector_size, usual_shard_size), room)
 }
 
 fn find_with(dealer: Dealer, room: Size) -> List<Twins> {
-  var ends = List.filled_by(dealer.sector_count(), sector => {
+  claim are_enough(result, dealer.blocks)
+
+  var sectors = List.filled_by(dealer.sector_count(), sector => {
     Ends.new(dealer.first_block(sector), dealer.first_block(sector + 1), dealer.blocks.width)
   })
 
-  tallies = parallel.filled_by(ends.size, sector => dealer.tally(sector))
+  tallies = parallel.filled_by(sectors.size, sector => dealer.tally(sector))
   var low: Size = 0
   while low < dealer.shard_count {
+    invariant are_settled(dealer, sectors, low)
+
     high = end_of_pass(tallies, low, dealer.shard_count, room)
-    hands = parallel.filled_by(ends.size, sector => dealer.deal(sector, low, high, tallies[sector]))
-    guesses = parallel.filled_by(high - low, shard => guess(dealer, hands, shard))
-    pass = Pass { dealer, hands, guesses }
-    ends.parallel_each((sector, edit own) => pass.settle(sector, edit own))
+    run_pass(dealer, tallies, low, high, edit sectors)
     low = high
   }
 
-  ends.flat_map(own => own.list())
+  found = gather(sectors)
+  proof nothing_is_missed(dealer, sectors, low, found)
+  found
 }
 
 // A pass takes the shards from `low` on whose entries there's room for, and at least one.
 fn end_of_pass(tallies: [List<Size>], low: Size, shard_count: Size, room: Size) -> Size {
+  claim if low < shard_count { low < result <= shard_count }
+
   var total = 0
   for shard in low..shard_count {
     total += tallies.sum(tally => tally[shard])
@@ -66,83 +84,205 @@ fn end_of_pass(tallies: [List<Size>], low: Size, shard_count: Size, room: Size) 
   shard_count
 }
 
+fn run_pass(dealer: Dealer, tallies: [List<Size>], low: Size, high: Size, edit sectors: [Ends]) {
+  proved require are_settled(dealer, sectors, low)
+
+  claim are_settled(dealer, sectors, high)
+
+  hands =
+    parallel.filled_by(sectors.size, sector => dealer.deal(sector, low, high, tallies[sector]))
+  guesses = parallel.filled_by(high - low, shard => guess(dealer, hands, shard))
+  pass = Pass { dealer, hands, guesses }
+  prove pass.is_valid()
+  sectors.parallel_each((sector, edit own) => {
+    invariant every k in sector..sectors.size { identical(sectors[k], (old sectors)[k]) }
+    invariant every k in 0..sector { pass.has_settled(k, (old sectors)[k], sectors[k]) }
+
+    pass.settle(sector, edit own)
+  })
+
+  proof pass_settles_its_shards(pass, low, high, old sectors, sectors)
+}
+
+fn gather(sectors: [Ends]) -> List<Twins> {
+  proved require follow_each_other(sectors)
+
+  claim has_gathered(result, sectors)
+
+  var found = List<Twins>()
+  for done, own in sectors {
+    invariant has_gathered(found, sectors[..done])
+
+    spec before = found
+    more = own.list()
+    found.extend(more)
+    proof gather_one(sectors, done, before, more)
+  }
+
+  found
+}
+
 // For each sector's entries in a shard, the first window of another group that has the same tag.
 type Guesses = List<List<Size?>>
 
 fn guess(dealer: Dealer, hands: [Hands], shard: Size) -> Guesses {
+  claim are_guesses(result, dealer, hands, shard)
+
   // In a loop of their own, many of these can wait for memory together.
-  groups = List.filled_by(hands.size, sector => {
-    start = dealer.start_of(sector)
-    hands[sector][shard].map(entry => dealer.blocks.group_at(start + entry.offset))
-  })
+  groups = List.filled_by(hands.size, sector => groups_of(dealer, sector, hands[sector][shard]))
 
   var classes = Classes<u32>.new(min(groups.sum(own => own.size), 2 * usual_shard_size))
   for sector in 0..hands.size {
+    invariant every k in 0..sector { has_tags(classes, dealer, k, hands[k][shard]) }
+
     (start, hand, own) = (dealer.start_of(sector), hands[sector][shard][..], groups[sector][..])
-    for i, entry in hand { classes.add(entry.tag, start + entry.offset, own[i]) }
+    for i, entry in hand {
+      invariant every k in 0..sector { has_tags(classes, dealer, k, hands[k][shard]) }
+      invariant has_tags(classes, dealer, sector, hand[..i])
+
+      classes.add(entry.tag, start + entry.offset, own[i])
+    }
   }
 
   // A crowded shard's groups are large, so they're freed as they're used.
   var guesses = Guesses()
   for sector, own in take groups {
+    invariant guesses.size == sector
+    invariant every k in 0..sector { are_guesses_for(guesses[k], dealer, hands, shard, k) }
+
     hand = hands[sector][shard][..]
     guesses.push(List.filled_by(hand.size, i => classes.outside(hand[i].tag, own[i])))
+    proof matches_are_guessed(classes, dealer, hands, shard, sector, guesses[sector])
   }
 
   guesses
+}
+
+inline fn groups_of(dealer: Dealer, sector: Size, hand: [Entry]) -> List<Int> {
+  claim result.size == hand.size
+  claim every i, entry in hand {
+    result[i] == dealer.blocks.group(place(dealer, sector, entry))
+  }
+
+  start = dealer.start_of(sector)
+  hand.map(entry => dealer.blocks.group_at(start + entry.offset))
 }
 
 // What each sector dealt, and what each shard made of it. A pass numbers its own shards from 0.
 type Pass { dealer: read Dealer, hands: [Hands], guesses: [Guesses] }
 
 // Widens a sector's ends until they surround each of its entries that has a twin.
-fn Pass.settle(self, sector: Size, edit ends: Ends) {
-  start = @dealer.start_of(sector)
-  var guessed = copy ends
+fn Pass.settle(self, sector: Size, edit own: Ends) {
+  proved require @is_valid() and sector < @hands.size
+
+  claim @has_settled(sector, old own, own)
+
+  guessed = @guess_ends(sector, own)
+  pairs = guessed.list()
+  var is_sure = true
+  for done, pair in pairs {
+    invariant adds_twins(@dealer.blocks, old own, own)
+    invariant not is_sure or every i in 0..done { own.surrounds(pairs[i].at) }
+
+    if own.surround(pair.at) { continue }
+    if @dealer.blocks.confirm(pair) { own.widen(pair) } else { is_sure = false }
+  }
+
+  proof if is_sure { sure_guesses_settle(self, sector, guessed, pairs, own) }
+  if is_sure { return }
   for shard in 0..@guesses.size {
-    hand = @hands[sector][shard]
-    for i, other in @guesses[shard][sector] {
+    invariant adds_twins(@dealer.blocks, old own, own)
+    invariant every k in 0..shard { @surrounds_matches(sector, k, own) }
+
+    @settle_doubts(sector, shard, edit own)
+  }
+}
+
+// Returns the ends that a sector would have if all of its guesses were right.
+fn Pass.guess_ends(self, sector: Size, known: Ends) -> Ends {
+  proved require @is_valid() and sector < @hands.size
+
+  claim result.width == known.width
+  claim every shard in 0..@guesses.size { @surrounds_matches(sector, shard, result) }
+
+  start = @dealer.start_of(sector)
+  var guessed = copy known
+  for shard in 0..@guesses.size {
+    invariant guessed.width == known.width
+    invariant every k in 0..shard { @surrounds_matches(sector, k, guessed) }
+
+    spec before = guessed
+    (hand, others) = (@hands[sector][shard][..], @guesses[shard][sector][..])
+    for i, other in others {
+      invariant guessed.widens(before)
+      invariant every k in 0..i {
+        others[k] is none or guessed.surrounds(start + hand[k].offset)
+      }
+
       if other is some(at) {
         guessed.widen(Twins { at: start + hand[i].offset, other: at })
       }
     }
   }
 
-  var is_sure = true
-  for pair in guessed.list() {
-    if ends.surround(pair.at) { continue }
-    if @dealer.blocks.confirm(pair) { ends.widen(pair) } else { is_sure = false }
-  }
-
-  if is_sure { return }
-  for shard in 0..@guesses.size { @settle_doubts(sector, shard, edit ends) }
+  guessed
 }
 
 // Only a collision leaves an entry that has a guess outside the ends.
-fn Pass.settle_doubts(self, sector: Size, shard: Size, edit ends: Ends) {
-  (start, blocks) = (@dealer.start_of(sector), @dealer.blocks)
+fn Pass.settle_doubts(self, sector: Size, shard: Size, edit own: Ends) {
+  proved require @is_valid() and sector < @hands.size and shard < @guesses.size
+
+  claim adds_twins(@dealer.blocks, old own, own) and @surrounds_matches(sector, shard, own)
+
+  (start, hand, blocks) = (@dealer.start_of(sector), @hands[sector][shard][..], @dealer.blocks)
   var doubts = List<Entry>()
-  for i, entry in @hands[sector][shard] {
-    if @guesses[shard][sector][i] is not none and not ends.surround(start + entry.offset) {
-      doubts.push(entry)
+  for i, other in @guesses[shard][sector] {
+    invariant every k in 0..i {
+      @guesses[shard][sector][k] is none
+        or own.surrounds(start + hand[k].offset)
+        or doubts.has(hand[k])
     }
+
+    if other is not none and not own.surround(start + hand[i].offset) { doubts.push(hand[i]) }
   }
 
   if doubts.is_empty() { return }
-  classes = @classes_by_bytes(shard, Set.of(doubts.map(entry => entry.tag)))
-  for entry in doubts {
+  tags = Set.of(doubts.map(entry => entry.tag))
+  classes = @classes_by_bytes(shard, tags)
+  for done, entry in doubts {
+    invariant adds_twins(blocks, old own, own)
+    invariant every earlier in doubts[..done] {
+      if is_matched(@dealer, @hands, shard, sector, earlier) {
+        own.surrounds(start + earlier.offset)
+      }
+    }
+
     at = start + entry.offset
+    prove tags.has(entry.tag)
+    proof match_is_found(classes, @dealer, @hands, shard, sector, entry, tags)
     if classes.outside(blocks.window_at(at), blocks.group_at(at)) is some(other) {
-      ends.widen(Twins { at, other })
+      own.widen(Twins { at, other })
     }
   }
 }
 
 // Sorts those of a shard's windows that have one of these tags.
 fn Pass.classes_by_bytes(self, shard: Size, tags: Set<u32>) -> Classes<[u8]> {
+  proved require every own in @hands { shard < own.size }
+
+  claim gives_twins(result, @dealer.blocks)
+  claim every sector, own in @hands { has_windows(result, @dealer, sector, own[shard], tags) }
+
   var classes = Classes<[u8]>.new(tags.size)
   for sector, own in @hands {
-    for entry in own[shard] {
+    invariant gives_twins(classes, @dealer.blocks)
+    invariant every k in 0..sector { has_windows(classes, @dealer, k, @hands[k][shard], tags) }
+
+    for i, entry in own[shard] {
+      invariant gives_twins(classes, @dealer.blocks)
+      invariant every k in 0..sector { has_windows(classes, @dealer, k, @hands[k][shard], tags) }
+      invariant has_windows(classes, @dealer, sector, own[shard][..i], tags)
+
       if not tags.has(entry.tag) { continue }
       at = @dealer.start_of(sector) + entry.offset
       classes.add(@dealer.blocks.window_at(at), at, @dealer.blocks.group_at(at))

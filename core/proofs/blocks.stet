@@ -47,7 +47,7 @@ proof fn one_more_document(
 }
 
 // A position belongs to the document whose start and end it's between.
-pub proof fn is_between(blocks: Blocks, at: Int, document: Int) {
+pub proof fn is_in_document(blocks: Blocks, at: Int, document: Int) {
   require 0 <= document < blocks.corpus.documents.size
 
   claim (blocks.document(at) == document)
@@ -75,7 +75,7 @@ pub proof fn position_is_found(blocks: Blocks, document: Int, offset: Int) {
 
   claim blocks.has(at) and blocks.document(at) == document
 
-  is_between(blocks, at, document)
+  is_in_document(blocks, at, document)
 }
 
 // Twins are the windows that make a copy.
