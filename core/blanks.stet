@@ -34,7 +34,6 @@ pub fn inner_windows(bytes: [u8], size: Size) -> Span? {
   (low, high) = (start + period, end - size + 1 - period)
   if low >= high { return none }
 
-  prove is_periodic(bytes, start, end, period)
   prove every at in low..high {
     any earlier in 0..low { agree(bytes, earlier, at, size) }
   } by {
@@ -60,19 +59,7 @@ proof fn step_back(bytes: [u8], start: Int, end: Int, period: Int, size: Int, at
 
   claim any earlier in 0..start + period { agree(bytes, earlier, at, size) }
 
-  if at >= start + period {
-    passages.part_agrees(
-      bytes,
-      start,
-      start + period,
-      end - start - period,
-      at - period - start,
-      size,
-    )
-    step_back(bytes, start, end, period, size, at - period)
-  } else {
-    prove agree(bytes, at, at, size)
-  }
+  if at >= start + period { step_back(bytes, start, end, period, size, at - period) }
 }
 
 proof fn step_forward(bytes: [u8], start: Int, end: Int, period: Int, size: Int, at: Int) {
@@ -81,10 +68,5 @@ proof fn step_forward(bytes: [u8], start: Int, end: Int, period: Int, size: Int,
 
   claim any later in end - size + 1 - period..bytes.size { agree(bytes, later, at, size) }
 
-  if at + period <= end - size {
-    passages.part_agrees(bytes, start, start + period, end - start - period, at - start, size)
-    step_forward(bytes, start, end, period, size, at + period)
-  } else {
-    prove agree(bytes, at, at, size)
-  }
+  if at + period <= end - size { step_forward(bytes, start, end, period, size, at + period) }
 }

@@ -120,9 +120,7 @@ pub inline fn Blocks.offset_at(self, at: Size) -> Size {
 // Counts a document's windows from this position on. Its last block may have positions to spare.
 pub inline fn Blocks.windows_from(self, at: Size) -> Size {
   claim (result > 0) == @has(at)
-  claim every later in at..at + result { @has(later) and @document(later) == @document(at) } by {
-    position_is_found(self, @document(at), @offset(at) + later - at)
-  }
+  claim every later in at..at + result { @has(later) and @document(later) == @document(at) }
 
   max(@corpus.window_count(@document_at(at)) - @offset_at(at), 0)
 }
@@ -147,9 +145,7 @@ pub fn Blocks.needed_in(self, low: Size, high: Size) -> Bits {
   spec origin = low * @width
   var offsets = Bits.full((high - low) * @width)
   for block in low..high {
-    invariant offsets.size == (high - low) * @width
     invariant every n in (block - low) * @width..offsets.size { offsets.holds(n) }
-    invariant @are_needed_before(origin, offsets, block * @width)
 
     spec before = offsets
     (at, offset) = (block * @width, (block - low) * @width)

@@ -49,16 +49,6 @@ fn reach_forward(corpus: Corpus, document: Size, windows: [Passage]) -> List<Pas
   var passages = List<Passage>()
   for done, window in windows {
     invariant every part in passages {
-      corpus.is_real(document, part) and corpus.reaches_forward(document, part)
-    }
-
-    invariant every j in 0..passages.size {
-      every i in 0..j {
-        passages[i].start <= passages[j].start and passages[i].end() < passages[j].end()
-      }
-    }
-
-    invariant every part in passages {
       every i in done..windows.size { part.start <= windows[i].start }
     }
 
@@ -87,16 +77,6 @@ fn reach_back(corpus: Corpus, document: Size, parts: [Passage]) -> List<Passage>
 
   var passages = List<Passage>()
   for left, part in reverse parts {
-    invariant every passage in passages {
-      corpus.is_real(document, passage)
-        and corpus.reaches_back(document, passage)
-        and corpus.reaches_forward(document, passage)
-    }
-
-    invariant every j in 0..passages.size {
-      every i in 0..j { precedes(passages[j], passages[i]) }
-    }
-
     invariant every passage in passages {
       every i in 0..left { parts[i].end() < passage.end() }
     }
@@ -133,21 +113,15 @@ fn drop_needless(passages: [Passage]) -> List<Passage> {
   for done, passage in passages {
     invariant are_rising(kept) and are_apart(kept)
     invariant every earlier in kept { passages[..done].has(earlier) }
+
+    // A passage is only dropped if the one before it and the new one have all of its bytes.
     invariant every at: Int {
       if is_covered(passages[..done], at) { is_covered(kept, at) }
     }
 
-    spec before = kept
-    while kept.size >= 2 and passage.start <= kept[kept.size - 2].end() {
-      invariant kept.size <= before.size and kept == before[..kept.size]
-      invariant kept.size == before.size
-        or kept.size >= 1 and passage.start <= kept[kept.size - 1].end()
-
-      kept.pop()
-    }
+    while kept.size >= 2 and passage.start <= kept[kept.size - 2].end() { kept.pop() }
 
     kept.push(passage)
-    proof replace_last(before, kept.size - 1, passage, kept)
   }
 
   kept
@@ -170,6 +144,5 @@ fn count_bytes(passages: [Passage], size: ProofOnly<Size>) -> Size {
     reached = passage.end()
   }
 
-  proof count_stretch(passages, reached, size, false)
   count
 }

@@ -173,10 +173,6 @@ inline fn Dealer.pick(self, hashes: [Residue], low: Size, span: Size, edit picks
 
   var count: Size = 0
   for i, hash in hashes {
-    invariant count <= picks.size and every k in 0..i {
-      if low <= @shard_of(hashes[k]) < low + span { picks[..count].has(k) }
-    }
-
     picks[count] = i
     count += Int(u64(@shard_of(hash)) -% u64(low) < u64(span))
   }
@@ -197,7 +193,7 @@ inline fn Dealer.each_batch(self, sector: Size, visit: fn(Int, [Residue])) {
   var hashes = List<Residue>.filled(min(batch_size, dealt.size), 0)
   var offset = dealt.next(0, dealt.size)
   while offset < dealt.size {
-    spec (first, window_count) = (start + offset, @blocks.windows_from(start + offset))
+    spec first = start + offset
     bytes = corpus.documents[@blocks.document_at(start + offset)]
     end = min(offset + @blocks.windows_from(start + offset), dealt.size)
     var rolling = Window.new(@hasher, bytes, corpus.min_size)

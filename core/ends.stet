@@ -91,13 +91,7 @@ pub fn Ends.list(self) -> List<Twins> {
 
   var all = List<Twins>()
   for done, slot in @pairs {
-    invariant are_in_order(all)
     invariant every end in all { @has(end) and @low <= end.at / @width < @low + done }
-    invariant every i in 0..done {
-      if @pairs[i] is some(pair) {
-        all.has(pair.first) and any last in all { last.at == pair.last.at }
-      }
-    }
 
     pair = slot else continue
     all.push(pair.first)
@@ -105,12 +99,4 @@ pub fn Ends.list(self) -> List<Twins> {
   }
 
   all
-}
-
-// Ends that surround two positions of a block surround those between them.
-pub proof fn surrounds_between(ends: Ends, low: Int, at: Int, high: Int) {
-  require ends.surrounds(low), ends.surrounds(high), low <= at <= high
-  require low / ends.width == at / ends.width, high / ends.width == at / ends.width
-
-  claim ends.surrounds(at)
 }

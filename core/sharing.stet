@@ -3,9 +3,7 @@
 part proofs/sharing
 
 import parallel
-import ./blocks {
-  Blocks, Twins, is_in_document, position_is_found, share_a_block, twins_are_copies,
-}
+import ./blocks { Blocks, Twins, position_is_found, share_a_block }
 import ./corpus { Corpus, Passage, Shared, is_covered }
 import ./cover
 import ./hasher { Hasher }

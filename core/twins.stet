@@ -59,6 +59,7 @@ fn find_with(dealer: Dealer, room: Size) -> List<Twins> {
   tallies = parallel.filled_by(sectors.size, sector => dealer.tally(sector))
   var low: Size = 0
   while low < dealer.shard_count {
+    // Each window that's dealt to an earlier shard, and has a twin, is between its block's ends.
     invariant are_settled(dealer, sectors, low)
 
     high = end_of_pass(tallies, low, dealer.shard_count, room)
@@ -93,9 +94,7 @@ fn run_pass(dealer: Dealer, tallies: [List<Size>], low: Size, high: Size, edit s
     parallel.filled_by(sectors.size, sector => dealer.deal(sector, low, high, tallies[sector]))
   guesses = parallel.filled_by(high - low, shard => guess(dealer, hands, shard))
   pass = Pass { dealer, hands, guesses }
-  prove pass.is_valid()
   sectors.parallel_each((sector, edit own) => {
-    invariant every k in sector..sectors.size { identical(sectors[k], (old sectors)[k]) }
     invariant every k in 0..sector { pass.has_settled(k, (old sectors)[k], sectors[k]) }
 
     pass.settle(sector, edit own)
@@ -111,8 +110,6 @@ fn gather(sectors: [Ends]) -> List<Twins> {
 
   var found = List<Twins>()
   for done, own in sectors {
-    invariant has_gathered(found, sectors[..done])
-
     spec before = found
     more = own.list()
     found.extend(more)
@@ -133,11 +130,8 @@ fn guess(dealer: Dealer, hands: [Hands], shard: Size) -> Guesses {
 
   var classes = Classes<u32>.new(min(groups.sum(own => own.size), 2 * usual_shard_size))
   for sector in 0..hands.size {
-    invariant every k in 0..sector { has_tags(classes, dealer, k, hands[k][shard]) }
-
     (start, hand, own) = (dealer.start_of(sector), hands[sector][shard][..], groups[sector][..])
     for i, entry in hand {
-      invariant every k in 0..sector { has_tags(classes, dealer, k, hands[k][shard]) }
       invariant has_tags(classes, dealer, sector, hand[..i])
 
       classes.add(entry.tag, start + entry.offset, own[i])
@@ -147,9 +141,6 @@ fn guess(dealer: Dealer, hands: [Hands], shard: Size) -> Guesses {
   // A crowded shard's groups are large, so they're freed as they're used.
   var guesses = Guesses()
   for sector, own in take groups {
-    invariant guesses.size == sector
-    invariant every k in 0..sector { are_guesses_for(guesses[k], dealer, hands, shard, k) }
-
     hand = hands[sector][shard][..]
     guesses.push(List.filled_by(hand.size, i => classes.outside(hand[i].tag, own[i])))
     proof matches_are_guessed(classes, dealer, hands, shard, sector, guesses[sector])
@@ -181,7 +172,6 @@ fn Pass.settle(self, sector: Size, edit own: Ends) {
   pairs = guessed.list()
   var is_sure = true
   for done, pair in pairs {
-    invariant adds_twins(@dealer.blocks, old own, own)
     invariant not is_sure or every i in 0..done { own.surrounds(pairs[i].at) }
 
     if own.surround(pair.at) { continue }
@@ -208,13 +198,10 @@ fn Pass.guess_ends(self, sector: Size, known: Ends) -> Ends {
   start = @dealer.start_of(sector)
   var guessed = copy known
   for shard in 0..@guesses.size {
-    invariant guessed.width == known.width
     invariant every k in 0..shard { @surrounds_matches(sector, k, guessed) }
 
-    spec before = guessed
     (hand, others) = (@hands[sector][shard][..], @guesses[shard][sector][..])
     for i, other in others {
-      invariant guessed.widens(before)
       invariant every k in 0..i {
         others[k] is none or guessed.surrounds(start + hand[k].offset)
       }
@@ -250,7 +237,6 @@ fn Pass.settle_doubts(self, sector: Size, shard: Size, edit own: Ends) {
   tags = Set.of(doubts.map(entry => entry.tag))
   classes = @classes_by_bytes(shard, tags)
   for done, entry in doubts {
-    invariant adds_twins(blocks, old own, own)
     invariant every earlier in doubts[..done] {
       if is_matched(@dealer, @hands, shard, sector, earlier) {
         own.surrounds(start + earlier.offset)
@@ -258,7 +244,6 @@ fn Pass.settle_doubts(self, sector: Size, shard: Size, edit own: Ends) {
     }
 
     at = start + entry.offset
-    prove tags.has(entry.tag)
     proof match_is_found(classes, @dealer, @hands, shard, sector, entry, tags)
     if classes.outside(blocks.window_at(at), blocks.group_at(at)) is some(other) {
       own.widen(Twins { at, other })

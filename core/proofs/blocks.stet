@@ -40,31 +40,6 @@ proof fn one_more_document(
     > corpus.documents[document].size - corpus.min_size
 
   claim are_laid_out(corpus, width, new_starts, new_owners)
-
-  prove every block in owners.size..new_owners.size {
-    owners.size * width <= block * width and (block + 1) * width <= new_owners.size * width
-  }
-}
-
-// A position belongs to the document whose start and end it's between.
-pub proof fn is_in_document(blocks: Blocks, at: Int, document: Int) {
-  require 0 <= document < blocks.corpus.documents.size
-
-  claim (blocks.document(at) == document)
-    == (blocks.first_of(document) <= at < blocks.first_of(document + 1))
-
-  (width, count) = (blocks.width, blocks.owners.size)
-  prove blocks.first_of(document + 1) <= count * width
-  if 0 <= at {
-    block = at / width
-    prove block * width <= at < (block + 1) * width
-    prove (block < count) == (at < count * width)
-    if block < count {
-      owner = blocks.owners[block]
-      prove owner < blocks.corpus.documents.size
-        and blocks.starts[owner] <= at < blocks.starts[owner + 1]
-    }
-  }
 }
 
 pub proof fn position_is_found(blocks: Blocks, document: Int, offset: Int) {
@@ -74,21 +49,6 @@ pub proof fn position_is_found(blocks: Blocks, document: Int, offset: Int) {
   require 0 <= offset <= blocks.corpus.documents[document].size - blocks.corpus.min_size
 
   claim blocks.has(at) and blocks.document(at) == document
-
-  is_in_document(blocks, at, document)
-}
-
-// Twins are the windows that make a copy.
-pub proof fn twins_are_copies(blocks: Blocks, at: Int, other: Int) {
-  require blocks.has(at), blocks.has(other)
-
-  claim blocks.are_twins(at, other) == blocks.corpus.has_copy(
-    blocks.document(at),
-    blocks.offset(at),
-    blocks.corpus.min_size,
-    blocks.document(other),
-    blocks.offset(other),
-  )
 }
 
 pub proof fn share_a_block(blocks: Blocks, at: Int, other: Int) {
@@ -132,9 +92,6 @@ proof fn block_has_windows(blocks: Blocks, block: Int, count: Int, bytes: [u8]) 
   require bytes == blocks.corpus.documents[document][offset..offset + count - 1 + size]
 
   claim blocks.has_windows(start, count, bytes)
-
-  prove every at in start..start + blocks.width { at / blocks.width == block }
-  prove every at in start..start + blocks.width { blocks.document(at) == document }
 }
 
 proof fn one_more_block(
@@ -159,13 +116,6 @@ proof fn one_more_block(
 
   claim blocks.are_needed_before(origin, offsets, end)
 
-  prove blocks.are_needed_before(origin, offsets, start)
-  prove every n in 0..count {
-    every m in 0..count {
-      if agree(bytes, n, m, size) { blocks.are_alike(start + n, start + m) }
-    }
-  }
-
   prove every at in start..start + count {
     (any low in origin..at + 1 { offsets.holds(low - origin) and blocks.are_alike(low, at) })
       and any high in at..end { offsets.holds(high - origin) and blocks.are_alike(high, at) }
@@ -173,8 +123,6 @@ proof fn one_more_block(
     if inner.low <= at - start < inner.high {
       prove any earlier in 0..inner.low { agree(bytes, earlier, at - start, size) }
       prove any later in inner.high..bytes.size { agree(bytes, later, at - start, size) }
-    } else {
-      prove blocks.are_alike(at, at)
     }
   }
 }

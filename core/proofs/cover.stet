@@ -40,17 +40,6 @@ proof fn count_stretch(passages: [Passage], low: Int, high: Int, are_covered: Bo
   if low < high { count_stretch(passages, low, high - 1, are_covered) }
 }
 
-// A later passage may replace those after one that it meets.
-proof fn replace_last(before: [Passage], count: Int, passage: Passage, after: [Passage]) {
-  require are_rising(before), every earlier in before { precedes(earlier, passage) }
-  require 0 <= count <= before.size, after == before[..count] + [passage]
-  require count == before.size or count >= 1 and passage.start <= before[count - 1].end()
-
-  claim every at: Int {
-    if is_covered(before, at) or passage.has_byte(at) { is_covered(after, at) }
-  }
-}
-
 proof fn real_bytes_are_shared(corpus: Corpus, document: Int, passage: Passage, at: Int) {
   require corpus.is_real(document, passage), passage.has_byte(at)
 
@@ -59,7 +48,6 @@ proof fn real_bytes_are_shared(corpus: Corpus, document: Int, passage: Passage, 
   start = min(at, passage.end() - corpus.min_size)
   other_start = passage.other_start + start - passage.start
   prove corpus.has_copy(document, start, corpus.min_size, passage.other, other_start)
-  prove corpus.shares_window(document, start)
 }
 
 proof fn all_is_exact(corpus: Corpus, document: Int, found: Shared) {
@@ -76,19 +64,6 @@ proof fn all_is_exact(corpus: Corpus, document: Int, found: Shared) {
   } by {
     real_bytes_are_shared(corpus, document, passage, at)
   }
-
-  counts_agree(corpus, document, found.passages, size)
-}
-
-proof fn counts_agree(corpus: Corpus, document: Int, passages: [Passage], end: Int) {
-  require end >= 0
-  require every at in 0..end { is_covered(passages, at) == corpus.shares_byte(document, at) }
-  decreases end
-
-  claim count_covered(passages, end)
-    == range_list(0, end).count(at => corpus.shares_byte(document, at))
-
-  if end > 0 { counts_agree(corpus, document, passages, end - 1) }
 }
 
 // A passage's own bytes start where the one before it ends.
@@ -104,6 +79,5 @@ proof fn each_has_its_own(found: Shared) {
   } by {
     own = if i == 0 { passages[i].start } else { max(passages[i].start, passages[i - 1].end()) }
     prove passages[i].has_byte(own)
-    prove is_only_in(passages, i, own)
   }
 }

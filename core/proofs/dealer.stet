@@ -44,13 +44,9 @@ pub proof fn is_dealt_around(dealer: Dealer, at: Int) {
   claim any high in at..dealer.end() { dealer.deals(sector, high) and blocks.are_alike(high, at) }
 
   (block, first) = (at / blocks.width, sector * dealer.sector_blocks)
-  prove 0 <= at and 0 <= block < blocks.count()
-  prove 0 <= first <= block < first + dealer.sector_blocks
-  prove 0 <= sector < dealer.dealt.size
   offsets = dealer.dealt[sector]
   last = min(first + dealer.sector_blocks, blocks.count())
   prove dealer.start(sector) == first * blocks.width
     and dealer.start(sector) + offsets.size == last * blocks.width
   prove 0 <= first * blocks.width <= at < last * blocks.width <= dealer.end()
-  prove blocks.is_flanked(dealer.start(sector), offsets, at)
 }

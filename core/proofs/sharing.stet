@@ -34,9 +34,6 @@ proof fn windows_are_enough(
 
   prove every i, window in windows {
     blocks.document(found[low + i].at) == document and corpus.is_real(document, window)
-  } by {
-    is_in_document(blocks, found[low + i].at, document)
-    twins_are_copies(blocks, found[low + i].at, found[low + i].other)
   }
 
   prove every start in 0..corpus.documents[document].size {
@@ -76,15 +73,12 @@ proof fn copy_is_covered(
 
   claim is_covered(windows, byte)
 
-  position_is_found(blocks, document, start)
   position_is_found(blocks, other, other_start)
   pair = Twins {
     at: blocks.first_of(document) + start,
     other: blocks.first_of(other) + other_start,
   }
 
-  twins_are_copies(blocks, pair.at, pair.other)
-  prove blocks.are_twins(pair.at, pair.other)
   prove every i, first in found {
     every j, last in found {
       if first.at <= pair.at <= last.at
@@ -94,10 +88,7 @@ proof fn copy_is_covered(
       }
     }
   } by {
-    share_a_block(blocks, first.at, pair.at)
     share_a_block(blocks, first.at, last.at)
-    is_in_document(blocks, first.at, document)
-    is_in_document(blocks, last.at, document)
     prove windows[i - low].has_byte(byte) or windows[j - low].has_byte(byte)
   }
 }

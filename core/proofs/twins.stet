@@ -161,10 +161,6 @@ proof fn sure_guesses_settle(pass: Pass, sector: Int, guessed: Ends, pairs: [Twi
   require every pair in pairs { own.surrounds(pair.at) }
 
   claim every shard in 0..pass.guesses.size { pass.surrounds_matches(sector, shard, own) }
-
-  prove every at: Size {
-    if guessed.surrounds(at) { own.surrounds(at) }
-  }
 }
 
 // Whether a window has a twin that some sector deals.
@@ -289,9 +285,6 @@ proof fn gather_one(sectors: [Ends], done: Int, before: [Twins], more: [Twins]) 
   claim has_gathered(before + more, sectors[..done + 1])
 
   prove every pair in before { pair.at / own.width < own.low }
-  prove every pair in before {
-    every later in more { pair.at <= later.at }
-  }
 }
 
 proof fn one_is_between(dealer: Dealer, sectors: [Ends], low: Int, found: [Twins], pair: Twins) {
@@ -317,7 +310,6 @@ proof fn one_is_between(dealer: Dealer, sectors: [Ends], low: Int, found: [Twins
       }
     } by {
       share_a_block(blocks, other, pair.other)
-      prove blocks.are_twins(at, other)
     }
 
     prove has_dealt_twin(dealer, at) and sectors[sector].surrounds(at)
