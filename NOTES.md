@@ -34,13 +34,8 @@
 - If a passage has several earlier copies, a repeat may name any of them, and not always the one that
   agrees for longest. If several repeats tie for longest, any of them may be returned. The choice never
   depends on the number of cores, and depends on the seed only if parts of hashes collide.
-- A byte of a document is shared if it lies in `min_size` bytes of that document that also occur wholly
-  inside one document of another group. Copies within a group count for nothing, and hide nothing.
-- A document's passages cover exactly its shared bytes, in order of their start. Each reaches both ways
-  for as long as its copies agree, and has a byte that no other passage of its document covers.
-- A passage may name any document of another group that has it. The choice never depends on the number
-  of cores, and depends on the seed only if hashes collide.
-- A group is any Int, negative ones included. An empty list of groups isn't the same as giving none, so
-  it panics unless there are no documents either.
-- Finding what 100 MB of documents share, at a `min_size` of 256 or more, takes under 5 seconds on four
-  cores. Beside the documents and the results, it takes at most four times their size and 20 MB.
+- Where several copies or lists of shared passages would do, any may be given. The choice never depends
+  on the number of cores or on the seed.
+- A group may be negative. An empty list of groups isn't the same as giving none, so it panics unless
+  there are no documents either.
+- No documents, a single group, and documents that are empty or shorter than `min_size` aren't errors.

@@ -1,8 +1,8 @@
 # fingerprints
 A Stet package of polynomial prefix hashes modulo 2^61 - 1. After one pass over a buffer, it can
-fingerprint and compare any ranges without rereading them. It also finds repeated passages, and
-searches for thousands of patterns at once. On a large buffer, indexing, repeat finding and search use
-all cores, and give the same answers on any number of them. It needs no permissions.
+fingerprint and compare any ranges without rereading them. It also finds repeated passages and those
+that documents share, and searches for thousands of patterns at once. On large inputs, these jobs and
+indexing use all cores, and give the same answers on any number of them. It needs no permissions.
 
 Add it to a project with `stet add PATH/TO/THIS/FOLDER local/fingerprints`, and then:
 
@@ -27,9 +27,43 @@ test "a short tour" {
 
 demo/main.stet is a whole program: `stet build demo/main.stet -o tmp/demo && tmp/demo`.
 
+## What documents share
+`find_shared` takes many documents, and says which parts of each are also somewhere else. Each document
+may have a group, which is any Int, such as that of its author. Without groups, each has its own.
+
+A byte is *shared* if it lies in `min_size` bytes of its document that also occur wholly inside one
+document of another group, earlier or later in the list. Copies within a group count for nothing.
+
+```stet
+import local/fingerprints { Hasher, Passage, find_shared }
+
+test "new files are checked against known ones" {
+  known: List<[u8]> = ["def area(r): return pi * r * r", "def double(x): return x + x"]
+  arrivals: List<[u8]> = ["# mine\ndef area(r): return pi * r * r", "def half(x): return x / 2"]
+
+  // With these groups, new files are only compared with known ones, and not with each other.
+  groups = List.filled(known.size, 0) + List.filled(arrivals.size, 1)
+  hasher = Hasher.new(u64(Random.below(Int.max_value())))
+  found = find_shared(hasher, known + arrivals, min_size: 16, groups: groups)
+
+  reports = found[known.size..]
+  expect reports.map(report => report.byte_count) == [30, 0]
+  expect reports[0].passages == [Passage { start: 7, size: 30, other: 0, other_start: 0 }]
+}
+```
+
+Each document gets the count of its shared bytes, and passages that cover exactly those, in order of
+their start. A passage has at least `min_size` bytes, and reaches both ways for as long as its copies
+agree. Each start counts from the beginning of its own document. Passages may overlap, but each has a
+byte that no other covers.
+
+**The document that a passage names may be one of many that have it,** and isn't always the one that
+agrees for longest. So the passages don't list every document that another has something in common with.
+
 ## The calls
-Positions and sizes count bytes. A range outside the buffer, a `min_size` or `spacing` of 0, or a
-join of fingerprints from different bases or of over 2^56 bytes in all is the caller's bug, and panics.
+Positions and sizes count bytes. A range outside the buffer, a `min_size` or `spacing` of 0, a list of
+groups that isn't as long as the list of documents, or a join of fingerprints from different bases or of
+over 2^56 bytes in all is the caller's bug, and panics.
 
 | Call | What it does |
 |-|-|
@@ -43,6 +77,7 @@ join of fingerprints from different bases or of over 2^56 bytes in all is the ca
 | `index.likely_equal(…)`, `index.likely_agreement(…)` | The same in constant and logarithmic time, since they trust the hashes of long ranges. A collision can make them say too much, but never too little. |
 | `find_repeats(hasher, bytes, min_size)` | Returns each `Repeat { first, second, size }`, in order of `second`. Any `min_size` bytes that also occur earlier are inside one of the later copies. Copies may overlap. |
 | `longest_repeat(hasher, bytes, min_size = 1)` | Returns a longest repeat, or none. On a large buffer with only short repeats, a `min_size` of 32 or more saves a slower search for them. |
+| `find_shared(hasher, documents, min_size, groups = none)` | Returns a `Shared { byte_count, passages }` for each document. A `Passage { start, size, other, other_start }` says that those bytes are also in document number `other`. |
 | `Searcher.new(hasher, patterns)` | Prepares patterns of any sizes. It fails with `EmptyPattern` if one is empty. |
 | `searcher.find_all(text)` | Returns every `Match { start, end, pattern }`, overlapping ones included, ordered by those fields. |
 | `searcher.each_match(text, visit)` | Visits the same matches, storing only a limited batch at a time, and stops if `visit` fails. |
@@ -90,6 +125,26 @@ buffer and the results. bench/images/ has the programs.
 In 4.3 GB that's filled with zeros, repeats of 4,096 bytes take 37 s and 5.2 GB, and the longest repeat
 takes 115 s and 3.1 GB.
 
+`find_shared` looks up every window that isn't blank, so its cost depends little on what the documents
+hold. With 100 MB in all and a `min_size` of 256 or more, it takes under 5 seconds on four cores. Beside
+the documents and the results, it takes at most four times their size and 20 MB. A weak base, such as
+0 or 1, takes more of both. These times were half as long again when the machine was busy. bench/sharing/
+has the program.
+
+| 100 MB of | `min_size` | Time | Memory |
+|-|-|-|-|
+| Source code, in 2 to 100,000 documents | 256 | 1.8 s | 360 MB |
+| Source code, in 7,000 documents | 4,096 | 1.4 s | 320 MB |
+| The same | 32 | 3.4 s | 600 MB |
+| The same | 8 | 5.8 s | 2 GB |
+| Two page files | 256 | 0.8 s | 360 MB |
+| The same | 4,096 | 1.6 s | 320 MB |
+| The same, which share nothing | 8,192 | 2.1 s | 320 MB |
+| Two copies of one document | 256 | 2 s | 380 MB |
+| 100,000 copies of one document | 256 | 1.2 s | 370 MB |
+
+Two copies of 2.2 GB of random bytes take two minutes and 15 GB.
+
 **What's still slow.**
 - Confirming a match or a repeat reads its bytes, so an `agreement` of megabytes is slow.
 - If any pattern is blank for most of its first 80 bytes, a search has to stop at every blank position
@@ -121,6 +176,9 @@ more:
   it only looks up some of them at a time (core/lots.stet).
 - A search rolls a few short windows, each of which looks for a rare part of some patterns. Patterns
   that are long, or much alike, are then told apart by a trie (core/search.stet, core/trie.stet).
+- `find_shared` hashes every window, and deals them out so that equal ones meet, a seventh at a time
+  (core/twins.stet). It reads only the first and last shared window in each short block, and then
+  follows those to the ends of their passages (core/cover.stet).
 
 The short windows' hashes are polynomials modulo 2^16 and 2^32, which suit vectors. They only choose
 where to look.
@@ -144,6 +202,10 @@ These are proved for every input and every base, however often hashes collide, f
   later copies. Those are in order, and none lies inside another.
 - No repeat is longer than the one from `longest_repeat`, which returns none only if there's no repeat
   of `min_size` bytes.
+- Every passage from `find_shared` is really in its document and in one of another group, is at least
+  `min_size` long, and reaches both ways for as long as its copies agree.
+- A document's passages cover every byte that it shares and no other, and its count is exactly the
+  number of those bytes. They're in order of their start, and each has a byte that no other covers.
 
 The claims are in fingerprints.stet, in proved.stet, and on the methods in core/. The lemmas are in
 core/proofs/.
@@ -170,6 +232,8 @@ compiler can't show to be in range. A mistake there panics, and doesn't give a w
 - A seed always gives the same base, and which copies are reported doesn't depend on the seed unless
   hashes collide.
 - A long run is reported in few pieces.
+- `find_shared` names the same copies under every hasher and on any number of cores, and keeps to its
+  limits on time and memory.
 - Blank stretches don't make a search slow, and repeat finding keeps to its limit on memory in page
   files. That its answers are right, however few anchors it looks up at a time, is proved.
 
@@ -177,14 +241,16 @@ The chance of a collision, the times in the tables, and the memory that repeat f
 buffers are neither proved nor tested.
 
 The tests also compare the answers with the slow versions in tests/plain.tests, with bases that are
-chosen to collide as well as good ones. Seven scripts run the optimized code on several cores:
+chosen to collide as well as good ones. Eight scripts run the optimized code on several cores:
 - test/large.sh and test/load.sh run each job on 20 MB. test/load.sh does so on one core too.
 - test/shapes.sh does so on 1 MB each of 11 unusual buffers, such as zeros and a Fibonacci word. It and
   test/load.sh compare their answers with those of the package before it was tuned.
-- test/huge.sh indexes, searches and finds repeats in a buffer of over 4 GiB.
+- test/huge.sh indexes, searches, and finds repeats and shared passages in a buffer of over 4 GiB.
 - test/growth.sh checks that an index's queries take about as long on long ranges as on short ones,
   and that in a run, so does a long pattern or `min_size`.
 - test/image_search.sh times searches of blank stretches with many fills, for patterns that look like
   them or like each other, and checks every match.
 - test/image_repeats.sh measures repeat finding's peak memory in page files with many fills and sizes of
   page, and compares its answers with those of the package before it had a limit.
+- test/sharing.sh measures the time and memory of `find_shared` on source code, page files and copies,
+  checks every passage, and compares the counts with those of a separate program.

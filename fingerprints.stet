@@ -1,5 +1,5 @@
-// Polynomial hashes of any range of a buffer, with repeat finding and many-pattern search built on
-// them. README.md has examples, and each type's methods are documented in core/.
+// Polynomial hashes of any range of a buffer, with repeat finding, shared passages and many-pattern
+// search built on them. README.md has examples, and each type's methods are documented in core/.
 
 pub module
 

@@ -12,7 +12,7 @@ import ./hasher { Hasher }
 import ./polynomials { hash_of }
 import ./window { Track, Window, batch_size }
 
-// A window's offset in its sector, and part of its hash. The rest of the hash chose its shard.
+// A window's offset in its sector, and 32 bits of its hash.
 pub data Entry { tag: u32, offset: u32 }
 
 // A sector's entries for each of some shards, in order of offset.

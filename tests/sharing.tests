@@ -1,4 +1,4 @@
-import fingerprints { Hasher, Shared, find_shared }
+import fingerprints { Hasher, Passage, Shared, find_shared }
 import sim
 import tasks
 import ./promises { check_shared }
@@ -102,4 +102,19 @@ test "copies of copies in documents agree with the plain version" (seed: u64) {
 
 test "documents of blank pages agree with the plain version" (seed: u64) {
   check_all(Hasher.new(seed), seed, pages(seed), [16, 40, 90][seed % 3])
+}
+
+// This is README.md's example.
+test "new files are checked against known ones" {
+  known: List<[u8]> = ["def area(r): return pi * r * r", "def double(x): return x + x"]
+  arrivals: List<[u8]> = ["# mine\ndef area(r): return pi * r * r", "def half(x): return x / 2"]
+
+  // With these groups, new files are only compared with known ones, and not with each other.
+  groups = List.filled(known.size, 0) + List.filled(arrivals.size, 1)
+  hasher = Hasher.new(u64(Random.below(Int.max_value())))
+  found = find_shared(hasher, known + arrivals, min_size: 16, groups: groups)
+
+  reports = found[known.size..]
+  expect reports.map(report => report.byte_count) == [30, 0]
+  expect reports[0].passages == [Passage { start: 7, size: 30, other: 0, other_start: 0 }]
 }
