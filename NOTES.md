@@ -1,5 +1,10 @@
 # Notes
 
+## Open questions
+- Should comparing two indexes whose hashers have different bases panic, as joining their fingerprints
+  does? I asked to compare any two indexes, so for now it doesn't. Their fingerprints say nothing about
+  each other, so the `likely_` calls then read the bytes. They're exact, but take as long as that does.
+
 ## Rules that must always hold
 1. Joining the fingerprints of adjacent ranges gives exactly the fingerprint of the whole.
 2. A range's fingerprint depends only on its bytes and the hasher, and never on where the range is
@@ -9,17 +14,22 @@
    its patterns look like each other or like a blank stretch.
 5. No repeated passage of the size that I asked for is overlooked, however little memory finding
    them takes.
-6. Equal ranges are never called different, and an agreement is never measured too short.
+6. Equal ranges are never called different, and an agreement is never measured too short, in one buffer or
+   across any two.
 7. An index stores no more than its spacing allows, and `each_match` holds only a limited batch of
    matches, however many the text has.
 8. Blank stretches in my buffer don't make a search hang, or repeat finding run out of memory.
 9. I'm told of every byte that a document shares with another group, and of no other, whatever order
    my documents are in.
 10. Every passage is really in both documents, even if hashes collide.
-11. All of this holds for buffers, and for sets of documents, of over 4 GiB.
+11. Bytes that an exact comparison says are the same really are, in both buffers, even if hashes collide.
+12. An agreement never runs past the end of either buffer.
+13. Comparing two buffers copies nothing, and neither builds an index nor makes one larger.
+14. All of this holds for buffers, and for sets of documents, of over 4 GiB.
 
 ## Other rules
 - The exact comparisons, `equal` and `agreement`, read the bytes. The `likely_` ones trust the hashes.
+  So it is with their `_across` forms, whose time depends on the wider of the two indexes' spacings.
 - Repeats are a covering set: enough to cover every passage that occurred earlier, each with one
   earlier copy.
 - Patterns that share a long beginning don't cost a try for each of their sizes. A search for 5,000
