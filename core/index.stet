@@ -213,7 +213,22 @@ pub inline fn Index.equal(self, first: Size, second: Size, size: Size) -> Bool {
 
   claim result == (@bytes[first..first + size] == @bytes[second..second + size])
 
-  not @differ_at_once(first, second, size) and @confirm(first, second, size)
+  first == second or @equal_across(self, first, second, size)
+}
+
+// Like `equal`, but `second` is a position in the other index's buffer.
+pub inline fn Index.equal_across(
+  self,
+  other: Index,
+  first: Size,
+  second: Size,
+  size: Size,
+) -> Bool {
+  require first + size <= @bytes.size, second + size <= other.bytes.size
+
+  claim result == (@bytes[first..first + size] == other.bytes[second..second + size])
+
+  not @differ_at_once(other, first, second, size) and @confirm(other, first, second, size)
 }
 
 // Like `equal`, but trusts the fingerprints, so its time doesn't depend on the size. A no is
@@ -224,7 +239,26 @@ pub inline fn Index.likely_equal(self, first: Size, second: Size, size: Size) ->
   claim if @bytes[first..first + size] == @bytes[second..second + size] { result }
   claim if result { @hash_alike(first, second, size) }
 
-  not @differ_at_once(first, second, size) and @seem_equal(first, second, size)
+  @likely_equal_across(self, first, second, size)
+}
+
+// Like `likely_equal`, but `second` is a position in the other index's buffer. If the indexes have
+// different bases, this has to read the bytes.
+pub inline fn Index.likely_equal_across(
+  self,
+  other: Index,
+  first: Size,
+  second: Size,
+  size: Size,
+) -> Bool {
+  require first + size <= @bytes.size, second + size <= other.bytes.size
+
+  spec are_same = @bytes[first..first + size] == other.bytes[second..second + size]
+  claim if are_same { result }
+  claim if result { @hash_alike_across(other, first, second, size) }
+  claim if @base() != other.base() { result == are_same }
+
+  not @differ_at_once(other, first, second, size) and @seem_equal(other, first, second, size)
 }
 
 // Whether two ranges have the same hash, as they do if they're equal or if they collide.
@@ -234,49 +268,68 @@ pub spec fn Index.hash_alike(self, first: Size, second: Size, size: Int) -> Bool
       == hash_of(@base(), @bytes[second..second + size])
 }
 
-// Most ranges that differ do so in their first word. Only this test is inlined, so that a caller's
-// loop is short, and many of its queries can wait for memory together.
-inline fn Index.differ_at_once(self, first: Size, second: Size, size: Size) -> Bool {
-  require first + size <= @bytes.size, second + size <= @bytes.size
-
-  claim if result { @bytes[first..first + size] != @bytes[second..second + size] }
-
-  size >= 8 and @bytes.load_le64(first) != @bytes.load_le64(second)
+// The same of a range in each buffer. Both are hashed under this index's base.
+pub spec fn Index.hash_alike_across(
+  self,
+  other: Index,
+  first: Size,
+  second: Size,
+  size: Int,
+) -> Bool {
+  0 <= size <= min(@bytes.size - first, other.bytes.size - second)
+    and hash_of(@base(), @bytes[first..first + size])
+      == hash_of(@base(), other.bytes[second..second + size])
 }
 
-fn Index.confirm(self, first: Size, second: Size, size: Size) -> Bool {
-  require first + size <= @bytes.size, second + size <= @bytes.size
+// Most ranges that differ do so in their first word. Only this test is inlined, so that a caller's
+// loop is short, and many of its queries can wait for memory together.
+inline fn Index.differ_at_once(self, other: Index, first: Size, second: Size, size: Size) -> Bool {
+  require first + size <= @bytes.size, second + size <= other.bytes.size
 
-  claim result == (@bytes[first..first + size] == @bytes[second..second + size])
+  claim if result {
+    @bytes[first..first + size] != other.bytes[second..second + size]
+  }
 
-  if size > @short_size() + confirming_size and not @seem_equal(first, second, size) {
+  size >= 8 and @bytes.load_le64(first) != other.bytes.load_le64(second)
+}
+
+fn Index.confirm(self, other: Index, first: Size, second: Size, size: Size) -> Bool {
+  require first + size <= @bytes.size, second + size <= other.bytes.size
+
+  claim result == (@bytes[first..first + size] == other.bytes[second..second + size])
+
+  if size > @short_size(other) + confirming_size and not @seem_equal(other, first, second, size) {
     return false
   }
 
-  first == second or @bytes[first..first + size] == @bytes[second..second + size]
+  @bytes[first..first + size] == other.bytes[second..second + size]
 }
 
-fn Index.seem_equal(self, first: Size, second: Size, size: Size) -> Bool {
-  require first + size <= @bytes.size, second + size <= @bytes.size
+fn Index.seem_equal(self, other: Index, first: Size, second: Size, size: Size) -> Bool {
+  require first + size <= @bytes.size, second + size <= other.bytes.size
 
-  claim if @bytes[first..first + size] == @bytes[second..second + size] { result }
-  claim if result { @hash_alike(first, second, size) }
+  spec are_same = @bytes[first..first + size] == other.bytes[second..second + size]
+  claim if are_same { result }
+  claim if result { @hash_alike_across(other, first, second, size) }
+  claim if @base() != other.base() { result == are_same }
 
-  if size <= @short_size() {
-    return @bytes[first..first + size] == @bytes[second..second + size]
+  if size <= @short_size(other) {
+    return @bytes[first..first + size] == other.bytes[second..second + size]
   }
 
   // Reading a little more is quicker than hashing, unless every checkpoint is kept.
-  (@step == 1 or @bytes[first..first + head_size] == @bytes[second..second + head_size])
-    and @same_hashes(first, second, size)
+  (max(@step, other.step) == 1
+      or @bytes[first..first + head_size] == other.bytes[second..second + head_size])
+    and @same_hashes(other, first, second, size)
 }
 
-fn Index.same_hashes(self, first: Size, second: Size, size: Size) -> Bool {
-  require first + size <= @bytes.size, second + size <= @bytes.size
+fn Index.same_hashes(self, other: Index, first: Size, second: Size, size: Size) -> Bool {
+  require first + size <= @bytes.size, second + size <= other.bytes.size
+  proved require @base() == other.base()
 
-  claim result == @hash_alike(first, second, size)
+  claim result == @hash_alike_across(other, first, second, size)
 
-  @fingerprint(first, first + size).hash == @fingerprint(second, second + size).hash
+  @fingerprint(first, first + size).hash == other.fingerprint(second, second + size).hash
 }
 
 // Returns exactly how many bytes are the same, going forward from two positions. Confirming those
@@ -302,7 +355,7 @@ pub fn Index.likely_agreement(self, first: Size, second: Size) -> Size {
   claim terminates
 
   var high = @bytes.size - max(first, second)
-  short = min(@short_size(), high)
+  short = min(@short_size(self), high)
   var low = @agreement_within(first, second, 0, short)
   if low < short { return low }
 
@@ -322,7 +375,7 @@ pub fn Index.likely_agreement(self, first: Size, second: Size) -> Size {
       @prefetch(second + next)
     }
 
-    if @same_hashes(first, second, size) { low = size } else { high = size - 1 }
+    if @same_hashes(self, first, second, size) { low = size } else { high = size - 1 }
   }
 
   @agreement_within(first, second, low, high)
@@ -350,8 +403,12 @@ fn Index.agreement_within(self, first: Size, second: Size, low: Size, high: Size
   size
 }
 
-// Up to this size, comparing two ranges' bytes is about as quick as fingerprinting them.
-fn Index.short_size(self) -> Int { head_size + 4 * @spacing }
+// Up to this size, comparing two ranges' bytes is about as quick as fingerprinting them. Hashes
+// under different bases say nothing about each other, so then every range counts as short.
+fn Index.short_size(self, other: Index) -> Int {
+  if @hasher.base != other.hasher.base { return @bytes.size }
+  head_size + 4 * max(@spacing, other.spacing)
+}
 
 const head_size = 256
 

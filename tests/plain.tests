@@ -15,6 +15,12 @@ pub fn agreement(bytes: [u8], first: Int, second: Int) -> Int {
   size
 }
 
+pub fn agreement_across(bytes: [u8], other: [u8], first: Int, second: Int) -> Int {
+  var size = 0
+  while bytes.get(first + size) is some(byte) and other.get(second + size) == byte { size += 1 }
+  size
+}
+
 // Returns each match's start, end and pattern, in order.
 pub fn matches(text: [u8], patterns: [[u8]]) -> List<(Int, Int, Int)> {
   var found = List<(Int, Int, Int)>()
