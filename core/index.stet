@@ -3,7 +3,7 @@
 
 import ./field { Loose, Residue }
 import ./hasher { Fingerprint, Hasher }
-import ./passages { agree }
+import ./passages { agree, agree_across }
 import ./polynomials {
   congruent, hash_of, polynomial, prefixes_extend, subtract_prefixes, weight_of,
 }
@@ -342,7 +342,21 @@ pub fn Index.agreement(self, first: Size, second: Size) -> Size {
     or @bytes[first + result] != @bytes[second + result]
 
   if first == second { return @bytes.size - first }
-  @bytes[first..].common_prefix(@bytes[second..]).size
+  @agreement_across(self, first, second)
+}
+
+// Like `agreement`, but `second` is a position in the other index's buffer. The count stops at the
+// end of either buffer.
+pub inline fn Index.agreement_across(self, other: Index, first: Size, second: Size) -> Size {
+  require first <= @bytes.size, second <= other.bytes.size
+
+  claim first + result <= @bytes.size and second + result <= other.bytes.size
+  claim @bytes[first..first + result] == other.bytes[second..second + result]
+  claim first + result == @bytes.size
+    or second + result == other.bytes.size
+    or @bytes[first + result] != other.bytes[second + result]
+
+  @bytes[first..].common_prefix(other.bytes[second..]).size
 }
 
 // Like `agreement`, but trusts the fingerprints, so its time is logarithmic in the answer. It's
@@ -354,16 +368,30 @@ pub fn Index.likely_agreement(self, first: Size, second: Size) -> Size {
   claim @hash_alike(first, second, result)
   claim terminates
 
-  var high = @bytes.size - max(first, second)
-  short = min(@short_size(self), high)
-  var low = @agreement_within(first, second, 0, short)
+  @likely_agreement_across(self, first, second)
+}
+
+// Like `likely_agreement`, but `second` is a position in the other index's buffer. The count stops
+// at the end of either buffer. If the indexes have different bases, this has to read the bytes.
+pub fn Index.likely_agreement_across(self, other: Index, first: Size, second: Size) -> Size {
+  require first <= @bytes.size, second <= other.bytes.size
+
+  claim first + result <= @bytes.size and second + result <= other.bytes.size
+  claim not agree_across(@bytes, other.bytes, first, second, result + 1)
+  claim @hash_alike_across(other, first, second, result)
+  claim if @base() != other.base() { agree_across(@bytes, other.bytes, first, second, result) }
+  claim terminates
+
+  var high = min(@bytes.size - first, other.bytes.size - second)
+  short = min(@short_size(other), high)
+  var low = @agreement_within(other, first, second, 0, short)
   if low < short { return low }
 
   // The answer is from low to high. Multiply low until that overshoots, and then bisect.
   while high - low > short + confirming_size {
-    invariant low <= high and @hash_alike(first, second, low)
-    invariant high <= @bytes.size - max(first, second)
-      and not agree(@bytes, first, second, high + 1)
+    invariant low <= high and @hash_alike_across(other, first, second, low)
+    invariant high <= min(@bytes.size - first, other.bytes.size - second)
+      and not agree_across(@bytes, other.bytes, first, second, high + 1)
 
     decreases high - low
 
@@ -372,30 +400,40 @@ pub fn Index.likely_agreement(self, first: Size, second: Size) -> Size {
     // Whichever way this goes, the next try's memory is on its way.
     for next in [(low + size) / 2, min(4 * size, (size + high + 1) / 2)] {
       @prefetch(first + next)
-      @prefetch(second + next)
+      other.prefetch(second + next)
     }
 
-    if @same_hashes(self, first, second, size) { low = size } else { high = size - 1 }
+    if @same_hashes(other, first, second, size) { low = size } else { high = size - 1 }
   }
 
-  @agreement_within(first, second, low, high)
+  @agreement_within(other, first, second, low, high)
 }
 
 // Returns the first offset from low to high at which the bytes differ, or else high.
-fn Index.agreement_within(self, first: Size, second: Size, low: Size, high: Size) -> Size {
-  require low <= high, first + high <= @bytes.size, second + high <= @bytes.size
+fn Index.agreement_within(
+  self,
+  other: Index,
+  first: Size,
+  second: Size,
+  low: Size,
+  high: Size,
+) -> Size {
+  require low <= high, first + high <= @bytes.size, second + high <= other.bytes.size
 
   claim low <= result <= high
-  claim result == high or @bytes[first + result] != @bytes[second + result]
-  claim if @hash_alike(first, second, low) { @hash_alike(first, second, result) }
+  claim result == high or @bytes[first + result] != other.bytes[second + result]
+  claim @bytes[first + low..first + result] == other.bytes[second + low..second + result]
+  claim if @hash_alike_across(other, first, second, low) {
+    @hash_alike_across(other, first, second, result)
+  }
 
-  size = low + @bytes[first + low..first + high].common_prefix(@bytes[second + low..]).size
-  proof if @hash_alike(first, second, low) {
+  size = low + @bytes[first + low..first + high].common_prefix(other.bytes[second + low..]).size
+  proof if @hash_alike_across(other, first, second, low) {
     more = @bytes[first + low..first + size]
     polynomials.collisions_go_on(
       @base(),
       @bytes[first..first + low],
-      @bytes[second..second + low],
+      other.bytes[second..second + low],
       more,
     )
   }

@@ -10,6 +10,16 @@ pub spec fn agree(bytes: [u8], first: Int, second: Int, size: Int) -> Bool {
     and bytes[first..first + size] == bytes[second..second + size]
 }
 
+// Whether the `size` bytes at `first` in one buffer are also at `second` in the other.
+pub spec fn agree_across(bytes: [u8], other: [u8], first: Int, second: Int, size: Int) -> Bool {
+  0 <= first
+    and 0 <= second
+    and 0 <= size
+    and first + size <= bytes.size
+    and second + size <= other.size
+    and bytes[first..first + size] == other[second..second + size]
+}
+
 // Two passages that agree do so in each of their parts.
 pub proof fn part_agrees(bytes: [u8], first: Int, second: Int, size: Int, skipped: Int, part: Int) {
   require agree(bytes, first, second, size), skipped >= 0, part >= 0, skipped + part <= size
