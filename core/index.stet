@@ -213,7 +213,8 @@ pub inline fn Index.equal(self, first: Size, second: Size, size: Size) -> Bool {
 
   claim result == (@bytes[first..first + size] == @bytes[second..second + size])
 
-  first == second or @equal_across(self, first, second, size)
+  not @differ_at_once(self, first, second, size)
+    and (first == second or @confirm(self, first, second, size))
 }
 
 // Like `equal`, but `second` is a position in the other index's buffer.
