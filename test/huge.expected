@@ -6,6 +6,8 @@ spacing 5000, passage 0: true (3000000, 3000000)
 spacing 5000, passage 1: true (3000000, 3000000)
 spacing 5000, passage 2: true (3000000, 3000000)
 spacing 5000, whole: true
+the tail from 0: (true, true) (4314967295, 4314967295)
+the tail from 4294967297: (true, true) (19999998, 19999998)
 pattern 0 is at 1000
 pattern 1 is at 4294965296
 pattern 2 is at 4297967296

@@ -9,6 +9,21 @@ import random
 const border = 1 << 32
 const passage_size = 5000
 
+// Without its first byte, the buffer agrees with the whole of it for over 4 GiB.
+fn compare_with_tail(hasher: Hasher, bytes: [u8]) {
+  (whole, tail) = (Index.new(hasher, bytes, 256), Index.new(hasher, bytes[1..], 5000))
+  for at in [0, border + 1] {
+    size = tail.bytes.size - at
+    are_same = (
+      whole.equal_across(tail, at + 1, at, size),
+      tail.likely_equal_across(whole, at, at + 1, size),
+    )
+    agreements =
+      (tail.agreement_across(whole, at, at + 1), whole.likely_agreement_across(tail, at + 1, at))
+    Console.print("the tail from {at}: {are_same} {agreements}")
+  }
+}
+
 fn main() {
   var rng = random.new(1), bytes = List.filled(border + 20_000_000, u8(0))
   passages = List.filled_by(3, _ => rng.bytes(passage_size).map(byte => byte | 1))
@@ -36,6 +51,8 @@ fn main() {
     whole = index.fingerprint(0, border + 1).join(index.fingerprint(border + 1, bytes.size))
     Console.print("spacing {spacing}, whole: {whole == hasher.fingerprint(bytes)}")
   }
+
+  compare_with_tail(hasher, bytes)
 
   searcher = Searcher.new(hasher, passages.map(passage => passage[..]))
   matches = searcher.find_all(bytes)
