@@ -1,8 +1,9 @@
 # fingerprints
 A Stet package of polynomial prefix hashes modulo 2^61 - 1. After one pass over a buffer, it can
-fingerprint and compare any ranges without rereading them. It also finds repeated passages and those
-that documents share, and searches for thousands of patterns at once. On large inputs, these jobs and
-indexing use all cores, and give the same answers on any number of them. It needs no permissions.
+fingerprint any ranges without rereading them, and compare them with each other or with another
+buffer's. It also finds repeated passages and those that documents share, and searches for thousands of
+patterns at once. On large inputs, these jobs and indexing use all cores, and give the same answers on
+any number of them. It needs no permissions.
 
 Add it to a project with `stet add PATH/TO/THIS/FOLDER local/fingerprints`, and then:
 
@@ -26,6 +27,32 @@ test "a short tour" {
 ```
 
 demo/main.stet is a whole program: `stet build demo/main.stet -o tmp/demo && tmp/demo`.
+
+## Comparing two buffers
+Each comparison has an `_across` form, which takes a second index. Each position counts from the start
+of its own buffer, and may be at its end. The indexes may differ in size and in spacing, or be the same
+one. Nothing is copied or built.
+
+```stet
+import local/fingerprints { Hasher, Index }
+
+test "two versions of a file are compared" {
+  hasher = Hasher.new(u64(Random.below(Int.max_value())))
+  before = Index.new(hasher, "the cat sat")
+  after = Index.new(hasher, "a cat sat down", spacing: 16)
+
+  // The first position is in `before`, and the second is in `after`.
+  expect before.equal_across(after, 4, 2, size: 3)
+  expect not before.likely_equal_across(after, 4, 6, size: 3)
+
+  // They agree on " cat sat", and there `before` ends.
+  expect before.agreement_across(after, 3, 1) == 8
+  expect after.likely_agreement_across(before, 1, 3) == 8
+}
+```
+
+**Make both indexes with the same seed or base.** Fingerprints from different bases can't be compared,
+so the `likely_` calls then read the bytes. Their answers are exact, but take that much longer.
 
 ## What documents share
 `find_shared` takes many documents, and says which parts of each are also somewhere else. Each document
@@ -61,9 +88,9 @@ byte that no other covers.
 agrees for longest. So the passages don't list every document that another has something in common with.
 
 ## The calls
-Positions and sizes count bytes. A range outside the buffer, a `min_size` or `spacing` of 0, a list of
-groups that isn't as long as the list of documents, or a join of fingerprints from different bases or of
-over 2^56 bytes in all is the caller's bug, and panics.
+Positions and sizes count bytes. A range or a position outside its buffer, a `min_size` or `spacing` of
+0, a list of groups that isn't as long as the list of documents, or a join of fingerprints from different
+bases or of over 2^56 bytes in all is the caller's bug, and panics.
 
 | Call | What it does |
 |-|-|
@@ -75,6 +102,9 @@ over 2^56 bytes in all is the caller's bug, and panics.
 | `index.equal(first, second, size)` | Says whether two ranges are the same, and confirms a yes by reading them. |
 | `index.agreement(first, second)` | Counts the bytes that are the same from two positions on, by reading them. |
 | `index.likely_equal(…)`, `index.likely_agreement(…)` | The same in constant and logarithmic time, since they trust the hashes of long ranges. A collision can make them say too much, but never too little. |
+| `index.equal_across(other, first, second, size)` | Like `equal`, where `first` is in this index's buffer and `second` is in the other's. |
+| `index.agreement_across(other, first, second)` | Like `agreement`, with a position in each buffer. The count stops at the end of either. |
+| `index.likely_equal_across(…)`, `index.likely_agreement_across(…)` | The same in constant and logarithmic time, if the indexes have the same base. A collision can make them say too much, but never too little. |
 | `find_repeats(hasher, bytes, min_size)` | Returns each `Repeat { first, second, size }`, in order of `second`. Any `min_size` bytes that also occur earlier are inside one of the later copies. Copies may overlap. |
 | `longest_repeat(hasher, bytes, min_size = 1)` | Returns a longest repeat, or none. On a large buffer with only short repeats, a `min_size` of 32 or more saves a slower search for them. |
 | `find_shared(hasher, documents, min_size, groups = none)` | Returns a `Shared { byte_count, passages }` for each document. A `Passage { start, size, other, other_start }` says that those bytes are also in document number `other`. |
@@ -101,6 +131,9 @@ ranges that differ near their start are told apart in about 30 ns, at any spacin
 | 1 | 8 bytes | 110 ms | 45 ns | 150 ns | 1.5 µs |
 | 16 | 1/2 byte | 30 ms | 105 ns | 320 ns | 2 µs |
 | 256 | 1/32 byte | 10 ms | 130 ns | 400 ns | 3 µs |
+
+Across two buffers, a query costs about what it would at the wider of their spacings. At 16 and 256,
+`likely_equal_across` takes 450 ns, and `likely_agreement_across` 3.5 µs. bench/versions/ has the program.
 
 | Job | Source code | Access log | Random DNA |
 |-|-|-|-|
@@ -191,6 +224,8 @@ These are proved for every input and every base, however often hashes collide, f
 - An index keeps at most one 8-byte hash for every `spacing` bytes, and one more.
 - `equal` and `agreement` are exact. The `likely_` calls never say too little, and say too much only
   of two ranges whose hashes collide.
+- So it is with their `_across` forms, for any two indexes. Neither kind of agreement runs past the end
+  of either buffer. If the bases differ, the `likely_` forms are exact too.
 - `Searcher.new` keeps the patterns as they were given, and refuses them only if one is empty.
 - `find_all` returns every occurrence of every pattern and nothing else, once each and in order.
 - `each_match` visits only real matches, once each and in order, and all of them unless `visit` fails.
@@ -211,11 +246,11 @@ The claims are in fingerprints.stet, in proved.stet, and on the methods in core/
 core/proofs/.
 
 **Where the proofs stop.**
-- That a call ends is proved in parts. `likely_agreement` and `Searcher.new` end, and so does a core's
-  work on one piece of a search, or on one region or shard in a round of repeat finding. Each step of a
-  search moves on or shrinks its pieces. The rounds' gap falls to 1, and each round then leaves fewer
-  windows in doubt. Each try of `longest_repeat` rules out a size. But no claim says that a whole call
-  which uses all cores ends, since Stet can prove that only of code that can't panic.
+- That a call ends is proved in parts. `likely_agreement`, its `_across` form and `Searcher.new` end,
+  and so does a core's work on one piece of a search, or on one region or shard in a round of repeat
+  finding. Each step of a search moves on or shrinks its pieces. The rounds' gap falls to 1, and each
+  round then leaves fewer windows in doubt. Each try of `longest_repeat` rules out a size. But no claim
+  says that a whole call which uses all cores ends, since Stet can prove that only of code that can't panic.
 - The claims that `each_match` misses nothing, keeps the order and lets no batches pile up are about
   `report`, the one-line helper that calls `visit`. That the visitor itself is given them all, in order,
   is only tested. `each_match` is generic, so it's proved for the visitors that this package gives it,
@@ -232,6 +267,7 @@ compiler can't show to be in range. A mistake there panics, and doesn't give a w
 - A seed always gives the same base, and which copies are reported doesn't depend on the seed unless
   hashes collide.
 - A long run is reported in few pieces.
+- Comparing two buffers copies nothing, and the `likely_` forms are quick however long the ranges are.
 - `find_shared` names the same copies under every hasher and on any number of cores, and keeps to its
   limits on time and memory.
 - Blank stretches don't make a search slow, and repeat finding keeps to its limit on memory in page
@@ -241,11 +277,12 @@ The chance of a collision, the times in the tables, and the memory that repeat f
 buffers are neither proved nor tested.
 
 The tests also compare the answers with the slow versions in tests/plain.tests, with bases that are
-chosen to collide as well as good ones. Eight scripts run the optimized code on several cores:
+chosen to collide as well as good ones. Nine scripts run the optimized code on several cores:
 - test/large.sh and test/load.sh run each job on 20 MB. test/load.sh does so on one core too.
 - test/shapes.sh does so on 1 MB each of 11 unusual buffers, such as zeros and a Fibonacci word. It and
   test/load.sh compare their answers with those of the package before it was tuned.
-- test/huge.sh indexes, searches, and finds repeats and shared passages in a buffer of over 4 GiB.
+- test/huge.sh indexes, compares, searches, and finds repeats and shared passages in over 4 GiB.
+- test/versions.sh measures the time and memory of comparing two buffers of 100 MB.
 - test/growth.sh checks that an index's queries take about as long on long ranges as on short ones,
   and that in a run, so does a long pattern or `min_size`.
 - test/image_search.sh times searches of blank stretches with many fills, for patterns that look like

@@ -23,7 +23,7 @@ pub type Hasher = hashing.Hasher
 // Stands for a run of bytes, and can be compared, joined, or used as a Map's key.
 pub type Fingerprint = hashing.Fingerprint
 
-// Fingerprints and compares any ranges of one buffer.
+// Fingerprints any ranges of one buffer, and compares them with each other or with another index's.
 pub type Index = index.Index
 
 // The least number of bytes from one of an index's checkpoints to the next.

@@ -164,3 +164,18 @@ test "indexes with different bases are compared exactly" {
     expect are_same(other, index, 0, 0, size) == (size == 4000)
   }
 }
+
+// This is README.md's example.
+test "two versions of a file are compared" {
+  hasher = Hasher.new(u64(Random.below(Int.max_value())))
+  before = Index.new(hasher, "the cat sat")
+  after = Index.new(hasher, "a cat sat down", spacing: 16)
+
+  // The first position is in `before`, and the second is in `after`.
+  expect before.equal_across(after, 4, 2, size: 3)
+  expect not before.likely_equal_across(after, 4, 6, size: 3)
+
+  // They agree on " cat sat", and there `before` ends.
+  expect before.agreement_across(after, 3, 1) == 8
+  expect after.likely_agreement_across(before, 1, 3) == 8
+}
