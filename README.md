@@ -222,17 +222,18 @@ These are proved for every input and every base, however often hashes collide, f
   and at any spacing. Joining the fingerprints of adjacent ranges gives exactly that of the whole.
 - No seed gives a base that's less than 256 from 0 or from the prime, such as 0, 1 or -1.
 - An index keeps at most one 8-byte hash for every `spacing` bytes, and one more.
-- `equal` and `agreement` are exact. The `likely_` calls never say too little, and say too much only
-  of two ranges whose hashes collide.
-- So it is with their `_across` forms, for any two indexes. Neither kind of agreement runs past the end
-  of either buffer. If the bases differ, the `likely_` forms are exact too.
+- `equal`, `agreement` and their `_across` forms are exact, for any two indexes.
+- The `likely_` calls never say too little, and say too much only of two ranges whose hashes collide.
+  If two indexes have different bases, they're exact.
+- No agreement, exact or likely, runs past the end of either buffer.
 - `Searcher.new` keeps the patterns as they were given, and refuses them only if one is empty.
 - `find_all` returns every occurrence of every pattern and nothing else, once each and in order.
-- `each_match` visits only real matches, once each and in order, and all of them unless `visit` fails.
-  It takes them in at most 64 batches at a time, each of at most 32,768 matches, or one for each
-  pattern if that's more. It visits them all before it looks for more.
+- `each_match` finds the same matches in the same order, and only stops early if `visit` fails. The last
+  step, a line that hands each one to `visit`, is only tested.
+- `each_match` holds at most 64 batches of matches, and is done with those before it looks for more. A
+  batch has at most 32,768 matches, or one for each pattern if that's more.
 - Every repeat from `find_repeats` or `longest_repeat` is two equal ranges at different places, is at
-  least `min_size` long, and goes on for as long as they agree.
+  least `min_size` long, and reaches forward for as long as they agree. It needn't reach back as far.
 - `find_repeats` overlooks nothing: any `min_size` bytes that also occur earlier are inside one of its
   later copies. Those are in order, and none lies inside another.
 - No repeat is longer than the one from `longest_repeat`, which returns none only if there's no repeat
@@ -246,17 +247,14 @@ The claims are in fingerprints.stet, in proved.stet, and on the methods in core/
 core/proofs/.
 
 **Where the proofs stop.**
-- That a call ends is proved in parts. `likely_agreement`, its `_across` form and `Searcher.new` end,
-  and so does a core's work on one piece of a search, or on one region or shard in a round of repeat
-  finding. Each step of a search moves on or shrinks its pieces. The rounds' gap falls to 1, and each
-  round then leaves fewer windows in doubt. Each try of `longest_repeat` rules out a size. But no claim
-  says that a whole call which uses all cores ends, since Stet can prove that only of code that can't panic.
-- The claims that `each_match` misses nothing, keeps the order and lets no batches pile up are about
-  `report`, the one-line helper that calls `visit`. That the visitor itself is given them all, in order,
-  is only tested. `each_match` is generic, so it's proved for the visitors that this package gives it,
-  of which the one in proved.stet can fail.
-- The limits on memory count an index's hashes, and the batches that a search hands over. They leave
-  out the hasher's tables, a searcher's tries, a list's spare room, and a core's scratch space.
+- Nothing is proved about how long a call takes. `likely_agreement`, its `_across` form and
+  `Searcher.new` are proved to end. So are the main steps of a search and of repeat finding, but no
+  whole call that uses all cores is.
+- The only limits on memory that are proved are the two above, on an index's hashes and on the batches
+  of `each_match`. They leave out the hasher's tables, the searcher itself, a list's spare room, and each
+  core's scratch space.
+- `each_match` is proved for the visitors that this package gives it, one of which can fail. It isn't
+  proved afresh for yours.
 - The proofs rely on the claims of Stet's own library, and on parallel loops giving a plain loop's result.
 
 **Checked on every call:** the rules for arguments under "The calls", and any index or sum that the
@@ -268,10 +266,10 @@ compiler can't show to be in range. A mistake there panics, and doesn't give a w
   hashes collide.
 - A long run is reported in few pieces.
 - Comparing two buffers copies nothing, and the `likely_` forms are quick however long the ranges are.
-- `find_shared` names the same copies under every hasher and on any number of cores, and keeps to its
-  limits on time and memory.
-- Blank stretches don't make a search slow, and repeat finding keeps to its limit on memory in page
-  files. That its answers are right, however few anchors it looks up at a time, is proved.
+- `find_shared` names the same copies under every hasher and on any number of cores.
+- Blank stretches don't make a search slow.
+- `find_shared` keeps to its limits on time and memory, and repeat finding to its limit on memory, on
+  the tests' inputs. REVIEWS.md has others where they don't.
 
 The chance of a collision, the times in the tables, and the memory that repeat finding takes in other
 buffers are neither proved nor tested.
