@@ -51,3 +51,61 @@ README.md or NOTES.md already names these gaps, or comes close to it.
 - Searches for near misses of 4 KB to 1 MB in 14 kinds of text, for a million patterns, and for one
   pattern that's listed 50,000 times.
 - I didn't try buffers of over 4 GiB, or other numbers of cores.
+
+## 2027-01-07, at a08b252
+This second review looked where the one above didn't. The code is the same, so its three bugs still
+stand. I saw no wrong answer and no panic, and found one more bug, in memory. The figures were taken in
+the same way.
+
+### Bugs
+1. **`find_repeats` takes over six times its limit on memory, on blank records of nearly equal sizes.**
+   - Input: 100,000,000 zeros. Starting at `at = 0`, and for as long as it fits, write `RECORD` at `at`,
+     and then add `6 + rng.between(1016, 1024)` to `at`. Call `find_repeats(hasher, bytes, 4096)`.
+   - Right: at most 220 MB. README.md promises twice the size and 20 MB "in a buffer with many blank
+     stretches, of any fill", and NOTES.md's rule 8 says that they don't make it run out of memory.
+     README.md excepts near repeats only in "a buffer that isn't blank". This one is over 99% zeros, in
+     97,000 stretches.
+   - Seen: 97,516 repeats, all real, in 1,457 MB. It took about as much with seeds 1, 2 and 3, and on
+     one core. A buffer of 1 GB took 14 GB.
+   - It isn't one unlucky size. In the worst cases, each stretch is about a quarter of `min_size`:
+
+     | Zeros after each `RECORD` | `min_size` | Memory |
+     |-|-|-|
+     | 120 to 128 | 512 | 1,305 MB |
+     | 56 to 64 | 256 | 950 MB |
+     | 1,000 to 1,020 | 4,096 | 439 MB |
+     | 240 to 250 | 1,024 | 300 MB |
+     | 2,000 to 2,020 | 4,096 | 184 MB, which is within the limit |
+     | 900 to 1,000 | 4,096 | 71 MB, likewise |
+
+### For the owner to decide
+- **`Hasher.with_base(256)` makes repeats and shared passages up to hundreds of times slower in blank
+  data.** That's the textbook base, so a user who matches another program's hashes may well choose it.
+  README.md only warns of a weak base "such as 0 or 1", and counts 256 among those that a seed may give.
+  The bytes and windows that were covered came to the same counts as under seed 7. Bases 31 and 257 were
+  fine on the first input and on 10 MB of pages.
+  - 10,000,000 zeros, with 3,333 random bytes at random places: `find_shared` of its two halves, with a
+    `min_size` of 4,096, takes 40 s where seed 7 takes 0.2 s. `find_repeats` takes 9 s against 0.2 s.
+  - A picture of 2 MB, whose row y has y zeros and then 6,400 - y bytes of FF: `find_repeats` with a
+    `min_size` of 4,096 takes 20 s against 0.05 s.
+  - README.md's page file of 105 MB, filled with zeros: `longest_repeat` takes 20 s against 2.3 s.
+- **Many long patterns that fit one run can make a search take a minute.** README.md names this gap,
+  but gives no figure. The text is 100 MB of one random page of 4,096 bytes, over and over. For each k
+  below 1,000, a pattern has the 200,000 bytes from k on, and then a wrong byte. Finding that there's no
+  match takes 64 s. With 100 such patterns of 1 MB, it takes 7 s.
+
+### What I tried
+- Buffers of 4.3 GB that are random, periodic or zeros, with copies planted across 2^32. There were
+  spacings from 2 to over 2^32, values of `min_size` past 2^30, 2^31 and 2^32, 10,000 patterns, and a
+  pattern of over 4 GiB. Shared passages were only tried in zeros at that size. All were right.
+- The same jobs on 1, 3 and 4 cores, without AVX-512, unoptimized, as Wasm and as JavaScript, and from
+  inside a caller's own tasks and parallel loops. The answers were identical. JavaScript was only
+  compared on buffers of under 25 KB, since a run with ones of up to 2 MB hadn't ended in five minutes.
+- Adding the package to a new project with no permissions, and running README.md's three examples there.
+- Time and memory of repeats, shared passages and searches on 30 more kinds of 40 MB buffer, such as
+  counters, drifting versions, pictures, sampled tones and runs of zeros with drawn sizes. None took over
+  2.2 s. Then 430 drawn buffers of blank records, which found the bug.
+- `find_shared` on two 50 MB versions with 10 to 1,000 edits and a `min_size` of up to 1 MB, and on
+  periodic documents. It kept to its limits.
+- Searches for 5,000 fragments of page files with 20 fills. The slowest took about a second.
+- I didn't try more than four cores, or another kind of processor.
