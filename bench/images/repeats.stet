@@ -6,35 +6,8 @@
 import codec
 import fingerprints { Hasher, Repeat, find_repeats, longest_repeat }
 import random { Rng }
-import unix { Process }
+import ./measuring { measure }
 import ./pages { page_file, page_size }
-
-data FalseRepeat { repeat: Repeat }
-
-data TooMuchMemory { megabytes: Int, allowed: Int }
-
-const repeat_bytes = 24
-
-fn peak_memory() -> Int {
-  :ok(_, _, peak) = Process.resource_usage() else panic("no peak memory is reported")
-  peak
-}
-
-fn measure(bytes: [u8], find: fn() -> List<Repeat>) -> List<Repeat> {
-  (start, peak_before) = (Clock.monotonic(), peak_memory())
-  repeats = find()
-  spent = Clock.monotonic() - start
-  megabytes = (peak_memory() - peak_before - repeat_bytes * repeats.size) / 1_000_000
-  Log.line("{spent.ms()} ms, {megabytes} MB, {repeats.size} repeats")
-  allowed = 2 * bytes.size / 1_000_000 + 20
-  if megabytes > allowed { fail TooMuchMemory { megabytes, allowed } }
-  for repeat in repeats {
-    shared = bytes[repeat.first..].common_prefix(bytes[repeat.second..]).size
-    if repeat.first >= repeat.second or repeat.size != shared { fail FalseRepeat { repeat } }
-  }
-
-  repeats
-}
 
 // Counts the windows that the later copies hold.
 fn windows_covered(repeats: [Repeat], min_size: Size) -> Int {

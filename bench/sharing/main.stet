@@ -6,15 +6,11 @@
 import codec
 import fingerprints { Hasher, Passage, Shared, find_shared }
 import random { Rng }
-import unix { Process }
+import ../images/measuring { TooMuchMemory, TooSlow, usage_so_far }
 import ../images/pages { blank, page_size }
 import ../load/buffers
 
 data Wrong { what: Text }
-
-data TooSlow { spent: Duration }
-
-data TooMuchMemory { megabytes: Int, allowed: Int }
 
 const total_size = 100_000_000
 
@@ -22,12 +18,6 @@ const total_size = 100_000_000
 const most_work = 20s
 
 const passage_bytes = 32
-
-// Returns the processor's time and the peak memory so far.
-fn usage_so_far() -> (Duration, Int) {
-  :ok(user, system, peak) = Process.resource_usage() else panic("no usage is reported")
-  (Duration.from_ms((user + system) / 1000), peak)
-}
 
 fn measure(documents: [[u8]], min_size: Size, groups: [Int]? = none) -> List<Shared> {
   (start, (work_before, _)) = (Clock.monotonic(), usage_so_far())
