@@ -1,5 +1,6 @@
 #!/bin/sh
-# Checks the memory that repeat finding takes in buffers that are little but blank stretches.
+# Checks the memory that repeat finding takes in buffers that are little but blank stretches. The
+# drawn buffers' answers came from the package as it was when they could take any amount.
 set -e
 stet build bench/images/stretches.stet -o tmp/stretches
 {
@@ -7,5 +8,6 @@ stet build bench/images/stretches.stet -o tmp/stretches
   tmp/stretches records 255 1016 4096
   tmp/stretches records 0 120 512
   tmp/stretches records 0 56 256
+  for seed in $(seq 16) 32 33 69 129 134 145 164 199; do tmp/stretches drawn $seed; done
 } > tmp/stretches.answers
 diff test/stretches.expected tmp/stretches.answers

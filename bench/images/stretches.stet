@@ -5,6 +5,7 @@
 // It prints an answer that every correct version of the package would give, and logs the costs.
 
 import fingerprints { Hasher, find_repeats }
+import random { Rng }
 import ./measuring { measure }
 import ./pages { blank }
 
@@ -39,9 +40,42 @@ fn records(fill: u8, least: Size) -> List<u8> {
   bytes
 }
 
+type Sizes = nearly_equal | a_few | any_size | shrinking
+
+// Returns the size of a stretch that's this many thousandths of the way through the buffer.
+fn Sizes.draw(self, edit rng: Rng, usual: Size, spread: Size, thousandths: Size) -> Size {
+  match self {
+    :nearly_equal => usual + rng.below(spread)
+    :a_few => usual + usual * rng.below(spread) / spread
+    :any_size => rng.below(2 * usual)
+    :shrinking => 2 * usual - usual * thousandths / 1000
+  }
+}
+
+// Draws the stretches' fills and sizes, and the marks between them. A window has from half a
+// stretch to dozens of them.
+fn drawn(seed: u64) -> Text {
+  var rng = random.new(seed), bytes = blank([0], total_size / 2)
+  usual = rng.between(16, 32) << rng.below(1 + rng.below(16))
+  period = if rng.below(2) == 0 { 1 } else { rng.between(1, min(1 << rng.below(11), usual / 4)) }
+  fills = List.filled_by([1, 1, 1, 3][rng.below(4)], _ => blank(rng.bytes(period), 2 * usual))
+  marks = List.filled_by(1 << rng.below(1 + rng.below(6)), _ => rng.bytes(rng.between(1, 8)))
+  (sizes, spread) = (Sizes.all[rng.below(Sizes.all.size)], rng.between(2, 16))
+  var at = 0
+  while at < bytes.size {
+    size = sizes.draw(edit rng, usual, spread, 1000 * at / bytes.size)
+    at = write(edit bytes, at, marks[rng.below(marks.size)])
+    at = write(edit bytes, at, fills[rng.below(fills.size)][..size])
+  }
+
+  min_size = max((rng.between(usual, 2 * usual) << rng.below(6)) / 2, 256)
+  "{sizes.name} near {usual}, period {period}, {covered(bytes, min_size)}"
+}
+
 fn run(job: Str, numbers: [Int]) -> Text? {
   match (job, numbers) {
     ("records", [fill, least, min_size]) => covered(records(u8(fill), least), min_size)
+    ("drawn", [seed]) => drawn(u64(seed))
     else => none
   }
 }
@@ -49,7 +83,7 @@ fn run(job: Str, numbers: [Int]) -> Text? {
 fn main() -> u8 {
   words = Env.args().map(arg => "{arg}")
   answer = run(words.first() else "", words.filter_map(word => word.to_int())) else {
-    Log.line("usage: stretches records FILL LEAST MIN_SIZE")
+    Log.line("usage: stretches records FILL LEAST MIN_SIZE | drawn SEED")
     return 2
   }
 
