@@ -18,7 +18,9 @@
    across any two.
 7. An index stores no more than its spacing allows, and `each_match` holds only a limited batch of
    matches, however many the text has.
-8. Blank stretches in my buffer don't make a search hang, or repeat finding run out of memory.
+8. Blank stretches in my buffer don't make a search hang, or repeat finding run out of memory. If it has
+   many, of any fill and any sizes, repeats of 256 bytes or more take at most twice its size and 20 MB,
+   beside the buffer and the results.
 9. I'm told of every byte that a document shares with another group, and of no other, whatever order
    my documents are in.
 10. Every passage is really in both documents, even if hashes collide.
@@ -34,8 +36,9 @@
   earlier copy.
 - Patterns that share a long beginning don't cost a try for each of their sizes. A search for 5,000
   fragments of a page file of 10 MB takes under a second on four cores, whatever fills its pages.
-- In such a file, repeats of 256 bytes or more and the longest repeat each take at most twice the
-  buffer's size and 20 MB, beside the buffer and the results.
+- Where passages almost repeat, repeat finding puts memory before speed only if the buffer has many blank
+  stretches. It looks for those at up to 8,192 places. It's enough that one place begins 32 bytes and
+  eight copies of a fill of up to 1,024 bytes, or that a quarter of them begin two copies.
 - A pattern that's listed twice is reported once under each of its numbers.
 - A `likely_` call reads short ranges and the start of long ones, so under a collision it may say
   no where `==` on the fingerprints says yes.

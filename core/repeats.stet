@@ -23,6 +23,7 @@ part proofs/gathering, proofs/longest, proofs/rounds
 
 import parallel
 import ./anchors
+import ./blanks
 import ./hasher { Hasher }
 import ./index { Index }
 import ./lots { Drawer, Lots }
@@ -157,12 +158,12 @@ fn find_in_regions(
     layout = Layout.new(bytes.size, region_size, 2 * doubt_count / (gap + 1))
     round = Round { gap, key_size: min_size - gap + 1, layout, is_first, room }
     doubt_count = run_round(hasher, edit regions, round, proof_only(plan))
-
-    // Passages that almost repeat may crowd a later round too. But that's ordinary in text, where
-    // thinning would cost more time than the memory is worth.
-    if is_first and regions.all(region => region.kept is none) { room = none }
-    is_first = false
     gap = next_gap(gap)
+
+    // A window has at most `gap` anchors, so a few can't crowd a round.
+    may_crowd = doubt_count > first_room / gap
+    if is_first and not (may_crowd and keeps_to_room(bytes, min_size, regions)) { room = none }
+    is_first = false
   }
 
   proof all_are_covered(plan, regions)
@@ -177,6 +178,15 @@ fn find_in_regions(
 
   proof keep_plan(plan, untidy, regions)
   gather(bytes, regions, proof_only(plan))
+}
+
+// Says whether the rounds after the first are held to the room too. Passages that almost repeat may
+// crowd them, but that's ordinary in text, where thinning would cost more time than the memory is
+// worth. Blank stretches usually crowd the first round as well, though not if each of its gaps
+// reaches from one stretch to the next.
+fn keeps_to_room(bytes: [u8], min_size: Size, regions: [Region]) -> Bool {
+  regions.any(region => region.kept is not none)
+    or min_size >= thrifty_size and blanks.seem_common(bytes)
 }
 
 // A wider gap has fewer anchors, but hashes fewer of a window's bytes at each, which leaves more
