@@ -2,6 +2,8 @@ records 0 1016 4096: repeats of 4096 cover 99945461 bytes
 records 255 1016 4096: repeats of 4096 cover 99945461 bytes
 records 0 120 512: repeats of 512 cover 99992949 bytes
 records 0 56 256: repeats of 256 cover 99996341 bytes
+stairs 3000: repeats of 3000 cover 98874249 bytes
+stairs 4096: repeats of 4096 cover 97901823 bytes
 drawn 1: shrinking near 864, period 1, repeats of 611 cover 49999992 bytes
 drawn 2: a_few near 68, period 5, repeats of 256 cover 49984323 bytes
 drawn 3: any_size near 108, period 7, repeats of 256 cover 48324768 bytes

@@ -40,6 +40,17 @@ fn records(fill: u8, least: Size) -> List<u8> {
   bytes
 }
 
+// Runs of 0, 1, 2, 3, … zeros, each followed by a 1.
+fn stairs() -> List<u8> {
+  var bytes = blank([0], total_size), at = 0, run_size = 0
+  while at < bytes.size {
+    run_size += 1
+    at = write(edit bytes, at, [1]) + run_size
+  }
+
+  bytes
+}
+
 type Sizes = nearly_equal | a_few | any_size | shrinking
 
 // Returns the size of a stretch that's this many thousandths of the way through the buffer.
@@ -75,6 +86,7 @@ fn drawn(seed: u64) -> Text {
 fn run(job: Str, numbers: [Int]) -> Text? {
   match (job, numbers) {
     ("records", [fill, least, min_size]) => covered(records(u8(fill), least), min_size)
+    ("stairs", [min_size]) => covered(stairs(), min_size)
     ("drawn", [seed]) => drawn(u64(seed))
     else => none
   }
@@ -83,7 +95,7 @@ fn run(job: Str, numbers: [Int]) -> Text? {
 fn main() -> u8 {
   words = Env.args().map(arg => "{arg}")
   answer = run(words.first() else "", words.filter_map(word => word.to_int())) else {
-    Log.line("usage: stretches records FILL LEAST MIN_SIZE | drawn SEED")
+    Log.line("usage: stretches records FILL LEAST MIN_SIZE | stairs MIN_SIZE | drawn SEED")
     return 2
   }
 
