@@ -4,6 +4,14 @@ records 0 120 512: repeats of 512 cover 99992949 bytes
 records 0 56 256: repeats of 256 cover 99996341 bytes
 stairs 3000: repeats of 3000 cover 98874249 bytes
 stairs 4096: repeats of 4096 cover 97901823 bytes
+growing 1: repeats of 4092 cover 98135415 bytes
+growing 2: repeats of 4059 cover 98453148 bytes
+growing 3: repeats of 3274 cover 98806449 bytes
+growing 4: repeats of 2677 cover 99325662 bytes
+growing 5: repeats of 3550 cover 98815860 bytes
+growing 6: repeats of 2565 cover 99175035 bytes
+growing 7: repeats of 4973 cover 97680564 bytes
+growing 8: repeats of 3188 cover 99045999 bytes
 drawn 1: shrinking near 864, period 1, repeats of 611 cover 49999992 bytes
 drawn 2: a_few near 68, period 5, repeats of 256 cover 49984323 bytes
 drawn 3: any_size near 108, period 7, repeats of 256 cover 48324768 bytes

@@ -10,6 +10,7 @@ stet build bench/images/stretches.stet -o tmp/stretches
   tmp/stretches records 0 56 256
   tmp/stretches stairs 3000
   tmp/stretches stairs 4096
+  for seed in $(seq 8); do tmp/stretches growing $seed; done
   for seed in $(seq 16) 32 33 69 129 134 145 164 199; do tmp/stretches drawn $seed; done
 } > tmp/stretches.answers
 diff test/stretches.expected tmp/stretches.answers

@@ -40,15 +40,23 @@ fn records(fill: u8, least: Size) -> List<u8> {
   bytes
 }
 
-// Runs of 0, 1, 2, 3, … zeros, each followed by a 1.
-fn stairs() -> List<u8> {
-  var bytes = blank([0], total_size), at = 0, run_size = 0
+// Runs of the fill that each end in the mark. The first is empty, and every `tread` runs they grow
+// by a byte.
+fn stairs(fill: u8, mark: [u8], tread: Size) -> List<u8> {
+  var bytes = blank([fill], total_size), at = 0, count = 0
   while at < bytes.size {
-    run_size += 1
-    at = write(edit bytes, at, [1]) + run_size
+    count += 1
+    at = write(edit bytes, at, mark) + count / tread
   }
 
   bytes
+}
+
+// Most of the stretches are longer than a window, and some are shorter.
+fn drawn_stairs(seed: u64) -> Text {
+  var rng = random.new(seed)
+  bytes = stairs(u8(rng.below(256)), rng.bytes(rng.between(1, 4)), rng.between(1, 3))
+  covered(bytes, rng.between(2000, 5000))
 }
 
 type Sizes = nearly_equal | a_few | any_size | shrinking
@@ -86,7 +94,8 @@ fn drawn(seed: u64) -> Text {
 fn run(job: Str, numbers: [Int]) -> Text? {
   match (job, numbers) {
     ("records", [fill, least, min_size]) => covered(records(u8(fill), least), min_size)
-    ("stairs", [min_size]) => covered(stairs(), min_size)
+    ("stairs", [min_size]) => covered(stairs(0, [1], 1), min_size)
+    ("growing", [seed]) => drawn_stairs(u64(seed))
     ("drawn", [seed]) => drawn(u64(seed))
     else => none
   }
@@ -95,7 +104,9 @@ fn run(job: Str, numbers: [Int]) -> Text? {
 fn main() -> u8 {
   words = Env.args().map(arg => "{arg}")
   answer = run(words.first() else "", words.filter_map(word => word.to_int())) else {
-    Log.line("usage: stretches records FILL LEAST MIN_SIZE | stairs MIN_SIZE | drawn SEED")
+    Log.line(
+      "usage: stretches records FILL LEAST MIN_SIZE | stairs MIN_SIZE | growing SEED | drawn SEED"
+    )
     return 2
   }
 
