@@ -508,8 +508,8 @@ inline fn Region.may_settle(self, source: Size, offset: Size, gap: Size) -> Bool
 const extra_reach = 256
 
 // Compares the bytes around an anchor with those around an earlier position. If they share a window
-// that holds the anchor, it records all that they share. It returns whether they did, and how far
-// they agree from the anchor on.
+// that holds the anchor, it records all that they share, unless none of that is in doubt. It
+// returns whether they did, and how far they agree from the anchor on.
 inline fn Region.follow(edit self, source: Size, offset: Size, gap: Size) -> (Bool, Size) {
   proved require source < @start + offset and gap <= @min_size
 
@@ -541,8 +541,13 @@ inline fn Region.follow(edit self, source: Size, offset: Size, gap: Size) -> (Bo
     if size > behind + ahead { run = @run_of(@start + last.low, run.low, size) }
   }
 
-  @doubts.remove_range(run.low, run.high)
-  add_run(edit @found, run)
+  // Every anchor near a window that's in doubt is followed, and in a blank stretch millions of them
+  // may only show what's known.
+  if @doubts.next(run.low, run.high) < run.high {
+    @doubts.remove_range(run.low, run.high)
+    add_run(edit @found, run)
+  }
+
   (true, Int(run.high) - 1 + @min_size - offset)
 }
 
