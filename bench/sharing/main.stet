@@ -21,7 +21,7 @@ const passage_bytes = 32
 
 fn measure(documents: [[u8]], min_size: Size, groups: [Int]? = none) -> List<Shared> {
   (start, (work_before, _)) = (Clock.monotonic(), usage_so_far())
-  found = find_shared(Hasher.new(1), documents, min_size, groups)
+  found = find_shared(Hasher.new(7), documents, min_size, groups)
   (elapsed, (work, peak)) = (Clock.monotonic() - start, usage_so_far())
   (size, passage_count) = (documents.sum(bytes => bytes.size), found.sum(one => one.passages.size))
   (spent, megabytes) =
@@ -135,6 +135,34 @@ fn drawn_pages(seed: u64) -> List<Shared> {
   measure(cut(bytes, count), min_size)
 }
 
+// Two versions of a file, which differ in one byte.
+fn versions(min_size: Size) -> List<Shared> {
+  (size, changed) = (total_size / 2, 35_000_000)
+  var rng = random.new(1), all = blank([0], total_size)
+  scribble(edit rng, edit all[..size])
+  for at in 0..size { all[size + at] = all[at] }
+  all[size + changed] ^= 1
+  found = measure(cut(all, 2), min_size)
+  parts = [(0, changed), (changed + 1, size - changed - 1)].filter(part => part.1 >= min_size)
+  for one in found { check(places(one) == parts, "the versions' passages") }
+  found
+}
+
+fn places(found: Shared) -> List<(Int, Int)> {
+  found.passages.map(passage => (Int(passage.start), Int(passage.size)))
+}
+
+fn thue_morse_letter(at: Size) -> u8 {
+  if u64(at).count_ones() % 2 == 0 { 'a' } else { 'b' }
+}
+
+fn thue_morse_halves() -> List<Shared> {
+  all = List.filled_by(total_size, at => thue_morse_letter(at))
+  found = measure(cut(all, 2), 24_000_000)
+  check(found.map(one => places(one)) == [[(0, 1 << 25)], [(331_648, 1 << 25)]], "the halves")
+  found
+}
+
 fn run(words: [Text]) -> List<Shared>? {
   numbers = words.filter_map(word => word.to_int())
   match words.map(word => word[..]) {
@@ -143,6 +171,8 @@ fn run(words: [Text]) -> List<Shared>? {
     ["grouped", _, _] => copies(numbers[0], numbers[1], is_last_apart: true)
     ["source", _, _] => measure(cut(buffers.source_code(total_size).bytes, numbers[0]), numbers[1])
     ["pages", hex, size] => page_files(try codec.from_hex(hex), try size.to_int())
+    ["versions", _] => versions(numbers[0])
+    ["thue-morse"] => thue_morse_halves()
     ["drawn", _] => drawn_pages(u64(numbers[0]))
     else => none
   }
@@ -159,6 +189,7 @@ fn main() -> u8 {
   words = Env.args().map(arg => "{arg}")
   found = run(words) else {
     Log.line("usage: sharing zeros | drawn SEED | pages FILL_IN_HEX MIN_SIZE")
+    Log.line("    or sharing thue-morse | versions MIN_SIZE")
     Log.line("    or sharing copies|grouped|source DOCUMENT_COUNT MIN_SIZE")
     return 2
   }
