@@ -4,3 +4,4 @@ set -e
 stet build bench/sharing/main.stet -o tmp/long_sharing
 for millions in $(seq 2 2 36); do tmp/long_sharing versions ${millions}000000; done
 tmp/long_sharing thue-morse
+for seed in $(seq 10); do tmp/long_sharing edited $seed; done

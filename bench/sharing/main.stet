@@ -163,6 +163,34 @@ fn thue_morse_halves() -> List<Shared> {
   found
 }
 
+// Draws a file, a few versions of it, and a least size that's a large part of one.
+fn drawn_versions(seed: u64) -> List<Shared> {
+  var rng = random.new(seed), all = blank([0], total_size)
+  count = [2, 2, 3, 10][rng.below(4)]
+  size = total_size / count
+  kind = ["random", "thue-morse", "sparse", "periodic"][rng.below(4)]
+  match kind {
+    "random" => scribble(edit rng, edit all[..size])
+    "thue-morse" => {
+      for at in 0..size { all[at] = thue_morse_letter(at) }
+    }
+    "sparse" => {
+      for _ in 0..rng.between(2, 50) { all[rng.below(size)] = 1 }
+    }
+    else => {
+      period = size / rng.between(2, 50)
+      scribble(edit rng, edit all[..period])
+      for at in period..size { all[at] = all[at - period] }
+    }
+  }
+
+  for at in size..total_size { all[at] = all[at - size] }
+  for _ in 0..rng.between(1, 3 * count) { all[rng.below(total_size)] ^= 2 }
+  min_size = size / rng.between(2, 4 << rng.below(4))
+  Log.line("{count} versions of {kind} bytes, at least {min_size}")
+  measure(cut(all, count), min_size)
+}
+
 fn run(words: [Text]) -> List<Shared>? {
   numbers = words.filter_map(word => word.to_int())
   match words.map(word => word[..]) {
@@ -173,6 +201,7 @@ fn run(words: [Text]) -> List<Shared>? {
     ["pages", hex, size] => page_files(try codec.from_hex(hex), try size.to_int())
     ["versions", _] => versions(numbers[0])
     ["thue-morse"] => thue_morse_halves()
+    ["edited", _] => drawn_versions(u64(numbers[0]))
     ["drawn", _] => drawn_pages(u64(numbers[0]))
     else => none
   }
@@ -189,7 +218,7 @@ fn main() -> u8 {
   words = Env.args().map(arg => "{arg}")
   found = run(words) else {
     Log.line("usage: sharing zeros | drawn SEED | pages FILL_IN_HEX MIN_SIZE")
-    Log.line("    or sharing thue-morse | versions MIN_SIZE")
+    Log.line("    or sharing thue-morse | versions MIN_SIZE | edited SEED")
     Log.line("    or sharing copies|grouped|source DOCUMENT_COUNT MIN_SIZE")
     return 2
   }
