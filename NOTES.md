@@ -27,7 +27,9 @@
 11. Bytes that an exact comparison says are the same really are, in both buffers, even if hashes collide.
 12. An agreement never runs past the end of either buffer.
 13. Comparing two buffers copies nothing, and neither builds an index nor makes one larger.
-14. All of this holds for buffers, and for sets of documents, of over 4 GiB.
+14. Shared passages in 100 MB take under 5 seconds on four cores, for any minimum of 256 or more, however
+    large.
+15. All of this but the time holds for buffers, and for sets of documents, of over 4 GiB.
 
 ## Other rules
 - The exact comparisons, `equal` and `agreement`, read the bytes. The `likely_` ones trust the hashes.

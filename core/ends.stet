@@ -66,6 +66,11 @@ pub inline fn Ends.surround(self, at: Size) -> Bool {
   @pairs[at / @width - @low] is some(pair) and pair.first.at <= at <= pair.last.at
 }
 
+// Whether a position's block has no end at or before it.
+pub inline fn Ends.start_after(self, at: Size) -> Bool {
+  not (@pairs[at / @width - @low] is some(pair) and pair.first.at <= at)
+}
+
 pub inline fn Ends.widen(edit self, twins: Twins) {
   claim @widens(old self) and @surrounds(twins.at)
   claim every end: Twins {

@@ -2,8 +2,8 @@
 //
 // Every window is hashed and dealt to a shard, which guesses a twin for it by its tag. A window
 // with no guess has no twin. Reading all the others would be slow, so a sector only confirms the
-// first and last guess in each block. If one was a collision, the windows that it leaves in doubt
-// are looked up by their bytes.
+// first and last guess in each block. If one was a collision, it confirms more, from the outside
+// in. Only the windows whose own guesses were wrong are looked up by their bytes.
 //
 // Either way, a window gets the first of its twins, so the answer is the same under every hasher.
 //
@@ -221,27 +221,116 @@ fn Pass.settle_doubts(self, sector: Size, shard: Size, edit own: Ends) {
 
   claim adds_twins(@dealer.blocks, old own, own) and @surrounds_matches(sector, shard, own)
 
+  collided = @confirm_guesses(sector, shard, edit own)
+  if collided.size <= few_collisions {
+    @settle_by_reading(sector, shard, collided, edit own)
+  } else {
+    @settle_by_classes(sector, shard, collided, edit own)
+  }
+}
+
+// Widens the ends until they surround each of a hand's right guesses, and returns the entries that
+// are left. It reads at most two right ones in each block, however many the block has.
+fn Pass.confirm_guesses(self, sector: Size, shard: Size, edit own: Ends) -> List<Entry> {
+  proved require @is_valid() and sector < @hands.size and shard < @guesses.size
+
+  claim adds_twins(@dealer.blocks, old own, own)
+  claim every entry in hand_of(@hands, sector, shard) {
+    if is_matched(@dealer, @hands, shard, sector, entry) {
+      own.surrounds(place(@dealer, sector, entry)) or result.has(entry)
+    }
+  }
+
   (start, hand, blocks) = (@dealer.start_of(sector), @hands[sector][shard][..], @dealer.blocks)
-  var doubts = List<Entry>()
-  for i, other in @guesses[shard][sector] {
+  var doubts = List<Doubt>()
+  for i, guessed in @guesses[shard][sector] {
     invariant every k in 0..i {
       @guesses[shard][sector][k] is none
         or own.surrounds(start + hand[k].offset)
-        or doubts.has(hand[k])
+        or any doubt in doubts { doubt.entry == hand[k] }
     }
 
-    if other is not none and not own.surround(start + hand[i].offset) { doubts.push(hand[i]) }
+    if guessed is some(other) and not own.surround(start + hand[i].offset) {
+      doubts.push(Doubt { entry: hand[i], other })
+    }
   }
 
-  if doubts.is_empty() { return }
+  // Going forward finds each block's first end, and going back its last.
+  for doubt in doubts {
+    invariant adds_twins(blocks, old own, own)
+
+    pair = Twins { at: start + doubt.entry.offset, other: doubt.other }
+    if own.start_after(pair.at) and blocks.confirm(pair) { own.widen(pair) }
+  }
+
+  var collided = List<Entry>()
+  for left, doubt in reverse doubts {
+    invariant adds_twins(blocks, old own, own)
+    invariant every i in left..doubts.size {
+      own.surrounds(start + doubts[i].entry.offset) or collided.has(doubts[i].entry)
+    }
+
+    pair = Twins { at: start + doubt.entry.offset, other: doubt.other }
+    if own.surround(pair.at) { continue }
+    if blocks.confirm(pair) { own.widen(pair) } else { collided.push(doubt.entry) }
+  }
+
+  collided
+}
+
+// An entry that's outside the ends, and its guess.
+type Doubt { entry: Entry, other: Size }
+
+// Comparing windows stops where they differ, but sorting them reads all of each. So it only pays
+// under a weak base, which has more collisions in one hand than this.
+const few_collisions = 16
+
+// Compares each of the entries with the shard's others that have its tag.
+fn Pass.settle_by_reading(self, sector: Size, shard: Size, doubts: [Entry], edit own: Ends) {
+  proved require @is_valid() and sector < @hands.size and shard < @guesses.size
+
+  claim adds_twins(@dealer.blocks, old own, own) and @surrounds_some(sector, shard, doubts, own)
+
+  for done, entry in doubts {
+    invariant adds_twins(@dealer.blocks, old own, own)
+    invariant @surrounds_some(sector, shard, doubts[..done], own)
+
+    if @first_twin(sector, shard, entry) is some(pair) { own.widen(pair) }
+  }
+}
+
+fn Pass.first_twin(self, sector: Size, shard: Size, entry: Entry) -> Twins? {
+  proved require every own in @hands { shard < own.size }
+
+  claim if result is some(pair) {
+    pair.at == place(@dealer, sector, entry) and @dealer.blocks.are_twins(pair.at, pair.other)
+  } else {
+    not is_matched(@dealer, @hands, shard, sector, entry)
+  }
+
+  at = @dealer.start_of(sector) + entry.offset
+  for other_sector, own in @hands {
+    start = @dealer.start_of(other_sector)
+    for other in own[shard] {
+      pair = Twins { at, other: start + other.offset }
+      if other.tag == entry.tag and @dealer.blocks.confirm(pair) { return pair }
+    }
+  }
+
+  none
+}
+
+// Looks the entries up among the shard's windows, once those are sorted by their bytes.
+fn Pass.settle_by_classes(self, sector: Size, shard: Size, doubts: [Entry], edit own: Ends) {
+  proved require @is_valid() and sector < @hands.size and shard < @guesses.size
+
+  claim adds_twins(@dealer.blocks, old own, own) and @surrounds_some(sector, shard, doubts, own)
+
+  (start, blocks) = (@dealer.start_of(sector), @dealer.blocks)
   tags = Set.of(doubts.map(entry => entry.tag))
   classes = @classes_by_bytes(shard, tags)
   for done, entry in doubts {
-    invariant every earlier in doubts[..done] {
-      if is_matched(@dealer, @hands, shard, sector, earlier) {
-        own.surrounds(start + earlier.offset)
-      }
-    }
+    invariant @surrounds_some(sector, shard, doubts[..done], own)
 
     at = start + entry.offset
     proof match_is_found(classes, @dealer, @hands, shard, sector, entry, tags)

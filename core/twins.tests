@@ -25,7 +25,10 @@ fn plain_ends(documents: [[u8]], groups: [Int], min_size: Size, width: Size) -> 
 fn check_ends(hasher: Hasher, seed: u64, bytes: [u8], min_size: Size) {
   (documents, groups) = cut_up(seed, bytes)
   blocks = Blocks.new(Corpus { documents, groups, min_size })
-  found = find_with(Dealer.new(hasher, blocks, 20, 10), room: [0, 40, 1000][seed / 16 % 3])
+
+  // Only the larger sectors have more than a few collisions in a hand.
+  sector_size = [20, 20, 200][seed / 48 % 3]
+  found = find_with(Dealer.new(hasher, blocks, sector_size, 10), room: [0, 40, 1000][seed / 16 % 3])
   expect found.map(pair => blocks.passage_of(pair))
     == plain_ends(documents, groups, min_size, blocks.width)
 }

@@ -139,7 +139,12 @@ spec fn adds_twins(blocks: Blocks, before: Ends, after: Ends) -> Bool {
 }
 
 spec fn Pass.surrounds_matches(self, sector: Int, shard: Int, own: Ends) -> Bool {
-  every entry in hand_of(@hands, sector, shard) {
+  @surrounds_some(sector, shard, hand_of(@hands, sector, shard), own)
+}
+
+// The same, of just these entries.
+spec fn Pass.surrounds_some(self, sector: Int, shard: Int, entries: [Entry], own: Ends) -> Bool {
+  every entry in entries {
     if is_matched(@dealer, @hands, shard, sector, entry) {
       own.surrounds(place(@dealer, sector, entry))
     }
