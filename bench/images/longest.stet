@@ -4,7 +4,7 @@
 
 import fingerprints { Hasher, Repeat, longest_repeat }
 import random { Rng }
-import ./measuring { measure }
+import ./measuring { TooMuchMemory, measure, usage_so_far }
 import ./pages { blank }
 
 data Differs { found: Repeat, expected: Repeat }
@@ -19,12 +19,20 @@ fn longest(bytes: [u8], min_size: Size) -> Repeat {
   found[0]
 }
 
-// The answer has to be as long as the one that a minimum of 256 gives.
+// The answer has to be as long as the one that a minimum of 256 gives, and take about as much
+// memory.
 fn checked_longest(bytes: [u8]) -> Repeat {
-  (found, expected) = (longest(bytes, 1), longest(bytes, 256))
+  (_, before) = usage_so_far()
+  expected = longest(bytes, 256)
+  allowed = min(megabytes_since(before) * 4 / 3 + 10, 2 * bytes.size / 1_000_000 + 20)
+  found = longest(bytes, 1)
+  megabytes = megabytes_since(before)
+  if megabytes > allowed { fail TooMuchMemory { megabytes, allowed } }
   if found.size != expected.size { fail Differs { found, expected } }
   found
 }
+
+fn megabytes_since(peak: Int) -> Int { (usage_so_far().1 - peak) / 1_000_000 }
 
 fn scribble(edit rng: Rng, edit bytes: [u8]) {
   for edit byte in bytes { byte = u8(rng.below(256)) }
@@ -44,10 +52,32 @@ fn two_copies() -> Text {
   "{checked_longest(bytes)}"
 }
 
+// Draws the letters of the buffer's front and of the rest, and plants one long copy. The front,
+// which is searched first, may have a copy that's nearly long.
+fn drawn(seed: u64) -> Text {
+  var rng = random.new(seed), bytes = blank([0], total_size / 2)
+  (front, letter_counts) = (bytes.size >> rng.between(4, 9), [2, 4, 16, 256])
+  (early, late) = (letter_counts[rng.below(4)], letter_counts[rng.below(4)])
+  for at, edit byte in bytes {
+    byte = u8(rng.below(if at < front { early } else { late }))
+  }
+
+  if rng.below(2) == 0 { plant(edit rng, edit bytes[..front], rng.between(100, 255)) }
+  plant(edit rng, edit bytes, 256 << rng.below(1 + rng.below(17)))
+  "{early} letters and then {late}, {checked_longest(bytes).size} bytes"
+}
+
+fn plant(edit rng: Rng, edit bytes: [u8], size: Size) {
+  first = rng.below(bytes.size - size)
+  second = rng.between(first + 1, bytes.size - size)
+  for i in 0..size { bytes[second + i] = bytes[first + i] }
+}
+
 fn run(job: Str, numbers: [Int]) -> Text? {
   match (job, numbers) {
     ("sectors", [count, size, distance]) => scattered_sectors(count, size, distance)
     ("copies", []) => two_copies()
+    ("drawn", [seed]) => drawn(u64(seed))
     else => none
   }
 }
@@ -55,7 +85,7 @@ fn run(job: Str, numbers: [Int]) -> Text? {
 fn main() -> u8 {
   words = Env.args().map(arg => "{arg}")
   answer = run(words.first() else "", words.filter_map(word => word.to_int())) else {
-    Log.line("usage: longest sectors COUNT SIZE DISTANCE | copies")
+    Log.line("usage: longest sectors COUNT SIZE DISTANCE | copies | drawn SEED")
     return 2
   }
 
