@@ -29,7 +29,9 @@
 13. Comparing two buffers copies nothing, and neither builds an index nor makes one larger.
 14. Shared passages in 100 MB take under 5 seconds on four cores, for any minimum of 256 or more, however
     large.
-15. All of this but the time holds for buffers, and for sets of documents, of over 4 GiB.
+15. If the longest repeat has 256 bytes or more, finding it with no minimum takes about the memory that
+    it takes with a minimum of 256.
+16. All of this but the time holds for buffers, and for sets of documents, of over 4 GiB.
 
 ## Other rules
 - The exact comparisons, `equal` and `agreement`, read the bytes. The `likely_` ones trust the hashes.

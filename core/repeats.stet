@@ -122,6 +122,10 @@ fn room_for(buffer_size: Size, min_size: Size) -> Int {
 
 // From this min_size on, finding repeats in a disk image takes under twice its size in memory.
 const thrifty_size = 256
+const thrifty_gap = first_gap(thrifty_size)
+
+// From this size on, that gap still leaves most of a window to hash at each anchor.
+const nearly_thrifty_size = 192
 
 // So few anchors aren't worth thinning.
 const least_room = 1 << 18
@@ -132,8 +136,10 @@ fn find_in_regions(
   min_size: Size,
   region_size: Size,
   first_room: Size,
+  is_nearly_long: Bool = false,
 ) -> List<Repeat> {
   require min_size >= 1, region_size >= 1
+  require not is_nearly_long or min_size >= nearly_thrifty_size
 
   claim every repeat in result { repeat.is_real(bytes, min_size) }
   claim are_in_order(result) and overlook_nothing(result, bytes, min_size)
@@ -148,7 +154,8 @@ fn find_in_regions(
 
   spec plan = Plan { bytes, min_size, region_size }
   proof nothing_is_lost_yet(plan, regions)
-  var gap = min(first_gap(min_size), region_size), doubt_count = window_count, is_first = true
+  var gap = min(if is_nearly_long { thrifty_gap } else { first_gap(min_size) }, region_size)
+  var doubt_count = window_count, is_first = true
   var room: Size? = first_room
   while doubt_count > 0 {
     invariant plan.has(regions) and every region in regions { region.is_resting() }
@@ -162,7 +169,10 @@ fn find_in_regions(
 
     // A window has at most `gap` anchors, so a few can't crowd a round.
     may_crowd = doubt_count > first_room / gap
-    if is_first and not (may_crowd and keeps_to_room(bytes, min_size, regions)) { room = none }
+    if is_first and not (is_nearly_long or may_crowd and keeps_to_room(bytes, min_size, regions)) {
+      room = none
+    }
+
     is_first = false
   }
 
@@ -404,18 +414,34 @@ pub fn longest_repeat(hasher: Hasher, bytes: [u8], min_size: Size) -> Repeat? {
   claim if result is some(repeat) { repeat.is_real(bytes, min_size) }
   claim has_no_repeat(bytes, if result is some(repeat) { repeat.size + 1 } else { min_size })
 
-  var best: Repeat? = none
-  for shift in reverse sample_shift..56 by sample_shift {
-    if bytes.size >> shift >= smallest_sample {
-      best = improve(hasher, bytes[..bytes.size >> shift], min_size, best)
-    }
+  known = longest_in_sample(hasher, bytes, max(min_size, nearly_thrifty_size))
+  if known is not none or min_size >= nearly_thrifty_size {
+    return improve(hasher, bytes, min_size, bytes.size, known)
   }
 
-  improve(hasher, bytes, min_size, best)
+  // Short repeats take many times the memory, so they're only sought if there's no long one.
+  if improve(hasher, bytes, thrifty_size, bytes.size, none) is some(long) { return long }
+  improve(hasher, bytes, min_size, thrifty_size, longest_in_sample(hasher, bytes, min_size))
 }
 
-// Returns a longest repeat, given one that was found in fewer of the bytes.
-fn improve(hasher: Hasher, bytes: [u8], min_size: Size, known: Repeat?) -> Repeat? {
+fn longest_in_sample(hasher: Hasher, bytes: [u8], min_size: Size) -> Repeat? {
+  proved require min_size >= 1
+
+  claim if result is some(repeat) { repeat.is_copy(bytes, min_size) }
+
+  var best: Repeat? = none
+  for shift in reverse sample_shift..56 by sample_shift {
+    size = bytes.size >> shift
+    if size >= smallest_sample { best = improve(hasher, bytes[..size], min_size, size, best) }
+  }
+
+  best
+}
+
+// Returns a longest repeat, given a size that none has, and one that was found in fewer of the
+// bytes.
+fn improve(hasher: Hasher, bytes: [u8], min_size: Size, too_long: Size, known: Repeat?) -> Repeat? {
+  proved require has_no_repeat(bytes, too_long)
   proved require if known is some(repeat) { repeat.is_copy(bytes, min_size) }
 
   claim if result is some(repeat) { repeat.is_real(bytes, min_size) }
@@ -424,7 +450,8 @@ fn improve(hasher: Hasher, bytes: [u8], min_size: Size, known: Repeat?) -> Repea
   var best = known.map(repeat => lengthen(bytes, repeat))
 
   // Only the sizes from low to high could still improve on the best.
-  var low = if best is some(repeat) { repeat.size + 1 } else { min_size }, high = bytes.size - 1
+  var low = if best is some(repeat) { repeat.size + 1 } else { min_size }
+  var high = min(too_long, bytes.size) - 1
   var tries = 0
   while low <= high {
     invariant low == if best is some(repeat) { repeat.size + 1 } else { min_size }
@@ -434,15 +461,13 @@ fn improve(hasher: Hasher, bytes: [u8], min_size: Size, known: Repeat?) -> Repea
     // try bisects instead, so that their number stays logarithmic.
     spec sizes_left = high - low
     tries += 1
-    size = if tries % 3 == 0 {
-      (low + high) / 2
-    } else if tries == 1 and low < thrifty_size <= high and seems_partly_blank(bytes) {
-      thrifty_size
+    size = if tries % 3 == 0 { (low + high) / 2 } else { low }
+    repeats = if nearly_thrifty_size <= size < thrifty_size <= high {
+      find_nearly_long(hasher, bytes, size)
     } else {
-      low
+      find_repeats(hasher, bytes, size)
     }
 
-    repeats = find_repeats(hasher, bytes, size)
     longest = max(longest_covered(repeats, size), size - 1)
     proof nothing_is_longer(bytes, size, repeats, longest)
     high = min(high, longest)
@@ -460,23 +485,15 @@ fn improve(hasher: Hasher, bytes: [u8], min_size: Size, known: Repeat?) -> Repea
   best
 }
 
-const blank_sample_count = 256
-const longest_fill = 1024
+// Like `find_repeats`, but with the anchors and the room of `thrifty_size`, and so in its memory.
+fn find_nearly_long(hasher: Hasher, bytes: [u8], min_size: Size) -> List<Repeat> {
+  require min_size >= nearly_thrifty_size
 
-// Looks at a few places for `thrifty_size` bytes that soon recur. If there are any, shorter repeats
-// needn't be sought, even though the start of the buffer had no others.
-fn seems_partly_blank(bytes: [u8]) -> Bool {
-  require bytes.size > thrifty_size
+  claim every repeat in result { repeat.is_real(bytes, min_size) }
+  claim are_in_order(result) and overlook_nothing(result, bytes, min_size)
 
-  for k in 1..=min(bytes.size / longest_fill, blank_sample_count) {
-    // Evenly spaced places might all be at the start of a page, but multiples of the golden ratio
-    // aren't.
-    at = Int((u64(k) *% 0x9e37_79b9_7f4a_7c15).mul_high(u64(bytes.size - thrifty_size)))
-    nearby = bytes[at + 1..].first_items(longest_fill + thrifty_size)
-    if nearby.contains(bytes[at..at + thrifty_size]) { return true }
-  }
-
-  false
+  (region_size, room) = (region_size_for(bytes.size, min_size), room_for(bytes.size, thrifty_size))
+  find_in_regions(hasher, bytes, min_size, region_size, room, is_nearly_long: true)
 }
 
 // Returns the size of the longest passage whose windows are all in these repeats' later copies. No

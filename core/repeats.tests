@@ -57,6 +57,14 @@ test "blank pages agree with the plain version, however little room there is" (
   expect repeats == find_in_regions(Hasher.new(1), bytes, min_size, 200, room)
 }
 
+test "nearly long repeats agree with the plain version" (seed: u64, edits: [u16; 4]) {
+  var bytes = if each(true, false) { patchwork(seed, 300).repeat(4) } else { pages(seed).repeat(2) }
+  for at in edits { bytes[Int(at) % bytes.size] ^= 1 }
+  (min_size, room) = (nearly_thrifty_size + Int(seed % 64), [plenty, 10][seed / 64 % 2])
+  repeats = find_in_regions(Hasher.new(seed), bytes, min_size, 300, room, is_nearly_long: true)
+  check_all_promises(repeats, bytes, plain.longest_earlier(bytes), min_size)
+}
+
 test "a run that crosses many regions is a single repeat" {
   expect find_in_regions(Hasher.new(1), List.filled(1000, u8(0)), each(1, 32), 50, plenty)
     == [Repeat { first: 0, second: 1, size: 999 }]

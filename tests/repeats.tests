@@ -138,3 +138,20 @@ test "the longest repeat is found whether or not it's a blank stretch after pack
   size = max(run - 1, plain.agreement(bytes, 5000, 9000))
   expect longest_repeat(Hasher.new(1), bytes)?.size == size
 }
+
+// Long repeats are sought first, in a way that depends on what the first 16th has.
+test "the longest repeat is found on either side of 256 bytes, whatever the buffer begins with" {
+  (early, late) = (each(20, 191, 192, 255, 256), each(30, 191, 192, 254, 255, 256, 257))
+  var bytes = noise(1, 10_000).map(byte => byte % 128)
+  for (first, second, size) in [(1, 300, early), (2000, 7000, late)] {
+    for i in 0..size { bytes[second + i] = bytes[first + i] }
+    bytes[second - 1] = 254
+    bytes[second + size] = 255
+  }
+
+  size = max(early, late)
+  for min_size in [1, 100, 192, 255, 256] {
+    expect longest_repeat(Hasher.new(1), bytes, min_size)?.size
+      == if size >= min_size { size } else { none }
+  }
+}
