@@ -1,9 +1,9 @@
 # Notes
 
 ## Open questions
-- Should comparing two indexes whose hashers have different bases panic, as joining their fingerprints
-  does? I asked to compare any two indexes, so for now it doesn't. Their fingerprints say nothing about
-  each other, so the `likely_` calls then read the bytes. They're exact, but take as long as that does.
+- May `longest_repeat` be slower in a buffer whose repeats are all short? I asked that nothing get slower,
+  but rule 15 means ruling out long repeats first, so for now it is. If none near the start has 192 bytes,
+  it pays for one search for 256. That's about 70 ms in 100 MB of DNA, and a second or so in blank pages.
 
 ## Rules that must always hold
 1. Joining the fingerprints of adjacent ranges gives exactly the fingerprint of the whole.
@@ -36,6 +36,7 @@
 ## Other rules
 - The exact comparisons, `equal` and `agreement`, read the bytes. The `likely_` ones trust the hashes.
   So it is with their `_across` forms, whose time depends on the wider of the two indexes' spacings.
+- Comparing two indexes with different bases doesn't panic, though joining their fingerprints does.
 - Repeats are a covering set: enough to cover every passage that occurred earlier, each with one
   earlier copy.
 - Patterns that share a long beginning don't cost a try for each of their sizes. A search for 5,000

@@ -117,6 +117,10 @@ chance of about n in 2^60 at most. Only `==` on fingerprints and the `likely_` c
 The rest just take longer. This isn't a cryptographic hash: anyone who knows the seed, or sees a
 fingerprint of bytes that they know, can make collisions.
 
+**Weak bases.** `Hasher.with_base` takes any base, but 0, 1 and every power of two are weak ones, and that
+includes the textbook's 256. Under 256, swapping two bytes that are 61 apart leaves a fingerprint
+unchanged, and repeats and shared passages in sparse data can take hundreds of times longer.
+
 ## Speed
 These are for 100 MB buffers, on four shared cores of a 2.1 GHz Xeon with AVX-512, and vary by about
 a fifth from run to run. To measure your own machine, run
@@ -186,6 +190,7 @@ Two copies of 2.2 GB of random bytes take two minutes and 15 GB.
 - Along a run, a long pattern mostly reads only the bytes that are new, but it's read afresh a few
   times in each piece of the text. That shows if it has megabytes and the text has so many matches that
   the pieces must be small, or if dozens of long patterns that begin differently all fit the run.
+  Searching 100 MB for 1,000 patterns of 200 KB that all nearly fit one run takes about 48 seconds.
 - Where blank stretches are a little shorter than `min_size`, repeat finding takes about 30 ms for each
   MB. A `min_size` of a large part of the buffer leaves work for only one or two cores.
 

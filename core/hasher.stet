@@ -96,8 +96,8 @@ pub fn Hasher.new(seed: u64) -> Hasher {
 // Any number that looks random would do.
 const weak_base_shift: Residue = 0x1e37_79b9_7f4a_7c15
 
-// Makes a hasher with exactly this base, to match another program's hashes. A small base collides
-// often, which makes searches slow but never wrong.
+// Makes a hasher with exactly this base, to match another program's hashes. A small base or a power
+// of two collides often, which makes searches slow but never wrong.
 pub fn Hasher.with_base(base: Residue) -> Hasher {
   claim result.base == base
 

@@ -20,6 +20,13 @@ test "a seed that the mixer turns into 0 still tells words apart" {
   expect hasher.fingerprint("cat") != hasher.fingerprint("hat")
 }
 
+// README.md warns of this, and such a base is still allowed.
+test "a power of two can't tell which of two bytes that are 61 apart came first" {
+  hasher = Hasher.with_base(u64(1) << each(0..61))
+  between = noise(1, 60)
+  expect hasher.fingerprint([1] + between + [2]) == hasher.fingerprint([2] + between + [1])
+}
+
 test "hashes agree with the plain version" (base: Residue, seed: u64, size: u16) {
   bytes = noise(seed, size % 2000)
   expect Hasher.with_base(base).fingerprint(bytes).hash == plain.hash(base, bytes)
