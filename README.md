@@ -106,7 +106,7 @@ bases or of over 2^56 bytes in all is the caller's bug, and panics.
 | `index.agreement_across(other, first, second)` | Like `agreement`, with a position in each buffer. The count stops at the end of either. |
 | `index.likely_equal_across(…)`, `index.likely_agreement_across(…)` | The same in constant and logarithmic time, if the indexes have the same base. A collision can make them say too much, but never too little. |
 | `find_repeats(hasher, bytes, min_size)` | Returns each `Repeat { first, second, size }`, in order of `second`. Any `min_size` bytes that also occur earlier are inside one of the later copies. Copies may overlap. |
-| `longest_repeat(hasher, bytes, min_size = 1)` | Returns a longest repeat, or none. On a large buffer with only short repeats, a `min_size` of 32 or more saves a slower search for them. |
+| `longest_repeat(hasher, bytes, min_size = 1)` | Returns a longest repeat, or none. On a large buffer with only short repeats, a `min_size` of 32 or more saves a slower search for them, and one of 192 or more takes a single search. |
 | `find_shared(hasher, documents, min_size, groups = none)` | Returns a `Shared { byte_count, passages }` for each document. A `Passage { start, size, other, other_start }` says that those bytes are also in document number `other`. |
 | `Searcher.new(hasher, patterns)` | Prepares patterns of any sizes. It fails with `EmptyPattern` if one is empty. |
 | `searcher.find_all(text)` | Returns every `Match { start, end, pattern }`, overlapping ones included, ordered by those fields. |
@@ -144,7 +144,7 @@ Across two buffers, a query costs about what it would at the wider of their spac
 | Repeats of 32 bytes or more | 750 ms | 440 ms | 150 ms |
 | Repeats of 64 bytes or more | 330 ms | 500 ms | 80 ms |
 | Repeats of 1,000 bytes or more | 60 ms | 50 ms | 45 ms |
-| The longest repeat | 50 ms | 95 ms | 260 ms |
+| The longest repeat | 50 ms | 95 ms | 330 ms |
 | Searching for 10,000 patterns | 230 ms | 80 ms | 35 ms |
 
 Disk images and database files are full of blank stretches. These figures are for page files, whose
@@ -163,10 +163,10 @@ In 4.3 GB that's filled with zeros, repeats of 4,096 bytes take 37 s and 5.2 GB,
 takes 115 s and 3.1 GB.
 
 `find_shared` looks up every window that isn't blank, so its cost depends little on what the documents
-hold. With 100 MB in all and a `min_size` of 256 or more, it takes under 5 seconds on four cores. Beside
-the documents and the results, it takes at most four times their size and 20 MB. A weak base, such as
-0 or 1, takes more of both. These times were half as long again when the machine was busy. bench/sharing/
-has the program.
+hold. With 100 MB in all and a `min_size` of 256 or more, however large, it takes under 5 seconds on
+four cores. Beside the documents and the results, it takes at most four times their size and 20 MB. A
+weak base takes more of both. These times were half as long again when the machine was busy.
+bench/sharing/ has the program.
 
 | 100 MB of | `min_size` | Time | Memory |
 |-|-|-|-|
@@ -178,6 +178,7 @@ has the program.
 | The same | 4,096 | 1.6 s | 320 MB |
 | The same, which share nothing | 8,192 | 2.1 s | 320 MB |
 | Two copies of one document | 256 | 2 s | 380 MB |
+| The same, with one byte changed | 20,000,000 | 1.2 s | 290 MB |
 | 100,000 copies of one document | 256 | 1.2 s | 370 MB |
 
 Two copies of 2.2 GB of random bytes take two minutes and 15 GB.
@@ -192,15 +193,17 @@ Two copies of 2.2 GB of random bytes take two minutes and 15 GB.
   the pieces must be small, or if dozens of long patterns that begin differently all fit the run.
   Searching 100 MB for 1,000 patterns of 200 KB that all nearly fit one run takes about 48 seconds.
 - Where blank stretches are a little shorter than `min_size`, repeat finding takes about 30 ms for each
-  MB. A `min_size` of a large part of the buffer leaves work for only one or two cores.
+  MB, and up to 50 where dozens of them fit in `min_size`. A `min_size` of a large part of the buffer
+  leaves work for only one or two cores.
 
 **Memory.** Beside its results, repeat finding usually takes less than half the buffer's size if
 `min_size` is 256 or more, and one to five times its size at 32 or 64. That can pass ten times if
-`min_size` is under 12. In a buffer with many blank stretches, of any fill, it takes at most twice
-the buffer's size and 20 MB if `min_size` is 256 or more, and so does `longest_repeat`. These can take
-more:
-- `longest_repeat` of a buffer that has only short repeats takes what so small a `min_size` would,
-  which is nine times the size of random bytes.
+`min_size` is under 12. In a buffer with many blank stretches, of any fill and any sizes, it takes at
+most twice the buffer's size and 20 MB if `min_size` is 256 or more, and so does `longest_repeat`. In
+any buffer whose longest repeat has 256 bytes or more, finding it with no minimum takes about the memory
+that it takes with a minimum of 256. These can take more:
+- `longest_repeat` of a buffer that has only short repeats, of under 256 bytes, takes what so small a
+  `min_size` would, which is nine times the size of random bytes.
 - A buffer that isn't blank, but is full of passages that almost repeat, has no such limit. It takes
   8 bytes or more for each window that the first anchors leave in doubt.
 - Nor has a buffer that was made to defeat the package's fixed way of thinning its anchors.
@@ -211,7 +214,8 @@ more:
 - Repeat finding rolls a small window to pick anchors, and looks up the fingerprints at those. It
   then rolls a whole window over just the places that are still in doubt (core/repeats.stet). Long
   windows are compared by an index before they're read. If blank stretches give it too many anchors,
-  it only looks up some of them at a time (core/lots.stet).
+  it only looks up some of them at a time (core/lots.stet). `longest_repeat` rules out long repeats
+  before it looks for short ones.
 - A search rolls a few short windows, each of which looks for a rare part of some patterns. Patterns
   that are long, or much alike, are then told apart by a trie (core/search.stet, core/trie.stet).
 - `find_shared` hashes every window, and deals them out so that equal ones meet, a seventh at a time
@@ -273,14 +277,14 @@ compiler can't show to be in range. A mistake there panics, and doesn't give a w
 - Comparing two buffers copies nothing, and the `likely_` forms are quick however long the ranges are.
 - `find_shared` names the same copies under every hasher and on any number of cores.
 - Blank stretches don't make a search slow.
-- `find_shared` keeps to its limits on time and memory, and repeat finding to its limit on memory, on
-  the tests' inputs. REVIEWS.md has others where they don't.
+- `find_shared` keeps to its limits on time and memory, and repeat finding and `longest_repeat` to theirs
+  on memory, on the tests' inputs.
 
 The chance of a collision, the times in the tables, and the memory that repeat finding takes in other
 buffers are neither proved nor tested.
 
 The tests also compare the answers with the slow versions in tests/plain.tests, with bases that are
-chosen to collide as well as good ones. Nine scripts run the optimized code on several cores:
+chosen to collide as well as good ones. Twelve scripts run the optimized code on several cores:
 - test/large.sh and test/load.sh run each job on 20 MB. test/load.sh does so on one core too.
 - test/shapes.sh does so on 1 MB each of 11 unusual buffers, such as zeros and a Fibonacci word. It and
   test/load.sh compare their answers with those of the package before it was tuned.
@@ -292,5 +296,9 @@ chosen to collide as well as good ones. Nine scripts run the optimized code on s
   them or like each other, and checks every match.
 - test/image_repeats.sh measures repeat finding's peak memory in page files with many fills and sizes of
   page, and compares its answers with those of the package before it had a limit.
+- test/stretches.sh does so in blank records, growing stretches, and ones of drawn fills and sizes.
+- test/longest.sh compares the memory of `longest_repeat` with no minimum and with one of 256.
 - test/sharing.sh measures the time and memory of `find_shared` on source code, page files and copies,
   checks every passage, and compares the counts with those of a separate program.
+- test/long_sharing.sh measures them on versions of a file, with a `min_size` of megabytes, and checks
+  every passage.
