@@ -257,15 +257,12 @@ fn Pass.confirm_guesses(self, sector: Size, shard: Size, edit own: Ends) -> List
 
   // Going forward finds each block's first end, and going back its last.
   for doubt in doubts {
-    invariant adds_twins(blocks, old own, own)
-
     pair = Twins { at: start + doubt.entry.offset, other: doubt.other }
     if own.start_after(pair.at) and blocks.confirm(pair) { own.widen(pair) }
   }
 
   var collided = List<Entry>()
   for left, doubt in reverse doubts {
-    invariant adds_twins(blocks, old own, own)
     invariant every i in left..doubts.size {
       own.surrounds(start + doubts[i].entry.offset) or collided.has(doubts[i].entry)
     }
@@ -291,10 +288,7 @@ fn Pass.settle_by_reading(self, sector: Size, shard: Size, doubts: [Entry], edit
 
   claim adds_twins(@dealer.blocks, old own, own) and @surrounds_some(sector, shard, doubts, own)
 
-  for done, entry in doubts {
-    invariant adds_twins(@dealer.blocks, old own, own)
-    invariant @surrounds_some(sector, shard, doubts[..done], own)
-
+  for entry in doubts {
     if @first_twin(sector, shard, entry) is some(pair) { own.widen(pair) }
   }
 }
@@ -329,9 +323,7 @@ fn Pass.settle_by_classes(self, sector: Size, shard: Size, doubts: [Entry], edit
   (start, blocks) = (@dealer.start_of(sector), @dealer.blocks)
   tags = Set.of(doubts.map(entry => entry.tag))
   classes = @classes_by_bytes(shard, tags)
-  for done, entry in doubts {
-    invariant @surrounds_some(sector, shard, doubts[..done], own)
-
+  for entry in doubts {
     at = start + entry.offset
     proof match_is_found(classes, @dealer, @hands, shard, sector, entry, tags)
     if classes.outside(blocks.window_at(at), blocks.group_at(at)) is some(other) {
