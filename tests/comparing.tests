@@ -1,4 +1,6 @@
 import fingerprints { Hasher, Index }
+import sim
+import tasks
 import ./plain
 import ./samples { each_hasher, letters, noise }
 
@@ -69,4 +71,20 @@ test "a likely agreement is never too short" (seed: u64, changed: u16) {
   bytes[changed % 4000] ^= 1
   index = Index.new(each_hasher(), bytes, 3)
   expect plain.agreement(bytes, 0, 2000) <= index.likely_agreement(0, 2000) <= 2000
+}
+
+test "comparing a range that isn't in the buffer is the caller's bug, even with itself" {
+  sim.allow_panics(2)
+  index = Index.new(Hasher.new(7), "abc")
+  (first, second, size) = each((0, 1, 3), (4, 4, 0))
+  expect tasks.isolated(() => index.equal(first, second, size)) fails tasks.StopReport { .. }
+  expect tasks.isolated(() => index.likely_equal(first, second, size)) fails tasks.StopReport { .. }
+}
+
+test "so is measuring from a position that isn't" {
+  sim.allow_panics(2)
+  index = Index.new(Hasher.new(7), "abc")
+  (first, second) = each((0, 4), (4, 4))
+  expect tasks.isolated(() => index.agreement(first, second)) fails tasks.StopReport { .. }
+  expect tasks.isolated(() => index.likely_agreement(first, second)) fails tasks.StopReport { .. }
 }

@@ -63,6 +63,13 @@ test "a long run can be fingerprinted in pieces" {
   expect joined == hasher.fingerprint(bytes)
 }
 
+test "fingerprints from two hashers with the same base can be joined" {
+  first = Hasher.new(7)
+  second = Hasher.with_base(first.base)
+  joined = first.fingerprint("ab").join(second.fingerprint("c"))
+  expect joined == first.fingerprint("abc") and joined == second.fingerprint("abc")
+}
+
 test "fingerprints from different bases can't be joined" {
   sim.allow_panics(1)
   left = Hasher.new(1).fingerprint("a")

@@ -58,3 +58,11 @@ test "a range that isn't in the buffer is the caller's bug" {
     () => Index.new(Hasher.new(1), "abc").fingerprint(start, end)
   ) fails tasks.StopReport { .. }
 }
+
+test "so is a spacing that turns out to be 0" {
+  sim.allow_panics(1)
+  spacing = "".size  // The compiler would refuse a plain 0.
+  expect tasks.isolated(
+    () => Index.new(Hasher.new(7), "abc", spacing).spacing
+  ) fails tasks.StopReport { .. }
+}

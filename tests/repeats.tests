@@ -1,4 +1,6 @@
 import fingerprints { Hasher, Repeat, find_repeats, longest_repeat }
+import sim
+import tasks
 import ./plain
 import ./promises { check_all_promises }
 import ./samples { each_hasher, letters, noise, patchwork }
@@ -29,6 +31,24 @@ test "there may be no repeats" {
   expect find_repeats(hasher, "", 1) == []
   expect find_repeats(hasher, "aaaa", each(4, 5, 1 << 56)) == []
   expect find_repeats(hasher, noise(1, 5000), each(6, 50)) == []
+}
+
+test "a least size of 0 is the caller's bug" {
+  sim.allow_panics(2)
+  (hasher, min_size) = (Hasher.new(7), "".size)  // The compiler would refuse a plain 0.
+  expect tasks.isolated(() => find_repeats(hasher, "abab", min_size)) fails tasks.StopReport { .. }
+  expect tasks.isolated(() => longest_repeat(hasher, "abab", min_size)) fails tasks.StopReport {
+    ..,
+  }
+}
+
+test "a single byte that occurs twice is a repeat" {
+  (hasher, distinct) = (Hasher.new(7), List.filled_by(256, byte => u8(byte)))
+  expect find_repeats(hasher, distinct, 1) == [] and longest_repeat(hasher, distinct, 1) is none
+
+  (bytes, only) = (distinct + [7], Repeat { first: 7, second: 256, size: 1 })
+  expect find_repeats(hasher, bytes, 1) == [only] and longest_repeat(hasher, bytes, 1) == only
+  expect find_repeats(hasher, bytes, 2) == [] and longest_repeat(hasher, bytes, 2) is none
 }
 
 test "a repeat of exactly the least size is found at every alignment" {
@@ -154,4 +174,16 @@ test "the longest repeat is found on either side of 256 bytes, whatever the buff
     expect longest_repeat(Hasher.new(1), bytes, min_size)?.size
       == if size >= min_size { size } else { none }
   }
+}
+
+test "the longest repeat is found among blank records that are all nearly long" {
+  var bytes = List<u8>()
+  for k in 0..1000 {
+    bytes.extend(k.zero_pad(3))
+    bytes.grow_by(200, 0)
+  }
+
+  (min_size, expected) =
+    each((1, some(202)), (192, some(202)), (202, some(202)), (203, none), (256, none))
+  expect longest_repeat(Hasher.new(7), bytes, min_size)?.size == expected
 }

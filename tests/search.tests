@@ -25,6 +25,23 @@ test "there may be nothing to search, or to search for" {
   expect matches(hasher, "abc", ["abcd"]) == []
 }
 
+test "a searcher keeps its own patterns, and can search one text after another" {
+  var patterns: List<List<u8>> = [copy "na".bytes]
+  searcher = Searcher.new(Hasher.new(7), patterns.map(pattern => pattern[..]))
+  patterns[0][0] = 'b'
+  expect patterns[0] == "ba".bytes
+  expect searcher.find_all("banana").map(found => found.start) == [2, 4]
+  expect searcher.find_all("nab").map(found => found.start) == [0]
+  expect searcher.find_all("").is_empty()
+  expect searcher.find_all("banana").map(found => found.start) == [2, 4]
+}
+
+test "positions count bytes, and a pattern may be part of a character" {
+  text = "naïve café"
+  expect text.size == 12
+  expect matches(Hasher.new(7), text, ["é", [0xc3]]) == [(2, 3, 1), (10, 11, 1), (10, 12, 0)]
+}
+
 test "an empty pattern is refused" {
   expect Searcher.new(Hasher.new(1), ["a", ""]) fails EmptyPattern { pattern: 1 }
   expect "{EmptyPattern { pattern: 1 }}" == "pattern 1 is empty"

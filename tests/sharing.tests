@@ -17,6 +17,15 @@ test "a passage is reported for both of its documents" {
   expect counts(found) == [8, 8, 0, 0]
 }
 
+test "a single shared byte only counts if the least size is 1" {
+  documents: List<[u8]> = ["abc", "cde", "xyz"]
+  found = find_shared(Hasher.new(7), documents, 1)
+  expect found.map(listed) == [[(2, 1, 1, 0)], [(0, 1, 0, 2)], []]
+  expect counts(found) == [1, 1, 0]
+  expect find_shared(Hasher.new(7), documents, each(2, 1 << 56))
+    == List.filled(3, Shared { byte_count: 0, passages: [] })
+}
+
 test "no documents give an empty answer" {
   expect find_shared(Hasher.new(1), [], 4).is_empty()
   expect find_shared(Hasher.new(1), [], 4, groups: []).is_empty()
