@@ -1,9 +1,10 @@
+import sim
 import /core/corpus { Corpus }
 import /tests/samples { cut_up, patchwork }
 
 test "each needed window is dealt once, with the shard and tag that its hash gives" (seed: u64) {
   (documents, groups) = cut_up(seed, patchwork(seed, 3000))
-  (hasher, min_size) = (Hasher.new(seed), [1, 7, 300][seed % 3])
+  (hasher, min_size) = (Hasher.new(seed), sim.one_of([1, 7, 300]))
   blocks = Blocks.new(Corpus { documents, groups, min_size })
   dealer = Dealer.new(hasher, blocks, each(100, 5000), 200)
   var times = List.filled(blocks.count() * blocks.width, 0)

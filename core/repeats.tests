@@ -2,8 +2,9 @@
 // from another region, and many cross from one to the next. Many also have little room, so that
 // their anchors are thinned.
 
+import sim
 import /tests/plain
-import /tests/promises { check_all_promises }
+import /tests/promises { check_repeats }
 import /tests/samples { each_hasher, letters, pages, patchwork }
 
 const plenty = 1 << 18
@@ -12,7 +13,7 @@ test "two letters in small regions agree with the plain version" (bits: List<Boo
   bytes = letters(bits)
   min_size = each(1, 3, 12)
   repeats = find_in_regions(each_hasher(), bytes, min_size, each(1, 5), each(plenty, 2))
-  check_all_promises(repeats, bytes, plain.longest_earlier(bytes), min_size)
+  check_repeats(repeats, bytes, plain.longest_earlier(bytes), min_size)
 }
 
 test "copies of copies in small regions agree with the plain version" (seed: u64, size: u8) {
@@ -21,17 +22,14 @@ test "copies of copies in small regions agree with the plain version" (seed: u64
   hasher = each_hasher()
   for min_size in [3, 11, 12, 20, 32, 64] {
     repeats = find_in_regions(hasher, bytes, min_size, 10 + Int(size), plenty)
-    check_all_promises(repeats, bytes, longest, min_size)
+    check_repeats(repeats, bytes, longest, min_size)
   }
 }
 
-test "copies of copies agree with the plain version when anchors are thinned" (
-  seed: u64,
-  pick: u8,
-) {
-  (bytes, min_size) = (patchwork(seed, 300), [3, 12, 20, 32, 64][pick % 5])
+test "copies of copies agree with the plain version when anchors are thinned" (seed: u64) {
+  (bytes, min_size) = (patchwork(seed, 300), sim.one_of([3, 12, 20, 32, 64]))
   repeats = find_in_regions(each_hasher(), bytes, min_size, 70, 30)
-  check_all_promises(repeats, bytes, plain.longest_earlier(bytes), min_size)
+  check_repeats(repeats, bytes, plain.longest_earlier(bytes), min_size)
 }
 
 // These take several rounds, as the first one's anchors hold only part of each window.
@@ -42,7 +40,7 @@ test "long passages that almost repeat agree with the plain version" (seed: u64,
   room = each(plenty, 10)
   for min_size in [130, 260, 520] {
     repeats = find_in_regions(Hasher.new(seed), bytes, min_size, 300, room)
-    check_all_promises(repeats, bytes, longest, min_size)
+    check_repeats(repeats, bytes, longest, min_size)
   }
 }
 
@@ -51,18 +49,18 @@ test "blank pages agree with the plain version, however little room there is" (
   room: u8,
 ) {
   bytes = pages(seed)
-  min_size = [60, 140, 270][seed % 3]
+  min_size = sim.one_of([60, 140, 270])
   repeats = find_in_regions(Hasher.new(seed), bytes, min_size, 200, room)
-  check_all_promises(repeats, bytes, plain.longest_earlier(bytes), min_size)
+  check_repeats(repeats, bytes, plain.longest_earlier(bytes), min_size)
   expect repeats == find_in_regions(Hasher.new(1), bytes, min_size, 200, room)
 }
 
 test "nearly long repeats agree with the plain version" (seed: u64, edits: [u16; 4]) {
   var bytes = if each(true, false) { patchwork(seed, 300).repeat(4) } else { pages(seed).repeat(2) }
   for at in edits { bytes[Int(at) % bytes.size] ^= 1 }
-  (min_size, room) = (nearly_thrifty_size + Int(seed % 64), [plenty, 10][seed / 64 % 2])
+  (min_size, room) = (nearly_thrifty_size + Sim.below(64), sim.one_of([plenty, 10]))
   repeats = find_in_regions(Hasher.new(seed), bytes, min_size, 300, room, is_nearly_long: true)
-  check_all_promises(repeats, bytes, plain.longest_earlier(bytes), min_size)
+  check_repeats(repeats, bytes, plain.longest_earlier(bytes), min_size)
 }
 
 test "a run that crosses many regions is a single repeat" {

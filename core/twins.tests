@@ -1,5 +1,6 @@
 // A real sector, shard or pass is larger than any test's documents, so these use small ones.
 
+import sim
 import /core/corpus { Corpus, Passage }
 import /tests/plain
 import /tests/samples { cut_up, each_hasher, letters, pages, patchwork }
@@ -26,9 +27,12 @@ fn check_ends(hasher: Hasher, seed: u64, bytes: [u8], min_size: Size) {
   (documents, groups) = cut_up(seed, bytes)
   blocks = Blocks.new(Corpus { documents, groups, min_size })
 
-  // Only the larger sectors have more than a few collisions in a hand.
-  sector_size = [20, 20, 200][seed / 48 % 3]
-  found = find_with(Dealer.new(hasher, blocks, sector_size, 10), room: [0, 40, 1000][seed / 16 % 3])
+  // Each run draws these, since trying every pair with `each` would take too long. Only the larger
+  // sectors have more than a few collisions in a hand. The rooms give a pass one shard, a few, or
+  // all.
+  sector_size = sim.one_of([20, 20, 200])
+  room = sim.one_of([0, 40, 1000])
+  found = find_with(Dealer.new(hasher, blocks, sector_size, 10), room)
   expect found.map(pair => blocks.passage_of(pair))
     == plain_ends(documents, groups, min_size, blocks.width)
 }
@@ -38,11 +42,11 @@ test "two letters have the plain version's ends, under any hasher" (seed: u64, b
 }
 
 test "copies of copies have the plain version's ends, under any hasher" (seed: u64) {
-  check_ends(each_hasher(), seed, patchwork(seed, 300), [3, 8, 13, 24, 50][seed % 5])
+  check_ends(each_hasher(), seed, patchwork(seed, 300), sim.one_of([3, 8, 13, 24, 50]))
 }
 
 test "blank pages have the plain version's ends, under any hasher" (seed: u64) {
-  check_ends(each_hasher(), seed, pages(seed), [16, 40, 90][seed % 3])
+  check_ends(each_hasher(), seed, pages(seed), sim.one_of([16, 40, 90]))
 }
 
 test "a pass takes as many shards as there's room for, and at least one" {

@@ -3,7 +3,7 @@ import /core/corpus { Shared }
 import ./plain
 
 // Checks all that find_repeats promises. `longest` is what plain.longest_earlier gives.
-pub fn check_all_promises(repeats: [Repeat], bytes: [u8], longest: [Int], min_size: Size) {
+pub fn check_repeats(repeats: [Repeat], bytes: [u8], longest: [Int], min_size: Size) {
   for i, repeat in repeats {
     expect repeat.first < repeat.second and repeat.size >= min_size
     expect repeat.size == plain.agreement(bytes, repeat.first, repeat.second)

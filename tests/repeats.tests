@@ -2,11 +2,21 @@ import fingerprints { Hasher, Repeat, find_repeats, longest_repeat }
 import sim
 import tasks
 import ./plain
-import ./promises { check_all_promises }
+import ./promises { check_repeats }
 import ./samples { each_hasher, letters, noise, patchwork }
 
-fn check_repeats(hasher: Hasher, bytes: [u8], longest: [Int], min_size: Size) {
-  check_all_promises(find_repeats(hasher, bytes, min_size), bytes, longest, min_size)
+fn check_find_repeats(hasher: Hasher, bytes: [u8], longest: [Int], min_size: Size) {
+  check_repeats(find_repeats(hasher, bytes, min_size), bytes, longest, min_size)
+}
+
+// Returns noise in which no byte is 128 or more, so that a fence differs from all of it.
+fn low_noise(size: Size) -> List<u8> { noise(1, size).map(byte => byte % 128) }
+
+// Copies a passage of low noise, and puts a fence at each end so that the copies agree no further.
+fn plant_fenced(edit bytes: [u8], repeat: Repeat) {
+  for i in 0..repeat.size { bytes[repeat.second + i] = bytes[repeat.first + i] }
+  bytes[repeat.second - 1] = 255
+  bytes[repeat.second + repeat.size] = 255
 }
 
 test "each later copy is reported with an earlier one" {
@@ -55,46 +65,45 @@ test "a repeat of exactly the least size is found at every alignment" {
   size = each(15, 16, 17)
   for first in 1..=10 {
     for second in 1020..1030 {
-      var bytes = noise(1, 1100).map(byte => byte % 128)
-      for i in 0..size { bytes[second + i] = bytes[first + i] }
-      bytes[second - 1] = 255
-      bytes[second + size] = 255
+      var bytes = low_noise(1100)
+      plant_fenced(edit bytes, Repeat { first, second, size })
       expect find_repeats(Hasher.new(1), bytes, size) == [Repeat { first, second, size }]
       expect find_repeats(Hasher.new(1), bytes, size + 1) == []
     }
   }
 }
 
-// Windows of these sizes hold several blocks, and a block just outside the repeat is new.
+// Windows of these sizes have wide gaps between their anchors, and the last is long enough to be
+// compared by an index.
 test "a long repeat of exactly the least size is found at every alignment" {
   size = each(382, 383, 384, 2100, 5200)
-  noisy = noise(1, 2 * size + 300).map(byte => byte % 128)
+  noisy = low_noise(2 * size + 300)
   for second in size + 10..size + 145 {
     var bytes = copy noisy
-    for i in 0..size { bytes[second + i] = bytes[1 + i] }
-    bytes[second - 1] = 255
-    bytes[second + size] = 255
+    plant_fenced(edit bytes, Repeat { first: 1, second, size })
     expect find_repeats(Hasher.new(1), bytes, size) == [Repeat { first: 1, second, size }]
   }
 }
 
 test "short repeats agree with the plain version" (bits: List<Bool>) {
   bytes = letters(bits)
-  check_repeats(each_hasher(), bytes, plain.longest_earlier(bytes), each(1, 2, 5))
+  check_find_repeats(each_hasher(), bytes, plain.longest_earlier(bytes), each(1, 2, 5))
 }
 
 test "copies of copies agree with the plain version" (seed: u64, size: u8) {
   bytes = patchwork(seed, 300 + Int(size))
   longest = plain.longest_earlier(bytes)
   hasher = each_hasher()
-  for min_size in [3, 14, 15, 16, 23, 40, 101] { check_repeats(hasher, bytes, longest, min_size) }
+  for min_size in [3, 14, 15, 16, 23, 40, 101] {
+    check_find_repeats(hasher, bytes, longest, min_size)
+  }
 }
 
-test "repeats are found across many batches" {
+test "long copies of overlapping parts agree with the plain version" {
   part = patchwork(1, 1200)
   bytes = part + part[500..] + part[..700] + part[300..]
   longest = plain.longest_earlier(bytes)
-  for min_size in [10, 30, 400, 700] { check_repeats(Hasher.new(1), bytes, longest, min_size) }
+  for min_size in [10, 30, 400, 700] { check_find_repeats(Hasher.new(1), bytes, longest, min_size) }
 }
 
 test "the seed doesn't change which copies are reported" (seed: u64) {
@@ -162,12 +171,9 @@ test "the longest repeat is found whether or not it's a blank stretch after pack
 // Long repeats are sought first, in a way that depends on what the first 16th has.
 test "the longest repeat is found on either side of 256 bytes, whatever the buffer begins with" {
   (early, late) = (each(20, 191, 192, 255, 256), each(30, 191, 192, 254, 255, 256, 257))
-  var bytes = noise(1, 10_000).map(byte => byte % 128)
-  for (first, second, size) in [(1, 300, early), (2000, 7000, late)] {
-    for i in 0..size { bytes[second + i] = bytes[first + i] }
-    bytes[second - 1] = 254
-    bytes[second + size] = 255
-  }
+  var bytes = low_noise(10_000)
+  plant_fenced(edit bytes, Repeat { first: 1, second: 300, size: early })
+  plant_fenced(edit bytes, Repeat { first: 2000, second: 7000, size: late })
 
   size = max(early, late)
   for min_size in [1, 100, 192, 255, 256] {

@@ -106,11 +106,11 @@ test "documents of two letters agree with the plain version" (seed: u64, bits: L
 }
 
 test "copies of copies in documents agree with the plain version" (seed: u64) {
-  check_all(each_hasher(), seed, patchwork(seed, 250), [2, 5, 8, 13, 24, 50][seed % 6])
+  check_all(each_hasher(), seed, patchwork(seed, 250), sim.one_of([2, 5, 8, 13, 24, 50]))
 }
 
 test "documents of blank pages agree with the plain version" (seed: u64) {
-  check_all(Hasher.new(seed), seed, pages(seed), [16, 40, 90][seed % 3])
+  check_all(Hasher.new(seed), seed, pages(seed), sim.one_of([16, 40, 90]))
 }
 
 // This is README.md's example.
