@@ -124,8 +124,8 @@ unchanged, and repeats and shared passages in sparse data can take hundreds of t
 ## Speed
 These are for 100 MB buffers, on four shared cores of a 2.1 GHz Xeon with AVX-512, and vary by about
 a fifth from run to run. To measure your own machine, run
-`stet build bench/load/main.stet -o tmp/load && tmp/load 100`. bench/main.stet times other inputs,
-and bench/shapes/main.stet times unusual ones.
+`stet build bench/load.stet -o tmp/load && tmp/load 100`. bench/large.stet times other inputs,
+and bench/shapes.stet times unusual ones.
 
 A query runs on the caller's core. These are at random places, so they mostly wait for memory. Two
 ranges that differ near their start are told apart in about 30 ns, at any spacing.
@@ -137,7 +137,7 @@ ranges that differ near their start are told apart in about 30 ns, at any spacin
 | 256 | 1/32 byte | 10 ms | 130 ns | 400 ns | 3 µs |
 
 Across two buffers, a query costs about what it would at the wider of their spacings. At 16 and 256,
-`likely_equal_across` takes 450 ns, and `likely_agreement_across` 3.5 µs. bench/versions/ has the program.
+`likely_equal_across` takes 450 ns, and `likely_agreement_across` 3.5 µs. checks/versions.stet has the program.
 
 | Job | Source code | Access log | Random DNA |
 |-|-|-|-|
@@ -149,7 +149,7 @@ Across two buffers, a query costs about what it would at the wider of their spac
 
 Disk images and database files are full of blank stretches. These figures are for page files, whose
 pages of 8,192 bytes each have 200 to 3,000 random bytes and then a fill. The memory is beside the
-buffer and the results. bench/images/ has the programs.
+buffer and the results. checks/image_*.stet are the programs.
 
 | Job | Size | Filled with 00 or FF | Filled with DE AD BE EF |
 |-|-|-|-|
@@ -166,7 +166,7 @@ takes 115 s and 3.1 GB.
 hold. With 100 MB in all and a `min_size` of 256 or more, however large, it takes under 5 seconds on
 four cores. Beside the documents and the results, it takes at most four times their size and 20 MB. A
 weak base takes more of both. These times were half as long again when the machine was busy.
-bench/sharing/ has the program.
+checks/sharing.stet has the program.
 
 | 100 MB of | `min_size` | Time | Memory |
 |-|-|-|-|

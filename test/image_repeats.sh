@@ -2,7 +2,7 @@
 # Checks the memory that repeat finding takes in buffers that are mostly blank. The answers in
 # image_repeats.expected came from the package as it was when it had no limit on memory.
 set -e
-stet build bench/images/repeats.stet -o tmp/image_repeats
+stet build checks/image_repeats.stet -o tmp/image_repeats
 {
   for seed in $(seq 30); do tmp/image_repeats $seed; done
   for fill in 00 ff deadbeef; do

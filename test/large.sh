@@ -2,5 +2,5 @@
 # Runs every job as optimized code, on a buffer that's far larger than the tests' and the caches.
 # The benchmark fails if an answer is wrong.
 set -e
-stet build bench/main.stet -o tmp/large
+stet build bench/large.stet -o tmp/large
 tmp/large 20

@@ -2,7 +2,7 @@
 # Runs a caller's whole load as optimized code, on all cores and then on one. The answers in
 # load.expected came from the package as it was before it was tuned.
 set -e
-stet build bench/load/main.stet -o tmp/load
+stet build bench/load.stet -o tmp/load
 untimed() { sed -E -e '/^total/d' -e 's/ +[0-9]+ ms */ /' -e 's/ +$//'; }
 tmp/load 20 | untimed > tmp/load.answers
 sed -E 's/ \(in [0-9]+ repeats\)//' tmp/load.answers | diff test/load.expected -

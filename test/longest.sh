@@ -2,7 +2,7 @@
 # Checks the memory that longest_repeat takes with no minimum, in buffers that have a long repeat. The
 # answers in longest.expected came from the package as it was when they could take any amount.
 set -e
-stet build bench/images/longest.stet -o tmp/longest
+stet build checks/longest.stet -o tmp/longest
 {
   tmp/longest sectors 1000 512 90000
   tmp/longest sectors 2 512 90000

@@ -2,7 +2,7 @@
 # Checks the time, the memory and the answers of find_shared, on 100 MB of documents. The counts in
 # sharing.expected came from a separate program, which sorted every window by a 128-bit hash.
 set -e
-stet build bench/sharing/main.stet -o tmp/sharing
+stet build checks/sharing.stet -o tmp/sharing
 {
   tmp/sharing zeros
   tmp/sharing copies 2 256

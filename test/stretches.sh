@@ -2,7 +2,7 @@
 # Checks the memory that repeat finding takes in buffers that are little but blank stretches. The
 # drawn buffers' answers came from the package as it was when they could take any amount.
 set -e
-stet build bench/images/stretches.stet -o tmp/stretches
+stet build checks/stretches.stet -o tmp/stretches
 {
   tmp/stretches records 0 1016 4096
   tmp/stretches records 255 1016 4096

@@ -6,8 +6,8 @@
 import codec
 import fingerprints { Hasher, Repeat, find_repeats, longest_repeat }
 import random { Rng }
-import ./measuring { measure }
-import ./pages { page_file, page_size }
+import /harness/measuring { measure }
+import /harness/pages { page_file, page_size }
 
 // Counts the windows that the later copies hold.
 fn windows_covered(repeats: [Repeat], min_size: Size) -> Int {
@@ -66,7 +66,7 @@ fn pack_the_front(edit rng: Rng, edit bytes: [u8], size: Size) {
 }
 
 fn usage() -> u8 {
-  Log.line("usage: repeats SEED, or repeats FILL_IN_HEX PAGES MIN_SIZE|longest|copied|packed")
+  Log.line("usage: image_repeats SEED | FILL_IN_HEX PAGES MIN_SIZE|longest|copied|packed")
   2
 }
 

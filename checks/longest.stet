@@ -4,8 +4,8 @@
 
 import fingerprints { Hasher, Repeat, longest_repeat }
 import random { Rng }
-import ./measuring { TooMuchMemory, measure, usage_so_far }
-import ./pages { blank }
+import /harness/measuring { TooMuchMemory, measure, usage_so_far }
+import /harness/pages { blank }
 
 data Differs { found: Repeat, expected: Repeat }
 

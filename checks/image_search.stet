@@ -4,7 +4,7 @@ import codec
 import fingerprints { Hasher, Match, Searcher }
 import random { Rng }
 import unix { Process }
-import ./pages { blank, fills, page_file }
+import /harness/pages { blank, fills, page_file }
 
 data WrongMatches { job: Text }
 

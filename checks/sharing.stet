@@ -6,9 +6,9 @@
 import codec
 import fingerprints { Hasher, Passage, Shared, find_shared }
 import random { Rng }
-import ../images/measuring { TooMuchMemory, TooSlow, usage_so_far }
-import ../images/pages { blank, page_size }
-import ../load/buffers
+import /harness/measuring { TooMuchMemory, TooSlow, usage_so_far }
+import /harness/pages { blank, page_size }
+import /harness/buffers
 
 data Wrong { what: Text }
 

@@ -6,8 +6,8 @@
 
 import fingerprints { Hasher, find_repeats }
 import random { Rng }
-import ./measuring { measure }
-import ./pages { blank }
+import /harness/measuring { measure }
+import /harness/pages { blank }
 
 const total_size = 100_000_000
 

@@ -5,7 +5,7 @@
 
 import fingerprints { Hasher, Index, Repeat, Searcher, find_repeats, longest_repeat }
 import random
-import ./buffers { Buffer }
+import /harness/buffers { Buffer }
 
 // Two ranges of the same size.
 data Query { first: Size, second: Size, size: Size }

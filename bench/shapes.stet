@@ -4,7 +4,7 @@
 
 import fingerprints { Hasher, Index, Searcher, find_repeats, longest_repeat }
 import random
-import ./shapes { Shape }
+import /harness/shapes { Shape }
 
 data FalseRepeat { repeat: fingerprints.Repeat }
 

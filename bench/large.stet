@@ -77,7 +77,7 @@ fn time_repeats(hasher: Hasher, name: Str, text: [u8], min_size: Size, longest: 
 fn main() -> u8 {
   megabytes = Env.args().first()?.to_int() else 0
   if megabytes < 1 {
-    Log.line("usage: bench MEGABYTES")
+    Log.line("usage: large MEGABYTES")
     return 2
   }
 
