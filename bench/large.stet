@@ -3,17 +3,15 @@
 
 import fingerprints { Hasher, Index, Searcher, find_repeats, longest_repeat }
 import random
+import /harness/measuring { measure_right, print_row }
 
 const query_count = 1_000_000
 
-data WrongAnswer { job: Text }
-
 // Runs a job, which says whether its answer was right, and prints its time for each unit of work.
-fn time(job: Str, count: Size, unit: Str, run: fn() -> Bool) {
-  start = Clock.monotonic()
-  if not run() { fail WrongAnswer { job } }
-  nanoseconds = (Clock.monotonic() - start).float_seconds() * 1e9 / F64(count)
-  Console.print("{job.pad_end(52)} {nanoseconds.to_fixed(2).pad_start(9)} ns a {unit}")
+fn print_rate(job: Str, count: Size, unit: Str, run: fn() -> Bool) {
+  spent = measure_right(job, run).elapsed
+  nanoseconds = spent.float_seconds() * 1e9 / F64(count)
+  print_row(job, spent, "{nanoseconds.to_fixed(2).pad_start(9)} ns a {unit}")
 }
 
 // Makes text from 50,000 random words, of which a few are common and most are rare.
@@ -32,14 +30,14 @@ fn prose(edit rng: random.Rng, size: Size) -> List<u8> {
 // The text's second half is a copy of its first.
 fn time_index(hasher: Hasher, text: [u8], spacing: fingerprints.Spacing) {
   whole = hasher.fingerprint(text)
-  time("index, spacing {spacing}", text.size, "byte", () => {
+  print_rate("index, spacing {spacing}", text.size, "byte", () => {
     Index.new(hasher, text, spacing).fingerprint(0, text.size) == whole
   })
 
   index = Index.new(hasher, text, spacing)
   half = text.size / 2
   var rng = random.new(2)
-  time("  compare two random ranges", query_count, "call", () => {
+  print_rate("  compare two random ranges", query_count, "call", () => {
     var all_equal = true
     for _ in 0..query_count {
       start = rng.below(half)
@@ -50,7 +48,7 @@ fn time_index(hasher: Hasher, text: [u8], spacing: fingerprints.Spacing) {
   })
 
   starts = List.filled_by(query_count / 10, _ => rng.below(half))
-  time("  measure a long agreement", starts.size, "call", () => {
+  print_rate("  measure a long agreement", starts.size, "call", () => {
     starts.all(start => index.likely_agreement(start, half + start) == half - start)
   })
 }
@@ -60,7 +58,7 @@ fn time_search(hasher: Hasher, text: [u8], count: Size, shortest: Size, longest:
   var rng = random.new(3)
   starts = List.filled_by(count, _ => rng.below(text.size - longest))
   patterns = starts.map(start => text[start..][..rng.between(shortest, longest)])
-  time("search, {count} patterns of {shortest} to {longest} bytes", text.size, "byte", () => {
+  print_rate("search, {count} patterns of {shortest} to {longest} bytes", text.size, "byte", () => {
     searcher = Searcher.new(hasher, patterns) catch _ { return false }
     var found_count = 0
     searcher.each_match(text, found => found_count += Int(found.start == starts[found.pattern]))
@@ -69,7 +67,7 @@ fn time_search(hasher: Hasher, text: [u8], count: Size, shortest: Size, longest:
 }
 
 fn time_repeats(hasher: Hasher, name: Str, text: [u8], min_size: Size, longest: Size) {
-  time("repeats of {min_size} bytes in {name}", text.size, "byte", () => {
+  print_rate("repeats of {min_size} bytes in {name}", text.size, "byte", () => {
     (find_repeats(hasher, text, min_size).map(repeat => repeat.size).max() else 0) == longest
   })
 }
@@ -89,7 +87,7 @@ fn main() -> u8 {
   noise = rng.bytes(size)
   zeros = List.filled(size, u8(0))
 
-  time("fingerprint", size, "byte", () => hasher.fingerprint(zeros).hash == 0)
+  print_rate("fingerprint", size, "byte", () => hasher.fingerprint(zeros).hash == 0)
   for spacing in [1, 16, 256] { time_index(hasher, text, spacing) }
 
   time_search(hasher, text, 10_000, 32, 32)
@@ -100,12 +98,17 @@ fn main() -> u8 {
   for min_size in [1000, 64, 16, 12] { time_repeats(hasher, "text", text, min_size, half.size) }
   time_repeats(hasher, "noise", noise, 64, 0)
   time_repeats(hasher, "zeros", zeros, 64, size - 1)
-  time(
+  print_rate(
     "longest repeat in text",
     size,
     "byte",
     () => longest_repeat(hasher, text)?.size == half.size,
   )
-  time("longest repeat in noise", size, "byte", () => longest_repeat(hasher, noise) is not none)
+  print_rate(
+    "longest repeat in noise",
+    size,
+    "byte",
+    () => longest_repeat(hasher, noise) is not none,
+  )
   0
 }

@@ -6,21 +6,19 @@
 import fingerprints { Hasher, Index, Repeat, Searcher, find_repeats, longest_repeat }
 import random
 import /harness/buffers { Buffer }
+import /harness/measuring { measure, print_row }
 
 // Two ranges of the same size.
 data Query { first: Size, second: Size, size: Size }
 
-type Timer { words: List<Text>, total: Duration = 0s }
+// Runs the jobs whose names have all of these words, and adds up their times.
+type Runner { words: List<Text>, total: Duration = 0s }
 
-fn Timer.wants(self, job: Str) -> Bool { @words.all(word => job.contains(word)) }
-
-fn Timer.time(edit self, job: Str, run: fn() -> Text) {
-  if not @wants(job) { return }
-  start = Clock.monotonic()
-  answer = run()
-  spent = Clock.monotonic() - start
-  @total += spent
-  Console.print("{job.pad_end(40)} {"{spent.ms()}".pad_start(6)} ms   {answer}")
+fn Runner.run(edit self, job: Str, run: fn() -> Text) {
+  if not @words.all(word => job.contains(word)) { return }
+  (answer, cost) = measure(run)
+  @total += cost.elapsed
+  print_row(job, cost.elapsed, answer)
 }
 
 // Sizes are spread evenly over the magnitudes from 8 bytes to 4 MB. One query in four starts where
@@ -39,8 +37,8 @@ fn queries_for(buffer: Buffer, count: Size) -> List<Query> {
   })
 }
 
-fn time_index(edit timer: Timer, name: Str, index: Index, queries: [Query]) {
-  timer.time("{name} fingerprint", () => {
+fn time_index(edit runner: Runner, name: Str, index: Index, queries: [Query]) {
+  runner.run("{name} fingerprint", () => {
     var sum: u64 = 0
     for query in queries {
       sum = sum +% index.fingerprint(query.first, query.first + query.size).hash
@@ -49,7 +47,7 @@ fn time_index(edit timer: Timer, name: Str, index: Index, queries: [Query]) {
     sum.hex(16)
   })
 
-  timer.time("{name} join", () => {
+  runner.run("{name} join", () => {
     var sum: u64 = 0
     for query in queries {
       middle = query.first + query.size / 3
@@ -61,17 +59,17 @@ fn time_index(edit timer: Timer, name: Str, index: Index, queries: [Query]) {
   })
 
   (front, back) = (queries[..queries.size / 2], queries[queries.size / 2..])
-  timer.time("{name} equal", () => "{front.count(q => index.equal(q.first, q.second, q.size))}")
-  timer.time("{name} likely_equal", () => {
+  runner.run("{name} equal", () => "{front.count(q => index.equal(q.first, q.second, q.size))}")
+  runner.run("{name} likely_equal", () => {
     "{back.count(q => index.likely_equal(q.first, q.second, q.size))}"
   })
 
   count = queries.size / 10
-  timer.time(
+  runner.run(
     "{name} agreement",
     () => "{front[..count].sum(q => index.agreement(q.first, q.second))}",
   )
-  timer.time("{name} likely_agreement", () => {
+  runner.run("{name} likely_agreement", () => {
     "{back[..count].sum(q => index.likely_agreement(q.first, q.second))}"
   })
 }
@@ -88,31 +86,31 @@ fn windows_covered(repeats: [Repeat], min_size: Size) -> Int {
   count
 }
 
-fn time_buffer(edit timer: Timer, name: Str, buffer: Buffer) {
+fn time_buffer(edit runner: Runner, name: Str, buffer: Buffer) {
   hasher = Hasher.new(1)
   bytes = buffer.bytes[..]
   for spacing in [1, 16, 256] {
     label = "{name} index/{spacing}:"
     var built: Index? = none
-    timer.time("{label} build", () => {
+    runner.run("{label} build", () => {
       built = Index.new(hasher, bytes, spacing)
       ""
     })
 
     if built is some(index) {
-      time_index(edit timer, label, index, queries_for(buffer, bytes.size / 20))
+      time_index(edit runner, label, index, queries_for(buffer, bytes.size / 20))
     }
   }
 
   for min_size in [32, 64, 1000] {
-    timer.time("{name} repeats/{min_size}", () => {
+    runner.run("{name} repeats/{min_size}", () => {
       repeats = find_repeats(hasher, bytes, min_size)
       "{windows_covered(repeats, min_size)} windows (in {repeats.size} repeats)"
     })
   }
 
-  timer.time("{name} repeats/longest", () => "{longest_repeat(hasher, bytes)?.size else 0}")
-  timer.time("{name} search", () => {
+  runner.run("{name} repeats/longest", () => "{longest_repeat(hasher, bytes)?.size else 0}")
+  runner.run("{name} search", () => {
     searcher = Searcher.new(hasher, buffer.patterns.map(pattern => pattern[..])) catch e {
       return "{e}"
     }
@@ -133,10 +131,10 @@ fn main() -> u8 {
   }
 
   size = megabytes * 1_000_000
-  var timer = Timer { words: args[1..].map(word => "{word}") }
-  time_buffer(edit timer, "source", buffers.source_code(size))
-  time_buffer(edit timer, "log", buffers.access_log(size))
-  time_buffer(edit timer, "dna", buffers.dna(size))
-  Console.print("{"total".pad_end(40)} {"{timer.total.ms()}".pad_start(6)} ms")
+  var runner = Runner { words: args[1..].map(word => "{word}") }
+  time_buffer(edit runner, "source", buffers.source_code(size))
+  time_buffer(edit runner, "log", buffers.access_log(size))
+  time_buffer(edit runner, "dna", buffers.dna(size))
+  print_row("total", runner.total)
   0
 }

@@ -4,6 +4,7 @@
 
 import fingerprints { Hasher, Index, Searcher, find_repeats, longest_repeat }
 import random
+import /harness/measuring { measure, print_row }
 import /harness/shapes { Shape }
 
 data FalseRepeat { repeat: fingerprints.Repeat }
@@ -12,12 +13,11 @@ type Checksum { value: u64 = 0 }
 
 fn Checksum.add(edit self, n: Int) { @value = @value *% 1_000_003 +% u64(n) }
 
-fn time(job: Str, run: fn(edit Checksum) fails FalseRepeat | fingerprints.EmptyPattern) {
+// Runs a job, and prints its time and the checksum of its answers.
+fn print_checksum<E>(job: Str, run: fn(edit Checksum) fails E) fails E {
   var sum = Checksum {}
-  start = Clock.monotonic()
-  run(edit sum)
-  spent = Clock.monotonic() - start
-  Console.print("{job.pad_end(24)} {"{spent.ms()}".pad_start(6)} ms   {sum.value.hex(16)}")
+  (_, cost) = measure(() => run(edit sum))
+  print_row(job, cost.elapsed, sum.value.hex(16))
 }
 
 // Half of the ranges are near an edge of the buffer, where whole vectors can't be read.
@@ -78,20 +78,23 @@ fn main() -> u8 {
   hasher = Hasher.new(1)
   for shape in Shape.all {
     bytes = shape.bytes(size)
-    time("{shape.name} index", (edit sum) => {
+    print_checksum("{shape.name} index", (edit sum) => {
       for spacing in [1, 2, 16, 17, 100, 255, 256, 257, 4096] {
         query(edit sum, Index.new(hasher, bytes, spacing))
       }
     })
 
-    time("{shape.name} repeats", (edit sum) => {
+    print_checksum("{shape.name} repeats", (edit sum) => {
       for min_size in [1, 4, 11, 12, 19, 32, 47, 64, 130, 257, 1000, 5000, 300_000] {
         cover(edit sum, hasher, bytes, min_size)
       }
     })
 
-    time("{shape.name} longest", (edit sum) => sum.add(longest_repeat(hasher, bytes)?.size else 0))
-    time("{shape.name} search", (edit sum) => {
+    print_checksum(
+      "{shape.name} longest",
+      (edit sum) => sum.add(longest_repeat(hasher, bytes)?.size else 0),
+    )
+    print_checksum("{shape.name} search", (edit sum) => {
       for (shortest, longest) in [(1, 7), (2, 40), (16, 16), (100, 700)] {
         search(edit sum, hasher, bytes, shortest, longest)
       }

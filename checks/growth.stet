@@ -5,32 +5,19 @@
 
 import fingerprints { EmptyPattern, Hasher, Index, Searcher, find_repeats, longest_repeat }
 import random { Rng }
+import /harness/measuring { TooSlow, measure_right, print_row }
 
-data TooSlow { job: Text, easy: Duration, hard: Duration }
-
-TooSlow is Shown {
-  fn text(self) -> Text { "{@job} took {@hard}, where its easy version took {@easy}" }
-}
-
-data WrongAnswer { job: Text }
-
-// A job says whether its answer was right.
-fn time(job: Str, run: fn() -> Bool fails EmptyPattern) -> Duration {
-  start = Clock.monotonic()
-  if not run() { fail WrongAnswer { job } }
-  Clock.monotonic() - start
-}
-
-// Other programs may hold up one try, but hardly all three.
+// A job says whether its answer was right. Other programs may hold up one try, but hardly all
+// three.
 fn compare(job: Str, easy: fn() -> Bool fails EmptyPattern, hard: fn() -> Bool fails EmptyPattern) {
   for tries_left in reverse 0..3 {
-    (easy_time, hard_time) = (time(job, easy), time(job, hard))
-    if hard_time <= easy_time * 10 + 50ms {
-      Console.print("{job.pad_end(50)} {easy_time.ms()} ms, {hard_time.ms()} ms")
-      return
+    (easy_time, hard_time) = (measure_right(job, easy).elapsed, measure_right(job, hard).elapsed)
+    allowed = easy_time * 10 + 50ms
+    if hard_time <= allowed {
+      return print_row(job, hard_time, "where its easy version took {easy_time.ms()} ms")
     }
 
-    if tries_left == 0 { fail TooSlow { job, easy: easy_time, hard: hard_time } }
+    if tries_left == 0 { fail TooSlow { job, spent: hard_time, allowed } }
   }
 }
 

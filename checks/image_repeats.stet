@@ -6,8 +6,8 @@
 import codec
 import fingerprints { Hasher, Repeat, find_repeats, longest_repeat }
 import random { Rng }
-import /harness/measuring { measure }
 import /harness/pages { page_file, page_size }
+import /harness/repeats { checked_repeats }
 
 // Counts the windows that the later copies hold.
 fn windows_covered(repeats: [Repeat], min_size: Size) -> Int {
@@ -36,12 +36,14 @@ fn copy_a_page(edit rng: Rng, edit bytes: [u8]) {
 }
 
 fn all_repeats(bytes: [u8], min_size: Size) -> Text {
-  repeats = measure(bytes, () => find_repeats(Hasher.new(1), bytes, min_size))
+  repeats = checked_repeats(bytes, () => find_repeats(Hasher.new(1), bytes, min_size))
   "{windows_covered(repeats, min_size)} windows"
 }
 
 fn longest(bytes: [u8]) -> Repeat {
-  measure(bytes, () => [longest_repeat(Hasher.new(1), bytes) else panic("a blank repeats")])[0]
+  checked_repeats(bytes, () => [
+    longest_repeat(Hasher.new(1), bytes) else panic("a blank repeats"),
+  ])[0]
 }
 
 // Draws a fill, a size of page and a job. The blank stretches are mostly a little too short to

@@ -3,44 +3,35 @@
 import codec
 import fingerprints { Hasher, Match, Searcher }
 import random { Rng }
-import unix { Process }
+import /harness/measuring { check_answer, check_time, measure, print_row }
 import /harness/pages { blank, fills, page_file }
 
-data WrongMatches { job: Text }
-
-data TooSlow { job: Text, spent: Duration }
-
-// Other scripts run beside this one, so a second on four cores is judged by the processor's time.
-// That's for a text of up to a page file's 10 MB, and a larger one gets more in proportion.
+// This is a second on four cores, for a text of up to a page file's 10 MB. A larger one gets more
+// in proportion.
 fn most_work(text: [u8]) -> Duration { Duration.from_ms(max(4000, 4000 * text.size / (10 << 20))) }
-
-fn work_so_far() -> Duration {
-  :ok(user, system, _) = Process.resource_usage() else panic("no processor time is reported")
-  Duration.from_ms((user + system) / 1000)
-}
-
-fn time(
-  job: Str,
-  text: [u8],
-  expected: [Match],
-  search: fn() -> List<Match> fails fingerprints.EmptyPattern,
-) {
-  (start, work_before) = (Clock.monotonic(), work_so_far())
-  matches = search()
-  spent = work_so_far() - work_before
-  Console.print("{job.pad_end(60)} {(Clock.monotonic() - start).ms()} ms, {matches.size} matches")
-  if matches != expected { fail WrongMatches { job } }
-  if spent > most_work(text) { fail TooSlow { job, spent } }
-}
 
 fn check(job: Str, text: [u8], patterns: [[u8]], expected: [Match]) {
   hasher = Hasher.new(1)
-  time("{job}, collected", text, expected, () => Searcher.new(hasher, patterns).find_all(text))
-  time("{job}, visited", text, expected, () => {
-    var visited = List<Match>()
-    Searcher.new(hasher, patterns).each_match(text, found => visited.push(found))
-    visited
-  })
+  for way in Way.all {
+    (matches, cost) = measure(() => way.search(Searcher.new(hasher, patterns), text))
+    name = "{job}, {way.name}"
+    print_row(name, cost.elapsed, "{matches.size} matches")
+    check_answer(matches == expected, name)
+    check_time(name, cost.work, most_work(text))
+  }
+}
+
+type Way = collected | visited
+
+fn Way.search(self, searcher: Searcher, text: [u8]) -> List<Match> {
+  match self {
+    :collected => searcher.find_all(text)
+    :visited => {
+      var visited = List<Match>()
+      searcher.each_match(text, found => visited.push(found))
+      visited
+    }
+  }
 }
 
 fn zeros_of_many_sizes() {

@@ -4,15 +4,14 @@
 
 import fingerprints { Hasher, Repeat, longest_repeat }
 import random { Rng }
-import /harness/measuring { TooMuchMemory, measure, usage_so_far }
+import /harness/measuring { check_answer, check_memory, megabytes, peak_memory }
 import /harness/pages { blank }
-
-data Differs { found: Repeat, expected: Repeat }
+import /harness/repeats { allowed_megabytes, checked_repeats }
 
 const total_size = 100_000_000
 
 fn longest(bytes: [u8], min_size: Size) -> Repeat {
-  found = measure(bytes, () => {
+  found = checked_repeats(bytes, () => {
     [longest_repeat(Hasher.new(7), bytes, min_size) else panic("a repeat was planted")]
   })
 
@@ -22,17 +21,14 @@ fn longest(bytes: [u8], min_size: Size) -> Repeat {
 // The answer has to be as long as the one that a minimum of 256 gives, and take about as much
 // memory.
 fn checked_longest(bytes: [u8]) -> Repeat {
-  (_, before) = usage_so_far()
+  before = peak_memory()
   expected = longest(bytes, 256)
-  allowed = min(megabytes_since(before) * 4 / 3 + 10, 2 * bytes.size / 1_000_000 + 20)
+  allowed = min(megabytes(peak_memory() - before) * 4 / 3 + 10, allowed_megabytes(bytes))
   found = longest(bytes, 1)
-  megabytes = megabytes_since(before)
-  if megabytes > allowed { fail TooMuchMemory { megabytes, allowed } }
-  if found.size != expected.size { fail Differs { found, expected } }
+  check_memory(megabytes(peak_memory() - before), allowed, "MB")
+  check_answer(found.size == expected.size, "{found} is as long as {expected}")
   found
 }
-
-fn megabytes_since(peak: Int) -> Int { (usage_so_far().1 - peak) / 1_000_000 }
 
 fn scribble(edit rng: Rng, edit bytes: [u8]) {
   for edit byte in bytes { byte = u8(rng.below(256)) }

@@ -6,31 +6,29 @@
 import codec
 import fingerprints { Hasher, Passage, Shared, find_shared }
 import random { Rng }
-import /harness/measuring { TooMuchMemory, TooSlow, usage_so_far }
+import /harness/measuring {
+  check_answer, check_memory, check_time, measure, megabytes, peak_memory,
+}
 import /harness/pages { blank, page_size }
 import /harness/buffers
 
-data Wrong { what: Text }
-
 const total_size = 100_000_000
 
-// Other scripts run beside this one, so 5 seconds on four cores are judged by the processor's time.
+// This is 5 seconds on four cores.
 const most_work = 20s
 
 const passage_bytes = 32
 
-fn measure(documents: [[u8]], min_size: Size, groups: [Int]? = none) -> List<Shared> {
-  (start, (work_before, _)) = (Clock.monotonic(), usage_so_far())
-  found = find_shared(Hasher.new(7), documents, min_size, groups)
-  (elapsed, (work, peak)) = (Clock.monotonic() - start, usage_so_far())
+fn checked_shared(documents: [[u8]], min_size: Size, groups: [Int]? = none) -> List<Shared> {
+  (found, cost) = measure(() => find_shared(Hasher.new(7), documents, min_size, groups))
   (size, passage_count) = (documents.sum(bytes => bytes.size), found.sum(one => one.passages.size))
-  (spent, megabytes) =
-    (work - work_before, (peak - size - passage_bytes * passage_count) / 1_000_000)
-  Log.line("{elapsed.ms()} ms, {spent.ms()} ms of work, {megabytes} MB, {passage_count} passages")
+  used = megabytes(peak_memory() - size - passage_bytes * passage_count)
+  Log.line(
+    "{cost.elapsed.ms()} ms, {cost.work.ms()} ms of work, {used} MB, {passage_count} passages"
+  )
 
-  allowed = 4 * size / 1_000_000 + 20
-  if megabytes > allowed { fail TooMuchMemory { megabytes, allowed } }
-  if size > total_size / 2 and spent > most_work { fail TooSlow { spent } }
+  check_memory(used, megabytes(4 * size) + 20, "MB")
+  if size > total_size / 2 { check_time("find_shared", cost.work, most_work) }
   for document, one in found {
     for passage in one.passages {
       is_apart = if groups is some(all) {
@@ -39,8 +37,8 @@ fn measure(documents: [[u8]], min_size: Size, groups: [Int]? = none) -> List<Sha
         passage.other != document
       }
 
-      check(is_apart and passage.size >= min_size, "{passage} doesn't count")
-      check(
+      check_answer(is_apart and passage.size >= min_size, "{passage} doesn't count")
+      check_answer(
         is_whole(passage, documents[document], documents[passage.other]),
         "{passage} isn't whole",
       )
@@ -48,10 +46,6 @@ fn measure(documents: [[u8]], min_size: Size, groups: [Int]? = none) -> List<Sha
   }
 
   found
-}
-
-fn check(is_right: Bool, what: Str) {
-  if not is_right { fail Wrong { what } }
 }
 
 fn is_whole(passage: Passage, own: [u8], other: [u8]) -> Bool {
@@ -70,11 +64,14 @@ fn scribble(edit rng: Rng, edit bytes: [u8]) {
 
 fn zeros_and_a_few() -> List<Shared> {
   (many, few) = (blank([0], 1_000_000), blank([0], 256))
-  found = measure([many[..], few[..]], 256)
-  check(found.map(one => Int(one.byte_count)) == [1_000_000, 256], "the counts")
-  check(3907 <= found[0].passages.size <= 7782 and found[1].passages.size == 1, "the lists")
-  check(found.all(one => one.passages.all(passage => passage.size == 256)), "the sizes")
-  check(measure([many[..], few[..]], 257).all(one => one.byte_count == 0), "257 bytes")
+  found = checked_shared([many[..], few[..]], 256)
+  check_answer(found.map(one => Int(one.byte_count)) == [1_000_000, 256], "the counts")
+  check_answer(3907 <= found[0].passages.size <= 7782 and found[1].passages.size == 1, "the lists")
+  check_answer(found.all(one => one.passages.all(passage => passage.size == 256)), "the sizes")
+  check_answer(
+    checked_shared([many[..], few[..]], 257).all(one => one.byte_count == 0),
+    "257 bytes",
+  )
   found
 }
 
@@ -88,12 +85,12 @@ fn copies(count: Size, min_size: Size, is_last_apart: Bool) -> List<Shared> {
   }
 
   groups = List.filled_by(count, k => Int(k == count - 1))
-  found = measure(cut(all, count), min_size, if is_last_apart { groups } else { none })
+  found = checked_shared(cut(all, count), min_size, if is_last_apart { groups } else { none })
   for document, one in found {
-    check(one.byte_count == size and one.passages.size == 1, "copy {document}")
+    check_answer(one.byte_count == size and one.passages.size == 1, "copy {document}")
     if is_last_apart and document < count - 1 {
       whole = Passage { start: 0, size, other: count - 1, other_start: 0 }
-      check(one.passages[0] == whole, "the passage of copy {document}")
+      check_answer(one.passages[0] == whole, "the passage of copy {document}")
     }
   }
 
@@ -105,14 +102,17 @@ fn page_files(fill: [u8], min_size: Size) -> List<Shared> {
   var rng = random.new(1), bytes = blank(fill, 12_200 * page_size)
   used = List.filled_by(12_200, _ => rng.between(200, 3000))
   for page, size in used { scribble(edit rng, edit bytes[page * page_size..][..size]) }
-  found = measure(cut(bytes, 2), min_size)
+  found = checked_shared(cut(bytes, 2), min_size)
   for document, one in found {
-    check(min_size < page_size or one.passages.is_empty(), "a whole page is shared")
+    check_answer(min_size < page_size or one.passages.is_empty(), "a whole page is shared")
     if min_size >= page_size { continue }
     var is_covered = List.filled(bytes.size / 2, false)
     for passage in one.passages { is_covered[passage.start..][..passage.size].fill(true) }
     for page, size in used[6100 * document..][..6100] {
-      check(not is_covered[page * page_size..][size..page_size].has(false), "page {page}'s fill")
+      check_answer(
+        not is_covered[page * page_size..][size..page_size].has(false),
+        "page {page}'s fill",
+      )
     }
   }
 
@@ -132,7 +132,7 @@ fn drawn_pages(seed: u64) -> List<Shared> {
   count = [2, 2, 50, 100_000][rng.below(4)]
   min_size = if rng.below(2) == 0 { 256 } else { rng.between(256, min(size, total_size / count)) }
   Log.line("period {period}, pages of {size}, {count} documents, at least {min_size}")
-  measure(cut(bytes, count), min_size)
+  checked_shared(cut(bytes, count), min_size)
 }
 
 // Two versions of a file, which differ in one byte.
@@ -142,9 +142,9 @@ fn versions(min_size: Size) -> List<Shared> {
   scribble(edit rng, edit all[..size])
   for at in 0..size { all[size + at] = all[at] }
   all[size + changed] ^= 1
-  found = measure(cut(all, 2), min_size)
+  found = checked_shared(cut(all, 2), min_size)
   parts = [(0, changed), (changed + 1, size - changed - 1)].filter(part => part.1 >= min_size)
-  for one in found { check(places(one) == parts, "the versions' passages") }
+  for one in found { check_answer(places(one) == parts, "the versions' passages") }
   found
 }
 
@@ -158,8 +158,11 @@ fn thue_morse_letter(at: Size) -> u8 {
 
 fn thue_morse_halves() -> List<Shared> {
   all = List.filled_by(total_size, at => thue_morse_letter(at))
-  found = measure(cut(all, 2), 24_000_000)
-  check(found.map(one => places(one)) == [[(0, 1 << 25)], [(331_648, 1 << 25)]], "the halves")
+  found = checked_shared(cut(all, 2), 24_000_000)
+  check_answer(
+    found.map(one => places(one)) == [[(0, 1 << 25)], [(331_648, 1 << 25)]],
+    "the halves",
+  )
   found
 }
 
@@ -188,7 +191,7 @@ fn drawn_versions(seed: u64) -> List<Shared> {
   for _ in 0..rng.between(1, 3 * count) { all[rng.below(total_size)] ^= 2 }
   min_size = size / rng.between(2, 4 << rng.below(4))
   Log.line("{count} versions of {kind} bytes, at least {min_size}")
-  measure(cut(all, count), min_size)
+  checked_shared(cut(all, count), min_size)
 }
 
 fn run(words: [Text]) -> List<Shared>? {
@@ -197,7 +200,8 @@ fn run(words: [Text]) -> List<Shared>? {
     ["zeros"] => zeros_and_a_few()
     ["copies", _, _] => copies(numbers[0], numbers[1], is_last_apart: false)
     ["grouped", _, _] => copies(numbers[0], numbers[1], is_last_apart: true)
-    ["source", _, _] => measure(cut(buffers.source_code(total_size).bytes, numbers[0]), numbers[1])
+    ["source", _, _] =>
+      checked_shared(cut(buffers.source_code(total_size).bytes, numbers[0]), numbers[1])
     ["pages", hex, size] => page_files(try codec.from_hex(hex), try size.to_int())
     ["versions", _] => versions(numbers[0])
     ["thue-morse"] => thue_morse_halves()

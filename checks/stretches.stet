@@ -6,15 +6,15 @@
 
 import fingerprints { Hasher, find_repeats }
 import random { Rng }
-import /harness/measuring { measure }
 import /harness/pages { blank }
+import /harness/repeats { checked_repeats }
 
 const total_size = 100_000_000
 
 // Counts the bytes that are in some repeat's later copy.
 fn covered(bytes: [u8], min_size: Size) -> Text {
   var count = 0, reached = 0
-  for repeat in measure(bytes, () => find_repeats(Hasher.new(7), bytes, min_size)) {
+  for repeat in checked_repeats(bytes, () => find_repeats(Hasher.new(7), bytes, min_size)) {
     count += repeat.second + repeat.size - max(reached, repeat.second)
     reached = repeat.second + repeat.size
   }

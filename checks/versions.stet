@@ -3,49 +3,34 @@
 
 import fingerprints { Hasher, Index }
 import random
-import unix { Process }
-
-data WrongAnswer { job: Text }
-
-data TooSlow { job: Text, spent: Duration }
-
-data TooMuchMemory { bytes: Int }
+import /harness/measuring { check_memory, check_time, measure_right, peak_memory, print_row }
 
 const size = 100_000_000
 const query_count = 100_000
 
-// Other scripts run beside this one, so this is judged by the processor's time.
 const most_work = 2s
 
 // The smaller index has 3 MB, so one more like it would be noticed.
 const most_growth = 1_000_000
 
-// Returns the processor's time and the peak memory so far.
-fn usage_so_far() -> (Duration, Int) {
-  :ok(user, system, peak) = Process.resource_usage() else panic("no usage is reported")
-  (Duration.from_ms((user + system) / 1000), peak)
-}
-
 // A job says whether its answers were right.
-fn time(job: Str, run: fn() -> Bool) {
-  before = usage_so_far().0
-  if not run() { fail WrongAnswer { job } }
-  spent = usage_so_far().0 - before
-  Console.print("{job.pad_end(50)} {spent.ms()} ms")
-  if spent >= most_work { fail TooSlow { job, spent } }
+fn check(job: Str, run: fn() -> Bool) {
+  work = measure_right(job, run).work
+  print_row(job, work)
+  check_time(job, work, most_work)
 }
 
 fn compare(index: Index, other: Index, starts: [Int]) {
   spacings = "at spacings {index.spacing} and {other.spacing}"
-  time("likely agreements {spacings}", () => {
+  check("likely agreements {spacings}", () => {
     starts.all(at => index.likely_agreement_across(other, at, at) == size - at)
   })
 
-  time("likely comparisons {spacings}", () => {
+  check("likely comparisons {spacings}", () => {
     starts.all(at => index.likely_equal_across(other, at, at, size - at))
   })
 
-  time("both exact calls {spacings}", () => {
+  check("both exact calls {spacings}", () => {
     index.equal_across(other, 0, 0, size) and index.agreement_across(other, 0, 0) == size
   })
 }
@@ -65,9 +50,8 @@ fn main() {
 
   // It's the base that has to match, so each index can have a hasher of its own.
   (index, other) = (Index.new(Hasher.new(7), bytes, 16), Index.new(Hasher.new(7), twin, 256))
-  peak = usage_so_far().1
+  peak = peak_memory()
   compare(index, other, starts)
   compare(other, index, starts)
-  growth = usage_so_far().1 - peak
-  if growth > most_growth { fail TooMuchMemory { bytes: growth } }
+  check_memory(peak_memory() - peak, most_growth, "bytes")
 }

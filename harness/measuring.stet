@@ -1,40 +1,59 @@
-// Checks the repeats that a job finds, and the time and memory that it takes.
+// Measures the time and memory that a job takes, and fails if that's too much or its answer is
+// wrong.
 
-import fingerprints { Repeat }
 import unix { Process }
 
-pub data FalseRepeat { repeat: Repeat }
+pub data WrongAnswer { job: Text }
 
-pub data TooSlow { spent: Duration }
+pub data TooSlow { job: Text, spent: Duration, allowed: Duration }
 
-pub data TooMuchMemory { megabytes: Int, allowed: Int }
+pub data TooMuchMemory { used: Int, allowed: Int, unit: Text }
 
-// Other scripts run beside this one, so 10 seconds on four cores are judged by the processor's
-// time.
-const most_work = 40s
+// Other scripts run beside each one, so a limit on time is judged by `work`, which is the
+// processor's time on all cores. A process only has one peak of memory, so `growth` is how far the
+// job raised it.
+pub data Cost { elapsed: Duration, work: Duration, growth: Int }
 
-const repeat_bytes = 24
-
-// Returns the processor's time and the peak memory so far.
-pub fn usage_so_far() -> (Duration, Int) {
-  :ok(user, system, peak) = Process.resource_usage() else panic("no usage is reported")
-  (Duration.from_ms((user + system) / 1000), peak)
+// Returns what a job gave, and what it cost.
+pub fn measure<T, E>(run: fn() -> T fails E) -> (T, Cost) fails E {
+  (start, before) = (Clock.monotonic(), usage_so_far())
+  answer = run()
+  (elapsed, after) = (Clock.monotonic() - start, usage_so_far())
+  (answer, Cost { elapsed, work: after.work - before.work, growth: after.peak - before.peak })
 }
 
-pub fn measure(bytes: [u8], find: fn() -> List<Repeat>) -> List<Repeat> {
-  (start, (work_before, peak_before)) = (Clock.monotonic(), usage_so_far())
-  repeats = find()
-  (elapsed, (work, peak)) = (Clock.monotonic() - start, usage_so_far())
-  megabytes = (peak - peak_before - repeat_bytes * repeats.size) / 1_000_000
-  Log.line("{elapsed.ms()} ms, {megabytes} MB, {repeats.size} repeats")
-  allowed = 2 * bytes.size / 1_000_000 + 20
-  if megabytes > allowed { fail TooMuchMemory { megabytes, allowed } }
-  spent = work - work_before
-  if bytes.size <= 200_000_000 and spent > most_work { fail TooSlow { spent } }
-  for repeat in repeats {
-    shared = bytes[repeat.first..].common_prefix(bytes[repeat.second..]).size
-    if repeat.first >= repeat.second or repeat.size != shared { fail FalseRepeat { repeat } }
-  }
+// Like `measure`, for a job that says whether its answer was right, and has to say yes.
+pub fn measure_right<E>(job: Str, run: fn() -> Bool fails E) -> Cost fails E | WrongAnswer {
+  (is_right, cost) = measure(run)
+  check_answer(is_right, job)
+  cost
+}
 
-  repeats
+// The most bytes that the process has held at once.
+pub fn peak_memory() -> Int { usage_so_far().peak }
+
+data Usage { work: Duration, peak: Int }
+
+fn usage_so_far() -> Usage {
+  :ok(user, system, peak) = Process.resource_usage() else panic("no usage is reported")
+  Usage { work: Duration.from_ms((user + system) / 1000), peak }
+}
+
+pub fn megabytes(bytes: Int) -> Int { bytes / 1_000_000 }
+
+// Prints a row of a program's table. test/load.sh and test/shapes.sh cut the time out of it.
+pub fn print_row(job: Str, spent: Duration, note: Str = "") {
+  Console.print("{job.pad_end(60)} {"{spent.ms()}".pad_start(6)} ms   {note}".trim_end())
+}
+
+pub fn check_answer(is_right: Bool, job: Str) {
+  if not is_right { fail WrongAnswer { job } }
+}
+
+pub fn check_time(job: Str, spent: Duration, allowed: Duration) {
+  if spent >= allowed { fail TooSlow { job, spent, allowed } }
+}
+
+pub fn check_memory(used: Int, allowed: Int, unit: Str) {
+  if used > allowed { fail TooMuchMemory { used, allowed, unit } }
 }

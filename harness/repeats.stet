@@ -1,0 +1,31 @@
+// Checks the repeats that a job finds, and the time and memory that it takes.
+
+import fingerprints { Repeat }
+import ./measuring { check_memory, check_time, measure, megabytes }
+
+pub data FalseRepeat { repeat: Repeat }
+
+// This is 10 seconds on four cores.
+const most_work = 40s
+
+const repeat_bytes = 24
+
+// Returns how many megabytes README.md allows for repeat finding in a buffer with many blank
+// stretches.
+pub fn allowed_megabytes(bytes: [u8]) -> Int { megabytes(2 * bytes.size) + 20 }
+
+// Returns the repeats that a job finds, if they're real and it kept to its limits, and logs its
+// costs.
+pub fn checked_repeats(bytes: [u8], find: fn() -> List<Repeat>) -> List<Repeat> {
+  (repeats, cost) = measure(find)
+  used = megabytes(cost.growth - repeat_bytes * repeats.size)
+  Log.line("{cost.elapsed.ms()} ms, {used} MB, {repeats.size} repeats")
+  check_memory(used, allowed_megabytes(bytes), "MB")
+  if bytes.size <= 200_000_000 { check_time("repeat finding", cost.work, most_work) }
+  for repeat in repeats {
+    shared = bytes[repeat.first..].common_prefix(bytes[repeat.second..]).size
+    if repeat.first >= repeat.second or repeat.size != shared { fail FalseRepeat { repeat } }
+  }
+
+  repeats
+}
