@@ -3,10 +3,11 @@
 //
 // Each job prints an answer that every correct version of the package would give.
 
-import fingerprints { Hasher, Index, Repeat, Searcher, find_repeats, longest_repeat }
+import fingerprints { Hasher, Index, Searcher, find_repeats, longest_repeat }
 import random
 import /harness/buffers { Buffer }
 import /harness/measuring { measure, print_row }
+import /harness/repeats { windows_covered }
 
 // Two ranges of the same size.
 data Query { first: Size, second: Size, size: Size }
@@ -72,18 +73,6 @@ fn time_index(edit runner: Runner, name: Str, index: Index, queries: [Query]) {
   runner.run("{name} likely_agreement", () => {
     "{back[..count].sum(q => index.likely_agreement(q.first, q.second))}"
   })
-}
-
-// Counts the windows that the later copies hold.
-fn windows_covered(repeats: [Repeat], min_size: Size) -> Int {
-  var count = 0, reached = 0
-  for repeat in repeats {
-    end = repeat.second + repeat.size - min_size + 1
-    count += end - max(reached, repeat.second)
-    reached = end
-  }
-
-  count
 }
 
 fn time_buffer(edit runner: Runner, name: Str, buffer: Buffer) {

@@ -5,9 +5,8 @@
 import fingerprints { Hasher, Index, Searcher, find_repeats, longest_repeat }
 import random
 import /harness/measuring { measure, print_row }
+import /harness/repeats { FalseRepeat, check_real }
 import /harness/shapes { Shape }
-
-data FalseRepeat { repeat: fingerprints.Repeat }
 
 type Checksum { value: u64 = 0 }
 
@@ -43,15 +42,9 @@ fn query(edit sum: Checksum, index: Index) {
 fn cover(edit sum: Checksum, hasher: Hasher, bytes: [u8], min_size: Size) {
   var reached = 0
   for repeat in find_repeats(hasher, bytes, min_size) {
-    shared = bytes[repeat.first..].common_prefix(bytes[repeat.second..]).size
+    check_real(repeat, bytes)
     end = repeat.second + repeat.size - min_size + 1
-    if repeat.first >= repeat.second
-        or repeat.size != shared
-        or shared < min_size
-        or end <= reached {
-      fail FalseRepeat { repeat }
-    }
-
+    if repeat.size < min_size or end <= reached { fail FalseRepeat { repeat } }
     for start in max(reached, repeat.second)..end { sum.add(start) }
     reached = end
   }

@@ -6,20 +6,8 @@
 import codec
 import fingerprints { Hasher, Repeat, find_repeats, longest_repeat }
 import random { Rng }
-import /harness/pages { page_file, page_size }
-import /harness/repeats { checked_repeats }
-
-// Counts the windows that the later copies hold.
-fn windows_covered(repeats: [Repeat], min_size: Size) -> Int {
-  var count = 0, reached = 0
-  for repeat in repeats {
-    end = repeat.second + repeat.size - min_size + 1
-    count += end - max(reached, repeat.second)
-    reached = end
-  }
-
-  count
-}
+import /harness/pages { page_file, page_size, scribble }
+import /harness/repeats { checked_repeats, windows_covered }
 
 // In a file that's filled with zeros, copies a page and the blank stretch before it.
 fn copy_a_page(edit rng: Rng, edit bytes: [u8]) {
@@ -62,11 +50,6 @@ fn drawn_job(seed: u64) -> Text {
   "{name}, {min_size}: {all_repeats(bytes, min_size)}"
 }
 
-// The start of a flash dump is often compressed, and has nothing blank.
-fn pack_the_front(edit rng: Rng, edit bytes: [u8], size: Size) {
-  for edit byte in bytes[..size] { byte = u8(rng.below(256)) }
-}
-
 fn usage() -> u8 {
   Log.line("usage: image_repeats SEED | FILL_IN_HEX PAGES MIN_SIZE|longest|copied|packed")
   2
@@ -86,7 +69,8 @@ fn main() -> u8 {
     copy_a_page(edit rng, edit bytes)
     "{longest(bytes)}"
   } else if job == "longest" or job == "packed" {
-    if job == "packed" { pack_the_front(edit rng, edit bytes, bytes.size / 4) }
+    // The start of a flash dump is often compressed, and has nothing blank.
+    if job == "packed" { scribble(edit rng, edit bytes[..bytes.size / 4]) }
     "{longest(bytes).size} bytes"
   } else {
     all_repeats(bytes, job.to_int() else return usage())

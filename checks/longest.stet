@@ -4,8 +4,9 @@
 
 import fingerprints { Hasher, Repeat, longest_repeat }
 import random { Rng }
+import /harness/command { run_job }
 import /harness/measuring { check_answer, check_memory, megabytes, peak_memory }
-import /harness/pages { blank }
+import /harness/pages { blank, scribble }
 import /harness/repeats { allowed_megabytes, checked_repeats }
 
 const total_size = 100_000_000
@@ -28,10 +29,6 @@ fn checked_longest(bytes: [u8]) -> Repeat {
   check_memory(megabytes(peak_memory() - before), allowed, "MB")
   check_answer(found.size == expected.size, "{found} is as long as {expected}")
   found
-}
-
-fn scribble(edit rng: Rng, edit bytes: [u8]) {
-  for edit byte in bytes { byte = u8(rng.below(256)) }
 }
 
 fn scattered_sectors(count: Size, size: Size, distance: Size) -> Text {
@@ -69,22 +66,15 @@ fn plant(edit rng: Rng, edit bytes: [u8], size: Size) {
   for i in 0..size { bytes[second + i] = bytes[first + i] }
 }
 
-fn run(job: Str, numbers: [Int]) -> Text? {
-  match (job, numbers) {
-    ("sectors", [count, size, distance]) => scattered_sectors(count, size, distance)
-    ("copies", []) => two_copies()
-    ("drawn", [seed]) => drawn(u64(seed))
+fn run(words: [Str]) -> Text? {
+  match (words, words.filter_map(word => word.to_int())) {
+    (["sectors", ..], [count, size, distance]) => scattered_sectors(count, size, distance)
+    (["copies"], _) => two_copies()
+    (["drawn", _], [seed]) => drawn(u64(seed))
     else => none
   }
 }
 
 fn main() -> u8 {
-  words = Env.args().map(arg => "{arg}")
-  answer = run(words.first() else "", words.filter_map(word => word.to_int())) else {
-    Log.line("usage: longest sectors COUNT SIZE DISTANCE | copies | drawn SEED")
-    return 2
-  }
-
-  Console.print("{words.join(" ")}: {answer}")
-  0
+  run_job("longest sectors COUNT SIZE DISTANCE | copies | drawn SEED", run)
 }

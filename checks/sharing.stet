@@ -6,10 +6,11 @@
 import codec
 import fingerprints { Hasher, Passage, Shared, find_shared }
 import random { Rng }
+import /harness/command { run_job }
 import /harness/measuring {
   check_answer, check_memory, check_time, measure, megabytes, peak_memory,
 }
-import /harness/pages { blank, page_size }
+import /harness/pages { blank, page_size, scribble }
 import /harness/buffers
 
 const total_size = 100_000_000
@@ -55,11 +56,6 @@ fn is_whole(passage: Passage, own: [u8], other: [u8]) -> Bool {
 
 fn cut(bytes: [u8], count: Size) -> List<[u8]> {
   List.filled_by(count, k => bytes[k * bytes.size / count..(k + 1) * bytes.size / count])
-}
-
-// Unlike `rng.bytes`, this takes no memory beside the bytes.
-fn scribble(edit rng: Rng, edit bytes: [u8]) {
-  for edit byte in bytes { byte = u8(rng.below(256)) }
 }
 
 fn zeros_and_a_few() -> List<Shared> {
@@ -194,9 +190,9 @@ fn drawn_versions(seed: u64) -> List<Shared> {
   checked_shared(cut(all, count), min_size)
 }
 
-fn run(words: [Text]) -> List<Shared>? {
+fn run(words: [Str]) -> List<Shared>? {
   numbers = words.filter_map(word => word.to_int())
-  match words.map(word => word[..]) {
+  match words {
     ["zeros"] => zeros_and_a_few()
     ["copies", _, _] => copies(numbers[0], numbers[1], is_last_apart: false)
     ["grouped", _, _] => copies(numbers[0], numbers[1], is_last_apart: true)
@@ -211,23 +207,15 @@ fn run(words: [Text]) -> List<Shared>? {
   }
 }
 
-fn digest(found: [Shared]) -> u64 {
+// Returns the number of shared bytes, and a digest of the passages.
+fn summary(found: [Shared]) -> Text {
   hasher = Hasher.new(1)
   var all = hasher.fingerprint("")
   for one in found { all = all.join(hasher.fingerprint("{one}")) }
-  all.hash
+  "{found.sum(one => one.byte_count)} bytes (passages {all.hash})"
 }
 
-fn main() -> u8 {
-  words = Env.args().map(arg => "{arg}")
-  found = run(words) else {
-    Log.line("usage: sharing zeros | drawn SEED | pages FILL_IN_HEX MIN_SIZE")
-    Log.line("    or sharing thue-morse | versions MIN_SIZE | edited SEED")
-    Log.line("    or sharing copies|grouped|source DOCUMENT_COUNT MIN_SIZE")
-    return 2
-  }
+const usage = "sharing zeros | drawn SEED | pages FILL_IN_HEX MIN_SIZE | thue-morse | "
+  + "versions MIN_SIZE | edited SEED | copies|grouped|source DOCUMENT_COUNT MIN_SIZE"
 
-  byte_count = found.sum(one => one.byte_count)
-  Console.print("{words.join(" ")}: {byte_count} bytes (passages {digest(found)})")
-  0
-}
+fn main() -> u8 { run_job(usage, words => summary(try run(words))) }

@@ -6,6 +6,7 @@
 
 import fingerprints { Hasher, find_repeats }
 import random { Rng }
+import /harness/command { run_job }
 import /harness/pages { blank }
 import /harness/repeats { checked_repeats }
 
@@ -91,25 +92,19 @@ fn drawn(seed: u64) -> Text {
   "{sizes.name} near {usual}, period {period}, {covered(bytes, min_size)}"
 }
 
-fn run(job: Str, numbers: [Int]) -> Text? {
-  match (job, numbers) {
-    ("records", [fill, least, min_size]) => covered(records(u8(fill), least), min_size)
-    ("stairs", [min_size]) => covered(stairs(0, [1], 1), min_size)
-    ("growing", [seed]) => drawn_stairs(u64(seed))
-    ("drawn", [seed]) => drawn(u64(seed))
+fn run(words: [Str]) -> Text? {
+  match (words, words.filter_map(word => word.to_int())) {
+    (["records", ..], [fill, least, min_size]) => covered(records(u8(fill), least), min_size)
+    (["stairs", _], [min_size]) => covered(stairs(0, [1], 1), min_size)
+    (["growing", _], [seed]) => drawn_stairs(u64(seed))
+    (["drawn", _], [seed]) => drawn(u64(seed))
     else => none
   }
 }
 
 fn main() -> u8 {
-  words = Env.args().map(arg => "{arg}")
-  answer = run(words.first() else "", words.filter_map(word => word.to_int())) else {
-    Log.line(
-      "usage: stretches records FILL LEAST MIN_SIZE | stairs MIN_SIZE | growing SEED | drawn SEED"
-    )
-    return 2
-  }
-
-  Console.print("{words.join(" ")}: {answer}")
-  0
+  run_job(
+    "stretches records FILL LEAST MIN_SIZE | stairs MIN_SIZE | growing SEED | drawn SEED",
+    run,
+  )
 }

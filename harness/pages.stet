@@ -1,4 +1,5 @@
-// Makes page files: rows of pages that each begin with random bytes, and are blank after those.
+// Makes blank and random bytes, and page files: rows of pages that each begin with random bytes,
+// and are blank after those.
 
 import random { Rng }
 
@@ -11,6 +12,11 @@ pub fn blank(fill: [u8], size: Size) -> List<u8> {
   var bytes = fill.repeat(size.ceil_div(fill.size))
   bytes.truncate(size)
   bytes
+}
+
+// Writes random bytes. Unlike `rng.bytes`, this takes no memory beside the bytes.
+pub fn scribble(edit rng: Rng, edit bytes: [u8]) {
+  for edit byte in bytes { byte = u8(rng.below(256)) }
 }
 
 // Pages of any size have the same share of random bytes.

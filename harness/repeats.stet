@@ -22,10 +22,24 @@ pub fn checked_repeats(bytes: [u8], find: fn() -> List<Repeat>) -> List<Repeat> 
   Log.line("{cost.elapsed.ms()} ms, {used} MB, {repeats.size} repeats")
   check_memory(used, allowed_megabytes(bytes), "MB")
   if bytes.size <= 200_000_000 { check_time("repeat finding", cost.work, most_work) }
+  for repeat in repeats { check_real(repeat, bytes) }
+  repeats
+}
+
+// Fails unless the first copy is the earlier one, and the two agree for just the repeat's size.
+pub fn check_real(repeat: Repeat, bytes: [u8]) {
+  shared = bytes[repeat.first..].common_prefix(bytes[repeat.second..]).size
+  if repeat.first >= repeat.second or repeat.size != shared { fail FalseRepeat { repeat } }
+}
+
+// Counts the windows that the later copies hold.
+pub fn windows_covered(repeats: [Repeat], min_size: Size) -> Int {
+  var count = 0, reached = 0
   for repeat in repeats {
-    shared = bytes[repeat.first..].common_prefix(bytes[repeat.second..]).size
-    if repeat.first >= repeat.second or repeat.size != shared { fail FalseRepeat { repeat } }
+    end = repeat.second + repeat.size - min_size + 1
+    count += end - max(reached, repeat.second)
+    reached = end
   }
 
-  repeats
+  count
 }
