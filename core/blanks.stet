@@ -1,7 +1,7 @@
 // Finds blank stretches, which have a short fill over and over.
 
 import parallel
-import ./passages { agree }
+import ./ranges { agree }
 
 const longest_fill = 1024
 const word_size = 8

@@ -8,7 +8,7 @@ part proofs/blocks
 import ./bits { Bits }
 import ./blanks
 import ./corpus { Corpus, Passage }
-import ./passages { agree }
+import ./ranges { agree }
 
 pub type Blocks {
   pub readonly corpus: Corpus,

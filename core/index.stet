@@ -3,11 +3,11 @@
 
 import ./field { Loose, Residue }
 import ./hasher { Fingerprint, Hasher }
-import ./passages { agree, agree_across }
 import ./polynomials {
   congruent, hash_of, polynomial, prefixes_extend, subtract_prefixes, weight_of,
 }
 import ./prefixes { are_hashes, is_hash }
+import ./ranges { agree, agree_across }
 import ./strides
 
 // The least number of bytes from one checkpoint to the next.

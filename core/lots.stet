@@ -6,7 +6,7 @@
 import ./bits { Bits }
 import ./field { Residue }
 import ./hasher { Hasher }
-import ./passages { agree }
+import ./ranges { agree }
 import ./window { Track, Window, batch_size }
 
 const lot_count = 256

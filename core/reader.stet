@@ -4,10 +4,11 @@
 // agreements that overlap show that the pattern repeats itself at their distance. So at the same
 // distance again, only the last few bytes are new.
 
-import ./screen { word_size }
+import ./screen { lane_width }
 
-// Reading this many bytes takes about as long as remembering that they agreed.
-pub const longest_read = 512
+// Up to this many bytes are read afresh each time, which takes about as long as remembering that
+// they agreed.
+pub const longest_reread = 512
 
 pub type Reader {
   pub readonly text: [u8],
@@ -63,9 +64,9 @@ pub inline fn Reader.agreement(edit self, number: Size, start: Size, known: Size
   claim is_agreement(@text, start, @patterns[number], result)
 
   size = known
-    + @patterns[number][known..].first_items(longest_read)
+    + @patterns[number][known..].first_items(longest_reread)
       .common_prefix(@text[start + known..]).size
-  if size < known + longest_read { size } else { @long_agreement(number, start, size) }
+  if size < known + longest_reread { size } else { @long_agreement(number, start, size) }
 }
 
 // Whether the text has just this many of the pattern's first bytes at `start`, and no more.
@@ -81,7 +82,7 @@ fn Reader.long_agreement(edit self, number: Size, start: Size, known: Size) -> S
   claim is_agreement(@text, start, @patterns[number], result)
 
   (text, pattern) = (@text, @patterns[number][..])
-  var size = known, stage = longest_read
+  var size = known, stage = longest_reread
   loop {
     invariant @text == text and @patterns == old @patterns
     invariant stage >= 1 and begins(text, start, pattern, size)
@@ -89,7 +90,7 @@ fn Reader.long_agreement(edit self, number: Size, start: Size, known: Size) -> S
 
     stage *= growth
     end = min(size + stage, pattern.size)
-    key = TrailKey { pattern: number, lane_and_stage: stage + start % word_size }
+    key = TrailKey { pattern: number, lane_and_stage: stage + start % lane_width }
     edit trail = @trails.get_or_insert(key, Trail {})
     shown = trail.shows(start, proof_only(text), proof_only(pattern)).clamp(size, end)
     size = shown + pattern[shown..end].common_prefix(text[start + shown..]).size

@@ -9,9 +9,9 @@ import ./bits { Bits }
 import ./hasher { Hasher }
 import ./index { Index }
 import ./lots { Drawer, Lots, Tally, lot_at }
-import ./passages { agree, first_copy }
+import ./ranges { agree, first_copy }
 import ./repeats { Repeat }
-import ./shards { Ask, Groups, Layout, Links, Lookup, Sources }
+import ./shards { Ask, Piles, Layout, Links, Lookup, Sources }
 import ./window { Track }
 
 // Offsets are from the region's start.
@@ -163,7 +163,7 @@ pub spec fn Region.has_settled(
   number: Int,
   gap: Size,
 ) -> Bool {
-  @is_settling(asking, Round { lookup, number, gap }, @bytes.size)
+  @is_settling(asking, Turn { lookup, number, gap }, @bytes.size)
 }
 
 // Whether each run starts and ends after the one before.
@@ -228,16 +228,12 @@ pub fn Region.thin(edit self, drawer: Drawer, kept: Lots, gap: Size) {
 }
 
 // Hashes the anchors, and deals them out to be looked up.
-pub fn Region.deal(self, hasher: Hasher, gap: Size, layout: Layout) -> Groups? {
+pub fn Region.deal(self, hasher: Hasher, gap: Size, layout: Layout) -> Piles? {
   proved require 1 <= gap <= @min_size
 
   spec track = Track { base: hasher.base, bytes: @bytes, size: @min_size - gap + 1 }
   claim terminates
-  claim if result is some(groups) {
-    layout.has_dealt(@asking(track), groups)
-  } else {
-    @is_resting()
-  }
+  claim if result is some(piles) { layout.has_dealt(@asking(track), piles) } else { @is_resting() }
 
   if @asked.size == 0 { return none }
   hashes = window.hashes_at(
@@ -409,7 +405,7 @@ pub simd fn Region.settle(
 ) -> Size {
   proved require sources.answer(lookup) and @is_part_of(lookup, region_number, gap)
 
-  spec round = Round { lookup, number: region_number, gap }
+  spec turn = Turn { lookup, number: region_number, gap }
   claim @has_settled(old self, lookup, region_number, gap) and @is_resting()
   claim result == @doubt_count()
   claim terminates
@@ -420,7 +416,7 @@ pub simd fn Region.settle(
   links = sources.links(region_number, @asked.size, lookup)
   var number: Size = 0, at: Size = 0
   while links.get(number) is some(link) {
-    invariant @is_settling(old self, round, @start + at) and identical(@asked, old @asked)
+    invariant @is_settling(old self, turn, @start + at) and identical(@asked, old @asked)
     invariant at <= @asked.size and number <= links.count()
     invariant every i in 0..links.count() { (i < number) == (links.offset(i) < at) }
     decreases links.count() - number
@@ -432,18 +428,18 @@ pub simd fn Region.settle(
 
     spec before = self
     @pass_new_anchors(at, link.offset, gap)
-    proof pass_new(old self, before, self, round, links, at, link.offset)
+    proof pass_new(old self, before, self, turn, links, at, link.offset)
     spec passed = self
     if @may_settle(link.source, link.offset, gap) { _ = @follow(link.source, link.offset, gap) }
 
-    proof pass_link(old self, passed, self, round, @start + link.offset)
+    proof pass_link(old self, passed, self, turn, @start + link.offset)
     at = link.offset + 1
     number += 1
   }
 
   spec before = self
   @pass_new_anchors(at, @asked.size, gap)
-  proof pass_new(old self, before, self, round, links, at, @asked.size)
+  proof pass_new(old self, before, self, turn, links, at, @asked.size)
   @asked = Bits.empty(0)
   @doubts.count()
 }

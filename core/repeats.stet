@@ -27,9 +27,9 @@ import ./blanks
 import ./hasher { Hasher }
 import ./index { Index }
 import ./lots { Drawer, Lots }
-import ./passages { agree, first_copy }
+import ./ranges { agree, first_copy }
 import ./region { Region }
-import ./shards { Groups, Layout, Lookup }
+import ./shards { Piles, Layout, Lookup }
 import ./window { Track }
 
 // The `size` bytes at `second` are a copy of the earlier ones at `first`. The two may overlap, as
@@ -91,11 +91,11 @@ pub spec fn has_no_repeat(bytes: [u8], size: Int) -> Bool {
 // Regions are about this large, so that a core's work on one fits in its cache.
 const usual_region_size = 1 << 18
 
-// A larger buffer gets larger regions, as each has a group in each shard.
+// A larger buffer gets larger regions, as each has a pile in each shard.
 const most_regions = 512
 
 // A longer window's fingerprint is checked before it's read, since a near miss would be slow.
-const longest_read = 4096
+const longest_unindexed = 4096
 
 // The package's function of this name says what it returns.
 pub fn find_repeats(hasher: Hasher, bytes: [u8], min_size: Size) -> List<Repeat> {
@@ -146,7 +146,7 @@ fn find_in_regions(
 
   if min_size >= bytes.size { return [] }
   window_count = bytes.size - min_size + 1
-  index = if min_size > longest_read { Index.new(hasher, bytes, 256) } else { none }
+  index = if min_size > longest_unindexed { Index.new(hasher, bytes, 256) } else { none }
   var regions = List.filled_by(window_count.ceil_div(region_size), number => {
     start = number * region_size
     Region.new(bytes, index, min_size, start, min(region_size, window_count - start))
@@ -284,15 +284,15 @@ fn ask_all(
   edit regions: [Region],
   round: Round,
   plan: ProofOnly<Plan>,
-) -> List<Groups?> {
+) -> List<Piles?> {
   proved require plan.suits(round) and plan.has(regions)
   proved require every region in regions { region.is_resting() }
 
   spec track = plan.track(hasher, round)
   claim have_asked(old regions, regions, round.gap) and is_busy(regions)
   claim result.size == regions.size and every k in 0..regions.size {
-    if result[k] is some(groups) {
-      round.layout.has_dealt(regions[k].asking(track), groups)
+    if result[k] is some(piles) {
+      round.layout.has_dealt(regions[k].asking(track), piles)
     } else {
       regions[k].is_resting()
     }
@@ -302,10 +302,10 @@ fn ask_all(
   room = round.room else Int.max_value()
   share = room / regions.size
   var counts = List<Size>.filled(regions.size, 0)
-  var dealt = List<Groups?>.filled_by(regions.size, _ => none)
+  var dealt = List<Piles?>.filled_by(regions.size, _ => none)
   parallel.each_index(regions.size, k => {
     invariant every i in 0..k {
-      if dealt[i] is some(groups) { round.layout.has_dealt(regions[i].asking(track), groups) }
+      if dealt[i] is some(piles) { round.layout.has_dealt(regions[i].asking(track), piles) }
     }
 
     counts[k] = regions[k].ask(round.gap, round.is_first)
@@ -313,7 +313,7 @@ fn ask_all(
   })
 
   if counts.sum() > room {
-    dealt = List<Groups?>.filled_by(regions.size, _ => none)
+    dealt = List<Piles?>.filled_by(regions.size, _ => none)
     thin_all(edit regions, round, room, plan)
   }
 

@@ -10,13 +10,14 @@ import ./hasher { Hasher }
 
 pub const longest_window = 16
 
-// The bytes in a word, and so the distance from each lane of a vector to the next.
-pub const word_size = 4
+// A lane of a vector holds a 32-bit word, so this is the distance in bytes from each lane to the
+// next.
+pub const lane_width = 4
 
 const lanes = 16
 
 // The bytes whose positions' results fit in a u64.
-const block_size = 64 * word_size
+const block_size = 64 * lane_width
 
 // Hashes windows of one size.
 pub type Keys {
@@ -24,7 +25,7 @@ pub type Keys {
   factors: [u32; 4],
   kept: [u32; 4],  // The bits of each word that are in the window
 }
-  claim every k in 0..4 { @kept[k] == low_bytes(@size - word_size * k) }
+  claim every k in 0..4 { @kept[k] == low_bytes(@size - lane_width * k) }
 
 // The key of the window at a position. It depends on no byte outside the window.
 pub spec fn Keys.at(self, bytes: [u8], at: Int) -> u32 {
@@ -36,7 +37,7 @@ pub fn Keys.new(hasher: Hasher, size: Size) -> Keys {
   var factors = [u32(0); 4], kept = [u32(0); 4]
   for k in 0..4 {
     factors[k] = u32.wrap(hasher.power(4 - k)) | 1
-    kept[k] = u32((1 << (8 * (size - word_size * k).clamp(0, word_size))) - 1)
+    kept[k] = u32((1 << (8 * (size - lane_width * k).clamp(0, lane_width))) - 1)
   }
 
   Keys { size, factors, kept }
@@ -78,7 +79,7 @@ spec fn Screen.has_place(self, place: u32) -> Bool {
 // Whether the hits have every position that gets through, of those that a scan tries below `end`.
 pub spec fn Screen.has_hits(self, text: [u8], end: Int, hits: [u32]) -> Bool {
   every at in 0..end {
-    if at % word_size == 0 and @passes(@keys.at(text, at)) {
+    if at % lane_width == 0 and @passes(@keys.at(text, at)) {
       any hit in hits { hit == at }
     }
   }
@@ -87,7 +88,7 @@ pub spec fn Screen.has_hits(self, text: [u8], end: Int, hits: [u32]) -> Bool {
 // Whether the hits are positions that a scan tries below `end`, in order and once each.
 pub spec fn are_rising(hits: [u32], end: Int) -> Bool {
   every j in 0..hits.size {
-    hits[j] % word_size == 0 and hits[j] < end and every i in 0..j { hits[i] < hits[j] }
+    hits[j] % lane_width == 0 and hits[j] < end and every i in 0..j { hits[i] < hits[j] }
   }
 }
 
@@ -113,15 +114,15 @@ pub fn Screen.add(edit self, key: u32) {
 // Tries positions 0, 4, 8 and so on, below `end`. Writes those that get through, and returns how
 // many.
 pub simd fn Screen.scan(self, text: [u8], end: Size, edit hits: [u32]) -> Size {
-  require end - 1 + @keys.size <= text.size, hits.size >= end.ceil_div(word_size)
+  require end - 1 + @keys.size <= text.size, hits.size >= end.ceil_div(lane_width)
 
   claim result <= hits.size and @has_hits(text, end, hits[..result])
-  claim are_rising(hits[..result], text.size + word_size)
+  claim are_rising(hits[..result], text.size + lane_width)
 
   simd.enable_gathers()
   var at: Size = 0, count: Size = 0, passed = [u64(0); 32]
   loop {
-    invariant at % word_size == 0 and count <= hits.size and @has_hits(text, at, hits[..count])
+    invariant at % lane_width == 0 and count <= hits.size and @has_hits(text, at, hits[..count])
     invariant at <= text.size and are_rising(hits[..count], at)
     decreases text.size - at
 
@@ -147,14 +148,14 @@ pub simd fn Screen.scan(self, text: [u8], end: Size, edit hits: [u32]) -> Size {
     }
   }
 
-  for rest in at..end by word_size {
+  for rest in at..end by lane_width {
     invariant count <= hits.size and @has_hits(text, rest, hits[..count])
-    invariant are_rising(hits[..count], min(rest, text.size + word_size))
+    invariant are_rising(hits[..count], min(rest, text.size + lane_width))
 
     place = @keys.of(text[rest..]) >> @shift
     hits[count] = u32(rest)
     count += Int((@words[place >> 5] >> Int(place & 31)) & 1)
-    prove place == @keys.at(text, rest) >> @shift and rest % word_size == 0
+    prove place == @keys.at(text, rest) >> @shift and rest % lane_width == 0
   }
 
   count
@@ -168,10 +169,10 @@ inline fn Screen.try_block(self, text: [u8], at: Size) -> u64 {
   for k in 0..4 {
     invariant @is_mask(text, at, lanes * k, mask)
 
-    start = at + k * lanes * word_size
+    start = at + k * lanes * lane_width
     more = @try_lanes(text[start..])
     prove every lane in 0..lanes {
-      @keys.at(text[start..], word_size * lane) == @keys.at(text, start + word_size * lane)
+      @keys.at(text[start..], lane_width * lane) == @keys.at(text, start + lane_width * lane)
     }
 
     mask |= u64(more) << (lanes * k)
@@ -182,29 +183,29 @@ inline fn Screen.try_block(self, text: [u8], at: Size) -> u64 {
 
 // Writes the position of each word whose bit is set.
 inline fn write_hits(mask: u64, at: Size, edit hits: [u32], edit count: Size) {
-  proved require count <= hits.size and at % word_size == 0 and are_rising(hits[..count], at)
+  proved require count <= hits.size and at % lane_width == 0 and are_rising(hits[..count], at)
 
   spec before = (old hits)[..old count]
   claim count <= hits.size and before.is_prefix_of(hits[..count])
   claim are_rising(hits[..count], at + block_size)
   claim every bit in 0..64 {
     if has_bit(mask, bit) {
-      any hit in hits[..count] { hit == at + word_size * bit }
+      any hit in hits[..count] { hit == at + lane_width * bit }
     }
   }
 
   var rest = mask
   while rest != 0 {
-    invariant are_rising(hits[..count], at + word_size * masks.first_set_bit(rest))
+    invariant are_rising(hits[..count], at + lane_width * masks.first_set_bit(rest))
     invariant every bit in 0..64 {
       if has_bit(mask, bit) and not has_bit(rest, bit) {
-        any hit in hits[..count] { hit == at + word_size * bit }
+        any hit in hits[..count] { hit == at + lane_width * bit }
       }
     }
 
     decreases rest
 
-    hits[count] = u32(at + word_size * masks.first_set_bit(rest))
+    hits[count] = u32(at + lane_width * masks.first_set_bit(rest))
     count += 1
     rest = masks.clear_first_set_bit(rest)
   }
@@ -213,30 +214,30 @@ inline fn write_hits(mask: u64, at: Size, edit hits: [u32], edit count: Size) {
 // Returns a bit for each of the first 16 words of the text, which is set if the window there
 // passes.
 inline fn Screen.try_lanes(self, text: [u8]) -> u16 {
-  claim text.size >= lanes * word_size + longest_window and @is_mask(text, 0, lanes, result)
+  claim text.size >= lanes * lane_width + longest_window and @is_mask(text, 0, lanes, result)
 
   var places = [u32(0); lanes], found = [u32(0); lanes]
-  bytes = text[..lanes * word_size + longest_window]
+  bytes = text[..lanes * lane_width + longest_window]
   spec var added = 0
   for k in 0..4 {
-    if k > 0 and word_size * k >= @keys.size { break }
+    if k > 0 and lane_width * k >= @keys.size { break }
     (kept, factor) = (@keys.kept[k], @keys.factors[k])
     spec added += 1
     for lane in 0..lanes {
       invariant every i in 0..lanes {
         places[i]
-          == @keys.part_of(text[word_size * i..][..@keys.size], if i < lane { k + 1 } else { k })
+          == @keys.part_of(text[lane_width * i..][..@keys.size], if i < lane { k + 1 } else { k })
       }
 
-      spec word = bytes.load_le32(word_size * (k + lane))
+      spec word = bytes.load_le32(lane_width * (k + lane))
 
-      proof mask_word(text[word_size * lane..], @keys.size, k, word)
-      places[lane] = places[lane] +% (bytes.load_le32(word_size * (k + lane)) & kept) *% factor
+      proof mask_word(text[lane_width * lane..], @keys.size, k, word)
+      places[lane] = places[lane] +% (bytes.load_le32(lane_width * (k + lane)) & kept) *% factor
     }
   }
 
-  prove every lane in 0..lanes { places[lane] == @keys.at(text, word_size * lane) } by {
-    padding_adds_nothing(@keys, text[word_size * lane..][..@keys.size], added)
+  prove every lane in 0..lanes { places[lane] == @keys.at(text, lane_width * lane) } by {
+    padding_adds_nothing(@keys, text[lane_width * lane..][..@keys.size], added)
   }
 
   words = @words[..]

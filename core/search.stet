@@ -1,17 +1,17 @@
 // Finds every occurrence of many patterns at once.
 //
 // Rolling a window for each size of pattern would take a pass over the text for each size. So
-// patterns are put in at most five groups, each with one window. Where that sees part of a pattern,
+// patterns are put in at most five bands, each with one window. Where that sees part of a pattern,
 // the pattern is compared with the text, or a trie of those that share the part. The text is cut
 // into pieces, and each core takes some.
 
 part proofs/search, proofs/search_order
 
 import parallel
-import ./group { Group, Probe }
+import ./band { Band, Probe }
 import ./hasher { Hasher }
 import ./reader { Reader }
-import ./screen { word_size }
+import ./screen { lane_width }
 
 // text[start..end] is the pattern whose position in the searcher's list is `pattern`.
 pub data Match { start: Size, end: Size, pattern: Size }
@@ -27,13 +27,13 @@ EmptyPattern is Shown {
 pub type Searcher {
   pub readonly patterns: List<List<u8>>,
   ranks: List<Size>,  // Each pattern's place in order of size, and then of number
-  groups: List<Group>,
+  bands: List<Band>,
   longest: Size,
 }
   claim every number, pattern in @patterns {
-    pattern.size >= 1 and any each_group in @groups { each_group.finds(pattern, number) }
+    pattern.size >= 1 and any each_band in @bands { each_band.finds(pattern, number) }
   }
-  claim share_no_pattern(@groups) and every each_group in @groups { each_group.is_for(@patterns) }
+  claim share_no_pattern(@bands) and every each_band in @bands { each_band.is_for(@patterns) }
   claim @ranks.size == @patterns.size and every rank in @ranks { rank < @ranks.size }
   claim every second in 0..@patterns.size {
     every first in 0..second {
@@ -82,28 +82,28 @@ pub fn Searcher.new(hasher: Hasher, patterns: [[u8]]) -> Searcher fails EmptyPat
   }
 
   owned = patterns.map(pattern => copy pattern)
-  var groups = List<Group>(), rest = numbers[..]
+  var bands = List<Band>(), rest = numbers[..]
   while rest.first() is some(first) {
     spec done = numbers.size - rest.size
 
-    invariant done >= 0 and rest == numbers[done..] and share_no_pattern(groups)
-    invariant every each_group in groups {
+    invariant done >= 0 and rest == numbers[done..] and share_no_pattern(bands)
+    invariant every each_band in bands {
       every number: Size {
-        if each_group.has_pattern(number) { number < ranks.size and ranks[number] < done }
+        if each_band.has_pattern(number) { number < ranks.size and ranks[number] < done }
       }
     }
 
     invariant every i in 0..done {
-      any each_group in groups { each_group.finds(owned[numbers[i]], numbers[i]) }
+      any each_band in bands { each_band.finds(owned[numbers[i]], numbers[i]) }
     }
 
-    invariant every each_group in groups { each_group.is_for(owned) }
+    invariant every each_band in bands { each_band.is_for(owned) }
     decreases rest.size
 
     count = rest.partition_point(
-      number => group.shares_window(patterns[first].size, patterns[number].size)
+      number => band.shares_window(patterns[first].size, patterns[number].size)
     )
-    groups.push(Group.new(hasher, owned, rest[..count]))
+    bands.push(Band.new(hasher, owned, rest[..count]))
     prove every number in rest[..count] {
       number < ranks.size and done <= ranks[number] < done + count
     }
@@ -112,7 +112,7 @@ pub fn Searcher.new(hasher: Hasher, patterns: [[u8]]) -> Searcher fails EmptyPat
   }
 
   longest = numbers.last().map(number => patterns[number].size) else 0
-  Searcher { patterns: owned, ranks, groups, longest }
+  Searcher { patterns: owned, ranks, bands, longest }
 }
 
 // Whether the text has the match's pattern where the match says.
@@ -271,7 +271,7 @@ type Sweep { pieces: Pieces, at: Size, size: PieceSize }
 fn Searcher.sweep(self, text: [u8], pieces: Pieces) -> Sweep {
   claim result.at <= text.size and result.pieces == pieces and @has_all(text, 0, result.at, [])
 
-  Sweep { pieces, at: if @groups.is_empty() { text.size } else { 0 }, size: pieces.size }
+  Sweep { pieces, at: if @bands.is_empty() { text.size } else { 0 }, size: pieces.size }
 }
 
 // Searches the next few pieces, and returns each one's matches.
@@ -340,42 +340,42 @@ simd fn Searcher.matches_from(
 
   spec piece = Piece { text, start, end }
   var matches = List<Match>(), reader = Reader.new(text, @patterns)
-  var hits = List.filled((end - start + group.most_offset).ceil_div(word_size), u32(0))
-  for done, each_group in @groups {
-    invariant every k in 0..done { @has_group(piece, @groups[k], matches) }
+  var hits = List.filled((end - start + band.most_offset).ceil_div(lane_width), u32(0))
+  for done, each_band in @bands {
+    invariant every k in 0..done { @has_band(piece, @bands[k], matches) }
     invariant every found in matches {
-      any k in 0..done { @groups[k].has_pattern(found.pattern) }
+      any k in 0..done { @bands[k].has_pattern(found.pattern) }
     }
 
     spec before = matches
-    scan_end = min(end + group.most_offset - 1, text.size - each_group.screen.keys.size + 1)
+    scan_end = min(end + band.most_offset - 1, text.size - each_band.screen.keys.size + 1)
     spec var lanes_done = 0
-    prove every found in matches { not each_group.has_pattern(found.pattern) }
-    for first in start..min(start + word_size, scan_end) by each_group.stride {
+    prove every found in matches { not each_band.has_pattern(found.pattern) }
+    for first in start..min(start + lane_width, scan_end) by each_band.stride {
       invariant @are_real(text, matches) and matches.size <= limit and before.is_prefix_of(matches)
-      invariant lanes_done == first - start and lanes_done % each_group.stride == 0
-      invariant were_seen(matches, before.size, piece, each_group, lanes_done, 0)
+      invariant lanes_done == first - start and lanes_done % each_band.stride == 0
+      invariant were_seen(matches, before.size, piece, each_band, lanes_done, 0)
 
       spec earlier = matches
-      count = each_group.screen.scan(text[first..], scan_end - first, edit hits)
+      count = each_band.screen.scan(text[first..], scan_end - first, edit hits)
       for number, hit in hits[..count] {
         invariant are_distinct(matches, 0) and start_within(matches, start, end)
         invariant were_seen(
           matches,
           before.size,
           piece,
-          each_group,
+          each_band,
           lanes_done,
           if number == 0 { 0 } else { first + hits[number - 1] + 1 },
         )
 
         spec so_far = matches
-        @try_window(edit reader, each_group, first + hit, start, end, edit matches)
+        @try_window(edit reader, each_band, first + hit, start, end, edit matches)
         if matches.size > limit { return none }
         proof keep_matches(so_far, matches)
         proof one_more_window(
           piece,
-          each_group,
+          each_band,
           before,
           so_far,
           matches,
@@ -385,16 +385,16 @@ simd fn Searcher.matches_from(
         )
       }
 
-      proof one_more_lane(self, piece, each_group, scan_end, first, hits[..count], earlier, matches)
-      spec lanes_done += each_group.stride
+      proof one_more_lane(self, piece, each_band, scan_end, first, hits[..count], earlier, matches)
+      spec lanes_done += each_band.stride
     }
 
-    proof lanes_cover_group(self, piece, each_group, scan_end, lanes_done, matches)
+    proof lanes_cover_band(self, piece, each_band, scan_end, lanes_done, matches)
   }
 
   spec unsorted = matches
   @sort(edit matches, start, proof_only(text))
-  proof groups_cover_patterns(self, piece, unsorted)
+  proof bands_cover_patterns(self, piece, unsorted)
   matches
 }
 
@@ -424,7 +424,7 @@ inline fn Searcher.place(self, start: Size, found: Match) -> Int {
 inline fn Searcher.try_window(
   self,
   edit reader: Reader,
-  owner: Group,
+  owner: Band,
   at: Size,
   start: Size,
   end: Size,
@@ -463,7 +463,7 @@ inline fn Searcher.try_window(
 inline fn Searcher.try_probe(
   self,
   edit reader: Reader,
-  owner: Group,
+  owner: Band,
   probe: Probe,
   start: Size,
   edit matches: List<Match>,

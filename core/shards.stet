@@ -49,28 +49,28 @@ fn position_bits(buffer_size: Size) -> Int { max(u64(buffer_size).bit_width(), 1
 // An offset of up to twice this has to fit in a u32, and in a u64 beside a position.
 pub fn largest_region(buffer_size: Size) -> Size { 1 << min(63 - position_bits(buffer_size), 31) }
 
-// Items in numbered groups.
-pub type Groups { items: List<u64> = [], cuts: List<Size> = [0] }
+// Items in numbered piles.
+pub type Piles { items: List<u64> = [], cuts: List<Size> = [0] }
 
-inline fn Groups.group(self, number: Size) -> [u64] { @items[@cuts[number]..@cuts[number + 1]] }
+inline fn Piles.pile(self, number: Size) -> [u64] { @items[@cuts[number]..@cuts[number + 1]] }
 
 // The positions whose hashes a region looks up: these offsets from its start.
 pub spec data Ask { track: Track, start: Int, offsets: Bits }
 
-// Whether each shard's group has the entries that belong there, in order of offset.
-pub spec fn Layout.has_dealt(self, ask: Ask, groups: Groups) -> Bool {
+// Whether each shard's pile has the entries that belong there, in order of offset.
+pub spec fn Layout.has_dealt(self, ask: Ask, piles: Piles) -> Bool {
   every shard in 0..@shard_count {
-    groups.items_of(shard) == @share(ask, shard, ask.offsets.size)
+    piles.items_of(shard) == @share(ask, shard, ask.offsets.size)
   }
 }
 
-// Groups a region's hashes by shard. There's one for each of the offsets.
-pub fn Layout.deal(self, hashes: [Residue], offsets: Bits, ask: ProofOnly<Ask>) -> Groups {
+// Puts a region's hashes in a pile for each shard. There's one for each of the offsets.
+pub fn Layout.deal(self, hashes: [Residue], offsets: Bits, ask: ProofOnly<Ask>) -> Piles {
   proved require identical(ask.offsets, offsets) and ask.has_hashes(hashes)
 
   claim @has_dealt(ask, result)
 
-  var cuts = @starts_of_groups(hashes)
+  var cuts = @starts_of_piles(hashes)
 
   // One bit is always set, so that no entry is 0.
   mark = u64(1) << @position_bits
@@ -86,9 +86,9 @@ pub fn Layout.deal(self, hashes: [Residue], offsets: Bits, ask: ProofOnly<Ask>) 
     proof deal_one(self, ask, hashes, offset, cuts_before, items_before, cuts, items)
   })
 
-  groups = Groups { items, cuts }
-  proof all_are_dealt(self, ask, hashes, groups)
-  groups
+  piles = Piles { items, cuts }
+  proof all_are_dealt(self, ask, hashes, piles)
+  piles
 }
 
 inline fn Layout.shard_of(self, hash: Residue) -> Size {
@@ -97,8 +97,8 @@ inline fn Layout.shard_of(self, hash: Residue) -> Size {
   Int(hash & u64(@shard_count - 1))
 }
 
-// Item shard + 1 is where that shard's group starts. Dealing moves it on to where the group ends.
-fn Layout.starts_of_groups(self, hashes: [Residue]) -> List<Size> {
+// Item shard + 1 is where that shard's pile starts. Dealing moves it on to where the pile ends.
+fn Layout.starts_of_piles(self, hashes: [Residue]) -> List<Size> {
   claim result.size == @shard_count + 2 and result[0] == 0
   claim every shard in 0..@shard_count { result[shard + 1] == @count_before(hashes, shard) }
 
@@ -158,9 +158,9 @@ pub spec fn Lookup.overlap_well(self, region: Int, later: Int) -> Bool {
 }
 
 // Whether this is what `deal` returned for a region, or none if it asks about nothing.
-pub spec fn Lookup.is_dealt(self, region: Int, groups: Groups?) -> Bool {
+pub spec fn Lookup.is_dealt(self, region: Int, piles: Piles?) -> Bool {
   0 <= region < @asked.size
-    and if groups is some(all) {
+    and if piles is some(all) {
       @layout.has_dealt(@ask_of(region), all)
     } else {
       @asked[region].size == 0
@@ -168,16 +168,16 @@ pub spec fn Lookup.is_dealt(self, region: Int, groups: Groups?) -> Bool {
 }
 
 // For the hashes that occurred earlier, where they first did.
-pub type Sources { layout: Layout, shards: List<Groups> }
+pub type Sources { layout: Layout, shards: List<Piles> }
 
 pub spec fn Sources.answer(self, lookup: Lookup) -> Bool {
   identical(@layout, lookup.layout)
     and @shards.size == @layout.shard_count
-    and every shard, groups in @shards { lookup.are_found(shard, groups) }
+    and every shard, piles in @shards { lookup.are_found(shard, piles) }
 }
 
 // Takes what `deal` returned for each region, or none for a region without hashes.
-pub fn Layout.find_sources(self, take dealt: List<Groups?>, lookup: ProofOnly<Lookup>) -> Sources {
+pub fn Layout.find_sources(self, take dealt: List<Piles?>, lookup: ProofOnly<Lookup>) -> Sources {
   proved require lookup.is_for(self, dealt)
 
   claim result.answer(lookup)
@@ -188,14 +188,14 @@ pub fn Layout.find_sources(self, take dealt: List<Groups?>, lookup: ProofOnly<Lo
   }
 }
 
-// Returns a shard's links, grouped by region.
-fn Layout.search(self, dealt: [Groups?], shard: Size, lookup: ProofOnly<Lookup>) -> Groups {
+// Returns a shard's links, in a pile for each region.
+fn Layout.search(self, dealt: [Piles?], shard: Size, lookup: ProofOnly<Lookup>) -> Piles {
   proved require lookup.is_for(self, dealt) and shard < @shard_count
 
   claim lookup.are_found(shard, result)
   claim terminates
 
-  shares = dealt.map(groups => if groups is some(all) { all.group(shard) } else { [] })
+  shares = dealt.map(piles => if piles is some(all) { all.pile(shard) } else { [] })
   count = shares.sum(share => share.size)
   var slots = List.filled(2 * count + 1, u64(0))
   var links = List.filled(count + 1, u64(0)), cuts: List<Size> = [0], link_count: Size = 0
@@ -228,12 +228,10 @@ fn Layout.search(self, dealt: [Groups?], shard: Size, lookup: ProofOnly<Lookup>)
     cuts.push(link_count)
   }
 
-  groups = Groups { items: copy links[..link_count], cuts }
-  prove every k in 0..shares.size {
-    groups.items_of(k) == links[groups.cuts[k]..groups.cuts[k + 1]]
-  }
+  piles = Piles { items: copy links[..link_count], cuts }
+  prove every k in 0..shares.size { piles.items_of(k) == links[piles.cuts[k]..piles.cuts[k + 1]] }
 
-  groups
+  piles
 }
 
 // Adds a region's entries to a table. Writes a link for each whose hash was already there, and
@@ -367,11 +365,11 @@ pub fn Sources.links(self, region: Size, size: Size, lookup: ProofOnly<Lookup>) 
   claim result.answer(lookup, region)
 
   var packed = List<u64>()
-  packed.reserve(@shards.sum(shard => shard.group(region).size))
+  packed.reserve(@shards.sum(shard => shard.pile(region).size))
   for number, shard in @shards {
-    if @shards.get(number + 4) is some(later) { later.group(region).prefetch(0) }
+    if @shards.get(number + 4) is some(later) { later.pile(region).prefetch(0) }
     spec before = packed
-    packed.extend(shard.group(region))
+    packed.extend(shard.pile(region))
     proof join_shards(lookup, region, number, before, shard.items_of(region))
   }
 

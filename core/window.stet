@@ -5,7 +5,6 @@ part proofs/window
 import ./bits { Bits, rank_grows, rank_is_flat }
 import ./field { Loose, Residue }
 import ./hasher { Hasher }
-import ./passages
 import ./polynomials { congruent, hash_of, polynomial, raised }
 import ./strides
 

@@ -1,4 +1,4 @@
-// Why dealing puts each entry in its shard's group. It's a counting sort.
+// Why dealing puts each entry in its shard's pile. It's a counting sort.
 
 part of shards
 
@@ -15,7 +15,7 @@ spec fn Layout.entry_for(self, ask: Ask, offset: Int) -> u64 {
   @tag_for(ask.track.hash_at(ask.start + offset)) | u64(offset)
 }
 
-spec fn Groups.items_of(self, number: Int) -> [u64] {
+spec fn Piles.items_of(self, number: Int) -> [u64] {
   if number < 0 or number + 1 >= @cuts.size { return [] }
   if @cuts[number] <= @cuts[number + 1] <= @items.size {
     @items[@cuts[number]..@cuts[number + 1]]
@@ -69,14 +69,14 @@ spec fn Layout.count_before(self, hashes: [Residue], shard: Int) -> Int {
   }
 }
 
-proof fn groups_are_apart(layout: Layout, hashes: [Residue], low: Int, high: Int, done: Int) {
+proof fn piles_are_apart(layout: Layout, hashes: [Residue], low: Int, high: Int, done: Int) {
   require 0 <= low < high, 0 <= done <= hashes.size
   decreases high
 
   claim layout.count_before(hashes, low) + layout.count_in(hashes, low, done)
     <= layout.count_before(hashes, high)
 
-  if low + 1 < high { groups_are_apart(layout, hashes, low, high - 1, done) }
+  if low + 1 < high { piles_are_apart(layout, hashes, low, high - 1, done) }
 }
 
 // The first offset that comes after this many members.
@@ -167,19 +167,19 @@ proof fn deal_one(
   } by {
     share_by_rank(layout, ask, shard, offset + 1)
     if shard != own {
-      groups_are_apart(layout, hashes, min(shard, own), max(shard, own), done + 1)
+      piles_are_apart(layout, hashes, min(shard, own), max(shard, own), done + 1)
     }
   }
 }
 
-proof fn all_are_dealt(layout: Layout, ask: Ask, hashes: [Residue], groups: Groups) {
+proof fn all_are_dealt(layout: Layout, ask: Ask, hashes: [Residue], piles: Piles) {
   require ask.has_hashes(hashes),
-    layout.is_dealing(ask, hashes, hashes.size, groups.cuts, groups.items)
+    layout.is_dealing(ask, hashes, hashes.size, piles.cuts, piles.items)
 
-  claim layout.has_dealt(ask, groups)
+  claim layout.has_dealt(ask, piles)
 
   prove every shard in 0..layout.shard_count {
-    groups.items_of(shard) == layout.share(ask, shard, ask.offsets.size)
+    piles.items_of(shard) == layout.share(ask, shard, ask.offsets.size)
   } by {
     share_by_rank(layout, ask, shard, ask.offsets.size)
   }

@@ -31,7 +31,7 @@ proof fn nothing_is_longer(bytes: [u8], size: Size, repeats: [Repeat], longest: 
   } by {
     high = second + longest + 1 - size
     prove every window in second..high + 1 { is_in_copies(repeats, size, window) } by {
-      passages.part_agrees(bytes, first, second, longest + 1, window - second, size)
+      ranges.part_agrees(bytes, first, second, longest + 1, window - second, size)
     }
 
     prove is_stretch(repeats, size, second, high) and is_in_copies(repeats, size, high)

@@ -66,11 +66,11 @@ spec fn Lookup.share_of(self, region: Int, shard: Int) -> [u64] {
   }
 }
 
-pub spec fn Lookup.is_for(self, layout: Layout, dealt: [Groups?]) -> Bool {
+pub spec fn Lookup.is_for(self, layout: Layout, dealt: [Piles?]) -> Bool {
   identical(@layout, layout)
     and @is_valid()
     and dealt.size == @asked.size
-    and every region, groups in dealt { @is_dealt(region, groups) }
+    and every region, piles in dealt { @is_dealt(region, piles) }
 }
 
 // Whether a region has an entry for this offset in the shard.
@@ -244,10 +244,8 @@ spec fn Lookup.are_links(self, region: Int, low: Int, high: Int, links: [u64]) -
   0 <= region < @asked.size and @has_links(region, low, high, @asked[region].size, links)
 }
 
-spec fn Lookup.are_found(self, shard: Int, groups: Groups) -> Bool {
-  every region in 0..@asked.size {
-    @are_links(region, shard, shard + 1, groups.items_of(region))
-  }
+spec fn Lookup.are_found(self, shard: Int, piles: Piles) -> Bool {
+  every region in 0..@asked.size { @are_links(region, shard, shard + 1, piles.items_of(region)) }
 }
 
 proof fn one_more_link(

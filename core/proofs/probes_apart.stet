@@ -1,6 +1,6 @@
-// Why no two of a group's probes can find the same occurrence of a pattern.
+// Why no two of a band's probes can find the same occurrence of a pattern.
 
-part of group
+part of band
 
 // What a choice is made for: a pattern, and a remainder of its start.
 spec fn Choice.place(self, stride: Int) -> (Int, Int) { (@pattern, @offset % max(stride, 1)) }
@@ -47,16 +47,16 @@ spec fn come_from(probes: [Probe], tries: [Trie], choices: [Choice]) -> Bool {
   every probe in probes { comes_from(probe, tries, choices) }
 }
 
-pub spec fn Group.names(self, target: Target, number: Int) -> Bool { names(target, @tries, number) }
+pub spec fn Band.names(self, target: Target, number: Int) -> Bool { names(target, @tries, number) }
 
-pub spec fn Group.are_apart(self, probes: [Probe]) -> Bool { are_apart(probes, @tries, @stride) }
+pub spec fn Band.are_apart(self, probes: [Probe]) -> Bool { are_apart(probes, @tries, @stride) }
 
-pub spec fn Group.has_pattern(self, number: Int) -> Bool {
+pub spec fn Band.has_pattern(self, number: Int) -> Bool {
   any probe in @probes { @names(probe.target, number) }
 }
 
 // Whether the window at this offset in the pattern has a probe that names it.
-pub spec fn Group.has_offset(self, number: Int, offset: Int) -> Bool {
+pub spec fn Band.has_offset(self, number: Int, offset: Int) -> Bool {
   any probe in @probes { probe.offset == offset and @names(probe.target, number) }
 }
 

@@ -62,32 +62,30 @@ pub proof fn asking_draws(region: Region, size: Int, tally: Tally) {
   }
 }
 
-// A region's part in a round.
-spec data Round { lookup: Lookup, number: Int, gap: Size }
+// One region's part in a round.
+spec data Turn { lookup: Lookup, number: Int, gap: Size }
 
 // Whether the window holds an anchor that hasn't occurred before.
-spec fn Round.is_new(self, window: Int) -> Bool {
+spec fn Turn.is_new(self, window: Int) -> Bool {
   any at in window..window + @gap { @lookup.asks(@number, at) and @lookup.leader(at) == at }
 }
 
 // Whether an anchor occurred before, but not with the rest of this window around it.
-spec fn Round.leaves_open(self, bytes: [u8], min_size: Int, window: Int, at: Int) -> Bool {
+spec fn Turn.leaves_open(self, bytes: [u8], min_size: Int, window: Int, at: Int) -> Bool {
   @lookup.leader(at) < at and not agree(bytes, @lookup.leader(at) - (at - window), window, min_size)
 }
 
 // Whether every window that's been settled is a recorded repeat or is new, and the anchors before
 // `end` can settle no more.
-spec fn Region.is_settling(self, asking: Region, round: Round, end: Int) -> Bool {
+spec fn Region.is_settling(self, asking: Region, turn: Turn, end: Int) -> Bool {
   @narrows(asking)
     and (every window in @start..@start + @doubts.size {
-      if asking.doubts_at(window) {
-        @doubts_at(window) or @covers(window) or round.is_new(window)
-      }
+      if asking.doubts_at(window) { @doubts_at(window) or @covers(window) or turn.is_new(window) }
     })
     and every window in @start..@start + @doubts.size {
-      every at in window..min(window + round.gap, end) {
-        if @doubts_at(window) and round.lookup.asks(round.number, at) {
-          round.leaves_open(@bytes, @min_size, window, at)
+      every at in window..min(window + turn.gap, end) {
+        if @doubts_at(window) and turn.lookup.asks(turn.number, at) {
+          turn.leaves_open(@bytes, @min_size, window, at)
         }
       }
     }
@@ -131,34 +129,34 @@ proof fn pass_new(
   asking: Region,
   before: Region,
   after: Region,
-  round: Round,
+  turn: Turn,
   links: Links,
   low: Int,
   high: Int,
 ) {
   spec start = asking.start
 
-  require asking.is_part_of(round.lookup, round.number, round.gap),
-    links.answer(round.lookup, round.number)
+  require asking.is_part_of(turn.lookup, turn.number, turn.gap),
+    links.answer(turn.lookup, turn.number)
   require 0 <= low <= high,
     every i in 0..links.count() { links.offset(i) < low or links.offset(i) >= high }
-  require before.is_settling(asking, round, start + low), identical(before.asked, asking.asked)
-  require after.has_passed(before, low, high, round.gap)
+  require before.is_settling(asking, turn, start + low), identical(before.asked, asking.asked)
+  require after.has_passed(before, low, high, turn.gap)
 
-  claim after.is_settling(asking, round, start + high)
+  claim after.is_settling(asking, turn, start + high)
 }
 
-proof fn pass_link(asking: Region, before: Region, after: Region, round: Round, at: Int) {
-  spec source = round.lookup.leader(at)
+proof fn pass_link(asking: Region, before: Region, after: Region, turn: Turn, at: Int) {
+  spec source = turn.lookup.leader(at)
 
-  require before.is_settling(asking, round, at), after.only_adds_to(before), source < at
-  require every back in 0..round.gap {
+  require before.is_settling(asking, turn, at), after.only_adds_to(before), source < at
+  require every back in 0..turn.gap {
     if agree(after.bytes, source - back, at - back, after.min_size) {
       not after.doubts_at(at - back)
     }
   }
 
-  claim after.is_settling(asking, round, at + 1)
+  claim after.is_settling(asking, turn, at + 1)
 }
 
 // A window in a run is a copy of an earlier one.
@@ -169,7 +167,7 @@ pub proof fn covered_is_repeated(region: Region, bytes: [u8], min_size: Size, wi
 
   if region.found.first_where(run => run.low <= window - region.start < run.high) is some(run) {
     skipped = window - region.start - run.low
-    passages.part_agrees(
+    ranges.part_agrees(
       bytes,
       run.source,
       region.start + run.low,

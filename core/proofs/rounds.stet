@@ -282,7 +282,7 @@ proof fn copies_ask_alike(
   what_is_asked(plan, gap, lookup, regions, k, b)
 
   // The bytes that are hashed at them are inside the two windows.
-  passages.part_agrees(bytes, first, second, plan.min_size, offset, lookup.track.size)
+  ranges.part_agrees(bytes, first, second, plan.min_size, offset, lookup.track.size)
   region.copies_are_kept_alike(regions[j], a, regions[k], b, bytes, plan.min_size, gap)
   shards.same_hash_same_leader(lookup, a, b)
 }

@@ -19,7 +19,7 @@ spec fn low_bytes(count: Int) -> u32 {
 
 // Word k of a window that's padded with zeros.
 spec fn word_of(window: [u8], k: Int) -> u32 {
-  at = word_size * k
+  at = lane_width * k
   u32(
     Int(window.get(at) else 0)
       + 0x100 * (window.get(at + 1) else 0)
@@ -46,10 +46,10 @@ pub proof fn same_key(keys: Keys, first: [u8], i: Int, second: [u8], j: Int) {
 proof fn mask_word(bytes: [u8], size: Int, k: Int, word: u32) {
   require 0 <= size <= bytes.size, 0 <= k < 4
   require every j in 0..4 {
-    u8.wrap(word >> (8 * j)) == (bytes.get(word_size * k + j) else 0)
+    u8.wrap(word >> (8 * j)) == (bytes.get(lane_width * k + j) else 0)
   }
 
-  claim word & low_bytes(size - word_size * k) == word_of(bytes[..size], k)
+  claim word & low_bytes(size - lane_width * k) == word_of(bytes[..size], k)
 
   (a, b, c, d) = (u8.wrap(word), u8.wrap(word >> 8), u8.wrap(word >> 16), u8.wrap(word >> 24))
   prove word & 0xff == a and word & 0xffff == a + 0x100 * b by bits
@@ -58,7 +58,7 @@ proof fn mask_word(bytes: [u8], size: Int, k: Int, word: u32) {
 }
 
 proof fn padding_adds_nothing(keys: Keys, window: [u8], count: Int) {
-  require 0 <= count <= 4, window.size <= word_size * count
+  require 0 <= count <= 4, window.size <= lane_width * count
   decreases 4 - count
 
   claim keys.part_of(window, count) == keys.part_of(window, 4)
@@ -69,6 +69,6 @@ proof fn padding_adds_nothing(keys: Keys, window: [u8], count: Int) {
 // Whether a mask has a bit for each of `count` positions from `at` on that gets through.
 spec fn Screen.is_mask(self, text: [u8], at: Int, count: Int, mask: u64) -> Bool {
   every lane in 0..count {
-    if @passes(@keys.at(text, at + word_size * lane)) { has_bit(mask, lane) }
+    if @passes(@keys.at(text, at + lane_width * lane)) { has_bit(mask, lane) }
   }
 }

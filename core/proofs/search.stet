@@ -10,14 +10,14 @@ spec fn Searcher.is_wanted(self, piece: Piece, found: Match) -> Bool {
   @is_real(piece.text, found) and piece.start <= found.start < piece.end
 }
 
-spec fn Searcher.leads_to(self, owner: Group, probe: Probe, found: Match) -> Bool {
+spec fn Searcher.leads_to(self, owner: Band, probe: Probe, found: Match) -> Bool {
   found.pattern < @patterns.size and owner.leads_to(probe, @patterns[found.pattern], found.pattern)
 }
 
 spec fn Searcher.has_probe(
   self,
   piece: Piece,
-  owner: Group,
+  owner: Band,
   probe: Probe,
   start: Int,
   matches: [Match],
@@ -29,8 +29,8 @@ spec fn Searcher.has_probe(
   }
 }
 
-// The matches that the group's window would see at this position.
-spec fn Searcher.has_window(self, piece: Piece, owner: Group, at: Int, matches: [Match]) -> Bool {
+// The matches that the band's window would see at this position.
+spec fn Searcher.has_window(self, piece: Piece, owner: Band, at: Int, matches: [Match]) -> Bool {
   every found: Match {
     if @is_wanted(piece, found)
         and owner.has_window(@patterns[found.pattern], found.pattern, at - found.start) {
@@ -40,15 +40,15 @@ spec fn Searcher.has_window(self, piece: Piece, owner: Group, at: Int, matches: 
 }
 
 // Whether one of the first `count` lanes tries this position. Each tries every fourth one.
-spec fn is_tried(piece: Piece, owner: Group, count: Int, at: Int) -> Bool {
-  lane = (at - piece.start) % word_size
+spec fn is_tried(piece: Piece, owner: Band, count: Int, at: Int) -> Bool {
+  lane = (at - piece.start) % lane_width
   lane < count and (owner.stride == 1 or lane == 0)
 }
 
 spec fn Searcher.has_lanes(
   self,
   piece: Piece,
-  owner: Group,
+  owner: Band,
   end: Int,
   count: Int,
   matches: [Match],
@@ -58,7 +58,7 @@ spec fn Searcher.has_lanes(
   }
 }
 
-spec fn Searcher.has_group(self, piece: Piece, owner: Group, matches: [Match]) -> Bool {
+spec fn Searcher.has_band(self, piece: Piece, owner: Band, matches: [Match]) -> Bool {
   every found: Match {
     if @is_wanted(piece, found) and owner.finds(@patterns[found.pattern], found.pattern) {
       matches.has(found)
@@ -98,7 +98,7 @@ proof fn keep_matches(before: [Match], after: [Match]) {
 proof fn probe_matches_text(
   searcher: Searcher,
   piece: Piece,
-  owner: Group,
+  owner: Band,
   probe: Probe,
   start: Int,
   matches: [Match],
@@ -113,7 +113,7 @@ proof fn probe_matches_text(
 proof fn probes_cover_window(
   searcher: Searcher,
   piece: Piece,
-  owner: Group,
+  owner: Band,
   probes: [Probe],
   at: Int,
   matches: [Match],
@@ -133,7 +133,7 @@ proof fn probes_cover_window(
 proof fn one_more_lane(
   searcher: Searcher,
   piece: Piece,
-  owner: Group,
+  owner: Band,
   end: Int,
   first: Int,
   hits: [u32],
@@ -142,7 +142,7 @@ proof fn one_more_lane(
 ) {
   spec lane = first - piece.start
 
-  require 0 <= piece.start <= first <= piece.text.size, lane < word_size, lane % owner.stride == 0
+  require 0 <= piece.start <= first <= piece.text.size, lane < lane_width, lane % owner.stride == 0
   require end + owner.screen.keys.size - 1 <= piece.text.size
   require searcher.has_lanes(piece, owner, end, lane, before), before.is_prefix_of(after)
   require owner.screen.has_hits(piece.text[first..], end - first, hits)
@@ -163,20 +163,19 @@ proof fn one_more_lane(
 }
 
 // Wherever a pattern starts, one of its windows is at a position that's tried.
-proof fn lanes_cover_group(
+proof fn lanes_cover_band(
   searcher: Searcher,
   piece: Piece,
-  owner: Group,
+  owner: Band,
   end: Int,
   count: Int,
   matches: [Match],
 ) {
-  require end
-    == min(piece.end + group.most_offset - 1, piece.text.size - owner.screen.keys.size + 1)
-  require count >= min(word_size, end - piece.start),
+  require end == min(piece.end + band.most_offset - 1, piece.text.size - owner.screen.keys.size + 1)
+  require count >= min(lane_width, end - piece.start),
     searcher.has_lanes(piece, owner, end, count, matches)
 
-  claim searcher.has_group(piece, owner, matches)
+  claim searcher.has_band(piece, owner, matches)
 
   prove every found: Match {
     if searcher.is_wanted(piece, found)
@@ -188,10 +187,10 @@ proof fn lanes_cover_group(
     remainder = if owner.stride == 1 {
       0
     } else {
-      (word_size - (found.start - piece.start) % word_size) % word_size
+      (lane_width - (found.start - piece.start) % lane_width) % lane_width
     }
 
-    prove every offset in 0..group.most_offset {
+    prove every offset in 0..band.most_offset {
       if offset % owner.stride == remainder and owner.has_window(pattern, found.pattern, offset) {
         matches.has(found)
       }
@@ -201,8 +200,8 @@ proof fn lanes_cover_group(
   }
 }
 
-proof fn groups_cover_patterns(searcher: Searcher, piece: Piece, matches: [Match]) {
-  require every owner in searcher.groups { searcher.has_group(piece, owner, matches) }
+proof fn bands_cover_patterns(searcher: Searcher, piece: Piece, matches: [Match]) {
+  require every owner in searcher.bands { searcher.has_band(piece, owner, matches) }
 
   claim searcher.has_all(piece.text, piece.start, piece.end, matches)
 }

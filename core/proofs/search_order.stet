@@ -2,11 +2,11 @@
 
 part of search
 
-spec fn share_no_pattern(groups: [Group]) -> Bool {
-  every j in 0..groups.size {
+spec fn share_no_pattern(bands: [Band]) -> Bool {
+  every j in 0..bands.size {
     every i in 0..j {
       every number: Size {
-        not (groups[i].has_pattern(number) and groups[j].has_pattern(number))
+        not (bands[i].has_pattern(number) and bands[j].has_pattern(number))
       }
     }
   }
@@ -41,12 +41,12 @@ spec fn follow_on(batches: [List<Match>], start: Int, end: Int) -> Bool {
 }
 
 // Whether the probe would give this match, from a window at `at`.
-spec fn gives(owner: Group, probe: Probe, at: Int, found: Match) -> Bool {
+spec fn gives(owner: Band, probe: Probe, at: Int, found: Match) -> Bool {
   found.start + probe.offset == at and owner.names(probe.target, found.pattern)
 }
 
 proof fn one_more_probe(
-  owner: Group,
+  owner: Band,
   probes: [Probe],
   done: Int,
   at: Int,
@@ -69,7 +69,7 @@ proof fn one_more_probe(
 }
 
 // Whether a position is in one of the first `lane` lanes, or is before `end` in the next.
-spec fn is_passed(piece: Piece, owner: Group, lane: Int, end: Int, at: Int) -> Bool {
+spec fn is_passed(piece: Piece, owner: Band, lane: Int, end: Int, at: Int) -> Bool {
   at >= piece.start
     and (is_tried(piece, owner, lane, at) or is_tried(piece, owner, lane + 1, at) and at < end)
 }
@@ -79,7 +79,7 @@ spec fn were_seen(
   matches: [Match],
   from: Int,
   piece: Piece,
-  owner: Group,
+  owner: Band,
   lane: Int,
   end: Int,
 ) -> Bool {
@@ -94,7 +94,7 @@ spec fn were_seen(
 // A match has only one window that's tried, so a new window's matches are new.
 proof fn one_more_window(
   piece: Piece,
-  owner: Group,
+  owner: Band,
   others: [Match],
   before: [Match],
   after: [Match],
@@ -108,7 +108,7 @@ proof fn one_more_window(
   require are_distinct(before, 0), were_seen(before, others.size, piece, owner, lane, end)
   require at >= piece.start,
     at >= end,
-    (at - piece.start) % word_size == lane,
+    (at - piece.start) % lane_width == lane,
     lane % owner.stride == 0
   require are_distinct(after, before.size), start_within(before, piece.start, piece.end)
   require every found in after[before.size..] {

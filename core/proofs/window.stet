@@ -139,9 +139,3 @@ pub proof fn window_of_rest(track: Track, start: Int, offset: Int, hash: Int) {
 
   claim hash == track.hash_at(start + offset)
 }
-
-pub proof fn same_bytes_same_hash(track: Track, first: Int, second: Int) {
-  require passages.agree(track.bytes, first, second, track.size)
-
-  claim track.hash_at(first) == track.hash_at(second)
-}

@@ -1,6 +1,6 @@
-// Why a group's probes lead to every occurrence of its patterns.
+// Why a band's probes lead to every occurrence of its patterns.
 
-part of group
+part of band
 
 // Whether a choice's key is that of the window at its offset in its pattern.
 spec fn Choice.fits(self, keys: Keys, patterns: [List<u8>]) -> Bool {
@@ -76,17 +76,17 @@ spec fn is_served(
   any probe in probes { serves(probe, choice, keys, patterns, tries) }
 }
 
-proof fn is_found(group: Group, patterns: [List<u8>], choices: [Choice], number: Int) {
-  require has_choices(choices, group.stride, number, group.stride)
+proof fn is_found(band: Band, patterns: [List<u8>], choices: [Choice], number: Int) {
+  require has_choices(choices, band.stride, number, band.stride)
   require every choice in choices {
-    is_served(choice, group.screen.keys, patterns, group.probes, group.tries)
+    is_served(choice, band.screen.keys, patterns, band.probes, band.tries)
   }
 
-  claim 0 <= number < patterns.size and group.finds(patterns[number], number)
+  claim 0 <= number < patterns.size and band.finds(patterns[number], number)
 
   prove every choice in choices {
     if choice.pattern == number {
-      choice.offset < most_offset and group.has_window(patterns[number], number, choice.offset)
+      choice.offset < most_offset and band.has_window(patterns[number], number, choice.offset)
     }
   }
 }

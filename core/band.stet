@@ -1,33 +1,33 @@
-// Patterns of about the same size, which are looked for with one rolling window.
+// A band has the patterns of about the same size, which are looked for with one rolling window.
 //
 // Patterns often begin alike, as URLs and indented lines do. So the window looks for a part of each
 // pattern that few others have, and a *probe* says which pattern that is, and where it would start.
 // Patterns that have no such part share a probe, and a trie tells them apart.
 
-part proofs/group, proofs/probes_apart
+part proofs/band, proofs/probes_apart
 
 import ./hasher { Hasher }
-import ./reader { longest_read }
-import ./screen { Keys, Screen, longest_window, word_size }
+import ./reader { longest_reread }
+import ./screen { Keys, Screen, longest_window, lane_width }
 import ./trie { Trie }
 
 // A window is looked for among this many of a pattern's first positions.
 pub const most_offset = 64
 
 // This many patterns that have the same window are put in a trie. So is any that's longer than
-// `longest_read`, since a trie's reader doesn't start again at every near miss.
+// `longest_reread`, since a trie's reader doesn't start again at every near miss.
 const smallest_crowd = 4
 
-pub type Group {
+pub type Band {
   pub readonly screen: Screen,
-  // The window is tried at every position that's a multiple of this, which is 1 or word_size.
+  // The window is tried at every position that's a multiple of this, which is 1 or lane_width.
   pub readonly stride: Size,
   pub readonly probes: List<Probe>,  // In order of key
   buckets: List<Size>,               // Where the probes start, for each value of a key's top bits
   shift: Int where 0 <= it < 32,
   pub readonly tries: List<Trie>,
 }
-  claim @stride == 1 or @stride == word_size
+  claim @stride == 1 or @stride == lane_width
   claim every probe in @probes { @screen.passes(probe.key) }
   claim are_apart(@probes, @tries, @stride)
   claim @buckets.size == (1 << (32 - @shift)) + 1 and are_cuts(@buckets, @probes, @shift)
@@ -42,7 +42,7 @@ pub data Probe {
   target: Target,
 }
 
-// The number of a pattern, or of one of the group's tries.
+// The number of a pattern, or of one of the band's tries.
 pub type Target = pattern(Size) | trie(Size)
 
 // A pattern that can be found by the window at this offset in it.
@@ -54,9 +54,9 @@ pub fn shares_window(shortest: Size, size: Size) -> Bool {
   shortest >= longest_window or size < 2 * shortest
 }
 
-// Whether the group has a window for the pattern wherever it starts, given that the windows are
+// Whether the band has a window for the pattern wherever it starts, given that the windows are
 // tried at every `stride` positions.
-pub spec fn Group.finds(self, pattern: [u8], number: Int) -> Bool {
+pub spec fn Band.finds(self, pattern: [u8], number: Int) -> Bool {
   every remainder in 0..@stride {
     any offset in 0..most_offset {
       offset % @stride == remainder and @has_window(pattern, number, offset)
@@ -65,19 +65,19 @@ pub spec fn Group.finds(self, pattern: [u8], number: Int) -> Bool {
 }
 
 // Whether seeing the window at this offset in the pattern leads to the pattern.
-pub spec fn Group.has_window(self, pattern: [u8], number: Int, offset: Int) -> Bool {
+pub spec fn Band.has_window(self, pattern: [u8], number: Int, offset: Int) -> Bool {
   any probe in @probes { probe.offset == offset and @leads_to(probe, pattern, number) }
 }
 
-pub spec fn Group.leads_to(self, probe: Probe, pattern: [u8], number: Int) -> Bool {
+pub spec fn Band.leads_to(self, probe: Probe, pattern: [u8], number: Int) -> Bool {
   probe.fits(@screen.keys, pattern) and @names(probe.target, number)
 }
 
-// Whether the group's tries were made from these patterns.
-pub spec fn Group.is_for(self, patterns: [List<u8>]) -> Bool { are_for(@tries, patterns) }
+// Whether the band's tries were made from these patterns.
+pub spec fn Band.is_for(self, patterns: [List<u8>]) -> Bool { are_for(@tries, patterns) }
 
-// Takes the numbers of the group's patterns, in order of size.
-pub fn Group.new(hasher: Hasher, patterns: [List<u8>], numbers: [Size]) -> Group {
+// Takes the numbers of the band's patterns, in order of size.
+pub fn Band.new(hasher: Hasher, patterns: [List<u8>], numbers: [Size]) -> Band {
   require numbers.size >= 1
   proved require numbers.all_distinct(number => number)
 
@@ -93,7 +93,7 @@ pub fn Group.new(hasher: Hasher, patterns: [List<u8>], numbers: [Size]) -> Group
   // Long patterns each get a window for every remainder of their start, so most positions of the
   // text can be skipped.
   shortest = patterns[numbers[0]].size
-  stride = if shortest >= longest_window { word_size } else { 1 }
+  stride = if shortest >= longest_window { lane_width } else { 1 }
   keys = Keys.new(hasher, min(shortest - stride + 1, longest_window))
   var choices = choose_windows(keys, stride, patterns, numbers)
 
@@ -139,14 +139,14 @@ pub fn Group.new(hasher: Hasher, patterns: [List<u8>], numbers: [Size]) -> Group
   }
 
   shift = 32 - u64(probes.size).bit_width().clamp(1, 32)
-  group = Group { screen, stride, probes, buckets: cuts_of(probes, shift), shift, tries }
+  band = Band { screen, stride, probes, buckets: cuts_of(probes, shift), shift, tries }
   prove every number in numbers {
-    number < patterns.size and group.finds(patterns[number], number)
+    number < patterns.size and band.finds(patterns[number], number)
   } by {
-    is_found(group, patterns, choices, number)
+    is_found(band, patterns, choices, number)
   }
 
-  group
+  band
 }
 
 // Whether two choices can share a probe.
@@ -174,7 +174,7 @@ fn add_probes(
 
   Choice { key, offset, .. } = alike[0]
   are_few = alike.size < smallest_crowd
-  if are_few and alike.all(choice => patterns[choice.pattern].size <= longest_read) {
+  if are_few and alike.all(choice => patterns[choice.pattern].size <= longest_reread) {
     for done, choice in alike {
       invariant (old probes).is_prefix_of(probes) and probes.size == (old probes).size + done
 
@@ -222,7 +222,7 @@ fn cuts_of(probes: [Probe], shift: Int) -> List<Size> {
 
 // The text isn't known yet, so a window is taken to be rare if few patterns have it.
 fn choose_windows(keys: Keys, stride: Size, patterns: [List<u8>], numbers: [Size]) -> List<Choice> {
-  proved require (stride == 1 or stride == word_size) and numbers.all_distinct(number => number)
+  proved require (stride == 1 or stride == lane_width) and numbers.all_distinct(number => number)
 
   claim every choice in result { choice.fits(keys, patterns) and numbers.has(choice.pattern) }
   claim are_distinct(result, stride)
@@ -267,7 +267,7 @@ fn choose_windows(keys: Keys, stride: Size, patterns: [List<u8>], numbers: [Size
 }
 
 // Returns the probes that have this key, and perhaps a few others.
-pub inline fn Group.probes_near(self, key: u32) -> [Probe] {
+pub inline fn Band.probes_near(self, key: u32) -> [Probe] {
   claim every probe in @probes {
     if probe.key == key { result.has(probe) }
   }

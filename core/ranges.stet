@@ -1,4 +1,4 @@
-// Words for claims about the passages of a buffer.
+// Words for claims about equal ranges of bytes. None of it is compiled.
 
 // Whether the buffer has the same `size` bytes at both positions.
 pub spec fn agree(bytes: [u8], first: Int, second: Int, size: Int) -> Bool {
@@ -20,7 +20,7 @@ pub spec fn agree_across(bytes: [u8], other: [u8], first: Int, second: Int, size
     and bytes[first..first + size] == other[second..second + size]
 }
 
-// Two passages that agree do so in each of their parts.
+// Two ranges that agree do so in each of their parts.
 pub proof fn part_agrees(bytes: [u8], first: Int, second: Int, size: Int, skipped: Int, part: Int) {
   require agree(bytes, first, second, size), skipped >= 0, part >= 0, skipped + part <= size
 
