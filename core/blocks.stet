@@ -6,8 +6,8 @@
 part proofs/blocks
 
 import ./bits { Bits }
-import ./blanks
 import ./corpus { Corpus, Passage }
+import ./inner_windows { Span }
 import ./ranges { agree }
 
 pub type Blocks {
@@ -153,12 +153,12 @@ pub fn Blocks.needed_in(self, low: Size, high: Size) -> Bits {
     offsets.remove_range(offset + count, offset + @width)
 
     bytes = @corpus.documents[@document_at(at)][@offset_at(at)..][..count - 1 + @corpus.min_size]
-    inner = blanks.inner_windows(bytes, @corpus.min_size)
+    inner = inner_windows.find(bytes, @corpus.min_size)
     if inner is some(span) { offsets.remove_range(offset + span.low, offset + span.high) }
 
     proof block_has_windows(self, block, count, bytes)
     proof one_more_block(self, origin, before, offsets, at, count, bytes, inner
-      else blanks.Span { low: 0, high: 0 })
+      else Span { low: 0, high: 0 })
   }
 
   offsets

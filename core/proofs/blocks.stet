@@ -102,7 +102,7 @@ proof fn one_more_block(
   start: Int,
   count: Int,
   bytes: [u8],
-  inner: blanks.Span,
+  inner: Span,
 ) {
   spec (end, size) = (start + blocks.width, blocks.corpus.min_size)
 
