@@ -208,22 +208,7 @@ that it takes with a minimum of 256. These can take more:
   8 bytes or more for each window that the first anchors leave in doubt.
 - Nor has a buffer that was made to defeat the package's fixed way of thinning its anchors.
 
-## How it works
-- An index reaches each end of a range from the nearest checkpoint, with one dot product in vectors
-  (core/strides.stet).
-- Repeat finding rolls a small window to pick anchors, and looks up the fingerprints at those. It
-  then rolls a whole window over just the places that are still in doubt (core/repeats.stet). Long
-  windows are compared by an index before they're read. If blank stretches give it too many anchors,
-  it only looks up some of them at a time (core/lots.stet). `longest_repeat` rules out long repeats
-  before it looks for short ones.
-- A search rolls a few short windows, each of which looks for a rare part of some patterns. Patterns
-  that are long, or much alike, are then told apart by a trie (core/search.stet, core/trie.stet).
-- `find_shared` hashes every window, and deals them out so that equal ones meet, a seventh at a time
-  (core/twins.stet). It reads only the first and last shared window in each short block, and then
-  follows those to the ends of their passages (core/cover.stet).
-
-The short windows' hashes are polynomials modulo 2^16 and 2^32, which suit vectors. They only choose
-where to look.
+core/README.md says how each job works, and which files serve it.
 
 ## What's proved, and what's tested
 These are proved for every input and every base, however often hashes collide, for calls that return:
@@ -253,7 +238,7 @@ These are proved for every input and every base, however often hashes collide, f
   number of those bytes. They're in order of their start, and each has a byte that no other covers.
 
 The claims are in fingerprints.stet, in proved.stet, and on the methods in core/. The lemmas are in
-core/proofs/.
+the proofs/ folders there.
 
 **Where the proofs stop.**
 - Nothing is proved about how long a call takes. `likely_agreement`, its `_across` form and

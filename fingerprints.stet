@@ -3,13 +3,13 @@
 
 pub module
 
-import ./core/corpus { Corpus }
 import ./core/field
 import ./core/hasher as hashing
 import ./core/index
-import ./core/repeats
-import ./core/search
-import ./core/sharing
+import ./core/repeats/repeats
+import ./core/search/search
+import ./core/sharing/corpus { Corpus }
+import ./core/sharing/sharing
 
 // The modulus of every hash.
 pub const prime: u64 = field.prime

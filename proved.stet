@@ -3,7 +3,7 @@
 import ./core/hasher { Fingerprint, Hasher }
 import ./core/index { Index, Spacing }
 import ./core/polynomials { extend_by_weight, prefixes_extend, weights_multiply }
-import ./core/search { Match, Searcher }
+import ./core/search/search { Match, Searcher }
 
 // Joining the fingerprints of two runs of bytes gives exactly the fingerprint of the whole.
 pub proof fn join_gives_the_whole(left: Fingerprint, right: Fingerprint, front: [u8], back: [u8]) {

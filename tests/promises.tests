@@ -1,5 +1,5 @@
 import fingerprints { Repeat }
-import /core/corpus { Shared }
+import /core/sharing/corpus { Shared }
 import ./plain
 
 // Checks all that find_repeats promises. `longest` is what plain.longest_earlier gives.

@@ -3,11 +3,11 @@
 // The bytes at an anchor draw one of 256 lots, by their hash. That has a base of its own, so that
 // the copies that are reported are the same under every seed.
 
-import ./bits { Bits }
-import ./field { Residue }
-import ./hasher { Hasher }
-import ./ranges { agree }
-import ./window { Track, Window, batch_size }
+import ../bits { Bits }
+import ../field { Residue }
+import ../hasher { Hasher }
+import ../ranges { agree }
+import ../window { Track, Window, batch_size }
 
 const lot_count = 256
 

@@ -22,15 +22,15 @@
 part proofs/gathering, proofs/longest, proofs/rounds
 
 import parallel
+import ../hasher { Hasher }
+import ../index { Index }
+import ../ranges { agree, first_copy }
+import ../window { Track }
 import ./anchors
 import ./blanks
-import ./hasher { Hasher }
-import ./index { Index }
 import ./lots { Drawer, Lots }
-import ./ranges { agree, first_copy }
 import ./region { Region }
 import ./shards { Piles, Layout, Lookup }
-import ./window { Track }
 
 // The `size` bytes at `second` are a copy of the earlier ones at `first`. The two may overlap, as
 // they do in a run of one byte.

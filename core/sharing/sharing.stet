@@ -3,10 +3,10 @@
 part proofs/sharing
 
 import parallel
+import ../hasher { Hasher }
 import ./blocks { Blocks, Twins, position_is_found, share_a_block }
 import ./corpus { Corpus, Passage, Shared, is_covered }
 import ./cover
-import ./hasher { Hasher }
 import ./twins
 
 // The package's function of this name says what it returns.

@@ -6,7 +6,7 @@ part proofs/screen
 
 import masks
 import cpu/simd
-import ./hasher { Hasher }
+import ../hasher { Hasher }
 
 pub const longest_window = 16
 

@@ -7,7 +7,7 @@
 part proofs/anchors
 
 import masks
-import ./bits { Bits }
+import ../bits { Bits }
 
 // The ranks are 16-bit polynomials, so that a vector holds many of them.
 const lanes = 32

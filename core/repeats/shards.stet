@@ -7,9 +7,9 @@
 part proofs/dealing, proofs/lookup, proofs/probing
 
 import parallel
-import ./bits { Bits }
-import ./field { Residue }
-import ./window { Track }
+import ../bits { Bits }
+import ../field { Residue }
+import ../window { Track }
 
 // A shard's table has two slots of 8 bytes for each of about this many hashes.
 const shard_size = 40_000

@@ -1,5 +1,5 @@
 import sim
-import /core/corpus { Corpus }
+import /core/sharing/corpus { Corpus }
 import /tests/samples { cut_up, patchwork }
 
 test "each needed window is dealt once, with the shard and tag that its hash gives" (seed: u64) {

@@ -5,12 +5,12 @@
 part proofs/dealer
 
 import parallel
-import ./bits { Bits }
+import ../bits { Bits }
+import ../field { Residue }
+import ../hasher { Hasher }
+import ../polynomials { hash_of }
+import ../window { Track, Window, batch_size }
 import ./blocks { Blocks }
-import ./field { Residue }
-import ./hasher { Hasher }
-import ./polynomials { hash_of }
-import ./window { Track, Window, batch_size }
 
 // A window's offset in its sector, and 32 bits of its hash.
 pub data Entry { tag: u32, offset: u32 }

@@ -1,7 +1,7 @@
 // A real sector, shard or pass is larger than any test's documents, so these use small ones.
 
 import sim
-import /core/corpus { Corpus, Passage }
+import /core/sharing/corpus { Corpus, Passage }
 import /tests/plain
 import /tests/samples { cut_up, each_hasher, letters, pages, patchwork }
 

@@ -5,10 +5,10 @@
 
 part proofs/blocks
 
-import ./bits { Bits }
+import ../bits { Bits }
+import ../ranges { agree }
 import ./corpus { Corpus, Passage }
 import ./inner_windows { Span }
-import ./ranges { agree }
 
 pub type Blocks {
   pub readonly corpus: Corpus,

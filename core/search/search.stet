@@ -8,8 +8,8 @@
 part proofs/search, proofs/search_order
 
 import parallel
+import ../hasher { Hasher }
 import ./band { Band, Probe }
-import ./hasher { Hasher }
 import ./reader { Reader }
 import ./screen { lane_width }
 

@@ -13,11 +13,11 @@
 part proofs/twins
 
 import parallel
+import ../hasher { Hasher }
 import ./blocks { Blocks, Twins, share_a_block }
 import ./classes { Classes }
 import ./dealer { Dealer, Entry, Hands, equal_windows_meet, is_dealt_around }
 import ./ends { Ends, are_in_order, is_between }
-import ./hasher { Hasher }
 
 // Smaller sectors aren't worth a core.
 const usual_sector_size = 1 << 16

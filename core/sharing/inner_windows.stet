@@ -1,6 +1,6 @@
 // Finds the windows in the middle of a blank stretch, which `find_shared` doesn't have to look up.
 
-import ./ranges { agree }
+import ../ranges { agree }
 
 // The offsets from `low` up to `high`.
 pub data Span { low: Size, high: Size }

@@ -4,15 +4,15 @@
 part proofs/region
 
 import masks
+import ../bits { Bits }
+import ../hasher { Hasher }
+import ../index { Index }
+import ../ranges { agree, first_copy }
+import ../window { Track }
 import ./anchors { is_anchor, is_wanted }
-import ./bits { Bits }
-import ./hasher { Hasher }
-import ./index { Index }
 import ./lots { Drawer, Lots, Tally, lot_at }
-import ./ranges { agree, first_copy }
 import ./repeats { Repeat }
 import ./shards { Ask, Piles, Layout, Links, Lookup, Sources }
-import ./window { Track }
 
 // Offsets are from the region's start.
 pub type Region {

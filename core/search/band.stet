@@ -6,7 +6,7 @@
 
 part proofs/band, proofs/probes_apart
 
-import ./hasher { Hasher }
+import ../hasher { Hasher }
 import ./reader { longest_reread }
 import ./screen { Keys, Screen, longest_window, lane_width }
 import ./trie { Trie }
