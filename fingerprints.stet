@@ -6,6 +6,7 @@ pub module
 import ./core/field
 import ./core/hasher as hashing
 import ./core/index
+import ./core/repeats/budget { Budget }
 import ./core/repeats/repeats
 import ./core/search/search
 import ./core/sharing/corpus { Corpus }
@@ -57,7 +58,7 @@ pub fn find_repeats(hasher: Hasher, bytes: [u8], min_size: Size) -> List<Repeat>
   claim repeats.are_in_order(result)
   claim repeats.overlook_nothing(result, bytes, min_size)
 
-  repeats.find_repeats(hasher, bytes, min_size)
+  repeats.find_repeats(hasher, bytes, min_size, Budget.usual(bytes.size, min_size))
 }
 
 // Returns the longest passage that occurs twice, or one of them if there's a tie, or none if it

@@ -12,7 +12,7 @@ import ../window { Track }
 import ./anchors { is_anchor, is_wanted }
 import ./lots { Drawer, Lots, Tally, lot_at }
 import ./repeats { Repeat }
-import ./shards { Ask, Piles, Layout, Links, Lookup, Sources }
+import ./shards { Ask, Layout, Links, Lookup, Piles, Sources }
 
 // Offsets are from the region's start.
 pub type Region {

@@ -17,7 +17,8 @@
 // In a blank stretch every position is an anchor, and looking them all up would take many times the
 // buffer's size in memory. So a round with too many only keeps some, which it chooses by their
 // bytes. Equal windows still have theirs in the same places, and one that has none stays in doubt.
-// Few do, since one new anchor settles all the windows that hold it.
+// Few do, since one new anchor settles all the windows that hold it. budget.stet says how many are
+// too many.
 
 part proofs/gathering, proofs/longest, proofs/rounds
 
@@ -27,10 +28,10 @@ import ../index { Index }
 import ../ranges { agree, first_copy }
 import ../window { Track }
 import ./anchors
-import ./blanks
+import ./budget { Budget, long_size, nearly_long_size }
 import ./lots { Drawer, Lots }
 import ./region { Region }
-import ./shards { Piles, Layout, Lookup }
+import ./shards { Layout, Lookup, Piles }
 
 // The `size` bytes at `second` are a copy of the earlier ones at `first`. The two may overlap, as
 // they do in a run of one byte.
@@ -98,14 +99,13 @@ const most_regions = 512
 const longest_unindexed = 4096
 
 // The package's function of this name says what it returns.
-pub fn find_repeats(hasher: Hasher, bytes: [u8], min_size: Size) -> List<Repeat> {
-  require min_size >= 1
+pub fn find_repeats(hasher: Hasher, bytes: [u8], min_size: Size, budget: Budget) -> List<Repeat> {
+  proved require anchors.suits(budget.first_gap, min_size)
 
   claim every repeat in result { repeat.is_real(bytes, min_size) }
   claim are_in_order(result) and overlook_nothing(result, bytes, min_size)
 
-  region_size = region_size_for(bytes.size, min_size)
-  find_in_regions(hasher, bytes, min_size, region_size, room_for(bytes.size, min_size))
+  find_in_regions(hasher, bytes, min_size, budget, region_size_for(bytes.size, min_size))
 }
 
 fn region_size_for(buffer_size: Size, min_size: Size) -> Size {
@@ -113,33 +113,15 @@ fn region_size_for(buffer_size: Size, min_size: Size) -> Size {
   min(wanted, shards.largest_region(buffer_size))
 }
 
-// Returns how many anchors a round may look up. Each takes 20 to 40 bytes, and ordinary text has
-// about 2 in every gap + 1 positions, which fit.
-fn room_for(buffer_size: Size, min_size: Size) -> Int {
-  spacing = if min_size >= thrifty_size { 24 } else { max((first_gap(min_size) + 1) / 4, 1) }
-  buffer_size / spacing + least_room
-}
-
-// From this min_size on, finding repeats in a disk image takes under twice its size in memory.
-const thrifty_size = 256
-const thrifty_gap = first_gap(thrifty_size)
-
-// From this size on, that gap still leaves most of a window to hash at each anchor.
-const nearly_thrifty_size = 192
-
-// So few anchors aren't worth thinning.
-const least_room = 1 << 18
-
 fn find_in_regions(
   hasher: Hasher,
   bytes: [u8],
   min_size: Size,
+  budget: Budget,
   region_size: Size,
-  first_room: Size,
-  is_nearly_long: Bool = false,
 ) -> List<Repeat> {
-  require min_size >= 1, region_size >= 1
-  require not is_nearly_long or min_size >= nearly_thrifty_size
+  require region_size >= 1
+  proved require anchors.suits(budget.first_gap, min_size)
 
   claim every repeat in result { repeat.is_real(bytes, min_size) }
   claim are_in_order(result) and overlook_nothing(result, bytes, min_size)
@@ -154,26 +136,22 @@ fn find_in_regions(
 
   spec plan = Plan { bytes, min_size, region_size }
   proof nothing_is_lost_yet(plan, regions)
-  var gap = min(if is_nearly_long { thrifty_gap } else { first_gap(min_size) }, region_size)
-  var doubt_count = window_count, is_first = true
-  var room: Size? = first_room
+  var gap = min(budget.first_gap, region_size)
+  first =
+    Round.new(bytes.size, min_size, region_size, gap, window_count, budget.room, is_first: true)
+  var doubt_count = run_round(hasher, edit regions, first, proof_only(plan))
+
+  gap = next_gap(gap)
+  was_thinned = regions.any(region => region.kept is not none)
+  room = budget.later_room(bytes, was_thinned, doubt_count, gap)
   while doubt_count > 0 {
     invariant plan.has(regions) and every region in regions { region.is_resting() }
     invariant anchors.suits(gap, min_size) and gap <= region_size
     invariant plan.loses_nothing(regions) and (doubt_count > 0 or count_doubts(regions) == 0)
 
-    layout = Layout.new(bytes.size, region_size, 2 * doubt_count / (gap + 1))
-    round = Round { gap, key_size: min_size - gap + 1, layout, is_first, room }
+    round = Round.new(bytes.size, min_size, region_size, gap, doubt_count, room, is_first: false)
     doubt_count = run_round(hasher, edit regions, round, proof_only(plan))
     gap = next_gap(gap)
-
-    // A window has at most `gap` anchors, so a few can't crowd a round.
-    may_crowd = doubt_count > first_room / gap
-    if is_first and not (is_nearly_long or may_crowd and keeps_to_room(bytes, min_size, regions)) {
-      room = none
-    }
-
-    is_first = false
   }
 
   proof all_are_covered(plan, regions)
@@ -190,39 +168,27 @@ fn find_in_regions(
   gather(bytes, regions, proof_only(plan))
 }
 
-// Says whether the rounds after the first are held to the room too. Passages that almost repeat may
-// crowd them, but that's ordinary in text, where thinning would cost more time than the memory is
-// worth. Blank stretches usually crowd the first round as well, though not if each of its gaps
-// reaches from one stretch to the next.
-fn keeps_to_room(bytes: [u8], min_size: Size, regions: [Region]) -> Bool {
-  regions.any(region => region.kept is not none)
-    or min_size >= thrifty_size and blanks.seem_common(bytes)
-}
-
-// A wider gap has fewer anchors, but hashes fewer of a window's bytes at each, which leaves more
-// windows in doubt.
-fn first_gap(min_size: Size) -> Size {
-  require min_size >= 1
-
-  claim anchors.suits(result, min_size)
-
-  // With under 16 bytes in each, most anchors would recur by chance in a large buffer of DNA.
-  var gap = min(max(min_size - 15, narrowest_gap), min(max(min_size / 4, 32), 1024))
-  while gap >= narrowest_gap and gap - 1 + anchors.bytes_needed(gap) > min_size { gap -= 1 }
-  if gap >= narrowest_gap { gap } else { 1 }
-}
-
 fn next_gap(gap: Size) -> Size {
   claim result == 1 or 1 <= result < gap
 
   if gap >= 64 { gap / 8 } else { 1 }
 }
 
-// With less, half of the positions would be anchors.
-const narrowest_gap = 4
-
 // A round hashes `key_size` bytes at each anchor, and thins them if there isn't room for them all.
 type Round { gap: Size, key_size: Size, layout: Layout, is_first: Bool, room: Size? }
+
+inline fn Round.new(
+  buffer_size: Size,
+  min_size: Size,
+  region_size: Size,
+  gap: Size,
+  doubt_count: Size,
+  room: Size?,
+  is_first: Bool,
+) -> Round {
+  layout = Layout.new(buffer_size, region_size, 2 * doubt_count / (gap + 1))
+  Round { gap, key_size: min_size - gap + 1, layout, is_first, room }
+}
 
 // Returns how many windows are still in doubt.
 fn run_round(hasher: Hasher, edit regions: [Region], round: Round, plan: ProofOnly<Plan>) -> Size {
@@ -414,14 +380,14 @@ pub fn longest_repeat(hasher: Hasher, bytes: [u8], min_size: Size) -> Repeat? {
   claim if result is some(repeat) { repeat.is_real(bytes, min_size) }
   claim has_no_repeat(bytes, if result is some(repeat) { repeat.size + 1 } else { min_size })
 
-  known = longest_in_sample(hasher, bytes, max(min_size, nearly_thrifty_size))
-  if known is not none or min_size >= nearly_thrifty_size {
+  known = longest_in_sample(hasher, bytes, max(min_size, nearly_long_size))
+  if known is not none or min_size >= nearly_long_size {
     return improve(hasher, bytes, min_size, bytes.size, known)
   }
 
   // Short repeats take many times the memory, so they're only sought if there's no long one.
-  if improve(hasher, bytes, thrifty_size, bytes.size, none) is some(long) { return long }
-  improve(hasher, bytes, min_size, thrifty_size, longest_in_sample(hasher, bytes, min_size))
+  if improve(hasher, bytes, long_size, bytes.size, none) is some(long) { return long }
+  improve(hasher, bytes, min_size, long_size, longest_in_sample(hasher, bytes, min_size))
 }
 
 fn longest_in_sample(hasher: Hasher, bytes: [u8], min_size: Size) -> Repeat? {
@@ -462,12 +428,13 @@ fn improve(hasher: Hasher, bytes: [u8], min_size: Size, too_long: Size, known: R
     spec sizes_left = high - low
     tries += 1
     size = if tries % 3 == 0 { (low + high) / 2 } else { low }
-    repeats = if nearly_thrifty_size <= size < thrifty_size <= high {
-      find_nearly_long(hasher, bytes, size)
+    budget = if nearly_long_size <= size < long_size <= high {
+      Budget.nearly_long(bytes.size)
     } else {
-      find_repeats(hasher, bytes, size)
+      Budget.usual(bytes.size, size)
     }
 
+    repeats = find_repeats(hasher, bytes, size, budget)
     longest = max(longest_covered(repeats, size), size - 1)
     proof nothing_is_longer(bytes, size, repeats, longest)
     high = min(high, longest)
@@ -483,17 +450,6 @@ fn improve(hasher: Hasher, bytes: [u8], min_size: Size, too_long: Size, known: R
   }
 
   best
-}
-
-// Like `find_repeats`, but with the anchors and the room of `thrifty_size`, and so in its memory.
-fn find_nearly_long(hasher: Hasher, bytes: [u8], min_size: Size) -> List<Repeat> {
-  require min_size >= nearly_thrifty_size
-
-  claim every repeat in result { repeat.is_real(bytes, min_size) }
-  claim are_in_order(result) and overlook_nothing(result, bytes, min_size)
-
-  (region_size, room) = (region_size_for(bytes.size, min_size), room_for(bytes.size, thrifty_size))
-  find_in_regions(hasher, bytes, min_size, region_size, room, is_nearly_long: true)
 }
 
 // Returns the size of the longest passage whose windows are all in these repeats' later copies. No
