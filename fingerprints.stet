@@ -7,6 +7,7 @@ import ./core/field
 import ./core/hasher as hashing
 import ./core/index
 import ./core/repeats/budget { Budget }
+import ./core/repeats/longest
 import ./core/repeats/repeats
 import ./core/search/search
 import ./core/sharing/corpus { Corpus }
@@ -68,12 +69,12 @@ pub fn longest_repeat(hasher: Hasher, bytes: [u8], min_size: Size = 1) -> Repeat
   require min_size >= 1
 
   claim if result is some(repeat) { repeat.is_real(bytes, min_size) }
-  claim repeats.has_no_repeat(
+  claim longest.has_no_repeat(
     bytes,
     if result is some(repeat) { repeat.size + 1 } else { min_size },
   )
 
-  repeats.longest_repeat(hasher, bytes, min_size)
+  longest.longest_repeat(hasher, bytes, min_size)
 }
 
 // Returns what each document shares. A byte is shared if it's in min_size bytes of its document

@@ -25,6 +25,7 @@ before they're read. If blank stretches give it too many anchors, it only looks 
 | File | What it has |
 |-|-|
 | repeats.stet | `Repeat`, `find_repeats` and its rounds. Start here. |
+| longest.stet | `longest_repeat`, and the order in which it tries samples and sizes |
 | budget.stet | How much memory a round may take |
 | region.stet | One core's steps in a round |
 | anchors.stet | The choice of positions to look up |

@@ -20,7 +20,7 @@
 // Few do, since one new anchor settles all the windows that hold it. budget.stet says how many are
 // too many.
 
-part proofs/gathering, proofs/longest, proofs/rounds
+part proofs/gathering, proofs/rounds
 
 import parallel
 import ../hasher { Hasher }
@@ -28,7 +28,7 @@ import ../index { Index }
 import ../ranges { agree, first_copy }
 import ../window { Track }
 import ./anchors
-import ./budget { Budget, long_size, nearly_long_size }
+import ./budget { Budget }
 import ./lots { Drawer, Lots }
 import ./region { Region }
 import ./shards { Layout, Lookup, Piles }
@@ -79,13 +79,6 @@ pub spec fn overlook_nothing(repeats: [Repeat], bytes: [u8], min_size: Size) -> 
         any repeat in repeats { repeat.has_window(second, min_size) }
       }
     }
-  }
-}
-
-// Whether no passage of this size occurs twice, and so nor does any longer one.
-pub spec fn has_no_repeat(bytes: [u8], size: Int) -> Bool {
-  every second in 0..bytes.size {
-    every first in 0..second { not agree(bytes, first, second, size) }
   }
 }
 
@@ -353,7 +346,7 @@ fn gather(bytes: [u8], regions: [Region], plan: ProofOnly<Plan>) -> List<Repeat>
   repeats
 }
 
-spec fn Repeat.lengthens(self, shorter: Repeat, bytes: [u8]) -> Bool {
+internal spec fn Repeat.lengthens(self, shorter: Repeat, bytes: [u8]) -> Bool {
   @first == shorter.first
     and @second == shorter.second
     and @size >= shorter.size
@@ -361,120 +354,9 @@ spec fn Repeat.lengthens(self, shorter: Repeat, bytes: [u8]) -> Bool {
 }
 
 // Returns the repeat with all the further bytes that its copies share.
-fn lengthen(bytes: [u8], repeat: Repeat) -> Repeat {
+internal fn lengthen(bytes: [u8], repeat: Repeat) -> Repeat {
   claim result.lengthens(repeat, bytes)
 
   more = bytes[repeat.first + repeat.size..].common_prefix(bytes[repeat.second + repeat.size..])
   Repeat { ..repeat, size: repeat.size + more.size }
-}
-
-// Ruling out short repeats is the slow part. So the longest in the first 16th of a buffer is found
-// first, and the whole is only searched for longer ones.
-const sample_shift = 4
-const smallest_sample = 32
-
-// The package's function of this name says what it returns.
-pub fn longest_repeat(hasher: Hasher, bytes: [u8], min_size: Size) -> Repeat? {
-  require min_size >= 1
-
-  claim if result is some(repeat) { repeat.is_real(bytes, min_size) }
-  claim has_no_repeat(bytes, if result is some(repeat) { repeat.size + 1 } else { min_size })
-
-  known = longest_in_sample(hasher, bytes, max(min_size, nearly_long_size))
-  if known is not none or min_size >= nearly_long_size {
-    return improve(hasher, bytes, min_size, bytes.size, known)
-  }
-
-  // Short repeats take many times the memory, so they're only sought if there's no long one.
-  if improve(hasher, bytes, long_size, bytes.size, none) is some(long) { return long }
-  improve(hasher, bytes, min_size, long_size, longest_in_sample(hasher, bytes, min_size))
-}
-
-fn longest_in_sample(hasher: Hasher, bytes: [u8], min_size: Size) -> Repeat? {
-  proved require min_size >= 1
-
-  claim if result is some(repeat) { repeat.is_copy(bytes, min_size) }
-
-  var best: Repeat? = none
-  for shift in reverse sample_shift..56 by sample_shift {
-    size = bytes.size >> shift
-    if size >= smallest_sample { best = improve(hasher, bytes[..size], min_size, size, best) }
-  }
-
-  best
-}
-
-// Returns a longest repeat, given a size that none has, and one that was found in fewer of the
-// bytes.
-fn improve(hasher: Hasher, bytes: [u8], min_size: Size, too_long: Size, known: Repeat?) -> Repeat? {
-  proved require has_no_repeat(bytes, too_long)
-  proved require if known is some(repeat) { repeat.is_copy(bytes, min_size) }
-
-  claim if result is some(repeat) { repeat.is_real(bytes, min_size) }
-  claim has_no_repeat(bytes, if result is some(repeat) { repeat.size + 1 } else { min_size })
-
-  var best = known.map(repeat => lengthen(bytes, repeat))
-
-  // Only the sizes from low to high could still improve on the best.
-  var low = if best is some(repeat) { repeat.size + 1 } else { min_size }
-  var high = min(too_long, bytes.size) - 1
-  var tries = 0
-  while low <= high {
-    invariant low == if best is some(repeat) { repeat.size + 1 } else { min_size }
-    invariant high >= -1 and has_no_repeat(bytes, high + 1)
-
-    // What was found is often the longest already, and trying one byte more shows that. Every third
-    // try bisects instead, so that their number stays logarithmic.
-    spec sizes_left = high - low
-    tries += 1
-    size = if tries % 3 == 0 { (low + high) / 2 } else { low }
-    budget = if nearly_long_size <= size < long_size <= high {
-      Budget.nearly_long(bytes.size)
-    } else {
-      Budget.usual(bytes.size, size)
-    }
-
-    repeats = find_repeats(hasher, bytes, size, budget)
-    longest = max(longest_covered(repeats, size), size - 1)
-    proof nothing_is_longer(bytes, size, repeats, longest)
-    high = min(high, longest)
-    if repeats.max_by(repeat => repeat.size) is some(repeat) {
-      best = repeat
-      low = repeat.size + 1
-    }
-
-    // So this loop ends. `terminates` can't say that, as it doesn't cover a parallel loop that has
-    // guards.
-    prove low > size or high < size
-    prove high - low < sizes_left
-  }
-
-  best
-}
-
-// Returns the size of the longest passage whose windows are all in these repeats' later copies. No
-// repeat can be longer.
-fn longest_covered(repeats: [Repeat], min_size: Size) -> Size {
-  proved require are_in_order(repeats) and min_size >= 1
-
-  claim every repeat in repeats { limits_stretches(repeats, min_size, repeat, result) }
-  claim if repeats.is_empty() { result == 0 }
-
-  var longest = 0, start = 0, end = 0
-  for done, repeat in repeats {
-    // The current stretch can't reach back past `start`, as the window before it isn't a repeat.
-    invariant not is_in_copies(repeats, min_size, start - 1)
-
-    // No stretch that has ended so far is longer than `longest`.
-    invariant every i in 0..done {
-      limits_stretches(repeats, min_size, repeats[i], longest) and repeats[i].end() <= end
-    }
-
-    if repeat.second + min_size - 1 > end { start = repeat.second }
-    end = repeat.second + repeat.size
-    longest = max(longest, end - start)
-    prove start <= repeat.second and not is_in_copies(repeats, min_size, start - 1)
-  }
-
-  longest
 }

@@ -69,9 +69,9 @@ test "blank pages agree with the plain version, however little room there is" (
 test "nearly long repeats agree with the plain version" (seed: u64, edits: [u16; 4]) {
   var bytes = if each(true, false) { patchwork(seed, 300).repeat(4) } else { pages(seed).repeat(2) }
   for at in edits { bytes[Int(at) % bytes.size] ^= 1 }
-  (min_size, room) = (nearly_long_size + Sim.below(64), sim.one_of([plenty, 10]))
-  budget = Budget { ..Budget.nearly_long(bytes.size), room }
-  repeats = find_in_regions(Hasher.new(seed), bytes, min_size, budget, 300)
+  (min_size, room) = (budget.nearly_long_size + Sim.below(64), sim.one_of([plenty, 10]))
+  nearly_long = Budget { ..Budget.nearly_long(bytes.size), room }
+  repeats = find_in_regions(Hasher.new(seed), bytes, min_size, nearly_long, 300)
   check_repeats(repeats, bytes, plain.longest_earlier(bytes), min_size)
 }
 

@@ -1,6 +1,6 @@
 // Why no repeat is longer than the longest stretch of windows that are all repeats.
 
-part of repeats
+part of longest
 
 spec fn is_in_copies(repeats: [Repeat], size: Int, window: Int) -> Bool {
   any repeat in repeats { repeat.has_window(window, size) }
