@@ -28,6 +28,8 @@ before they're read. If blank stretches give it too many anchors, it only looks 
 | longest.stet | `longest_repeat`, and the order in which it tries samples and sizes |
 | budget.stet | How much memory a round may take |
 | region.stet | One core's steps in a round |
+| nearby.stet | A cache of recent anchors, which saves looking many up |
+| compare.stet | The reading of the bytes around an anchor and its earlier copy |
 | anchors.stet | The choice of positions to look up |
 | shards.stet | The lookup of where each hash first occurred |
 | lots.stet | The thinning of anchors when there are too many |

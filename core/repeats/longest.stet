@@ -49,7 +49,7 @@ pub fn longest_repeat(hasher: Hasher, bytes: [u8], min_size: Size) -> Repeat? {
   try_sizes(hasher, bytes, min_size, long_size, longest_in_samples(hasher, bytes, min_size))
 }
 
-// Returns a longest repeat in the largest sample, which may go on past its end.
+// Returns a longest repeat in the largest sample. Its copies may agree past that sample's end.
 fn longest_in_samples(hasher: Hasher, bytes: [u8], min_size: Size) -> Repeat? {
   proved require min_size >= 1
 

@@ -3,14 +3,15 @@
 
 part proofs/region
 
-import masks
 import ../bits { Bits }
 import ../hasher { Hasher }
 import ../index { Index }
 import ../ranges { agree, first_copy }
 import ../window { Track }
 import ./anchors { is_anchor, is_wanted }
+import ./compare { agreement_ahead, agreement_behind, vector_size }
 import ./lots { Drawer, Lots, Tally, lot_at }
+import ./nearby { Nearby }
 import ./repeats { Repeat }
 import ./shards { Ask, Layout, Links, Lookup, Piles, Sources }
 
@@ -319,9 +320,6 @@ fn keep_wanted(edit asked: Bits, doubts: Bits, gap: Size) {
   asked.remove_range(wanted_end, asked.size)
 }
 
-// The most anchors that are remembered for finding repeats from nearby.
-const most_recent = 1 << 12
-
 // Finds many of the repeats that come from nearby, while their bytes are in the cache. Their
 // anchors then don't have to be looked up, which matters most in a long run of one byte.
 simd fn Region.settle_nearby(edit self, candidates: Bits, gap: Size) {
@@ -331,67 +329,22 @@ simd fn Region.settle_nearby(edit self, candidates: Bits, gap: Size) {
 
   bytes = @bytes[@start..]
   key_size = @min_size - gap + 1
-  var recent = List.filled(min(8 * candidates.size, most_recent), u64(0)), at: Size = 0
-  while next_familiar(bytes, key_size, candidates, at, edit recent) is some(found) {
+  var recent = Nearby.new(candidates.size), at: Size = 0
+  while recent.next_familiar(bytes, key_size, candidates, at) is some(found) {
     decreases bytes.size + 64 - at
 
     reached = @found.last()?.high else 0
-    (is_repeat, ahead) = @follow(@start + found.earlier, found.offset, gap)
+    Followed { is_repeat, ahead } = @follow(@start + found.earlier, found.offset, gap)
 
-    // A slot keeps the first copy, unless one repeat comes right after another. Then the bytes may
-    // be repetitive for a long way, and a recent copy is likelier to last.
+    // The cache keeps the first copy, unless one repeat comes right after another. Then the bytes
+    // may be repetitive for a long way, and a recent copy is likelier to last.
     if not is_repeat or (reached > 0 and found.offset < reached + @min_size) {
-      recent[found.slot] = found.entry
+      recent.replace(found)
     }
 
     // Skipping some of what was read in vain keeps the reading linear.
     at = found.offset + 1 + if is_repeat { ahead - key_size } else { ahead / 2 }
   }
-}
-
-// An anchor that looks like an earlier one, and the entry that would replace that one's.
-type Familiar { offset: Size, earlier: Size, slot: Size, entry: u64 }
-
-// Remembers each anchor from `from` on, up to the first that looks like one that's remembered. An
-// entry has a glance at the anchor's bytes in its high half, and its offset plus 1 in the other.
-inline fn next_familiar(
-  bytes: [u8],
-  key_size: Size,
-  candidates: Bits,
-  from: Size,
-  edit recent: [u64],
-) -> Familiar? {
-  proved require are_before(recent, from)
-
-  claim if result is some(found) {
-    from <= found.offset <= bytes.size
-      and found.earlier < found.offset
-      and are_before(recent, found.offset)
-      and u32.wrap(found.entry) <= found.offset + 1
-  }
-
-  candidates.find_map(from, offset => {
-    invariant are_before(recent, offset)
-
-    look = glance(bytes[offset..offset + key_size])
-    slot = Int(look.mul_high(u64(recent.size)))
-    entry = ((look <<% 12) & ~0xffff_ffff) | u64(offset + 1)
-    prove u32.wrap(entry) <= offset + 1 by bits
-    if (recent[slot] ^ entry) >> 32 == 0 and u32.wrap(recent[slot]) != 0 {
-      return Familiar { offset, earlier: Int(u32.wrap(recent[slot])) - 1, slot, entry }
-    }
-
-    recent[slot] = entry
-    none
-  })
-}
-
-// This is quicker than a hash, and makes the copies that are reported the same under every seed.
-inline fn glance(bytes: [u8]) -> u64 {
-  if bytes.size < 8 { return bytes.load_le64_padded() *% 0x9e37_79b9_7f4a_7c15 }
-  (bytes.load_le64(0) *% 0x9e37_79b9_7f4a_7c15)
-    +% (bytes.load_le64((bytes.size - 8) >> 1) *% 0x94d0_49bb_1331_11eb)
-    +% (bytes.load_le64(bytes.size - 8) *% 0xbf58_476d_1ce4_e5b9)
 }
 
 // Takes the first occurrences of the anchors that were asked about, and settles all that they can.
@@ -495,7 +448,7 @@ inline fn Region.may_settle(self, source: Size, offset: Size, gap: Size) -> Bool
   index = @index else return true
 
   // Of the windows that agree up to the anchor, the first needs the fewest bytes after it.
-  behind = shared_behind(@bytes, source, @start + offset, min(offset - low, source))
+  behind = agreement_behind(@bytes, source, @start + offset, min(offset - low, source))
   first = @doubts.next(offset - behind, end)
   first < end and index.likely_equal(source - (offset - first), @start + first, @min_size)
 }
@@ -503,15 +456,18 @@ inline fn Region.may_settle(self, source: Size, offset: Size, gap: Size) -> Bool
 // Reading back further than an anchor's windows isn't needed, but lets one run replace several.
 const extra_reach = 256
 
+// Whether an anchor and an earlier position share a window, and how far they agree from the anchor
+// on.
+data Followed { is_repeat: Bool, ahead: Size }
+
 // Compares the bytes around an anchor with those around an earlier position. If they share a window
-// that holds the anchor, it records all that they share, unless none of that is in doubt. It
-// returns whether they did, and how far they agree from the anchor on.
-inline fn Region.follow(edit self, source: Size, offset: Size, gap: Size) -> (Bool, Size) {
+// that holds the anchor, it records all that they share, unless none of that is in doubt.
+inline fn Region.follow(edit self, source: Size, offset: Size, gap: Size) -> Followed {
   proved require source < @start + offset and gap <= @min_size
 
   claim @only_adds_to(old self) and identical(@asked, old @asked)
 
-  claim if result.0 { result.1 > @min_size - gap }
+  claim if result.is_repeat { result.ahead > @min_size - gap }
 
   // It settles each window that holds the anchor, if that's a copy of the one around the source.
   claim every back in 0..gap {
@@ -522,18 +478,20 @@ inline fn Region.follow(edit self, source: Size, offset: Size, gap: Size) -> (Bo
 
   at = @start + offset
   reach = min(gap - 1 + extra_reach, min(offset, source))
-  behind = shared_behind(@bytes, source, at, reach)
+  behind = agreement_behind(@bytes, source, at, reach)
   end = @start + @doubts.size - 1 + @min_size
-  ahead = shared_ahead(@bytes, source, at, end - at)
+  ahead = agreement_ahead(@bytes, source, at, end - at)
 
-  if ahead <= @min_size - gap or behind + ahead < @min_size { return (false, ahead) }
+  if ahead <= @min_size - gap or behind + ahead < @min_size {
+    return Followed { is_repeat: false, ahead }
+  }
 
   var run = @run_of(source - behind, offset - behind, behind + ahead)
 
   // If the same source is copied twice in a row, these bytes may be periodic for far longer than
   // those were. Then the previous copy is a source that lasts to their end.
   if @found.last() is some(last) and last.source == run.source and last.low < run.low <= last.high {
-    size = shared_ahead(@bytes, @start + last.low, at - behind, end - at + behind)
+    size = agreement_ahead(@bytes, @start + last.low, at - behind, end - at + behind)
     if size > behind + ahead { run = @run_of(@start + last.low, run.low, size) }
   }
 
@@ -544,7 +502,7 @@ inline fn Region.follow(edit self, source: Size, offset: Size, gap: Size) -> (Bo
     add_run(edit @found, run)
   }
 
-  (true, Int(run.high) - 1 + @min_size - offset)
+  Followed { is_repeat: true, ahead: Int(run.high) - 1 + @min_size - offset }
 }
 
 // Adds a run, in place of any at the end that lie inside it.
@@ -561,53 +519,6 @@ inline fn add_run(edit runs: List<Run>, run: Run) {
 
 inline fn Region.run_of(self, source: Size, offset: Size, size: Size) -> Run {
   Run { source, low: u32(offset), high: u32(offset + size - @min_size + 1) }
-}
-
-const vector_size = 32
-
-// Counts the bytes that are the same from two positions on, up to a limit. Most counts are small,
-// and one vector gives those with no call or mispredicted branch.
-inline fn shared_ahead(bytes: [u8], first: Size, second: Size, limit: Size) -> Size {
-  claim result <= limit and agree(bytes, first, second, result)
-  claim if result < limit and first < second {
-    second + result < bytes.size and bytes[first + result] != bytes[second + result]
-  }
-
-  if limit >= vector_size {
-    differences = differences_at(bytes, first, second)
-    if differences != 0 { return differences.trailing_zeros() }
-  }
-
-  bytes[first..].common_prefix(bytes[second..second + limit]).size
-}
-
-// Like `shared_ahead`, for the bytes before the positions.
-inline fn shared_behind(bytes: [u8], first: Size, second: Size, limit: Size) -> Size {
-  claim result <= limit and agree(bytes, first - result, second - result, result)
-  claim result == limit
-    or result >= first
-    or bytes[first - result - 1] != bytes[second - result - 1]
-
-  var size: Size = 0
-  while size + vector_size <= limit {
-    invariant size == 0 or agree(bytes, first - size, second - size, size)
-
-    differences = differences_at(bytes, first - size - vector_size, second - size - vector_size)
-    if differences != 0 { return size + differences.leading_zeros() }
-    size += vector_size
-  }
-
-  size + bytes[..first - size].common_suffix(bytes[second - limit..second - size]).size
-}
-
-inline fn differences_at(bytes: [u8], first: Size, second: Size) -> u32 {
-  claim first + vector_size <= bytes.size and second + vector_size <= bytes.size
-  claim every k in 0..vector_size {
-    has_bit(result, k) == (bytes[first + k] != bytes[second + k])
-  }
-
-  (these, those) = (bytes[first..first + vector_size], bytes[second..second + vector_size])
-  masks.bitmask_x32(k => these[k] != those[k])
 }
 
 // Puts the runs in order, and drops each one that has no window of its own.

@@ -244,8 +244,3 @@ pub proof fn repeats_are_tidy(region: Region, bytes: [u8], min_size: Size, start
     }
   }
 }
-
-// Whether each anchor that's remembered comes before this offset.
-spec fn are_before(recent: [u64], offset: Int) -> Bool {
-  every entry in recent { u32.wrap(entry) <= offset }
-}
