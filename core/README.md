@@ -61,6 +61,7 @@ their passages.
 | inner_windows.stet | The windows of a blank stretch that can be skipped |
 | dealer.stet | The hashing of windows, and their dealing to shards |
 | twins.stet | The passes that find equal windows in other groups |
+| collisions.stet | The part of twins.stet that recovers from a wrong guess |
 | classes.stet | A table that gives a window an equal one of another group |
 | ends.stet | The first and last shared window of each block |
 | cover.stet | The turning of shared windows into whole passages |

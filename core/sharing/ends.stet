@@ -25,6 +25,7 @@ pub spec fn Ends.has(self, twins: Twins) -> Bool {
   }
 }
 
+// Whether a position is at or between the ends of its block.
 pub spec fn Ends.surrounds(self, at: Int) -> Bool {
   0 <= at
     and @low <= at / @width < @high()
@@ -59,8 +60,8 @@ pub fn Ends.new(low: Size, high: Size, width: Size) -> Ends {
   Ends { low, width, pairs: List<Pair?>.filled(high - low, none) }
 }
 
-// Whether a position is at or between the ends of its block.
-pub inline fn Ends.surround(self, at: Size) -> Bool {
+// Works out `surrounds`, which only claims can use, as the program runs.
+pub inline fn Ends.check_surrounds(self, at: Size) -> Bool {
   claim result == @surrounds(at)
 
   @pairs[at / @width - @low] is some(pair) and pair.first.at <= at <= pair.last.at

@@ -6,7 +6,7 @@ test "each block keeps its first and last window, in whatever order they come" (
   for offset in 0..256 {
     near = offsets.filter(other => other / 16 == offset / 16)
     is_inside = near.any(other => other <= offset) and near.any(other => other >= offset)
-    expect ends.surround(1600 + offset) == is_inside
+    expect ends.check_surrounds(1600 + offset) == is_inside
     expect ends.start_after(1600 + offset) == near.all(other => other > offset)
     if near.min() == u8(offset) or near.max() == u8(offset) {
       expected.push(Twins { at: 1600 + offset, other: offset })

@@ -2,15 +2,14 @@
 //
 // Every window is hashed and dealt to a shard, which guesses a twin for it by its tag. A window
 // with no guess has no twin. Reading all the others would be slow, so a sector only confirms the
-// first and last guess in each block. If one was a collision, it confirms more, from the outside
-// in. Only the windows whose own guesses were wrong are looked up by their bytes.
+// first and last guess in each block. If one was a collision, collisions.stet recovers from that.
 //
 // Either way, a window gets the first of its twins, so the answer is the same under every hasher.
 //
 // Entries for all the windows would take too much memory. So each pass hashes the documents again,
 // and only deals to as many shards as there's room for.
 
-part proofs/twins
+part collisions, proofs/twins
 
 import parallel
 import ../hasher { Hasher }
@@ -92,7 +91,7 @@ fn run_pass(dealer: Dealer, tallies: [List<Size>], low: Size, high: Size, edit s
 
   hands =
     parallel.filled_by(sectors.size, sector => dealer.deal(sector, low, high, tallies[sector]))
-  guesses = parallel.filled_by(high - low, shard => guess(dealer, hands, shard))
+  guesses = parallel.filled_by(high - low, shard => guess_twins(dealer, hands, shard))
   pass = Pass { dealer, hands, guesses }
   sectors.parallel_each((sector, edit own) => {
     invariant every k in 0..sector { pass.has_settled(k, (old sectors)[k], sectors[k]) }
@@ -122,7 +121,7 @@ fn gather(sectors: [Ends]) -> List<Twins> {
 // For each sector's entries in a shard, the first window of another group that has the same tag.
 type Guesses = List<List<Size?>>
 
-fn guess(dealer: Dealer, hands: [Hands], shard: Size) -> Guesses {
+fn guess_twins(dealer: Dealer, hands: [Hands], shard: Size) -> Guesses {
   claim are_guesses(result, dealer, hands, shard)
 
   // In a loop of their own, many of these can wait for memory together.
@@ -174,18 +173,12 @@ fn Pass.settle(self, sector: Size, edit own: Ends) {
   for done, pair in pairs {
     invariant not is_sure or every i in 0..done { own.surrounds(pairs[i].at) }
 
-    if own.surround(pair.at) { continue }
+    if own.check_surrounds(pair.at) { continue }
     if @dealer.blocks.confirm(pair) { own.widen(pair) } else { is_sure = false }
   }
 
   proof if is_sure { sure_guesses_settle(self, sector, guessed, pairs, own) }
-  if is_sure { return }
-  for shard in 0..@guesses.size {
-    invariant adds_twins(@dealer.blocks, old own, own)
-    invariant every k in 0..shard { @surrounds_matches(sector, k, own) }
-
-    @settle_doubts(sector, shard, edit own)
-  }
+  if not is_sure { @recover(sector, edit own) }
 }
 
 // Returns the ends that a sector would have if all of its guesses were right.
@@ -213,147 +206,4 @@ fn Pass.guess_ends(self, sector: Size, known: Ends) -> Ends {
   }
 
   guessed
-}
-
-// Only a collision leaves an entry that has a guess outside the ends.
-fn Pass.settle_doubts(self, sector: Size, shard: Size, edit own: Ends) {
-  proved require @is_valid() and sector < @hands.size and shard < @guesses.size
-
-  claim adds_twins(@dealer.blocks, old own, own) and @surrounds_matches(sector, shard, own)
-
-  collided = @confirm_guesses(sector, shard, edit own)
-  if collided.size <= few_collisions {
-    @settle_by_reading(sector, shard, collided, edit own)
-  } else {
-    @settle_by_classes(sector, shard, collided, edit own)
-  }
-}
-
-// Widens the ends until they surround each of a hand's right guesses, and returns the entries that
-// are left. It reads at most two right ones in each block, however many the block has.
-fn Pass.confirm_guesses(self, sector: Size, shard: Size, edit own: Ends) -> List<Entry> {
-  proved require @is_valid() and sector < @hands.size and shard < @guesses.size
-
-  claim adds_twins(@dealer.blocks, old own, own)
-  claim every entry in hand_of(@hands, sector, shard) {
-    if is_matched(@dealer, @hands, shard, sector, entry) {
-      own.surrounds(place(@dealer, sector, entry)) or result.has(entry)
-    }
-  }
-
-  (start, hand, blocks) = (@dealer.start_of(sector), @hands[sector][shard][..], @dealer.blocks)
-  var doubts = List<Doubt>()
-  for i, guessed in @guesses[shard][sector] {
-    invariant every k in 0..i {
-      @guesses[shard][sector][k] is none
-        or own.surrounds(start + hand[k].offset)
-        or any doubt in doubts { doubt.entry == hand[k] }
-    }
-
-    if guessed is some(other) and not own.surround(start + hand[i].offset) {
-      doubts.push(Doubt { entry: hand[i], other })
-    }
-  }
-
-  // Going forward finds each block's first end, and going back its last.
-  for doubt in doubts {
-    pair = Twins { at: start + doubt.entry.offset, other: doubt.other }
-    if own.start_after(pair.at) and blocks.confirm(pair) { own.widen(pair) }
-  }
-
-  var collided = List<Entry>()
-  for left, doubt in reverse doubts {
-    invariant every i in left..doubts.size {
-      own.surrounds(start + doubts[i].entry.offset) or collided.has(doubts[i].entry)
-    }
-
-    pair = Twins { at: start + doubt.entry.offset, other: doubt.other }
-    if own.surround(pair.at) { continue }
-    if blocks.confirm(pair) { own.widen(pair) } else { collided.push(doubt.entry) }
-  }
-
-  collided
-}
-
-// An entry that's outside the ends, and its guess.
-type Doubt { entry: Entry, other: Size }
-
-// Comparing windows stops where they differ, but sorting them reads all of each. So it only pays
-// under a weak base, which has more collisions in one hand than this.
-const few_collisions = 16
-
-// Compares each of the entries with the shard's others that have its tag.
-fn Pass.settle_by_reading(self, sector: Size, shard: Size, doubts: [Entry], edit own: Ends) {
-  proved require @is_valid() and sector < @hands.size and shard < @guesses.size
-
-  claim adds_twins(@dealer.blocks, old own, own) and @surrounds_some(sector, shard, doubts, own)
-
-  for entry in doubts {
-    if @first_twin(sector, shard, entry) is some(pair) { own.widen(pair) }
-  }
-}
-
-fn Pass.first_twin(self, sector: Size, shard: Size, entry: Entry) -> Twins? {
-  proved require every own in @hands { shard < own.size }
-
-  claim if result is some(pair) {
-    pair.at == place(@dealer, sector, entry) and @dealer.blocks.are_twins(pair.at, pair.other)
-  } else {
-    not is_matched(@dealer, @hands, shard, sector, entry)
-  }
-
-  at = @dealer.start_of(sector) + entry.offset
-  for other_sector, own in @hands {
-    start = @dealer.start_of(other_sector)
-    for other in own[shard] {
-      pair = Twins { at, other: start + other.offset }
-      if other.tag == entry.tag and @dealer.blocks.confirm(pair) { return pair }
-    }
-  }
-
-  none
-}
-
-// Looks the entries up among the shard's windows, once those are sorted by their bytes.
-fn Pass.settle_by_classes(self, sector: Size, shard: Size, doubts: [Entry], edit own: Ends) {
-  proved require @is_valid() and sector < @hands.size and shard < @guesses.size
-
-  claim adds_twins(@dealer.blocks, old own, own) and @surrounds_some(sector, shard, doubts, own)
-
-  (start, blocks) = (@dealer.start_of(sector), @dealer.blocks)
-  tags = Set.of(doubts.map(entry => entry.tag))
-  classes = @classes_by_bytes(shard, tags)
-  for entry in doubts {
-    at = start + entry.offset
-    proof match_is_found(classes, @dealer, @hands, shard, sector, entry, tags)
-    if classes.outside(blocks.window_at(at), blocks.group_at(at)) is some(other) {
-      own.widen(Twins { at, other })
-    }
-  }
-}
-
-// Sorts those of a shard's windows that have one of these tags.
-fn Pass.classes_by_bytes(self, shard: Size, tags: Set<u32>) -> Classes<[u8]> {
-  proved require every own in @hands { shard < own.size }
-
-  claim gives_twins(result, @dealer.blocks)
-  claim every sector, own in @hands { has_windows(result, @dealer, sector, own[shard], tags) }
-
-  var classes = Classes<[u8]>.new(tags.size)
-  for sector, own in @hands {
-    invariant gives_twins(classes, @dealer.blocks)
-    invariant every k in 0..sector { has_windows(classes, @dealer, k, @hands[k][shard], tags) }
-
-    for i, entry in own[shard] {
-      invariant gives_twins(classes, @dealer.blocks)
-      invariant every k in 0..sector { has_windows(classes, @dealer, k, @hands[k][shard], tags) }
-      invariant has_windows(classes, @dealer, sector, own[shard][..i], tags)
-
-      if not tags.has(entry.tag) { continue }
-      at = @dealer.start_of(sector) + entry.offset
-      classes.add(@dealer.blocks.window_at(at), at, @dealer.blocks.group_at(at))
-    }
-  }
-
-  classes
 }
