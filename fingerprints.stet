@@ -1,5 +1,6 @@
 // Polynomial hashes of any range of a buffer, with repeat finding, shared passages and many-pattern
-// search built on them. README.md has examples, and each type's methods are documented in core/.
+// search built on them. README.md has an example, docs/CALLS.md lists the calls, and core/README.md
+// says where each is written.
 
 pub module
 

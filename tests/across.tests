@@ -165,7 +165,7 @@ test "indexes with different bases are compared exactly" {
   }
 }
 
-// This is README.md's example.
+// This is docs/CALLS.md's example.
 test "two versions of a file are compared" {
   hasher = Hasher.new(u64(Random.below(Int.max_value())))
   before = Index.new(hasher, "the cat sat")

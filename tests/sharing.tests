@@ -113,7 +113,7 @@ test "documents of blank pages agree with the plain version" (seed: u64) {
   check_all(Hasher.new(seed), seed, pages(seed), sim.one_of([16, 40, 90]))
 }
 
-// This is README.md's example.
+// This is docs/CALLS.md's example.
 test "new files are checked against known ones" {
   known: List<[u8]> = ["def area(r): return pi * r * r", "def double(x): return x + x"]
   arrivals: List<[u8]> = ["# mine\ndef area(r): return pi * r * r", "def half(x): return x / 2"]
