@@ -9,7 +9,7 @@ pub data TooSlow { job: Text, spent: Duration, allowed: Duration }
 
 pub data TooMuchMemory { used: Int, allowed: Int, unit: Text }
 
-// Other scripts run beside each one, so a limit on time is judged by `work`, which is the
+// Other scripts run beside each one, so a fixed limit on time is judged by `work`, which is the
 // processor's time on all cores. A process only has one peak of memory, so `growth` is how far the
 // job raised it.
 pub data Cost { elapsed: Duration, work: Duration, growth: Int }
