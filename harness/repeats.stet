@@ -28,8 +28,9 @@ pub fn checked_repeats(bytes: [u8], find: fn() -> List<Repeat>) -> List<Repeat> 
 
 // Fails unless the first copy is the earlier one, and the two agree for just the repeat's size.
 pub fn check_real(repeat: Repeat, bytes: [u8]) {
-  shared = bytes[repeat.first..].common_prefix(bytes[repeat.second..]).size
-  if repeat.first >= repeat.second or repeat.size != shared { fail FalseRepeat { repeat } }
+  is_real = repeat.first < repeat.second <= bytes.size
+    and repeat.size == bytes[repeat.first..].common_prefix(bytes[repeat.second..]).size
+  if not is_real { fail FalseRepeat { repeat } }
 }
 
 // Counts the windows that the later copies hold.
